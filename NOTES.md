@@ -1,0 +1,16 @@
+# Notes
+
+## Open questions about the spec
+- **It gives no sizes or rates.** The caller chooses the picture's size, the bits in a pixel, the cable's rate and the buffer's size. A cable that's too slow for one bit a pixel is refused.
+- **Is there a pause between frames?** We assume that there is, as on most sensors. The cable runs on for a few line times after a frame's last line, and so empties the buffer.
+- **Can the cable flip bits?** The spec doesn't say so, so there's no checksum. The decoder reports what no encoder could have sent, but other damage gives wrong pixels until the frame ends.
+- **What are glare and darkness?** We take a group for glare if all of its predictions are in the top eighth of the range, and for darkness if all are in the bottom sixteenth.
+
+## Rules that must always hold
+1. The buffer never overflows, whatever the camera sees, even pure noise.
+2. Every pixel that I get is within the error that's declared for its group.
+3. The decoder works out the same settings as the encoder, and the same pixels.
+4. Each line that goes in comes out once, in order, after a fixed delay. None is skipped.
+5. The cable carries the same number of bytes in every line time.
+6. Glare and darkness lose precision before tissue does.
+7. Neither end keeps more than a few lines, however tall or long the video is.
