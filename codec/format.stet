@@ -1,0 +1,115 @@
+// What both ends of the cable have to agree on before the first line.
+
+pub const group_size = 16  // Pixels are coded in groups of this many, from left to right.
+pub const header_bits = 4  // Each group starts with a header that says how it's coded.
+
+// The coder works in 16-bit lanes, which need three bits to spare above a pixel.
+pub type Depth = Int where 8 <= it <= 12
+
+// How many of a pixel's top bits the fixed-width mode sends.
+pub type FixedWidth = Int where 1 <= it <= 12
+
+// These limits are far beyond any tiny camera, and keep every count of bits within 32 bits.
+pub const max_side = 65_536
+pub const max_bytes = 1 << 24
+
+pub type Width = Int where 2 <= it <= max_side
+pub type Height = Int where 1 <= it <= max_side
+pub type ByteCount = Int where 1 <= it <= max_bytes
+
+// The colors of the first two pixels of the first line, and then of the second.
+pub type Mosaic = rggb | bggr | grbg | gbrg
+pub type Color = red | green | blue
+
+pub fn Mosaic.color_at(self, x: Int, y: Int) -> Color {
+  tile: [Color; 4] = match self {
+    :rggb => [:red, :green, :green, :blue]
+    :bggr => [:blue, :green, :green, :red]
+    :grbg => [:green, :red, :blue, :green]
+    :gbrg => [:green, :blue, :red, :green]
+  }
+
+  tile[2 * y.floor_mod(2) + x.floor_mod(2)]
+}
+
+pub type BadFormat =
+  | bad_width
+  | bad_height
+  | bad_depth
+  | cable_too_slow(least_bytes: Int)
+  | cable_too_fast
+  | buffer_too_small(least_bytes: Int)
+  | buffer_too_large
+
+BadFormat is Shown {
+  fn text(self) -> Text {
+    match self {
+      :bad_width => "the width has to be from 2 to {max_side}"
+      :bad_height => "the height has to be from 1 to {max_side}"
+      :bad_depth => "a pixel has to have from 8 to 12 bits"
+      :cable_too_slow(least) => "the cable has to carry at least {least} bytes in a line time"
+      :cable_too_fast => "the cable can't carry more than {max_bytes} bytes in a line time"
+      :buffer_too_small(least) => "the buffer has to hold at least {least} bytes"
+      :buffer_too_large => "the buffer can't hold more than {max_bytes} bytes"
+    }
+  }
+}
+
+// A camera, and the cable that it sends down.
+pub type Format {
+  pub readonly width: Width,
+  pub readonly height: Height,
+  pub readonly depth: Depth,  // the bits in a pixel
+  pub readonly mosaic: Mosaic,
+  pub readonly slot_bytes: ByteCount,  // what the cable carries in one line time
+  pub readonly buffer_bytes: ByteCount,
+
+  // The bits of each pixel that the cable can always keep up with, whatever the picture is.
+  pub readonly sure_width: FixedWidth,
+}
+  where sure_width <= depth,
+    fixed_bits(sure_width) <= 8 * slot_bytes / groups_in(width),
+    fixed_bits(sure_width) <= 8 * buffer_bytes
+
+pub fn Format.new(
+  width: Int,
+  height: Int,
+  depth: Int,
+  slot_bytes: Int,
+  buffer_bytes: Int,
+  mosaic: Mosaic = :rggb,
+) -> Format fails BadFormat {
+  if not 2 <= width <= max_side { fail :bad_width }
+  if not 1 <= height <= max_side { fail :bad_height }
+  if not 8 <= depth <= 12 { fail :bad_depth }
+
+  groups = groups_in(width)
+  least_slot = (groups * fixed_bits(1)).ceil_div(8)
+  if slot_bytes < least_slot { fail :cable_too_slow(least_slot) }
+  if slot_bytes > max_bytes { fail :cable_too_fast }
+
+  sure_width = min(depth, (8 * slot_bytes / groups - header_bits) / group_size)
+  least_buffer = fixed_bits(sure_width).ceil_div(8)
+  if buffer_bytes < least_buffer { fail :buffer_too_small(least_buffer) }
+  if buffer_bytes > max_bytes { fail :buffer_too_large }
+
+  Format { width, height, depth, mosaic, slot_bytes, buffer_bytes, sure_width }
+}
+
+// How many groups a line has. The last one may have fewer pixels than the others.
+pub fn Format.group_count(self) -> Int { groups_in(@width) }
+
+// The value of a pixel that's saturated.
+pub fn Format.white(self) -> u16 { u16((1 << @depth) - 1) }
+
+// No group declares a larger error than this, even on pure noise.
+pub fn Format.worst_error(self) -> Int { (1 << (@depth - @sure_width)) / 2 }
+
+// A line is decoded this many slots after the one that was sent as it went in. That's how long the
+// cable takes to empty a full buffer.
+pub fn Format.delay(self) -> Int { @buffer_bytes.ceil_div(@slot_bytes) }
+
+fn groups_in(width: Width) -> Int { (width + group_size - 1) / group_size }
+
+// The size of a group in the fixed-width mode, if it sends `width` bits of each pixel.
+pub fn fixed_bits(width: FixedWidth) -> Int { header_bits + group_size * width }
