@@ -5,17 +5,14 @@ pub module
 
 import ./codec/format
 
-pub type FixedWidth = format.FixedWidth
-
-pub type ByteCount = format.ByteCount
-
-pub type Depth = format.Depth
-
-pub type Height = format.Height
-
-pub type Width = format.Width
-
 pub type Format = format.Format
 pub type BadFormat = format.BadFormat
 pub type Mosaic = format.Mosaic
 pub type Color = format.Color
+
+// The ranges of a Format's fields.
+pub type Width = format.Width
+pub type Height = format.Height
+pub type Depth = format.Depth
+pub type ByteCount = format.ByteCount
+pub type FixedWidth = format.FixedWidth

@@ -1,0 +1,82 @@
+// Watches the output buffer, and chooses how much error each group may have.
+//
+// It never sees a pixel. It's only told a group's zone and size, which the decoder knows too, so
+// each end runs a controller of its own and they arrive at the same settings.
+
+import ./format { FixedWidth, Format, fixed_bits, group_size, header_bits }
+
+// What a group is expected to show. Detail matters least in glare and in darkness.
+pub type Zone = tissue | glare | darkness
+
+pub type Tolerance = Int where 0 <= it <= 1024
+
+// As the buffer fills, the tolerance climbs this ladder, as far as the format's worst error. Two
+// rungs save about a bit a pixel.
+const ladder: [Tolerance; 21] = [
+  0, 1, 2, 3, 4, 6, 8, 12, 16, 24, 32, 48, 64, 96, 128, 192, 256, 384, 512, 768, 1024,
+]
+
+// Tissue stays this many rungs below glare and darkness.
+const tissue_lag = 3
+
+// The settings for one group.
+pub data Plan {
+  tolerance: Tolerance,     // the error that a predicted group may have
+  max_bits: Int,            // If a predicted group would be larger than this, it falls back.
+  fixed_width: FixedWidth,  // what it falls back to
+}
+
+pub type Controller {
+  pub readonly format: Format,
+  pub readonly level: Int = 0,  // the bits that are waiting in the buffer
+
+  // A slot's bits are shared out evenly among a line's groups. Each gets `drain`, and one more
+  // whenever the fractions of a bit that are left over have added up to a whole one.
+  drain: Int,
+  fraction: Int,
+  fractions_so_far: Int = 0,
+
+  top_rung: Int,
+}
+
+pub fn Controller.new(format: Format) -> Controller {
+  Controller {
+    format,
+    drain: 8 * format.slot_bytes / format.group_count(),
+    fraction: 8 * format.slot_bytes % format.group_count(),
+    top_rung: ladder.find(format.worst_error()) else panic("each power of two is on the ladder"),
+  }
+}
+
+// How many more bits the buffer can take.
+pub fn Controller.room(self) -> Int { 8 * @format.buffer_bytes - @level }
+
+pub fn Controller.plan(self, zone: Zone) -> Plan {
+  // The rungs are spread evenly over the levels that the buffer can be at between groups.
+  level_count = 8 * @format.buffer_bytes - fixed_bits(@format.sure_width) + 1
+  strain = @level * (@top_rung + tissue_lag + 1) / level_count
+  rung = if zone is :tissue { max(strain - tissue_lag, 0) } else { min(strain, @top_rung) }
+  tolerance = ladder[rung]
+
+  // The fixed-width mode keeps to the tolerance too, unless there's no room for that.
+  wanted_width = @format.depth - u64(tolerance).bit_width()
+  max_bits = min(fixed_bits(wanted_width), @room())
+  Plan { tolerance, max_bits, fixed_width: (max_bits - header_bits) / group_size }
+}
+
+// Puts a group in the buffer, and lets the cable run for one group's time. The cable can't stop, so
+// if the buffer runs dry it sends zeros. Returns how many it sent.
+pub fn Controller.advance(edit self, bits: Int) -> Int {
+  require 0 <= bits <= @room()
+
+  var sent = @drain
+  @fractions_so_far += @fraction
+  if @fractions_so_far >= @format.group_count() {
+    @fractions_so_far -= @format.group_count()
+    sent += 1
+  }
+
+  waiting = @level + bits
+  @level = max(waiting - sent, 0)
+  max(sent - waiting, 0)
+}

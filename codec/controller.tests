@@ -1,0 +1,44 @@
+// Each group's time drains 64 bits, and the buffer holds 3,200.
+fn controller_at(level: Int) -> Controller {
+  Controller {
+    ..Controller.new(Format.new(400, 400, 10, 200, 400) catch e { panic("{e}") }),
+    level,
+  }
+}
+
+test "an empty buffer loses nothing, even in glare" {
+  plan = controller_at(0).plan(each(Zone.all))
+  expect plan == Plan { tolerance: 0, max_bits: 164, fixed_width: 10 }
+}
+
+test "glare and darkness are loosened first" {
+  zone = each(Zone.glare, :darkness)
+  levels = [196, 197, 787, 788, 1600, 3148]
+  expect levels.map(level => controller_at(level).plan(zone).tolerance) == [0, 1, 3, 4, 16, 64]
+  expect levels.map(level => controller_at(level).plan(:tissue).tolerance) == [0, 0, 0, 1, 6, 64]
+}
+
+test "the fixed width is cut down to the room that's left" {
+  var controller = Controller.new(Format.new(400, 400, 10, 200, 12))
+  expect controller.plan(:tissue) == Plan { tolerance: 0, max_bits: 96, fixed_width: 5 }
+  expect controller.advance(96) == 0 and controller.level == 32
+  expect controller.plan(:tissue) == Plan { tolerance: 16, max_bits: 64, fixed_width: 3 }
+}
+
+test "an idle cable sends a slot of zeros in each line time, spread evenly" {
+  var controller = Controller.new(Format.new(48, 1, 8, 10, 10))
+  var padding = List<Int>()
+  for _ in 0..6 { padding.push(controller.advance(0)) }
+  expect padding == [26, 27, 27, 26, 27, 27]
+}
+
+test "there's always room to fall back" (slot: u8, buffer: u8, groups: List<(Zone, Bool)>) {
+  format = Format.new(48, 1, 12, 8 + Int(slot), 25 + Int(buffer))
+  var controller = Controller.new(format)
+  for (zone, is_noise) in groups {
+    plan = controller.plan(zone)
+    expect fixed_bits(plan.fixed_width) <= plan.max_bits <= controller.room()
+    expect plan.fixed_width >= format.sure_width and plan.tolerance <= format.worst_error()
+    _ = controller.advance(if is_noise { plan.max_bits } else { header_bits })
+  }
+}
