@@ -36,8 +36,15 @@ pub type Controller {
   fraction: Int,
   fractions_so_far: Int = 0,
 
-  top_rung: Int,
+  top_rung: Int where 0 <= it <= 20,
 }
+  // Whatever came before, the buffer has room for one more group in the fixed-width mode.
+  claim 0 <= @level <= 8 * @format.buffer_bytes - fixed_bits(@format.sure_width)
+
+  // The cable takes such a group away as fast as it's made.
+  claim fixed_bits(@format.sure_width) <= @drain <= 8 * @format.slot_bytes
+  claim 0 <= @fraction < @format.group_count() and 0 <= @fractions_so_far < @format.group_count()
+  claim ladder[@top_rung] == @format.worst_error()
 
 pub fn Controller.new(format: Format) -> Controller {
   Controller {
@@ -52,6 +59,13 @@ pub fn Controller.new(format: Format) -> Controller {
 pub fn Controller.room(self) -> Int { 8 * @format.buffer_bytes - @level }
 
 pub fn Controller.plan(self, zone: Zone) -> Plan {
+  // The group fits in the buffer, whether it's predicted or falls back.
+  claim fixed_bits(result.fixed_width) <= result.max_bits <= @room()
+
+  // Neither way is worse than the format promises.
+  claim result.tolerance <= @format.worst_error()
+  claim @format.sure_width <= result.fixed_width <= @format.depth
+
   // The rungs are spread evenly over the levels that the buffer can be at between groups.
   level_count = 8 * @format.buffer_bytes - fixed_bits(@format.sure_width) + 1
   strain = @level * (@top_rung + tissue_lag + 1) / level_count
@@ -67,7 +81,8 @@ pub fn Controller.plan(self, zone: Zone) -> Plan {
 // Puts a group in the buffer, and lets the cable run for one group's time. The cable can't stop, so
 // if the buffer runs dry it sends zeros. Returns how many it sent.
 pub fn Controller.advance(edit self, bits: Int) -> Int {
-  require 0 <= bits <= @room()
+  proved require 0 <= bits <= @room()
+  claim @format == old @format and 0 <= result
 
   var sent = @drain
   @fractions_so_far += @fraction
@@ -79,4 +94,23 @@ pub fn Controller.advance(edit self, bits: Int) -> Int {
   waiting = @level + bits
   @level = max(waiting - sent, 0)
   max(sent - waiting, 0)
+}
+
+// Tissue never has more error than glare or darkness would have had. If it has any, they'd have had
+// more, unless both are at the worst that the format allows.
+pub proof fn tissue_is_loosened_last(controller: Controller, zone: Zone) {
+  require zone is not :tissue
+
+  spec tissue = controller.plan(:tissue).tolerance
+  spec other = controller.plan(zone).tolerance
+
+  claim tissue <= other
+  claim tissue == 0 or tissue < other or tissue == controller.format.worst_error()
+}
+
+// An empty buffer asks for no error.
+pub proof fn starts_exact(controller: Controller, zone: Zone) {
+  require controller.level == 0
+
+  claim controller.plan(zone).tolerance == 0
 }
