@@ -1,0 +1,123 @@
+// The three lines that each end keeps, and the predictions that it makes from them.
+//
+// They hold the pixels as they're decoded, at the encoder too, so both ends predict alike and
+// errors don't add up from line to line.
+
+import ./controller { Zone }
+import ./format { Format, group_size }
+import ./rounding { Lanes }
+
+// Each line has this many spare pixels at each end, so that those at the edge have neighbors.
+const margin = 2
+
+pub type History {
+  pub readonly format: Format,
+  pub readonly row: Int = 0,  // of the current line, in its frame
+  current: List<u16>,
+  above: List<u16>,
+  two_above: List<u16>,
+}
+  where 0 <= row < format.height,
+    current.size == group_size * format.group_count() + 2 * margin,
+    above.size == current.size,
+    two_above.size == current.size
+
+pub fn History.new(format: Format) -> History {
+  line = List.filled(group_size * format.group_count() + 2 * margin, gray(format))
+  History { format, current: line, above: line, two_above: line }
+}
+
+// Copies a camera's line to the current one. A short last group is filled by repeating the last
+// pixel of each color.
+pub fn History.load(edit self, pixels: [u16]) {
+  require pixels.size == @format.width
+
+  @current[margin..margin + pixels.size].copy_from(pixels)
+  for x in margin + pixels.size..@current.size - margin { @current[x] = @current[x - 2] }
+}
+
+pub inline fn History.get(self, group: Int) -> Lanes {
+  require 0 <= group < @format.group_count()
+
+  lanes_at(@current, margin + group_size * group)
+}
+
+pub inline fn History.set(edit self, group: Int, pixels: Lanes) {
+  require 0 <= group < @format.group_count()
+
+  for i in 0..group_size { @current[margin + group_size * group + i] = pixels[i] }
+}
+
+// Predicts each pixel as the median of the nearest three of its color in the lines above: to the
+// left, straight up and to the right. No pixel needs its neighbor in the same group, so a whole
+// group is predicted at once.
+pub inline fn History.predict(self, group: Int) -> Lanes {
+  require 0 <= group < @format.group_count()
+
+  at = margin + group_size * group
+  var predictions = [u16(0); group_size]
+
+  // The first two lines have no such pixels, so they repeat the last two before the group.
+  if @row < 2 {
+    even = @current[at - 2]
+    odd = @current[at - 1]
+    for i in 0..group_size {
+      predictions[i] = if i % 2 == 0 { even } else { odd }
+    }
+
+    return predictions
+  }
+
+  // Greens touch at their corners. Reds and blues are two pixels apart.
+  near_left = lanes_at(@above, at - 1)
+  near_right = lanes_at(@above, at + 1)
+  far_left = lanes_at(@two_above, at - 2)
+  far_right = lanes_at(@two_above, at + 2)
+  up = lanes_at(@two_above, at)
+  green_parity = u16(@format.mosaic.color_at(0, @row) is not :green)
+  for i in 0..group_size {
+    is_green = u16(i) & 1 == green_parity
+    left = if is_green { near_left[i] } else { far_left[i] }
+    right = if is_green { near_right[i] } else { far_right[i] }
+    predictions[i] = max(min(left, right), min(max(left, right), up[i]))
+  }
+
+  predictions
+}
+
+// Moves on to the next line, or after the last to the next frame, which owes nothing to this one.
+pub fn History.finish_line(edit self) {
+  end = @current.size - margin
+  for i in 0..margin {
+    @current[i] = @current[margin + i]
+    @current[end + i] = @current[end - 2 + i]
+  }
+
+  swap(edit @two_above, edit @above)
+  swap(edit @above, edit @current)
+  @current[..margin].fill(gray(@format))
+  @row = (@row + 1) % @format.height
+}
+
+// The line that was finished last.
+pub fn History.last_line(self) -> [u16] { @above[margin..margin + @format.width] }
+
+// A group is in glare if all of its predictions are in the top eighth of the range, and in darkness
+// if all are in the bottom sixteenth.
+pub inline fn zone_of(predictions: Lanes, white: u16) -> Zone {
+  var least = u16.max_value(), most = u16(0)
+  for i in 0..group_size { least = min(least, predictions[i]) }
+  for i in 0..group_size { most = max(most, predictions[i]) }
+  if least >= white - white / 8 { :glare } else if most <= white / 16 { :darkness } else { :tissue }
+}
+
+// What a line's first group is predicted to be, if there are no lines above.
+fn gray(format: Format) -> u16 { format.white() / 2 + 1 }
+
+inline fn lanes_at(line: [u16], at: Int) -> Lanes {
+  require 0 <= at <= line.size - group_size
+
+  var lanes = [u16(0); group_size]
+  for i in 0..group_size { lanes[i] = line[at + i] }
+  lanes
+}
