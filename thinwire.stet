@@ -3,12 +3,25 @@
 
 pub module
 
+import ./codec/controller
+import ./codec/encoder
 import ./codec/format
+import ./codec/line
+
+pub const group_size = format.group_size
 
 pub type Format = format.Format
 pub type BadFormat = format.BadFormat
 pub type Mosaic = format.Mosaic
 pub type Color = format.Color
+
+pub type Encoder = encoder.Encoder
+pub type BadLine = encoder.BadLine
+
+pub type Line = line.Line
+pub type Group = line.Group
+pub type Mode = line.Mode
+pub type Zone = controller.Zone
 
 // The ranges of a Format's fields.
 pub type Width = format.Width

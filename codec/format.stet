@@ -109,6 +109,9 @@ pub fn Format.worst_error(self) -> Int { (1 << (@depth - @sure_width)) / 2 }
 // cable takes to empty a full buffer.
 pub fn Format.delay(self) -> Int { @buffer_bytes.ceil_div(@slot_bytes) }
 
+// A line's bits lie within its own slot and the `delay` slots after it, which have this many bytes.
+pub fn Format.window_bytes(self) -> Int { (1 + @delay()) * @slot_bytes }
+
 fn groups_in(width: Width) -> Int { (width + group_size - 1) / group_size }
 
 // The size of a group in the fixed-width mode, if it sends `width` bits of each pixel.

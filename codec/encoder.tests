@@ -1,0 +1,51 @@
+import ../scenes { Scene }
+
+test "a flat gray frame is only headers of zero, and the cable still runs at its rate" {
+  var encoder = Encoder.new(Format.new(32, 3, 8, slot_bytes: 6, buffer_bytes: 12))
+  for slots in [1, 1, 3, 1] {
+    expect encoder.encode([128; 32]) == List.filled(6 * slots, u8(0))
+    line = try encoder.last_line()
+    expect line.pixels == [128; 32] and line.groups == [Group { bits: 4, buffer_bits: 4 }; 2]
+  }
+}
+
+test "a group that doesn't fit falls back, worked by hand" {
+  // There's room for a header and one bit of each pixel.
+  var encoder = Encoder.new(Format.new(4, 1, 8, 3, 3))
+  expect encoder.last_line() is none
+  expect encoder.encode([255, 0, 127, 128]) == [0b1001_1111, 0b1010_1010, 0b0000_1010, 0, 0, 0]
+  line = try encoder.last_line()
+  expect line.pixels == [192, 64, 64, 192]
+  expect line.groups == [Group { mode: :fixed_width, max_error: 64, bits: 20, buffer_bits: 20 }]
+}
+
+test "pure noise falls back, and stays within the buffer and the worst error" {
+  format = Format.new(64, 20, 10, 32, 64)
+  var encoder = Encoder.new(format), fixed = 0
+  for row in 0..20 {
+    pixels = Scene.noise.line(format, row)
+    _ = encoder.encode(pixels)
+    line = try encoder.last_line()
+    expect line.groups.all(group => group.buffer_bits <= 512 and group.max_error <= 64)
+    for x, pixel in pixels {
+      expect (Int(pixel) - line.pixels[x]).abs() <= line.groups[x / 16].max_error
+    }
+
+    fixed += line.groups.count(group => group.mode is :fixed_width)
+  }
+
+  // A group of noise stays predicted if by luck that's no larger, but most of the 80 don't.
+  expect fixed > 40
+}
+
+test "a bad line is refused, and changes nothing" {
+  format = Format.new(3, 4, 10, 4, 8)
+  var encoder = Encoder.new(format)
+  _ = encoder.encode([1, 900, 3])
+  var untouched = copy encoder
+  expect encoder.encode([]) fails :wrong_width(0)
+  expect encoder.encode([1, 2, 3, 4]) fails :wrong_width(4)
+  expect encoder.encode([1023, 1024, 65_535]) fails :too_bright(1)
+  expect encoder.encode([1023, 0, 7]) == untouched.encode([1023, 0, 7])
+  expect encoder.last_line() == untouched.last_line()
+}

@@ -1,0 +1,39 @@
+// What each end tells its caller about a line.
+
+import ./controller { Controller, Plan, Zone }
+import ./rounding { fixed_error }
+
+pub type Mode = predicted | fixed_width
+
+// How one group of 16 pixels was coded.
+pub data Group {
+  zone: Zone = :tissue,
+  mode: Mode = :predicted,
+  max_error: u16 = 0,    // No pixel of the group is further than this from the camera's.
+  bits: u16 = 0,         // its size on the cable
+  buffer_bits: u32 = 0,  // what the buffer held once the group was in it
+}
+
+// It borrows from the encoder or the decoder, so copy what you need before the next line.
+pub data Line {
+  row: Int,         // from 0 at the top of each frame
+  pixels: [u16],    // as they're decoded
+  groups: [Group],  // Pixel x is in group x / 16.
+}
+
+// Describes a group that's about to go into the buffer.
+pub inline fn describe(
+  controller: Controller,
+  zone: Zone,
+  plan: Plan,
+  mode: Mode,
+  bits: Int,
+) -> Group {
+  max_error = match mode {
+    :predicted => plan.tolerance
+    :fixed_width => fixed_error(controller.format.depth, plan.fixed_width)
+  }
+
+  buffer_bits = u32(controller.level + bits)
+  Group { zone, mode, max_error: u16(max_error), bits: u16(bits), buffer_bits }
+}
