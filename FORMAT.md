@@ -1,0 +1,36 @@
+# What goes down the cable
+Both ends are given the same `Format`, which isn't sent. Every division here rounds down.
+
+## Frames and slots
+The cable carries one *slot* of `slot_bytes` in each line time. A frame is `height + delay` slots, where `delay` is `buffer_bytes / slot_bytes`, rounded up. Each frame starts with an empty buffer, and owes nothing to the one before.
+
+A line is coded in *groups* of 16 pixels. A short last group is filled by repeating the pixel two to the left, and from then on counts as part of the line.
+
+Each group's bits go into the buffer, and then the cable takes that group's share of the slot. After `n` of a line's `g` groups it has taken `8 * slot_bytes * n / g` bits. It takes zeros if the buffer runs dry, and after the last line. Bits fill each byte from its lowest, and a number's lowest bit goes first.
+
+## Predictions
+A pixel is predicted from decoded pixels of its own color.
+- In the first two lines, it's the last pixel of that color before its group, or `2^(depth - 1)` in the first group.
+- Below those, it's the median of three. One is two lines up. For a green, the others are one line up and one pixel to each side. For a red or a blue, they're two lines up and two pixels to each side. A neighbor that's off the line is moved two pixels inward.
+
+A group is in *glare* if all of its predictions are in the top eighth of the range, in *darkness* if all are in the bottom sixteenth, and otherwise it's *tissue*.
+
+## Settings
+A fixed-width group of width `w` has `4 + 16 * w` bits. The *sure width* is the largest `w`, up to the depth, that fits in the smallest share of a slot. Its error is the *worst error*.
+
+The ladder of tolerances is 0, 1, 2, 3, 4, 6, 8, 12, 16, 24 and so on, up to the worst error. With `r` rungs, a buffer of `c` bits that holds `level`, and a sure-width group of `s` bits, the strain is `level * (r + 3) / (c - s + 1)`. Glare and darkness take the rung with that number, counting from 0, and tissue the one three below. Past either end of the ladder, it's the rung at that end.
+
+The *wanted width* is the smallest whose error is within the tolerance. A group is predicted if that takes no more bits than the wanted width would, and fits in the buffer. Otherwise it falls back to the wanted width, or to the largest that fits if that's less.
+
+## Groups
+A group starts with a header of four bits.
+
+| Header | What follows | Declared error |
+|-|-|-|
+| 0 | Nothing. It's predicted, and every code is 0. | The tolerance |
+| 1 to 13 | It's predicted, and each code is split below its `header - 1` low bits. First come the 16 high parts, each as that many zeros and a one, and then the 16 low parts. | The tolerance |
+| 15 | The top `w` bits of each pixel. | `2^(depth - w) / 2` |
+
+A predicted pixel's miss is rounded to the nearest whole number of steps, where a step is `2 * tolerance + 1`. The misses of 0, -1, 1, -2, 2… steps have the codes 0, 1, 2, 3, 4… The split has the fewest low bits `k` for which the codes' sum, divided by `2^k`, is under 32. The decoded pixel is the prediction plus those steps, kept within black and white.
+
+A fixed-width pixel is decoded as its top bits, followed by zeros, plus the declared error.

@@ -1,0 +1,30 @@
+import ./model
+import ./samples { Picture, Setup }
+import ../scenes { Scene }
+import ../thinwire { Encoder, Format }
+
+fn expect_same_as_model(format: Format, pictures: [Picture]) {
+  var encoder = Encoder.new(format)
+  for picture in pictures {
+    frame = picture.lines(format)
+    expected = model.encode_frame(format, frame)
+    var cable = List<u8>()
+    for row, pixels in frame {
+      cable.extend(encoder.encode(pixels))
+      line = encoder.last_line() else panic("a line was just coded")
+      expect line.row == row and line.groups == expected.groups[row]
+      expect line.pixels == expected.lines[row]
+    }
+
+    expect cable == expected.cable
+  }
+}
+
+test "the encoder sends what the model does" (setup: Setup, first: Picture, second: Picture) {
+  expect_same_as_model(setup.format(), [first, second])
+}
+
+test "it does for every scene, on slow and fast cables" {
+  format = Format.new(90, 24, each(8, 10, 12), each(15, 41, 150), buffer_bytes: 90)
+  expect_same_as_model(format, Scene.all.map(scene => Picture.scene(scene)))
+}

@@ -1,0 +1,117 @@
+// A slow, plain encoder, written from FORMAT.md. It has a real queue of bits for its buffer, and
+// shares no code with the package.
+
+import ../thinwire { Format, Group, Zone }
+
+pub data Coded { cable: List<u8>, lines: List<List<u16>>, groups: List<List<Group>> }
+
+pub fn encode_frame(format: Format, frame: [List<u16>]) -> Coded {
+  var buffer = Deque<Bool>(), cable = List<Bool>()
+  var decoded = List<List<Int>>(), groups = List<List<Group>>()
+  count = format.width.ceil_div(16)
+  slot_bits = 8 * format.slot_bytes
+  for y, camera_line in frame {
+    var pixels = camera_line.map(pixel => Int(pixel))
+    while pixels.size % 16 != 0 { pixels.push(pixels[pixels.size - 2]) }
+    decoded.push([])
+    groups.push([])
+
+    for n in 0..count {
+      predictions = List.filled_by(16, i => predict(format, decoded, 16 * n + i, y))
+      choice = code_group(format, buffer.size, pixels[16 * n..16 * n + 16], predictions)
+      for bit in choice.bits { buffer.push_back(bit) }
+      decoded[y].extend(choice.pixels)
+      groups[y].push(Group {
+        ..choice.group,
+        bits: u16(choice.bits.size),
+        buffer_bits: u32(buffer.size),
+      })
+
+      while cable.size < y * slot_bits + slot_bits * (n + 1) / count {
+        cable.push(buffer.pop_front() else false)
+      }
+    }
+  }
+
+  for _ in 0..format.buffer_bytes.ceil_div(format.slot_bytes) * slot_bits {
+    cable.push(buffer.pop_front() else false)
+  }
+
+  expect buffer.size == 0
+  bytes = List.filled_by(cable.size / 8, at => number_of(cable[8 * at..8 * at + 8]))
+  lines = decoded.map(line => line[..format.width].map(pixel => u16(pixel)))
+  Coded { cable: bytes, lines, groups }
+}
+
+fn predict(format: Format, decoded: [List<Int>], x: Int, y: Int) -> Int {
+  if y < 2 {
+    return if x < 16 { 2.pow(format.depth - 1) } else { decoded[y][x / 16 * 16 - 2 + x % 2] }
+  }
+
+  reach = if format.mosaic.name[2 * (y % 2) + x % 2] == 'g' { 1 } else { 2 }
+  left = if x - reach < 0 { x - reach + 2 } else { x - reach }
+  right = if x + reach >= decoded[0].size { x + reach - 2 } else { x + reach }
+  [decoded[y - reach][left], decoded[y - 2][x], decoded[y - reach][right]].sorted()[1]
+}
+
+data Choice { bits: List<Bool>, pixels: List<Int>, group: Group }
+
+fn code_group(format: Format, level: Int, pixels: [Int], predictions: [Int]) -> Choice {
+  range = 2.pow(format.depth)
+  var zone = Zone.tissue
+  if predictions.all(p => 8 * p >= 7 * range) { zone = :glare }
+  if predictions.all(p => 16 * p < range) { zone = :darkness }
+  tolerance = tolerance_at(format, level, zone)
+
+  var width = 1
+  while error_at(format, width) > tolerance { width += 1 }
+
+  step = 2 * tolerance + 1
+  misses = List.filled_by(16, i => (pixels[i] - predictions[i] + tolerance).floor_div(step))
+  bits = rice_bits(misses.map(miss => if miss < 0 { -2 * miss - 1 } else { 2 * miss }))
+  if bits.size <= 4 + 16 * width and level + bits.size <= 8 * format.buffer_bytes {
+    decoded = List.filled_by(16, i => (predictions[i] + misses[i] * step).clamp(0, range - 1))
+    return Choice { bits, pixels: decoded, group: Group { zone, max_error: u16(tolerance) } }
+  }
+
+  while level + 4 + 16 * width > 8 * format.buffer_bytes { width -= 1 }
+  unit = 2.pow(format.depth - width)
+  Choice {
+    bits: bits_of(15, 4) + pixels.flat_map(pixel => bits_of(pixel / unit, width)),
+    pixels: pixels.map(pixel => pixel / unit * unit + unit / 2),
+    group: Group { zone, mode: :fixed_width, max_error: u16(unit / 2) },
+  }
+}
+
+fn tolerance_at(format: Format, level: Int, zone: Zone) -> Int {
+  var sure_width: Int = format.depth
+  while 4 + 16 * sure_width > 8 * format.slot_bytes / format.width.ceil_div(16) { sure_width -= 1 }
+
+  var ladder: List<Int> = [0, 1, 2, 3]
+  while ladder.size < 30 { ladder.push(2 * ladder[ladder.size - 2]) }
+  ladder.retain(rung => rung <= error_at(format, sure_width))
+
+  strain = level * (ladder.size + 3) / (8 * format.buffer_bytes - (4 + 16 * sure_width) + 1)
+  ladder[(if zone is :tissue { strain - 3 } else { strain }).clamp(0, ladder.size - 1)]
+}
+
+fn error_at(format: Format, width: Int) -> Int { 2.pow(format.depth - width) / 2 }
+
+fn rice_bits(codes: [Int]) -> List<Bool> {
+  if codes.all(code => code == 0) { return bits_of(0, 4) }
+
+  var k = 0
+  while codes.sum() / 2.pow(k) >= 32 { k += 1 }
+  highs = codes.flat_map(code => List.filled(code / 2.pow(k), false) + [true])
+  bits_of(k + 1, 4) + highs + codes.flat_map(code => bits_of(code, k))
+}
+
+fn bits_of(number: Int, count: Int) -> List<Bool> {
+  List.filled_by(count, i => number / 2.pow(i) % 2 == 1)
+}
+
+fn number_of(bits: [Bool]) -> u8 {
+  var number = 0
+  for bit in reverse bits { number = 2 * number + Int(bit) }
+  u8(number)
+}

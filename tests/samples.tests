@@ -1,0 +1,52 @@
+// Generated formats and frames, small enough to run many of, and with buffers that fill.
+
+import random
+import ../scenes { Scene }
+import ../thinwire { Depth, Format, Mosaic }
+
+pub data Setup {
+  width: Int where 2 <= it <= 70,
+  height: Int where 1 <= it <= 9,
+  depth: Depth,
+  mosaic: Mosaic,
+  extra_slot_bytes: Int where 0 <= it <= 120,  // beyond the least that's allowed
+  extra_buffer_bytes: Int where 0 <= it <= 200,
+}
+
+pub fn Setup.format(self) -> Format {
+  groups = @width.ceil_div(16)
+  slot_bytes = (20 * groups).ceil_div(8) + @extra_slot_bytes
+  sure_width = min(@depth, (8 * slot_bytes / groups - 4) / 16)
+  Format.new(@width, @height, @depth, slot_bytes, 2 * sure_width + 1 + @extra_buffer_bytes, @mosaic)
+}
+
+pub type Picture = scene(Scene) | patches(seed: u32)
+
+pub fn Picture.lines(self, format: Format) -> List<List<u16>> {
+  match self {
+    :scene(scene) => List.filled_by(format.height, row => scene.line(format, row))
+    :patches(seed) => patches(format, seed)
+  }
+}
+
+// Patches that are black, white, gray or at the edge of a zone, with any amount of noise.
+fn patches(format: Format, seed: u32) -> List<List<u16>> {
+  var rng = random.new(seed), lines = List<List<u16>>()
+  white = Int(format.white())
+  levels = [0, white / 16, white / 2, white - white / 8, white]
+  var bases = List.filled(format.width, 0), spreads = List.filled(format.width, 0)
+  for row in 0..format.height {
+    for start in 0..format.width by 24 {
+      if row > 0 and rng.below(4) > 0 { continue }
+      end = min(start + 24, format.width)
+      bases[start..end].fill(levels[rng.below(5)])
+      spreads[start..end].fill(2.pow(rng.below(format.depth + 1)) / 2)
+    }
+
+    lines.push(List.filled_by(format.width, x => {
+      u16((bases[x] + rng.below(2 * spreads[x] + 1) - spreads[x]).clamp(0, white))
+    }))
+  }
+
+  lines
+}
