@@ -3,7 +3,7 @@
 ## Open questions about the spec
 - **It gives no sizes or rates.** The caller chooses the picture's size, the bits in a pixel, the cable's rate and the buffer's size. A cable that's too slow for one bit a pixel is refused.
 - **Is there a pause between frames?** We assume that there is, as on most sensors. The cable runs on for a few line times after a frame's last line, and so empties the buffer.
-- **Can the cable flip bits?** The spec doesn't say so, so there's no checksum. The decoder reports what no encoder could have sent, but other damage gives wrong pixels until the frame ends.
+- **Can the cable flip bits?** The spec doesn't say so, so there's no checksum. If a group is too large or has impossible codes, the decoder reports the rest of the frame's lines as lost. Other damage gives wrong pixels, without a report, until the frame ends. A byte that's dropped or added isn't recovered from, since nothing marks a frame's start.
 - **What are glare and darkness?** We take a group for glare if all of its predictions are in the top eighth of the range, and for darkness if all are in the bottom sixteenth.
 
 ## Rules that must always hold

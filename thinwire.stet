@@ -4,6 +4,7 @@
 pub module
 
 import ./codec/controller
+import ./codec/decoder
 import ./codec/encoder
 import ./codec/format
 import ./codec/line
@@ -17,6 +18,9 @@ pub type Color = format.Color
 
 pub type Encoder = encoder.Encoder
 pub type BadLine = encoder.BadLine
+
+pub type Decoder = decoder.Decoder
+pub type Received = decoder.Received
 
 pub type Line = line.Line
 pub type Group = line.Group

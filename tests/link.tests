@@ -1,0 +1,136 @@
+// The rules in NOTES.md, checked from the camera to the far end of the cable.
+
+import ./samples { Picture, Setup }
+import ../scenes { Scene }
+import ../thinwire { Decoder, Encoder, Format, Group, Received }
+
+// A line that's kept. A lost one has no pixels or groups.
+data Kept { row: Int, pixels: List<u16> = [], groups: List<Group> = [] }
+
+fn keep(received: Received) -> Kept {
+  match received {
+    :decoded(line) => Kept { row: line.row, pixels: copy line.pixels, groups: copy line.groups }
+    :lost(row) => Kept { row }
+  }
+}
+
+data Video { camera: List<List<u16>>, cable: List<u8>, promised: List<Kept> }
+
+fn film(format: Format, pictures: [Picture]) -> Video {
+  var encoder = Encoder.new(format), cable = List<u8>(), promised = List<Kept>()
+  camera = pictures.flat_map(picture => picture.lines(format))
+  for i, pixels in camera {
+    bytes = encoder.encode(pixels)
+    slots = if (i + 1) % format.height == 0 { 1 + format.delay() } else { 1 }
+    expect bytes.size == slots * format.slot_bytes
+    cable.extend(bytes)
+    promised.push(keep(:decoded(encoder.last_line() else panic("a line was just coded"))))
+  }
+
+  Video { camera, cable, promised }
+}
+
+fn decode_all(format: Format, cable: [u8], piece_size: Int) -> List<Kept> {
+  var decoder = Decoder.new(format), lines = List<Kept>()
+  for piece in cable.chunks(piece_size) {
+    decoder.decode(piece, received => lines.push(keep(received)))
+  }
+
+  lines
+}
+
+fn expect_rules(format: Format, pictures: [Picture], piece_size: Int) {
+  video = film(format, pictures)
+  lines = decode_all(format, video.cable, piece_size)
+  expect lines == video.promised and lines.size == video.camera.size
+  for i, line in lines {
+    expect line.row == i % format.height and line.pixels.size == format.width
+    for group in line.groups {
+      expect group.buffer_bits <= 8 * format.buffer_bytes
+      expect group.max_error <= format.worst_error()
+    }
+
+    for x, pixel in line.pixels {
+      expect (Int(pixel) - video.camera[i][x]).abs() <= line.groups[x / 16].max_error
+      expect pixel <= format.white()
+    }
+  }
+}
+
+test "the rules hold for any format and pictures" (
+  setup: Setup,
+  a: Picture,
+  b: Picture,
+  piece: u8,
+) {
+  expect_rules(setup.format(), [a, b], 1 + Int(piece))
+}
+
+test "they hold for every scene on the slowest cable, with the smallest buffer" {
+  format = Format.new(each(2, 16, 17, 100), 12, each(8, 12), 18, 25)
+  expect_rules(format, Scene.all.map(scene => Picture.scene(scene)), 1000)
+  slowest = Format.new(format.width, 12, format.depth, (20 * format.group_count()).ceil_div(8), 3)
+  expect_rules(slowest, Scene.all.map(scene => Picture.scene(scene)), 1)
+}
+
+test "a line comes out with the last byte of the slot that's `delay` after its own" (setup: Setup) {
+  format = setup.format()
+  var decoder = Decoder.new(format), times = List<Int>()
+  for i, byte in film(format, [:scene(:noise), :scene(:chart)]).cable {
+    decoder.decode([byte], _ => times.push(i + 1))
+  }
+
+  delay = format.buffer_bytes.ceil_div(format.slot_bytes)
+  expect times == List.filled_by(2 * format.height, i => {
+    frame_start = i / format.height * (format.height + delay)
+    (frame_start + i % format.height + delay + 1) * format.slot_bytes
+  })
+}
+
+test "a cable that can carry every bit loses nothing, even of noise" {
+  format = Format.new(32, 6, 12, 49, 25)
+  video = film(format, [:scene(:noise), :scene(:checkers)])
+  expect decode_all(format, video.cable, 7).map(line => line.pixels) == video.camera
+}
+
+test "an impossible group loses the rest of its frame, and the next frame is whole" {
+  // The cable is fast enough that each line starts with its slot.
+  format = Format.new(16, 4, 8, 17, 17)
+  video = film(format, [:scene(:chart), :scene(:tunnel)])
+  var cable = copy video.cable
+  cable[17] = (cable[17] & 0xf0) | 14
+  expect decode_all(format, cable, 5)
+    == video.promised[..1]
+      + [Kept { row: 1 }, Kept { row: 2 }, Kept { row: 3 }]
+      + video.promised[4..]
+}
+
+test "a miss that no pixel could have loses its line" {
+  // The first code has six low bits and a high part of 8, so it's 512.
+  format = Format.new(16, 1, 8, 17, 17)
+  var cable = List.filled(34, u8(0))
+  cable[..4].copy_from([0x07, 0xf0, 0xff, 0x0f])
+  expect decode_all(format, cable, 34) == [Kept { row: 0 }]
+}
+
+test "damage skips no line, and ends with its frame" (setup: Setup, a: Picture, flips: List<u32>) {
+  format = setup.format()
+  video = film(format, [a, :scene(:burst)])
+  var cable = copy video.cable
+  for flip in flips {
+    cable[Int(flip) / 8 % (cable.size / 2)] ^= u8(1) << (Int(flip) % 8)
+  }
+
+  lines = decode_all(format, cable, 50)
+  expect lines.map(line => line.row) == video.promised.map(line => line.row)
+  expect lines[format.height..] == video.promised[format.height..]
+}
+
+test "any bytes at all give pixels that are in range" (setup: Setup, pattern: List<u8>, first: u8) {
+  format = setup.format()
+  bytes = [first] + pattern
+  size = (format.height + format.delay()) * format.slot_bytes
+  lines = decode_all(format, List.filled_by(size, i => bytes[i % bytes.size]), 64)
+  expect lines.size == format.height
+  expect lines.all(line => line.pixels.all(pixel => pixel <= format.white()))
+}
