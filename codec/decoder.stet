@@ -1,11 +1,10 @@
 // The far end of the cable.
 
-import ./bits { spare_bytes }
 import ./controller { Controller }
 import ./format { Format, fixed_bits, group_size }
 import ./history { History, zone_of }
 import ./line { Group, Line, Mode, describe }
-import ./packing { is_fixed_at, read_fixed, read_predicted }
+import ./packing { group_reach, is_fixed_at, read_fixed, read_predicted }
 import ./rounding { add_misses, are_possible, from_top_bits }
 
 // Each line that was sent arrives as one of these. A line is only lost if the bytes were damaged on
@@ -28,7 +27,7 @@ pub fn Decoder.new(format: Format) -> Decoder {
     controller: Controller.new(format),
     history: History.new(format),
     groups: List.filled(format.group_count(), Group {}),
-    window: List.filled(format.window_bytes() + spare_bytes, 0),
+    window: List.filled(format.window_bytes() + group_reach, 0),
   }
 }
 

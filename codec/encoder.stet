@@ -1,11 +1,11 @@
 // The camera's end of the cable.
 
-import ./bits { BitWriter, spare_bytes }
+import ./bits { BitWriter }
 import ./controller { Controller }
 import ./format { Format, fixed_bits }
 import ./history { History, zone_of }
 import ./line { Group, Line, Mode, describe }
-import ./packing { layout_of, put_fixed, put_predicted }
+import ./packing { group_reach, layout_of, put_fixed, put_predicted }
 import ./rounding { add_misses, from_top_bits, round_misses, top_bits }
 
 pub type BadLine = wrong_width(pixels: Int) | too_bright(x: Int)
@@ -34,7 +34,7 @@ pub fn Encoder.new(format: Format) -> Encoder {
     controller: Controller.new(format),
     history: History.new(format),
     groups: List.filled(format.group_count(), Group {}),
-    output: List.filled(format.window_bytes() + spare_bytes, 0),
+    output: List.filled(format.window_bytes() + group_reach, 0),
   }
 }
 

@@ -32,6 +32,13 @@ pub fn Mosaic.color_at(self, x: Int, y: Int) -> Color {
   tile[2 * y.floor_mod(2) + x.floor_mod(2)]
 }
 
+// Whether a line's first pixel is green. If it isn't, its second is.
+pub fn Mosaic.starts_green(self, y: Size) -> Bool {
+  claim result == (@color_at(0, y) is :green) and result != (@color_at(1, y) is :green)
+
+  (self is :grbg | :gbrg) == (y % 2 == 0)
+}
+
 pub type BadFormat =
   | bad_width
   | bad_height

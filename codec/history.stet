@@ -3,12 +3,20 @@
 // They hold the pixels as they're decoded, at the encoder too, so both ends predict alike and
 // errors don't add up from line to line.
 
+import arrays
 import ./controller { Zone }
 import ./format { Format, group_size }
 import ./rounding { Lanes }
 
 // Each line has this many spare pixels at each end, so that those at the edge have neighbors.
 const margin = 2
+
+// All ones in the lanes that are green, for a line that starts with another color and for one that
+// starts with green. An `if` on the lane's number would keep the loop from being one vector.
+const green_masks: [Lanes; 2] = [
+  arrays.filled_by(i => if i % 2 == 1 { 0xffff } else { 0 }),
+  arrays.filled_by(i => if i % 2 == 0 { 0xffff } else { 0 }),
+]
 
 pub type History {
   pub readonly format: Format,
@@ -74,11 +82,10 @@ pub inline fn History.predict(self, group: Int) -> Lanes {
   far_left = lanes_at(@two_above, at - 2)
   far_right = lanes_at(@two_above, at + 2)
   up = lanes_at(@two_above, at)
-  green_parity = u16(@format.mosaic.color_at(0, @row) is not :green)
+  greens = green_masks[Int(@format.mosaic.starts_green(@row))]
   for i in 0..group_size {
-    is_green = u16(i) & 1 == green_parity
-    left = if is_green { near_left[i] } else { far_left[i] }
-    right = if is_green { near_right[i] } else { far_right[i] }
+    left = (near_left[i] & greens[i]) | (far_left[i] & ~greens[i])
+    right = (near_right[i] & greens[i]) | (far_right[i] & ~greens[i])
     predictions[i] = max(min(left, right), min(max(left, right), up[i]))
   }
 

@@ -7,7 +7,7 @@
 //
 // The split leaves the high parts so small that they and the header are one run of bits.
 
-import ./bits { BitWriter, bits_at }
+import ./bits { BitWriter, bits_at, max_run, spare_bytes }
 import ./format { FixedWidth, fixed_bits, group_size, header_bits }
 import ./rounding { Lanes }
 
@@ -16,6 +16,9 @@ const fixed_header = 15
 
 // The most that a group's high parts add up to.
 const max_high_sum = 31
+
+// A group is read or written only within this many bytes of its first.
+pub const group_reach = 40
 
 type LowWidth = Int where 0 <= it <= 12
 
@@ -40,6 +43,8 @@ pub inline fn put_predicted(
   codes: Lanes,
   layout: Layout,
 ) {
+  require writer.at / 8 + group_reach <= bytes.size
+
   if layout.bits == header_bits { return writer.put(edit bytes, all_zero_header, header_bits) }
 
   low_width = layout.low_width
@@ -47,29 +52,35 @@ pub inline fn put_predicted(
   for i in 0..group_size { highs[i] = codes[i] >> low_width }
   for i in 0..group_size { lows[i] = codes[i] & u16((1 << low_width) - 1) }
 
-  var unary = u64(0)
-  for i in reverse 0..group_size { unary = ((unary <<% 1) | 1) <<% Int(highs[i] & max_high_sum) }
-  run = (unary <<% header_bits) | u64(low_width + 1)
+  run = (to_unary(highs) <<% header_bits) | u64(low_width + 1)
   writer.put(edit bytes, run, layout.bits - group_size * low_width)
   put_lanes(edit writer, edit bytes, lows, low_width)
 }
 
 pub inline fn put_fixed(edit writer: BitWriter, edit bytes: [u8], codes: Lanes, width: FixedWidth) {
+  require writer.at / 8 + group_reach <= bytes.size
+
   writer.put(edit bytes, fixed_header, header_bits)
   put_lanes(edit writer, edit bytes, codes, width)
 }
 
 pub inline fn is_fixed_at(bytes: [u8], at: Size) -> Bool {
+  require at / 8 + group_reach <= bytes.size
+
   bits_at(bytes, at, header_bits) == fixed_header
 }
 
 pub inline fn read_fixed(bytes: [u8], at: Size, width: FixedWidth) -> Lanes {
+  require at / 8 + group_reach <= bytes.size
+
   read_lanes(bytes, at + header_bits, width)
 }
 
 // Reads a predicted group into `codes`, and returns its size. Returns none if it isn't one, or if
 // it's larger than `max_bits`.
 pub inline fn read_predicted(bytes: [u8], at: Size, max_bits: Int, edit codes: Lanes) -> Int? {
+  require at / 8 + group_reach <= bytes.size
+
   run = bits_at(bytes, at, header_bits + group_size + max_high_sum)
   header = Int(run % (1 << header_bits))
   if header == all_zero_header {
@@ -77,17 +88,10 @@ pub inline fn read_predicted(bytes: [u8], at: Size, max_bits: Int, edit codes: L
     return header_bits
   }
 
-  var unary = run >> header_bits
+  unary = run >> header_bits
   if unary.count_ones() < group_size { return none }
 
-  var highs = [u16(0); group_size], end = 0
-  for i in 0..group_size {
-    one_at = unary.trailing_zeros()
-    highs[i] = u16.wrap(one_at - end)
-    end = one_at + 1
-    unary &= unary -% 1
-  }
-
+  (highs, end) = from_unary(unary)
   bits = header_bits + end + group_size * (header - 1)
   if bits > min(max_bits, fixed_bits(12)) { return none }
 
@@ -97,26 +101,91 @@ pub inline fn read_predicted(bytes: [u8], at: Size, max_bits: Int, edit codes: L
   bits
 }
 
-// Writes 16 numbers of one width, four to a run.
+// Returns each number as that many zeros and a one. They add up to no more than `max_high_sum`.
+inline fn to_unary(highs: Lanes) -> u64 {
+  quarters = join(highs, 16)
+  var words = [u64(0); 4], sizes = [u64(4); 4]
+  for lane in reverse 0..4 {
+    for i in 0..4 {
+      zeros = (quarters[i] >> (16 * lane)) & max_high_sum
+      words[i] = ((words[i] <<% 1) | 1) <<% Int(zeros)
+      sizes[i] +%= zeros
+    }
+  }
+
+  var unary = words[3]
+  for i in reverse 0..3 { unary = (unary <<% Int(sizes[i] & 63)) | words[i] }
+  unary
+}
+
+// Returns the number of zeros before each of the first 16 ones, and how many bits those take.
+inline fn from_unary(unary: u64) -> (Lanes, Int) {
+  require unary.count_ones() >= group_size
+
+  // The positions are gathered in words, since it's slow to put them in a vector one at a time.
+  var rest = unary, quarters = [u64(0); 4], end = 0
+  for i in 0..4 {
+    start = end
+    var ones = u64(0)
+    for lane in 0..4 {
+      end = rest.trailing_zeros() + 1
+      ones |= u64(rest.trailing_zeros()) <<% (16 * lane)
+      rest &= rest -% 1
+    }
+
+    // Each run of zeros starts just after the one before it.
+    quarters[i] = ones -% (((ones +% 0x0001_0001_0001) <<% 16) | u64(start))
+  }
+
+  (split(quarters, 16), end)
+}
+
+// Writes 16 numbers of one width, in two runs if they fit and otherwise in four.
 inline fn put_lanes(edit writer: BitWriter, edit bytes: [u8], lanes: Lanes, width: LowWidth) {
-  var pairs = [u32(0); 8], runs = [u64(0); 4]
+  require writer.at / 8 + 3 * 6 + spare_bytes <= bytes.size
+
+  quarters = join(lanes, width)
+  if 8 * width <= max_run {
+    for i in 0..2 {
+      writer.put(edit bytes, quarters[2 * i] | (quarters[2 * i + 1] <<% (4 * width)), 8 * width)
+    }
+  } else {
+    for i in 0..4 { writer.put(edit bytes, quarters[i], 4 * width) }
+  }
+}
+
+inline fn read_lanes(bytes: [u8], at: Size, width: LowWidth) -> Lanes {
+  require at / 8 + 3 * 6 + spare_bytes <= bytes.size
+
+  var words = [u64(0); 4], skips = [u64(0); 4], quarters = [u64(0); 4]
+  for i in 0..4 { words[i] = bytes.load_le64((at + i * 4 * width) / 8) }
+  for i in 0..4 { skips[i] = (u64(at) +% u64(i) *% u64(4 * width)) % 8 }
+  for i in 0..4 { quarters[i] = words[i] >> Int(skips[i] & 7) }
+  split(quarters, width)
+}
+
+type JoinWidth = Int where 0 <= it <= 16
+
+// Puts each four numbers, which fit in `width` bits, side by side in one word.
+inline fn join(lanes: Lanes, width: JoinWidth) -> [u64; 4] {
+  var pairs = [u32(0); 8], quarters = [u64(0); 4]
   for i in 0..8 {
     pairs[i] = u32(lanes[2 * i]) | (u32(lanes[2 * i + 1]) <<% width)
   }
 
   for i in 0..4 {
-    runs[i] = u64(pairs[2 * i]) | (u64(pairs[2 * i + 1]) <<% (2 * width))
+    quarters[i] = u64(pairs[2 * i]) | (u64(pairs[2 * i + 1]) <<% (2 * width))
   }
 
-  for i in 0..4 { writer.put(edit bytes, runs[i], 4 * width) }
+  quarters
 }
 
-inline fn read_lanes(bytes: [u8], at: Size, width: LowWidth) -> Lanes {
-  var runs = [u64(0); 4], pairs = [u32(0); 8], lanes = [u16(0); group_size]
-  for i in 0..4 { runs[i] = bits_at(bytes, at + i * 4 * width, 4 * width) }
+// Undoes `join`, and ignores any bits above the four numbers.
+inline fn split(quarters: [u64; 4], width: JoinWidth) -> Lanes {
+  var pairs = [u32(0); 8], lanes = [u16(0); group_size]
   for i in 0..4 {
-    pairs[2 * i] = u32.wrap(runs[i])
-    pairs[2 * i + 1] = u32.wrap(runs[i] >> (2 * width))
+    pairs[2 * i] = u32.wrap(quarters[i])
+    pairs[2 * i + 1] = u32.wrap(quarters[i] >> (2 * width))
   }
 
   for i in 0..8 {
