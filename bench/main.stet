@@ -3,37 +3,39 @@
 import thinwire { Decoder, Encoder, Format }
 import ../scenes { Scene }
 
-const frames = 300
-const distinct_frames = 10  // enough that the processor can't learn their branches
+const passes = 30
+const frames = 10  // in a pass, which is enough that the processor can't learn their branches
 
-fn speed(format: Format, start: MonotonicTime) -> Text {
-  pixels = F64(frames * format.width * format.height)
-  (pixels / (Clock.monotonic() - start).float_seconds() / 1e6).to_fixed(0)
+// Returns the speed of the fastest pass, since other work on the machine can only slow one down.
+fn megapixels_a_second<E>(format: Format, pass: fn() fails E) -> Text {
+  var best = 1h
+  for _ in 0..passes {
+    start = Clock.monotonic()
+    pass()
+    best = min(best, Clock.monotonic() - start)
+  }
+
+  (F64(frames * format.width * format.height) / best.float_seconds() / 1e6).to_fixed(0)
 }
 
 fn time(scene: Scene, format: Format) {
-  lines = List.filled_by(distinct_frames * format.height, i => {
+  lines = List.filled_by(frames * format.height, i => {
     scene.line(format, i % format.height, i / format.height)
   })
 
   var encoder = Encoder.new(format), cable = List<u8>()
-  encode_start = Clock.monotonic()
-  for _ in 0..frames / distinct_frames {
+  encoding = megapixels_a_second(format, () => {
     cable.clear()
     for line in lines { cable.extend(encoder.encode(line)) }
-  }
-
-  encode_speed = speed(format, encode_start)
+  })
 
   var decoder = Decoder.new(format), decoded = 0
-  decode_start = Clock.monotonic()
-  for _ in 0..frames / distinct_frames {
+  decoding = megapixels_a_second(format, () => {
     decoder.decode(cable, received => if received is :decoded(_) { decoded += 1 })
-  }
+  })
 
-  decode_speed = speed(format, decode_start)
   Console.print(
-    "{scene.name}: {decoded} lines, encoded at {encode_speed} and decoded at {decode_speed} Mpixel/s"
+    "{scene.name}: {decoded} lines, encoded at {encoding}, decoded at {decoding} Mpixel/s"
   )
 }
 
