@@ -3,11 +3,13 @@
 // It never sees a pixel. It's only told a group's zone and size, which the decoder knows too, so
 // each end runs a controller of its own and they arrive at the same settings.
 
-import ./format { FixedWidth, Format, fixed_bits, group_size, header_bits }
+import ./format { FixedWidth, Format, fixed_bits, group_size, header_bits, max_bytes }
 
 // What a group is expected to show. Detail matters least in glare and in darkness.
 pub type Zone = tissue | glare | darkness
 
+pub type BitCount = Int where 0 <= it <= 8 * max_bytes
+pub type GroupBits = Int where 0 <= it <= fixed_bits(12)
 pub type Tolerance = Int where 0 <= it <= 1024
 
 // As the buffer fills, the tolerance climbs this ladder, as far as the format's worst error. Two
@@ -22,19 +24,23 @@ const tissue_lag = 3
 // The settings for one group.
 pub data Plan {
   tolerance: Tolerance,     // the error that a predicted group may have
-  max_bits: Int,            // If a predicted group would be larger than this, it falls back.
+  max_bits: GroupBits,      // If a predicted group would be larger than this, it falls back.
   fixed_width: FixedWidth,  // what it falls back to
 }
 
 pub type Controller {
   pub readonly format: Format,
-  pub readonly level: Int = 0,  // the bits that are waiting in the buffer
+  pub readonly level: BitCount = 0,  // what's waiting in the buffer
+
+  // How far up the ladder the level was one group ago. Since it's a group late, the processor can
+  // start on a group before it knows the size of the one before.
+  strain: Int where 0 <= it <= 23 = 0,
 
   // A slot's bits are shared out evenly among a line's groups. Each gets `drain`, and one more
   // whenever the fractions of a bit that are left over have added up to a whole one.
-  drain: Int,
-  fraction: Int,
-  fractions_so_far: Int = 0,
+  drain: BitCount,
+  fraction: BitCount,
+  fractions_so_far: BitCount = 0,
 
   top_rung: Int where 0 <= it <= 20,
 }
@@ -44,6 +50,7 @@ pub type Controller {
   // The cable takes such a group away as fast as it's made.
   claim fixed_bits(@format.sure_width) <= @drain <= 8 * @format.slot_bytes
   claim 0 <= @fraction < @format.group_count() and 0 <= @fractions_so_far < @format.group_count()
+  claim @strain <= @top_rung + tissue_lag
   claim ladder[@top_rung] == @format.worst_error()
 
 pub fn Controller.new(format: Format) -> Controller {
@@ -66,25 +73,26 @@ pub fn Controller.plan(self, zone: Zone) -> Plan {
   claim result.tolerance <= @format.worst_error()
   claim @format.sure_width <= result.fixed_width <= @format.depth
 
-  // The rungs are spread evenly over the levels that the buffer can be at between groups.
-  level_count = 8 * @format.buffer_bytes - fixed_bits(@format.sure_width) + 1
-  strain = @level * (@top_rung + tissue_lag + 1) / level_count
-  rung = if zone is :tissue { max(strain - tissue_lag, 0) } else { min(strain, @top_rung) }
+  rung = if zone is :tissue { max(@strain - tissue_lag, 0) } else { min(@strain, @top_rung) }
   tolerance = ladder[rung]
 
   // The fixed-width mode keeps to the tolerance too, unless there's no room for that.
   wanted_width = @format.depth - u64(tolerance).bit_width()
   max_bits = min(fixed_bits(wanted_width), @room())
-  Plan { tolerance, max_bits, fixed_width: (max_bits - header_bits) / group_size }
+  Plan { tolerance, max_bits, fixed_width: (max_bits - header_bits).floor_div(group_size) }
 }
 
 // Puts a group in the buffer, and lets the cable run for one group's time. The cable can't stop, so
 // if the buffer runs dry it sends zeros. Returns how many it sent.
-pub fn Controller.advance(edit self, bits: Int) -> Int {
-  proved require 0 <= bits <= @room()
-  claim @format == old @format and 0 <= result
+pub fn Controller.advance(edit self, bits: GroupBits) -> BitCount {
+  proved require bits <= @room()
+  claim @format == old @format
 
-  var sent = @drain
+  // The rungs are spread evenly over the levels that the buffer can be at between groups.
+  level_count = 8 * @format.buffer_bytes - fixed_bits(@format.sure_width) + 1
+  @strain = @level * (@top_rung + tissue_lag + 1) / level_count
+
+  var sent: Int = @drain
   @fractions_so_far += @fraction
   if @fractions_so_far >= @format.group_count() {
     @fractions_so_far -= @format.group_count()
@@ -108,9 +116,12 @@ pub proof fn tissue_is_loosened_last(controller: Controller, zone: Zone) {
   claim tissue == 0 or tissue < other or tissue == controller.format.worst_error()
 }
 
-// An empty buffer asks for no error.
-pub proof fn starts_exact(controller: Controller, zone: Zone) {
-  require controller.level == 0
+// If the buffer was empty before one group, the next is asked for no error.
+pub fn an_empty_buffer_is_exact(empty: Controller, bits: GroupBits, zone: Zone) -> Bool {
+  require empty.level == 0, bits <= empty.room()
+  claim result
 
-  claim controller.plan(zone).tolerance == 0
+  var controller = copy empty
+  _ = controller.advance(bits)
+  controller.plan(zone).tolerance == 0
 }

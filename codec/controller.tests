@@ -1,9 +1,9 @@
-// Each group's time drains 64 bits, and the buffer holds 3,200.
+// A controller whose buffer of 3,200 bits was at this level one group ago.
 fn controller_at(level: Int) -> Controller {
-  Controller {
-    ..Controller.new(Format.new(400, 400, 10, 200, 400) catch e { panic("{e}") }),
-    level,
-  }
+  format = Format.new(400, 400, 10, 200, 400) catch e { panic("{e}") }
+  var controller = Controller { ..Controller.new(format), level }
+  _ = controller.advance(header_bits)
+  controller
 }
 
 test "an empty buffer loses nothing, even in glare" {
@@ -22,6 +22,10 @@ test "the fixed width is cut down to the room that's left" {
   var controller = Controller.new(Format.new(400, 400, 10, 200, 12))
   expect controller.plan(:tissue) == Plan { tolerance: 0, max_bits: 96, fixed_width: 5 }
   expect controller.advance(96) == 0 and controller.level == 32
+  expect controller.plan(:tissue) == Plan { tolerance: 0, max_bits: 64, fixed_width: 3 }
+
+  // The tolerance follows a group later.
+  expect controller.advance(64) == 0 and controller.level == 32
   expect controller.plan(:tissue) == Plan { tolerance: 16, max_bits: 64, fixed_width: 3 }
 }
 

@@ -157,10 +157,12 @@ inline fn put_lanes(edit writer: BitWriter, edit bytes: [u8], lanes: Lanes, widt
 inline fn read_lanes(bytes: [u8], at: Size, width: LowWidth) -> Lanes {
   require at / 8 + 3 * 6 + spare_bytes <= bytes.size
 
-  var words = [u64(0); 4], skips = [u64(0); 4], quarters = [u64(0); 4]
-  for i in 0..4 { words[i] = bytes.load_le64((at + i * 4 * width) / 8) }
-  for i in 0..4 { skips[i] = (u64(at) +% u64(i) *% u64(4 * width)) % 8 }
-  for i in 0..4 { quarters[i] = words[i] >> Int(skips[i] & 7) }
+  var quarters = [u64(0); 4]
+  for i in 0..4 {
+    start = at + i * 4 * width
+    quarters[i] = bytes.load_le64(start >> 3) >> (start & 7)
+  }
+
   split(quarters, width)
 }
 

@@ -76,8 +76,8 @@ inline fn round_miss(pixel: u16, prediction: u16, tolerance: Tolerance, reciproc
 
   // The reciprocal was rounded down, so this quotient may be one too small.
   estimate = u16.wrap((u32(distance) *% u32(reciprocal)) >> 16)
-  steps = estimate +% u16(distance -% estimate *% step >= step)
-  (steps +% steps).saturating_sub(u16(pixel < prediction))
+  steps = if distance -% estimate *% step >= step { estimate +% 1 } else { estimate }
+  if pixel < prediction { (steps +% steps).saturating_sub(1) } else { steps +% steps }
 }
 
 // Rounding can overshoot black or white, and the real pixel is then nearer to that end.

@@ -8,6 +8,7 @@ pub data Coded { cable: List<u8>, lines: List<List<u16>>, groups: List<List<Grou
 pub fn encode_frame(format: Format, frame: [List<u16>]) -> Coded {
   var buffer = Deque<Bool>(), cable = List<Bool>()
   var decoded = List<List<Int>>(), groups = List<List<Group>>()
+  var earlier_level = 0
   count = format.width.ceil_div(16)
   slot_bits = 8 * format.slot_bytes
   for y, camera_line in frame {
@@ -18,7 +19,9 @@ pub fn encode_frame(format: Format, frame: [List<u16>]) -> Coded {
 
     for n in 0..count {
       predictions = List.filled_by(16, i => predict(format, decoded, 16 * n + i, y))
-      choice = code_group(format, buffer.size, pixels[16 * n..16 * n + 16], predictions)
+      group = pixels[16 * n..16 * n + 16]
+      choice = code_group(format, buffer.size, earlier_level, group, predictions)
+      earlier_level = buffer.size
       for bit in choice.bits { buffer.push_back(bit) }
       decoded[y].extend(choice.pixels)
       groups[y].push(Group {
@@ -56,12 +59,18 @@ fn predict(format: Format, decoded: [List<Int>], x: Int, y: Int) -> Int {
 
 data Choice { bits: List<Bool>, pixels: List<Int>, group: Group }
 
-fn code_group(format: Format, level: Int, pixels: [Int], predictions: [Int]) -> Choice {
+fn code_group(
+  format: Format,
+  level: Int,
+  earlier_level: Int,
+  pixels: [Int],
+  predictions: [Int],
+) -> Choice {
   range = 2.pow(format.depth)
   var zone = Zone.tissue
   if predictions.all(p => 8 * p >= 7 * range) { zone = :glare }
   if predictions.all(p => 16 * p < range) { zone = :darkness }
-  tolerance = tolerance_at(format, level, zone)
+  tolerance = tolerance_at(format, earlier_level, zone)
 
   var width = 1
   while error_at(format, width) > tolerance { width += 1 }
