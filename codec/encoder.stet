@@ -1,12 +1,12 @@
 // The camera's end of the cable.
 
 import ./bits { BitWriter }
-import ./controller { Controller }
-import ./format { Format, fixed_bits }
+import ./controller { Controller, GroupBits, Plan }
+import ./format { Format, fixed_bits, group_size }
 import ./history { History, zone_of }
-import ./line { Group, Line, Mode, describe }
+import ./line { Group, Line, Mode, declared_error, describe, keeps_limits }
 import ./packing { group_reach, layout_of, put_fixed, put_predicted }
-import ./rounding { add_misses, from_top_bits, round_misses, top_bits }
+import ./rounding { Lanes, add_misses, all_up_to, from_top_bits, is_within, round_misses, top_bits }
 
 pub type BadLine = wrong_width(pixels: Int) | too_bright(x: Int)
 
@@ -27,6 +27,8 @@ pub type Encoder {
   output: List<u8>,  // the last line's slot, then what's waiting in the buffer, and then zeros
   last_row: Int? = none,
 }
+  claim @controller.format == @format and @history.format == @format
+  claim @groups.size == @format.group_count()
 
 pub fn Encoder.new(format: Format) -> Encoder {
   Encoder {
@@ -42,6 +44,35 @@ pub fn Encoder.new(format: Format) -> Encoder {
 // last line, the `delay` slots that empty the buffer follow it, and the next line starts a new
 // frame.
 pub fn Encoder.encode(edit self, pixels: [u16]) -> edit [u8] fails BadLine {
+  size = @encode_line(pixels)
+  @output[..size]
+}
+
+// Returns how many bytes of the output are to be sent.
+fn Encoder.encode_line(edit self, pixels: [u16]) -> Size fails BadLine {
+  // It takes every line that the camera could have measured, and nothing else changes it.
+  claim succeeds == (pixels.size == @format.width and all_up_to(pixels, @format.white()))
+  claim if fails { identical(self, old self) }
+
+  // The buffer has room for each group, and each pixel is within its group's declared error.
+  claim if succeeds {
+    @last_line() is some(line)
+      and line.row == old @history.row
+      and keeps_limits(line.groups, @format)
+      and every x, pixel in pixels {
+        is_within(pixel, line.pixels[x], line.groups[x / 16].max_error)
+      }
+  }
+
+  // The cable runs at its fixed rate.
+  claim if succeeds {
+    result
+      == @format.slot_bytes
+        * if old @history.row + 1 < @format.height { 1 } else { 1 + @format.delay() }
+  }
+
+  claim if succeeds { @history.row == (old @history.row + 1) % @format.height }
+
   if pixels.size != @format.width { fail :wrong_width(pixels.size) }
   if first_above(pixels, @format.white()) is some(x) { fail :too_bright(x) }
 
@@ -53,8 +84,7 @@ pub fn Encoder.encode(edit self, pixels: [u16]) -> edit [u8] fails BadLine {
   @history.finish_line()
   @last_row = row
 
-  size = if row == @format.height - 1 { @format.window_bytes() } else { @format.slot_bytes }
-  @output[..size]
+  if row == @format.height - 1 { @format.window_bytes() } else { @format.slot_bytes }
 }
 
 // What the decoder will give for the line that was coded last. It's none before the first.
@@ -76,34 +106,74 @@ simd fn encode_groups(
   edit groups: [Group],
   edit output: [u8],
 ) {
-  depth = history.format.depth
-  white = history.format.white()
+  require controller.format == history.format, groups.size == history.format.group_count()
+  claim keeps_limits(groups, history.format)
+  claim every x in 0..history.format.width {
+    is_within((old history).pixel(x), history.pixel(x), groups[x / group_size].max_error)
+  }
+
+  claim controller.format == old controller.format
+  claim history.format == old history.format and history.row == old history.row
+
+  format = history.format
   var writer = BitWriter.resume(output, controller.level)
   for index in 0..groups.size {
-    pixels = history.get(index)
-    predictions = history.predict(index)
-    zone = zone_of(predictions, white)
-    plan = controller.plan(zone)
-    codes = round_misses(pixels, predictions, plan.tolerance)
-    layout = layout_of(codes)
-
-    var mode = Mode.predicted, bits = layout.bits
-    if bits <= plan.max_bits {
-      put_predicted(edit writer, edit output, codes, layout)
-      history.set(index, add_misses(codes, predictions, plan.tolerance, white))
-    } else {
-      (mode, bits) = (:fixed_width, fixed_bits(plan.fixed_width))
-      tops = top_bits(pixels, depth, plan.fixed_width)
-      put_fixed(edit writer, edit output, tops, plan.fixed_width)
-      history.set(index, from_top_bits(tops, depth, plan.fixed_width))
+    invariant controller.format == format
+      and history.format == format
+      and history.row == old history.row
+    invariant keeps_limits(groups[..index], format)
+    invariant every x in 0..format.width {
+      error = if x / group_size < index { groups[x / group_size].max_error } else { 0 }
+      is_within((old history).pixel(x), history.pixel(x), error)
     }
 
+    predictions = history.predict(index)
+    zone = zone_of(predictions, format.white())
+    plan = controller.plan(zone)
+    var pixels = history.get(index)
+    (mode, bits) = put_group(edit writer, edit output, edit pixels, predictions, plan, format)
+    history.set(index, pixels)
     groups[index] = describe(controller, zone, plan, mode, bits)
     writer.put_zeros(controller.advance(bits))
   }
 }
 
+// Writes a group as its misses if the plan has room for them, and otherwise falls back. Replaces
+// its pixels with those that the decoder will get, and returns its mode and its size.
+inline fn put_group(
+  edit writer: BitWriter,
+  edit output: [u8],
+  edit pixels: Lanes,
+  predictions: Lanes,
+  plan: Plan,
+  format: Format,
+) -> (Mode, GroupBits) {
+  require plan.fixed_width <= format.depth
+  proved require fixed_bits(plan.fixed_width) <= plan.max_bits
+  proved require all_up_to(pixels, format.white()) and all_up_to(predictions, format.white())
+  claim result.1 <= plan.max_bits and writer.at == old writer.at + result.1
+  claim all_up_to(pixels, format.white())
+  claim every i in 0..group_size {
+    is_within((old pixels)[i], pixels[i], declared_error(plan, result.0, format.depth))
+  }
+
+  codes = round_misses(pixels, predictions, plan.tolerance)
+  layout = layout_of(codes)
+  if layout.bits <= plan.max_bits {
+    put_predicted(edit writer, edit output, codes, layout)
+    pixels = add_misses(codes, predictions, plan.tolerance, format.white())
+    return (:predicted, layout.bits)
+  }
+
+  tops = top_bits(pixels, format.depth, plan.fixed_width)
+  put_fixed(edit writer, edit output, tops, plan.fixed_width)
+  pixels = from_top_bits(tops, format.depth, plan.fixed_width)
+  (:fixed_width, fixed_bits(plan.fixed_width))
+}
+
 simd fn first_above(pixels: [u16], white: u16) -> Int? {
+  claim (result is none) == all_up_to(pixels, white)
+
   var brightest = u16(0)
   for pixel in pixels { brightest = max(brightest, pixel) }
   if brightest <= white { none } else { pixels.find_where(pixel => pixel > white) }

@@ -6,7 +6,7 @@
 import arrays
 import ./controller { Zone }
 import ./format { Format, group_size }
-import ./rounding { Lanes }
+import ./rounding { Lanes, all_up_to }
 
 // Each line has this many spare pixels at each end, so that those at the edge have neighbors.
 const margin = 2
@@ -29,6 +29,11 @@ pub type History {
     current.size == group_size * format.group_count() + 2 * margin,
     above.size == current.size,
     two_above.size == current.size
+  claim all_up_to(@current, @format.white())
+  claim all_up_to(@above, @format.white()) and all_up_to(@two_above, @format.white())
+
+// A pixel of the current line.
+pub spec fn History.pixel(self, x: Int) -> u16 { @current.get(margin + x) else 0 }
 
 pub fn History.new(format: Format) -> History {
   line = List.filled(group_size * format.group_count() + 2 * margin, gray(format))
@@ -39,6 +44,9 @@ pub fn History.new(format: Format) -> History {
 // pixel of each color.
 pub fn History.load(edit self, pixels: [u16]) {
   require pixels.size == @format.width
+  proved require all_up_to(pixels, @format.white())
+  claim every x in 0..pixels.size { @pixel(x) == pixels[x] }
+  claim @format == old @format and @row == old @row
 
   @current[margin..margin + pixels.size].copy_from(pixels)
   for x in margin + pixels.size..@current.size - margin { @current[x] = @current[x - 2] }
@@ -46,12 +54,20 @@ pub fn History.load(edit self, pixels: [u16]) {
 
 pub inline fn History.get(self, group: Int) -> Lanes {
   require 0 <= group < @format.group_count()
+  claim every i in 0..group_size { result[i] == @pixel(group_size * group + i) }
+  claim all_up_to(result, @format.white())
 
   lanes_at(@current, margin + group_size * group)
 }
 
 pub inline fn History.set(edit self, group: Int, pixels: Lanes) {
   require 0 <= group < @format.group_count()
+  proved require all_up_to(pixels, @format.white())
+  claim every x in 0..@format.width {
+    @pixel(x) == if x / group_size == group { pixels[x % group_size] } else { (old self).pixel(x) }
+  }
+
+  claim @format == old @format and @row == old @row
 
   for i in 0..group_size { @current[margin + group_size * group + i] = pixels[i] }
 }
@@ -61,6 +77,7 @@ pub inline fn History.set(edit self, group: Int, pixels: Lanes) {
 // group is predicted at once.
 pub inline fn History.predict(self, group: Int) -> Lanes {
   require 0 <= group < @format.group_count()
+  claim all_up_to(result, @format.white())
 
   at = margin + group_size * group
   var predictions = [u16(0); group_size]
@@ -94,6 +111,9 @@ pub inline fn History.predict(self, group: Int) -> Lanes {
 
 // Moves on to the next line, or after the last to the next frame, which owes nothing to this one.
 pub fn History.finish_line(edit self) {
+  claim every x in 0..@format.width { @last_line()[x] == (old self).pixel(x) }
+  claim @format == old @format and @row == (old @row + 1) % @format.height
+
   end = @current.size - margin
   for i in 0..margin {
     @current[i] = @current[margin + i]

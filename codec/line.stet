@@ -1,6 +1,7 @@
 // What each end tells its caller about a line.
 
-import ./controller { Controller, Plan, Zone }
+import ./controller { Controller, GroupBits, Plan, Zone }
+import ./format { Depth, Format }
 import ./rounding { fixed_error }
 
 pub type Mode = predicted | fixed_width
@@ -27,13 +28,26 @@ pub inline fn describe(
   zone: Zone,
   plan: Plan,
   mode: Mode,
-  bits: Int,
+  bits: GroupBits,
 ) -> Group {
-  max_error = match mode {
-    :predicted => plan.tolerance
-    :fixed_width => fixed_error(controller.format.depth, plan.fixed_width)
-  }
+  require plan.fixed_width <= controller.format.depth
 
-  buffer_bits = u32(controller.level + bits)
-  Group { zone, mode, max_error: u16(max_error), bits: u16(bits), buffer_bits }
+  max_error = u16(declared_error(plan, mode, controller.format.depth))
+  Group { zone, mode, max_error, bits: u16(bits), buffer_bits: u32(controller.level + bits) }
+}
+
+pub inline fn declared_error(plan: Plan, mode: Mode, depth: Depth) -> Int {
+  require plan.fixed_width <= depth
+
+  match mode {
+    :predicted => plan.tolerance
+    :fixed_width => fixed_error(depth, plan.fixed_width)
+  }
+}
+
+// Whether each group fitted in the buffer, and has no more error than the format allows.
+pub spec fn keeps_limits(groups: [Group], format: Format) -> Bool {
+  every group in groups {
+    group.buffer_bits <= 8 * format.buffer_bytes and group.max_error <= format.worst_error()
+  }
 }
