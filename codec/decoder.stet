@@ -3,7 +3,7 @@
 import ./controller { Controller }
 import ./format { Format, fixed_bits, group_size }
 import ./history { History, zone_of }
-import ./line { Group, Line, Mode, describe }
+import ./line { Group, Line, Mode, describe, keeps_limits }
 import ./packing { group_reach, is_fixed_at, read_fixed, read_predicted }
 import ./rounding { add_misses, are_possible, from_top_bits }
 
@@ -20,8 +20,16 @@ pub type Decoder {
   filled: Size = 0,  // how much of the window has arrived
   is_frame_damaged: Bool = false,
 }
+  claim @controller.format == @format and @history.format == @format
+  claim @groups.size == @format.group_count()
+    and @window.size == @format.window_bytes() + group_reach
+  claim @filled < @format.window_bytes()
+  claim @is_frame_damaged or @controller.fractions_so_far == 0
 
 pub fn Decoder.new(format: Format) -> Decoder {
+  claim never panics
+  claim result.bytes_to_next_line() == (1 + format.delay()) * format.slot_bytes
+
   Decoder {
     format,
     controller: Controller.new(format),
@@ -36,14 +44,14 @@ pub fn Decoder.new(format: Format) -> Decoder {
 pub fn Decoder.decode(edit self, bytes: [u8], receive: fn(Received)) {
   var rest = bytes
   while not rest.is_empty() {
-    count = min(rest.size, @format.window_bytes() - @filled)
-    @window[@filled..@filled + count].copy_from(rest[..count])
-    @filled += count
-    rest = rest[count..]
-    if @filled < @format.window_bytes() { return }
+    decreases rest.size
+
+    wanted = @bytes_to_next_line()
+    if rest.size < wanted { return @store(rest) }
 
     row = @history.row
-    @decode_line()
+    @decode_line(rest[..wanted])
+    rest = rest[wanted..]
     if @is_frame_damaged {
       receive(:lost(row))
     } else {
@@ -52,8 +60,34 @@ pub fn Decoder.decode(edit self, bytes: [u8], receive: fn(Received)) {
   }
 }
 
-// Decodes the line that starts in the window's first slot, and moves the window on.
-fn Decoder.decode_line(edit self) {
+// How many more bytes have to arrive before the next line comes out.
+pub fn Decoder.bytes_to_next_line(self) -> Int { @format.window_bytes() - @filled }
+
+fn Decoder.store(edit self, bytes: [u8]) {
+  proved require bytes.size < @bytes_to_next_line()
+  claim never panics
+  claim @bytes_to_next_line() == old @bytes_to_next_line() - bytes.size
+
+  @window[@filled..@filled + bytes.size].copy_from(bytes)
+  @filled += bytes.size
+}
+
+// Completes the window, decodes the line that starts in its first slot, and moves it on.
+fn Decoder.decode_line(edit self, last_bytes: [u8]) {
+  proved require last_bytes.size == @bytes_to_next_line()
+  claim never panics
+  claim terminates
+  claim never allocates
+  claim @format == old @format and @history.row == (old @history.row + 1) % @format.height
+
+  // The next line comes one slot later, or if it starts a frame, `delay` slots later than that.
+  claim @bytes_to_next_line()
+    == @format.slot_bytes * if @history.row > 0 { 1 } else { 1 + @format.delay() }
+
+  // Whatever arrived, no group is declared to be worse than the format allows.
+  claim @is_frame_damaged or keeps_limits(@groups, @format)
+
+  @window[@filled..@format.window_bytes()].copy_from(last_bytes)
   row = @history.row
   if row == 0 {
     (@controller, @is_frame_damaged) = (Controller.new(@format), false)
@@ -77,12 +111,27 @@ simd fn decode_groups(
   edit groups: [Group],
   window: [u8],
 ) -> Bool {
+  require controller.format == history.format, groups.size == history.format.group_count()
+  proved require window.size == history.format.window_bytes() + group_reach
+  proved require controller.fractions_so_far == 0
+  claim if result {
+    controller.fractions_so_far == 0 and keeps_limits(groups, history.format)
+  }
+
+  claim controller.format == old controller.format
+  claim history.format == old history.format and history.row == old history.row
+
   depth = history.format.depth
   white = history.format.white()
 
   // What was left in the buffer from earlier lines went down the cable first.
   var at: Size = controller.level
   for index in 0..groups.size {
+    invariant controller.format == old controller.format
+    invariant history.format == old history.format and history.row == old history.row
+    invariant controller.accounts_for(at, index) and keeps_limits(groups[..index], history.format)
+
+    proof controller.within_window(at, index)
     predictions = history.predict(index)
     zone = zone_of(predictions, white)
     plan = controller.plan(zone)
@@ -103,5 +152,6 @@ simd fn decode_groups(
     at += bits + controller.advance(bits)
   }
 
+  proof controller.line_is_whole(at)
   true
 }

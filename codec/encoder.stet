@@ -29,8 +29,12 @@ pub type Encoder {
 }
   claim @controller.format == @format and @history.format == @format
   claim @groups.size == @format.group_count()
+    and @output.size == @format.window_bytes() + group_reach
+  claim @controller.fractions_so_far == 0
 
 pub fn Encoder.new(format: Format) -> Encoder {
+  claim never panics
+
   Encoder {
     format,
     controller: Controller.new(format),
@@ -50,6 +54,10 @@ pub fn Encoder.encode(edit self, pixels: [u16]) -> edit [u8] fails BadLine {
 
 // Returns how many bytes of the output are to be sent.
 fn Encoder.encode_line(edit self, pixels: [u16]) -> Size fails BadLine {
+  claim never panics
+  claim terminates
+  claim never allocates
+
   // It takes every line that the camera could have measured, and nothing else changes it.
   claim succeeds == (pixels.size == @format.width and all_up_to(pixels, @format.white()))
   claim if fails { identical(self, old self) }
@@ -63,6 +71,9 @@ fn Encoder.encode_line(edit self, pixels: [u16]) -> Size fails BadLine {
         is_within(pixel, line.pixels[x], line.groups[x / 16].max_error)
       }
   }
+
+  claim @format == old @format
+  claim if succeeds { result <= @output.size }
 
   // The cable runs at its fixed rate.
   claim if succeeds {
@@ -93,7 +104,9 @@ pub fn Encoder.last_line(self) -> Line? {
 }
 
 // Moves the bits that are still waiting to the front, over the slot that has gone.
-fn drop_sent(edit output: [u8], slot_bytes: Int, waiting_bits: Int) {
+fn drop_sent(edit output: [u8], slot_bytes: Size, waiting_bits: Size) {
+  require slot_bytes + waiting_bits.ceil_div(8) <= output.size
+
   waiting_bytes = waiting_bits.ceil_div(8)
   output.copy_items(slot_bytes, 0, waiting_bytes)
   output[waiting_bytes..].fill(0)
@@ -107,6 +120,9 @@ simd fn encode_groups(
   edit output: [u8],
 ) {
   require controller.format == history.format, groups.size == history.format.group_count()
+  proved require output.size == history.format.window_bytes() + group_reach
+  proved require controller.fractions_so_far == 0
+  claim controller.fractions_so_far == 0
   claim keeps_limits(groups, history.format)
   claim every x in 0..history.format.width {
     is_within((old history).pixel(x), history.pixel(x), groups[x / group_size].max_error)
@@ -121,12 +137,16 @@ simd fn encode_groups(
     invariant controller.format == format
       and history.format == format
       and history.row == old history.row
+
+    // The controller's level counts the bits that were really written.
+    invariant controller.accounts_for(writer.at, index)
     invariant keeps_limits(groups[..index], format)
     invariant every x in 0..format.width {
       error = if x / group_size < index { groups[x / group_size].max_error } else { 0 }
       is_within((old history).pixel(x), history.pixel(x), error)
     }
 
+    proof controller.within_window(writer.at, index)
     predictions = history.predict(index)
     zone = zone_of(predictions, format.white())
     plan = controller.plan(zone)
@@ -136,6 +156,8 @@ simd fn encode_groups(
     groups[index] = describe(controller, zone, plan, mode, bits)
     writer.put_zeros(controller.advance(bits))
   }
+
+  proof controller.line_is_whole(writer.at)
 }
 
 // Writes a group as its misses if the plan has room for them, and otherwise falls back. Replaces
@@ -148,7 +170,7 @@ inline fn put_group(
   plan: Plan,
   format: Format,
 ) -> (Mode, GroupBits) {
-  require plan.fixed_width <= format.depth
+  require plan.fixed_width <= format.depth, writer.at / 8 + group_reach <= output.size
   proved require fixed_bits(plan.fixed_width) <= plan.max_bits
   proved require all_up_to(pixels, format.white()) and all_up_to(predictions, format.white())
   claim result.1 <= plan.max_bits and writer.at == old writer.at + result.1

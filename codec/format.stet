@@ -86,6 +86,8 @@ pub fn Format.new(
   buffer_bytes: Int,
   mosaic: Mosaic = :rggb,
 ) -> Format fails BadFormat {
+  claim never panics
+
   if not 2 <= width <= max_side { fail :bad_width }
   if not 1 <= height <= max_side { fail :bad_height }
   if not 8 <= depth <= 12 { fail :bad_depth }

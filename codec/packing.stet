@@ -9,7 +9,7 @@
 
 import ./bits { BitWriter, bits_at, max_run, spare_bytes }
 import ./format { FixedWidth, fixed_bits, group_size, header_bits }
-import ./rounding { Lanes }
+import ./rounding { Lanes, all_up_to }
 
 const all_zero_header = 0
 const fixed_header = 15
@@ -23,18 +23,33 @@ pub const group_reach = 40
 type LowWidth = Int where 0 <= it <= 12
 
 // How a predicted group would be packed.
-pub data Layout { low_width: LowWidth, bits: Int }
+pub data Layout { low_width: Int where 0 <= it <= 15, bits: Size }
 
 pub inline fn layout_of(codes: Lanes) -> Layout {
+  proved require all_up_to(codes, 8190)
+  claim result.is_writable()
+
   var sum = u32(0)
-  for i in 0..group_size { sum +%= u32(codes[i]) }
+  for i in 0..group_size { sum += codes[i] }
   if sum == 0 { return Layout { low_width: 0, bits: header_bits } }
 
   // This is close to the best split, since one more low bit costs 16 and saves about half of 32.
-  low_width: LowWidth = u64(sum / (max_high_sum + 1)).bit_width()
+  low_width = u64(sum / (max_high_sum + 1)).bit_width()
   var high_sum = u16(0)
-  for i in 0..group_size { high_sum +%= codes[i] >> low_width }
+  for i in 0..group_size {
+    invariant high_sum * (1 << low_width) <= codes[..i].sum()
+
+    high_sum +%= codes[i] >> low_width
+  }
+
+  prove sum == codes.sum() and sum < 32 * (1 << low_width)
+  prove high_sum <= max_high_sum and low_width <= 12
   Layout { low_width, bits: header_bits + high_sum + group_size * (1 + low_width) }
+}
+
+// Whether the header and the high parts are one run of bits, and four low parts are too.
+pub fn Layout.is_writable(self) -> Bool {
+  @low_width <= 12 and 0 <= @bits - group_size * @low_width <= max_run
 }
 
 pub inline fn put_predicted(
@@ -43,7 +58,7 @@ pub inline fn put_predicted(
   codes: Lanes,
   layout: Layout,
 ) {
-  require writer.at / 8 + group_reach <= bytes.size
+  require writer.at / 8 + group_reach <= bytes.size, layout.is_writable()
 
   if layout.bits == header_bits { return writer.put(edit bytes, all_zero_header, header_bits) }
 
