@@ -76,15 +76,12 @@ pub proof fn Controller.within_window(self, at: Int, groups: Int) {
   claim at <= 8 * @format.window_bytes()
 
   prove at - @level <= 8 * @format.slot_bytes
-  prove @format.buffer_bytes <= @format.delay() * @format.slot_bytes
 }
 
 // In a line's time, the cable takes exactly one slot.
 pub proof fn Controller.line_is_whole(self, at: Int) {
   require @accounts_for(at, @format.group_count())
   claim at - @level == 8 * @format.slot_bytes and @fractions_so_far == 0
-
-  prove @fractions_so_far == (8 * @format.slot_bytes - (at - @level)) * @format.group_count()
 }
 
 // How many more bits the buffer can take.

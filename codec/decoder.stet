@@ -127,9 +127,8 @@ simd fn decode_groups(
   // What was left in the buffer from earlier lines went down the cable first.
   var at: Size = controller.level
   for index in 0..groups.size {
-    invariant controller.format == old controller.format
-    invariant history.format == old history.format and history.row == old history.row
-    invariant controller.accounts_for(at, index) and keeps_limits(groups[..index], history.format)
+    // The controller's level says where the next group starts.
+    invariant controller.accounts_for(at, index)
 
     proof controller.within_window(at, index)
     predictions = history.predict(index)

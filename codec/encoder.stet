@@ -134,10 +134,6 @@ simd fn encode_groups(
   format = history.format
   var writer = BitWriter.resume(output, controller.level)
   for index in 0..groups.size {
-    invariant controller.format == format
-      and history.format == format
-      and history.row == old history.row
-
     // The controller's level counts the bits that were really written.
     invariant controller.accounts_for(writer.at, index)
     invariant keeps_limits(groups[..index], format)

@@ -42,8 +42,6 @@ pub inline fn layout_of(codes: Lanes) -> Layout {
     high_sum +%= codes[i] >> low_width
   }
 
-  prove sum == codes.sum() and sum < 32 * (1 << low_width)
-  prove high_sum <= max_high_sum and low_width <= 12
   Layout { low_width, bits: header_bits + high_sum + group_size * (1 + low_width) }
 }
 

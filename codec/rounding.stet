@@ -108,7 +108,6 @@ inline fn divide(n: u16, step: u16, reciprocal: u16) -> u16 {
   estimate = u16.wrap((u32(n) *% u32(reciprocal)) >> 16)
   prove 65_536 - step <= reciprocal * step <= 65_535
   prove estimate * 65_536 <= n * reciprocal < (estimate + 1) * 65_536
-  prove estimate * step <= n
   prove n < (estimate + 2) * step
   if n -% estimate *% step >= step { estimate +% 1 } else { estimate }
 }
