@@ -134,3 +134,11 @@ test "any bytes at all give pixels that are in range" (setup: Setup, pattern: Li
   expect lines.size == format.height
   expect lines.all(line => line.pixels.all(pixel => pixel <= format.white()))
 }
+
+test "the rules hold at the limits of a format" {
+  set_time_limit(120s)
+  expect_rules(Format.new(65_536, 3, 12, 10_240, 20_000), [:scene(:noise)], 4096)
+  expect_rules(Format.new(2, 65_536, 12, 3, 30), [:scene(:noise)], 4096)
+  expect_rules(Format.new(40, 2, 12, 1 << 24, 1 << 24), [:scene(:noise)], 1 << 20)
+  expect_rules(Format.new(40, 4, 12, 8, 1 << 24), [:scene(:noise)], 1 << 20)
+}
