@@ -1,5 +1,8 @@
-// A controller whose buffer of 3,200 bits was at this level one group ago.
-fn controller_at(level: Int) -> Controller {
+// Between groups, a buffer of 3,200 bits always has room for one of 52.
+type Level = Int where 0 <= it <= 3148
+
+// A controller whose buffer was at this level one group ago.
+fn controller_at(level: Level) -> Controller {
   format = Format.new(400, 400, 10, 200, 400) catch e { panic("{e}") }
   var controller = Controller { ..Controller.new(format), level }
   _ = controller.advance(header_bits)

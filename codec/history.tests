@@ -1,9 +1,9 @@
 import ./format { Mosaic }
 
-fn history_of(lines: [[u16]], height: Int, mosaic: Mosaic = :rggb) -> History {
+fn history_of(lines: [[u8]], height: Int, mosaic: Mosaic = :rggb) -> History {
   var history = History.new(Format.new(lines[0].size, height, 8, 99, 99, mosaic))
   for line in lines {
-    history.load(line)
+    history.load(line.map(pixel => u16(pixel)))
     history.finish_line()
   }
 
@@ -30,10 +30,10 @@ test "later lines take the median of three pixels of their color" {
 
 test "a flat color is predicted exactly, in every mosaic and at both edges" {
   mosaic = each(Mosaic.all)
-  lines = List.filled_by(4, y => List.filled_by(19, x => u16(50 * Int(mosaic.color_at(x, y)))))
+  lines = List.filled_by(4, y => List.filled_by(19, x => u8(50 * Int(mosaic.color_at(x, y)))))
   row = each(2, 3)
   var history = history_of(lines[..row].map(line => line[..]), 4, mosaic)
-  history.load(lines[row])
+  history.load(lines[row].map(pixel => u16(pixel)))
   for group in 0..2 { expect history.predict(group) == history.get(group) }
 }
 
