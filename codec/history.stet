@@ -3,7 +3,6 @@
 // They hold the pixels as they're decoded, at the encoder too, so both ends predict alike and
 // errors don't add up from line to line.
 
-import arrays
 import ./controller { Zone }
 import ./format { Format, group_size }
 import ./rounding { Lanes, all_up_to }
@@ -13,10 +12,13 @@ const margin = 2
 
 // All ones in the lanes that are green, for a line that starts with another color and for one that
 // starts with green. An `if` on the lane's number would keep the loop from being one vector.
-const green_masks: [Lanes; 2] = [
-  arrays.filled_by(i => if i % 2 == 1 { 0xffff } else { 0 }),
-  arrays.filled_by(i => if i % 2 == 0 { 0xffff } else { 0 }),
-]
+const green_masks: [Lanes; 2] = [every_other_lane(first: 1), every_other_lane(first: 0)]
+
+fn every_other_lane(first: Size) -> Lanes {
+  var mask = [u16(0); group_size]
+  for i in first..group_size by 2 { mask[i] = 0xffff }
+  mask
+}
 
 pub type History {
   pub readonly format: Format,
