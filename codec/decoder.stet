@@ -19,11 +19,10 @@ pub type Decoder {
   window: List<u8>,  // starts with the slot that was sent as the next line went in
   filled: Size = 0,  // how much of the window has arrived
   is_frame_damaged: Bool = false,
-}
+} where filled < format.window_bytes()
   claim @controller.format == @format and @history.format == @format
   claim @groups.size == @format.group_count()
     and @window.size == @format.window_bytes() + group_reach
-  claim @filled < @format.window_bytes()
   claim @is_frame_damaged or @controller.fractions_so_far == 0
 
 pub fn Decoder.new(format: Format) -> Decoder {
