@@ -14,3 +14,10 @@
 5. The cable carries the same number of bytes in every line time.
 6. Glare and darkness lose precision before tissue does.
 7. Neither end keeps more than a few lines, however tall or long the video is.
+
+## Other rules
+- A format's width is from 2 to 65,536 and its height from 1 to 65,536. A slot and the buffer can each have up to 16 MiB.
+- Each line takes time in proportion to the buffer's size as well as its width, so a buffer of thousands of slots is slow.
+- A line's short last group takes as much of the cable's time as a full one.
+- Glare and darkness are judged from the lines above, so tissue just below them can get their larger error for a line or two.
+- The fixed-width mode ignores the tolerance if the buffer has no room to meet it. The group then declares the larger error.

@@ -1,2 +1,68 @@
 # thinwire
-Codes a tiny camera's raw color mosaic line by line, and adjusts its error so that a fixed-rate cable's buffer can never overflow.
+Codes a tiny camera's raw color mosaic line by line, and adjusts its error so that a fixed-rate cable's buffer can never overflow. It's made for an endoscope, whose pictures have to go down a very thin cable with almost no delay.
+
+Each pixel is predicted from nearby pixels of its color, and the rounded miss is sent. As the buffer fills, the rounding gets coarser, first in glare and darkness. A group of 16 pixels that still doesn't fit falls back to a fixed width, which the cable can always keep up with. Each end keeps three lines and a few line times of the cable's bytes. FORMAT.md describes every bit.
+
+## Using it
+Add the package with `stet add DIR camera/thinwire`, where DIR is this folder.
+
+```stet
+import camera/thinwire { Decoder, Encoder, Format }
+import camera/thinwire/scenes { Scene }
+
+fn main() {
+  // The cable carries 200 bytes in a line time, which is 4 bits for each 10-bit pixel.
+  format = Format.new(width: 400, height: 400, depth: 10, slot_bytes: 200, buffer_bytes: 400)
+  var encoder = Encoder.new(format), decoder = Decoder.new(format)
+
+  for row in 0..format.height {
+    bytes = encoder.encode(Scene.tunnel.line(format, row))
+    decoder.decode(bytes, received => match received {
+      :decoded(line) => Console.print("{line.row}: {line.pixels[0]} ± {line.groups[0].max_error}")
+      :lost(lost_row) => Console.print("{lost_row}: damaged on the way")
+    })
+  }
+}
+```
+
+| Call | What it does |
+|-|-|
+| `Format.new(…)` | Describes the camera and the cable. Pixels have 8 to 12 bits, and `mosaic:` is `:rggb` unless you say otherwise. If the cable or the buffer is too small, the failure says what would do. |
+| `format.worst_error()` | The most that a pixel can be off by, even on pure noise. Above, it's 64 of 1023. |
+| `format.delay()` | How many line times a line is behind when it comes out. Above, it's 2. |
+| `encoder.encode(pixels)` | Returns one *slot*, which is `slot_bytes` for the cable. For a frame's last line, `delay()` more slots follow, which empty the buffer in the pause between frames. It fails if the line has the wrong width, or a pixel has too many bits. |
+| `encoder.last_line()` | The pixels and settings that the decoder will get for that line. |
+| `decoder.decode(bytes, receive)` | Takes the cable's bytes in pieces of any size, from the start of a frame. Calls `receive` once for each line, with its pixels and each group's zone, mode and declared error. |
+| `scene.line(format, row)` | One line of a test scene: `tunnel`, `chart`, `noise`, `checkers` or `burst`. |
+
+A buffer of one or two slots works well. A smaller one is as safe, but gives more error at edges. There's no checksum, so a flipped bit can spoil the rest of its frame without a report.
+
+## The demo
+    stet build demo/main.stet -o tmp/demo
+    tmp/demo --pictures tmp/pictures
+
+It sends each scene down the cable above, and `--help` lists the options for other cables. It also draws each decoded frame as a PPM file, beside a map of its declared errors.
+
+                 lines    buffer     fixed   largest   mean in   mean in   mean in
+    scene          out      peak     width     error    tissue     glare  darkness
+    tunnel         400     49.7%      0.1%         7       0.6       0.5       1.7
+    chart          400     83.3%      0.9%        32       0.4       1.4       1.5
+    noise          400     94.5%     69.4%        64      21.6      11.1         -
+    checkers       400     94.5%    100.0%        64      39.4      10.5         -
+    burst          400     94.5%      7.2%        64       2.9       0.8       1.8
+
+bench/main.stet times the same format. On one core of a server with AVX2, the tunnel is encoded at about 330 million pixels a second and decoded at about 500 million. That camera makes 4.8 million at 30 frames a second.
+
+## What's proved
+These hold for every format and every picture.
+- **The buffer never overflows.** Each group fits in the room that's left, and that room is counted from the bits that were really written and those that the cable has taken.
+- **Each pixel of `encoder.last_line()` is within its group's declared error,** and no declared error is above `worst_error()`.
+- **The encoder takes every line that the camera could measure,** and returns exactly one slot for it, plus `delay()` at a frame's end. A line that it refuses changes nothing.
+- **The controller never allows tissue more error than glare or darkness.** If it allows tissue any, it would have allowed them more, unless all are at `worst_error()`.
+- **Coding or decoding a line can't panic, loop forever or allocate,** whatever the pixels or the cable's bytes are. Each line that's decoded moves on by one row.
+
+## What's only tested
+- **That the decoder gets the same pixels and settings as `encoder.last_line()`.** The bound on a decoded pixel's error rests on this. It's tested on generated formats and pictures, on every scene, and at a format's limits.
+- That each line comes out once, in order and exactly `delay()` slots late, however the bytes are cut up, and that damage skips no line and ends with its frame.
+- That the bytes follow FORMAT.md, including which groups count as glare or darkness and when one falls back. They're compared with a slow encoder that has a real queue of bits for its buffer.
+- That ordinary pictures have little error, and that precision comes back soon after a burst of noise.
