@@ -35,7 +35,20 @@ fn main() {
 | `decoder.decode(bytes, receive)` | Takes the cable's bytes in pieces of any size, from the start of a frame. Calls `receive` once for each line, with its pixels and each group's zone, mode and declared error. |
 | `scene.line(format, row)` | One line of a test scene: `tunnel`, `chart`, `noise`, `checkers` or `burst`. |
 
-A buffer of one or two slots works well. A smaller one is as safe, but gives more error at edges. There's no checksum, so a flipped bit can spoil the rest of its frame without a report.
+There's no checksum, so a flipped bit can spoil the rest of its frame without a report.
+
+### The buffer's size
+No buffer overflows, but a small one costs precision all over the picture. A group is *squeezed* if it falls back with too little room to meet its tolerance, and that takes no account of whether it's tissue. A *roomy* buffer never squeezes a group. 579 bytes are roomy for any format, and 327 for the one above.
+
+This is the tunnel on the cable above. The errors are means, out of 1023.
+
+| Buffer, in bytes | Groups that fall back | Error in tissue | In glare | In darkness |
+|-:|-:|-:|-:|-:|
+| 400 | 0.1% | 0.6 | 0.5 | 1.7 |
+| 100 | 0.1% | 0.7 | 0.9 | 1.1 |
+| 25 | 1.5% | 1.8 | 1.5 | 0.5 |
+| 12 | 32.3% | 7.2 | 4.8 | 1.3 |
+| 8 | 100.0% | 34.8 | 61.5 | - |
 
 ## The demo
     stet build demo/main.stet -o tmp/demo
@@ -58,7 +71,7 @@ These hold for every format and every picture.
 - **The buffer never overflows.** Each group fits in the room that's left, and that room is counted from the bits that were really written and those that the cable has taken.
 - **Each pixel of `encoder.last_line()` is within its group's declared error,** and no declared error is above `worst_error()`.
 - **The encoder takes every line that the camera could measure,** and returns exactly one slot for it, plus `delay()` at a frame's end. A line that it refuses changes nothing.
-- **The controller never allows tissue more error than glare or darkness.** If it allows tissue any, it would have allowed them more, unless all are at `worst_error()`.
+- **With a roomy buffer, tissue declares no more error than glare or darkness would have in its place.** If it declares any, they'd have declared more, unless it's at `worst_error()`. With a smaller buffer that holds for each group that isn't squeezed. A squeezed one gets as many bits a pixel as fit, and glare or darkness would have done no better if they fell back too. This compares one place in the frame, and says nothing of a zone's mean error.
 - **Coding or decoding a line can't panic, loop forever or allocate,** whatever the pixels or the cable's bytes are. Each line that's decoded moves on by one row.
 
 ## What's only tested

@@ -1,10 +1,13 @@
 // Rules that compare or combine several calls.
 
-import ./codec/controller { Controller, GroupBits, Zone }
+import ./codec/controller { Controller, GroupBits, Zone, is_roomy }
+import ./codec/format { Format, fixed_bits }
+import ./codec/line { Mode, declared_error }
 import ./thinwire { Encoder }
 
-// Tissue never has more error than glare or darkness would have had. If it has any, they'd have had
-// more, unless both are at the worst that the format allows.
+// Tissue's tolerance is never more than glare's or darkness's would have been. If it has any,
+// theirs would have been more, unless both are at the worst that the format allows.
+// - A group that falls back for want of room declares more than its tolerance. See below.
 pub proof fn tissue_is_loosened_last(controller: Controller, zone: Zone) {
   require zone is not :tissue
 
@@ -13,6 +16,61 @@ pub proof fn tissue_is_loosened_last(controller: Controller, zone: Zone) {
 
   claim tissue <= other
   claim tissue == 0 or tissue < other or tissue == controller.format.worst_error()
+}
+
+// The error that the next group declares, if it's in that zone and is sent in that mode.
+spec fn next_error(controller: Controller, zone: Zone, mode: Mode) -> Int {
+  declared_error(controller.plan(zone), mode, controller.format.depth)
+}
+
+// Whether the next group declares more than its tolerance.
+spec fn is_squeezed(controller: Controller, zone: Zone, mode: Mode) -> Bool {
+  next_error(controller, zone, mode) > controller.plan(zone).tolerance
+}
+
+// That only happens to a group that falls back, and has no room for one more bit of each pixel.
+pub proof fn only_a_full_buffer_squeezes(controller: Controller, zone: Zone, mode: Mode) {
+  require is_squeezed(controller, zone, mode)
+  claim mode is :fixed_width
+  claim fixed_bits(controller.plan(zone).fixed_width) + 16 > controller.room()
+}
+
+// It never happens if the buffer is roomy.
+pub proof fn a_roomy_buffer_never_squeezes(controller: Controller, zone: Zone, mode: Mode) {
+  require is_roomy(controller.format)
+  claim not is_squeezed(controller, zone, mode)
+
+  controller.has_room_for_tolerance(zone)
+}
+
+// These are the sizes that README.md gives.
+pub proof fn roomy_sizes(format: Format) {
+  claim if format.buffer_bytes >= 579 { is_roomy(format) }
+  claim if format.depth == 10 and format.sure_width == 3 and format.buffer_bytes >= 327 {
+    is_roomy(format)
+  }
+}
+
+// Unless it's squeezed, tissue declares no more error than glare or darkness would have in its
+// place, whichever mode each is sent in. If it declares any, they'd have declared more, unless it's
+// at the worst that the format allows.
+pub proof fn tissue_declares_error_last(
+  controller: Controller,
+  mode: Mode,
+  other_zone: Zone,
+  other_mode: Mode,
+) {
+  require other_zone is not :tissue
+
+  spec tissue = next_error(controller, :tissue, mode)
+  spec other = next_error(controller, other_zone, other_mode)
+
+  claim if not is_squeezed(controller, :tissue, mode) {
+    tissue <= other and (tissue == 0 or tissue < other or tissue == controller.format.worst_error())
+  }
+
+  // Even if it's squeezed, they'd have done no better in the same mode.
+  claim if mode == other_mode { tissue <= other }
 }
 
 // If the buffer was empty before one group, the next is asked for no error.

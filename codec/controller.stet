@@ -54,6 +54,10 @@ pub type Controller {
   claim @strain <= @top_rung + tissue_lag
   claim ladder[@top_rung] == @format.worst_error()
 
+  // The strain is late by no more than the largest group can add to the level.
+  claim (@level - fixed_bits(12) + fixed_bits(@format.sure_width)) * (@top_rung + tissue_lag + 1)
+    < (@strain + 1) * (8 * @format.buffer_bytes - fixed_bits(@format.sure_width) + 1)
+
 pub fn Controller.new(format: Format) -> Controller {
   dropped_bits = format.depth - format.sure_width
   Controller {
@@ -82,6 +86,33 @@ pub proof fn Controller.within_window(self, at: Int, groups: Int) {
 pub proof fn Controller.line_is_whole(self, at: Int) {
   require @accounts_for(at, @format.group_count())
   claim at - @level == 8 * @format.slot_bytes and @fractions_so_far == 0
+}
+
+// Whether the buffer is so large that the tolerance always rises before the room runs out. Each
+// step of the strain then spans the most that a group can add, and one more bit for each pixel.
+pub spec fn is_roomy(format: Format) -> Bool {
+  dropped_bits = format.depth - format.sure_width
+  steps = max(2 * dropped_bits - 2, dropped_bits) + tissue_lag + 1
+  8 * format.buffer_bytes - fixed_bits(format.sure_width)
+    >= steps * group_size * (13 - format.sure_width)
+}
+
+// With such a buffer, a group is never cut down to the room that's left.
+pub proof fn Controller.has_room_for_tolerance(self, zone: Zone) {
+  require is_roomy(@format)
+
+  spec plan = @plan(zone)
+
+  claim plan.fixed_width == @format.depth - u64(plan.tolerance).bit_width()
+
+  dropped_bits = @format.depth - @format.sure_width
+  prove @top_rung == max(2 * dropped_bits - 2, dropped_bits) by { cases @top_rung }
+  steps_left = max(@top_rung + tissue_lag - @strain, 0)
+  prove @room() >= fixed_bits(@format.sure_width) + group_size * steps_left by {
+    cases @top_rung, @strain
+  }
+
+  prove dropped_bits - u64(plan.tolerance).bit_width() <= steps_left by { cases @top_rung, @strain }
 }
 
 // How many more bits the buffer can take.

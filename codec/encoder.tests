@@ -49,3 +49,12 @@ test "a bad line is refused, and changes nothing" {
   expect encoder.encode([1023, 0, 7]) == untouched.encode([1023, 0, 7])
   expect encoder.last_line() == untouched.last_line()
 }
+
+test "a small buffer squeezes tissue even when it's empty, and a roomy one doesn't" {
+  (buffer_bytes, max_error) = each((12, u16(16)), (327, 0))
+  format = Format.new(400, 400, 10, 200, buffer_bytes)
+  var encoder = Encoder.new(format)
+  _ = encoder.encode(Scene.noise.line(format, 0))
+  first = (try encoder.last_line()).groups[0]
+  expect first.zone == :tissue and first.mode == :fixed_width and first.max_error == max_error
+}

@@ -18,3 +18,17 @@ test "precision comes back within a few lines of a burst of noise" {
   // The noise is in lines 45 to 54.
   expect errors[45..55].has(64) and errors[62..].all(error => error <= 12)
 }
+
+// README.md has this table.
+test "a smaller buffer gives more error all over the tunnel, and stops favoring tissue" {
+  (buffer_bytes, fixed_percent, means) = each(
+    (400, "0.1", "0.6 0.5 1.7"),
+    (100, "0.1", "0.7 0.9 1.1"),
+    (25, "1.5", "1.8 1.5 0.5"),
+    (12, "32.3", "7.2 4.8 1.3"),
+    (8, "100.0", "34.8 61.5 -"),
+  )
+  tally = send(:tunnel, Format.new(400, 400, 10, 200, buffer_bytes), _ => {})
+  expect Zone.all.map(zone => tally.mean_error(zone)).join(" ") == means
+  expect (100.0 * F64(tally.fixed_groups) / F64(400 * 25)).to_fixed(1) == fixed_percent
+}
