@@ -7,7 +7,10 @@
 //
 // The split leaves the high parts so small that they and the header are one run of bits.
 
-import ./bits { BitWriter, bits_at, max_run, spare_bytes }
+part proofs/packing
+
+import cursor/low_bits { bit_at, low_mask, number_at, word_matches }
+import ./bits { BitWriter, agree_before, bits_at, max_run, spare_bytes }
 import ./format { FixedWidth, fixed_bits, group_size, header_bits }
 import ./rounding { Lanes, all_up_to }
 
@@ -21,6 +24,23 @@ const max_high_sum = 31
 pub const group_reach = 40
 
 type LowWidth = Int where 0 <= it <= 12
+
+pub spec fn is_fixed(bytes: [u8], at: Int) -> Bool { number_at(bytes, at, header_bits) == 15 }
+
+// One of a row of numbers that each have `width` bits.
+pub spec fn field(bytes: [u8], at: Int, width: Int, i: Int) -> Int {
+  number_at(bytes, at + i * width, width)
+}
+
+pub spec fn has_fields(bytes: [u8], at: Int, width: Int, numbers: Lanes) -> Bool {
+  every i in 0..group_size { numbers[i] == field(bytes, at, width, i) }
+}
+
+pub spec fn all_fit(numbers: Lanes, width: Int) -> Bool {
+  require 0 <= width
+
+  every i in 0..group_size { numbers[i] < 1 << width }
+}
 
 // How a predicted group would be packed.
 pub data Layout { low_width: Int where 0 <= it <= 15, bits: Size }
@@ -72,19 +92,31 @@ pub inline fn put_predicted(
 
 pub inline fn put_fixed(edit writer: BitWriter, edit bytes: [u8], codes: Lanes, width: FixedWidth) {
   require writer.at / 8 + group_reach <= bytes.size
+  claim writer.at == old writer.at + fixed_bits(width)
+  claim if (old writer).is_at_end(old bytes) and all_fit(codes, width) {
+    is_fixed(bytes, old writer.at)
+      and has_fields(bytes, old writer.at + header_bits, width, codes)
+      and agree_before(bytes, old bytes, old writer.at)
+      and writer.is_at_end(bytes)
+  }
 
   writer.put(edit bytes, fixed_header, header_bits)
   put_lanes(edit writer, edit bytes, codes, width)
+  proof if (old writer).is_at_end(old bytes) and all_fit(codes, width) {
+    low_bits.field_is_number(fixed_header, bytes, old writer.at, 0, header_bits)
+  }
 }
 
 pub inline fn is_fixed_at(bytes: [u8], at: Size) -> Bool {
   require at / 8 + group_reach <= bytes.size
+  claim result == is_fixed(bytes, at)
 
   bits_at(bytes, at, header_bits) == fixed_header
 }
 
 pub inline fn read_fixed(bytes: [u8], at: Size, width: FixedWidth) -> Lanes {
   require at / 8 + group_reach <= bytes.size
+  claim has_fields(bytes, at + header_bits, width, result)
 
   read_lanes(bytes, at + header_bits, width)
 }
@@ -157,32 +189,74 @@ inline fn from_unary(unary: u64) -> (Lanes, Int) {
 inline fn put_lanes(edit writer: BitWriter, edit bytes: [u8], lanes: Lanes, width: LowWidth) {
   require writer.at / 8 + 3 * 6 + spare_bytes <= bytes.size
 
+  spec start = old writer.at
+  spec can_write = (old writer).is_at_end(old bytes) and all_fit(lanes, width)
+
+  claim writer.at == start + group_size * width
+  claim if can_write {
+    has_fields(bytes, start, width, lanes)
+      and agree_before(bytes, old bytes, start)
+      and writer.is_at_end(bytes)
+  }
+
   quarters = join(lanes, width)
   if 8 * width <= max_run {
     for i in 0..2 {
+      invariant writer.at == start + i * 8 * width
+      invariant if can_write {
+        has_quarters(bytes, start, width, quarters, 2 * i)
+          and agree_before(bytes, old bytes, start)
+          and writer.is_at_end(bytes)
+      }
+
+      proof if can_write {
+        words_join(quarters[2 * i], quarters[2 * i + 1], 4 * width, 4 * width)
+      }
+
       writer.put(edit bytes, quarters[2 * i] | (quarters[2 * i + 1] <<% (4 * width)), 8 * width)
     }
   } else {
-    for i in 0..4 { writer.put(edit bytes, quarters[i], 4 * width) }
+    for i in 0..4 {
+      invariant writer.at == start + i * 4 * width
+      invariant if can_write {
+        has_quarters(bytes, start, width, quarters, i)
+          and agree_before(bytes, old bytes, start)
+          and writer.is_at_end(bytes)
+      }
+
+      writer.put(edit bytes, quarters[i], 4 * width)
+    }
   }
+
+  proof if can_write { quarters_have_fields(bytes, start, width, quarters, lanes) }
 }
 
 inline fn read_lanes(bytes: [u8], at: Size, width: LowWidth) -> Lanes {
   require at / 8 + 3 * 6 + spare_bytes <= bytes.size
+  claim has_fields(bytes, at, width, result)
 
   var quarters = [u64(0); 4]
   for i in 0..4 {
+    invariant has_quarters(bytes, at, width, quarters, i)
+
     start = at + i * 4 * width
+    proof low_bits.shifted_load_matches(bytes, start)
     quarters[i] = bytes.load_le64(start >> 3) >> (start & 7)
   }
 
-  split(quarters, width)
+  lanes = split(quarters, width)
+  proof quarters_have_fields(bytes, at, width, quarters, lanes)
+  lanes
 }
 
 type JoinWidth = Int where 0 <= it <= 16
 
 // Puts each four numbers, which fit in `width` bits, side by side in one word.
 inline fn join(lanes: Lanes, width: JoinWidth) -> [u64; 4] {
+  claim if all_fit(lanes, width) {
+    are_joined(result, width, lanes) and every i in 0..4 { result[i] <= low_mask(4 * width) }
+  }
+
   var pairs = [u32(0); 8], quarters = [u64(0); 4]
   for i in 0..8 {
     pairs[i] = u32(lanes[2 * i]) | (u32(lanes[2 * i + 1]) <<% width)
@@ -192,11 +266,28 @@ inline fn join(lanes: Lanes, width: JoinWidth) -> [u64; 4] {
     quarters[i] = u64(pairs[2 * i]) | (u64(pairs[2 * i + 1]) <<% (2 * width))
   }
 
+  proof if all_fit(lanes, width) {
+    prove every i in 0..4 {
+      is_joined(
+        quarters[i],
+        width,
+        lanes[4 * i],
+        lanes[4 * i + 1],
+        lanes[4 * i + 2],
+        lanes[4 * i + 3],
+      ) and quarters[i] <= low_mask(4 * width)
+    } by {
+      four_join(lanes[4 * i], lanes[4 * i + 1], lanes[4 * i + 2], lanes[4 * i + 3], width)
+    }
+  }
+
   quarters
 }
 
 // Undoes `join`, and ignores any bits above the four numbers.
 inline fn split(quarters: [u64; 4], width: JoinWidth) -> Lanes {
+  claim are_joined(quarters, width, result)
+
   var pairs = [u32(0); 8], lanes = [u16(0); group_size]
   for i in 0..4 {
     pairs[2 * i] = u32.wrap(quarters[i])
@@ -209,5 +300,12 @@ inline fn split(quarters: [u64; 4], width: JoinWidth) -> Lanes {
   }
 
   for i in 0..group_size { lanes[i] &= u16((1 << width) - 1) }
+  prove are_joined(quarters, width, lanes) by {
+    four_split(quarters[0], width)
+    four_split(quarters[1], width)
+    four_split(quarters[2], width)
+    four_split(quarters[3], width)
+  }
+
   lanes
 }

@@ -1,0 +1,115 @@
+part of packing
+
+// Whether the word starts with these four numbers, side by side.
+spec fn is_joined(word: u64, width: JoinWidth, a: u16, b: u16, c: u16, d: u16) -> Bool {
+  opaque
+  a == word & low_mask(width)
+    and b == (word >> width) & low_mask(width)
+    and c == (word >> (2 * width)) & low_mask(width)
+    and d == (word >> (3 * width)) & low_mask(width)
+}
+
+spec fn are_joined(quarters: [u64; 4], width: JoinWidth, lanes: Lanes) -> Bool {
+  every i in 0..4 {
+    is_joined(
+      quarters[i],
+      width,
+      lanes[4 * i],
+      lanes[4 * i + 1],
+      lanes[4 * i + 2],
+      lanes[4 * i + 3],
+    )
+  }
+}
+
+proof fn four_join(a: u16, b: u16, c: u16, d: u16, width: JoinWidth) {
+  spec word = u64(u32(a) | (u32(b) <<% width)) | (u64(u32(c) | (u32(d) <<% width)) <<% (2 * width))
+
+  require a < 1 << width, b < 1 << width, c < 1 << width, d < 1 << width
+
+  claim is_joined(word, width, a, b, c, d) by bits
+  claim word <= low_mask(4 * width) by bits
+}
+
+proof fn four_split(word: u64, width: JoinWidth) {
+  spec low = u32.wrap(word)
+  spec high = u32.wrap(word >> (2 * width))
+  spec mask = u16((1 << width) - 1)
+
+  claim is_joined(
+    word,
+    width,
+    u16.wrap(low) & mask,
+    u16.wrap(low >> width) & mask,
+    u16.wrap(high) & mask,
+    u16.wrap(high >> width) & mask,
+  ) by bits
+}
+
+// One word is put above another.
+proof fn words_join(low: u64, high: u64, low_size: Int, high_size: Int) {
+  spec word = low | (high <<% low_size)
+
+  require 0 <= low_size < 64, 0 <= high_size < 64, low_size + high_size < 64
+  require low <= low_mask(low_size), high <= low_mask(high_size)
+
+  claim word <= low_mask(low_size + high_size) by bits
+  claim word >> (low_size + high_size) == 0 by bits
+  claim every i in 0..64 {
+    has_bit(word, i) == if i < low_size { has_bit(low, i) } else { has_bit(high, i - low_size) }
+  } by bits
+}
+
+// Whether the first so many words, of four numbers each, follow one another in the bytes.
+spec fn has_quarters(
+  bytes: [u8],
+  at: Int,
+  width: LowWidth,
+  quarters: [u64; 4],
+  count: Int,
+) -> Bool {
+  (count < 1 or word_matches(quarters[0], bytes, at, 0, 4 * width))
+    and (count < 2 or word_matches(quarters[1], bytes, at + 4 * width, 0, 4 * width))
+    and (count < 3 or word_matches(quarters[2], bytes, at + 8 * width, 0, 4 * width))
+    and (count < 4 or word_matches(quarters[3], bytes, at + 12 * width, 0, 4 * width))
+}
+
+proof fn quarter_has_fields(bytes: [u8], at: Int, width: LowWidth, word: u64) {
+  require word_matches(word, bytes, at, 0, 4 * width)
+  claim number_at(bytes, at, width) == word & low_mask(width)
+  claim number_at(bytes, at + width, width) == (word >> width) & low_mask(width)
+  claim number_at(bytes, at + 2 * width, width) == (word >> (2 * width)) & low_mask(width)
+  claim number_at(bytes, at + 3 * width, width) == (word >> (3 * width)) & low_mask(width)
+
+  low_bits.field_is_number(word, bytes, at, 0, width)
+  low_bits.field_is_number(word, bytes, at, width, width)
+  low_bits.field_is_number(word, bytes, at, 2 * width, width)
+  low_bits.field_is_number(word, bytes, at, 3 * width, width)
+}
+
+proof fn quarters_have_fields(
+  bytes: [u8],
+  at: Int,
+  width: LowWidth,
+  quarters: [u64; 4],
+  lanes: Lanes,
+) {
+  require has_quarters(bytes, at, width, quarters, 4), are_joined(quarters, width, lanes)
+  claim has_fields(bytes, at, width, lanes)
+
+  prove every q in 0..4 {
+    every i in 4 * q..4 * q + 4 { lanes[i] == field(bytes, at, width, i) }
+  } by {
+    prove word_matches(quarters[q], bytes, at + 4 * q * width, 0, 4 * width) by { cases q }
+    quarter_has_fields(bytes, at + 4 * q * width, width, quarters[q])
+    unfold is_joined(
+      quarters[q],
+      width,
+      lanes[4 * q],
+      lanes[4 * q + 1],
+      lanes[4 * q + 2],
+      lanes[4 * q + 3],
+    )
+    cases q
+  }
+}
