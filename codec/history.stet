@@ -20,6 +20,62 @@ fn every_other_lane(first: Size) -> Lanes {
   mask
 }
 
+// What a line is predicted from. Each line here is a whole number of groups.
+pub spec data Above {
+  row: Int = 0,
+  one_up: [u16] = [],  // These are empty if the frame has no such line.
+  two_up: [u16] = [],
+}
+
+// What's above the next line of the frame.
+pub spec fn Above.next(self, line: [u16]) -> Above {
+  Above { row: @row + 1, one_up: line, two_up: @one_up }
+}
+
+// FORMAT.md's prediction for pixel `x`, given the pixels of the groups to its left.
+pub spec fn prediction(format: Format, above: Above, left: [u16], x: Int) -> u16 {
+  opaque
+
+  if above.row < 2 {
+    return left.get(left.size - 2 + x % 2) else u16(1 << (format.depth - 1))
+  }
+
+  up = neighbor(above.two_up, x)
+  if format.mosaic.color_at(x % 2, above.row % 2) is :green {
+    median(neighbor(above.one_up, x - 1), up, neighbor(above.one_up, x + 1))
+  } else {
+    median(neighbor(above.two_up, x - 2), up, neighbor(above.two_up, x + 2))
+  }
+}
+
+// The predictions for the group that follows `left`.
+pub spec fn next_predictions(format: Format, above: Above, left: [u16]) -> [u16] {
+  opaque
+
+  claim result.size == group_size
+  claim every i in 0..group_size { result[i] == prediction(format, above, left, left.size + i) }
+
+  range_list(0, group_size).map(i => prediction(format, above, left, left.size + i))
+}
+
+spec fn neighbor(line: [u16], x: Int) -> u16 {
+  line.get(if x < 0 { x + 2 } else if x >= line.size { x - 2 } else { x }) else 0
+}
+
+spec fn median(a: u16, b: u16, c: u16) -> u16 {
+  if a <= b <= c or c <= b <= a { b } else if b <= a <= c or c <= a <= b { a } else { c }
+}
+
+// Whether each margin repeats the two pixels beside it.
+spec fn has_margins(line: [u16]) -> Bool {
+  end = line.size - margin
+  end >= 2 * margin
+    and line[0] == line[2]
+    and line[1] == line[3]
+    and line[end] == line[end - 2]
+    and line[end + 1] == line[end - 1]
+}
+
 pub type History {
   pub readonly format: Format,
   pub readonly row: Int = 0,  // of the current line, in its frame
@@ -33,6 +89,25 @@ pub type History {
     two_above.size == current.size
   claim all_up_to(@current, @format.white())
   claim all_up_to(@above, @format.white()) and all_up_to(@two_above, @format.white())
+  claim @current[0] == 1 << (@format.depth - 1) and @current[1] == @current[0]
+  claim has_margins(@above) and has_margins(@two_above)
+
+// The lines from earlier frames, which are still in memory, play no part.
+pub spec fn History.lines_above(self) -> Above {
+  end = @current.size - margin
+  Above {
+    row: @row,
+    one_up: if @row >= 1 { @above[margin..end] } else { [] },
+    two_up: if @row >= 2 { @two_above[margin..end] } else { [] },
+  }
+}
+
+// The pixels of the current line's first so many groups.
+pub spec fn History.left_of(self, group: Int) -> [u16] {
+  require 0 <= group <= @format.group_count()
+
+  @current[margin..margin + group_size * group]
+}
 
 // A pixel of the current line.
 pub spec fn History.pixel(self, x: Int) -> u16 { @current.get(margin + x) else 0 }
@@ -49,6 +124,7 @@ pub fn History.load(edit self, pixels: [u16]) {
   proved require all_up_to(pixels, @format.white())
   claim every x in 0..pixels.size { @pixel(x) == pixels[x] }
   claim @format == old @format and @row == old @row
+  claim @lines_above() == (old self).lines_above()
 
   @current[margin..margin + pixels.size].copy_from(pixels)
   for x in margin + pixels.size..@current.size - margin { @current[x] = @current[x - 2] }
@@ -70,6 +146,8 @@ pub inline fn History.set(edit self, group: Int, pixels: Lanes) {
   }
 
   claim @format == old @format and @row == old @row
+  claim @left_of(group + 1) == (old self).left_of(group) + pixels
+  claim @lines_above() == (old self).lines_above()
 
   for i in 0..group_size { @current[margin + group_size * group + i] = pixels[i] }
 }
@@ -80,6 +158,7 @@ pub inline fn History.set(edit self, group: Int, pixels: Lanes) {
 pub inline fn History.predict(self, group: Int) -> Lanes {
   require 0 <= group < @format.group_count()
   claim all_up_to(result, @format.white())
+  claim result == next_predictions(@format, @lines_above(), @left_of(group))
 
   at = margin + group_size * group
   var predictions = [u16(0); group_size]
@@ -92,6 +171,12 @@ pub inline fn History.predict(self, group: Int) -> Lanes {
       predictions[i] = if i % 2 == 0 { even } else { odd }
     }
 
+    prove every i in 0..group_size {
+      predictions[i] == prediction(@format, @lines_above(), @left_of(group), group_size * group + i)
+    } by {
+      unfold prediction(@format, @lines_above(), @left_of(group), group_size * group + i)
+    }
+
     return predictions
   }
 
@@ -102,10 +187,28 @@ pub inline fn History.predict(self, group: Int) -> Lanes {
   far_right = lanes_at(@two_above, at + 2)
   up = lanes_at(@two_above, at)
   greens = green_masks[Int(@format.mosaic.starts_green(@row))]
+  prove every i in 0..group_size {
+    greens[i] == if @format.mosaic.color_at(i % 2, @row % 2) is :green { 0xffff } else { 0 }
+  } by {
+    cases i
+  }
+
   for i in 0..group_size {
+    invariant every done in 0..i {
+      predictions[done]
+        == prediction(@format, @lines_above(), @left_of(group), group_size * group + done)
+    }
+
     left = (near_left[i] & greens[i]) | (far_left[i] & ~greens[i])
     right = (near_right[i] & greens[i]) | (far_right[i] & ~greens[i])
     predictions[i] = max(min(left, right), min(max(left, right), up[i]))
+    prove predictions[i]
+        == prediction(@format, @lines_above(), @left_of(group), group_size * group + i) by {
+      prove left == (if greens[i] == 0 { far_left[i] } else { near_left[i] })
+      prove right == (if greens[i] == 0 { far_right[i] } else { near_right[i] })
+      prove predictions[i] == median(left, up[i], right)
+      unfold prediction(@format, @lines_above(), @left_of(group), group_size * group + i)
+    }
   }
 
   predictions
@@ -115,6 +218,14 @@ pub inline fn History.predict(self, group: Int) -> Lanes {
 pub fn History.finish_line(edit self) {
   claim every x in 0..@format.width { @last_line()[x] == (old self).pixel(x) }
   claim @format == old @format and @row == (old @row + 1) % @format.height
+  claim @lines_above()
+    == if @row == 0 {
+      Above {}
+    } else {
+      (old self).lines_above().next((old self).left_of(@format.group_count()))
+    }
+
+  claim @last_line() == (old self).left_of(@format.group_count())[..@format.width]
 
   end = @current.size - margin
   for i in 0..margin {
@@ -133,7 +244,16 @@ pub fn History.last_line(self) -> [u16] { @above[margin..margin + @format.width]
 
 // A group is in glare if all of its predictions are in the top eighth of the range, and in darkness
 // if all are in the bottom sixteenth.
+pub spec fn zone_for(predictions: [u16], range: Int) -> Zone {
+  opaque
+
+  if every p in predictions { 8 * p >= 7 * range } { return :glare }
+  if every p in predictions { 16 * p < range } { :darkness } else { :tissue }
+}
+
 pub inline fn zone_of(predictions: Lanes, white: u16) -> Zone {
+  claim if white % 16 == 15 { result == zone_for(predictions, white + 1) }
+
   var least = u16.max_value(), most = u16(0)
   for i in 0..group_size { least = min(least, predictions[i]) }
   for i in 0..group_size { most = max(most, predictions[i]) }
