@@ -135,6 +135,15 @@ pub fn Controller.plan(self, zone: Zone) -> Plan {
   Plan { tolerance, max_bits, fixed_width: (max_bits - header_bits).floor_div(group_size) }
 }
 
+// What `advance` leaves, and the zeros that it returns.
+pub spec fn Controller.after(self, bits: GroupBits) -> (Controller, BitCount) {
+  require bits <= @room()
+
+  var next = self
+  zeros = next.advance(bits)
+  (next, zeros)
+}
+
 // Puts a group in the buffer, and lets the cable run for one group's time. The cable can't stop, so
 // if the buffer runs dry it sends zeros. Returns how many it sent.
 pub fn Controller.advance(edit self, bits: GroupBits) -> BitCount {

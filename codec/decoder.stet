@@ -5,6 +5,7 @@ import ./format { Format, fixed_bits, group_size }
 import ./history { History, zone_of }
 import ./line { Group, Line, Mode, describe, keeps_limits }
 import ./packing { group_reach, is_fixed_at, read_fixed, read_predicted }
+import ./reading { GroupRead, LineRead, LineStart, read_group, read_groups, read_line }
 import ./rounding { add_misses, are_possible, from_top_bits }
 
 // Each line that was sent arrives as one of these. A line is only lost if the bytes were damaged on
@@ -113,6 +114,18 @@ simd fn decode_groups(
   require controller.format == history.format, groups.size == history.format.group_count()
   proved require window.size == history.format.window_bytes() + group_reach
   proved require controller.fractions_so_far == 0
+
+  spec start = LineStart { controller: old controller, above: (old history).lines_above() }
+
+  // It gives just what the bytes mean.
+  claim result == (read_line(window, start) is not none)
+  claim if read_line(window, start) is some(line) {
+    line.controller == controller
+      and line.pixels == history.left_of(history.format.group_count())
+      and line.groups == groups
+  }
+
+  claim history.lines_above() == start.above
   claim if result {
     controller.fractions_so_far == 0 and keeps_limits(groups, history.format)
   }
@@ -128,24 +141,60 @@ simd fn decode_groups(
   for index in 0..groups.size {
     // The controller's level says where the next group starts.
     invariant controller.accounts_for(at, index)
+    invariant history.lines_above() == start.above
+    invariant read_groups(window, start, index)
+      == LineRead { controller, at, pixels: history.left_of(index), groups: groups[..index] }
+
+    spec before = LineRead {
+      controller,
+      at,
+      pixels: history.left_of(index),
+      groups: groups[..index],
+    }
 
     proof controller.within_window(at, index)
     predictions = history.predict(index)
     zone = zone_of(predictions, white)
     plan = controller.plan(zone)
 
+    spec group = read_group(window, at, plan, predictions, history.format)
+    proof reading.next_group_reads(window, start, index, before, predictions, zone, plan)
+
     var mode = Mode.fixed_width, bits = fixed_bits(plan.fixed_width)
     if is_fixed_at(window, at) {
       tops = read_fixed(window, at, plan.fixed_width)
+      proof reading.fixed_group_reads(
+        window,
+        at,
+        plan,
+        predictions,
+        history.format,
+        tops,
+        from_top_bits(tops, depth, plan.fixed_width),
+      )
       history.set(index, from_top_bits(tops, depth, plan.fixed_width))
     } else {
       var codes = [u16(0); group_size]
       mode = :predicted
       bits = read_predicted(window, at, plan.max_bits, edit codes) else return false
       if not are_possible(codes, plan.tolerance, white) { return false }
+      proof reading.predicted_group_reads(
+        window,
+        at,
+        plan,
+        predictions,
+        history.format,
+        codes,
+        bits,
+        add_misses(codes, predictions, plan.tolerance, white),
+      )
       history.set(index, add_misses(codes, predictions, plan.tolerance, white))
     }
 
+    prove group is some(found)
+      and found.mode == mode
+      and found.bits == bits
+      and history.left_of(index + 1) == before.pixels + found.pixels
     groups[index] = describe(controller, zone, plan, mode, bits)
     at += bits + controller.advance(bits)
   }

@@ -144,9 +144,9 @@ pub inline fn put_predicted(
   spec start = old writer.at
   spec can_write = (old writer).is_at_end(old bytes) and layout.suits(codes)
 
+  claim writer.at == start + layout.bits
   claim if can_write {
-    writer.at == start + layout.bits
-      and not is_fixed(bytes, start)
+    not is_fixed(bytes, start)
       and predicted_size(bytes, start) == layout.bits
       and has_codes(bytes, start, codes)
       and agree_before(bytes, old bytes, start)

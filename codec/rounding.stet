@@ -24,6 +24,28 @@ pub spec fn is_code_for(code: Int, pixel: Int, prediction: Int, tolerance: Int) 
   code <= 8190 and is_within(pixel, landing, tolerance)
 }
 
+// Whether the code stands for a miss that a real pixel could have.
+pub spec fn is_possible(code: Int, tolerance: Int, white: Int) -> Bool {
+  (code + 1) / 2 * (2 * tolerance + 1) <= white + tolerance
+}
+
+// The pixel that a predicted group's code stands for.
+pub spec fn pixel_for_code(code: Int, prediction: Int, tolerance: Int, white: u16) -> u16 {
+  opaque
+
+  distance = (code + 1) / 2 * (2 * tolerance + 1)
+  landing = if code % 2 == 1 { prediction - distance } else { prediction + distance }
+  u16(min(max(landing, 0), Int(white)))
+}
+
+// The pixel that a fixed-width group's top bits stand for.
+pub spec fn pixel_for_top(top: Int, depth: Depth, width: FixedWidth) -> u16 {
+  opaque
+
+  unit = 1 << max(depth - width, 0)
+  u16((top * unit + unit / 2).floor_mod(1 << 16))
+}
+
 // Rounds each pixel's miss to a whole number of steps, where a step is twice the tolerance and one.
 // The misses of 0, -1, 1, -2, 2… steps have the codes 0, 1, 2, 3, 4…
 pub inline fn round_misses(pixels: Lanes, predictions: Lanes, tolerance: Tolerance) -> Lanes {
@@ -45,8 +67,11 @@ pub inline fn add_misses(
   tolerance: Tolerance,
   white: u16,
 ) -> Lanes {
+  claim if all_up_to(predictions, white) { all_up_to(result, white) }
   claim every i in 0..group_size {
-    result[i] == add_miss(codes[i], predictions[i], tolerance, white)
+    if is_possible(codes[i], tolerance, white) and predictions[i] <= white <= 4095 {
+      result[i] == pixel_for_code(codes[i], predictions[i], tolerance, white)
+    }
   }
 
   var pixels = [u16(0); group_size]
@@ -59,6 +84,8 @@ pub inline fn add_misses(
 
 // Whether each code could be the miss of a real pixel.
 pub inline fn are_possible(codes: Lanes, tolerance: Tolerance, white: u16) -> Bool {
+  claim result == every i in 0..group_size { is_possible(codes[i], tolerance, white) }
+
   var largest = u16(0)
   for i in 0..group_size { largest = max(largest, codes[i]) }
   (Int(largest) + 1) / 2 * (2 * tolerance + 1) <= white + tolerance
@@ -67,6 +94,7 @@ pub inline fn are_possible(codes: Lanes, tolerance: Tolerance, white: u16) -> Bo
 // The fixed-width mode sends the top `width` bits of each pixel.
 pub inline fn top_bits(pixels: Lanes, depth: Depth, width: FixedWidth) -> Lanes {
   require width <= depth
+  claim every i in 0..group_size { result[i] == pixels[i] >> (depth - width) }
 
   var codes = [u16(0); group_size]
   for i in 0..group_size { codes[i] = pixels[i] >> (depth - width) }
@@ -76,10 +104,21 @@ pub inline fn top_bits(pixels: Lanes, depth: Depth, width: FixedWidth) -> Lanes 
 // Returns the middle of the range of pixels that have those top bits.
 pub inline fn from_top_bits(codes: Lanes, depth: Depth, width: FixedWidth) -> Lanes {
   require width <= depth
+  claim every i in 0..group_size {
+    if codes[i] < 1 << width { result[i] == pixel_for_top(codes[i], depth, width) }
+  }
+
+  claim if every code in codes { code < 1 << width } { all_up_to(result, (1 << depth) - 1) }
 
   half = u16(fixed_error(depth, width))
   var pixels = [u16(0); group_size]
   for i in 0..group_size { pixels[i] = (codes[i] <<% (depth - width)) | half }
+  prove every i in 0..group_size {
+    if codes[i] < 1 << width { pixels[i] == pixel_for_top(codes[i], depth, width) }
+  } by {
+    top_is_shifted(codes[i], depth, width)
+  }
+
   pixels
 }
 
@@ -114,10 +153,23 @@ inline fn divide(n: u16, step: u16, reciprocal: u16) -> u16 {
 
 // Rounding can overshoot black or white, and the real pixel is then nearer to that end.
 inline fn add_miss(code: u16, prediction: u16, tolerance: Tolerance, white: u16) -> u16 {
+  claim if prediction <= white { result <= white }
+  claim if is_possible(code, tolerance, white) and prediction <= white <= 4095 {
+    result == pixel_for_code(code, prediction, tolerance, white)
+  }
+
   distance = ((code +% 1) >> 1) *% u16(2 * tolerance + 1)
   if code & 1 == 1 {
     prediction.saturating_sub(distance)
   } else {
     min(prediction +% distance, white)
+  }
+}
+
+proof fn top_is_shifted(top: u16, depth: Depth, width: FixedWidth) {
+  require width <= depth, top < 1 << width
+  claim (top <<% (depth - width)) | u16(fixed_error(depth, width))
+      == pixel_for_top(top, depth, width) by {
+    cases depth - width
   }
 }

@@ -1,0 +1,91 @@
+part of reading
+
+// Once a group can't be read, nor can the rest of its line.
+pub proof fn damage_lasts(window: [u8], start: LineStart, count: Int, later: Int) {
+  require read_groups(window, start, count) is none, count <= later
+  decreases later - count
+  claim read_groups(window, start, later) is none
+
+  if count < later { damage_lasts(window, start, count, later - 1) }
+}
+
+pub proof fn fixed_group_reads(
+  window: [u8],
+  at: Int,
+  plan: Plan,
+  predictions: [u16],
+  format: Format,
+  tops: Lanes,
+  pixels: Lanes,
+) {
+  spec width = plan.fixed_width
+
+  require is_fixed(window, at), has_fields(window, at + header_bits, width, tops)
+  require every i in 0..group_size {
+    if tops[i] < 1 << width { pixels[i] == pixel_for_top(tops[i], format.depth, width) }
+  }
+
+  claim read_group(window, at, plan, predictions, format)
+    == GroupRead { mode: :fixed_width, bits: fixed_bits(width), pixels }
+
+  unfold read_group(window, at, plan, predictions, format)
+}
+
+pub proof fn predicted_group_reads(
+  window: [u8],
+  at: Int,
+  plan: Plan,
+  predictions: Lanes,
+  format: Format,
+  codes: Lanes,
+  bits: GroupBits,
+  pixels: Lanes,
+) {
+  require not is_fixed(window, at), predicted_size(window, at) == bits, bits <= plan.max_bits
+  require has_codes(window, at, codes)
+  require every i in 0..group_size {
+    is_possible(codes[i], plan.tolerance, format.white())
+      and pixels[i] == pixel_for_code(codes[i], predictions[i], plan.tolerance, format.white())
+  }
+
+  claim read_group(window, at, plan, predictions, format)
+    == GroupRead { mode: :predicted, bits, pixels }
+
+  unfold read_group(window, at, plan, predictions, format)
+}
+
+// One step of `read_groups`, in the terms that each end's loop has.
+pub proof fn next_group_reads(
+  window: [u8],
+  start: LineStart,
+  index: Int,
+  before: LineRead,
+  predictions: Lanes,
+  zone: Zone,
+  plan: Plan,
+) {
+  spec controller = before.controller
+  spec format = controller.format
+  spec found = read_group(window, before.at, plan, predictions, format)
+
+  require 0 <= index < start.controller.format.group_count(),
+    read_groups(window, start, index) == before
+  require predictions == next_predictions(format, start.above, before.pixels)
+  require zone == zone_for(predictions, format.white() + 1), plan == controller.plan(zone)
+
+  claim if found is none { read_line(window, start) is none }
+  claim if found is some(group) {
+    group.bits <= controller.room()
+      and read_groups(window, start, index + 1) == LineRead {
+        controller: controller.after(group.bits).0,
+        at: before.at + group.bits + controller.after(group.bits).1,
+        pixels: before.pixels + group.pixels,
+        groups: before.groups + [describe(controller, zone, plan, group.mode, group.bits)],
+      }
+  }
+
+  unfold before.next(window, start.above)
+  if found is none {
+    damage_lasts(window, start, index + 1, start.controller.format.group_count())
+  }
+}

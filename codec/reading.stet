@@ -1,0 +1,102 @@
+// What the cable's bytes mean, as FORMAT.md says it. None of this is built.
+//
+// The decoder is proved to hand over what's read here, and the encoder to write bytes that read as
+// it has promised. That's how the two ends are known to agree.
+
+part proofs/reading
+
+import ./controller { Controller, GroupBits, Plan, Zone }
+import ./format { Format, fixed_bits, group_size, header_bits }
+import ./history { Above, next_predictions, zone_for }
+import ./line { Group, Mode, describe }
+import ./packing { field, has_codes, has_fields, is_fixed, predicted_code, predicted_size }
+import ./rounding { Lanes, is_possible, pixel_for_code, pixel_for_top }
+
+pub spec data GroupRead { mode: Mode, bits: GroupBits, pixels: [u16] }
+
+// The group that starts at bit `at`. It's none if it's too large, or has an impossible code.
+pub spec fn read_group(
+  window: [u8],
+  at: Int,
+  plan: Plan,
+  predictions: [u16],
+  format: Format,
+) -> GroupRead? {
+  opaque
+
+  claim if result is some(group) {
+    group.pixels.size == group_size
+      and header_bits <= group.bits <= max(plan.max_bits, fixed_bits(plan.fixed_width))
+  }
+
+  lanes = range_list(0, group_size)
+  if is_fixed(window, at) {
+    width = plan.fixed_width
+    pixels =
+      lanes.map(i => pixel_for_top(field(window, at + header_bits, width, i), format.depth, width))
+    return GroupRead { mode: :fixed_width, bits: fixed_bits(width), pixels }
+  }
+
+  bits = try predicted_size(window, at)
+  if bits > plan.max_bits { return none }
+  if not every i in 0..group_size {
+    is_possible(predicted_code(window, at, i), plan.tolerance, format.white())
+  } {
+    return none
+  }
+
+  pixels = lanes.map(
+    i => pixel_for_code(
+      predicted_code(window, at, i),
+      predictions.get(i) else 0,
+      plan.tolerance,
+      format.white(),
+    )
+  )
+  GroupRead { mode: :predicted, bits, pixels }
+}
+
+// The part of a line that's been read.
+pub spec data LineRead {
+  controller: Controller,
+  at: Int,             // where the next group starts, in bits from the start of the line's slot
+  pixels: [u16] = [],  // with those that fill a short last group
+  groups: [Group] = [],
+}
+
+// Reads one more group.
+pub spec fn LineRead.next(self, window: [u8], above: Above) -> LineRead? {
+  opaque
+
+  format = @controller.format
+  predictions = next_predictions(format, above, @pixels)
+  zone = zone_for(predictions, format.white() + 1)
+  plan = @controller.plan(zone)
+  group = try read_group(window, @at, plan, predictions, format)
+  (controller, zeros) = @controller.after(group.bits)
+  LineRead {
+    controller,
+    at: @at + group.bits + zeros,
+    pixels: @pixels + group.pixels,
+    groups: @groups + [describe(@controller, zone, plan, group.mode, group.bits)],
+  }
+}
+
+// All that a line depends on, apart from its bytes.
+pub spec data LineStart { controller: Controller, above: Above }
+
+// Reads a line's first so many groups, from a window that starts with the line's slot. What was
+// left in the buffer from earlier lines comes first.
+pub spec fn read_groups(window: [u8], start: LineStart, count: Int) -> LineRead? {
+  decreases count
+
+  if count <= 0 {
+    return LineRead { controller: start.controller, at: start.controller.level }
+  }
+
+  (try read_groups(window, start, count - 1)).next(window, start.above)
+}
+
+pub spec fn read_line(window: [u8], start: LineStart) -> LineRead? {
+  read_groups(window, start, start.controller.format.group_count())
+}
