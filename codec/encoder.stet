@@ -1,12 +1,17 @@
 // The camera's end of the cable.
 
-import ./bits { BitWriter }
+import cursor/low_bits { bit_at }
+import ./bits { BitWriter, agree_before, is_zero_from }
 import ./controller { Controller, GroupBits, Plan }
 import ./format { Format, fixed_bits, group_size }
 import ./history { History, zone_of }
 import ./line { Group, Line, Mode, declared_error, describe, keeps_limits }
 import ./packing { group_reach, layout_of, put_fixed, put_predicted }
-import ./rounding { Lanes, add_misses, all_up_to, from_top_bits, is_within, round_misses, top_bits }
+import ./reading { GroupRead, LineRead, LineStart, read_group, read_groups, read_line }
+import ./rounding {
+  Lanes, add_misses, all_up_to, fixed_error, from_top_bits, is_possible, is_within, round_misses,
+  top_bits,
+}
 
 pub type BadLine = wrong_width(pixels: Int) | too_bright(x: Int)
 
@@ -31,6 +36,7 @@ pub type Encoder {
   claim @groups.size == @format.group_count()
     and @output.size == @format.window_bytes() + group_reach
   claim @controller.fractions_so_far == 0
+  claim @history.row == 0 or is_zero_from(@output, 8 * @format.slot_bytes + @controller.level)
 
 pub fn Encoder.new(format: Format) -> Encoder {
   claim never panics
@@ -106,10 +112,20 @@ pub fn Encoder.last_line(self) -> Line? {
 // Moves the bits that are still waiting to the front, over the slot that has gone.
 fn drop_sent(edit output: [u8], slot_bytes: Size, waiting_bits: Size) {
   require slot_bytes + waiting_bits.ceil_div(8) <= output.size
+  claim every at in 0..waiting_bits {
+    bit_at(output, at) == bit_at(old output, 8 * slot_bytes + at)
+  }
+
+  claim if waiting_bits == 0 or is_zero_from(old output, 8 * slot_bytes + waiting_bits) {
+    is_zero_from(output, waiting_bits)
+  }
 
   waiting_bytes = waiting_bits.ceil_div(8)
   output.copy_items(slot_bytes, 0, waiting_bytes)
   output[waiting_bytes..].fill(0)
+  prove every at in 0..8 * waiting_bytes {
+    bit_at(output, at) == bit_at(old output, 8 * slot_bytes + at)
+  }
 }
 
 // Codes the current line, and replaces its pixels with those that the decoder will get.
@@ -121,7 +137,21 @@ simd fn encode_groups(
 ) {
   require controller.format == history.format, groups.size == history.format.group_count()
   proved require output.size == history.format.window_bytes() + group_reach
-  proved require controller.fractions_so_far == 0
+  proved require controller.fractions_so_far == 0, is_zero_from(output, controller.level)
+
+  spec start = LineStart { controller: old controller, above: (old history).lines_above() }
+
+  // The bits that it adds to the buffer read as the pixels and settings that it's left with.
+  claim read_line(output, start) == LineRead {
+    controller,
+    at: 8 * history.format.slot_bytes + controller.level,
+    pixels: history.left_of(history.format.group_count()),
+    groups,
+  }
+
+  claim agree_before(output, old output, old controller.level)
+  claim is_zero_from(output, 8 * history.format.slot_bytes + controller.level)
+  claim history.lines_above() == start.above
   claim controller.fractions_so_far == 0
   claim keeps_limits(groups, history.format)
   claim every x in 0..history.format.width {
@@ -142,15 +172,36 @@ simd fn encode_groups(
       is_within((old history).pixel(x), history.pixel(x), error)
     }
 
+    invariant writer.is_at_end(output) and agree_before(output, old output, old controller.level)
+    invariant history.lines_above() == start.above
+    invariant read_groups(output, start, index) == LineRead {
+      controller,
+      at: writer.at,
+      pixels: history.left_of(index),
+      groups: groups[..index],
+    }
+
+    spec before = LineRead {
+      controller,
+      at: writer.at,
+      pixels: history.left_of(index),
+      groups: groups[..index],
+    }
+
+    spec written = output
     proof controller.within_window(writer.at, index)
     predictions = history.predict(index)
     zone = zone_of(predictions, format.white())
     plan = controller.plan(zone)
     var pixels = history.get(index)
     (mode, bits) = put_group(edit writer, edit output, edit pixels, predictions, plan, format)
+    proof reading.groups_are_kept(written, output, start, index)
+    proof reading.next_group_reads(output, start, index, before, predictions, zone, plan)
     history.set(index, pixels)
     groups[index] = describe(controller, zone, plan, mode, bits)
+    spec group_end = writer
     writer.put_zeros(controller.advance(bits))
+    proof group_end.passes_zeros(writer, output)
   }
 
   proof controller.line_is_whole(writer.at)
@@ -169,7 +220,14 @@ inline fn put_group(
   require plan.fixed_width <= format.depth, writer.at / 8 + group_reach <= output.size
   proved require fixed_bits(plan.fixed_width) <= plan.max_bits
   proved require all_up_to(pixels, format.white()) and all_up_to(predictions, format.white())
-  claim result.1 <= plan.max_bits and writer.at == old writer.at + result.1
+  proved require writer.is_at_end(output)
+
+  spec at = old writer.at
+
+  claim result.1 <= plan.max_bits and writer.at == at + result.1
+  claim writer.is_at_end(output) and agree_before(output, old output, at)
+  claim read_group(output, at, plan, predictions, format)
+    == GroupRead { mode: result.0, bits: result.1, pixels }
   claim all_up_to(pixels, format.white())
   claim every i in 0..group_size {
     is_within((old pixels)[i], pixels[i], declared_error(plan, result.0, format.depth))
@@ -180,12 +238,36 @@ inline fn put_group(
   if layout.bits <= plan.max_bits {
     put_predicted(edit writer, edit output, codes, layout)
     pixels = add_misses(codes, predictions, plan.tolerance, format.white())
+    prove every i in 0..group_size {
+      is_possible(codes[i], plan.tolerance, format.white())
+        and is_within((old pixels)[i], pixels[i], plan.tolerance)
+    } by {
+      rounding.code_comes_back(
+        codes[i],
+        (old pixels)[i],
+        predictions[i],
+        plan.tolerance,
+        format.white(),
+      )
+    }
+
+    proof reading.predicted_group_reads(
+      output, at, plan, predictions, format, codes, layout.bits, pixels,
+    )
     return (:predicted, layout.bits)
   }
 
   tops = top_bits(pixels, format.depth, plan.fixed_width)
   put_fixed(edit writer, edit output, tops, plan.fixed_width)
   pixels = from_top_bits(tops, format.depth, plan.fixed_width)
+  prove every i in 0..group_size {
+    tops[i] < 1 << plan.fixed_width
+      and is_within((old pixels)[i], pixels[i], fixed_error(format.depth, plan.fixed_width))
+  } by {
+    rounding.top_comes_back((old pixels)[i], format.depth, plan.fixed_width)
+  }
+
+  proof reading.fixed_group_reads(output, at, plan, predictions, format, tops, pixels)
   (:fixed_width, fixed_bits(plan.fixed_width))
 }
 

@@ -5,6 +5,7 @@
 
 part proofs/reading
 
+import ./bits { agree_before }
 import ./controller { Controller, GroupBits, Plan, Zone }
 import ./format { Format, fixed_bits, group_size, header_bits }
 import ./history { Above, next_predictions, zone_for }
@@ -68,6 +69,16 @@ pub spec data LineRead {
 pub spec fn LineRead.next(self, window: [u8], above: Above) -> LineRead? {
   opaque
 
+  claim if result is some(line) {
+    line.controller.format == @controller.format
+      and line.at >= @at
+      and line.pixels.size == @pixels.size + group_size
+      and (line.at - line.controller.level - (@at - @controller.level))
+            * @controller.format.group_count()
+          + line.controller.fractions_so_far
+        == 8 * @controller.format.slot_bytes + @controller.fractions_so_far
+  }
+
   format = @controller.format
   predictions = next_predictions(format, above, @pixels)
   zone = zone_for(predictions, format.white() + 1)
@@ -89,6 +100,13 @@ pub spec data LineStart { controller: Controller, above: Above }
 // left in the buffer from earlier lines comes first.
 pub spec fn read_groups(window: [u8], start: LineStart, count: Int) -> LineRead? {
   decreases count
+  claim if result is some(line) {
+    line.controller.format == start.controller.format
+      and line.at >= start.controller.level
+      and line.pixels.size == group_size * max(count, 0)
+      and (start.controller.fractions_so_far != 0
+        or line.controller.accounts_for(line.at, max(count, 0)))
+  }
 
   if count <= 0 {
     return LineRead { controller: start.controller, at: start.controller.level }

@@ -173,3 +173,28 @@ proof fn top_is_shifted(top: u16, depth: Depth, width: FixedWidth) {
     cases depth - width
   }
 }
+
+// A pixel comes back from its code within the tolerance.
+pub proof fn code_comes_back(
+  code: u16,
+  pixel: u16,
+  prediction: u16,
+  tolerance: Tolerance,
+  white: u16,
+) {
+  require is_code_for(code, pixel, prediction, tolerance), pixel <= white, prediction <= white
+  claim is_possible(code, tolerance, white)
+  claim is_within(pixel, pixel_for_code(code, prediction, tolerance, white), tolerance)
+}
+
+// A pixel comes back from its top bits within the fixed-width mode's error.
+pub proof fn top_comes_back(pixel: u16, depth: Depth, width: FixedWidth) {
+  spec top = pixel >> (depth - width)
+
+  require width <= depth, pixel < 1 << depth
+
+  claim top < 1 << width
+  claim is_within(pixel, pixel_for_top(top, depth, width), fixed_error(depth, width)) by {
+    cases depth - width
+  }
+}

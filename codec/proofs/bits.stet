@@ -61,3 +61,10 @@ pub proof fn BitWriter.passes_zeros(self, after: BitWriter, bytes: [u8]) {
 proof fn zero_byte(byte: u8) {
   claim if every i in 0..8 { not has_bit(byte, i) } { byte == 0 } by bits
 }
+
+pub proof fn number_is_kept(a: [u8], b: [u8], at: Int, size: Int) {
+  require 0 <= at, agree_before(a, b, at + size)
+  claim number_at(a, at, size) == number_at(b, at, size)
+
+  low_bits.same_bits_give_same_number(a, at, b, at, size)
+}

@@ -113,3 +113,47 @@ proof fn quarters_have_fields(
     cases q
   }
 }
+
+pub proof fn fields_are_kept(a: [u8], b: [u8], at: Int, width: Int) {
+  require 0 <= at, 0 <= width, agree_before(a, b, at + group_size * width)
+  claim every i in 0..group_size { field(a, at, width, i) == field(b, at, width, i) } by {
+    prove 0 <= i * width <= 15 * width
+    bits.number_is_kept(a, b, at + i * width, width)
+  }
+}
+
+proof fn highs_are_kept(a: [u8], b: [u8], at: Int, count: Int) {
+  spec end = highs_end(a, at, count)
+
+  require 0 <= at, 0 <= count, end <= at + highs_reach, agree_before(a, b, end)
+  decreases count
+
+  claim every i in 0..count + 1 { highs_end(a, at, i) == highs_end(b, at, i) }
+
+  if count > 0 {
+    highs_are_kept(a, b, at, count - 1)
+    prove bit_at(b, end - 1) == 1
+    prove highs_end(b, at, count) == end
+  }
+}
+
+// A predicted group reads the same, whatever comes after it.
+pub proof fn predicted_is_kept(a: [u8], b: [u8], at: Int, size: Int) {
+  require 0 <= at, predicted_size(a, at) == size, agree_before(a, b, at + size)
+  claim predicted_size(b, at) == size
+  claim every i in 0..group_size { predicted_code(a, at, i) == predicted_code(b, at, i) }
+
+  bits.number_is_kept(a, b, at, header_bits)
+  unfold predicted_size(a, at)
+  unfold predicted_size(b, at)
+  header = number_at(a, at, header_bits)
+  if header > 0 {
+    highs_are_kept(a, b, at, group_size)
+    fields_are_kept(a, b, highs_end(a, at, group_size), header - 1)
+  }
+
+  prove every i in 0..group_size { predicted_code(a, at, i) == predicted_code(b, at, i) } by {
+    unfold predicted_code(a, at, i)
+    unfold predicted_code(b, at, i)
+  }
+}

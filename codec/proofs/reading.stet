@@ -89,3 +89,38 @@ pub proof fn next_group_reads(
     damage_lasts(window, start, index + 1, start.controller.format.group_count())
   }
 }
+
+// A group reads the same, whatever comes after it.
+proof fn group_is_kept(a: [u8], b: [u8], at: Int, plan: Plan, predictions: [u16], format: Format) {
+  spec found = read_group(a, at, plan, predictions, format)
+
+  require 0 <= at, found is some(group) and agree_before(a, b, at + group.bits)
+
+  claim read_group(b, at, plan, predictions, format) == found
+
+  unfold read_group(a, at, plan, predictions, format)
+  unfold read_group(b, at, plan, predictions, format)
+  bits.number_is_kept(a, b, at, header_bits)
+  if is_fixed(a, at) {
+    packing.fields_are_kept(a, b, at + header_bits, plan.fixed_width)
+  } else {
+    packing.predicted_is_kept(a, b, at, predicted_size(a, at) else 0)
+  }
+}
+
+// So do a line's first groups.
+pub proof fn groups_are_kept(a: [u8], b: [u8], start: LineStart, count: Int) {
+  require read_groups(a, start, count) is some(line) and agree_before(a, b, line.at)
+  decreases count
+  claim read_groups(b, start, count) == read_groups(a, start, count)
+
+  if count > 0 and read_groups(a, start, count - 1) is some(before) {
+    groups_are_kept(a, b, start, count - 1)
+    unfold before.next(a, start.above)
+    unfold before.next(b, start.above)
+    format = before.controller.format
+    predictions = next_predictions(format, start.above, before.pixels)
+    plan = before.controller.plan(zone_for(predictions, format.white() + 1))
+    group_is_kept(a, b, before.at, plan, predictions, format)
+  }
+}
