@@ -3,7 +3,7 @@
 import ./codec/controller { Controller, GroupBits, Zone, is_roomy }
 import ./codec/format { Format, fixed_bits }
 import ./codec/line { Mode, declared_error }
-import ./thinwire { Encoder }
+import ./thinwire { Decoder, Encoder }
 
 // Tissue's tolerance is never more than glare's or darkness's would have been. If it has any,
 // theirs would have been more, unless both are at the worst that the format allows.
@@ -91,4 +91,13 @@ pub fn no_line_is_refused(edit encoder: Encoder, pixels: [u16]) -> Bool {
   claim succeeds and result
 
   encoder.encode(pixels).size % encoder.format.slot_bytes == 0
+}
+
+// Only the caller's own `receive` could make decoding panic, loop forever or allocate.
+pub fn any_bytes_are_safe(edit decoder: Decoder, bytes: [u8]) {
+  claim never panics
+  claim terminates
+  claim never allocates
+
+  decoder.decode(bytes, _ => {})
 }

@@ -116,5 +116,16 @@ pub spec fn read_groups(window: [u8], start: LineStart, count: Int) -> LineRead?
 }
 
 pub spec fn read_line(window: [u8], start: LineStart) -> LineRead? {
+  spec format = start.controller.format
+
+  // The line ends within its window, where the cable has taken one slot.
+  claim if start.controller.fractions_so_far == 0 and result is some(line) {
+    line.controller.fractions_so_far == 0
+      and line.at == 8 * format.slot_bytes + line.controller.level
+      and line.at <= 8 * format.window_bytes()
+  } by {
+    if result is some(line) { line.controller.line_is_whole(line.at) }
+  }
+
   read_groups(window, start, start.controller.format.group_count())
 }

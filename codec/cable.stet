@@ -1,0 +1,72 @@
+// Where each line is on the cable, and what it is, as FORMAT.md says it. None of this is built.
+//
+// A cable here is all the bytes so far, and lines are numbered from 0 through all of its frames.
+
+part proofs/cable
+
+import ./bits { agree_before }
+import ./controller { Controller }
+import ./format { Format }
+import ./history { Above }
+import ./line { Line }
+import ./reading { LineRead, LineStart, read_line }
+
+// How many bytes come before the slot that's sent as a line goes in. Each frame has `delay` more
+// slots than lines.
+pub spec fn slot_start(format: Format, number: Int) -> Int {
+  opaque
+
+  claim result >= 0
+
+  lines = max(number, 0)
+  (lines + lines / format.height * format.delay()) * format.slot_bytes
+}
+
+// A line comes out once this many bytes have arrived, which is `delay` slots after its own.
+pub spec fn due_at(format: Format, number: Int) -> Int {
+  slot_start(format, number) + format.window_bytes()
+}
+
+// Whether just that many lines are due, once so many bytes have arrived.
+pub spec fn are_due(format: Format, lines: Int, bytes: Int) -> Bool {
+  0 <= lines
+    and (lines == 0 or due_at(format, lines - 1) <= bytes)
+    and bytes < due_at(format, lines)
+}
+
+// The slots that a line's bits lie in.
+pub spec fn window_of(cable: [u8], format: Format, number: Int) -> [u8] {
+  cable[min(slot_start(format, number), cable.size)..min(due_at(format, number), cable.size)]
+}
+
+// A frame starts with an empty buffer, and owes nothing to the one before.
+pub spec fn frame_start(format: Format) -> LineStart {
+  LineStart { controller: Controller.new(format), above: Above {} }
+}
+
+// What a line starts from. It's none if an earlier line of its frame can't be read.
+pub spec fn start_of(cable: [u8], format: Format, number: Int) -> LineStart? {
+  decreases number
+  claim if result is some(start) {
+    start.controller.format == format and start.controller.fractions_so_far == 0
+  }
+
+  if number <= 0 or number % format.height == 0 { return frame_start(format) }
+
+  start = try start_of(cable, format, number - 1)
+  line = try read_line(window_of(cable, format, number - 1), start)
+  LineStart { controller: line.controller, above: start.above.next(line.pixels) }
+}
+
+// The line with this number. It's none if it's lost.
+pub spec fn line_on(cable: [u8], format: Format, number: Int) -> LineRead? {
+  read_line(window_of(cable, format, number), try start_of(cable, format, number))
+}
+
+// Whether a caller is given the row, the pixels and the settings that were read.
+pub spec fn shows(line: Line, read: LineRead, format: Format, number: Int) -> Bool {
+  line.row == number % format.height
+    and line.pixels.size == format.width
+    and line.pixels.is_prefix_of(read.pixels)
+    and line.groups == read.groups
+}
