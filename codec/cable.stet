@@ -4,6 +4,7 @@
 
 part proofs/cable
 
+import cursor/low_bits { bit_at }
 import ./bits { agree_before }
 import ./controller { Controller }
 import ./format { Format }
@@ -69,4 +70,18 @@ pub spec fn shows(line: Line, read: LineRead, format: Format, number: Int) -> Bo
     and line.pixels.size == format.width
     and line.pixels.is_prefix_of(read.pixels)
     and line.groups == read.groups
+}
+
+// Whether the cable has these lines, and then what the next one starts from. It includes the bits
+// that are waiting in the buffer, and whatever follows those plays no part.
+pub spec fn carries(cable: [u8], format: Format, lines: [LineRead], next: LineStart) -> Bool {
+  opaque
+
+  sent = slot_start(format, lines.size)
+  sent <= cable.size
+    and start_of(cable, format, lines.size) == next
+    and every number, line in lines {
+      line_on(cable, format, number) == line
+        and 8 * slot_start(format, number) + line.at <= 8 * sent + next.controller.level
+    }
 }

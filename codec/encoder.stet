@@ -2,6 +2,7 @@
 
 import cursor/low_bits { bit_at }
 import ./bits { BitWriter, agree_before, is_zero_from }
+import ./cable { carries, due_at, frame_start, line_on, shows, slot_start }
 import ./controller { Controller, GroupBits, Plan }
 import ./format { Format, fixed_bits, group_size }
 import ./history { History, zone_of }
@@ -24,6 +25,12 @@ BadLine is Shown {
   }
 }
 
+// All that an encoder has coded.
+spec data Progress {
+  lines: [LineRead] = [],
+  bytes: [u8] = [],  // the slots before the last line's, and then the output
+}
+
 pub type Encoder {
   pub readonly format: Format,
   controller: Controller,
@@ -31,6 +38,7 @@ pub type Encoder {
   groups: List<Group>,
   output: List<u8>,  // the last line's slot, then what's waiting in the buffer, and then zeros
   last_row: Int? = none,
+  so_far: ProofOnly<Progress> = proof_only(Progress {}),
 }
   claim @controller.format == @format and @history.format == @format
   claim @groups.size == @format.group_count()
@@ -38,9 +46,41 @@ pub type Encoder {
   claim @controller.fractions_so_far == 0
   claim @history.row == 0 or is_zero_from(@output, 8 * @format.slot_bytes + @controller.level)
 
+  // Its bytes read as the lines that it has coded.
+  claim @history.row == @so_far.lines.size % @format.height
+  claim slot_start(@format, @so_far.lines.size) <= @so_far.bytes.size
+  claim carries(@so_far.bytes, @format, @so_far.lines, next_start(@controller, @history))
+  claim @history.row == 0
+    or @output[@format.slot_bytes..] == @so_far.bytes[slot_start(@format, @so_far.lines.size)..]
+
+spec fn next_start(controller: Controller, history: History) -> LineStart {
+  if history.row == 0 { return frame_start(history.format) }
+  LineStart { controller, above: history.lines_above() }
+}
+
+// Each line that it has coded, as `last_line` gave it.
+internal spec fn Encoder.lines_coded(self) -> [LineRead] { @so_far.lines }
+
+// All the bytes that it has returned.
+internal spec fn Encoder.bytes_sent(self) -> [u8] {
+  @so_far.bytes[..slot_start(@format, @so_far.lines.size)]
+}
+
+// Each line that's due in the bytes that have arrived reads as it was coded.
+internal proof fn Encoder.line_reads_back(self, arrived: [u8], number: Int) {
+  require arrived.is_prefix_of(@bytes_sent()), 0 <= number, due_at(@format, number) <= arrived.size
+  claim number < @lines_coded().size and line_on(arrived, @format, number) == @lines_coded()[number]
+
+  next = next_start(@controller, @history)
+  cable.due_line_is_carried(@so_far.bytes, @format, @so_far.lines, next, arrived, number)
+}
+
 pub fn Encoder.new(format: Format) -> Encoder {
   claim never panics
+  claim result.format == format and result.lines_coded() == [] and result.bytes_sent() == []
 
+  proof cable.first_slot(format)
+  proof cable.carries_nothing(format)
   Encoder {
     format,
     controller: Controller.new(format),
@@ -90,6 +130,18 @@ fn Encoder.encode_line(edit self, pixels: [u16]) -> Size fails BadLine {
 
   claim if succeeds { @history.row == (old @history.row + 1) % @format.height }
 
+  // It keeps a record of that line, and of the bytes to send.
+  spec number = (old self).lines_coded().size
+
+  claim if succeeds {
+    @lines_coded().size == number + 1
+      and (old self).lines_coded().is_prefix_of(@lines_coded())
+      and @last_line() is some(line)
+      and shows(line, @lines_coded()[number], @format, number)
+  }
+
+  claim if succeeds { @bytes_sent() == (old self).bytes_sent() + @output[..result] }
+
   if pixels.size != @format.width { fail :wrong_width(pixels.size) }
   if first_above(pixels, @format.white()) is some(x) { fail :too_bright(x) }
 
@@ -97,7 +149,24 @@ fn Encoder.encode_line(edit self, pixels: [u16]) -> Size fails BadLine {
   if row == 0 { @controller = Controller.new(@format) }
   drop_sent(edit @output, @format.slot_bytes, waiting_bits: @controller.level)
   @history.load(pixels)
+  spec start = LineStart { controller: @controller, above: @history.lines_above() }
+  spec sent = slot_start(@format, number)
+  prove every at in 0..@controller.level {
+    bit_at(@output, at) == bit_at(@so_far.bytes, 8 * sent + at)
+  }
+
   encode_groups(edit @controller, edit @history, edit @groups, edit @output)
+  spec line = LineRead {
+    controller: @controller,
+    at: 8 * @format.slot_bytes + @controller.level,
+    pixels: @history.left_of(@format.group_count()),
+    groups: @groups,
+  }
+
+  proof cable.next_slot(@format, number)
+  proof cable.carries_one_more(@so_far.bytes, @output, @format, @so_far.lines, start, line)
+  @so_far =
+    proof_only(Progress { lines: @so_far.lines + [line], bytes: @so_far.bytes[..sent] + @output })
   @history.finish_line()
   @last_row = row
 

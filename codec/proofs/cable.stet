@@ -60,3 +60,113 @@ pub proof fn window_is_enough(window: [u8], longer: [u8], start: LineStart) {
     reading.groups_are_kept(longer, window, start, format.group_count())
   }
 }
+
+proof fn window_has_bits(cable: [u8], format: Format, number: Int) {
+  claim every at in 0..8 * format.window_bytes() {
+    bit_at(window_of(cable, format, number), at)
+      == bit_at(cable, 8 * slot_start(format, number) + at)
+  }
+}
+
+// A line reads the same, whatever comes after its last bit.
+proof fn line_is_kept(a: [u8], b: [u8], format: Format, number: Int) {
+  require 0 <= number
+  require line_on(a, format, number) is some(line)
+    and agree_before(a, b, 8 * slot_start(format, number) + line.at)
+  decreases number
+  claim line_on(b, format, number) == line_on(a, format, number)
+  claim start_of(b, format, number) == start_of(a, format, number)
+
+  if number % format.height != 0 {
+    next_slot(format, number - 1)
+    line_is_kept(a, b, format, number - 1)
+  }
+
+  prove start_of(b, format, number) == start_of(a, format, number)
+  if start_of(a, format, number) is some(start) {
+    window_has_bits(a, format, number)
+    window_has_bits(b, format, number)
+    reading.groups_are_kept(
+      window_of(a, format, number),
+      window_of(b, format, number),
+      start,
+      format.group_count(),
+    )
+  }
+}
+
+pub proof fn carries_nothing(format: Format) {
+  claim carries([], format, [], frame_start(format))
+
+  first_slot(format)
+}
+
+// The encoder's step. Its output starts with the bits that were waiting, and then has one more
+// line.
+pub proof fn carries_one_more(
+  cable: [u8],
+  output: [u8],
+  format: Format,
+  lines: [LineRead],
+  start: LineStart,
+  line: LineRead,
+) {
+  spec number = lines.size
+  spec sent = slot_start(format, number)
+  spec next = if (number + 1) % format.height == 0 {
+    frame_start(format)
+  } else {
+    LineStart { controller: line.controller, above: start.above.next(line.pixels) }
+  }
+
+  require carries(cable, format, lines, start), read_line(output, start) == line
+  require output.size >= format.window_bytes()
+  require every at in 0..start.controller.level {
+    bit_at(output, at) == bit_at(cable, 8 * sent + at)
+  }
+
+  claim sent <= cable.size and carries(cable[..sent] + output, format, lines + [line], next)
+
+  unfold carries(cable, format, lines, start)
+  longer = cable[..sent] + output
+  next_slot(format, number)
+  prove every at in 0..8 * sent + start.controller.level {
+    bit_at(cable, at) == bit_at(longer, at)
+  } by {
+    if at >= 8 * sent { prove bit_at(longer, at) == bit_at(output, at - 8 * sent) }
+  }
+
+  prove every earlier in 0..number {
+    line_on(longer, format, earlier) == lines[earlier]
+      and start_of(longer, format, earlier) == start_of(cable, format, earlier)
+  } by {
+    line_is_kept(cable, longer, format, earlier)
+  }
+
+  prove start_of(longer, format, number) == start by {
+    if number > 0 { line_is_kept(cable, longer, format, number - 1) }
+  }
+
+  window_is_enough(window_of(longer, format, number), output, start)
+  prove line_on(longer, format, number) == line
+  prove start_of(longer, format, number + 1) == next
+  unfold carries(longer, format, lines + [line], next)
+}
+
+// Each line that's due in some of the bytes that were sent is one that the cable carries.
+pub proof fn due_line_is_carried(
+  cable: [u8],
+  format: Format,
+  lines: [LineRead],
+  next: LineStart,
+  arrived: [u8],
+  number: Int,
+) {
+  require carries(cable, format, lines, next), arrived.is_prefix_of(cable)
+  require 0 <= number, due_at(format, number) <= arrived.size <= slot_start(format, lines.size)
+  claim number < lines.size and line_on(arrived, format, number) == lines[number]
+
+  if number >= lines.size { slots_are_in_order(format, lines.size, number) }
+  unfold carries(cable, format, lines, next)
+  due_line_is_final(arrived, cable, format, number)
+}
