@@ -1,4 +1,4 @@
-// Rules that compare or combine several calls.
+// Rules that compare or combine several calls. Those of the whole link are in codec/link.stet.
 
 import ./codec/controller { Controller, GroupBits, Zone, is_roomy }
 import ./codec/format { Format, fixed_bits }

@@ -17,7 +17,7 @@ import ./reading { LineRead, LineStart, read_line }
 pub spec fn slot_start(format: Format, number: Int) -> Int {
   opaque
 
-  claim result >= 0
+  claim result >= 0 and result >= number
 
   lines = max(number, 0)
   (lines + lines / format.height * format.delay()) * format.slot_bytes

@@ -63,6 +63,8 @@ internal spec fn Encoder.lines_coded(self) -> [LineRead] { @so_far.lines }
 
 // All the bytes that it has returned.
 internal spec fn Encoder.bytes_sent(self) -> [u8] {
+  claim result.size == slot_start(@format, @lines_coded().size)
+
   @so_far.bytes[..slot_start(@format, @so_far.lines.size)]
 }
 
@@ -92,7 +94,7 @@ pub fn Encoder.new(format: Format) -> Encoder {
 
 // Codes the next line, and returns the slot that goes down the cable in its time. For a frame's
 // last line, the `delay` slots that empty the buffer follow it, and the next line starts a new
-// frame.
+// frame. Its claims are on `send_line`, in link.stet.
 pub fn Encoder.encode(edit self, pixels: [u16]) -> edit [u8] fails BadLine {
   size = @encode_line(pixels)
   @output[..size]

@@ -87,6 +87,23 @@ test "a line comes out with the last byte of the slot that's `delay` after its o
   })
 }
 
+test "writing over the bytes that were returned, or a bad line, changes no later slot" (
+  setup: Setup,
+  picture: Picture,
+) {
+  format = setup.format()
+  video = film(format, [picture, :scene(:noise)])
+  var encoder = Encoder.new(format), cable = List<u8>()
+  for pixels in video.camera {
+    expect encoder.encode(List.filled(format.width, format.white() + 1)) fails :too_bright(0)
+    edit bytes = encoder.encode(pixels)
+    cable.extend(bytes)
+    bytes.fill(0xff)
+  }
+
+  expect cable == video.cable
+}
+
 test "a cable that can carry every bit loses nothing, even of noise" {
   format = Format.new(32, 6, 12, 49, 25)
   video = film(format, [:scene(:noise), :scene(:checkers)])

@@ -170,3 +170,32 @@ pub proof fn due_line_is_carried(
   unfold carries(cable, format, lines, next)
   due_line_is_final(arrived, cable, format, number)
 }
+
+// Within a frame, the slots follow one another.
+proof fn slots_in_frame(format: Format, number: Int, back: Int) {
+  require 0 <= number, 0 <= back <= number % format.height
+  decreases back
+  claim back <= number and (number - back) % format.height == number % format.height - back
+  claim slot_start(format, number - back) == slot_start(format, number) - back * format.slot_bytes
+
+  if back > 0 {
+    slots_in_frame(format, number, back - 1)
+    next_slot(format, number - back)
+  }
+}
+
+// How many lines are due in the bytes that were sent for so many.
+pub proof fn lines_due_from(format: Format, sent: Int, due: Int) {
+  spec waiting = min(sent % format.height, format.delay())
+
+  require 0 <= sent, are_due(format, due, slot_start(format, sent))
+
+  claim due == sent - waiting
+
+  slots_in_frame(format, sent, waiting)
+  prove waiting * format.slot_bytes <= format.delay() * format.slot_bytes
+  if sent > waiting { next_slot(format, sent - waiting - 1) }
+  prove are_due(format, sent - waiting, slot_start(format, sent))
+  if due < sent - waiting { slots_are_in_order(format, due, sent - waiting - 1) }
+  if due > sent - waiting { slots_are_in_order(format, sent - waiting, due - 1) }
+}

@@ -1,0 +1,136 @@
+// The rules of the whole link, proved on the calls that a user makes. Only tests call these.
+
+import ./cable { are_due, shows }
+import ./decoder { Decoder, Received }
+import ./encoder { Encoder }
+import ./format { Format }
+import ./line { Group, keeps_limits }
+import ./rounding { all_up_to, is_within }
+
+spec fn could_measure(format: Format, pixels: [u16]) -> Bool {
+  pixels.size == format.width and all_up_to(pixels, format.white())
+}
+
+// Whether each group fitted in the buffer, and each pixel is within its group's declared error.
+spec fn is_faithful(camera: [u16], pixels: [u16], groups: [Group], format: Format) -> Bool {
+  opaque
+
+  keeps_limits(groups, format) and every x, measured in camera {
+    pixels.get(x) is some(pixel)
+      and groups.get(x / 16) is some(group)
+      and is_within(measured, pixel, group.max_error)
+  }
+}
+
+// Sends some lines through a new encoder and a new decoder, and cuts the cable's bytes into pieces
+// of the given sizes, with the rest as a last piece.
+pub fn send_video(format: Format, camera: [List<u16>], piece_sizes: [Size], receive: fn(Received)) {
+  proved require every pixels in camera { could_measure(format, pixels) }
+  claim succeeds
+
+  // The lines come out in order. None is lost, and each is faithful to the one that went in.
+  claim before decoder.hand_over(received, _) {
+    number = decoder.hand_over.calls.size
+    number < camera.size
+      and received is :decoded(line)
+      and line.row == number % format.height
+      and line.pixels.size == format.width
+      and is_faithful(camera[number], line.pixels, line.groups, format)
+  } except [receive]
+
+  // They all come out, apart from the last `delay` of a frame that isn't finished.
+  claim if succeeds {
+    decoder.hand_over.calls.size == camera.size - min(camera.size % format.height, format.delay())
+  } except [receive]
+
+  var near_end = Encoder.new(format), wire = List<u8>()
+  for number, pixels in camera {
+    invariant near_end.format == format and near_end.bytes_sent() == wire
+    invariant near_end.lines_coded().size == number
+    invariant every earlier, line in near_end.lines_coded() {
+      is_faithful(camera[earlier], line.pixels, line.groups, format)
+    }
+
+    send_line(edit near_end, pixels, edit wire)
+  }
+
+  var far_end = Decoder.new(format), at: Size = 0
+  for piece in 0..piece_sizes.size + 1 {
+    invariant far_end.format == format and at <= wire.size and far_end.bytes_given() == wire[..at]
+    invariant far_end.lines_out() == decoder.hand_over.calls.size
+    invariant piece <= piece_sizes.size or at == wire.size
+
+    end = if piece_sizes.get(piece) is some(size) { min(at + size, wire.size) } else { wire.size }
+    receive_bytes(near_end, edit far_end, wire[at..end], receive)
+    at = end
+  }
+
+  proof cable.lines_due_from(format, camera.size, far_end.lines_out())
+}
+
+// One call of `encode`, whatever the encoder has seen before. A function that returns a place can't
+// have claims of its own.
+pub fn send_line(edit near_end: Encoder, pixels: [u16], edit wire: List<u8>) {
+  proved require wire == near_end.bytes_sent()
+
+  spec format = old near_end.format
+  spec number = (old near_end).lines_coded().size
+
+  claim succeeds == could_measure(format, pixels)
+  claim if fails { identical(near_end, old near_end) }
+  claim near_end.format == format and wire == near_end.bytes_sent()
+
+  // The cable runs at its fixed rate.
+  claim if succeeds {
+    wire.size
+      == old wire.size
+        + format.slot_bytes * if (number + 1) % format.height > 0 { 1 } else { 1 + format.delay() }
+  }
+
+  // There's one more line, which is what `last_line` gives, and is faithful to the camera's.
+  claim if succeeds {
+    near_end.lines_coded().size == number + 1
+      and (old near_end).lines_coded().is_prefix_of(near_end.lines_coded())
+  }
+
+  claim if succeeds {
+    coded = near_end.lines_coded()[number]
+    near_end.last_line() is some(line)
+      and shows(line, coded, format, number)
+      and is_faithful(pixels, coded.pixels, coded.groups, format)
+  }
+
+  proof cable.next_slot(format, number)
+  wire.extend(near_end.encode(pixels))
+}
+
+// One call of `decode`, at any time, on the next of the bytes that an encoder has returned.
+pub fn receive_bytes(near_end: Encoder, edit far_end: Decoder, bytes: [u8], receive: fn(Received)) {
+  spec arrived = (old far_end).bytes_given() + bytes
+
+  proved require far_end.format == near_end.format, arrived.is_prefix_of(near_end.bytes_sent())
+  claim far_end.format == near_end.format and far_end.bytes_given() == arrived
+
+  // Each line comes out as soon as it's due, with the pixels and settings that `last_line` gave.
+  claim are_due(near_end.format, far_end.lines_out(), arrived.size)
+  claim decoder.hand_over.calls.size == far_end.lines_out() - (old far_end).lines_out() except [
+    receive,
+  ]
+  claim before decoder.hand_over(received, _) {
+    number = (old far_end).lines_out() + decoder.hand_over.calls.size
+    number < near_end.lines_coded().size
+      and received is :decoded(line)
+      and shows(line, near_end.lines_coded()[number], near_end.format, number)
+  } except [receive]
+
+  prove every number in 0..arrived.size {
+    if cable.due_at(near_end.format, number) <= arrived.size {
+      number < near_end.lines_coded().size
+        and cable.line_on(arrived, near_end.format, number) == near_end.lines_coded()[number]
+    }
+  } by {
+    near_end.line_reads_back(arrived, number)
+  }
+
+  far_end.decode(bytes, receive)
+}
