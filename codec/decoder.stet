@@ -232,7 +232,9 @@ simd fn decode_groups(
       groups: groups[..index],
     }
 
-    proof controller.within_window(at, index)
+    // The group can be read without leaving the window.
+    prove at / 8 + group_reach <= window.size by { controller.within_window(at, index) }
+
     predictions = history.predict(index)
     zone = zone_of(predictions, white)
     plan = controller.plan(zone)

@@ -260,7 +260,12 @@ simd fn encode_groups(
     }
 
     spec written = output
-    proof controller.within_window(writer.at, index)
+
+    // The group can be written without leaving the output.
+    prove writer.at / 8 + group_reach <= output.size by {
+      controller.within_window(writer.at, index)
+    }
+
     predictions = history.predict(index)
     zone = zone_of(predictions, format.white())
     plan = controller.plan(zone)

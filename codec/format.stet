@@ -86,7 +86,27 @@ pub fn Format.new(
   buffer_bytes: Int,
   mosaic: Mosaic = :rggb,
 ) -> Format fails BadFormat {
+  // The bits of each pixel that a group's share of a slot has room for, after its header.
+  spec fitting = (8 * slot_bytes / max((width + 15) / 16, 1) - 4) / 16
+
   claim never panics
+
+  // It accepts just those that are within the limits, and can send and hold one such group.
+  claim succeeds
+    == (2 <= width <= 65_536
+      and 1 <= height <= 65_536
+      and 8 <= depth <= 12
+      and slot_bytes <= 1 << 24
+      and buffer_bytes <= 1 << 24
+      and fitting >= 1
+      and 8 * buffer_bytes >= 4 + 16 * min(fitting, depth))
+
+  // It's the one that was asked for, and its worst error is no worse than the cable forces.
+  claim if succeeds {
+    (result.width, result.height, result.depth, result.mosaic) == (width, height, depth, mosaic)
+      and (result.slot_bytes, result.buffer_bytes) == (slot_bytes, buffer_bytes)
+      and result.sure_width == min(fitting, depth)
+  }
 
   if not 2 <= width <= max_side { fail :bad_width }
   if not 1 <= height <= max_side { fail :bad_height }
@@ -106,17 +126,34 @@ pub fn Format.new(
 }
 
 // How many groups a line has. The last one may have fewer pixels than the others.
-pub fn Format.group_count(self) -> Int { groups_in(@width) }
+pub fn Format.group_count(self) -> Int {
+  claim 16 * (result - 1) < @width <= 16 * result
+
+  groups_in(@width)
+}
 
 // The value of a pixel that's saturated.
-pub fn Format.white(self) -> u16 { u16((1 << @depth) - 1) }
+pub fn Format.white(self) -> u16 {
+  claim result + 1 == 2.power(@depth)
+
+  u16((1 << @depth) - 1)
+}
 
 // No group declares a larger error than this, even on pure noise.
-pub fn Format.worst_error(self) -> Int { (1 << (@depth - @sure_width)) / 2 }
+pub fn Format.worst_error(self) -> Int {
+  // It's half of the range of pixels that have the same top bits.
+  claim if @sure_width == @depth { result == 0 } else { (2 * result) << @sure_width == 1 << @depth }
+
+  (1 << (@depth - @sure_width)) / 2
+}
 
 // A line is decoded this many slots after the one that was sent as it went in. That's how long the
 // cable takes to empty a full buffer.
-pub fn Format.delay(self) -> Int { @buffer_bytes.ceil_div(@slot_bytes) }
+pub fn Format.delay(self) -> Int {
+  claim (result - 1) * @slot_bytes < @buffer_bytes <= result * @slot_bytes
+
+  @buffer_bytes.ceil_div(@slot_bytes)
+}
 
 // A line's bits lie within its own slot and the `delay` slots after it, which have this many bytes.
 pub fn Format.window_bytes(self) -> Int { (1 + @delay()) * @slot_bytes }
