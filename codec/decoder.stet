@@ -1,13 +1,13 @@
 // The far end of the cable.
 
 import ./cable { are_due, due_at, line_on, shows, slot_start, start_of, window_of }
-import ./controller { Controller }
+import ./controller { Controller, GroupBits, Plan }
 import ./format { Format, fixed_bits, group_size }
 import ./history { History, zone_of }
 import ./line { Group, Line, Mode, describe, keeps_limits }
 import ./packing { group_reach, is_fixed_at, read_fixed, read_predicted }
 import ./reading { GroupRead, LineRead, LineStart, read_group, read_groups, read_line }
-import ./rounding { add_misses, are_possible, from_top_bits }
+import ./rounding { Lanes, add_misses, all_up_to, are_possible, from_top_bits }
 
 // Each line that was sent arrives as one of these. A line is only lost if the bytes were damaged on
 // the way, and then so is the rest of its frame.
@@ -213,14 +213,14 @@ simd fn decode_groups(
   claim controller.format == old controller.format
   claim history.format == old history.format and history.row == old history.row
 
-  depth = history.format.depth
-  white = history.format.white()
+  format = history.format
 
   // What was left in the buffer from earlier lines went down the cable first.
   var at: Size = controller.level
   for index in 0..groups.size {
     // The controller's level says where the next group starts.
     invariant controller.accounts_for(at, index)
+    invariant keeps_limits(groups[..index], format)
     invariant history.lines_above() == start.above
     invariant read_groups(window, start, index)
       == LineRead { controller, at, pixels: history.left_of(index), groups: groups[..index] }
@@ -236,51 +236,52 @@ simd fn decode_groups(
     prove at / 8 + group_reach <= window.size by { controller.within_window(at, index) }
 
     predictions = history.predict(index)
-    zone = zone_of(predictions, white)
+    zone = zone_of(predictions, format.white())
     plan = controller.plan(zone)
 
-    spec group = read_group(window, at, plan, predictions, history.format)
     proof reading.next_group_reads(window, start, index, before, predictions, zone, plan)
-
-    var mode = Mode.fixed_width, bits = fixed_bits(plan.fixed_width)
-    if is_fixed_at(window, at) {
-      tops = read_fixed(window, at, plan.fixed_width)
-      proof reading.fixed_group_reads(
-        window,
-        at,
-        plan,
-        predictions,
-        history.format,
-        tops,
-        from_top_bits(tops, depth, plan.fixed_width),
-      )
-      history.set(index, from_top_bits(tops, depth, plan.fixed_width))
-    } else {
-      var codes = [u16(0); group_size]
-      mode = :predicted
-      bits = read_predicted(window, at, plan.max_bits, edit codes) else return false
-      if not are_possible(codes, plan.tolerance, white) { return false }
-      proof reading.predicted_group_reads(
-        window,
-        at,
-        plan,
-        predictions,
-        history.format,
-        codes,
-        bits,
-        add_misses(codes, predictions, plan.tolerance, white),
-      )
-      history.set(index, add_misses(codes, predictions, plan.tolerance, white))
-    }
-
-    prove group is some(found)
-      and found.mode == mode
-      and found.bits == bits
-      and history.left_of(index + 1) == before.pixels + found.pixels
+    var pixels = [u16(0); group_size]
+    (mode, bits) = get_group(window, at, edit pixels, predictions, plan, format) else return false
+    history.set(index, pixels)
     groups[index] = describe(controller, zone, plan, mode, bits)
     at += bits + controller.advance(bits)
   }
 
   proof controller.line_is_whole(at)
   true
+}
+
+// Reads a group into `pixels`, and returns its mode and its size.
+inline fn get_group(
+  window: [u8],
+  at: Size,
+  edit pixels: Lanes,
+  predictions: Lanes,
+  plan: Plan,
+  format: Format,
+) -> (Mode, GroupBits)? {
+  require plan.fixed_width <= format.depth, at / 8 + group_reach <= window.size
+  proved require fixed_bits(plan.fixed_width) <= plan.max_bits
+  proved require all_up_to(predictions, format.white())
+  claim if result is some((mode, bits)) {
+    read_group(window, at, plan, predictions, format) == GroupRead { mode, bits, pixels }
+      and all_up_to(pixels, format.white())
+  } else {
+    read_group(window, at, plan, predictions, format) is none
+  }
+
+  if is_fixed_at(window, at) {
+    tops = read_fixed(window, at, plan.fixed_width)
+    pixels = from_top_bits(tops, format.depth, plan.fixed_width)
+    proof reading.fixed_group_reads(window, at, plan, predictions, format, tops, pixels)
+    return (:fixed_width, fixed_bits(plan.fixed_width))
+  }
+
+  var codes = [u16(0); group_size]
+  bits = try read_predicted(window, at, plan.max_bits, edit codes)
+  if not are_possible(codes, plan.tolerance, format.white()) { return none }
+
+  pixels = add_misses(codes, predictions, plan.tolerance, format.white())
+  proof reading.predicted_group_reads(window, at, plan, predictions, format, codes, bits, pixels)
+  (:predicted, bits)
 }
