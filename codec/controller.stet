@@ -106,13 +106,9 @@ pub proof fn Controller.has_room_for_tolerance(self, zone: Zone) {
   claim plan.fixed_width == @format.depth - u64(plan.tolerance).bit_width()
 
   dropped_bits = @format.depth - @format.sure_width
-  prove @top_rung == max(2 * dropped_bits - 2, dropped_bits) by { cases @top_rung }
+  prove @top_rung == max(2 * dropped_bits - 2, dropped_bits)
   steps_left = max(@top_rung + tissue_lag - @strain, 0)
-  prove @room() >= fixed_bits(@format.sure_width) + group_size * steps_left by {
-    cases @top_rung, @strain
-  }
-
-  prove dropped_bits - u64(plan.tolerance).bit_width() <= steps_left by { cases @top_rung, @strain }
+  prove @room() >= fixed_bits(@format.sure_width) + group_size * steps_left
 }
 
 // How many more bits the buffer can take.

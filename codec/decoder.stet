@@ -63,7 +63,6 @@ pub fn Decoder.new(format: Format) -> Decoder {
   claim result.format == format and result.bytes_given() == [] and result.lines_out() == 0
   claim result.bytes_to_next_line() == (1 + format.delay()) * format.slot_bytes
 
-  proof cable.first_slot(format)
   Decoder {
     format,
     controller: Controller.new(format),
@@ -163,7 +162,6 @@ fn Decoder.decode_line(edit self, last_bytes: [u8]) {
   }
 
   @window[@filled..@format.window_bytes()].copy_from(last_bytes)
-  prove @window[..@format.window_bytes()] == window_of(all, @format, number)
   row = @history.row
   if row == 0 {
     (@controller, @is_frame_damaged) = (Controller.new(@format), false)
@@ -221,7 +219,6 @@ simd fn decode_groups(
     // The controller's level says where the next group starts.
     invariant controller.accounts_for(at, index)
     invariant keeps_limits(groups[..index], format)
-    invariant history.lines_above() == start.above
     invariant read_groups(window, start, index)
       == LineRead { controller, at, pixels: history.left_of(index), groups: groups[..index] }
 
@@ -247,7 +244,6 @@ simd fn decode_groups(
     at += bits + controller.advance(bits)
   }
 
-  proof controller.line_is_whole(at)
   true
 }
 

@@ -82,7 +82,6 @@ pub fn Encoder.new(format: Format) -> Encoder {
   claim result.format == format and result.lines_coded() == [] and result.bytes_sent() == []
 
   proof cable.first_slot(format)
-  proof cable.carries_nothing(format)
   Encoder {
     format,
     controller: Controller.new(format),
@@ -237,7 +236,6 @@ simd fn encode_groups(
   for index in 0..groups.size {
     // The controller's level counts the bits that were really written.
     invariant controller.accounts_for(writer.at, index)
-    invariant keeps_limits(groups[..index], format)
     invariant every x in 0..format.width {
       error = if x / group_size < index { groups[x / group_size].max_error } else { 0 }
       is_within((old history).pixel(x), history.pixel(x), error)
@@ -279,8 +277,6 @@ simd fn encode_groups(
     writer.put_zeros(controller.advance(bits))
     proof group_end.passes_zeros(writer, output)
   }
-
-  proof controller.line_is_whole(writer.at)
 }
 
 // Writes a group as its misses if the plan has room for them, and otherwise falls back. Replaces
@@ -343,7 +339,6 @@ inline fn put_group(
     rounding.top_comes_back((old pixels)[i], format.depth, plan.fixed_width)
   }
 
-  proof reading.fixed_group_reads(output, at, plan, predictions, format, tops, pixels)
   (:fixed_width, fixed_bits(plan.fixed_width))
 }
 

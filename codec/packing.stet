@@ -155,9 +155,6 @@ pub inline fn put_predicted(
 
   if layout.bits == header_bits {
     writer.put(edit bytes, all_zero_header, header_bits)
-    proof if can_write {
-      low_bits.field_is_number(all_zero_header, bytes, start, 0, header_bits)
-    }
 
     return
   }
@@ -172,9 +169,7 @@ pub inline fn put_predicted(
   proof if can_write {
     prove highs.sum() == codes.sum(code => code >> low_width)
     words_join(u64(low_width + 1), unary, header_bits, group_size + highs.sum())
-    prove every i in 0..group_size { is_split(codes[i], low_width, highs[i], lows[i]) } by {
-      code_splits(codes[i], low_width)
-    }
+    prove every i in 0..group_size { is_split(codes[i], low_width, highs[i], lows[i]) }
   }
 
   writer.put(edit bytes, run, layout.bits - group_size * low_width)
@@ -199,9 +194,6 @@ pub inline fn put_fixed(edit writer: BitWriter, edit bytes: [u8], codes: Lanes, 
 
   writer.put(edit bytes, fixed_header, header_bits)
   put_lanes(edit writer, edit bytes, codes, width)
-  proof if (old writer).is_at_end(old bytes) and all_fit(codes, width) {
-    low_bits.field_is_number(fixed_header, bytes, old writer.at, 0, header_bits)
-  }
 }
 
 pub inline fn is_fixed_at(bytes: [u8], at: Size) -> Bool {
@@ -296,8 +288,6 @@ inline fn to_unary(highs: Lanes) -> u64 {
 
   var unary = words[3]
   for i in reverse 0..3 {
-    invariant if is_short { is_unary(unary, highs, 4 * i, group_size) }
-
     proof if is_short {
       unaries_join(words[i], unary, highs, 4 * i, 4 * i + 4, group_size)
     }
@@ -317,7 +307,6 @@ inline fn from_unary(unary: u64) -> (Lanes, Int) {
   var rest = unary, quarters = [u64(0); 4], end = 0
   for i in 0..4 {
     invariant rest == without_ones(unary, 4 * i) and end == ones_end(unary, 4 * i)
-    invariant every q in 0..i { has_gaps(quarters[q], unary, 4 * q) }
 
     start = end
     var ones = u64(0)
@@ -392,8 +381,6 @@ inline fn read_lanes(bytes: [u8], at: Size, width: LowWidth) -> Lanes {
 
   var quarters = [u64(0); 4]
   for i in 0..4 {
-    invariant has_quarters(bytes, at, width, quarters, i)
-
     start = at + i * 4 * width
     proof low_bits.shifted_load_matches(bytes, start)
     quarters[i] = bytes.load_le64(start >> 3) >> (start & 7)

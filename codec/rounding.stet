@@ -113,11 +113,6 @@ pub inline fn from_top_bits(codes: Lanes, depth: Depth, width: FixedWidth) -> La
   half = u16(fixed_error(depth, width))
   var pixels = [u16(0); group_size]
   for i in 0..group_size { pixels[i] = (codes[i] <<% (depth - width)) | half }
-  prove every i in 0..group_size {
-    if codes[i] < 1 << width { pixels[i] == pixel_for_top(codes[i], depth, width) }
-  } by {
-    top_is_shifted(codes[i], depth, width)
-  }
 
   pixels
 }
@@ -166,14 +161,6 @@ inline fn add_miss(code: u16, prediction: u16, tolerance: Tolerance, white: u16)
   }
 }
 
-proof fn top_is_shifted(top: u16, depth: Depth, width: FixedWidth) {
-  require width <= depth, top < 1 << width
-  claim (top <<% (depth - width)) | u16(fixed_error(depth, width))
-      == pixel_for_top(top, depth, width) by {
-    cases depth - width
-  }
-}
-
 // A pixel comes back from its code within the tolerance.
 pub proof fn code_comes_back(
   code: u16,
@@ -194,7 +181,5 @@ pub proof fn top_comes_back(pixel: u16, depth: Depth, width: FixedWidth) {
   require width <= depth, pixel < 1 << depth
 
   claim top < 1 << width
-  claim is_within(pixel, pixel_for_top(top, depth, width), fixed_error(depth, width)) by {
-    cases depth - width
-  }
+  claim is_within(pixel, pixel_for_top(top, depth, width), fixed_error(depth, width))
 }

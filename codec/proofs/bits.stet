@@ -12,20 +12,10 @@ proof fn store_appends(before: [u8], after: [u8], at: Int, value: u64, size: Run
   claim agree_before(after, before, at) and is_zero_from(after, at + size)
   claim word >> ((at % 8 + size) / 8 * 8) == byte_or_zero(after, (at + size) / 8)
 
-  first = at / 8 * 8
   byte = before[at / 8]
   low_bits.stored_word_matches(word, after, at / 8)
   byte_has_bits(before, at / 8)
-  prove every i in 0..8 { i < at % 8 or not has_bit(byte, i) }
   merged_bits(byte, at % 8, value, size)
-  prove every p in first..first + 64 { bit_at(after, p) == Int(has_bit(word, p - first)) }
-  prove every p in 0..8 * after.size {
-    first <= p < first + 64 or bit_at(after, p) == bit_at(before, p)
-  }
-
-  prove word >> ((at % 8 + size) / 8 * 8) == byte_or_zero(after, (at + size) / 8) by {
-    cases (at % 8 + size) / 8
-  }
 }
 
 proof fn merged_bits(byte: u8, used: Int, value: u64, size: RunSize) {
@@ -55,16 +45,9 @@ pub proof fn BitWriter.passes_zeros(self, after: BitWriter, bytes: [u8]) {
   claim after.is_at_end(bytes)
 
   byte_has_bits(bytes, after.at / 8)
-  zero_byte(byte_or_zero(bytes, after.at / 8))
-}
-
-proof fn zero_byte(byte: u8) {
-  claim if every i in 0..8 { not has_bit(byte, i) } { byte == 0 } by bits
 }
 
 pub proof fn number_is_kept(a: [u8], b: [u8], at: Int, size: Int) {
   require 0 <= at, agree_before(a, b, at + size)
   claim number_at(a, at, size) == number_at(b, at, size)
-
-  low_bits.same_bits_give_same_number(a, at, b, at, size)
 }

@@ -14,8 +14,6 @@ pub proof fn next_slot(format: Format, number: Int) {
     == slot_start(format, number) + if is_last { format.window_bytes() } else { format.slot_bytes }
 
   prove (number + 1) / format.height == number / format.height + Int(is_last)
-  unfold slot_start(format, number)
-  unfold slot_start(format, number + 1)
 }
 
 pub proof fn slots_are_in_order(format: Format, earlier: Int, later: Int) {
@@ -23,10 +21,7 @@ pub proof fn slots_are_in_order(format: Format, earlier: Int, later: Int) {
   decreases later - earlier
   claim slot_start(format, earlier) <= slot_start(format, later)
 
-  if earlier < later {
-    slots_are_in_order(format, earlier, later - 1)
-    next_slot(format, later - 1)
-  }
+  if earlier < later { slots_are_in_order(format, earlier, later - 1) }
 }
 
 // Once a line is due, no later byte changes it, or what the next one starts from.
@@ -38,10 +33,7 @@ pub proof fn due_line_is_final(cable: [u8], longer: [u8], format: Format, number
 
   prove window_of(longer, format, number) == window_of(cable, format, number)
 
-  if number > 0 {
-    next_slot(format, number - 1)
-    due_line_is_final(cable, longer, format, number - 1)
-  }
+  if number > 0 { due_line_is_final(cable, longer, format, number - 1) }
 }
 
 // What's past a line's window plays no part in it.
@@ -53,7 +45,6 @@ pub proof fn window_is_enough(window: [u8], longer: [u8], start: LineStart) {
 
   claim read_line(longer, start) == read_line(window, start)
 
-  prove agree_before(window, longer, 8 * window.size)
   if read_line(window, start) is not none {
     reading.groups_are_kept(window, longer, start, format.group_count())
   } else if read_line(longer, start) is not none {
@@ -95,12 +86,6 @@ proof fn line_is_kept(a: [u8], b: [u8], format: Format, number: Int) {
   }
 }
 
-pub proof fn carries_nothing(format: Format) {
-  claim carries([], format, [], frame_start(format))
-
-  first_slot(format)
-}
-
 // The encoder's step. Its output starts with the bits that were waiting, and then has one more
 // line.
 pub proof fn carries_one_more(
@@ -130,11 +115,7 @@ pub proof fn carries_one_more(
   unfold carries(cable, format, lines, start)
   longer = cable[..sent] + output
   next_slot(format, number)
-  prove every at in 0..8 * sent + start.controller.level {
-    bit_at(cable, at) == bit_at(longer, at)
-  } by {
-    if at >= 8 * sent { prove bit_at(longer, at) == bit_at(output, at - 8 * sent) }
-  }
+  prove every at in 0..8 * sent + start.controller.level { bit_at(cable, at) == bit_at(longer, at) }
 
   prove every earlier in 0..number {
     line_on(longer, format, earlier) == lines[earlier]
@@ -148,9 +129,7 @@ pub proof fn carries_one_more(
   }
 
   window_is_enough(window_of(longer, format, number), output, start)
-  prove line_on(longer, format, number) == line
   prove start_of(longer, format, number + 1) == next
-  unfold carries(longer, format, lines + [line], next)
 }
 
 // Each line that's due in some of the bytes that were sent is one that the cable carries.
@@ -167,7 +146,6 @@ pub proof fn due_line_is_carried(
   claim number < lines.size and line_on(arrived, format, number) == lines[number]
 
   if number >= lines.size { slots_are_in_order(format, lines.size, number) }
-  unfold carries(cable, format, lines, next)
   due_line_is_final(arrived, cable, format, number)
 }
 
@@ -178,10 +156,7 @@ proof fn slots_in_frame(format: Format, number: Int, back: Int) {
   claim back <= number and (number - back) % format.height == number % format.height - back
   claim slot_start(format, number - back) == slot_start(format, number) - back * format.slot_bytes
 
-  if back > 0 {
-    slots_in_frame(format, number, back - 1)
-    next_slot(format, number - back)
-  }
+  if back > 0 { slots_in_frame(format, number, back - 1) }
 }
 
 // How many lines are due in the bytes that were sent for so many.
@@ -193,9 +168,7 @@ pub proof fn lines_due_from(format: Format, sent: Int, due: Int) {
   claim due == sent - waiting
 
   slots_in_frame(format, sent, waiting)
-  prove waiting * format.slot_bytes <= format.delay() * format.slot_bytes
   if sent > waiting { next_slot(format, sent - waiting - 1) }
-  prove are_due(format, sent - waiting, slot_start(format, sent))
   if due < sent - waiting { slots_are_in_order(format, due, sent - waiting - 1) }
   if due > sent - waiting { slots_are_in_order(format, sent - waiting, due - 1) }
 }

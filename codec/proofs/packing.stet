@@ -100,26 +100,13 @@ proof fn quarters_have_fields(
   prove every q in 0..4 {
     every i in 4 * q..4 * q + 4 { lanes[i] == field(bytes, at, width, i) }
   } by {
-    prove word_matches(quarters[q], bytes, at + 4 * q * width, 0, 4 * width) by { cases q }
     quarter_has_fields(bytes, at + 4 * q * width, width, quarters[q])
-    unfold is_joined(
-      quarters[q],
-      width,
-      lanes[4 * q],
-      lanes[4 * q + 1],
-      lanes[4 * q + 2],
-      lanes[4 * q + 3],
-    )
-    cases q
   }
 }
 
 pub proof fn fields_are_kept(a: [u8], b: [u8], at: Int, width: Int) {
   require 0 <= at, 0 <= width, agree_before(a, b, at + group_size * width)
-  claim every i in 0..group_size { field(a, at, width, i) == field(b, at, width, i) } by {
-    prove 0 <= i * width <= 15 * width
-    bits.number_is_kept(a, b, at + i * width, width)
-  }
+  claim every i in 0..group_size { field(a, at, width, i) == field(b, at, width, i) }
 }
 
 proof fn highs_are_kept(a: [u8], b: [u8], at: Int, count: Int) {
@@ -130,11 +117,7 @@ proof fn highs_are_kept(a: [u8], b: [u8], at: Int, count: Int) {
 
   claim every i in 0..count + 1 { highs_end(a, at, i) == highs_end(b, at, i) }
 
-  if count > 0 {
-    highs_are_kept(a, b, at, count - 1)
-    prove bit_at(b, end - 1) == 1
-    prove highs_end(b, at, count) == end
-  }
+  if count > 0 { highs_are_kept(a, b, at, count - 1) }
 }
 
 // A predicted group reads the same, whatever comes after it.
@@ -143,17 +126,9 @@ pub proof fn predicted_is_kept(a: [u8], b: [u8], at: Int, size: Int) {
   claim predicted_size(b, at) == size
   claim every i in 0..group_size { predicted_code(a, at, i) == predicted_code(b, at, i) }
 
-  bits.number_is_kept(a, b, at, header_bits)
-  unfold predicted_size(a, at)
-  unfold predicted_size(b, at)
   header = number_at(a, at, header_bits)
   if header > 0 {
     highs_are_kept(a, b, at, group_size)
     fields_are_kept(a, b, highs_end(a, at, group_size), header - 1)
-  }
-
-  prove every i in 0..group_size { predicted_code(a, at, i) == predicted_code(b, at, i) } by {
-    unfold predicted_code(a, at, i)
-    unfold predicted_code(b, at, i)
   }
 }

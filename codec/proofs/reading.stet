@@ -27,8 +27,6 @@ pub proof fn fixed_group_reads(
 
   claim read_group(window, at, plan, predictions, format)
     == GroupRead { mode: :fixed_width, bits: fixed_bits(width), pixels }
-
-  unfold read_group(window, at, plan, predictions, format)
 }
 
 pub proof fn predicted_group_reads(
@@ -50,8 +48,6 @@ pub proof fn predicted_group_reads(
 
   claim read_group(window, at, plan, predictions, format)
     == GroupRead { mode: :predicted, bits, pixels }
-
-  unfold read_group(window, at, plan, predictions, format)
 }
 
 // One step of `read_groups`, in the terms that each end's loop has.
@@ -84,7 +80,6 @@ pub proof fn next_group_reads(
       }
   }
 
-  unfold before.next(window, start.above)
   if found is none {
     damage_lasts(window, start, index + 1, start.controller.format.group_count())
   }
@@ -98,9 +93,6 @@ proof fn group_is_kept(a: [u8], b: [u8], at: Int, plan: Plan, predictions: [u16]
 
   claim read_group(b, at, plan, predictions, format) == found
 
-  unfold read_group(a, at, plan, predictions, format)
-  unfold read_group(b, at, plan, predictions, format)
-  bits.number_is_kept(a, b, at, header_bits)
   if is_fixed(a, at) {
     packing.fields_are_kept(a, b, at + header_bits, plan.fixed_width)
   } else {

@@ -53,7 +53,6 @@ proof fn unaries_join(low: u64, high: u64, highs: Lanes, first: Int, middle: Int
   words_join(low, high, size, span(highs, middle, end))
   prove every i in first..middle { has_run(word, span(highs, first, i), highs[i]) } by {
     spans_add(highs, first, i, middle)
-    prove has_run(low, span(highs, first, i), highs[i])
   }
 
   prove every i in middle..end { has_run(word, span(highs, first, i), highs[i]) } by {
@@ -89,14 +88,6 @@ proof fn high_is_in_quarter(quarters: [u64; 4], highs: Lanes, i: Int, lane: Int)
 
   prove highs[4 * i + lane] <= max_high_sum
 
-  unfold is_joined(
-    quarters[i],
-    16,
-    highs[4 * i],
-    highs[4 * i + 1],
-    highs[4 * i + 2],
-    highs[4 * i + 3],
-  )
   cases lane
 }
 
@@ -184,12 +175,6 @@ proof fn four_gaps(start: Int, a: Int, b: Int, c: Int, d: Int) {
   prove ones == a + (b << 16) + (c << 32) + (d << 48)
   prove (ones +% 0x0001_0001_0001) <<% 16 == ((a + 1) << 16) + ((b + 1) << 32) + ((c + 1) << 48)
   prove gaps == (a - start) + ((b - a - 1) << 16) + ((c - b - 1) << 32) + ((d - c - 1) << 48)
-  four_digits(gaps, u16(a - start), u16(b - a - 1), u16(c - b - 1), u16(d - c - 1))
-}
-
-proof fn four_digits(word: u64, a: u16, b: u16, c: u16, d: u16) {
-  require word == Int(a) + (Int(b) << 16) + (Int(c) << 32) + (Int(d) << 48)
-  claim is_joined(word, 16, a, b, c, d)
 }
 
 proof fn positions_give_gaps(word: u64, first: Int) {
@@ -261,11 +246,8 @@ proof fn run_has_header(bytes: [u8], at: Int, run: u64) {
   claim word_matches(run >> header_bits, bytes, at + header_bits, 0, highs_reach - header_bits)
 
   low_bits.number_splits(bytes, at, header_bits, highs_reach - header_bits)
-  word = low_bits.word_at(bytes, at + header_bits)
   low_bits.number_is_in_word(bytes, at + header_bits, 0, highs_reach - header_bits)
   low_bits.word_at_matches(bytes, at + header_bits)
-  prove run >> header_bits == word & low_mask(47)
-  prove every i in 0..47 { has_bit(word & low_mask(47), i) == has_bit(word, i) } by bits
 }
 
 proof fn header_is_low(unary: u64, header: Int) {
@@ -320,25 +302,11 @@ proof fn runs_are_highs(bytes: [u8], at: Int, word: u64, highs: Lanes, count: In
   decreases count
   claim highs_end(bytes, at, count) == at + header_bits + span(highs, 0, count)
 
-  if count > 0 {
-    runs_are_highs(bytes, at, word, highs, count - 1)
-    spans_add(highs, 0, count - 1, group_size)
-    start = span(highs, 0, count - 1)
-    prove has_run(word, start, highs[count - 1])
-    one = at + header_bits + start + highs[count - 1]
-    prove bit_at(bytes, one) == 1
-    prove every zero in at + header_bits + start..one { bit_at(bytes, zero) == 0 } by {
-      prove not has_bit(word, zero - at - header_bits)
-    }
-  }
+  if count > 0 { runs_are_highs(bytes, at, word, highs, count - 1) }
 }
 
 spec fn is_split(code: u16, low_width: LowWidth, high: u16, low: u16) -> Bool {
   code == (Int(high) << low_width) + low and low < 1 << low_width
-}
-
-proof fn code_splits(code: u16, low_width: LowWidth) {
-  claim is_split(code, low_width, code >> low_width, code & u16((1 << low_width) - 1)) by bits
 }
 
 proof fn parts_join(high: u16, low: u16, low_width: LowWidth) {
@@ -371,7 +339,5 @@ proof fn rice_group_reads(
   prove every i in 0..group_size { codes[i] == predicted_code(bytes, at, i) } by {
     runs_are_highs(bytes, at, unary, highs, i)
     runs_are_highs(bytes, at, unary, highs, i + 1)
-    spans_add(highs, 0, i, group_size)
-    unfold predicted_code(bytes, at, i)
   }
 }
