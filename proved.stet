@@ -1,5 +1,6 @@
 // Rules that compare or combine several calls. Those of the whole link are in codec/link.stet.
 
+import ./codec/cable { due_at, line_on, slot_start, start_of }
 import ./codec/controller { Controller, GroupBits, Zone, is_roomy }
 import ./codec/format { Format, fixed_bits }
 import ./codec/line { Mode, declared_error }
@@ -100,4 +101,23 @@ pub fn any_bytes_are_safe(edit decoder: Decoder, bytes: [u8]) {
   claim never allocates
 
   decoder.decode(bytes, _ => {})
+}
+
+// A line depends only on its own frame's bytes, so damage ends with the frame that it's in.
+pub proof fn damage_ends_with_its_frame(sent: [u8], arrived: [u8], format: Format, number: Int) {
+  spec first = slot_start(format, number - number % format.height)
+
+  require 0 <= number, due_at(format, number) <= sent.size, arrived.size == sent.size
+  require every at in first..due_at(format, number) { arrived[at] == sent[at] }
+  decreases number
+
+  claim line_on(arrived, format, number) == line_on(sent, format, number)
+  claim start_of(arrived, format, number) == start_of(sent, format, number)
+
+  cable.slots_are_in_order(format, number - number % format.height, number)
+  prove cable.window_of(arrived, format, number) == cable.window_of(sent, format, number)
+  if number % format.height > 0 {
+    cable.next_slot(format, number - 1)
+    damage_ends_with_its_frame(sent, arrived, format, number - 1)
+  }
 }

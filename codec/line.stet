@@ -32,6 +32,11 @@ pub inline fn describe(
 ) -> Group {
   require plan.fixed_width <= controller.format.depth
 
+  // The rules in proved.stet are about `declared_error`, and this is how it reaches the caller.
+  claim result.max_error == declared_error(plan, mode, controller.format.depth)
+  claim result.zone == zone and result.mode == mode
+  claim result.bits == bits and result.buffer_bits == controller.level + bits
+
   max_error = u16(declared_error(plan, mode, controller.format.depth))
   Group { zone, mode, max_error, bits: u16(bits), buffer_bits: u32(controller.level + bits) }
 }

@@ -46,8 +46,3 @@ pub proof fn BitWriter.passes_zeros(self, after: BitWriter, bytes: [u8]) {
 
   byte_has_bits(bytes, after.at / 8)
 }
-
-pub proof fn number_is_kept(a: [u8], b: [u8], at: Int, size: Int) {
-  require 0 <= at, agree_before(a, b, at + size)
-  claim number_at(a, at, size) == number_at(b, at, size)
-}
