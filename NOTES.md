@@ -21,4 +21,3 @@
 - Each line takes time in proportion to the buffer's size as well as its width, so a buffer of thousands of slots is slow.
 - A line's short last group takes as much of the cable's time as a full one.
 - Glare and darkness are judged from the lines above, so tissue just below them can get their larger error for a line or two.
-- The fixed-width mode ignores the tolerance if the buffer has no room to meet it. The group then declares the larger error.

@@ -67,15 +67,28 @@ It sends each scene down the cable above, and `--help` lists the options for oth
 bench/main.stet times the same format. On one core of a server with AVX2, the tunnel is encoded at about 330 million pixels a second and decoded at about 500 million. That camera makes 4.8 million at 30 frames a second.
 
 ## What's proved
-These hold for every format and every picture.
-- **The buffer never overflows.** Each group fits in the room that's left, and that room is counted from the bits that were really written and those that the cable has taken.
-- **Each pixel of `encoder.last_line()` is within its group's declared error,** and no declared error is above `worst_error()`.
+These hold for every format and every picture. codec/link.stet has the first four, on the `encode` and `decode` that you call, and proved.stet has most of the others.
+
+On a cable that damages nothing:
+- **Each pixel that the decoder gives you is within its group's declared error** of what the camera measured, and no declared error is above `worst_error()`.
+- **The decoder gets the same pixels and settings as `encoder.last_line()` gave.**
+- **Each line comes out once and in order, and none is lost,** however the bytes are cut up. It comes out with the last byte of the slot that's `delay()` after its own.
 - **The encoder takes every line that the camera could measure,** and returns exactly one slot for it, plus `delay()` at a frame's end. A line that it refuses changes nothing.
+- **The buffer never overflows.** Each group fits in the room that's left, and that room is counted from the bits that were really written and those that the cable has taken.
 - **With a roomy buffer, tissue declares no more error than glare or darkness would have in its place.** If it declares any, they'd have declared more, unless it's at `worst_error()`. With a smaller buffer that holds for each group that isn't squeezed. A squeezed one gets as many bits a pixel as fit, and glare or darkness would have done no better if they fell back too. This compares one place in the frame, and says nothing of a zone's mean error.
-- **Coding or decoding a line can't panic, loop forever or allocate,** whatever the pixels or the cable's bytes are. Each line that's decoded moves on by one row.
+
+Whatever the cable's bytes are:
+- **Each line is handed over once, in order and on time,** as decoded or as lost. Which it is, and its pixels, depend only on its own frame's bytes, so damage ends with its frame as long as no byte is dropped or added.
+- **Coding or decoding can't panic, loop forever or allocate,** unless your own `receive` does. So neither end grows after it's made.
+
+`Format.new` accepts just the formats that are within its limits and leave room for a fixed-width group, and `worst_error()` is that of the widest such group that the cable can keep up with.
+
+### Where the proofs stop
+- Both ends are proved against one description of what the bytes mean, in codec/cable.stet and codec/reading.stet. It spells out the slots, the bits, the predictions and the zones, but takes each group's settings from the real controller. So the two ends are proved to have the same settings, but not that those are FORMAT.md's.
+- A claim can't name the calls of your `receive`. These name those of `hand_over`, a one-line function that calls it, and tests check what `receive` really gets.
+- They assume that both ends have the same format, and that the decoder starts at a frame's first byte. Nothing checks either at run time.
 
 ## What's only tested
-- **That the decoder gets the same pixels and settings as `encoder.last_line()`.** The bound on a decoded pixel's error rests on this. It's tested on generated formats and pictures, on every scene, and at a format's limits.
-- That each line comes out once, in order and exactly `delay()` slots late, however the bytes are cut up, and that damage skips no line and ends with its frame.
-- That the bytes follow FORMAT.md, including which groups count as glare or darkness and when one falls back. They're compared with a slow encoder that has a real queue of bits for its buffer.
-- That ordinary pictures have little error, and that precision comes back soon after a burst of noise.
+- That the tolerance climbs as FORMAT.md says, and that the encoder chooses as it says: when a group falls back, how its codes are split, and how a short group is filled. The bytes are compared with those of a slow encoder that has a real queue of bits for its buffer.
+- That ordinary pictures have little error, and that precision comes back soon after a burst of noise. An encoder that always fell back would keep all of the proved rules.
+- The table of buffer sizes above, the scenes and the demo.
