@@ -114,10 +114,8 @@ pub proof fn damage_ends_with_its_frame(sent: [u8], arrived: [u8], format: Forma
   claim line_on(arrived, format, number) == line_on(sent, format, number)
   claim start_of(arrived, format, number) == start_of(sent, format, number)
 
-  cable.slots_are_in_order(format, number - number % format.height, number)
   prove cable.window_of(arrived, format, number) == cable.window_of(sent, format, number)
   if number % format.height > 0 {
-    cable.next_slot(format, number - 1)
     damage_ends_with_its_frame(sent, arrived, format, number - 1)
   }
 }

@@ -219,6 +219,8 @@ simd fn decode_groups(
     // The controller's level says where the next group starts.
     invariant controller.accounts_for(at, index)
     invariant keeps_limits(groups[..index], format)
+
+    // The groups so far are what the bytes mean.
     invariant read_groups(window, start, index)
       == LineRead { controller, at, pixels: history.left_of(index), groups: groups[..index] }
 

@@ -241,8 +241,10 @@ simd fn encode_groups(
       is_within((old history).pixel(x), history.pixel(x), error)
     }
 
-    invariant writer.is_at_end(output) and agree_before(output, old output, old controller.level)
     invariant history.lines_above() == start.above
+
+    // The writer only adds bits, and those so far read as the groups that it has coded.
+    invariant writer.is_at_end(output) and agree_before(output, old output, old controller.level)
     invariant read_groups(output, start, index) == LineRead {
       controller,
       at: writer.at,
@@ -323,9 +325,6 @@ inline fn put_group(
       )
     }
 
-    proof reading.predicted_group_reads(
-      output, at, plan, predictions, format, codes, layout.bits, pixels,
-    )
     return (:predicted, layout.bits)
   }
 

@@ -129,7 +129,6 @@ pub proof fn carries_one_more(
   }
 
   window_is_enough(window_of(longer, format, number), output, start)
-  prove start_of(longer, format, number + 1) == next
 }
 
 // Each line that's due in some of the bytes that were sent is one that the cable carries.

@@ -85,10 +85,6 @@ proof fn unary_grows(word: u64, highs: Lanes, first: Int, end: Int) {
 proof fn high_is_in_quarter(quarters: [u64; 4], highs: Lanes, i: Int, lane: Int) {
   require 0 <= i < 4, 0 <= lane < 4, are_joined(quarters, 16, highs), highs.sum() <= max_high_sum
   claim (quarters[i] >> (16 * lane)) & max_high_sum == highs[4 * i + lane]
-
-  prove highs[4 * i + lane] <= max_high_sum
-
-  cases lane
 }
 
 // The word, with its lowest ones cleared.
