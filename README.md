@@ -1,7 +1,7 @@
 # thinwire
 Codes a tiny camera's raw color mosaic line by line, and adjusts its error so that a fixed-rate cable's buffer can never overflow. It's made for an endoscope, whose pictures have to go down a very thin cable with almost no delay.
 
-Each pixel is predicted from nearby pixels of its color, and the rounded miss is sent. As the buffer fills, the rounding gets coarser, first in glare and darkness. A group of 16 pixels that still doesn't fit falls back to a fixed width, which the cable can always keep up with. Each end keeps three lines and a few line times of the cable's bytes. FORMAT.md describes every bit.
+Each pixel is predicted from nearby pixels of its color, and the rounded miss is sent. As the buffer fills, the rounding gets coarser, first in glare and darkness. A group of 16 pixels that still doesn't fit falls back to a fixed width, which the cable can always keep up with. Each end keeps three lines, and room for the buffer and up to two more line times of the cable's bytes. FORMAT.md describes every bit.
 
 ## Using it
 Add the package with `stet add DIR camera/thinwire`, where DIR is this folder.
@@ -80,6 +80,7 @@ On a cable that damages nothing:
 Whatever the cable's bytes are:
 - **Each line is handed over once, in order and on time,** as decoded or as lost. Which it is, and its pixels, depend only on its own frame's bytes, so damage ends with its frame as long as no byte is dropped or added.
 - **Coding or decoding can't panic, loop forever or allocate,** unless your own `receive` does. So neither end grows after it's made.
+- **Each end's memory doesn't depend on the picture's height.** Making one takes at most `14 * width + 2 * buffer_bytes + 4 * slot_bytes + 512` bytes of the heap, which is under 8 KB for the format above.
 
 `Format.new` accepts just the formats that are within its limits and leave room for a fixed-width group, and `worst_error()` is that of the widest such group that the cable can keep up with.
 
