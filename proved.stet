@@ -94,6 +94,16 @@ pub fn no_line_is_refused(edit encoder: Encoder, pixels: [u16]) -> Bool {
   encoder.encode(pixels).size % encoder.format.slot_bytes == 0
 }
 
+// Coding can't panic, loop forever or allocate, whether the line is taken or refused.
+pub fn any_line_is_safe(edit encoder: Encoder, pixels: [u16]) {
+  claim never panics
+  claim terminates
+  claim never allocates
+
+  _ = encoder.encode(pixels)
+  _ = encoder.last_line()
+}
+
 // Only the caller's own `receive` could make decoding panic, loop forever or allocate.
 pub fn any_bytes_are_safe(edit decoder: Decoder, bytes: [u8]) {
   claim never panics
