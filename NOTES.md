@@ -1,7 +1,7 @@
 # Notes
 
 ## Open questions about the spec
-- **Should a buffer be refused if it's too small to favor tissue?** Rule 6 always holds of the tolerance, but a group that falls back for want of room declares more than its tolerance, in any zone. With a buffer of a few groups, tissue can then come out worse than glare and darkness. We accept such a buffer, since it still can't overflow, and README.md gives the size from which this never happens.
+- **Should a buffer be refused if it's too small to favor tissue?** Rule 6 always holds of the tolerance, but a group that falls back for want of room declares more than its tolerance, in any zone. With a buffer of a few groups, tissue can then come out worse than glare and darkness: with 25 bytes on the README's cable, the chart has tissue that declares 64 right after a group of theirs that's exact. We accept such a buffer, since it still can't overflow, and README.md gives the size from which this never happens. Refusing all that are below that size would also refuse 50 to 326 bytes there, which give good pictures.
 - **It gives no sizes or rates.** The caller chooses the picture's size, the bits in a pixel, the cable's rate and the buffer's size. A cable that's too slow for one bit a pixel is refused.
 - **Is there a pause between frames?** We assume that there is, as on most sensors. The cable runs on for a few line times after a frame's last line, and so empties the buffer.
 - **Can the cable flip bits?** The spec doesn't say so, so there's no checksum. If a group is too large or has impossible codes, the decoder reports the rest of the frame's lines as lost. Other damage gives wrong pixels, without a report, until the frame ends. A byte that's dropped or added isn't recovered from, since nothing marks a frame's start.

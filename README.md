@@ -76,6 +76,7 @@ On a cable that damages nothing:
 - **The encoder takes every line that the camera could measure,** and returns exactly one slot for it, plus `delay()` at a frame's end. A line that it refuses changes nothing.
 - **The buffer never overflows.** Each group fits in the room that's left, and that room is counted from the bits that were really written and those that the cable has taken.
 - **With a roomy buffer, tissue declares no more error than glare or darkness would have in its place.** If it declares any, they'd have declared more, unless it's at `worst_error()`. With a smaller buffer that holds for each group that isn't squeezed. A squeezed one gets as many bits a pixel as fit, and glare or darkness would have done no better if they fell back too. This compares one place in the frame, and says nothing of a zone's mean error.
+- **With a roomy buffer, tissue also declares no more error than a group of glare or darkness just before it.** With a smaller one it can.
 
 Whatever the cable's bytes are:
 - **Each line is handed over once, in order and on time,** as decoded or as lost. Which it is, and its pixels, depend only on its own frame's bytes, so damage ends with its frame as long as no byte is dropped or added.

@@ -74,6 +74,26 @@ pub proof fn tissue_declares_error_last(
   claim if mode == other_mode { tissue <= other }
 }
 
+// With a roomy buffer, glare and darkness lose precision earlier in time too: tissue never declares
+// more error than a group of theirs that came just before it. So the tolerance can't leap from none
+// to the worst for all zones at once, which the rules above would allow.
+pub proof fn tissue_is_no_worse_than_the_group_before(
+  controller: Controller,
+  other_zone: Zone,
+  other_mode: Mode,
+  bits: GroupBits,
+  mode: Mode,
+) {
+  require is_roomy(controller.format), other_zone is not :tissue, bits <= controller.room()
+
+  spec next = controller.after(bits).0
+
+  claim next_error(next, :tissue, mode) <= next_error(controller, other_zone, other_mode)
+
+  controller.has_room_for_tolerance(other_zone)
+  next.has_room_for_tolerance(:tissue)
+}
+
 // If the buffer was empty before one group, the next is asked for no error.
 pub fn an_empty_buffer_is_exact(empty: Controller, bits: GroupBits, zone: Zone) -> Bool {
   require empty.level == 0, bits <= empty.room()

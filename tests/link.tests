@@ -110,6 +110,21 @@ test "a cable that can carry every bit loses nothing, even of noise" {
   expect decode_all(format, video.cable, 7).map(line => line.pixels) == video.camera
 }
 
+// NOTES.md asks the owner about the small buffers.
+test "tissue is worse than the glare or darkness just before it only if the buffer is small" {
+  (buffer_bytes, is_ever_worse) = each((12, true), (25, true), (327, false))
+  video = film(Format.new(400, 400, 10, 200, buffer_bytes), [:scene(:chart)])
+  groups = video.promised.flat_map(line => line.groups)
+  var is_worse = false
+  for i in 1..groups.size {
+    if groups[i].zone is :tissue and groups[i - 1].zone is not :tissue {
+      if groups[i].max_error > groups[i - 1].max_error { is_worse = true }
+    }
+  }
+
+  expect is_worse == is_ever_worse
+}
+
 test "an impossible group loses the rest of its frame, and the next frame is whole" {
   // The cable is fast enough that each line starts with its slot.
   format = Format.new(16, 4, 8, 17, 17)
