@@ -83,7 +83,7 @@ Whatever the cable's bytes are:
 - **Coding or decoding can't panic, loop forever or allocate,** unless your own `receive` does. So neither end grows after it's made.
 - **Each end's memory doesn't depend on the picture's height.** Making one takes at most `14 * width + 2 * buffer_bytes + 4 * slot_bytes + 512` bytes of the heap, which is under 8 KB for the format above.
 
-`Format.new` accepts just the formats that are within its limits and leave room for a fixed-width group, and `worst_error()` is that of the widest such group that the cable can keep up with.
+`Format.new` accepts just the formats that are within its limits and leave room for a fixed-width group, and `worst_error()` is that of the widest such group that the cable can keep up with. If a failure gives a size for the slot or the buffer, it's the least that has room for such a group.
 
 ### Where the proofs stop
 - Both ends are proved against one description of what the bytes mean, in codec/cable.stet and codec/reading.stet. It spells out the slots, the bits, the predictions and the zones, but takes each group's settings from the real controller. So the two ends are proved to have the same settings, but not that those are FORMAT.md's.

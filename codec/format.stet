@@ -108,6 +108,15 @@ pub fn Format.new(
       and result.sure_width == min(fitting, depth)
   }
 
+  // The size that a failure asks for is the least that would do.
+  claim if fails :cable_too_slow(least) {
+    slot_bytes < least and 8 * (least - 1) < 20 * ((width + 15) / 16) <= 8 * least
+  }
+
+  claim if fails :buffer_too_small(least) {
+    buffer_bytes < least and 8 * (least - 1) < 4 + 16 * min(fitting, depth) <= 8 * least
+  }
+
   if not 2 <= width <= max_side { fail :bad_width }
   if not 1 <= height <= max_side { fail :bad_height }
   if not 8 <= depth <= 12 { fail :bad_depth }
