@@ -87,6 +87,7 @@ Whatever the cable's bytes are:
 
 ### Where the proofs stop
 - Both ends are proved against one description of what the bytes mean, in codec/cable.stet and codec/reading.stet. It spells out the slots, the bits, the predictions and the zones, but takes each group's settings from the real controller. So the two ends are proved to have the same settings, but not that those are FORMAT.md's.
+- A group's zone is judged from its predictions, and not from what the camera measured. So the rules about tissue leave out real tissue that's taken for glare or darkness, and NOTES.md says when that happens.
 - A claim can't name the calls of your `receive`. These name those of `hand_over`, a one-line function that calls it, and tests check what `receive` really gets.
 - They assume that both ends have the same format, and that the decoder starts at a frame's first byte. Nothing checks either at run time.
 
