@@ -94,4 +94,4 @@ Whatever the cable's bytes are:
 ## What's only tested
 - That the tolerance climbs as FORMAT.md says, and that the encoder chooses as it says: when a group falls back, how its codes are split, and how a short group is filled. The bytes are compared with those of a slow encoder that has a real queue of bits for its buffer.
 - That ordinary pictures have little error, and that precision comes back soon after a burst of noise. An encoder that always fell back would keep all of the proved rules.
-- The table of buffer sizes above, the scenes and the demo.
+- The table of buffer sizes above, the scenes and the demo. test/built.sh runs an optimized build of the demo, on the cable above and at a format's limits.

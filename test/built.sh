@@ -1,0 +1,23 @@
+#!/bin/sh
+# Runs the demo as it's built for use, with its vector code optimized. It panics if a line is lost,
+# or if a pixel is beyond its declared error.
+set -eu
+folder=$(mktemp -d)
+trap 'rm -rf "$folder"' EXIT
+stet build demo/main.stet -o "$folder/demo"
+
+# It prints the table that README.md shows.
+"$folder/demo" > "$folder/report"
+sed -n '/^    scene  /,/^$/s/^    //p' README.md > "$folder/expected"
+sed -n '/^scene  /,$p' "$folder/report" | diff "$folder/expected" -
+
+# Every line of the five scenes comes out, at the limits of a format.
+expect_all_lines() {
+  "$folder/demo" --depth 12 --width "$1" --height "$2" --slot "$3" --buffer "$4" > "$folder/report"
+  test "$(grep -cE "^[a-z]+ +$2 " "$folder/report")" = 5
+}
+
+expect_all_lines 65536 8 10240 20000
+expect_all_lines 2 65536 3 3
+expect_all_lines 40 2 16777216 16777216
+expect_all_lines 40 4 8 16777216
