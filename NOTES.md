@@ -4,8 +4,9 @@
 - **Should a buffer be refused if it's too small to favor tissue?** Rule 6 always holds of the tolerance, but a group that falls back for want of room declares more than its tolerance, in any zone. With a buffer of a few groups, tissue can then come out worse than glare and darkness: with 25 bytes on the README's cable, the chart has tissue that declares 64 right after a group of theirs that's exact. We accept such a buffer, since it still can't overflow, and README.md gives the size from which this never happens. Refusing all that are below that size would also refuse 50 to 326 bytes there, which give good pictures.
 - **Should tissue that was taken for darkness or glare be able to get out?** Zones are judged from decoded pixels, so that they needn't be sent. While noise elsewhere keeps the buffer nearly full, dim tissue below darkness is rounded to darkness, and so is judged to be darkness again. On the README's cable, tissue at 70 of 1023 comes out as 16 for the rest of the frame, and with a slot of 70 bytes, tissue at 266 comes out as 10. That's within the declared error. The encoder could send each group's zone instead, at the cost of a bit a group.
 - **It gives no sizes or rates.** The caller chooses the picture's size, the bits in a pixel, the cable's rate and the buffer's size. A cable that's too slow for one bit a pixel is refused.
+- **Should a buffer be refused if it's many slots long?** The spec wants a small buffer, a few lines in memory and almost no delay, but gives no number. We accept up to 16 MiB, which on the README's cable is a delay of 83,887 lines.
 - **Is there a pause between frames?** We assume that there is, as on most sensors. The cable runs on for a few line times after a frame's last line, and so empties the buffer.
-- **Can the cable flip bits?** The spec doesn't say so, so there's no checksum. If a group is too large or has impossible codes, the decoder reports the rest of the frame's lines as lost. Other damage gives wrong pixels, without a report, until the frame ends. A byte that's dropped or added isn't recovered from, since nothing marks a frame's start.
+- **Can the cable flip bits?** The spec doesn't say so, so there's no checksum. If a group is too large or has impossible codes, the decoder reports the rest of the frame's lines as lost. Other damage gives wrong pixels, without a report, until the frame ends. Of 1,000 single flips in the tunnel on the README's cable, 403 gave pixels beyond their declared error and no report at all. A byte that's dropped or added isn't recovered from, since nothing marks a frame's start.
 - **What are glare and darkness?** We take a group for glare if all of its predictions are in the top eighth of the range, and for darkness if all are in the bottom sixteenth.
 
 ## Rules that must always hold
@@ -15,10 +16,11 @@
 4. Each line that goes in comes out once, in order, after a fixed delay. None is skipped.
 5. The cable carries the same number of bytes in every line time.
 6. Glare and darkness lose precision before tissue does.
-7. Neither end keeps more than a few lines, however tall or long the video is.
+7. Neither end keeps more than a few lines and the buffer, however tall or long the video is.
 
 ## Other rules
 - A format's width is from 2 to 65,536 and its height from 1 to 65,536. A slot and the buffer can each have up to 16 MiB.
 - Each line takes time in proportion to the buffer's size as well as its width, so a buffer of thousands of slots is slow.
+- If the camera stops partway through a frame, up to `delay()` lines stay on the way until more of that frame is coded. There's no call that ends a frame early.
 - A line's short last group takes as much of the cable's time as a full one.
 - Glare and darkness are judged from the decoded lines above, so tissue just below them gets their larger error for a line or two. It can keep it to the frame's end if it's within that error of them, and so can a feature that's one pixel wide.
