@@ -81,7 +81,6 @@ On a cable that damages nothing:
 Whatever the cable's bytes are:
 - **Each line is handed over once, in order and on time,** as decoded or as lost. Which it is, and its pixels, depend only on its own frame's bytes, so damage ends with its frame as long as no byte is dropped or added.
 - **Coding or decoding can't panic, loop forever or allocate,** unless your own `receive` does. So neither end grows after it's made.
-- **Each end's memory doesn't depend on the picture's height.** Making one takes at most `14 * width + 2 * buffer_bytes + 4 * slot_bytes + 512` bytes of the heap, which is under 8 KB for the format above.
 
 `Format.new` accepts just the formats that are within its limits and leave room for a fixed-width group, and `worst_error()` is that of the widest such group that the cable can keep up with. If a failure gives a size for the slot or the buffer, it's the least that has room for such a group.
 
@@ -94,4 +93,5 @@ Whatever the cable's bytes are:
 ## What's only tested
 - That the tolerance climbs as FORMAT.md says, and that the encoder chooses as it says: when a group falls back, how its codes are split, and how a short group is filled. The bytes are compared with those of a slow encoder that has a real queue of bits for its buffer.
 - That ordinary pictures have little error, and that precision comes back soon after a burst of noise. An encoder that always fell back would keep all of the proved rules.
+- That each end's memory doesn't depend on the picture's height. Making one asks the heap for at most `7 * width + buffer_bytes + 2 * slot_bytes + 256` bytes, which is under 4 KB for the format above.
 - The table of buffer sizes above, the scenes and the demo. test/built.sh runs an optimized build of the demo, on the cable above and at a format's limits.

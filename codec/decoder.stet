@@ -1,6 +1,5 @@
 // The far end of the cable.
 
-import cost
 import ./cable { are_due, due_at, line_on, shows, slot_start, start_of, window_of }
 import ./controller { Controller, GroupBits, Plan }
 import ./format { Format, fixed_bits, group_size }
@@ -63,10 +62,6 @@ pub fn Decoder.new(format: Format) -> Decoder {
   claim never panics
   claim result.format == format and result.bytes_given() == [] and result.lines_out() == 0
   claim result.bytes_to_next_line() == (1 + format.delay()) * format.slot_bytes
-
-  // It holds three lines and the buffer, however tall the picture is. Stet counts a list twice, to
-  // allow for the allocator.
-  claim cost.memory() <= 14 * format.width + 2 * format.buffer_bytes + 4 * format.slot_bytes + 512
 
   Decoder {
     format,

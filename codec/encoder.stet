@@ -1,6 +1,5 @@
 // The camera's end of the cable.
 
-import cost
 import cursor/low_bits { bit_at }
 import ./bits { BitWriter, agree_before, is_zero_from }
 import ./cable { carries, due_at, frame_start, line_on, shows, slot_start }
@@ -81,10 +80,6 @@ internal proof fn Encoder.line_reads_back(self, arrived: [u8], number: Int) {
 pub fn Encoder.new(format: Format) -> Encoder {
   claim never panics
   claim result.format == format and result.lines_coded() == [] and result.bytes_sent() == []
-
-  // It holds three lines and the buffer, however tall the picture is. Stet counts a list twice, to
-  // allow for the allocator.
-  claim cost.memory() <= 14 * format.width + 2 * format.buffer_bytes + 4 * format.slot_bytes + 512
 
   proof cable.first_slot(format)
   Encoder {

@@ -1,8 +1,9 @@
 // The rules in NOTES.md, checked from the camera to the far end of the cable.
 
+import sim
 import ./samples { Picture, Setup }
 import ../scenes { Scene }
-import ../thinwire { Decoder, Encoder, Format, Group, Received }
+import ../thinwire { Decoder, Encoder, Format, Group, Height, Received, Width }
 
 // A line that's kept. A lost one has no pixels or groups.
 data Kept { row: Int, pixels: List<u16> = [], groups: List<Group> = [] }
@@ -165,6 +166,20 @@ test "any bytes at all give pixels that are in range" (setup: Setup, pattern: Li
   lines = decode_all(format, List.filled_by(size, i => bytes[i % bytes.size]), 64)
   expect lines.size == format.height
   expect lines.all(line => line.pixels.all(pixel => pixel <= format.white()))
+}
+
+// Neither end allocates after it's made, which is proved.
+test "each end holds three lines and the buffer, however tall the picture is" (
+  width: Width,
+  height: Height,
+  extra_slot_bytes: u16,
+  extra_buffer_bytes: u16,
+) {
+  slot_bytes = 3 * width.ceil_div(16) + Int(extra_slot_bytes)
+  format = Format.new(width, height, 12, slot_bytes, 25 + Int(extra_buffer_bytes))
+  limit = 7 * width + format.buffer_bytes + 2 * slot_bytes + 256
+  expect 6 * width <= sim.bytes_allocated(() => { _ = Encoder.new(format) }) <= limit
+  expect 6 * width <= sim.bytes_allocated(() => { _ = Decoder.new(format) }) <= limit
 }
 
 test "the rules hold at the limits of a format" {
