@@ -1,7 +1,7 @@
 // The rules in NOTES.md, checked from the camera to the far end of the cable.
 
 import sim
-import ./samples { Picture, Setup }
+import ./samples { Picture, Setup, least_buffer }
 import ../scenes { Scene }
 import ../thinwire { Decoder, Encoder, Format, Group, Height, Received, Width }
 
@@ -54,6 +54,16 @@ fn expect_rules(format: Format, pictures: [Picture], piece_size: Int) {
     for x, pixel in line.pixels {
       expect (Int(pixel) - video.camera[i][x]).abs() <= line.groups[x / 16].max_error
       expect pixel <= format.white()
+    }
+  }
+}
+
+// No group of tissue declares more error than a group of glare or darkness just before it.
+fn expect_tissue_is_favored(lines: [Kept]) {
+  groups = lines.flat_map(line => line.groups)
+  for i in 1..groups.size {
+    if groups[i].zone is :tissue and groups[i - 1].zone is not :tissue {
+      expect groups[i].max_error <= groups[i - 1].max_error
     }
   }
 }
@@ -124,6 +134,17 @@ test "tissue is worse than the glare or darkness just before it only if the buff
   }
 
   expect is_worse == is_ever_worse
+}
+
+test "a buffer that's too small to favor tissue is refused, with the least size that would do" {
+  least = least_buffer(400, 10, 200)
+  expect Format.new(400, 400, 10, 200, each(12, 25, least - 1)) fails :buffer_too_small(least)
+  expect least <= 330
+}
+
+test "the least buffer that's accepted favors tissue" {
+  format = Format.new(400, 400, 10, 200, least_buffer(400, 10, 200))
+  expect_tissue_is_favored(film(format, [:scene(each(Scene.chart, :tunnel))]).promised)
 }
 
 test "an impossible group loses the rest of its frame, and the next frame is whole" {

@@ -20,6 +20,12 @@ pub fn Setup.format(self) -> Format {
   Format.new(@width, @height, @depth, slot_bytes, 2 * sure_width + 1 + @extra_buffer_bytes, @mosaic)
 }
 
+// The size that `Format.new` asks for, if it's offered no buffer at all.
+pub fn least_buffer(width: Int, depth: Int, slot_bytes: Int) -> Int {
+  _ = Format.new(width, 1, depth, slot_bytes, 0) catch :buffer_too_small(least) { return least }
+  panic("a format was accepted with no buffer")
+}
+
 pub type Picture = scene(Scene) | patches(seed: u32)
 
 pub fn Picture.lines(self, format: Format) -> List<List<u16>> {
