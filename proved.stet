@@ -1,14 +1,13 @@
 // Rules that compare or combine several calls. Those of the whole link are in codec/link.stet.
 
 import ./codec/cable { due_at, line_on, slot_start, start_of }
-import ./codec/controller { Controller, GroupBits, Zone, is_roomy }
-import ./codec/format { Format, fixed_bits }
+import ./codec/controller { Controller, GroupBits, Zone }
+import ./codec/format { Format }
 import ./codec/line { Mode, declared_error }
 import ./thinwire { Decoder, Encoder }
 
 // Tissue's tolerance is never more than glare's or darkness's would have been. If it has any,
 // theirs would have been more, unless both are at the worst that the format allows.
-// - A group that falls back for want of room declares more than its tolerance. See below.
 pub proof fn tissue_is_loosened_last(controller: Controller, zone: Zone) {
   require zone is not :tissue
 
@@ -24,37 +23,14 @@ spec fn next_error(controller: Controller, zone: Zone, mode: Mode) -> Int {
   declared_error(controller.plan(zone), mode, controller.format.depth)
 }
 
-// Whether the next group declares more than its tolerance.
-spec fn is_squeezed(controller: Controller, zone: Zone, mode: Mode) -> Bool {
-  next_error(controller, zone, mode) > controller.plan(zone).tolerance
+// No group declares more than its tolerance, even if it falls back.
+pub proof fn no_group_is_beyond_its_tolerance(controller: Controller, zone: Zone, mode: Mode) {
+  claim next_error(controller, zone, mode) <= controller.plan(zone).tolerance
 }
 
-// That only happens to a group that falls back, and has no room for one more bit of each pixel.
-pub proof fn only_a_full_buffer_squeezes(controller: Controller, zone: Zone, mode: Mode) {
-  require is_squeezed(controller, zone, mode)
-  claim mode is :fixed_width
-  claim fixed_bits(controller.plan(zone).fixed_width) + 16 > controller.room()
-}
-
-// It never happens if the buffer is roomy.
-pub proof fn a_roomy_buffer_never_squeezes(controller: Controller, zone: Zone, mode: Mode) {
-  require is_roomy(controller.format)
-  claim not is_squeezed(controller, zone, mode)
-
-  controller.has_room_for_tolerance(zone)
-}
-
-// These are the sizes that README.md gives.
-pub proof fn roomy_sizes(format: Format) {
-  claim if format.buffer_bytes >= 579 { is_roomy(format) }
-  claim if format.depth == 10 and format.sure_width == 3 and format.buffer_bytes >= 327 {
-    is_roomy(format)
-  }
-}
-
-// Unless it's squeezed, tissue declares no more error than glare or darkness would have in its
-// place, whichever mode each is sent in. If it declares any, they'd have declared more, unless it's
-// at the worst that the format allows.
+// Tissue declares no more error than glare or darkness would have in its place, whichever mode each
+// is sent in. If it declares any, they'd have declared more, unless it's at the worst that the
+// format allows.
 pub proof fn tissue_declares_error_last(
   controller: Controller,
   mode: Mode,
@@ -66,17 +42,13 @@ pub proof fn tissue_declares_error_last(
   spec tissue = next_error(controller, :tissue, mode)
   spec other = next_error(controller, other_zone, other_mode)
 
-  claim if not is_squeezed(controller, :tissue, mode) {
-    tissue <= other and (tissue == 0 or tissue < other or tissue == controller.format.worst_error())
-  }
-
-  // Even if it's squeezed, they'd have done no better in the same mode.
-  claim if mode == other_mode { tissue <= other }
+  claim tissue <= other
+  claim tissue == 0 or tissue < other or tissue == controller.format.worst_error()
 }
 
-// With a roomy buffer, glare and darkness lose precision earlier in time too: tissue never declares
-// more error than a group of theirs that came just before it. So the tolerance can't leap from none
-// to the worst for all zones at once, which the rules above would allow.
+// Glare and darkness lose precision earlier in time too: tissue never declares more error than a
+// group of theirs that came just before it. So the tolerance can't leap from none to the worst for
+// all zones at once, which the rules above would allow.
 pub proof fn tissue_is_no_worse_than_the_group_before(
   controller: Controller,
   other_zone: Zone,
@@ -84,14 +56,11 @@ pub proof fn tissue_is_no_worse_than_the_group_before(
   bits: GroupBits,
   mode: Mode,
 ) {
-  require is_roomy(controller.format), other_zone is not :tissue, bits <= controller.room()
+  require other_zone is not :tissue, bits <= controller.room()
 
   spec next = controller.after(bits).0
 
   claim next_error(next, :tissue, mode) <= next_error(controller, other_zone, other_mode)
-
-  controller.has_room_for_tolerance(other_zone)
-  next.has_room_for_tolerance(:tissue)
 }
 
 // If the buffer was empty before one group, the next is asked for no error.

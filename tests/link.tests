@@ -44,6 +44,7 @@ fn expect_rules(format: Format, pictures: [Picture], piece_size: Int) {
   video = film(format, pictures)
   lines = decode_all(format, video.cable, piece_size)
   expect lines == video.promised and lines.size == video.camera.size
+  expect_tissue_is_favored(lines)
   for i, line in lines {
     expect line.row == i % format.height and line.pixels.size == format.width
     for group in line.groups {
