@@ -1,7 +1,6 @@
 # Notes
 
 ## Open questions about the spec
-- **Should a buffer be refused if it's too small to favor tissue?** Rule 6 always holds of the tolerance, but a group that falls back for want of room declares more than its tolerance, in any zone. With a buffer of a few groups, tissue can then come out worse than glare and darkness: with 25 bytes on the README's cable, the chart has tissue that declares 64 right after a group of theirs that's exact. We accept such a buffer, since it still can't overflow, and README.md gives the size from which this never happens. Refusing all that are below that size would also refuse 50 to 326 bytes there, which give good pictures.
 - **Should tissue that was taken for darkness or glare be able to get out?** Zones are judged from decoded pixels, so that they needn't be sent. While noise elsewhere keeps the buffer nearly full, dim tissue below darkness is rounded to darkness, and so is judged to be darkness again. On the README's cable, tissue at 70 of 1023 comes out as 16 for the rest of the frame, and with a slot of 70 bytes, tissue at 266 comes out as 10. That's within the declared error. The encoder could send each group's zone instead, at the cost of a bit a group.
 - **It gives no sizes or rates.** The caller chooses the picture's size, the bits in a pixel, the cable's rate and the buffer's size. A cable that's too slow for one bit a pixel is refused.
 - **Should a buffer be refused if it's many slots long?** The spec wants a small buffer, a few lines in memory and almost no delay, but gives no number. We accept up to 16 MiB, which on the README's cable is a delay of 83,887 lines.
@@ -15,7 +14,7 @@
 3. The decoder works out the same settings as the encoder, and the same pixels.
 4. Each line that goes in comes out once, in order, after a fixed delay. None is skipped.
 5. The cable carries the same number of bytes in every line time.
-6. Glare and darkness lose precision before tissue does.
+6. Glare and darkness lose precision before tissue does. In every format that's accepted, tissue declares no more error than they would have in its place, or than a group of theirs just before it.
 7. Neither end keeps more than a few lines and the buffer, however tall or long the video is.
 
 ## Other rules

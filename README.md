@@ -38,17 +38,19 @@ fn main() {
 There's no checksum, so a flipped bit can spoil the rest of its frame without a report.
 
 ### The buffer's size
-No buffer overflows, but a small one costs precision all over the picture. A group is *squeezed* if it falls back with too little room to meet its tolerance, and that takes no account of whether it's tissue. A *roomy* buffer never squeezes a group. 579 bytes are roomy for any format, and 327 for the one above.
+A small buffer would run out of room before the rounding had got coarser, and tissue would then lose as much as any other zone. So `Format.new` refuses a buffer that has fewer bytes than
+
+    2 * (rungs + 3) * (13 - w) + 2 * w + 1
+
+Here `w` is `format.sure_width`, the bits of each pixel that the cable can always keep up with. `rungs` is how many of the tolerances 0, 1, 2, 3, 4, 6, 8, 12, 16, 24… are within `worst_error()`. The cable above has a `w` of 3 and 13 rungs, so it needs 327 bytes. No format needs more than 579, and every larger size is accepted, up to 16 MiB.
 
 This is the tunnel on the cable above. The errors are means, out of 1023.
 
 | Buffer, in bytes | Groups that fall back | Error in tissue | In glare | In darkness |
 |-:|-:|-:|-:|-:|
+| 327 | 0.1% | 0.6 | 0.6 | 1.6 |
 | 400 | 0.1% | 0.6 | 0.5 | 1.7 |
-| 100 | 0.1% | 0.7 | 0.9 | 1.1 |
-| 25 | 1.5% | 1.8 | 1.5 | 0.5 |
-| 12 | 32.3% | 7.2 | 4.8 | 1.3 |
-| 8 | 100.0% | 34.8 | 61.5 | - |
+| 4000 | 0.1% | 0.6 | 0.3 | 1.8 |
 
 ## The demo
     stet build demo/main.stet -o tmp/demo
@@ -75,14 +77,14 @@ On a cable that damages nothing:
 - **Each line comes out once and in order, and none is lost,** however the bytes are cut up. It comes out with the last byte of the slot that's `delay()` after its own.
 - **The encoder takes every line that the camera could measure,** and returns exactly one slot for it, plus `delay()` at a frame's end. A line that it refuses changes nothing.
 - **The buffer never overflows.** Each group fits in the room that's left, and that room is counted from the bits that were really written and those that the cable has taken.
-- **With a roomy buffer, tissue declares no more error than glare or darkness would have in its place.** If it declares any, they'd have declared more, unless it's at `worst_error()`. With a smaller buffer that holds for each group that isn't squeezed. A squeezed one gets as many bits a pixel as fit, and glare or darkness would have done no better if they fell back too. This compares one place in the frame, and says nothing of a zone's mean error.
-- **With a roomy buffer, tissue also declares no more error than a group of glare or darkness just before it.** With a smaller one it can.
+- **Tissue declares no more error than glare or darkness would have in its place.** If it declares any, they'd have declared more, unless it's at `worst_error()`. This compares one place in the frame, and says nothing of a zone's mean error.
+- **Tissue also declares no more error than a group of glare or darkness just before it.**
 
 Whatever the cable's bytes are:
 - **Each line is handed over once, in order and on time,** as decoded or as lost. Which it is, and its pixels, depend only on its own frame's bytes, so damage ends with its frame as long as no byte is dropped or added.
 - **Coding or decoding can't panic, loop forever or allocate,** unless your own `receive` does. So neither end grows after it's made.
 
-`Format.new` accepts just the formats that are within its limits and leave room for a fixed-width group, and `worst_error()` is that of the widest such group that the cable can keep up with. If a failure gives a size for the slot or the buffer, it's the least that has room for such a group.
+`Format.new` accepts just the formats that are within its limits, whose cable can carry a fixed-width group, and whose buffer meets the rule above. `worst_error()` is that of the widest such group that the cable can keep up with. If a failure gives a size for the slot or the buffer, it's the least that's accepted.
 
 ### Where the proofs stop
 - Both ends are proved against one description of what the bytes mean, in codec/cable.stet and codec/reading.stet. It spells out the slots, the bits, the predictions and the zones, but takes each group's settings from the real controller. So the two ends are proved to have the same settings, but not that those are FORMAT.md's.

@@ -3,7 +3,7 @@
 // It never sees a pixel. It's only told a group's zone and size, which the decoder knows too, so
 // each end runs a controller of its own and they arrive at the same settings.
 
-import ./format { FixedWidth, Format, fixed_bits, group_size, header_bits, max_bytes }
+import ./format { Depth, FixedWidth, Format, fixed_bits, group_size, header_bits, max_bytes }
 
 // What a group is expected to show. Detail matters least in glare and in darkness.
 pub type Zone = tissue | glare | darkness
@@ -58,13 +58,27 @@ pub type Controller {
   claim (@level - fixed_bits(12) + fixed_bits(@format.sure_width)) * (@top_rung + tissue_lag + 1)
     < (@strain + 1) * (8 * @format.buffer_bytes - fixed_bits(@format.sure_width) + 1)
 
+// The bytes that a buffer needs if the tolerance is always to rise before the room runs out, which
+// would cost tissue as much as any other zone. Each step of the strain then spans the most that a
+// group can add, and one more bit for each pixel.
+pub fn least_buffer(depth: Depth, sure_width: FixedWidth) -> Int {
+  steps = top_rung_for(depth, sure_width) + tissue_lag + 1
+  step_bits = fixed_bits(12) - fixed_bits(sure_width) + group_size
+  (fixed_bits(sure_width) + steps * step_bits).ceil_div(8)
+}
+
+// The rung that has a format's worst error.
+fn top_rung_for(depth: Depth, sure_width: FixedWidth) -> Int {
+  dropped_bits = depth - sure_width
+  max(2 * dropped_bits - 2, dropped_bits)
+}
+
 pub fn Controller.new(format: Format) -> Controller {
-  dropped_bits = format.depth - format.sure_width
   Controller {
     format,
     drain: 8 * format.slot_bytes / format.group_count(),
     fraction: 8 * format.slot_bytes % format.group_count(),
-    top_rung: max(2 * dropped_bits - 2, dropped_bits),
+    top_rung: top_rung_for(format.depth, format.sure_width),
   }
 }
 
@@ -88,25 +102,13 @@ pub proof fn Controller.line_is_whole(self, at: Int) {
   claim at - @level == 8 * @format.slot_bytes and @fractions_so_far == 0
 }
 
-// Whether the buffer is so large that the tolerance always rises before the room runs out. Each
-// step of the strain then spans the most that a group can add, and one more bit for each pixel.
-pub spec fn is_roomy(format: Format) -> Bool {
-  dropped_bits = format.depth - format.sure_width
-  steps = max(2 * dropped_bits - 2, dropped_bits) + tissue_lag + 1
-  8 * format.buffer_bytes - fixed_bits(format.sure_width)
-    >= steps * group_size * (13 - format.sure_width)
-}
-
-// With such a buffer, a group is never cut down to the room that's left.
+// The buffer is so large that a group is never cut down to the room that's left.
 pub proof fn Controller.has_room_for_tolerance(self, zone: Zone) {
-  require is_roomy(@format)
-
   spec plan = @plan(zone)
 
   claim plan.fixed_width == @format.depth - u64(plan.tolerance).bit_width()
 
-  dropped_bits = @format.depth - @format.sure_width
-  prove @top_rung == max(2 * dropped_bits - 2, dropped_bits)
+  prove @top_rung == top_rung_for(@format.depth, @format.sure_width)
   steps_left = max(@top_rung + tissue_lag - @strain, 0)
   prove @room() >= fixed_bits(@format.sure_width) + group_size * steps_left
 }

@@ -1,3 +1,5 @@
+import ../tests/samples
+
 // Between groups, a buffer of 3,200 bits always has room for one of 52.
 type Level = Int where 0 <= it <= 3148
 
@@ -21,26 +23,24 @@ test "glare and darkness are loosened first" {
   expect levels.map(level => controller_at(level).plan(:tissue).tolerance) == [0, 0, 0, 1, 6, 64]
 }
 
-test "the fixed width is cut down to the room that's left" {
-  var controller = Controller.new(Format.new(400, 400, 10, 200, 12))
-  expect controller.plan(:tissue) == Plan { tolerance: 0, max_bits: 96, fixed_width: 5 }
-  expect controller.advance(96) == 0 and controller.level == 32
-  expect controller.plan(:tissue) == Plan { tolerance: 0, max_bits: 64, fixed_width: 3 }
-
-  // The tolerance follows a group later.
-  expect controller.advance(64) == 0 and controller.level == 32
-  expect controller.plan(:tissue) == Plan { tolerance: 16, max_bits: 64, fixed_width: 3 }
+test "the tolerance follows the level a group later" {
+  var controller = Controller.new(Format.new(400, 400, 10, 200, 327))
+  for _ in 0..2 { expect controller.advance(164) == 0 }
+  expect controller.level == 200 and controller.plan(:glare).tolerance == 0
+  expect controller.advance(4) == 0 and controller.level == 140
+  expect controller.plan(:glare) == Plan { tolerance: 1, max_bits: 148, fixed_width: 9 }
 }
 
 test "an idle cable sends a slot of zeros in each line time, spread evenly" {
-  var controller = Controller.new(Format.new(48, 1, 8, 10, 10))
+  var controller = Controller.new(Format.new(48, 1, 8, 10, 600))
   var padding = List<Int>()
   for _ in 0..6 { padding.push(controller.advance(0)) }
   expect padding == [26, 27, 27, 26, 27, 27]
 }
 
 test "there's always room to fall back" (slot: u8, buffer: u8, groups: List<(Zone, Bool)>) {
-  format = Format.new(48, 1, 12, 8 + Int(slot), 25 + Int(buffer))
+  slot_bytes = 8 + Int(slot)
+  format = Format.new(48, 1, 12, slot_bytes, samples.least_buffer(48, 12, slot_bytes) + buffer)
   var controller = Controller.new(format)
   for (zone, is_noise) in groups {
     plan = controller.plan(zone)

@@ -1,32 +1,34 @@
 import ../scenes { Scene }
 
 test "a flat gray frame is only headers of zero, and the cable still runs at its rate" {
-  var encoder = Encoder.new(Format.new(32, 3, 8, slot_bytes: 6, buffer_bytes: 12))
-  for slots in [1, 1, 3, 1] {
+  var encoder = Encoder.new(Format.new(32, 3, 8, slot_bytes: 6, buffer_bytes: 600))
+  for slots in [1, 1, 101, 1] {
     expect encoder.encode([128; 32]) == List.filled(6 * slots, u8(0))
     line = try encoder.last_line()
     expect line.pixels == [128; 32] and line.groups == [Group { bits: 4, buffer_bits: 4 }; 2]
   }
 }
 
-test "a group that doesn't fit falls back, worked by hand" {
-  // There's room for a header and one bit of each pixel.
-  var encoder = Encoder.new(Format.new(4, 1, 8, 3, 3))
+test "a group whose misses are too large falls back, worked by hand" {
+  // The buffer is empty, so the header is followed by all 8 bits of each pixel.
+  var encoder = Encoder.new(Format.new(4, 1, 8, 3, 600))
   expect encoder.last_line() is none
-  expect encoder.encode([255, 0, 127, 128]) == [0b1001_1111, 0b1010_1010, 0b0000_1010, 0, 0, 0]
+  bytes = encoder.encode([0xfe, 0x01, 0xdc, 0x23])
+  expect bytes[..5] == [0xef, 0x1f, 0xc0, 0x3d, 0xc2] and bytes[15..17] == [0x3d, 0x02]
+  expect bytes[17..] == [0; 586]
   line = try encoder.last_line()
-  expect line.pixels == [192, 64, 64, 192]
-  expect line.groups == [Group { mode: :fixed_width, max_error: 64, bits: 20, buffer_bits: 20 }]
+  expect line.pixels == [0xfe, 0x01, 0xdc, 0x23]
+  expect line.groups == [Group { mode: :fixed_width, bits: 132, buffer_bits: 132 }]
 }
 
 test "pure noise falls back, and stays within the buffer and the worst error" {
-  format = Format.new(64, 20, 10, 32, 64)
+  format = Format.new(64, 20, 10, 32, 327)
   var encoder = Encoder.new(format), fixed = 0
   for row in 0..20 {
     pixels = Scene.noise.line(format, row)
     _ = encoder.encode(pixels)
     line = try encoder.last_line()
-    expect line.groups.all(group => group.buffer_bits <= 512 and group.max_error <= 64)
+    expect line.groups.all(group => group.buffer_bits <= 8 * 327 and group.max_error <= 64)
     for x, pixel in pixels {
       expect (Int(pixel) - line.pixels[x]).abs() <= line.groups[x / 16].max_error
     }
@@ -39,7 +41,7 @@ test "pure noise falls back, and stays within the buffer and the worst error" {
 }
 
 test "a bad line is refused, and changes nothing" {
-  format = Format.new(3, 4, 10, 4, 8)
+  format = Format.new(3, 4, 10, 4, 600)
   var encoder = Encoder.new(format)
   _ = encoder.encode([1, 900, 3])
   var untouched = copy encoder
@@ -50,13 +52,12 @@ test "a bad line is refused, and changes nothing" {
   expect encoder.last_line() == untouched.last_line()
 }
 
-test "a small buffer squeezes tissue even when it's empty, and a roomy one doesn't" {
-  (buffer_bytes, max_error) = each((12, u16(16)), (327, 0))
-  format = Format.new(400, 400, 10, 200, buffer_bytes)
+test "the least buffer sends tissue exactly while it's empty, even noise" {
+  format = Format.new(400, 400, 10, 200, 327)
   var encoder = Encoder.new(format)
   _ = encoder.encode(Scene.noise.line(format, 0))
   first = (try encoder.last_line()).groups[0]
-  expect first.zone == :tissue and first.mode == :fixed_width and first.max_error == max_error
+  expect first.zone == :tissue and first.mode == :fixed_width and first.max_error == 0
 }
 
 // NOTES.md asks the owner about the dim tissue.

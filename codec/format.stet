@@ -1,5 +1,7 @@
 // What both ends of the cable have to agree on before the first line.
 
+import ./controller { least_buffer }
+
 pub const group_size = 16  // Pixels are coded in groups of this many, from left to right.
 pub const header_bits = 4  // Each group starts with a header that says how it's coded.
 
@@ -76,7 +78,7 @@ pub type Format {
 }
   where sure_width <= depth,
     fixed_bits(sure_width) <= 8 * slot_bytes / groups_in(width),
-    fixed_bits(sure_width) <= 8 * buffer_bytes
+    least_buffer(depth, sure_width) <= buffer_bytes
 
 pub fn Format.new(
   width: Int,
@@ -89,9 +91,14 @@ pub fn Format.new(
   // The bits of each pixel that a group's share of a slot has room for, after its header.
   spec fitting = (8 * slot_bytes / max((width + 15) / 16, 1) - 4) / 16
 
+  // README.md's rule for the least buffer.
+  spec sure = min(fitting, depth)
+  spec steps = max(2 * (depth - sure) + 2, depth - sure + 4)
+  spec needed = 2 * steps * (13 - sure) + 2 * sure + 1
+
   claim never panics
 
-  // It accepts just those that are within the limits, and can send and hold one such group.
+  // It accepts just those that are within the limits, can send such a group and have that buffer.
   claim succeeds
     == (2 <= width <= 65_536
       and 1 <= height <= 65_536
@@ -99,13 +106,13 @@ pub fn Format.new(
       and slot_bytes <= 1 << 24
       and buffer_bytes <= 1 << 24
       and fitting >= 1
-      and 8 * buffer_bytes >= 4 + 16 * min(fitting, depth))
+      and buffer_bytes >= needed)
 
   // It's the one that was asked for, and its worst error is no worse than the cable forces.
   claim if succeeds {
     (result.width, result.height, result.depth, result.mosaic) == (width, height, depth, mosaic)
       and (result.slot_bytes, result.buffer_bytes) == (slot_bytes, buffer_bytes)
-      and result.sure_width == min(fitting, depth)
+      and result.sure_width == sure
   }
 
   // The size that a failure asks for is the least that would do.
@@ -113,9 +120,7 @@ pub fn Format.new(
     slot_bytes < least and 8 * (least - 1) < 20 * ((width + 15) / 16) <= 8 * least
   }
 
-  claim if fails :buffer_too_small(least) {
-    buffer_bytes < least and 8 * (least - 1) < 4 + 16 * min(fitting, depth) <= 8 * least
-  }
+  claim if fails :buffer_too_small(least) { buffer_bytes < least and least == needed <= 579 }
 
   if not 2 <= width <= max_side { fail :bad_width }
   if not 1 <= height <= max_side { fail :bad_height }
@@ -127,8 +132,8 @@ pub fn Format.new(
   if slot_bytes > max_bytes { fail :cable_too_fast }
 
   sure_width = min(depth, (8 * slot_bytes / groups - header_bits) / group_size)
-  least_buffer = fixed_bits(sure_width).ceil_div(8)
-  if buffer_bytes < least_buffer { fail :buffer_too_small(least_buffer) }
+  least_bytes = least_buffer(depth, sure_width)
+  if buffer_bytes < least_bytes { fail :buffer_too_small(least_bytes) }
   if buffer_bytes > max_bytes { fail :buffer_too_large }
 
   Format { width, height, depth, mosaic, slot_bytes, buffer_bytes, sure_width }

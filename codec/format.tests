@@ -7,26 +7,32 @@ test "a 400 by 400 camera on a cable of four bits a pixel" {
 }
 
 test "a cable that can carry every bit promises no error" {
-  expect Format.new(16, 1, 10, 21, 21).worst_error() == 0
-  expect Format.new(16, 1, 10, 20, 21).worst_error() == 1
+  expect Format.new(16, 1, 10, 21, 600).worst_error() == 0
+  expect Format.new(16, 1, 10, 20, 600).worst_error() == 1
 }
 
 test "a part of a group or of a slot counts as a whole one" {
-  format = Format.new(17, 1, 8, 10, 11)
-  expect format.group_count() == 2 and format.delay() == 2
+  format = Format.new(17, 1, 8, 10, 591)
+  expect format.group_count() == 2 and format.delay() == 60
 }
 
 test "each limit is accepted, and the number past it is refused" {
-  expect Format.new(2, 1, 8, 3, 3) succeeds
+  expect Format.new(2, 1, 8, 3, 387) succeeds
   expect Format.new(65_536, 65_536, 12, 1 << 24, 1 << 24) succeeds
   expect Format.new(each(1, 65_537), 1, 8, 99, 99) fails :bad_width
   expect Format.new(16, each(0, 65_537), 8, 99, 99) fails :bad_height
   expect Format.new(16, 1, each(7, 13), 99, 99) fails :bad_depth
   expect Format.new(400, 1, 10, 62, 99) fails :cable_too_slow(63)
-  expect Format.new(400, 1, 10, 63, 3) succeeds
-  expect Format.new(400, 1, 10, 200, 6) fails :buffer_too_small(7)
+  expect Format.new(400, 1, 10, 63, 483) succeeds
+  expect Format.new(400, 1, 10, 200, 326) fails :buffer_too_small(327)
+  expect Format.new(400, 400, 10, 200, each(327, 1 << 24)) succeeds
   expect Format.new(16, 1, 8, (1 << 24) + 1, 99) fails :cable_too_fast
   expect Format.new(16, 1, 8, 99, (1 << 24) + 1) fails :buffer_too_large
+}
+
+test "the deepest pixels on the slowest cable need the largest buffer" {
+  expect Format.new(400, 400, 12, 70, 578) fails :buffer_too_small(579)
+  expect Format.new(400, 400, 12, 70, each(579, 600)) succeeds
 }
 
 test "a mosaic's name spells its first tile, which repeats" {

@@ -1,7 +1,7 @@
 import ./format { Mosaic }
 
 fn history_of(lines: [[u8]], height: Int, mosaic: Mosaic = :rggb) -> History {
-  var history = History.new(Format.new(lines[0].size, height, 8, 99, 99, mosaic))
+  var history = History.new(Format.new(lines[0].size, height, 8, 99, 600, mosaic))
   for line in lines {
     history.load(line.map(pixel => u16(pixel)))
     history.finish_line()
@@ -11,7 +11,7 @@ fn history_of(lines: [[u8]], height: Int, mosaic: Mosaic = :rggb) -> History {
 }
 
 test "the first two lines are predicted from the left, starting at gray" {
-  var history = History.new(Format.new(32, 4, 8, 99, 99))
+  var history = History.new(Format.new(32, 4, 8, 99, 600))
   for _ in 0..2 {
     history.load(List.filled_by(32, x => u16(x)))
     expect history.predict(0) == [128; 16]

@@ -1,5 +1,5 @@
 test "a red tile is drawn red, beside the map of its groups" {
-  var picture = Picture.new(Format.new(2, 2, 8, 3, 3))
+  var picture = Picture.new(Format.new(2, 2, 8, 3, 600))
   picture.add(Line { row: 0, pixels: [255, 0], groups: [Group {}] })
   picture.add(Line {
     row: 1,

@@ -1,5 +1,5 @@
 import ./model
-import ./samples { Picture, Setup }
+import ./samples { Picture, Setup, least_buffer }
 import ../scenes { Scene }
 import ../thinwire { Encoder, Format }
 
@@ -25,6 +25,7 @@ test "the encoder sends what the model does" (setup: Setup, first: Picture, seco
 }
 
 test "it does for every scene, on slow and fast cables" {
-  format = Format.new(90, 24, each(8, 10, 12), each(15, 41, 150), buffer_bytes: 90)
+  (depth, slot_bytes) = (each(8, 10, 12), each(15, 41, 150))
+  format = Format.new(90, 48, depth, slot_bytes, least_buffer(90, depth, slot_bytes))
   expect_same_as_model(format, Scene.all.map(scene => Picture.scene(scene)))
 }

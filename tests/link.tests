@@ -79,10 +79,12 @@ test "the rules hold for any format and pictures" (
 }
 
 test "they hold for every scene on the slowest cable, with the smallest buffer" {
-  format = Format.new(each(2, 16, 17, 100), 12, each(8, 12), 18, 25)
-  expect_rules(format, Scene.all.map(scene => Picture.scene(scene)), 1000)
-  slowest = Format.new(format.width, 12, format.depth, (20 * format.group_count()).ceil_div(8), 3)
-  expect_rules(slowest, Scene.all.map(scene => Picture.scene(scene)), 1)
+  (width, depth) = (each(2, 16, 17, 100), each(8, 12))
+  slot_bytes = each(18, (20 * width.ceil_div(16)).ceil_div(8))
+
+  // The frame is tall enough for noise to fill the buffer.
+  format = Format.new(width, 150, depth, slot_bytes, least_buffer(width, depth, slot_bytes))
+  expect_rules(format, Scene.all.map(scene => Picture.scene(scene)), each(1, 1000))
 }
 
 test "a line comes out with the last byte of the slot that's `delay` after its own" (setup: Setup) {
@@ -117,24 +119,9 @@ test "writing over the bytes that were returned, or a bad line, changes no later
 }
 
 test "a cable that can carry every bit loses nothing, even of noise" {
-  format = Format.new(32, 6, 12, 49, 25)
+  format = Format.new(32, 6, 12, 49, 33)
   video = film(format, [:scene(:noise), :scene(:checkers)])
   expect decode_all(format, video.cable, 7).map(line => line.pixels) == video.camera
-}
-
-// NOTES.md asks the owner about the small buffers.
-test "tissue is worse than the glare or darkness just before it only if the buffer is small" {
-  (buffer_bytes, is_ever_worse) = each((12, true), (25, true), (327, false))
-  video = film(Format.new(400, 400, 10, 200, buffer_bytes), [:scene(:chart)])
-  groups = video.promised.flat_map(line => line.groups)
-  var is_worse = false
-  for i in 1..groups.size {
-    if groups[i].zone is :tissue and groups[i - 1].zone is not :tissue {
-      if groups[i].max_error > groups[i - 1].max_error { is_worse = true }
-    }
-  }
-
-  expect is_worse == is_ever_worse
 }
 
 test "a buffer that's too small to favor tissue is refused, with the least size that would do" {
@@ -150,7 +137,7 @@ test "the least buffer that's accepted favors tissue" {
 
 test "an impossible group loses the rest of its frame, and the next frame is whole" {
   // The cable is fast enough that each line starts with its slot.
-  format = Format.new(16, 4, 8, 17, 17)
+  format = Format.new(16, 4, 8, 17, 68)
   video = film(format, [:scene(:chart), :scene(:tunnel)])
   var cable = copy video.cable
   cable[17] = (cable[17] & 0xf0) | 14
@@ -162,10 +149,10 @@ test "an impossible group loses the rest of its frame, and the next frame is who
 
 test "a miss that no pixel could have loses its line" {
   // The first code has six low bits and a high part of 8, so it's 512.
-  format = Format.new(16, 1, 8, 17, 17)
-  var cable = List.filled(34, u8(0))
+  format = Format.new(16, 1, 8, 17, 68)
+  var cable = List.filled(85, u8(0))
   cable[..4].copy_from([0x07, 0xf0, 0xff, 0x0f])
-  expect decode_all(format, cable, 34) == [Kept { row: 0 }]
+  expect decode_all(format, cable, 85) == [Kept { row: 0 }]
 }
 
 test "damage skips no line, and ends with its frame" (setup: Setup, a: Picture, flips: List<u32>) {
@@ -198,7 +185,8 @@ test "each end holds three lines and the buffer, however tall the picture is" (
   extra_buffer_bytes: u16,
 ) {
   slot_bytes = 3 * width.ceil_div(16) + Int(extra_slot_bytes)
-  format = Format.new(width, height, 12, slot_bytes, 25 + Int(extra_buffer_bytes))
+  buffer_bytes = least_buffer(width, 12, slot_bytes) + extra_buffer_bytes
+  format = Format.new(width, height, 12, slot_bytes, buffer_bytes)
   limit = 7 * width + format.buffer_bytes + 2 * slot_bytes + 256
   expect 6 * width <= sim.bytes_allocated(() => { _ = Encoder.new(format) }) <= limit
   expect 6 * width <= sim.bytes_allocated(() => { _ = Decoder.new(format) }) <= limit
@@ -207,7 +195,7 @@ test "each end holds three lines and the buffer, however tall the picture is" (
 test "the rules hold at the limits of a format" {
   set_time_limit(120s)
   expect_rules(Format.new(65_536, 3, 12, 10_240, 20_000), [:scene(:noise)], 4096)
-  expect_rules(Format.new(2, 65_536, 12, 3, 30), [:scene(:noise)], 4096)
+  expect_rules(Format.new(2, 65_536, 12, 3, 579), [:scene(:noise)], 4096)
   expect_rules(Format.new(40, 2, 12, 1 << 24, 1 << 24), [:scene(:noise)], 1 << 20)
   expect_rules(Format.new(40, 4, 12, 8, 1 << 24), [:scene(:noise)], 1 << 20)
 }

@@ -6,7 +6,7 @@ import ../thinwire { Depth, Format, Mosaic }
 
 pub data Setup {
   width: Int where 2 <= it <= 70,
-  height: Int where 1 <= it <= 9,
+  height: Int where 1 <= it <= 30,
   depth: Depth,
   mosaic: Mosaic,
   extra_slot_bytes: Int where 0 <= it <= 120,  // beyond the least that's allowed
@@ -16,8 +16,8 @@ pub data Setup {
 pub fn Setup.format(self) -> Format {
   groups = @width.ceil_div(16)
   slot_bytes = (20 * groups).ceil_div(8) + @extra_slot_bytes
-  sure_width = min(@depth, (8 * slot_bytes / groups - 4) / 16)
-  Format.new(@width, @height, @depth, slot_bytes, 2 * sure_width + 1 + @extra_buffer_bytes, @mosaic)
+  buffer_bytes = least_buffer(@width, @depth, slot_bytes) + @extra_buffer_bytes
+  Format.new(@width, @height, @depth, slot_bytes, buffer_bytes, @mosaic)
 }
 
 // The size that `Format.new` asks for, if it's offered no buffer at all.
