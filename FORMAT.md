@@ -20,7 +20,7 @@ A fixed-width group of width `w` has `4 + 16 * w` bits. The *sure width* is the 
 
 The ladder of tolerances is 0, 1, 2, 3, 4, 6, 8, 12, 16, 24 and so on, up to the worst error. With `r` rungs, a buffer of `c` bits, and a sure-width group of `s` bits, the strain is `level * (r + 3) / (c - s + 1)`. Here `level` is what the buffer held just before the previous group went in, or 0 for a frame's first group. Glare and darkness take the rung with that number, counting from 0, and tissue the one three below. Past either end of the ladder, it's the rung at that end.
 
-The *wanted width* is the smallest whose error is within the tolerance. A group is predicted if that takes no more bits than the wanted width would, and fits in the buffer. Otherwise it falls back to the wanted width, or to the largest that fits if that's less.
+The *wanted width* is the smallest whose error is within the tolerance. A group is predicted if that takes no more bits than the wanted width would. Otherwise it falls back to the wanted width. The buffer always has room for that, since it's at least as large as README.md says.
 
 ## Groups
 A group starts with a header of four bits.

@@ -1,7 +1,7 @@
 # thinwire
 Codes a tiny camera's raw color mosaic line by line, and adjusts its error so that a fixed-rate cable's buffer can never overflow. It's made for an endoscope, whose pictures have to go down a very thin cable with almost no delay.
 
-Each pixel is predicted from nearby pixels of its color, and the rounded miss is sent. As the buffer fills, the rounding gets coarser, first in glare and darkness. A group of 16 pixels that still doesn't fit falls back to a fixed width, which the cable can always keep up with. Each end keeps three lines, and room for the buffer and up to two more line times of the cable's bytes. FORMAT.md describes every bit.
+Each pixel is predicted from nearby pixels of its color, and the rounded miss is sent. As the buffer fills, the rounding gets coarser, first in glare and darkness. A group of 16 pixels that's badly predicted falls back to a fixed width, and at its narrowest the cable can always keep up with that. Each end keeps three lines, and room for the buffer and up to two more line times of the cable's bytes. FORMAT.md describes every bit.
 
 ## Using it
 Add the package with `stet add DIR camera/thinwire`, where DIR is this folder.

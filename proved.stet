@@ -26,8 +26,6 @@ spec fn next_error(controller: Controller, zone: Zone, mode: Mode) -> Int {
 // No group declares more than its tolerance, even if it falls back.
 pub proof fn no_group_is_beyond_its_tolerance(controller: Controller, zone: Zone, mode: Mode) {
   claim next_error(controller, zone, mode) <= controller.plan(zone).tolerance
-
-  controller.has_room_for_tolerance(zone)
 }
 
 // Tissue declares no more error than glare or darkness would have in its place, whichever mode each
@@ -46,8 +44,6 @@ pub proof fn tissue_declares_error_last(
 
   claim tissue <= other
   claim tissue == 0 or tissue < other or tissue == controller.format.worst_error()
-
-  controller.has_room_for_tolerance(:tissue)
 }
 
 // Glare and darkness lose precision earlier in time too: tissue never declares more error than a
@@ -65,9 +61,6 @@ pub proof fn tissue_is_no_worse_than_the_group_before(
   spec next = controller.after(bits).0
 
   claim next_error(next, :tissue, mode) <= next_error(controller, other_zone, other_mode)
-
-  controller.has_room_for_tolerance(other_zone)
-  next.has_room_for_tolerance(:tissue)
 }
 
 // If the buffer was empty before one group, the next is asked for no error.

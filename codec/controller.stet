@@ -3,7 +3,7 @@
 // It never sees a pixel. It's only told a group's zone and size, which the decoder knows too, so
 // each end runs a controller of its own and they arrive at the same settings.
 
-import ./format { Depth, FixedWidth, Format, fixed_bits, group_size, header_bits, max_bytes }
+import ./format { Depth, FixedWidth, Format, fixed_bits, group_size, max_bytes }
 
 // What a group is expected to show. Detail matters least in glare and in darkness.
 pub type Zone = tissue | glare | darkness
@@ -24,9 +24,11 @@ const tissue_lag = 3
 // The settings for one group.
 pub data Plan {
   tolerance: Tolerance,     // the error that a predicted group may have
-  max_bits: GroupBits,      // If a predicted group would be larger than this, it falls back.
   fixed_width: FixedWidth,  // what it falls back to
 }
+
+// If a predicted group would be larger than this, it falls back.
+pub fn Plan.max_bits(self) -> GroupBits { fixed_bits(@fixed_width) }
 
 pub type Controller {
   pub readonly format: Format,
@@ -102,23 +104,12 @@ pub proof fn Controller.line_is_whole(self, at: Int) {
   claim at - @level == 8 * @format.slot_bytes and @fractions_so_far == 0
 }
 
-// The buffer is so large that a group is never cut down to the room that's left.
-pub proof fn Controller.has_room_for_tolerance(self, zone: Zone) {
-  spec plan = @plan(zone)
-
-  claim plan.fixed_width == @format.depth - u64(plan.tolerance).bit_width()
-
-  prove @top_rung == top_rung_for(@format.depth, @format.sure_width)
-  steps_left = max(@top_rung + tissue_lag - @strain, 0)
-  prove @room() >= fixed_bits(@format.sure_width) + group_size * steps_left
-}
-
 // How many more bits the buffer can take.
 pub fn Controller.room(self) -> Int { 8 * @format.buffer_bytes - @level }
 
 pub fn Controller.plan(self, zone: Zone) -> Plan {
   // The group fits in the buffer, whether it's predicted or falls back.
-  claim fixed_bits(result.fixed_width) <= result.max_bits <= @room()
+  claim result.max_bits() <= @room()
 
   // Neither way is worse than the format promises.
   claim result.tolerance <= @format.worst_error()
@@ -127,10 +118,13 @@ pub fn Controller.plan(self, zone: Zone) -> Plan {
   rung = if zone is :tissue { max(@strain - tissue_lag, 0) } else { min(@strain, @top_rung) }
   tolerance = ladder[rung]
 
-  // The fixed-width mode keeps to the tolerance too, unless there's no room for that.
-  wanted_width = @format.depth - u64(tolerance).bit_width()
-  max_bits = min(fixed_bits(wanted_width), @room())
-  Plan { tolerance, max_bits, fixed_width: (max_bits - header_bits).floor_div(group_size) }
+  // The buffer is so large that each step of the strain that's left has a bit for each pixel.
+  prove @top_rung == top_rung_for(@format.depth, @format.sure_width)
+  prove @room()
+    >= fixed_bits(@format.sure_width) + group_size * max(@top_rung + tissue_lag - @strain, 0)
+
+  // The fixed-width mode keeps to the tolerance too.
+  Plan { tolerance, fixed_width: @format.depth - u64(tolerance).bit_width() }
 }
 
 // What `advance` leaves, and the zeros that it returns.

@@ -1,3 +1,4 @@
+import ./format { header_bits }
 import ../tests/samples
 
 // Between groups, a buffer of 3,200 bits always has room for one of 52.
@@ -13,7 +14,7 @@ fn controller_at(level: Level) -> Controller {
 
 test "an empty buffer loses nothing, even in glare" {
   plan = controller_at(0).plan(each(Zone.all))
-  expect plan == Plan { tolerance: 0, max_bits: 164, fixed_width: 10 }
+  expect plan == Plan { tolerance: 0, fixed_width: 10 }
 }
 
 test "glare and darkness are loosened first" {
@@ -28,7 +29,7 @@ test "the tolerance follows the level a group later" {
   for _ in 0..2 { expect controller.advance(164) == 0 }
   expect controller.level == 200 and controller.plan(:glare).tolerance == 0
   expect controller.advance(4) == 0 and controller.level == 140
-  expect controller.plan(:glare) == Plan { tolerance: 1, max_bits: 148, fixed_width: 9 }
+  expect controller.plan(:glare) == Plan { tolerance: 1, fixed_width: 9 }
 }
 
 test "an idle cable sends a slot of zeros in each line time, spread evenly" {
@@ -44,8 +45,8 @@ test "there's always room to fall back" (slot: u8, buffer: u8, groups: List<(Zon
   var controller = Controller.new(format)
   for (zone, is_noise) in groups {
     plan = controller.plan(zone)
-    expect fixed_bits(plan.fixed_width) <= plan.max_bits <= controller.room()
+    expect plan.max_bits() <= controller.room()
     expect plan.fixed_width >= format.sure_width and plan.tolerance <= format.worst_error()
-    _ = controller.advance(if is_noise { plan.max_bits } else { header_bits })
+    _ = controller.advance(if is_noise { plan.max_bits() } else { header_bits })
   }
 }

@@ -259,7 +259,6 @@ inline fn get_group(
   format: Format,
 ) -> (Mode, GroupBits)? {
   require plan.fixed_width <= format.depth, at / 8 + group_reach <= window.size
-  proved require fixed_bits(plan.fixed_width) <= plan.max_bits
   proved require all_up_to(predictions, format.white())
   claim if result is some((mode, bits)) {
     read_group(window, at, plan, predictions, format) == GroupRead { mode, bits, pixels }
@@ -276,7 +275,7 @@ inline fn get_group(
   }
 
   var codes = [u16(0); group_size]
-  bits = try read_predicted(window, at, plan.max_bits, edit codes)
+  bits = try read_predicted(window, at, plan.max_bits(), edit codes)
   if not are_possible(codes, plan.tolerance, format.white()) { return none }
 
   pixels = add_misses(codes, predictions, plan.tolerance, format.white())

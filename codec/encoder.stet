@@ -292,13 +292,12 @@ inline fn put_group(
   format: Format,
 ) -> (Mode, GroupBits) {
   require plan.fixed_width <= format.depth, writer.at / 8 + group_reach <= output.size
-  proved require fixed_bits(plan.fixed_width) <= plan.max_bits
   proved require all_up_to(pixels, format.white()) and all_up_to(predictions, format.white())
   proved require writer.is_at_end(output)
 
   spec at = old writer.at
 
-  claim result.1 <= plan.max_bits and writer.at == at + result.1
+  claim result.1 <= plan.max_bits() and writer.at == at + result.1
   claim writer.is_at_end(output) and agree_before(output, old output, at)
   claim read_group(output, at, plan, predictions, format)
     == GroupRead { mode: result.0, bits: result.1, pixels }
@@ -309,7 +308,7 @@ inline fn put_group(
 
   codes = round_misses(pixels, predictions, plan.tolerance)
   layout = layout_of(codes)
-  if layout.bits <= plan.max_bits {
+  if layout.bits <= plan.max_bits() {
     put_predicted(edit writer, edit output, codes, layout)
     pixels = add_misses(codes, predictions, plan.tolerance, format.white())
     prove every i in 0..group_size {

@@ -26,8 +26,7 @@ pub spec fn read_group(
   opaque
 
   claim if result is some(group) {
-    group.pixels.size == group_size
-      and header_bits <= group.bits <= max(plan.max_bits, fixed_bits(plan.fixed_width))
+    group.pixels.size == group_size and header_bits <= group.bits <= plan.max_bits()
   }
 
   lanes = range_list(0, group_size)
@@ -39,7 +38,7 @@ pub spec fn read_group(
   }
 
   bits = try predicted_size(window, at)
-  if bits > plan.max_bits { return none }
+  if bits > plan.max_bits() { return none }
   if not every i in 0..group_size {
     is_possible(predicted_code(window, at, i), plan.tolerance, format.white())
   } {

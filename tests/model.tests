@@ -20,9 +20,10 @@ pub fn encode_frame(format: Format, frame: [List<u16>]) -> Coded {
     for n in 0..count {
       predictions = List.filled_by(16, i => predict(format, decoded, 16 * n + i, y))
       group = pixels[16 * n..16 * n + 16]
-      choice = code_group(format, buffer.size, earlier_level, group, predictions)
+      choice = code_group(format, earlier_level, group, predictions)
       earlier_level = buffer.size
       for bit in choice.bits { buffer.push_back(bit) }
+      expect buffer.size <= 8 * format.buffer_bytes
       decoded[y].extend(choice.pixels)
       groups[y].push(Group {
         ..choice.group,
@@ -59,13 +60,7 @@ fn predict(format: Format, decoded: [List<Int>], x: Int, y: Int) -> Int {
 
 data Choice { bits: List<Bool>, pixels: List<Int>, group: Group }
 
-fn code_group(
-  format: Format,
-  level: Int,
-  earlier_level: Int,
-  pixels: [Int],
-  predictions: [Int],
-) -> Choice {
+fn code_group(format: Format, earlier_level: Int, pixels: [Int], predictions: [Int]) -> Choice {
   range = 2.pow(format.depth)
   var zone = Zone.tissue
   if predictions.all(p => 8 * p >= 7 * range) { zone = :glare }
@@ -78,12 +73,11 @@ fn code_group(
   step = 2 * tolerance + 1
   misses = List.filled_by(16, i => (pixels[i] - predictions[i] + tolerance).floor_div(step))
   bits = rice_bits(misses.map(miss => if miss < 0 { -2 * miss - 1 } else { 2 * miss }))
-  if bits.size <= 4 + 16 * width and level + bits.size <= 8 * format.buffer_bytes {
+  if bits.size <= 4 + 16 * width {
     decoded = List.filled_by(16, i => (predictions[i] + misses[i] * step).clamp(0, range - 1))
     return Choice { bits, pixels: decoded, group: Group { zone, max_error: u16(tolerance) } }
   }
 
-  while level + 4 + 16 * width > 8 * format.buffer_bytes { width -= 1 }
   unit = 2.pow(format.depth - width)
   Choice {
     bits: bits_of(15, 4) + pixels.flat_map(pixel => bits_of(pixel / unit, width)),

@@ -39,7 +39,7 @@ pub proof fn predicted_group_reads(
   bits: GroupBits,
   pixels: Lanes,
 ) {
-  require not is_fixed(window, at), predicted_size(window, at) == bits, bits <= plan.max_bits
+  require not is_fixed(window, at), predicted_size(window, at) == bits, bits <= plan.max_bits()
   require has_codes(window, at, codes)
   require every i in 0..group_size {
     is_possible(codes[i], plan.tolerance, format.white())
