@@ -38,17 +38,13 @@ fn main() {
 There's no checksum, so a flipped bit can spoil the rest of its frame without a report.
 
 ### The buffer's size
-A small buffer would run out of room before the rounding had got coarser, and tissue would then lose as much as any other zone. So `Format.new` refuses a buffer that has fewer bytes than
-
-    2 * (rungs + 3) * (13 - w) + 2 * w + 1
-
-Here `w` is `format.sure_width`, the bits of each pixel that the cable can always keep up with. `rungs` is how many of the tolerances 0, 1, 2, 3, 4, 6, 8, 12, 16, 24… are within `worst_error()`. The cable above has a `w` of 3 and 13 rungs, so it needs 327 bytes. No format needs more than 579, and every larger size is accepted, up to 16 MiB.
+A small buffer would run out of room before the rounding had got coarser, and tissue would then lose as much as any other zone. So `Format.new` refuses a buffer of fewer than **`32 * (depth - sure_width + 1)` bytes**, where `format.sure_width` is how many bits of each pixel the cable can always keep up with. The cable above keeps up with 3 of 10, so it needs 256 bytes. No format needs more than 384, and every larger size is accepted, up to 16 MiB.
 
 This is the tunnel on the cable above. The errors are means, out of 1023.
 
 | Buffer, in bytes | Groups that fall back | Error in tissue | In glare | In darkness |
 |-:|-:|-:|-:|-:|
-| 327 | 0.1% | 0.6 | 0.6 | 1.6 |
+| 256 | 0.1% | 0.6 | 0.5 | 1.6 |
 | 400 | 0.1% | 0.6 | 0.5 | 1.7 |
 | 4000 | 0.1% | 0.6 | 0.3 | 1.8 |
 

@@ -56,7 +56,7 @@ pub proof fn tissue_is_no_worse_than_the_group_before(
   bits: GroupBits,
   mode: Mode,
 ) {
-  require other_zone is not :tissue, bits <= controller.room()
+  require other_zone is not :tissue, bits <= controller.plan(other_zone).max_bits()
 
   spec next = controller.after(bits).0
 
@@ -65,7 +65,7 @@ pub proof fn tissue_is_no_worse_than_the_group_before(
 
 // If the buffer was empty before one group, the next is asked for no error.
 pub fn an_empty_buffer_is_exact(empty: Controller, bits: GroupBits, zone: Zone) -> Bool {
-  require empty.level == 0, bits <= empty.room()
+  require empty.level == 0, bits <= empty.plan(:tissue).max_bits()
   claim result
 
   var controller = copy empty

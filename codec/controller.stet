@@ -3,7 +3,7 @@
 // It never sees a pixel. It's only told a group's zone and size, which the decoder knows too, so
 // each end runs a controller of its own and they arrive at the same settings.
 
-import ./format { Depth, FixedWidth, Format, fixed_bits, group_size, max_bytes }
+import ./format { FixedWidth, Format, fixed_bits, group_size, max_bytes }
 
 // What a group is expected to show. Detail matters least in glare and in darkness.
 pub type Zone = tissue | glare | darkness
@@ -46,10 +46,10 @@ pub type Controller {
 
   top_rung: Int where 0 <= it <= 20,
 }
-  // Whatever came before, the buffer has room for one more group in the fixed-width mode.
-  claim 0 <= @level <= 8 * @format.buffer_bytes - fixed_bits(@format.sure_width)
+  // Whatever came before, the buffer has room for the largest group that the strain allows.
+  claim @level + size_limit(@format, @top_rung, @strain) <= 8 * @format.buffer_bytes
 
-  // The cable takes such a group away as fast as it's made.
+  // The cable takes a group of the sure width away as fast as it's made.
   claim fixed_bits(@format.sure_width) <= @drain <= 8 * @format.slot_bytes
   claim @drain * @format.group_count() + @fraction == 8 * @format.slot_bytes
   claim 0 <= @fraction < @format.group_count() and 0 <= @fractions_so_far < @format.group_count()
@@ -57,30 +57,22 @@ pub type Controller {
   claim ladder[@top_rung] == @format.worst_error()
 
   // The strain is late by no more than the largest group can add to the level.
-  claim (@level - fixed_bits(12) + fixed_bits(@format.sure_width)) * (@top_rung + tissue_lag + 1)
+  claim (@level - group_size * (@format.depth - @format.sure_width)) * (@top_rung + tissue_lag + 1)
     < (@strain + 1) * (8 * @format.buffer_bytes - fixed_bits(@format.sure_width) + 1)
 
-// The bytes that a buffer needs if the tolerance is always to rise before the room runs out, which
-// would cost tissue as much as any other zone. Each step of the strain then spans the most that a
-// group can add, and one more bit for each pixel.
-pub fn least_buffer(depth: Depth, sure_width: FixedWidth) -> Int {
-  steps = top_rung_for(depth, sure_width) + tissue_lag + 1
-  step_bits = fixed_bits(12) - fixed_bits(sure_width) + group_size
-  (fixed_bits(sure_width) + steps * step_bits).ceil_div(8)
-}
-
-// The rung that has a format's worst error.
-fn top_rung_for(depth: Depth, sure_width: FixedWidth) -> Int {
-  dropped_bits = depth - sure_width
-  max(2 * dropped_bits - 2, dropped_bits)
+// A group has no more bits of each pixel, beyond the sure width, than the strain has steps left.
+spec fn size_limit(format: Format, top_rung: Int, strain: Int) -> Int {
+  fixed_bits(format.sure_width)
+    + group_size * min(format.depth - format.sure_width, max(top_rung + tissue_lag - strain, 0))
 }
 
 pub fn Controller.new(format: Format) -> Controller {
+  dropped_bits = format.depth - format.sure_width
   Controller {
     format,
     drain: 8 * format.slot_bytes / format.group_count(),
     fraction: 8 * format.slot_bytes % format.group_count(),
-    top_rung: top_rung_for(format.depth, format.sure_width),
+    top_rung: max(2 * dropped_bits - 2, dropped_bits),
   }
 }
 
@@ -107,9 +99,14 @@ pub proof fn Controller.line_is_whole(self, at: Int) {
 // How many more bits the buffer can take.
 pub fn Controller.room(self) -> Int { 8 * @format.buffer_bytes - @level }
 
+// Whether the next group may be this large.
+pub spec fn Controller.allows(self, bits: Int) -> Bool {
+  bits <= size_limit(@format, @top_rung, @strain)
+}
+
 pub fn Controller.plan(self, zone: Zone) -> Plan {
   // The group fits in the buffer, whether it's predicted or falls back.
-  claim result.max_bits() <= @room()
+  claim @allows(result.max_bits()) and result.max_bits() <= @room()
 
   // Neither way is worse than the format promises.
   claim result.tolerance <= @format.worst_error()
@@ -118,18 +115,13 @@ pub fn Controller.plan(self, zone: Zone) -> Plan {
   rung = if zone is :tissue { max(@strain - tissue_lag, 0) } else { min(@strain, @top_rung) }
   tolerance = ladder[rung]
 
-  // The buffer is so large that each step of the strain that's left has a bit for each pixel.
-  prove @top_rung == top_rung_for(@format.depth, @format.sure_width)
-  prove @room()
-    >= fixed_bits(@format.sure_width) + group_size * max(@top_rung + tissue_lag - @strain, 0)
-
   // The fixed-width mode keeps to the tolerance too.
   Plan { tolerance, fixed_width: @format.depth - u64(tolerance).bit_width() }
 }
 
 // What `advance` leaves, and the zeros that it returns.
 pub spec fn Controller.after(self, bits: GroupBits) -> (Controller, BitCount) {
-  require bits <= @room()
+  require @allows(bits)
 
   var next = self
   zeros = next.advance(bits)
@@ -139,7 +131,7 @@ pub spec fn Controller.after(self, bits: GroupBits) -> (Controller, BitCount) {
 // Puts a group in the buffer, and lets the cable run for one group's time. The cable can't stop, so
 // if the buffer runs dry it sends zeros. Returns how many it sent.
 pub fn Controller.advance(edit self, bits: GroupBits) -> BitCount {
-  proved require bits <= @room()
+  proved require @allows(bits)
   claim @format == old @format
 
   // What leaves the buffer, with the zeros, is a group's share of a slot, to within a bit.
@@ -149,6 +141,16 @@ pub fn Controller.advance(edit self, bits: GroupBits) -> BitCount {
   // The rungs are spread evenly over the levels that the buffer can be at between groups.
   level_count = 8 * @format.buffer_bytes - fixed_bits(@format.sure_width) + 1
   @strain = @level * (@top_rung + tissue_lag + 1) / level_count
+
+  // The buffer is so large that no group raises the strain by more than two steps, and that each
+  // step that's left has room for four bits of each pixel.
+  spec dropped_bits = @format.depth - @format.sure_width
+  spec steps = @top_rung + tissue_lag + 1
+  prove @top_rung == max(2 * dropped_bits - 2, dropped_bits)
+  prove 8 * dropped_bits * steps <= level_count by { cases dropped_bits }
+  prove @strain <= old @strain + 2
+  prove dropped_bits == 0 or 64 * steps <= level_count
+  prove dropped_bits == 0 or 64 * (steps - 1 - @strain) < level_count - @level
 
   var sent: Int = @drain
   @fractions_so_far += @fraction

@@ -25,7 +25,7 @@ test "glare and darkness are loosened first" {
 }
 
 test "the tolerance follows the level a group later" {
-  var controller = Controller.new(Format.new(400, 400, 10, 200, 327))
+  var controller = Controller.new(Format.new(400, 400, 10, 200, 256))
   for _ in 0..2 { expect controller.advance(164) == 0 }
   expect controller.level == 200 and controller.plan(:glare).tolerance == 0
   expect controller.advance(4) == 0 and controller.level == 140

@@ -22,13 +22,13 @@ test "a group whose misses are too large falls back, worked by hand" {
 }
 
 test "pure noise falls back, and stays within the buffer and the worst error" {
-  format = Format.new(64, 20, 10, 32, 327)
+  format = Format.new(64, 20, 10, 32, 256)
   var encoder = Encoder.new(format), fixed = 0
   for row in 0..20 {
     pixels = Scene.noise.line(format, row)
     _ = encoder.encode(pixels)
     line = try encoder.last_line()
-    expect line.groups.all(group => group.buffer_bits <= 8 * 327 and group.max_error <= 64)
+    expect line.groups.all(group => group.buffer_bits <= 8 * 256 and group.max_error <= 64)
     for x, pixel in pixels {
       expect (Int(pixel) - line.pixels[x]).abs() <= line.groups[x / 16].max_error
     }
@@ -53,7 +53,7 @@ test "a bad line is refused, and changes nothing" {
 }
 
 test "the least buffer sends tissue exactly while it's empty, even noise" {
-  format = Format.new(400, 400, 10, 200, 327)
+  format = Format.new(400, 400, 10, 200, 256)
   var encoder = Encoder.new(format)
   _ = encoder.encode(Scene.noise.line(format, 0))
   first = (try encoder.last_line()).groups[0]

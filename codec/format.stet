@@ -1,7 +1,5 @@
 // What both ends of the cable have to agree on before the first line.
 
-import ./controller { least_buffer }
-
 pub const group_size = 16  // Pixels are coded in groups of this many, from left to right.
 pub const header_bits = 4  // Each group starts with a header that says how it's coded.
 
@@ -92,9 +90,7 @@ pub fn Format.new(
   spec fitting = (8 * slot_bytes / max((width + 15) / 16, 1) - 4) / 16
 
   // README.md's rule for the least buffer.
-  spec sure = min(fitting, depth)
-  spec steps = max(2 * (depth - sure) + 2, depth - sure + 4)
-  spec needed = 2 * steps * (13 - sure) + 2 * sure + 1
+  spec needed = 32 * (depth - min(fitting, depth) + 1)
 
   claim never panics
 
@@ -112,7 +108,7 @@ pub fn Format.new(
   claim if succeeds {
     (result.width, result.height, result.depth, result.mosaic) == (width, height, depth, mosaic)
       and (result.slot_bytes, result.buffer_bytes) == (slot_bytes, buffer_bytes)
-      and result.sure_width == sure
+      and result.sure_width == min(fitting, depth)
   }
 
   // The size that a failure asks for is the least that would do.
@@ -120,7 +116,7 @@ pub fn Format.new(
     slot_bytes < least and 8 * (least - 1) < 20 * ((width + 15) / 16) <= 8 * least
   }
 
-  claim if fails :buffer_too_small(least) { buffer_bytes < least and least == needed <= 579 }
+  claim if fails :buffer_too_small(least) { buffer_bytes < least and least == needed <= 384 }
 
   if not 2 <= width <= max_side { fail :bad_width }
   if not 1 <= height <= max_side { fail :bad_height }
@@ -171,6 +167,10 @@ pub fn Format.delay(self) -> Int {
 
 // A line's bits lie within its own slot and the `delay` slots after it, which have this many bytes.
 pub fn Format.window_bytes(self) -> Int { (1 + @delay()) * @slot_bytes }
+
+// A smaller buffer could run out of room before the tolerance had risen, and that would cost tissue
+// as much as any other zone. `Controller.advance` has the proof that this one can't.
+fn least_buffer(depth: Depth, sure_width: FixedWidth) -> Int { 32 * (depth - sure_width + 1) }
 
 fn groups_in(width: Width) -> Int { (width + group_size - 1) / group_size }
 

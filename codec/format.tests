@@ -17,22 +17,26 @@ test "a part of a group or of a slot counts as a whole one" {
 }
 
 test "each limit is accepted, and the number past it is refused" {
-  expect Format.new(2, 1, 8, 3, 387) succeeds
+  expect Format.new(2, 1, 8, 3, 256) succeeds
   expect Format.new(65_536, 65_536, 12, 1 << 24, 1 << 24) succeeds
   expect Format.new(each(1, 65_537), 1, 8, 99, 99) fails :bad_width
   expect Format.new(16, each(0, 65_537), 8, 99, 99) fails :bad_height
   expect Format.new(16, 1, each(7, 13), 99, 99) fails :bad_depth
   expect Format.new(400, 1, 10, 62, 99) fails :cable_too_slow(63)
-  expect Format.new(400, 1, 10, 63, 483) succeeds
-  expect Format.new(400, 1, 10, 200, 326) fails :buffer_too_small(327)
-  expect Format.new(400, 400, 10, 200, each(327, 1 << 24)) succeeds
+  expect Format.new(400, 1, 10, 63, 320) succeeds
+  expect Format.new(400, 1, 10, 200, 255) fails :buffer_too_small(256)
+  expect Format.new(400, 400, 10, 200, each(256, 1 << 24)) succeeds
   expect Format.new(16, 1, 8, (1 << 24) + 1, 99) fails :cable_too_fast
   expect Format.new(16, 1, 8, 99, (1 << 24) + 1) fails :buffer_too_large
 }
 
 test "the deepest pixels on the slowest cable need the largest buffer" {
-  expect Format.new(400, 400, 12, 70, 578) fails :buffer_too_small(579)
-  expect Format.new(400, 400, 12, 70, each(579, 600)) succeeds
+  expect Format.new(400, 400, 12, 70, 383) fails :buffer_too_small(384)
+  expect Format.new(400, 400, 12, 70, each(384, 600)) succeeds
+}
+
+test "README.md's buffer is enough on a cable of 70 bytes too" {
+  expect Format.new(400, 400, 10, 70, 400) succeeds
 }
 
 test "a mosaic's name spells its first tile, which repeats" {

@@ -8,7 +8,7 @@ test "the tunnel arrives nearly exact at four bits a pixel, and darkness takes m
 }
 
 test "precision comes back within a few lines of a burst of noise" {
-  format = Format.new(160, 200, 10, 80, 327)
+  format = Format.new(160, 200, 10, 80, 256)
   var encoder = Encoder.new(format), errors = List<u16>()
   for row in 0..format.height {
     _ = encoder.encode(Scene.burst.line(format, row))
@@ -22,7 +22,7 @@ test "precision comes back within a few lines of a burst of noise" {
 // README.md has this table.
 test "the least buffer gives nearly as good a tunnel as a large one" {
   (buffer_bytes, fixed_percent, means) =
-    each((327, "0.1", "0.6 0.6 1.6"), (400, "0.1", "0.6 0.5 1.7"), (4000, "0.1", "0.6 0.3 1.8"))
+    each((256, "0.1", "0.6 0.5 1.6"), (400, "0.1", "0.6 0.5 1.7"), (4000, "0.1", "0.6 0.3 1.8"))
   tally = send(:tunnel, Format.new(400, 400, 10, 200, buffer_bytes), _ => {})
   expect Zone.all.map(zone => tally.mean_error(zone)).join(" ") == means
   expect (100.0 * F64(tally.fixed_groups) / F64(400 * 25)).to_fixed(1) == fixed_percent

@@ -18,6 +18,6 @@ expect_all_lines() {
 }
 
 expect_all_lines 65536 8 10240 20000
-expect_all_lines 2 65536 3 579
+expect_all_lines 2 65536 3 384
 expect_all_lines 40 2 16777216 16777216
 expect_all_lines 40 4 8 16777216

@@ -119,7 +119,7 @@ test "writing over the bytes that were returned, or a bad line, changes no later
 }
 
 test "a cable that can carry every bit loses nothing, even of noise" {
-  format = Format.new(32, 6, 12, 49, 33)
+  format = Format.new(32, 6, 12, 49, 32)
   video = film(format, [:scene(:noise), :scene(:checkers)])
   expect decode_all(format, video.cable, 7).map(line => line.pixels) == video.camera
 }
@@ -195,7 +195,7 @@ test "each end holds three lines and the buffer, however tall the picture is" (
 test "the rules hold at the limits of a format" {
   set_time_limit(120s)
   expect_rules(Format.new(65_536, 3, 12, 10_240, 20_000), [:scene(:noise)], 4096)
-  expect_rules(Format.new(2, 65_536, 12, 3, 579), [:scene(:noise)], 4096)
+  expect_rules(Format.new(2, 65_536, 12, 3, 384), [:scene(:noise)], 4096)
   expect_rules(Format.new(40, 2, 12, 1 << 24, 1 << 24), [:scene(:noise)], 1 << 20)
   expect_rules(Format.new(40, 4, 12, 8, 1 << 24), [:scene(:noise)], 1 << 20)
 }

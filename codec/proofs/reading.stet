@@ -71,7 +71,7 @@ pub proof fn next_group_reads(
 
   claim if found is none { read_line(window, start) is none }
   claim if found is some(group) {
-    group.bits <= controller.room()
+    controller.allows(group.bits)
       and read_groups(window, start, index + 1) == LineRead {
         controller: controller.after(group.bits).0,
         at: before.at + group.bits + controller.after(group.bits).1,
