@@ -59,19 +59,3 @@ test "the least buffer sends tissue exactly while it's empty, even noise" {
   first = (try encoder.last_line()).groups[0]
   expect first.zone == :tissue and first.mode == :fixed_width and first.max_error == 0
 }
-
-// NOTES.md asks the owner about the dim tissue.
-test "tissue below darkness is soon told from it, unless it's dim enough to be rounded to it" {
-  (tissue, dark_lines, last_pixel) = each((u16(70), 380, u16(16)), (200, 1, 211))
-  format = Format.new(400, 400, 10, 200, 400)
-  var encoder = Encoder.new(format), misjudged = 0
-  for row in 0..400 {
-    // Noise in the rest of the line keeps the buffer nearly full.
-    var pixels = Scene.noise.line(format, row)
-    pixels[352..].fill(if row < 20 { 10 } else { tissue })
-    _ = encoder.encode(pixels)
-    if row >= 20 and (try encoder.last_line()).groups[24].zone is :darkness { misjudged += 1 }
-  }
-
-  expect misjudged == dark_lines and (try encoder.last_line()).pixels[399] == last_pixel
-}

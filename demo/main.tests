@@ -4,7 +4,7 @@ test "the tunnel arrives nearly exact at four bits a pixel, and darkness takes m
   tally = send(:tunnel, Format.new(400, 400, 10, 200, 400), _ => {})
   expect tally.lines == 400 and tally.worst_error <= 8 and tally.fixed_groups < 12
   tissue = try tally.mean_error(:tissue).to_float()
-  expect tissue < 1.0 and tissue < try tally.mean_error(:darkness).to_float()
+  expect tissue < 0.75 and tissue < try tally.mean_error(:darkness).to_float()
 }
 
 test "precision comes back within a few lines of a burst of noise" {
