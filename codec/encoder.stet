@@ -6,7 +6,7 @@ import ./cable { carries, due_at, frame_start, line_on, shows, slot_start }
 import ./controller { Controller, GroupBits, Plan }
 import ./format { Format, fixed_bits, group_size }
 import ./history { History, zone_of }
-import ./line { Group, Line, Mode, declared_error, describe, keeps_limits }
+import ./line { Group, Line, Mode, declared_error, describe, has_true_zones, keeps_limits }
 import ./packing { group_reach, layout_of, put_fixed, put_predicted }
 import ./reading { GroupRead, LineRead, LineStart, read_group, read_groups, read_line }
 import ./rounding {
@@ -109,11 +109,12 @@ fn Encoder.encode_line(edit self, pixels: [u16]) -> Size fails BadLine {
   claim succeeds == (pixels.size == @format.width and all_up_to(pixels, @format.white()))
   claim if fails { identical(self, old self) }
 
-  // The buffer has room for each group, and each pixel is within its group's declared error.
+  // Each group has room in the buffer and the right zone, and its pixels are within its error.
   claim if succeeds {
     @last_line() is some(line)
       and line.row == old @history.row
       and keeps_limits(line.groups, @format)
+      and has_true_zones(line.groups, pixels, @format)
       and every x, pixel in pixels {
         is_within(pixel, line.pixels[x], line.groups[x / 16].max_error)
       }

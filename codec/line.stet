@@ -2,6 +2,7 @@
 
 import ./controller { Controller, GroupBits, Plan, Zone }
 import ./format { Depth, Format }
+import ./history { zone_for }
 import ./rounding { fixed_error }
 
 pub type Mode = predicted | fixed_width
@@ -47,6 +48,14 @@ pub inline fn declared_error(plan: Plan, mode: Mode, depth: Depth) -> Int {
   match mode {
     :predicted => plan.tolerance
     :fixed_width => fixed_error(depth, plan.fixed_width)
+  }
+}
+
+// Whether each group's zone is that of the pixels that the camera measured in it.
+pub spec fn has_true_zones(groups: [Group], camera: [u16], format: Format) -> Bool {
+  every index, group in groups {
+    measured = camera[min(16 * index, camera.size)..min(16 * index + 16, camera.size)]
+    group.zone == zone_for(measured, format.white() + 1)
   }
 }
 

@@ -4,22 +4,25 @@ import ./cable { are_due, shows }
 import ./decoder { Decoder, Received }
 import ./encoder { Encoder }
 import ./format { Format }
-import ./line { Group, keeps_limits }
+import ./line { Group, has_true_zones, keeps_limits }
 import ./rounding { all_up_to, is_within }
 
 spec fn could_measure(format: Format, pixels: [u16]) -> Bool {
   pixels.size == format.width and all_up_to(pixels, format.white())
 }
 
-// Whether each group fitted in the buffer, and each pixel is within its group's declared error.
+// Whether each group fitted in the buffer and is in the zone of what the camera measured, and each
+// pixel is within its group's declared error.
 spec fn is_faithful(camera: [u16], pixels: [u16], groups: [Group], format: Format) -> Bool {
   opaque
 
-  keeps_limits(groups, format) and every x, measured in camera {
-    pixels.get(x) is some(pixel)
-      and groups.get(x / 16) is some(group)
-      and is_within(measured, pixel, group.max_error)
-  }
+  keeps_limits(groups, format)
+    and has_true_zones(groups, camera, format)
+    and every x, measured in camera {
+      pixels.get(x) is some(pixel)
+        and groups.get(x / 16) is some(group)
+        and is_within(measured, pixel, group.max_error)
+    }
 }
 
 // Sends some lines through a new encoder and a new decoder, and cuts the cable's bytes into pieces

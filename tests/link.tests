@@ -52,6 +52,13 @@ fn expect_rules(format: Format, pictures: [Picture], piece_size: Int) {
       expect group.max_error <= format.worst_error()
     }
 
+    range = 2.pow(format.depth)
+    for index, measured in video.camera[i].chunks(16) {
+      zone = line.groups[index].zone
+      expect (zone is :glare) == measured.all(pixel => pixel >= range / 8 * 7)
+      expect (zone is :darkness) == measured.all(pixel => pixel < range / 16)
+    }
+
     for x, pixel in line.pixels {
       expect (Int(pixel) - video.camera[i][x]).abs() <= line.groups[x / 16].max_error
       expect pixel <= format.white()
