@@ -4,7 +4,7 @@ Both ends are given the same `Format`, which isn't sent. Every division here rou
 ## Frames and slots
 The cable carries one *slot* of `slot_bytes` in each line time. A frame is `height + delay` slots, where `delay` is `buffer_bytes / slot_bytes`, rounded up. Each frame starts with an empty buffer, and owes nothing to the one before.
 
-A line is coded in *groups* of 16 pixels. A short last group is filled by repeating the pixel two to the left, and from then on counts as part of the line.
+A line is coded in *groups* of 16 pixels. A short last group is filled by repeating the pixel two to the left, and from then on counts as part of the line, except in judging its zone.
 
 Each group's bits go into the buffer, and then the cable takes that group's share of the slot. After `n` of a line's `g` groups it has taken `8 * slot_bytes * n / g` bits. It takes zeros if the buffer runs dry, and after the last line. Bits fill each byte from its lowest, and a number's lowest bit goes first.
 
@@ -13,17 +13,20 @@ A pixel is predicted from decoded pixels of its own color.
 - In the first two lines, it's the last pixel of that color before its group, or `2^(depth - 1)` in the first group.
 - Below those, it's the median of three. One is two lines up. For a green, the others are one line up and one pixel to each side. For a red or a blue, they're two lines up and two pixels to each side. A neighbor that's off the line is moved two pixels inward.
 
-A group is in *glare* if all of its predictions are in the top eighth of the range, in *darkness* if all are in the bottom sixteenth, and otherwise it's *tissue*.
+## Zones
+A group is in *glare* if all the pixels that the camera measured in it are in the top eighth of the range, in *darkness* if all are in the bottom sixteenth, and otherwise it's *tissue*.
+
+A group's first bit is 0 for tissue, and 1 for the other two, which have the same settings. Such a group is glare if its first pixel is decoded as `2^(depth - 1)` or more, and otherwise darkness. That's never wrong, since no error is more than a quarter of the range.
 
 ## Settings
-A fixed-width group of width `w` has `4 + 16 * w` bits. The *sure width* is the largest `w`, up to the depth, that fits in the smallest share of a slot. Its error is the *worst error*.
+A fixed-width group of width `w` has `5 + 16 * w` bits. The *sure width* is the largest `w`, up to the depth, that fits in the smallest share of a slot. Its error is the *worst error*.
 
 The ladder of tolerances is 0, 1, 2, 3, 4, 6, 8, 12, 16, 24 and so on, up to the worst error. With `r` rungs, a buffer of `c` bits, and a sure-width group of `s` bits, the strain is `level * (r + 3) / (c - s + 1)`. Here `level` is what the buffer held just before the previous group went in, or 0 for a frame's first group. Glare and darkness take the rung with that number, counting from 0, and tissue the one three below. Past either end of the ladder, it's the rung at that end.
 
-The *wanted width* is the smallest whose error is within the tolerance. A group is predicted if that takes no more bits than the wanted width would. Otherwise it falls back to the wanted width. The buffer always has room for that, since it's at least as large as README.md says.
+The *wanted width* is the smallest whose error is within the tolerance. A group is predicted if it then has no more bits in all than at the wanted width. Otherwise it falls back to the wanted width. The buffer always has room for that, since it has at least `32 * (depth - w + 1)` bytes, where `w` is the sure width.
 
 ## Groups
-A group starts with a header of four bits.
+A group starts with its zone's bit, and then a header of four bits.
 
 | Header | What follows | Declared error |
 |-|-|-|

@@ -1,7 +1,7 @@
 # thinwire
 Codes a tiny camera's raw color mosaic line by line, and adjusts its error so that a fixed-rate cable's buffer can never overflow. It's made for an endoscope, whose pictures have to go down a very thin cable with almost no delay.
 
-Each pixel is predicted from nearby pixels of its color, and the rounded miss is sent. As the buffer fills, the rounding gets coarser, first in glare and darkness. A group of 16 pixels that's badly predicted falls back to a fixed width, and at its narrowest the cable can always keep up with that. Each end keeps three lines, and room for the buffer and up to two more line times of the cable's bytes. FORMAT.md describes every bit.
+Each pixel is predicted from nearby pixels of its color, and the rounded miss is sent. As the buffer fills, the rounding gets coarser, first in glare and darkness. A group of 16 pixels is in *glare* if all that the camera measured in it is in the top eighth of the range, in *darkness* if it's all in the bottom sixteenth, and otherwise it's *tissue*. A group that's badly predicted falls back to a fixed width, and at its narrowest the cable can always keep up with that. Each end keeps three lines, and room for the buffer and up to two more line times of the cable's bytes. FORMAT.md describes every bit.
 
 ## Using it
 Add the package with `stet add DIR camera/thinwire`, where DIR is this folder.
@@ -44,9 +44,9 @@ This is the tunnel on the cable above. The errors are means, out of 1023.
 
 | Buffer, in bytes | Groups that fall back | Error in tissue | In glare | In darkness |
 |-:|-:|-:|-:|-:|
-| 256 | 0.1% | 0.6 | 0.5 | 1.6 |
-| 400 | 0.1% | 0.6 | 0.5 | 1.7 |
-| 4000 | 0.1% | 0.6 | 0.3 | 1.8 |
+| 256 | 0.1% | 0.7 | 0.9 | 1.6 |
+| 400 | 0.1% | 0.7 | 0.7 | 1.8 |
+| 4000 | 0.1% | 0.6 | 0.9 | 1.8 |
 
 ## The demo
     stet build demo/main.stet -o tmp/demo
@@ -56,19 +56,20 @@ It sends each scene down the cable above, and `--help` lists the options for oth
 
                  lines    buffer     fixed   largest   mean in   mean in   mean in
     scene          out      peak     width     error    tissue     glare  darkness
-    tunnel         400     49.7%      0.1%         7       0.6       0.5       1.7
-    chart          400     83.3%      0.9%        32       0.4       1.4       1.5
-    noise          400     94.5%     69.4%        64      21.6      11.1         -
-    checkers       400     94.5%    100.0%        64      39.4      10.5         -
-    burst          400     94.5%      7.2%        64       2.9       0.8       1.8
+    tunnel         400     49.9%      0.1%         6       0.7       0.7       1.8
+    chart          400     83.4%      0.9%        63       0.4       1.5       1.7
+    noise          400     94.5%     72.1%        64      22.4         -         -
+    checkers       400     94.5%    100.0%        64      41.3         -         -
+    burst          400     94.5%      7.5%        64       3.1       2.4       2.6
 
 bench/main.stet times the same format. On one core of a server with AVX2, the tunnel is encoded at about 330 million pixels a second and decoded at about 500 million. That camera makes 4.8 million at 30 frames a second.
 
 ## What's proved
-These hold for every format and every picture. codec/link.stet has the first four, on the `encode` and `decode` that you call, and proved.stet has most of the others.
+These hold for every format and every picture. codec/link.stet has the first five, on the `encode` and `decode` that you call, and proved.stet has most of the others.
 
 On a cable that damages nothing:
 - **Each pixel that the decoder gives you is within its group's declared error** of what the camera measured, and no declared error is above `worst_error()`.
+- **A group is called glare or darkness just when all that the camera measured in it is that bright or that dark.** The zone that you're told is the one that its error was chosen for.
 - **The decoder gets the same pixels and settings as `encoder.last_line()` gave.**
 - **Each line comes out once and in order, and none is lost,** however the bytes are cut up. It comes out with the last byte of the slot that's `delay()` after its own.
 - **The encoder takes every line that the camera could measure,** and returns exactly one slot for it, plus `delay()` at a frame's end. A line that it refuses changes nothing.
@@ -84,7 +85,6 @@ Whatever the cable's bytes are:
 
 ### Where the proofs stop
 - Both ends are proved against one description of what the bytes mean, in codec/cable.stet and codec/reading.stet. It spells out the slots, the bits, the predictions and the zones, but takes each group's settings from the real controller. So the two ends are proved to have the same settings, but not that those are FORMAT.md's.
-- A group's zone is judged from its predictions, and not from what the camera measured. So the rules about tissue leave out real tissue that's taken for glare or darkness, and NOTES.md says when that happens.
 - A claim can't name the calls of your `receive`. These name those of `hand_over`, a one-line function that calls it, and tests check what `receive` really gets.
 - They assume that both ends have the same format, and that the decoder starts at a frame's first byte. Nothing checks either at run time.
 

@@ -1,18 +1,17 @@
 // Rules that compare or combine several calls. Those of the whole link are in codec/link.stet.
 
 import ./codec/cable { due_at, line_on, slot_start, start_of }
-import ./codec/controller { Controller, GroupBits, Zone }
+import ./codec/controller { Controller, GroupBits }
 import ./codec/format { Format }
 import ./codec/line { Mode, declared_error }
+import ./codec/zone { Zone }
 import ./thinwire { Decoder, Encoder }
 
 // Tissue's tolerance is never more than glare's or darkness's would have been. If it has any,
 // theirs would have been more, unless both are at the worst that the format allows.
-pub proof fn tissue_is_loosened_last(controller: Controller, zone: Zone) {
-  require zone is not :tissue
-
-  spec tissue = controller.plan(:tissue).tolerance
-  spec other = controller.plan(zone).tolerance
+pub proof fn tissue_is_loosened_last(controller: Controller) {
+  spec tissue = controller.plan(is_tissue: true).tolerance
+  spec other = controller.plan(is_tissue: false).tolerance
 
   claim tissue <= other
   claim tissue == 0 or tissue < other or tissue == controller.format.worst_error()
@@ -20,12 +19,12 @@ pub proof fn tissue_is_loosened_last(controller: Controller, zone: Zone) {
 
 // The error that the next group declares, if it's in that zone and is sent in that mode.
 spec fn next_error(controller: Controller, zone: Zone, mode: Mode) -> Int {
-  declared_error(controller.plan(zone), mode, controller.format.depth)
+  declared_error(controller.plan(zone is :tissue), mode, controller.format.depth)
 }
 
 // No group declares more than its tolerance, even if it falls back.
 pub proof fn no_group_is_beyond_its_tolerance(controller: Controller, zone: Zone, mode: Mode) {
-  claim next_error(controller, zone, mode) <= controller.plan(zone).tolerance
+  claim next_error(controller, zone, mode) <= controller.plan(zone is :tissue).tolerance
 }
 
 // Tissue declares no more error than glare or darkness would have in its place, whichever mode each
@@ -56,7 +55,7 @@ pub proof fn tissue_is_no_worse_than_the_group_before(
   bits: GroupBits,
   mode: Mode,
 ) {
-  require other_zone is not :tissue, bits <= controller.plan(other_zone).max_bits()
+  require other_zone is not :tissue, bits <= controller.plan(is_tissue: false).max_bits()
 
   spec next = controller.after(bits).0
 
@@ -65,12 +64,12 @@ pub proof fn tissue_is_no_worse_than_the_group_before(
 
 // If the buffer was empty before one group, the next is asked for no error.
 pub fn an_empty_buffer_is_exact(empty: Controller, bits: GroupBits, zone: Zone) -> Bool {
-  require empty.level == 0, bits <= empty.plan(:tissue).max_bits()
+  require empty.level == 0, bits <= empty.plan(is_tissue: true).max_bits()
   claim result
 
   var controller = copy empty
   _ = controller.advance(bits)
-  controller.plan(zone).tolerance == 0
+  controller.plan(zone is :tissue).tolerance == 0
 }
 
 // Whatever the encoder has seen so far, it takes any line that its camera could measure.

@@ -3,11 +3,11 @@
 
 pub module
 
-import ./codec/controller
 import ./codec/decoder
 import ./codec/encoder
 import ./codec/format
 import ./codec/line
+import ./codec/zone
 
 pub const group_size = format.group_size
 
@@ -25,7 +25,7 @@ pub type Received = decoder.Received
 pub type Line = line.Line
 pub type Group = line.Group
 pub type Mode = line.Mode
-pub type Zone = controller.Zone
+pub type Zone = zone.Zone
 
 // The ranges of a Format's fields.
 pub type Width = format.Width

@@ -1,12 +1,9 @@
 // Watches the output buffer, and chooses how much error each group may have.
 //
-// It never sees a pixel. It's only told a group's zone and size, which the decoder knows too, so
-// each end runs a controller of its own and they arrive at the same settings.
+// It never sees a pixel. It's only told whether a group is tissue and its size, which the decoder
+// knows too, so each end runs a controller of its own and they arrive at the same settings.
 
 import ./format { FixedWidth, Format, fixed_bits, group_size, max_bytes }
-
-// What a group is expected to show. Detail matters least in glare and in darkness.
-pub type Zone = tissue | glare | darkness
 
 pub type BitCount = Int where 0 <= it <= 8 * max_bytes
 pub type GroupBits = Int where 0 <= it <= fixed_bits(12)
@@ -104,7 +101,7 @@ pub spec fn Controller.allows(self, bits: Int) -> Bool {
   bits <= size_limit(@format, @top_rung, @strain)
 }
 
-pub fn Controller.plan(self, zone: Zone) -> Plan {
+pub fn Controller.plan(self, is_tissue: Bool) -> Plan {
   // The group fits in the buffer, whether it's predicted or falls back.
   claim @allows(result.max_bits()) and result.max_bits() <= @room()
 
@@ -112,7 +109,7 @@ pub fn Controller.plan(self, zone: Zone) -> Plan {
   claim result.tolerance <= @format.worst_error()
   claim @format.sure_width <= result.fixed_width <= @format.depth
 
-  rung = if zone is :tissue { max(@strain - tissue_lag, 0) } else { min(@strain, @top_rung) }
+  rung = if is_tissue { max(@strain - tissue_lag, 0) } else { min(@strain, @top_rung) }
   tolerance = ladder[rung]
 
   // The fixed-width mode keeps to the tolerance too.

@@ -1,13 +1,15 @@
 // The far end of the cable.
 
+import ./bits { bits_at }
 import ./cable { are_due, due_at, line_on, shows, slot_start, start_of, window_of }
 import ./controller { Controller, GroupBits, Plan }
-import ./format { Format, fixed_bits, group_size }
-import ./history { History, zone_of }
+import ./format { Format, fixed_bits, group_size, zone_bits }
+import ./history { History }
 import ./line { Group, Line, Mode, describe, keeps_limits }
 import ./packing { group_reach, is_fixed_at, read_fixed, read_predicted }
 import ./reading { GroupRead, LineRead, LineStart, read_group, read_groups, read_line }
 import ./rounding { Lanes, add_misses, all_up_to, are_possible, from_top_bits }
+import ./zone { decoded_zone }
 
 // Each line that was sent arrives as one of these. A line is only lost if the bytes were damaged on
 // the way, and then so is the rest of its frame.
@@ -232,16 +234,19 @@ simd fn decode_groups(
     }
 
     // The group can be read without leaving the window.
-    prove at / 8 + group_reach <= window.size by { controller.within_window(at, index) }
+    prove (at + zone_bits) / 8 + group_reach <= window.size by {
+      controller.within_window(at, index)
+    }
 
     predictions = history.predict(index)
-    zone = zone_of(predictions, format.white())
-    plan = controller.plan(zone)
+    is_tissue = bits_at(window, at, zone_bits) == 0
+    plan = controller.plan(is_tissue)
 
-    proof reading.next_group_reads(window, start, index, before, predictions, zone, plan)
+    proof reading.next_group_reads(window, start, index, before, predictions, plan)
     var pixels = [u16(0); group_size]
     (mode, bits) = get_group(window, at, edit pixels, predictions, plan, format) else return false
     history.set(index, pixels)
+    zone = decoded_zone(is_tissue, pixels[0], format.white())
     groups[index] = describe(controller, zone, plan, mode, bits)
     at += bits + controller.advance(bits)
   }
@@ -258,7 +263,7 @@ inline fn get_group(
   plan: Plan,
   format: Format,
 ) -> (Mode, GroupBits)? {
-  require plan.fixed_width <= format.depth, at / 8 + group_reach <= window.size
+  require plan.fixed_width <= format.depth, (at + zone_bits) / 8 + group_reach <= window.size
   proved require all_up_to(predictions, format.white())
   claim if result is some((mode, bits)) {
     read_group(window, at, plan, predictions, format) == GroupRead { mode, bits, pixels }
@@ -267,15 +272,16 @@ inline fn get_group(
     read_group(window, at, plan, predictions, format) is none
   }
 
-  if is_fixed_at(window, at) {
-    tops = read_fixed(window, at, plan.fixed_width)
+  header = at + zone_bits
+  if is_fixed_at(window, header) {
+    tops = read_fixed(window, header, plan.fixed_width)
     pixels = from_top_bits(tops, format.depth, plan.fixed_width)
     proof reading.fixed_group_reads(window, at, plan, predictions, format, tops, pixels)
     return (:fixed_width, fixed_bits(plan.fixed_width))
   }
 
   var codes = [u16(0); group_size]
-  bits = try read_predicted(window, at, plan.max_bits(), edit codes)
+  bits = zone_bits + (try read_predicted(window, header, plan.max_bits() - zone_bits, edit codes))
   if not are_possible(codes, plan.tolerance, format.white()) { return none }
 
   pixels = add_misses(codes, predictions, plan.tolerance, format.white())

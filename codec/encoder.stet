@@ -4,15 +4,16 @@ import cursor/low_bits { bit_at }
 import ./bits { BitWriter, agree_before, is_zero_from }
 import ./cable { carries, due_at, frame_start, line_on, shows, slot_start }
 import ./controller { Controller, GroupBits, Plan }
-import ./format { Format, fixed_bits, group_size }
-import ./history { History, zone_of }
+import ./format { Format, fixed_bits, group_size, zone_bits }
+import ./history { History }
 import ./line { Group, Line, Mode, declared_error, describe, has_true_zones, keeps_limits }
 import ./packing { group_reach, layout_of, put_fixed, put_predicted }
-import ./reading { GroupRead, LineRead, LineStart, read_group, read_groups, read_line }
+import ./reading { GroupRead, LineRead, LineStart, read_group, read_groups, read_line, says_tissue }
 import ./rounding {
   Lanes, add_misses, all_up_to, fixed_error, from_top_bits, is_possible, is_within, round_misses,
   top_bits,
 }
+import ./zone { zone_of }
 
 pub type BadLine = wrong_width(pixels: Int) | too_bright(x: Int)
 
@@ -157,7 +158,7 @@ fn Encoder.encode_line(edit self, pixels: [u16]) -> Size fails BadLine {
     bit_at(@output, at) == bit_at(@so_far.bytes, 8 * sent + at)
   }
 
-  encode_groups(edit @controller, edit @history, edit @groups, edit @output)
+  encode_groups(pixels, edit @controller, edit @history, edit @groups, edit @output)
   spec line = LineRead {
     controller: @controller,
     at: 8 * @format.slot_bytes + @controller.level,
@@ -201,6 +202,7 @@ fn drop_sent(edit output: [u8], slot_bytes: Size, waiting_bits: Size) {
 
 // Codes the current line, and replaces its pixels with those that the decoder will get.
 simd fn encode_groups(
+  camera: [u16],
   edit controller: Controller,
   edit history: History,
   edit groups: [Group],
@@ -208,6 +210,8 @@ simd fn encode_groups(
 ) {
   require controller.format == history.format, groups.size == history.format.group_count()
   proved require output.size == history.format.window_bytes() + group_reach
+  proved require camera.size == history.format.width
+  proved require every x, measured in camera { history.pixel(x) == measured }
   proved require controller.fractions_so_far == 0, is_zero_from(output, controller.level)
 
   spec start = LineStart { controller: old controller, above: (old history).lines_above() }
@@ -224,7 +228,7 @@ simd fn encode_groups(
   claim is_zero_from(output, 8 * history.format.slot_bytes + controller.level)
   claim history.lines_above() == start.above
   claim controller.fractions_so_far == 0
-  claim keeps_limits(groups, history.format)
+  claim keeps_limits(groups, history.format) and has_true_zones(groups, camera, history.format)
   claim every x in 0..history.format.width {
     is_within((old history).pixel(x), history.pixel(x), groups[x / group_size].max_error)
   }
@@ -242,6 +246,7 @@ simd fn encode_groups(
       is_within((old history).pixel(x), history.pixel(x), error)
     }
 
+    invariant has_true_zones(groups[..index], camera, format)
     invariant history.lines_above() == start.above
 
     // The writer only adds bits, and those so far read as the groups that it has coded.
@@ -263,17 +268,20 @@ simd fn encode_groups(
     spec written = output
 
     // The group can be written without leaving the output.
-    prove writer.at / 8 + group_reach <= output.size by {
+    prove (writer.at + zone_bits) / 8 + group_reach <= output.size by {
       controller.within_window(writer.at, index)
     }
 
     predictions = history.predict(index)
-    zone = zone_of(predictions, format.white())
-    plan = controller.plan(zone)
+    first = group_size * index
+    zone = zone_of(camera[first..min(first + group_size, camera.size)], format.white())
+    is_tissue = zone is :tissue
+    plan = controller.plan(is_tissue)
     var pixels = history.get(index)
-    (mode, bits) = put_group(edit writer, edit output, edit pixels, predictions, plan, format)
+    (mode, bits) =
+      put_group(edit writer, edit output, edit pixels, predictions, is_tissue, plan, format)
     proof reading.groups_are_kept(written, output, start, index)
-    proof reading.next_group_reads(output, start, index, before, predictions, zone, plan)
+    proof reading.next_group_reads(output, start, index, before, predictions, plan)
     history.set(index, pixels)
     groups[index] = describe(controller, zone, plan, mode, bits)
     spec group_end = writer
@@ -289,10 +297,11 @@ inline fn put_group(
   edit output: [u8],
   edit pixels: Lanes,
   predictions: Lanes,
+  is_tissue: Bool,
   plan: Plan,
   format: Format,
 ) -> (Mode, GroupBits) {
-  require plan.fixed_width <= format.depth, writer.at / 8 + group_reach <= output.size
+  require plan.fixed_width <= format.depth, (writer.at + zone_bits) / 8 + group_reach <= output.size
   proved require all_up_to(pixels, format.white()) and all_up_to(predictions, format.white())
   proved require writer.is_at_end(output)
 
@@ -300,6 +309,7 @@ inline fn put_group(
 
   claim result.1 <= plan.max_bits() and writer.at == at + result.1
   claim writer.is_at_end(output) and agree_before(output, old output, at)
+  claim says_tissue(output, at) == is_tissue
   claim read_group(output, at, plan, predictions, format)
     == GroupRead { mode: result.0, bits: result.1, pixels }
   claim all_up_to(pixels, format.white())
@@ -307,9 +317,10 @@ inline fn put_group(
     is_within((old pixels)[i], pixels[i], declared_error(plan, result.0, format.depth))
   }
 
+  writer.put(edit output, u64(not is_tissue), zone_bits)
   codes = round_misses(pixels, predictions, plan.tolerance)
   layout = layout_of(codes)
-  if layout.bits <= plan.max_bits() {
+  if zone_bits + layout.bits <= plan.max_bits() {
     put_predicted(edit writer, edit output, codes, layout)
     pixels = add_misses(codes, predictions, plan.tolerance, format.white())
     prove every i in 0..group_size {
@@ -325,7 +336,7 @@ inline fn put_group(
       )
     }
 
-    return (:predicted, layout.bits)
+    return (:predicted, zone_bits + layout.bits)
   }
 
   tops = top_bits(pixels, format.depth, plan.fixed_width)

@@ -1,24 +1,24 @@
 import ../scenes { Scene }
 
-test "a flat gray frame is only headers of zero, and the cable still runs at its rate" {
+test "a flat gray frame is only zeros, and the cable still runs at its rate" {
   var encoder = Encoder.new(Format.new(32, 3, 8, slot_bytes: 6, buffer_bytes: 600))
   for slots in [1, 1, 101, 1] {
     expect encoder.encode([128; 32]) == List.filled(6 * slots, u8(0))
     line = try encoder.last_line()
-    expect line.pixels == [128; 32] and line.groups == [Group { bits: 4, buffer_bits: 4 }; 2]
+    expect line.pixels == [128; 32] and line.groups == [Group { bits: 5, buffer_bits: 5 }; 2]
   }
 }
 
 test "a group whose misses are too large falls back, worked by hand" {
-  // The buffer is empty, so the header is followed by all 8 bits of each pixel.
+  // The buffer is empty, so a 0 for tissue and the header are followed by all 8 bits of each pixel.
   var encoder = Encoder.new(Format.new(4, 1, 8, 3, 600))
   expect encoder.last_line() is none
   bytes = encoder.encode([0xfe, 0x01, 0xdc, 0x23])
-  expect bytes[..5] == [0xef, 0x1f, 0xc0, 0x3d, 0xc2] and bytes[15..17] == [0x3d, 0x02]
+  expect bytes[..5] == [0xde, 0x3f, 0x80, 0x7b, 0x84] and bytes[15..17] == [0x7b, 0x04]
   expect bytes[17..] == [0; 586]
   line = try encoder.last_line()
   expect line.pixels == [0xfe, 0x01, 0xdc, 0x23]
-  expect line.groups == [Group { mode: :fixed_width, bits: 132, buffer_bits: 132 }]
+  expect line.groups == [Group { mode: :fixed_width, bits: 133, buffer_bits: 133 }]
 }
 
 test "pure noise falls back, and stays within the buffer and the worst error" {

@@ -1,7 +1,8 @@
 // What both ends of the cable have to agree on before the first line.
 
 pub const group_size = 16  // Pixels are coded in groups of this many, from left to right.
-pub const header_bits = 4  // Each group starts with a header that says how it's coded.
+pub const zone_bits = 1    // Each group starts with a bit that says whether it's tissue,
+pub const header_bits = 4  // and then a header that says how it's coded.
 
 // The coder works in 16-bit lanes, which need three bits to spare above a pixel.
 pub type Depth = Int where 8 <= it <= 12
@@ -86,8 +87,8 @@ pub fn Format.new(
   buffer_bytes: Int,
   mosaic: Mosaic = :rggb,
 ) -> Format fails BadFormat {
-  // The bits of each pixel that a group's share of a slot has room for, after its header.
-  spec fitting = (8 * slot_bytes / max((width + 15) / 16, 1) - 4) / 16
+  // The bits of each pixel that a group's share of a slot has room for, after its first five.
+  spec fitting = (8 * slot_bytes / max((width + 15) / 16, 1) - 5) / 16
 
   // README.md's rule for the least buffer.
   spec needed = 32 * (depth - min(fitting, depth) + 1)
@@ -113,7 +114,7 @@ pub fn Format.new(
 
   // The size that a failure asks for is the least that would do.
   claim if fails :cable_too_slow(least) {
-    slot_bytes < least and 8 * (least - 1) < 20 * ((width + 15) / 16) <= 8 * least
+    slot_bytes < least and 8 * (least - 1) < 21 * ((width + 15) / 16) <= 8 * least
   }
 
   claim if fails :buffer_too_small(least) { buffer_bytes < least and least == needed <= 384 }
@@ -127,7 +128,7 @@ pub fn Format.new(
   if slot_bytes < least_slot { fail :cable_too_slow(least_slot) }
   if slot_bytes > max_bytes { fail :cable_too_fast }
 
-  sure_width = min(depth, (8 * slot_bytes / groups - header_bits) / group_size)
+  sure_width = min(depth, (8 * slot_bytes / groups - zone_bits - header_bits) / group_size)
   least_bytes = least_buffer(depth, sure_width)
   if buffer_bytes < least_bytes { fail :buffer_too_small(least_bytes) }
   if buffer_bytes > max_bytes { fail :buffer_too_large }
@@ -175,4 +176,4 @@ fn least_buffer(depth: Depth, sure_width: FixedWidth) -> Int { 32 * (depth - sur
 fn groups_in(width: Width) -> Int { (width + group_size - 1) / group_size }
 
 // The size of a group in the fixed-width mode, if it sends `width` bits of each pixel.
-pub fn fixed_bits(width: FixedWidth) -> Int { header_bits + group_size * width }
+pub fn fixed_bits(width: FixedWidth) -> Int { zone_bits + header_bits + group_size * width }

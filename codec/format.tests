@@ -2,7 +2,7 @@ test "a 400 by 400 camera on a cable of four bits a pixel" {
   format = Format.new(400, 400, depth: 10, slot_bytes: 200, buffer_bytes: 400)
   expect format.group_count() == 25 and format.white() == 1023 and format.delay() == 2
 
-  // A group's 64 bits hold its header and the top three bits of each pixel.
+  // A group's 64 bits hold its zone, its header and the top three bits of each pixel.
   expect format.sure_width == 3 and format.worst_error() == 64
 }
 
@@ -22,8 +22,8 @@ test "each limit is accepted, and the number past it is refused" {
   expect Format.new(each(1, 65_537), 1, 8, 99, 99) fails :bad_width
   expect Format.new(16, each(0, 65_537), 8, 99, 99) fails :bad_height
   expect Format.new(16, 1, each(7, 13), 99, 99) fails :bad_depth
-  expect Format.new(400, 1, 10, 62, 99) fails :cable_too_slow(63)
-  expect Format.new(400, 1, 10, 63, 320) succeeds
+  expect Format.new(400, 1, 10, 65, 99) fails :cable_too_slow(66)
+  expect Format.new(400, 1, 10, 66, 320) succeeds
   expect Format.new(400, 1, 10, 200, 255) fails :buffer_too_small(256)
   expect Format.new(400, 400, 10, 200, each(256, 1 << 24)) succeeds
   expect Format.new(16, 1, 8, (1 << 24) + 1, 99) fails :cable_too_fast

@@ -3,7 +3,6 @@
 // They hold the pixels as they're decoded, at the encoder too, so both ends predict alike and
 // errors don't add up from line to line.
 
-import ./controller { Zone }
 import ./format { Format, group_size }
 import ./rounding { Lanes, all_up_to }
 
@@ -241,24 +240,6 @@ pub fn History.finish_line(edit self) {
 
 // The line that was finished last.
 pub fn History.last_line(self) -> [u16] { @above[margin..margin + @format.width] }
-
-// A group is in glare if all of its predictions are in the top eighth of the range, and in darkness
-// if all are in the bottom sixteenth.
-pub spec fn zone_for(predictions: [u16], range: Int) -> Zone {
-  opaque
-
-  if every p in predictions { 8 * p >= 7 * range } { return :glare }
-  if every p in predictions { 16 * p < range } { :darkness } else { :tissue }
-}
-
-pub inline fn zone_of(predictions: Lanes, white: u16) -> Zone {
-  claim if white % 16 == 15 { result == zone_for(predictions, white + 1) }
-
-  var least = u16.max_value(), most = u16(0)
-  for i in 0..group_size { least = min(least, predictions[i]) }
-  for i in 0..group_size { most = max(most, predictions[i]) }
-  if least >= white - white / 8 { :glare } else if most <= white / 16 { :darkness } else { :tissue }
-}
 
 // What a line's first group is predicted to be, if there are no lines above.
 fn gray(format: Format) -> u16 { format.white() / 2 + 1 }

@@ -1,9 +1,9 @@
 // What each end tells its caller about a line.
 
-import ./controller { Controller, GroupBits, Plan, Zone }
+import ./controller { Controller, GroupBits, Plan }
 import ./format { Depth, Format }
-import ./history { zone_for }
 import ./rounding { fixed_error }
+import ./zone { Zone, zone_for }
 
 pub type Mode = predicted | fixed_width
 
@@ -32,6 +32,9 @@ pub inline fn describe(
   bits: GroupBits,
 ) -> Group {
   require plan.fixed_width <= controller.format.depth
+
+  // The zone that the caller is told is the one that the error was chosen for.
+  proved require plan == controller.plan(zone is :tissue)
 
   // The rules in proved.stet are about `declared_error`, and this is how it reaches the caller.
   claim result.max_error == declared_error(plan, mode, controller.format.depth)

@@ -1,4 +1,4 @@
-// How a group's 16 codes are laid out on the cable. The header is a number of four bits:
+// How a group's 16 codes are laid out on the cable, after its zone's bit. The header has four bits:
 //
 //   0        Every code is 0, and nothing follows.
 //   1 to 13  A Rice code, in which each code is split below its (header - 1) low bits. First come the
@@ -184,7 +184,7 @@ pub inline fn put_predicted(
 
 pub inline fn put_fixed(edit writer: BitWriter, edit bytes: [u8], codes: Lanes, width: FixedWidth) {
   require writer.at / 8 + group_reach <= bytes.size
-  claim writer.at == old writer.at + fixed_bits(width)
+  claim writer.at == old writer.at + header_bits + group_size * width
   claim if (old writer).is_at_end(old bytes) and all_fit(codes, width) {
     is_fixed(bytes, old writer.at)
       and has_fields(bytes, old writer.at + header_bits, width, codes)

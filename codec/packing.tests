@@ -43,7 +43,7 @@ test "a fixed-width group reads back" (numbers: Lanes, width: FixedWidth, start:
   for edit code in codes { code %= u16(1) << width }
   var writer = BitWriter.resume(bytes, start)
   put_fixed(edit writer, edit bytes, codes, width)
-  expect writer.at == start + fixed_bits(width)
+  expect writer.at == start + 16 * width + 4
   expect is_fixed_at(bytes, start) and read_fixed(bytes, start, width) == codes
 }
 

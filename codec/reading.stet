@@ -5,15 +5,20 @@
 
 part proofs/reading
 
+import cursor/low_bits { bit_at }
 import ./bits { agree_before }
-import ./controller { Controller, GroupBits, Plan, Zone }
-import ./format { Format, fixed_bits, group_size, header_bits }
-import ./history { Above, next_predictions, zone_for }
+import ./controller { Controller, GroupBits, Plan }
+import ./format { Format, fixed_bits, group_size, header_bits, zone_bits }
+import ./history { Above, next_predictions }
 import ./line { Group, Mode, describe }
 import ./packing { field, has_codes, has_fields, is_fixed, predicted_code, predicted_size }
 import ./rounding { Lanes, is_possible, pixel_for_code, pixel_for_top }
+import ./zone { zone_shown }
 
 pub spec data GroupRead { mode: Mode, bits: GroupBits, pixels: [u16] }
+
+// Whether the group that starts at bit `at` says that it's tissue.
+pub spec fn says_tissue(window: [u8], at: Int) -> Bool { bit_at(window, at) == 0 }
 
 // The group that starts at bit `at`. It's none if it's too large, or has an impossible code.
 pub spec fn read_group(
@@ -26,28 +31,30 @@ pub spec fn read_group(
   opaque
 
   claim if result is some(group) {
-    group.pixels.size == group_size and header_bits <= group.bits <= plan.max_bits()
+    group.pixels.size == group_size and zone_bits + header_bits <= group.bits <= plan.max_bits()
   }
 
   lanes = range_list(0, group_size)
-  if is_fixed(window, at) {
+  header = at + zone_bits
+  if is_fixed(window, header) {
     width = plan.fixed_width
-    pixels =
-      lanes.map(i => pixel_for_top(field(window, at + header_bits, width, i), format.depth, width))
+    pixels = lanes.map(
+      i => pixel_for_top(field(window, header + header_bits, width, i), format.depth, width)
+    )
     return GroupRead { mode: :fixed_width, bits: fixed_bits(width), pixels }
   }
 
-  bits = try predicted_size(window, at)
+  bits = zone_bits + (try predicted_size(window, header))
   if bits > plan.max_bits() { return none }
   if not every i in 0..group_size {
-    is_possible(predicted_code(window, at, i), plan.tolerance, format.white())
+    is_possible(predicted_code(window, header, i), plan.tolerance, format.white())
   } {
     return none
   }
 
   pixels = lanes.map(
     i => pixel_for_code(
-      predicted_code(window, at, i),
+      predicted_code(window, header, i),
       predictions.get(i) else 0,
       plan.tolerance,
       format.white(),
@@ -80,9 +87,10 @@ pub spec fn LineRead.next(self, window: [u8], above: Above) -> LineRead? {
 
   format = @controller.format
   predictions = next_predictions(format, above, @pixels)
-  zone = zone_for(predictions, format.white() + 1)
-  plan = @controller.plan(zone)
+  is_tissue = says_tissue(window, @at)
+  plan = @controller.plan(is_tissue)
   group = try read_group(window, @at, plan, predictions, format)
+  zone = zone_shown(is_tissue, group.pixels[0], format.white() + 1)
   (controller, zeros) = @controller.after(group.bits)
   LineRead {
     controller,

@@ -22,7 +22,7 @@ test "precision comes back within a few lines of a burst of noise" {
 // README.md has this table.
 test "the least buffer gives nearly as good a tunnel as a large one" {
   (buffer_bytes, fixed_percent, means) =
-    each((256, "0.1", "0.6 0.5 1.6"), (400, "0.1", "0.6 0.5 1.7"), (4000, "0.1", "0.6 0.3 1.8"))
+    each((256, "0.1", "0.7 0.9 1.6"), (400, "0.1", "0.7 0.7 1.8"), (4000, "0.1", "0.6 0.9 1.8"))
   tally = send(:tunnel, Format.new(400, 400, 10, 200, buffer_bytes), _ => {})
   expect Zone.all.map(zone => tally.mean_error(zone)).join(" ") == means
   expect (100.0 * F64(tally.fixed_groups) / F64(400 * 25)).to_fixed(1) == fixed_percent

@@ -17,7 +17,7 @@ expect_all_lines() {
   test "$(grep -cE "^[a-z]+ +$2 " "$folder/report")" = 5
 }
 
-expect_all_lines 65536 8 10240 20000
+expect_all_lines 65536 8 10752 20000
 expect_all_lines 2 65536 3 384
 expect_all_lines 40 2 16777216 16777216
 expect_all_lines 40 4 8 16777216

@@ -25,7 +25,7 @@ test "the encoder sends what the model does" (setup: Setup, first: Picture, seco
 }
 
 test "it does for every scene, on slow and fast cables" {
-  (depth, slot_bytes) = (each(8, 10, 12), each(15, 41, 150))
+  (depth, slot_bytes) = (each(8, 10, 12), each(16, 41, 150))
   format = Format.new(90, 48, depth, slot_bytes, least_buffer(90, depth, slot_bytes))
   expect_same_as_model(format, Scene.all.map(scene => Picture.scene(scene)))
 }

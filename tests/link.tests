@@ -87,7 +87,7 @@ test "the rules hold for any format and pictures" (
 
 test "they hold for every scene on the slowest cable, with the smallest buffer" {
   (width, depth) = (each(2, 16, 17, 100), each(8, 12))
-  slot_bytes = each(18, (20 * width.ceil_div(16)).ceil_div(8))
+  slot_bytes = each(19, (21 * width.ceil_div(16)).ceil_div(8))
 
   // The frame is tall enough for noise to fill the buffer.
   format = Format.new(width, 150, depth, slot_bytes, least_buffer(width, depth, slot_bytes))
@@ -126,7 +126,7 @@ test "writing over the bytes that were returned, or a bad line, changes no later
 }
 
 test "a cable that can carry every bit loses nothing, even of noise" {
-  format = Format.new(32, 6, 12, 49, 32)
+  format = Format.new(32, 6, 12, 50, 32)
   video = film(format, [:scene(:noise), :scene(:checkers)])
   expect decode_all(format, video.cable, 7).map(line => line.pixels) == video.camera
 }
@@ -147,7 +147,7 @@ test "an impossible group loses the rest of its frame, and the next frame is who
   format = Format.new(16, 4, 8, 17, 68)
   video = film(format, [:scene(:chart), :scene(:tunnel)])
   var cable = copy video.cable
-  cable[17] = (cable[17] & 0xf0) | 14
+  cable[17] = (cable[17] & 0xe1) | (14 << 1)
   expect decode_all(format, cable, 5)
     == video.promised[..1]
       + [Kept { row: 1 }, Kept { row: 2 }, Kept { row: 3 }]
@@ -158,7 +158,7 @@ test "a miss that no pixel could have loses its line" {
   // The first code has six low bits and a high part of 8, so it's 512.
   format = Format.new(16, 1, 8, 17, 68)
   var cable = List.filled(85, u8(0))
-  cable[..4].copy_from([0x07, 0xf0, 0xff, 0x0f])
+  cable[..4].copy_from([0x0e, 0xe0, 0xff, 0x1f])
   expect decode_all(format, cable, 85) == [Kept { row: 0 }]
 }
 
@@ -201,7 +201,7 @@ test "each end holds three lines and the buffer, however tall the picture is" (
 
 test "the rules hold at the limits of a format" {
   set_time_limit(120s)
-  expect_rules(Format.new(65_536, 3, 12, 10_240, 20_000), [:scene(:noise)], 4096)
+  expect_rules(Format.new(65_536, 3, 12, 10_752, 20_000), [:scene(:noise)], 4096)
   expect_rules(Format.new(2, 65_536, 12, 3, 384), [:scene(:noise)], 4096)
   expect_rules(Format.new(40, 2, 12, 1 << 24, 1 << 24), [:scene(:noise)], 1 << 20)
   expect_rules(Format.new(40, 4, 12, 8, 1 << 24), [:scene(:noise)], 1 << 20)

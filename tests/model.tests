@@ -20,7 +20,8 @@ pub fn encode_frame(format: Format, frame: [List<u16>]) -> Coded {
     for n in 0..count {
       predictions = List.filled_by(16, i => predict(format, decoded, 16 * n + i, y))
       group = pixels[16 * n..16 * n + 16]
-      choice = code_group(format, earlier_level, group, predictions)
+      zone = zone_of(format, camera_line[16 * n..min(16 * n + 16, format.width)])
+      choice = code_group(format, earlier_level, zone, group, predictions)
       earlier_level = buffer.size
       for bit in choice.bits { buffer.push_back(bit) }
       expect buffer.size <= 8 * format.buffer_bytes
@@ -58,13 +59,23 @@ fn predict(format: Format, decoded: [List<Int>], x: Int, y: Int) -> Int {
   [decoded[y - reach][left], decoded[y - 2][x], decoded[y - reach][right]].sorted()[1]
 }
 
+fn zone_of(format: Format, measured: [u16]) -> Zone {
+  range = 2.pow(format.depth)
+  if measured.all(pixel => 8 * Int(pixel) >= 7 * range) { return :glare }
+  if measured.all(pixel => 16 * Int(pixel) < range) { :darkness } else { :tissue }
+}
+
 data Choice { bits: List<Bool>, pixels: List<Int>, group: Group }
 
-fn code_group(format: Format, earlier_level: Int, pixels: [Int], predictions: [Int]) -> Choice {
+fn code_group(
+  format: Format,
+  earlier_level: Int,
+  zone: Zone,
+  pixels: [Int],
+  predictions: [Int],
+) -> Choice {
   range = 2.pow(format.depth)
-  var zone = Zone.tissue
-  if predictions.all(p => 8 * p >= 7 * range) { zone = :glare }
-  if predictions.all(p => 16 * p < range) { zone = :darkness }
+  zone_bit: List<Bool> = [zone is not :tissue]
   tolerance = tolerance_at(format, earlier_level, zone)
 
   var width = 1
@@ -72,15 +83,15 @@ fn code_group(format: Format, earlier_level: Int, pixels: [Int], predictions: [I
 
   step = 2 * tolerance + 1
   misses = List.filled_by(16, i => (pixels[i] - predictions[i] + tolerance).floor_div(step))
-  bits = rice_bits(misses.map(miss => if miss < 0 { -2 * miss - 1 } else { 2 * miss }))
-  if bits.size <= 4 + 16 * width {
+  bits = zone_bit + rice_bits(misses.map(miss => if miss < 0 { -2 * miss - 1 } else { 2 * miss }))
+  if bits.size <= 5 + 16 * width {
     decoded = List.filled_by(16, i => (predictions[i] + misses[i] * step).clamp(0, range - 1))
     return Choice { bits, pixels: decoded, group: Group { zone, max_error: u16(tolerance) } }
   }
 
   unit = 2.pow(format.depth - width)
   Choice {
-    bits: bits_of(15, 4) + pixels.flat_map(pixel => bits_of(pixel / unit, width)),
+    bits: zone_bit + bits_of(15, 4) + pixels.flat_map(pixel => bits_of(pixel / unit, width)),
     pixels: pixels.map(pixel => pixel / unit * unit + unit / 2),
     group: Group { zone, mode: :fixed_width, max_error: u16(unit / 2) },
   }
@@ -88,13 +99,13 @@ fn code_group(format: Format, earlier_level: Int, pixels: [Int], predictions: [I
 
 fn tolerance_at(format: Format, level: Int, zone: Zone) -> Int {
   var sure_width: Int = format.depth
-  while 4 + 16 * sure_width > 8 * format.slot_bytes / format.width.ceil_div(16) { sure_width -= 1 }
+  while 5 + 16 * sure_width > 8 * format.slot_bytes / format.width.ceil_div(16) { sure_width -= 1 }
 
   var ladder: List<Int> = [0, 1, 2, 3]
   while ladder.size < 30 { ladder.push(2 * ladder[ladder.size - 2]) }
   ladder.retain(rung => rung <= error_at(format, sure_width))
 
-  strain = level * (ladder.size + 3) / (8 * format.buffer_bytes - (4 + 16 * sure_width) + 1)
+  strain = level * (ladder.size + 3) / (8 * format.buffer_bytes - (5 + 16 * sure_width) + 1)
   ladder[(if zone is :tissue { strain - 3 } else { strain }).clamp(0, ladder.size - 1)]
 }
 

@@ -15,7 +15,7 @@ pub data Setup {
 
 pub fn Setup.format(self) -> Format {
   groups = @width.ceil_div(16)
-  slot_bytes = (20 * groups).ceil_div(8) + @extra_slot_bytes
+  slot_bytes = (21 * groups).ceil_div(8) + @extra_slot_bytes
   buffer_bytes = least_buffer(@width, @depth, slot_bytes) + @extra_buffer_bytes
   Format.new(@width, @height, @depth, slot_bytes, buffer_bytes, @mosaic)
 }

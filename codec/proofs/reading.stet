@@ -20,7 +20,8 @@ pub proof fn fixed_group_reads(
 ) {
   spec width = plan.fixed_width
 
-  require is_fixed(window, at), has_fields(window, at + header_bits, width, tops)
+  require is_fixed(window, at + zone_bits),
+    has_fields(window, at + zone_bits + header_bits, width, tops)
   require every i in 0..group_size {
     if tops[i] < 1 << width { pixels[i] == pixel_for_top(tops[i], format.depth, width) }
   }
@@ -39,8 +40,10 @@ pub proof fn predicted_group_reads(
   bits: GroupBits,
   pixels: Lanes,
 ) {
-  require not is_fixed(window, at), predicted_size(window, at) == bits, bits <= plan.max_bits()
-  require has_codes(window, at, codes)
+  spec header = at + zone_bits
+
+  require not is_fixed(window, header), has_codes(window, header, codes)
+  require predicted_size(window, header) == bits - zone_bits, bits <= plan.max_bits()
   require every i in 0..group_size {
     is_possible(codes[i], plan.tolerance, format.white())
       and pixels[i] == pixel_for_code(codes[i], predictions[i], plan.tolerance, format.white())
@@ -57,20 +60,21 @@ pub proof fn next_group_reads(
   index: Int,
   before: LineRead,
   predictions: Lanes,
-  zone: Zone,
   plan: Plan,
 ) {
   spec controller = before.controller
   spec format = controller.format
+  spec is_tissue = says_tissue(window, before.at)
   spec found = read_group(window, before.at, plan, predictions, format)
 
   require 0 <= index < start.controller.format.group_count(),
     read_groups(window, start, index) == before
   require predictions == next_predictions(format, start.above, before.pixels)
-  require zone == zone_for(predictions, format.white() + 1), plan == controller.plan(zone)
+  require plan == controller.plan(is_tissue)
 
   claim if found is none { read_line(window, start) is none }
   claim if found is some(group) {
+    zone = zone_shown(is_tissue, group.pixels[0], format.white() + 1)
     controller.allows(group.bits)
       and read_groups(window, start, index + 1) == LineRead {
         controller: controller.after(group.bits).0,
@@ -93,10 +97,11 @@ proof fn group_is_kept(a: [u8], b: [u8], at: Int, plan: Plan, predictions: [u16]
 
   claim read_group(b, at, plan, predictions, format) == found
 
-  if is_fixed(a, at) {
-    packing.fields_are_kept(a, b, at + header_bits, plan.fixed_width)
+  header = at + zone_bits
+  if is_fixed(a, header) {
+    packing.fields_are_kept(a, b, header + header_bits, plan.fixed_width)
   } else {
-    packing.predicted_is_kept(a, b, at, predicted_size(a, at) else 0)
+    packing.predicted_is_kept(a, b, header, predicted_size(a, header) else 0)
   }
 }
 
@@ -112,7 +117,7 @@ pub proof fn groups_are_kept(a: [u8], b: [u8], start: LineStart, count: Int) {
     unfold before.next(b, start.above)
     format = before.controller.format
     predictions = next_predictions(format, start.above, before.pixels)
-    plan = before.controller.plan(zone_for(predictions, format.white() + 1))
+    plan = before.controller.plan(says_tissue(a, before.at))
     group_is_kept(a, b, before.at, plan, predictions, format)
   }
 }
