@@ -62,6 +62,11 @@ pub proof fn tissue_is_no_worse_than_the_group_before(
   claim next_error(next, :tissue, mode) <= next_error(controller, other_zone, other_mode)
 }
 
+// That holds from one frame to the next too, since a frame's first group declares no error.
+pub proof fn a_frame_starts_exact(format: Format, zone: Zone, mode: Mode) {
+  claim next_error(cable.frame_start(format).controller, zone, mode) == 0
+}
+
 // If the buffer was empty before one group, the next is asked for no error.
 pub fn an_empty_buffer_is_exact(empty: Controller, bits: GroupBits, zone: Zone) -> Bool {
   require empty.level == 0, bits <= empty.plan(is_tissue: true).max_bits()
