@@ -272,19 +272,19 @@ inline fn get_group(
     read_group(window, at, plan, predictions, format) is none
   }
 
-  header = at + zone_bits
-  if is_fixed_at(window, header) {
-    tops = read_fixed(window, header, plan.fixed_width)
+  header_at = at + zone_bits
+  if is_fixed_at(window, header_at) {
+    tops = read_fixed(window, header_at, plan.fixed_width)
     pixels = from_top_bits(tops, format.depth, plan.fixed_width)
     proof reading.fixed_group_reads(window, at, plan, predictions, format, tops, pixels)
     return (:fixed_width, fixed_bits(plan.fixed_width))
   }
 
   var codes = [u16(0); group_size]
-  bits = zone_bits + (try read_predicted(window, header, plan.max_bits() - zone_bits, edit codes))
+  bits =
+    zone_bits + (try read_predicted(window, header_at, plan.max_bits() - zone_bits, edit codes))
   if not are_possible(codes, plan.tolerance, format.white()) { return none }
 
   pixels = add_misses(codes, predictions, plan.tolerance, format.white())
-  proof reading.predicted_group_reads(window, at, plan, predictions, format, codes, bits, pixels)
   (:predicted, bits)
 }

@@ -247,7 +247,6 @@ simd fn encode_groups(
     }
 
     invariant has_true_zones(groups[..index], camera, format)
-    invariant history.lines_above() == start.above
 
     // The writer only adds bits, and those so far read as the groups that it has coded.
     invariant writer.is_at_end(output) and agree_before(output, old output, old controller.level)

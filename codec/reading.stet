@@ -11,7 +11,7 @@ import ./controller { Controller, GroupBits, Plan }
 import ./format { Format, fixed_bits, group_size, header_bits, zone_bits }
 import ./history { Above, next_predictions }
 import ./line { Group, Mode, describe }
-import ./packing { field, has_codes, has_fields, is_fixed, predicted_code, predicted_size }
+import ./packing { field, has_fields, is_fixed, predicted_code, predicted_size }
 import ./rounding { Lanes, is_possible, pixel_for_code, pixel_for_top }
 import ./zone { zone_shown }
 
@@ -35,26 +35,26 @@ pub spec fn read_group(
   }
 
   lanes = range_list(0, group_size)
-  header = at + zone_bits
-  if is_fixed(window, header) {
+  header_at = at + zone_bits
+  if is_fixed(window, header_at) {
     width = plan.fixed_width
     pixels = lanes.map(
-      i => pixel_for_top(field(window, header + header_bits, width, i), format.depth, width)
+      i => pixel_for_top(field(window, header_at + header_bits, width, i), format.depth, width)
     )
     return GroupRead { mode: :fixed_width, bits: fixed_bits(width), pixels }
   }
 
-  bits = zone_bits + (try predicted_size(window, header))
+  bits = zone_bits + (try predicted_size(window, header_at))
   if bits > plan.max_bits() { return none }
   if not every i in 0..group_size {
-    is_possible(predicted_code(window, header, i), plan.tolerance, format.white())
+    is_possible(predicted_code(window, header_at, i), plan.tolerance, format.white())
   } {
     return none
   }
 
   pixels = lanes.map(
     i => pixel_for_code(
-      predicted_code(window, header, i),
+      predicted_code(window, header_at, i),
       predictions.get(i) else 0,
       plan.tolerance,
       format.white(),

@@ -27,6 +27,7 @@ pub inline fn zone_of(measured: [u16], white: u16) -> Zone {
   most_darkness = white / 16
   var least = u16.max_value(), most = u16(0)
   for at, pixel in measured {
+    // Each extreme is past its threshold just when all the pixels so far are.
     invariant (least >= least_glare) == every seen in measured[..at] { seen >= least_glare }
     invariant (most <= most_darkness) == every seen in measured[..at] { seen <= most_darkness }
 

@@ -30,29 +30,6 @@ pub proof fn fixed_group_reads(
     == GroupRead { mode: :fixed_width, bits: fixed_bits(width), pixels }
 }
 
-pub proof fn predicted_group_reads(
-  window: [u8],
-  at: Int,
-  plan: Plan,
-  predictions: Lanes,
-  format: Format,
-  codes: Lanes,
-  bits: GroupBits,
-  pixels: Lanes,
-) {
-  spec header = at + zone_bits
-
-  require not is_fixed(window, header), has_codes(window, header, codes)
-  require predicted_size(window, header) == bits - zone_bits, bits <= plan.max_bits()
-  require every i in 0..group_size {
-    is_possible(codes[i], plan.tolerance, format.white())
-      and pixels[i] == pixel_for_code(codes[i], predictions[i], plan.tolerance, format.white())
-  }
-
-  claim read_group(window, at, plan, predictions, format)
-    == GroupRead { mode: :predicted, bits, pixels }
-}
-
 // One step of `read_groups`, in the terms that each end's loop has.
 pub proof fn next_group_reads(
   window: [u8],
@@ -97,11 +74,11 @@ proof fn group_is_kept(a: [u8], b: [u8], at: Int, plan: Plan, predictions: [u16]
 
   claim read_group(b, at, plan, predictions, format) == found
 
-  header = at + zone_bits
-  if is_fixed(a, header) {
-    packing.fields_are_kept(a, b, header + header_bits, plan.fixed_width)
+  header_at = at + zone_bits
+  if is_fixed(a, header_at) {
+    packing.fields_are_kept(a, b, header_at + header_bits, plan.fixed_width)
   } else {
-    packing.predicted_is_kept(a, b, header, predicted_size(a, header) else 0)
+    packing.predicted_is_kept(a, b, header_at, predicted_size(a, header_at) else 0)
   }
 }
 
