@@ -32,4 +32,6 @@ pub type Width = format.Width
 pub type Height = format.Height
 pub type Depth = format.Depth
 pub type ByteCount = format.ByteCount
+pub type SlotBytes = format.SlotBytes
+pub type BandLines = format.BandLines
 pub type FixedWidth = format.FixedWidth

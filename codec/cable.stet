@@ -1,6 +1,7 @@
 // Where each line is on the cable, and what it is, as FORMAT.md says it. None of this is built.
 //
 // A cable here is all the bytes so far, and lines are numbered from 0 through all of its frames.
+// In a guarded format it's only the slots' payloads, with their guards left out.
 
 part proofs/cable
 
@@ -20,12 +21,12 @@ pub spec fn slot_start(format: Format, number: Int) -> Int {
   claim result >= 0 and result >= number
 
   lines = max(number, 0)
-  (lines + lines / format.height * format.delay()) * format.slot_bytes
+  (lines + lines / format.height * format.delay()) * format.payload_bytes
 }
 
 // A line comes out once this many bytes have arrived, which is `delay` slots after its own.
 pub spec fn due_at(format: Format, number: Int) -> Int {
-  slot_start(format, number) + format.window_bytes()
+  slot_start(format, number) + format.payload_window()
 }
 
 // Whether just that many lines are due, once so many bytes have arrived.

@@ -47,8 +47,8 @@ pub type Controller {
   claim @level + size_limit(@format, @top_rung, @strain) <= 8 * @format.buffer_bytes
 
   // The cable takes a group of the sure width away as fast as it's made.
-  claim fixed_bits(@format.sure_width) <= @drain <= 8 * @format.slot_bytes
-  claim @drain * @format.group_count() + @fraction == 8 * @format.slot_bytes
+  claim fixed_bits(@format.sure_width) <= @drain <= 8 * @format.payload_bytes
+  claim @drain * @format.group_count() + @fraction == 8 * @format.payload_bytes
   claim 0 <= @fraction < @format.group_count() and 0 <= @fractions_so_far < @format.group_count()
   claim @strain <= @top_rung + tissue_lag
   claim ladder[@top_rung] == @format.worst_error()
@@ -67,8 +67,8 @@ pub fn Controller.new(format: Format) -> Controller {
   dropped_bits = format.depth - format.sure_width
   Controller {
     format,
-    drain: 8 * format.slot_bytes / format.group_count(),
-    fraction: 8 * format.slot_bytes % format.group_count(),
+    drain: 8 * format.payload_bytes / format.group_count(),
+    fraction: 8 * format.payload_bytes % format.group_count(),
     top_rung: max(2 * dropped_bits - 2, dropped_bits),
   }
 }
@@ -76,21 +76,21 @@ pub fn Controller.new(format: Format) -> Controller {
 // Whether the bits before `at`, counted from the start of a line's slot, are just those that the
 // cable has taken in the time of so many groups and those that are still in the buffer.
 pub spec fn Controller.accounts_for(self, at: Int, groups: Int) -> Bool {
-  (at - @level) * @format.group_count() + @fractions_so_far == groups * 8 * @format.slot_bytes
+  (at - @level) * @format.group_count() + @fractions_so_far == groups * 8 * @format.payload_bytes
 }
 
 // Since the buffer is never overfull, a group starts within the slots that each end has in memory.
 pub proof fn Controller.within_window(self, at: Int, groups: Int) {
   require @accounts_for(at, groups), 0 <= groups < @format.group_count()
-  claim at <= 8 * @format.window_bytes()
+  claim at <= 8 * @format.payload_window()
 
-  prove at - @level <= 8 * @format.slot_bytes
+  prove at - @level <= 8 * @format.payload_bytes
 }
 
 // In a line's time, the cable takes exactly one slot.
 pub proof fn Controller.line_is_whole(self, at: Int) {
   require @accounts_for(at, @format.group_count())
-  claim at - @level == 8 * @format.slot_bytes and @fractions_so_far == 0
+  claim at - @level == 8 * @format.payload_bytes and @fractions_so_far == 0
 }
 
 // How many more bits the buffer can take.
@@ -133,7 +133,7 @@ pub fn Controller.advance(edit self, bits: GroupBits) -> BitCount {
 
   // What leaves the buffer, with the zeros, is a group's share of a slot, to within a bit.
   claim (old @level + bits + result - @level) * @format.group_count() + @fractions_so_far
-    == 8 * @format.slot_bytes + old @fractions_so_far
+    == 8 * @format.payload_bytes + old @fractions_so_far
 
   // The rungs are spread evenly over the levels that the buffer can be at between groups.
   level_count = 8 * @format.buffer_bytes - fixed_bits(@format.sure_width) + 1

@@ -36,10 +36,10 @@ pub type Decoder {
   filled: Size = 0,  // how much of the window has arrived
   is_frame_damaged: Bool = false,
   so_far: ProofOnly<Progress> = proof_only(Progress {}),
-} where filled < format.window_bytes()
+} where filled < format.payload_window()
   claim @controller.format == @format and @history.format == @format
   claim @groups.size == @format.group_count()
-    and @window.size == @format.window_bytes() + group_reach
+    and @window.size == @format.payload_window() + group_reach
   claim @is_frame_damaged or @controller.fractions_so_far == 0
 
   // Each line has been handed over as soon as it was due, and no sooner.
@@ -63,14 +63,14 @@ pub spec fn Decoder.lines_out(self) -> Int { @so_far.lines }
 pub fn Decoder.new(format: Format) -> Decoder {
   claim never panics
   claim result.format == format and result.bytes_given() == [] and result.lines_out() == 0
-  claim result.bytes_to_next_line() == (1 + format.delay()) * format.slot_bytes
+  claim result.bytes_to_next_line() == (1 + format.delay()) * format.payload_bytes
 
   Decoder {
     format,
     controller: Controller.new(format),
     history: History.new(format),
     groups: List.filled(format.group_count(), Group {}),
-    window: List.filled(format.window_bytes() + group_reach, 0),
+    window: List.filled(format.payload_window() + group_reach, 0),
   }
 }
 
@@ -114,7 +114,7 @@ pub fn Decoder.decode(edit self, bytes: [u8], receive: fn(Received)) {
 fn hand_over(received: Received, receive: fn(Received)) { receive(received) }
 
 // How many more bytes have to arrive before the next line comes out.
-pub fn Decoder.bytes_to_next_line(self) -> Int { @format.window_bytes() - @filled }
+pub fn Decoder.bytes_to_next_line(self) -> Int { @format.payload_window() - @filled }
 
 fn Decoder.store(edit self, bytes: [u8]) {
   proved require bytes.size < @bytes_to_next_line()
@@ -146,7 +146,7 @@ fn Decoder.decode_line(edit self, last_bytes: [u8]) {
 
   // The next line comes one slot later, or if it starts a frame, `delay` slots later than that.
   claim @bytes_to_next_line()
-    == @format.slot_bytes * if @history.row > 0 { 1 } else { 1 + @format.delay() }
+    == @format.payload_bytes * if @history.row > 0 { 1 } else { 1 + @format.delay() }
 
   // Whatever arrived, no group is declared to be worse than the format allows.
   claim @is_frame_damaged or keeps_limits(@groups, @format)
@@ -163,7 +163,7 @@ fn Decoder.decode_line(edit self, last_bytes: [u8]) {
     cable.due_line_is_final(@so_far.bytes, all, @format, number - 1)
   }
 
-  @window[@filled..@format.window_bytes()].copy_from(last_bytes)
+  @window[@filled..@format.payload_window()].copy_from(last_bytes)
   row = @history.row
   if row == 0 {
     (@controller, @is_frame_damaged) = (Controller.new(@format), false)
@@ -179,8 +179,13 @@ fn Decoder.decode_line(edit self, last_bytes: [u8]) {
   @history.finish_line()
 
   // The last line's window ends where its frame does.
-  @filled = if row == @format.height - 1 { 0 } else { @format.window_bytes() - @format.slot_bytes }
-  @window.copy_items(@format.slot_bytes, 0, @filled)
+  @filled = if row == @format.height - 1 {
+    0
+  } else {
+    @format.payload_window() - @format.payload_bytes
+  }
+
+  @window.copy_items(@format.payload_bytes, 0, @filled)
   @so_far = proof_only(Progress { bytes: all, lines: number + 1 })
 }
 
@@ -192,7 +197,7 @@ simd fn decode_groups(
   window: [u8],
 ) -> Bool {
   require controller.format == history.format, groups.size == history.format.group_count()
-  proved require window.size == history.format.window_bytes() + group_reach
+  proved require window.size == history.format.payload_window() + group_reach
   proved require controller.fractions_so_far == 0
 
   spec start = LineStart { controller: old controller, above: (old history).lines_above() }

@@ -43,16 +43,16 @@ pub type Encoder {
 }
   claim @controller.format == @format and @history.format == @format
   claim @groups.size == @format.group_count()
-    and @output.size == @format.window_bytes() + group_reach
+    and @output.size == @format.payload_window() + group_reach
   claim @controller.fractions_so_far == 0
-  claim @history.row == 0 or is_zero_from(@output, 8 * @format.slot_bytes + @controller.level)
+  claim @history.row == 0 or is_zero_from(@output, 8 * @format.payload_bytes + @controller.level)
 
   // Its bytes read as the lines that it has coded.
   claim @history.row == @so_far.lines.size % @format.height
   claim slot_start(@format, @so_far.lines.size) <= @so_far.bytes.size
   claim carries(@so_far.bytes, @format, @so_far.lines, next_start(@controller, @history))
   claim @history.row == 0
-    or @output[@format.slot_bytes..] == @so_far.bytes[slot_start(@format, @so_far.lines.size)..]
+    or @output[@format.payload_bytes..] == @so_far.bytes[slot_start(@format, @so_far.lines.size)..]
 
 spec fn next_start(controller: Controller, history: History) -> LineStart {
   if history.row == 0 { return frame_start(history.format) }
@@ -88,7 +88,7 @@ pub fn Encoder.new(format: Format) -> Encoder {
     controller: Controller.new(format),
     history: History.new(format),
     groups: List.filled(format.group_count(), Group {}),
-    output: List.filled(format.window_bytes() + group_reach, 0),
+    output: List.filled(format.payload_window() + group_reach, 0),
   }
 }
 
@@ -127,7 +127,7 @@ fn Encoder.encode_line(edit self, pixels: [u16]) -> Size fails BadLine {
   // The cable runs at its fixed rate.
   claim if succeeds {
     result
-      == @format.slot_bytes
+      == @format.payload_bytes
         * if old @history.row + 1 < @format.height { 1 } else { 1 + @format.delay() }
   }
 
@@ -150,7 +150,7 @@ fn Encoder.encode_line(edit self, pixels: [u16]) -> Size fails BadLine {
 
   row = @history.row
   if row == 0 { @controller = Controller.new(@format) }
-  drop_sent(edit @output, @format.slot_bytes, waiting_bits: @controller.level)
+  drop_sent(edit @output, @format.payload_bytes, waiting_bits: @controller.level)
   @history.load(pixels)
   spec start = LineStart { controller: @controller, above: @history.lines_above() }
   spec sent = slot_start(@format, number)
@@ -161,7 +161,7 @@ fn Encoder.encode_line(edit self, pixels: [u16]) -> Size fails BadLine {
   encode_groups(pixels, edit @controller, edit @history, edit @groups, edit @output)
   spec line = LineRead {
     controller: @controller,
-    at: 8 * @format.slot_bytes + @controller.level,
+    at: 8 * @format.payload_bytes + @controller.level,
     pixels: @history.left_of(@format.group_count()),
     groups: @groups,
   }
@@ -173,7 +173,7 @@ fn Encoder.encode_line(edit self, pixels: [u16]) -> Size fails BadLine {
   @history.finish_line()
   @last_row = row
 
-  if row == @format.height - 1 { @format.window_bytes() } else { @format.slot_bytes }
+  if row == @format.height - 1 { @format.payload_window() } else { @format.payload_bytes }
 }
 
 // What the decoder will give for the line that was coded last. It's none before the first.
@@ -209,7 +209,7 @@ simd fn encode_groups(
   edit output: [u8],
 ) {
   require controller.format == history.format, groups.size == history.format.group_count()
-  proved require output.size == history.format.window_bytes() + group_reach
+  proved require output.size == history.format.payload_window() + group_reach
   proved require camera.size == history.format.width
   proved require every x, measured in camera { history.pixel(x) == measured }
   proved require controller.fractions_so_far == 0, is_zero_from(output, controller.level)
@@ -219,13 +219,13 @@ simd fn encode_groups(
   // The bits that it adds to the buffer read as the pixels and settings that it's left with.
   claim read_line(output, start) == LineRead {
     controller,
-    at: 8 * history.format.slot_bytes + controller.level,
+    at: 8 * history.format.payload_bytes + controller.level,
     pixels: history.left_of(history.format.group_count()),
     groups,
   }
 
   claim agree_before(output, old output, old controller.level)
-  claim is_zero_from(output, 8 * history.format.slot_bytes + controller.level)
+  claim is_zero_from(output, 8 * history.format.payload_bytes + controller.level)
   claim history.lines_above() == start.above
   claim controller.fractions_so_far == 0
   claim keeps_limits(groups, history.format) and has_true_zones(groups, camera, history.format)

@@ -18,6 +18,14 @@ pub type Width = Int where 2 <= it <= max_side
 pub type Height = Int where 1 <= it <= max_side
 pub type ByteCount = Int where 1 <= it <= max_bytes
 
+// A guarded format gives this many bytes of each slot to its guard. The rest is the slot's payload.
+pub const guard_bytes = 16
+
+pub type SlotBytes = Int where 1 <= it <= max_bytes + guard_bytes
+
+// A band has an even number of lines, so that each starts with the mosaic's first colors.
+pub type BandLines = Int where 2 <= it <= max_side and it % 2 == 0
+
 // The colors of the first two pixels of the first line, and then of the second.
 pub type Mosaic = rggb | bggr | grbg | gbrg
 pub type Color = red | green | blue
@@ -48,6 +56,7 @@ pub type BadFormat =
   | cable_too_fast
   | buffer_too_small(least_bytes: Int)
   | buffer_too_large
+  | bad_band
 
 BadFormat is Shown {
   fn text(self) -> Text {
@@ -59,6 +68,7 @@ BadFormat is Shown {
       :cable_too_fast => "the cable can't carry more than {max_bytes} bytes in a line time"
       :buffer_too_small(least) => "the buffer has to hold at least {least} bytes"
       :buffer_too_large => "the buffer can't hold more than {max_bytes} bytes"
+      :bad_band => "a band has to have an even number of lines, from 2 to {max_side}"
     }
   }
 }
@@ -69,14 +79,17 @@ pub type Format {
   pub readonly height: Height,
   pub readonly depth: Depth,  // the bits in a pixel
   pub readonly mosaic: Mosaic,
-  pub readonly slot_bytes: ByteCount,  // what the cable carries in one line time
+  pub readonly slot_bytes: SlotBytes,  // what the cable carries in one line time
   pub readonly buffer_bytes: ByteCount,
+  pub readonly band_lines: BandLines?,    // A format is guarded if it has this.
+  pub readonly payload_bytes: ByteCount,  // what a slot has for the picture
 
   // The bits of each pixel that the cable can always keep up with, whatever the picture is.
   pub readonly sure_width: FixedWidth,
 }
   where sure_width <= depth,
-    fixed_bits(sure_width) <= 8 * slot_bytes / groups_in(width),
+    fixed_bits(sure_width) <= 8 * payload_bytes / groups_in(width),
+    slot_bytes == payload_bytes + if band_lines is none { 0 } else { guard_bytes },
     least_buffer(depth, sure_width) <= buffer_bytes
 
 pub fn Format.new(
@@ -86,9 +99,13 @@ pub fn Format.new(
   slot_bytes: Int,
   buffer_bytes: Int,
   mosaic: Mosaic = :rggb,
+  band_lines: Int? = none,
 ) -> Format fails BadFormat {
+  // A guarded format is judged as an unguarded one with slots that are 16 bytes smaller.
+  spec payload = if band_lines is none { slot_bytes } else { slot_bytes - 16 }
+
   // The bits of each pixel that a group's share of a slot has room for, after its first five.
-  spec fitting = (8 * slot_bytes / max((width + 15) / 16, 1) - 5) / 16
+  spec fitting = (8 * payload / max((width + 15) / 16, 1) - 5) / 16
 
   // README.md's rule for the least buffer.
   spec needed = 32 * (depth - min(fitting, depth) + 1)
@@ -100,7 +117,8 @@ pub fn Format.new(
     == (2 <= width <= 65_536
       and 1 <= height <= 65_536
       and 8 <= depth <= 12
-      and slot_bytes <= 1 << 24
+      and (band_lines is not some(lines) or (2 <= lines <= 65_536 and lines % 2 == 0))
+      and payload <= 1 << 24
       and buffer_bytes <= 1 << 24
       and fitting >= 1
       and buffer_bytes >= needed)
@@ -109,12 +127,15 @@ pub fn Format.new(
   claim if succeeds {
     (result.width, result.height, result.depth, result.mosaic) == (width, height, depth, mosaic)
       and (result.slot_bytes, result.buffer_bytes) == (slot_bytes, buffer_bytes)
+      and result.band_lines == band_lines
+      and result.payload_bytes == payload
       and result.sure_width == min(fitting, depth)
   }
 
   // The size that a failure asks for is the least that would do.
   claim if fails :cable_too_slow(least) {
-    slot_bytes < least and 8 * (least - 1) < 21 * ((width + 15) / 16) <= 8 * least
+    least_payload = least - (slot_bytes - payload)
+    slot_bytes < least and 8 * (least_payload - 1) < 21 * ((width + 15) / 16) <= 8 * least_payload
   }
 
   claim if fails :buffer_too_small(least) { buffer_bytes < least and least == needed <= 384 }
@@ -123,18 +144,35 @@ pub fn Format.new(
   if not 1 <= height <= max_side { fail :bad_height }
   if not 8 <= depth <= 12 { fail :bad_depth }
 
-  groups = groups_in(width)
-  least_slot = (groups * fixed_bits(1)).ceil_div(8)
-  if slot_bytes < least_slot { fail :cable_too_slow(least_slot) }
-  if slot_bytes > max_bytes { fail :cable_too_fast }
+  var band: BandLines? = none
+  if band_lines is some(lines) { band = BandLines.of(lines) else fail :bad_band }
 
-  sure_width = min(depth, (8 * slot_bytes / groups - zone_bits - header_bits) / group_size)
+  groups = groups_in(width)
+  guard = if band is none { 0 } else { guard_bytes }
+  least_slot = guard + (groups * fixed_bits(1)).ceil_div(8)
+  if slot_bytes < least_slot { fail :cable_too_slow(least_slot) }
+  payload_bytes = slot_bytes - guard
+  if payload_bytes > max_bytes { fail :cable_too_fast }
+
+  sure_width = min(depth, (8 * payload_bytes / groups - zone_bits - header_bits) / group_size)
   least_bytes = least_buffer(depth, sure_width)
   if buffer_bytes < least_bytes { fail :buffer_too_small(least_bytes) }
   if buffer_bytes > max_bytes { fail :buffer_too_large }
 
-  Format { width, height, depth, mosaic, slot_bytes, buffer_bytes, sure_width }
+  Format {
+    width,
+    height,
+    depth,
+    mosaic,
+    slot_bytes,
+    buffer_bytes,
+    band_lines: band,
+    payload_bytes,
+    sure_width,
+  }
 }
+
+pub fn Format.is_guarded(self) -> Bool { @band_lines is not none }
 
 // How many groups a line has. The last one may have fewer pixels than the others.
 pub fn Format.group_count(self) -> Int {
@@ -161,13 +199,16 @@ pub fn Format.worst_error(self) -> Int {
 // A line is decoded this many slots after the one that was sent as it went in. That's how long the
 // cable takes to empty a full buffer.
 pub fn Format.delay(self) -> Int {
-  claim (result - 1) * @slot_bytes < @buffer_bytes <= result * @slot_bytes
+  claim (result - 1) * @payload_bytes < @buffer_bytes <= result * @payload_bytes
 
-  @buffer_bytes.ceil_div(@slot_bytes)
+  @buffer_bytes.ceil_div(@payload_bytes)
 }
 
 // A line's bits lie within its own slot and the `delay` slots after it, which have this many bytes.
 pub fn Format.window_bytes(self) -> Int { (1 + @delay()) * @slot_bytes }
+
+// The same, without their guards.
+pub fn Format.payload_window(self) -> Int { (1 + @delay()) * @payload_bytes }
 
 // A smaller buffer could run out of room before the tolerance had risen, and that would cost tissue
 // as much as any other zone. `Controller.advance` has the proof that this one can't.

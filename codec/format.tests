@@ -44,3 +44,35 @@ test "a mosaic's name spells its first tile, which repeats" {
   letters = [(4, 2), (5, 2), (4, 3), (5, 3)].map(((x, y)) => mosaic.color_at(x, y).name[..1])
   expect letters.join("") == mosaic.name
 }
+
+test "the README's cable keeps its worst error with bands, and has one more line of delay" {
+  format = Format.new(400, 400, 10, 200, 400, band_lines: 16)
+  expect format.slot_bytes == 200 and format.worst_error() == 64 and format.delay() == 3
+}
+
+test "a band has an even number of lines, from 2 to 65,536" {
+  expect Format.new(400, 400, 10, 200, 400, band_lines: each(2, 400, 402, 65_536)) succeeds
+  expect Format.new(400, 400, 10, 200, 400, band_lines: each(-2, 0, 1, 15, 65_538)) fails :bad_band
+}
+
+test "a guarded slot's limits are 16 bytes higher" {
+  too_small = each(Int.min_value(), 0, 16, 65, 81)
+  expect Format.new(400, 400, 10, too_small, 400, band_lines: 16) fails :cable_too_slow(82)
+  expect Format.new(400, 400, 10, each(82, (1 << 24) + 16), 400, band_lines: 16) succeeds
+  expect Format.new(400, 400, 10, (1 << 24) + 17, 400, band_lines: 16) fails :cable_too_fast
+}
+
+test "a guarded format is judged as one with smaller slots" (width: u8, slot: u8, buffer: u16) {
+  plain = Format.new(width, 9, 10, slot, buffer) catch problem {
+    expected = if problem is :cable_too_slow(least) { :cable_too_slow(least + 16) } else { problem }
+    _ = Format.new(width, 9, 10, Int(slot) + 16, buffer, band_lines: 4) catch refusal {
+      expect refusal == expected
+      return
+    }
+
+    panic("only the guarded format was accepted")
+  }
+
+  guarded = Format.new(width, 9, 10, Int(slot) + 16, buffer, band_lines: 4)
+  expect guarded.worst_error() == plain.worst_error() and guarded.delay() == plain.delay()
+}

@@ -82,7 +82,7 @@ pub spec fn LineRead.next(self, window: [u8], above: Above) -> LineRead? {
       and (line.at - line.controller.level - (@at - @controller.level))
             * @controller.format.group_count()
           + line.controller.fractions_so_far
-        == 8 * @controller.format.slot_bytes + @controller.fractions_so_far
+        == 8 * @controller.format.payload_bytes + @controller.fractions_so_far
   }
 
   format = @controller.format
@@ -128,8 +128,8 @@ pub spec fn read_line(window: [u8], start: LineStart) -> LineRead? {
   // The line ends within its window, where the cable has taken one slot.
   claim if start.controller.fractions_so_far == 0 and result is some(line) {
     line.controller.fractions_so_far == 0
-      and line.at == 8 * format.slot_bytes + line.controller.level
-      and line.at <= 8 * format.window_bytes()
+      and line.at == 8 * format.payload_bytes + line.controller.level
+      and line.at <= 8 * format.payload_window()
   } by {
     if result is some(line) { line.controller.line_is_whole(line.at) }
   }

@@ -11,7 +11,8 @@ pub proof fn next_slot(format: Format, number: Int) {
 
   claim (number + 1) % format.height == if is_last { 0 } else { row + 1 }
   claim slot_start(format, number + 1)
-    == slot_start(format, number) + if is_last { format.window_bytes() } else { format.slot_bytes }
+    == slot_start(format, number)
+      + if is_last { format.payload_window() } else { format.payload_bytes }
 
   prove (number + 1) / format.height == number / format.height + Int(is_last)
 }
@@ -40,7 +41,7 @@ pub proof fn due_line_is_final(cable: [u8], longer: [u8], format: Format, number
 pub proof fn window_is_enough(window: [u8], longer: [u8], start: LineStart) {
   spec format = start.controller.format
 
-  require window.size == format.window_bytes(), window.is_prefix_of(longer)
+  require window.size == format.payload_window(), window.is_prefix_of(longer)
   require start.controller.fractions_so_far == 0
 
   claim read_line(longer, start) == read_line(window, start)
@@ -53,7 +54,7 @@ pub proof fn window_is_enough(window: [u8], longer: [u8], start: LineStart) {
 }
 
 proof fn window_has_bits(cable: [u8], format: Format, number: Int) {
-  claim every at in 0..8 * format.window_bytes() {
+  claim every at in 0..8 * format.payload_window() {
     bit_at(window_of(cable, format, number), at)
       == bit_at(cable, 8 * slot_start(format, number) + at)
   }
@@ -105,7 +106,7 @@ pub proof fn carries_one_more(
   }
 
   require carries(cable, format, lines, start), read_line(output, start) == line
-  require output.size >= format.window_bytes()
+  require output.size >= format.payload_window()
   require every at in 0..start.controller.level {
     bit_at(output, at) == bit_at(cable, 8 * sent + at)
   }
@@ -153,7 +154,8 @@ proof fn slots_in_frame(format: Format, number: Int, back: Int) {
   require 0 <= number, 0 <= back <= number % format.height
   decreases back
   claim back <= number and (number - back) % format.height == number % format.height - back
-  claim slot_start(format, number - back) == slot_start(format, number) - back * format.slot_bytes
+  claim slot_start(format, number - back)
+    == slot_start(format, number) - back * format.payload_bytes
 
   if back > 0 { slots_in_frame(format, number, back - 1) }
 }
