@@ -9,8 +9,8 @@ A line is coded in *groups* of 16 pixels. A short last group is filled by repeat
 Each group's bits go into the buffer, and then the cable takes that group's share of the slot. After `n` of a line's `g` groups it has taken `8 * slot_bytes * n / g` bits. It takes zeros if the buffer runs dry, and after the last line. Bits fill each byte from its lowest, and a number's lowest bit goes first.
 
 ## Predictions
-A pixel is predicted from decoded pixels of its own color.
-- In the first two lines, it's the last pixel of that color before its group, or `2^(depth - 1)` in the first group.
+A pixel is predicted from decoded pixels of its own color, in its own *band*. A guarded format cuts each frame into bands of `band_lines`, from row 0, and the last may be short. An unguarded frame is one band.
+- In a band's first two lines, it's the last pixel of that color before its group, or `2^(depth - 1)` in the first group.
 - Below those, it's the median of three. One is two lines up. For a green, the others are one line up and one pixel to each side. For a red or a blue, they're two lines up and two pixels to each side. A neighbor that's off the line is moved two pixels inward.
 
 ## Zones

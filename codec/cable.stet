@@ -57,7 +57,7 @@ pub spec fn start_of(cable: [u8], format: Format, number: Int) -> LineStart? {
 
   start = try start_of(cable, format, number - 1)
   line = try read_line(window_of(cable, format, number - 1), start)
-  LineStart { controller: line.controller, above: start.above.next(line.pixels) }
+  LineStart { controller: line.controller, above: start.above.next(line.pixels, format) }
 }
 
 // The line with this number. It's none if it's lost.

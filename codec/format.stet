@@ -174,6 +174,9 @@ pub fn Format.new(
 
 pub fn Format.is_guarded(self) -> Bool { @band_lines is not none }
 
+// No line is predicted from another band. An unguarded frame is all one band.
+pub fn Format.band_height(self) -> BandLines { @band_lines else max_side }
+
 // How many groups a line has. The last one may have fewer pixels than the others.
 pub fn Format.group_count(self) -> Int {
   claim 16 * (result - 1) < @width <= 16 * result

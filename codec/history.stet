@@ -21,13 +21,14 @@ fn every_other_lane(first: Size) -> Lanes {
 
 // What a line is predicted from. Each line here is a whole number of groups.
 pub spec data Above {
-  row: Int = 0,
-  one_up: [u16] = [],  // These are empty if the frame has no such line.
+  row: Int = 0,        // in its band
+  one_up: [u16] = [],  // These are empty if the band has no such line.
   two_up: [u16] = [],
 }
 
 // What's above the next line of the frame.
-pub spec fn Above.next(self, line: [u16]) -> Above {
+pub spec fn Above.next(self, line: [u16], format: Format) -> Above {
+  if @row + 1 == format.band_height() { return Above {} }
   Above { row: @row + 1, one_up: line, two_up: @one_up }
 }
 
@@ -78,11 +79,13 @@ spec fn has_margins(line: [u16]) -> Bool {
 pub type History {
   pub readonly format: Format,
   pub readonly row: Int = 0,  // of the current line, in its frame
+  band_row: Size = 0,         // and in its band
   current: List<u16>,
   above: List<u16>,
   two_above: List<u16>,
 }
   where 0 <= row < format.height,
+    band_row <= row,
     current.size == group_size * format.group_count() + 2 * margin,
     above.size == current.size,
     two_above.size == current.size
@@ -91,13 +94,13 @@ pub type History {
   claim @current[0] == 1 << (@format.depth - 1) and @current[1] == @current[0]
   claim has_margins(@above) and has_margins(@two_above)
 
-// The lines from earlier frames, which are still in memory, play no part.
+// The lines from earlier bands, which are still in memory, play no part.
 pub spec fn History.lines_above(self) -> Above {
   end = @current.size - margin
   Above {
-    row: @row,
-    one_up: if @row >= 1 { @above[margin..end] } else { [] },
-    two_up: if @row >= 2 { @two_above[margin..end] } else { [] },
+    row: @band_row,
+    one_up: if @band_row >= 1 { @above[margin..end] } else { [] },
+    two_up: if @band_row >= 2 { @two_above[margin..end] } else { [] },
   }
 }
 
@@ -162,8 +165,8 @@ pub inline fn History.predict(self, group: Int) -> Lanes {
   at = margin + group_size * group
   var predictions = [u16(0); group_size]
 
-  // The first two lines have no such pixels, so they repeat the last two before the group.
-  if @row < 2 {
+  // A band's first two lines have no such pixels, so they repeat the last two before the group.
+  if @band_row < 2 {
     even = @current[at - 2]
     odd = @current[at - 1]
     for i in 0..group_size {
@@ -185,9 +188,9 @@ pub inline fn History.predict(self, group: Int) -> Lanes {
   far_left = lanes_at(@two_above, at - 2)
   far_right = lanes_at(@two_above, at + 2)
   up = lanes_at(@two_above, at)
-  greens = green_masks[Int(@format.mosaic.starts_green(@row))]
+  greens = green_masks[Int(@format.mosaic.starts_green(@band_row))]
   prove every i in 0..group_size {
-    greens[i] == if @format.mosaic.color_at(i % 2, @row % 2) is :green { 0xffff } else { 0 }
+    greens[i] == if @format.mosaic.color_at(i % 2, @band_row % 2) is :green { 0xffff } else { 0 }
   } by {
     cases i
   }
@@ -221,7 +224,7 @@ pub fn History.finish_line(edit self) {
     == if @row == 0 {
       Above {}
     } else {
-      (old self).lines_above().next((old self).left_of(@format.group_count()))
+      (old self).lines_above().next((old self).left_of(@format.group_count()), @format)
     }
 
   claim @last_line() == (old self).left_of(@format.group_count())[..@format.width]
@@ -236,6 +239,7 @@ pub fn History.finish_line(edit self) {
   swap(edit @above, edit @current)
   @current[..margin].fill(gray(@format))
   @row = (@row + 1) % @format.height
+  @band_row = if @row == 0 or @band_row + 1 == @format.band_height() { 0 } else { @band_row + 1 }
 }
 
 // The line that was finished last.

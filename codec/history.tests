@@ -42,3 +42,12 @@ test "a new frame forgets the last one" {
   expect history.last_line() == [5, 6]
   expect history.row == 0 and history.predict(0) == [128; 16]
 }
+
+test "a band forgets the one above it, and so does a frame whose last band was short" {
+  var history = History.new(Format.new(2, 7, 8, 99, 600, band_lines: 4))
+  for row in 0..16 {
+    expect history.predict(0) == [if row % 7 is 0 | 1 | 4 | 5 { u16(128) } else { 9 }; 16]
+    history.load([9, 9])
+    history.finish_line()
+  }
+}

@@ -49,7 +49,8 @@ pub fn encode_frame(format: Format, frame: [List<u16>]) -> Coded {
 }
 
 fn predict(format: Format, decoded: [List<Int>], x: Int, y: Int) -> Int {
-  if y < 2 {
+  band_start = if format.band_lines is some(lines) { y / lines * lines } else { 0 }
+  if y - band_start < 2 {
     return if x < 16 { 2.pow(format.depth - 1) } else { decoded[y][x / 16 * 16 - 2 + x % 2] }
   }
 
