@@ -2,11 +2,13 @@
 Both ends are given the same `Format`, which isn't sent. Every division here rounds down.
 
 ## Frames and slots
-The cable carries one *slot* of `slot_bytes` in each line time. A frame is `height + delay` slots, where `delay` is `buffer_bytes / slot_bytes`, rounded up. Each frame starts with an empty buffer, and owes nothing to the one before.
+The cable carries one *slot* of `slot_bytes` in each line time. If the format has a band size, it's *guarded*, and the last 16 bytes of each slot are its *guard*. The rest is the slot's *payload*, of `payload_bytes`. An unguarded slot is all payload. The picture's bits run on from one payload to the next, as if the guards weren't there.
+
+A frame is `height + delay` slots, where `delay` is `buffer_bytes / payload_bytes`, rounded up. Slot `r` is sent as row `r` goes in, and the last `delay` are the *pause*. Each frame starts with an empty buffer, and owes nothing to the one before.
 
 A line is coded in *groups* of 16 pixels. A short last group is filled by repeating the pixel two to the left, and from then on counts as part of the line, except in judging its zone.
 
-Each group's bits go into the buffer, and then the cable takes that group's share of the slot. After `n` of a line's `g` groups it has taken `8 * slot_bytes * n / g` bits. It takes zeros if the buffer runs dry, and after the last line. Bits fill each byte from its lowest, and a number's lowest bit goes first.
+Each group's bits go into the buffer, and then the cable takes that group's share of the payload. After `n` of a line's `g` groups it has taken `8 * payload_bytes * n / g` bits. It takes zeros if the buffer runs dry, and after the last line. Bits fill each byte from its lowest, and a number's lowest bit goes first.
 
 ## Predictions
 A pixel is predicted from decoded pixels of its own color, in its own *band*. A guarded format cuts each frame into bands of `band_lines`, from row 0, and the last may be short. An unguarded frame is one band.
@@ -19,9 +21,9 @@ A group is in *glare* if all the pixels that the camera measured in it are in th
 A group's first bit is 0 for tissue, and 1 for the other two, which have the same settings. Such a group is glare if its first pixel is decoded as `2^(depth - 1)` or more, and otherwise darkness. That's never wrong, since no error is more than a quarter of the range.
 
 ## Settings
-A fixed-width group of width `w` has `5 + 16 * w` bits. The *sure width* is the largest `w`, up to the depth, that fits in the smallest share of a slot. Its error is the *worst error*.
+A fixed-width group of width `w` has `5 + 16 * w` bits. The *sure width* is the largest `w`, up to the depth, that fits in the smallest share of a payload. Its error is the *worst error*.
 
-The ladder of tolerances is 0, 1, 2, 3, 4, 6, 8, 12, 16, 24 and so on, up to the worst error. With `r` rungs, a buffer of `c` bits, and a sure-width group of `s` bits, the strain is `level * (r + 3) / (c - s + 1)`. Here `level` is what the buffer held just before the previous group went in, or 0 for a frame's first group. Glare and darkness take the rung with that number, counting from 0, and tissue the one three below. Past either end of the ladder, it's the rung at that end.
+The ladder of tolerances is 0, 1, 2, 3, 4, 6, 8, 12, 16, 24 and so on, up to the worst error. With `r` rungs, a buffer of `c` bits, and a sure-width group of `s` bits, the strain is `level * (r + 3) / (c - s + 1)`. Here `level` is what the buffer held just before the previous group went in, or 0 for a frame's first group. The buffer and the strain carry on from one band to the next. Glare and darkness take the rung with that number, counting from 0, and tissue the one three below. Past either end of the ladder, it's the rung at that end.
 
 The *wanted width* is the smallest whose error is within the tolerance. A group is predicted if it then has no more bits in all than at the wanted width. Otherwise it falls back to the wanted width. The buffer always has room for that, since it has at least `32 * (depth - w + 1)` bytes, where `w` is the sure width.
 
@@ -37,3 +39,16 @@ A group starts with its zone's bit, and then a header of four bits.
 A predicted pixel's miss is rounded to the nearest whole number of steps, where a step is `2 * tolerance + 1`. The misses of 0, -1, 1, -2, 2… steps have the codes 0, 1, 2, 3, 4… The split has the fewest low bits `k` for which the codes' sum, divided by `2^k`, is under 32. The decoded pixel is the prediction plus those steps, kept within black and white.
 
 A fixed-width pixel is decoded as its top bits, followed by zeros, plus the declared error.
+
+## Guards
+A guard is three numbers, each with its lowest byte first.
+
+| Bytes | Name | What it is |
+|-|-|-|
+| 4 | Number | 0 for an encoder's first slot, and one more for each after it. It goes back to 0 at `2^32 / n * n`, where `n` is `height + delay`. So `number % n` is the slot's place in its frame, and `number / n` tells frames apart. |
+| 4 | State | `32 * waiting + strain`. `waiting` is how many bits the buffer held as the slot's row was about to go in, and `strain` is that of the row's first group. It's 0 in the pause. |
+| 8 | Check | The CRC-64 of the format's description, followed by the payload, the number and the state. |
+
+The description isn't sent. It's seven numbers of four bytes, lowest first: `width`, `height`, `depth`, the mosaic, `slot_bytes`, `buffer_bytes` and `band_lines`. The mosaic is 0 for RGGB, 1 for BGGR, 2 for GRBG and 3 for GBRG.
+
+The CRC is xz's. Its register starts as all ones, takes each byte from its lowest bit, and is inverted at the end. Its polynomial, with the bits reversed, is `0xc96c5795d7870f42`. The CRC of "123456789" is `0x995dc9bbdf1939fa`.

@@ -73,6 +73,9 @@ pub fn Controller.new(format: Format) -> Controller {
   }
 }
 
+// All that one line's controller hands on to the next, as a guarded slot carries it.
+pub fn Controller.state(self) -> u32 { u32(32 * @level + @strain) }
+
 // Whether the bits before `at`, counted from the start of a line's slot, are just those that the
 // cable has taken in the time of so many groups and those that are still in the buffer.
 pub spec fn Controller.accounts_for(self, at: Int, groups: Int) -> Bool {

@@ -5,6 +5,7 @@ import ./bits { BitWriter, agree_before, is_zero_from }
 import ./cable { carries, due_at, frame_start, line_on, shows, slot_start }
 import ./controller { Controller, GroupBits, Plan }
 import ./format { Format, fixed_bits, group_size, zone_bits }
+import ./guard { number_count, seal, seed_of }
 import ./history { History }
 import ./line { Group, Line, Mode, declared_error, describe, has_true_zones, keeps_limits }
 import ./packing { group_reach, layout_of, put_fixed, put_predicted }
@@ -39,11 +40,18 @@ pub type Encoder {
   groups: List<Group>,
   output: List<u8>,  // the last line's slot, then what's waiting in the buffer, and then zeros
   last_row: Int? = none,
+
+  // These are only used in a guarded format.
+  seed: u64,
+  slot_number: u32 = 0,   // of the next slot
+  sealed_slot: List<u8>,  // the last line's payload, with its guard
+
   so_far: ProofOnly<Progress> = proof_only(Progress {}),
 }
   claim @controller.format == @format and @history.format == @format
   claim @groups.size == @format.group_count()
-    and @output.size == @format.payload_window() + group_reach
+    and @output.size == @format.window_bytes() + group_reach
+  claim @sealed_slot.size == if @format.is_guarded() { @format.slot_bytes } else { 0 }
   claim @controller.fractions_so_far == 0
   claim @history.row == 0 or is_zero_from(@output, 8 * @format.payload_bytes + @controller.level)
 
@@ -88,7 +96,9 @@ pub fn Encoder.new(format: Format) -> Encoder {
     controller: Controller.new(format),
     history: History.new(format),
     groups: List.filled(format.group_count(), Group {}),
-    output: List.filled(format.payload_window() + group_reach, 0),
+    output: List.filled(format.window_bytes() + group_reach, 0),
+    seed: seed_of(format),
+    sealed_slot: List.filled(if format.is_guarded() { format.slot_bytes } else { 0 }, 0),
   }
 }
 
@@ -96,11 +106,50 @@ pub fn Encoder.new(format: Format) -> Encoder {
 // last line, the `delay` slots that empty the buffer follow it, and the next line starts a new
 // frame. Its claims are on `send_line`, in link.stet.
 pub fn Encoder.encode(edit self, pixels: [u16]) -> edit [u8] fails BadLine {
-  size = @encode_line(pixels)
-  @output[..size]
+  if not @format.is_guarded() {
+    size = @encode_line(pixels)
+    return @output[..size]
+  }
+
+  @encode_guarded(pixels)
+  if @history.row > 0 { @sealed_slot[..] } else { @output[..@format.window_bytes()] }
 }
 
-// Returns how many bytes of the output are to be sent.
+// Codes a line, and seals its slot apart from the output, where bits are still waiting. After a
+// frame's last line none are, so its slots are sealed in the output itself.
+fn Encoder.encode_guarded(edit self, pixels: [u16]) fails BadLine {
+  require @format.is_guarded()
+
+  state = if @history.row > 0 { @controller.state() } else { 0 }
+  size = @encode_line(pixels)
+  if @history.row > 0 {
+    @sealed_slot[..size].copy_from(@output[..size])
+    seal(edit @sealed_slot, @seed, @slot_number, state)
+    @slot_number += 1
+  } else {
+    seal_last_slots(edit @output, @format, @seed, @slot_number, state)
+    @slot_number = u32((Int(@slot_number) + 1 + @format.delay()) % number_count(@format))
+  }
+}
+
+// Moves the payloads of a frame's last line and its pause apart, and puts a guard after each.
+fn seal_last_slots(edit output: [u8], format: Format, seed: u64, first_number: u32, state: u32) {
+  require format.is_guarded(), format.window_bytes() <= output.size
+
+  for index in reverse 0..1 + format.delay() {
+    start = index * format.slot_bytes
+    output.copy_items(index * format.payload_bytes, start, format.payload_bytes)
+    number = u32(first_number + index)
+    seal(
+      edit output[start..start + format.slot_bytes],
+      seed,
+      number,
+      if index == 0 { state } else { 0 },
+    )
+  }
+}
+
+// Returns how many bytes at the start of the output are to be sent, as the slots' payloads.
 fn Encoder.encode_line(edit self, pixels: [u16]) -> Size fails BadLine {
   claim never panics
   claim terminates
@@ -209,7 +258,7 @@ simd fn encode_groups(
   edit output: [u8],
 ) {
   require controller.format == history.format, groups.size == history.format.group_count()
-  proved require output.size == history.format.payload_window() + group_reach
+  proved require output.size >= history.format.payload_window() + group_reach
   proved require camera.size == history.format.width
   proved require every x, measured in camera { history.pixel(x) == measured }
   proved require controller.fractions_so_far == 0, is_zero_from(output, controller.level)

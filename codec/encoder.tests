@@ -59,3 +59,13 @@ test "the least buffer sends tissue exactly while it's empty, even noise" {
   first = (try encoder.last_line()).groups[0]
   expect first.zone == :tissue and first.mode == :fixed_width and first.max_error == 0
 }
+
+test "slots are numbered through the frames, and from 0 again after the last whole frame" {
+  // A frame has 5 slots, and 2^32 is one more than a multiple of that.
+  format = Format.new(16, 3, 8, 36, 40, band_lines: 2)
+  var encoder = Encoder.new(format), cable = List<u8>()
+  encoder.slot_number = 4_294_967_290
+  for _ in 0..6 { cable.extend(encoder.encode([128; 16])) }
+  numbers = cable.chunks(36).map(slot => slot.load_le32(20))
+  expect numbers == List.filled_by(5, i => u32(4_294_967_290 + i)) + [0, 1, 2, 3, 4]
+}

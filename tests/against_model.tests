@@ -1,13 +1,13 @@
 import ./model
-import ./samples { Picture, Setup, least_buffer }
+import ./samples { GuardedSetup, Picture, Setup, guarded, least_buffer }
 import ../scenes { Scene }
 import ../thinwire { Encoder, Format }
 
 fn expect_same_as_model(format: Format, pictures: [Picture]) {
   var encoder = Encoder.new(format)
-  for picture in pictures {
+  for index, picture in pictures {
     frame = picture.lines(format)
-    expected = model.encode_frame(format, frame)
+    expected = model.encode_frame(format, frame, index)
     var cable = List<u8>()
     for row, pixels in frame {
       cable.extend(encoder.encode(pixels))
@@ -24,8 +24,14 @@ test "the encoder sends what the model does" (setup: Setup, first: Picture, seco
   expect_same_as_model(setup.format(), [first, second])
 }
 
+test "it does in a guarded format" (setup: GuardedSetup, first: Picture, second: Picture) {
+  expect_same_as_model(setup.format(), [first, second])
+}
+
 test "it does for every scene, on slow and fast cables" {
   (depth, slot_bytes) = (each(8, 10, 12), each(16, 41, 150))
   format = Format.new(90, 48, depth, slot_bytes, least_buffer(90, depth, slot_bytes))
-  expect_same_as_model(format, Scene.all.map(scene => Picture.scene(scene)))
+  pictures = Scene.all.map(scene => Picture.scene(scene))
+  expect_same_as_model(format, pictures)
+  expect_same_as_model(guarded(format, band_lines: 10), pictures)
 }

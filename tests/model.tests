@@ -5,17 +5,19 @@ import ../thinwire { Format, Group, Zone }
 
 pub data Coded { cable: List<u8>, lines: List<List<u16>>, groups: List<List<Group>> }
 
-pub fn encode_frame(format: Format, frame: [List<u16>]) -> Coded {
+// `index` counts the frames that the encoder has sent before this one.
+pub fn encode_frame(format: Format, frame: [List<u16>], index: Int) -> Coded {
   var buffer = Deque<Bool>(), cable = List<Bool>()
   var decoded = List<List<Int>>(), groups = List<List<Group>>()
-  var earlier_level = 0
+  var earlier_level = 0, states = List<Int>()
   count = format.width.ceil_div(16)
-  slot_bits = 8 * format.slot_bytes
+  slot_bits = 8 * payload_size(format)
   for y, camera_line in frame {
     var pixels = camera_line.map(pixel => Int(pixel))
     while pixels.size % 16 != 0 { pixels.push(pixels[pixels.size - 2]) }
     decoded.push([])
     groups.push([])
+    states.push(32 * buffer.size + strain_at(format, earlier_level))
 
     for n in 0..count {
       predictions = List.filled_by(16, i => predict(format, decoded, 16 * n + i, y))
@@ -38,15 +40,61 @@ pub fn encode_frame(format: Format, frame: [List<u16>]) -> Coded {
     }
   }
 
-  for _ in 0..format.buffer_bytes.ceil_div(format.slot_bytes) * slot_bits {
+  for _ in 0..format.buffer_bytes.ceil_div(payload_size(format)) * slot_bits {
     cable.push(buffer.pop_front() else false)
   }
 
   expect buffer.size == 0
   bytes = List.filled_by(cable.size / 8, at => number_of(cable[8 * at..8 * at + 8]))
   lines = decoded.map(line => line[..format.width].map(pixel => u16(pixel)))
-  Coded { cable: bytes, lines, groups }
+  if format.band_lines is none { return Coded { cable: bytes, lines, groups } }
+
+  slots = bytes.size / payload_size(format)
+  var guarded = List<u8>()
+  for slot, payload in bytes.chunks(payload_size(format)) {
+    number = (index * slots + slot) % (2.pow(32) / slots * slots)
+    guarded.extend(with_guard(format, payload, number, states.get(slot) else 0))
+  }
+
+  Coded { cable: guarded, lines, groups }
 }
+
+fn payload_size(format: Format) -> Int {
+  if format.band_lines is none { format.slot_bytes } else { format.slot_bytes - 16 }
+}
+
+pub fn with_guard(format: Format, payload: [u8], number: Int, state: Int) -> List<u8> {
+  mosaic = ["rggb", "bggr", "grbg", "gbrg"].find(format.mosaic.name) else panic("it's a mosaic")
+  band = format.band_lines else panic("the format is guarded")
+  description: List<Int> = [
+    format.width,
+    format.height,
+    format.depth,
+    mosaic,
+    format.slot_bytes,
+    format.buffer_bytes,
+    band,
+  ]
+  slot = concat([payload, four_bytes(number), four_bytes(state)])
+  check = crc_of(description.flat_map(field => four_bytes(field)) + slot)
+  concat([slot, check.le_bytes()])
+}
+
+fn four_bytes(number: Int) -> List<u8> { List.filled_by(4, i => u8(number / 256.pow(i) % 256)) }
+
+fn crc_of(bytes: [u8]) -> u64 {
+  var register = u64.max_value()
+  for byte in bytes {
+    register ^= u64(byte)
+    for _ in 0..8 {
+      register = (register >> 1) ^ (if register % 2 == 1 { 0xc96c_5795_d787_0f42 } else { 0 })
+    }
+  }
+
+  ~register
+}
+
+expect crc_of("123456789") == 0x995d_c9bb_df19_39fa
 
 fn predict(format: Format, decoded: [List<Int>], x: Int, y: Int) -> Int {
   band_start = if format.band_lines is some(lines) { y / lines * lines } else { 0 }
@@ -98,15 +146,26 @@ fn code_group(
   }
 }
 
-fn tolerance_at(format: Format, level: Int, zone: Zone) -> Int {
-  var sure_width: Int = format.depth
-  while 5 + 16 * sure_width > 8 * format.slot_bytes / format.width.ceil_div(16) { sure_width -= 1 }
+fn sure_width_of(format: Format) -> Int {
+  var width: Int = format.depth
+  while 5 + 16 * width > 8 * payload_size(format) / format.width.ceil_div(16) { width -= 1 }
+  width
+}
 
+fn ladder_of(format: Format) -> List<Int> {
   var ladder: List<Int> = [0, 1, 2, 3]
   while ladder.size < 30 { ladder.push(2 * ladder[ladder.size - 2]) }
-  ladder.retain(rung => rung <= error_at(format, sure_width))
+  worst_error = error_at(format, sure_width_of(format))
+  ladder.filter(rung => rung <= worst_error)
+}
 
-  strain = level * (ladder.size + 3) / (8 * format.buffer_bytes - (5 + 16 * sure_width) + 1)
+fn strain_at(format: Format, level: Int) -> Int {
+  sure_bits = 5 + 16 * sure_width_of(format)
+  level * (ladder_of(format).size + 3) / (8 * format.buffer_bytes - sure_bits + 1)
+}
+
+fn tolerance_at(format: Format, level: Int, zone: Zone) -> Int {
+  (ladder, strain) = (ladder_of(format), strain_at(format, level))
   ladder[(if zone is :tissue { strain - 3 } else { strain }).clamp(0, ladder.size - 1)]
 }
 

@@ -20,6 +20,18 @@ pub fn Setup.format(self) -> Format {
   Format.new(@width, @height, @depth, slot_bytes, buffer_bytes, @mosaic)
 }
 
+// The same kinds of format, with a guard added to each slot. A band may be taller than the frame.
+pub data GuardedSetup { setup: Setup, half_band: Int where 1 <= it <= 16 }
+
+pub fn GuardedSetup.format(self) -> Format { guarded(@setup.format(), 2 * @half_band) }
+
+pub fn guarded(plain: Format, band_lines: Int) -> Format {
+  (slot_bytes, buffer_bytes) = (plain.slot_bytes + 16, plain.buffer_bytes)
+  Format.new(
+    plain.width, plain.height, plain.depth, slot_bytes, buffer_bytes, plain.mosaic, band_lines,
+  )
+}
+
 // The size that `Format.new` asks for, if it's offered no buffer at all.
 pub fn least_buffer(width: Int, depth: Int, slot_bytes: Int) -> Int {
   _ = Format.new(width, 1, depth, slot_bytes, 0) catch :buffer_too_small(least) { return least }
