@@ -40,3 +40,10 @@ pub fn seal(edit slot: [u8], seed: u64, number: u32, state: u32) {
   slot.store_le32(slot.size - guard_bytes + 4, state)
   slot.store_le64(slot.size - check_bytes, crc.crc64(seed, slot[..slot.size - check_bytes]))
 }
+
+pub fn is_sealed(slot: [u8], seed: u64) -> Bool {
+  require slot.size >= guard_bytes
+
+  end = slot.size - check_bytes
+  slot.load_le64(end) == crc.crc64(seed, slot[..end])
+}
