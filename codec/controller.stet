@@ -76,6 +76,22 @@ pub fn Controller.new(format: Format) -> Controller {
 // All that one line's controller hands on to the next, as a guarded slot carries it.
 pub fn Controller.state(self) -> u32 { u32(32 * @level + @strain) }
 
+// The controller at the start of a line that had this state. It's none if no controller could have.
+pub fn Controller.resume(format: Format, state: u32) -> Controller? {
+  empty = Controller.new(format)
+  (level, strain) = (Int(state) / 32, Int(state) % 32)
+
+  // These are the type's claims on the level and the strain.
+  steps = empty.top_rung + tissue_lag + 1
+  dropped_bits = format.depth - format.sure_width
+  most_level = 8 * format.buffer_bytes - fixed_bits(format.sure_width)
+  if strain >= steps { return none }
+  if level + group_size * min(dropped_bits, steps - 1 - strain) > most_level { return none }
+  if (level - group_size * dropped_bits) * steps >= (strain + 1) * (most_level + 1) { return none }
+
+  Controller { ..empty, level, strain }
+}
+
 // Whether the bits before `at`, counted from the start of a line's slot, are just those that the
 // cable has taken in the time of so many groups and those that are still in the buffer.
 pub spec fn Controller.accounts_for(self, at: Int, groups: Int) -> Bool {

@@ -190,7 +190,7 @@ fn Decoder.decode_line(edit self, last_bytes: [u8]) {
 }
 
 // Fills in the current line. Returns false at a group that's too large or has impossible codes.
-simd fn decode_groups(
+pub simd fn decode_groups(
   edit controller: Controller,
   edit history: History,
   edit groups: [Group],

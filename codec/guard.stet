@@ -47,3 +47,15 @@ pub fn is_sealed(slot: [u8], seed: u64) -> Bool {
   end = slot.size - check_bytes
   slot.load_le64(end) == crc.crc64(seed, slot[..end])
 }
+
+pub fn number_of(slot: [u8]) -> u32 {
+  require slot.size >= guard_bytes
+
+  slot.load_le32(slot.size - guard_bytes)
+}
+
+pub fn state_of(slot: [u8]) -> u32 {
+  require slot.size >= guard_bytes
+
+  slot.load_le32(slot.size - guard_bytes + 4)
+}

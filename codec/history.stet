@@ -242,6 +242,14 @@ pub fn History.finish_line(edit self) {
   @band_row = if @row == 0 or @band_row + 1 == @format.band_height() { 0 } else { @band_row + 1 }
 }
 
+// Skips to the first line of a band.
+pub fn History.start_band(edit self, row: Int) {
+  require 0 <= row < @format.height
+  claim @format == old @format and @row == row and @lines_above() == Above {}
+
+  (@row, @band_row) = (row, 0)
+}
+
 // The line that was finished last.
 pub fn History.last_line(self) -> [u16] { @above[margin..margin + @format.width] }
 

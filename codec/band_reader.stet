@@ -1,0 +1,75 @@
+// Decodes lines from a guarded cable's sealed slots.
+//
+// It reads a run of slots, which starts with a band's first and goes on while their numbers follow
+// one another, as far as the end of the frame. So each line depends only on slots of its own run.
+
+import ./controller { Controller }
+import ./decoder { decode_groups }
+import ./format { Format }
+import ./guard { frame_slots, number_of, state_of }
+import ./history { History }
+import ./line { Group, Line }
+import ./packing { group_reach }
+
+pub type BandReader {
+  pub readonly format: Format,
+  controller: Controller,
+  history: History,
+  groups: List<Group>,
+  window: List<u8>,  // the payloads, from that of the slot that was sent as the next line went in
+  filled: Size = 0,  // how much of the window has arrived
+  next_number: Int? = none,  // of the slot that would carry on the run, if there is one
+}
+
+pub fn BandReader.new(format: Format) -> BandReader {
+  BandReader {
+    format,
+    controller: Controller.new(format),
+    history: History.new(format),
+    groups: List.filled(format.group_count(), Group {}),
+    window: List.filled(format.payload_window() + group_reach, 0),
+  }
+}
+
+pub fn BandReader.end_run(edit self) { @next_number = none }
+
+// Takes a sealed slot, and returns whether that gave a line. It's the one `delay` before the
+// slot's.
+pub fn BandReader.add(edit self, slot: [u8]) -> Bool {
+  require @format.is_guarded(), slot.size == @format.slot_bytes
+
+  number = Int(number_of(slot))
+  if @next_number != number and not @start_run(number, state_of(slot)) { return false }
+
+  size = @format.payload_bytes
+  @window[@filled..@filled + size].copy_from(slot[..size])
+  @next_number = number + 1
+  if @filled + size < @format.payload_window() {
+    @filled += size
+    return false
+  }
+
+  is_decoded = decode_groups(edit @controller, edit @history, edit @groups, @window)
+  @history.finish_line()
+  @window.copy_items(size, 0, @filled)
+  if not is_decoded or @history.row == 0 { @end_run() }
+  is_decoded
+}
+
+// The line that `add` just gave.
+pub fn BandReader.last_line(self) -> Line {
+  row = (@history.row + @format.height - 1) % @format.height
+  Line { row, pixels: @history.last_line(), groups: @groups }
+}
+
+// Ends any run, and starts another if the slot is a band's first.
+fn BandReader.start_run(edit self, number: Size, state: u32) -> Bool {
+  @end_run()
+  row = number % frame_slots(@format)
+  if row >= @format.height or row % @format.band_height() != 0 { return false }
+
+  @controller = Controller.resume(@format, state) else return false
+  @history.start_band(row)
+  @filled = 0
+  true
+}
