@@ -52,3 +52,20 @@ A guard is three numbers, each with its lowest byte first.
 The description isn't sent. It's seven numbers of four bytes, lowest first: `width`, `height`, `depth`, the mosaic, `slot_bytes`, `buffer_bytes` and `band_lines`. The mosaic is 0 for RGGB, 1 for BGGR, 2 for GRBG and 3 for GBRG.
 
 The CRC is xz's. Its register starts as all ones, takes each byte from its lowest bit, and is inverted at the end. Its polynomial, with the bits reversed, is `0xc96c5795d7870f42`. The CRC of "123456789" is `0x995dc9bbdf1939fa`.
+
+## Decoding a guarded cable
+A slot is *sealed* if its check is right.
+
+**Finding slots.** After a slot, or at the very start, the decoder takes `slot_bytes` more. If they're sealed, it has *found* a slot. Otherwise it has *missed* one, and from then on it tests the last `slot_bytes` after every byte, until they're sealed. Each `slot_bytes` that pass meanwhile are another miss.
+
+**Reading lines.** A *run* starts at a slot that's found, and whose place is the first row of a band. That row's first bit is `waiting` bits into the slot's payload, and its first group has the state's strain. The run goes on while each slot is found and has the next number, to the end of the frame. Row `r` is decoded if the slots from its band's first to `r + delay` are in one run. All other rows are lost.
+
+No encoder sends a state whose buffer has no room for the groups that its strain allows, a group that's larger than at the wanted width, or a code for a miss that no pixel could have. Such a state starts no run, and such a group ends one.
+
+**Handing lines over.** Row `r` comes out with the last byte of slot `r + delay`. The decoder keeps the number of the slot that's *due*, which is 0 at first. A miss counts as that slot. When it finds a slot, the first of these applies:
+1. It's the one that's due, and its row comes out, if it has one.
+2. It's behind that, but not behind the last that was found, and the first row of the next band to start, at this slot or after it, hasn't come out. Then bytes were added, so nothing comes out, and the same slot stays due.
+3. It's further on in the same frame. The rows before its own come out as lost, and then its own.
+4. Otherwise, if some of a frame's rows are out, the rest come out as lost. So do those before its own, from row 0, and then comes its own.
+
+Until it first finds a slot, the decoder doesn't know which frame it's in. It takes that slot for the last one that it missed at the same place in a frame, or if there's none, for a later one of the first frame.

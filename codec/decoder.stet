@@ -4,6 +4,7 @@ import ./bits { bits_at }
 import ./cable { are_due, due_at, line_on, shows }
 import ./controller { Controller, GroupBits, Plan }
 import ./format { Format, fixed_bits, group_size, zone_bits }
+import ./guarded { GuardedDecoder }
 import ./history { History }
 import ./line { Group, Line, Mode, describe, keeps_limits }
 import ./packing { group_reach, is_fixed_at, read_fixed, read_predicted }
@@ -13,7 +14,7 @@ import ./unguarded { UnguardedDecoder }
 import ./zone { decoded_zone }
 
 // Each line that was sent arrives as one of these. A line is only lost if the bytes were damaged on
-// the way, and then so is the rest of its frame.
+// the way, and then so is the rest of its band. An unguarded frame is all one band.
 pub type Received = decoded(Line) | lost(row: Int)
 
 // Whether the caller is given the line that the cable has, or is told that it's lost.
@@ -25,22 +26,42 @@ pub spec fn Received.is_line_on(self, bytes: [u8], format: Format, number: Int) 
   }
 }
 
-pub type Decoder { pub readonly format: Format, unguarded: UnguardedDecoder }
-  claim @unguarded.format == @format
+type Kind = unguarded(UnguardedDecoder) | guarded(GuardedDecoder)
 
-pub spec fn Decoder.bytes_given(self) -> [u8] { @unguarded.bytes_given() }
-pub spec fn Decoder.lines_out(self) -> Int { @unguarded.lines_out() }
+pub type Decoder { pub readonly format: Format, kind: Kind }
+  claim match @kind {
+    :unguarded(inner) => inner.format == @format and not @format.is_guarded()
+    :guarded(inner) => inner.format == @format and @format.is_guarded()
+  }
+
+pub spec fn Decoder.bytes_given(self) -> [u8] {
+  match @kind {
+    :unguarded(inner) => inner.bytes_given()
+    :guarded(_) => []
+  }
+}
+
+pub spec fn Decoder.lines_out(self) -> Int {
+  match @kind {
+    :unguarded(inner) => inner.lines_out()
+    :guarded(_) => 0
+  }
+}
 
 pub fn Decoder.new(format: Format) -> Decoder {
   claim never panics
   claim result.format == format and result.bytes_given() == [] and result.lines_out() == 0
   claim result.bytes_to_next_line() == (1 + format.delay()) * format.slot_bytes
 
-  Decoder { format, unguarded: UnguardedDecoder.new(format) }
+  if format.is_guarded() {
+    return Decoder { format, kind: :guarded(GuardedDecoder.new(format)) }
+  }
+
+  Decoder { format, kind: :unguarded(UnguardedDecoder.new(format)) }
 }
 
 // Takes the cable's next bytes, in pieces of any size, and calls `receive` for each line that they
-// complete. The first byte that a decoder is given has to be the first of a frame.
+// complete. Unless the format is guarded, the first byte of all has to be the first of a frame.
 pub fn Decoder.decode(edit self, bytes: [u8], receive: fn(Received)) {
   spec all = (old self).bytes_given() + bytes
 
@@ -54,14 +75,23 @@ pub fn Decoder.decode(edit self, bytes: [u8], receive: fn(Received)) {
     due_at(old @format, number) <= all.size and received.is_line_on(all, old @format, number)
   } except [receive]
 
-  @unguarded.decode(bytes, receive)
+  match edit @kind {
+    :unguarded(inner) => inner.decode(bytes, receive)
+    :guarded(inner) => inner.decode(bytes, receive)
+  }
 }
 
 // Always call `receive` through this. A claim can name its calls, but not those of a parameter.
 pub fn hand_over(received: Received, receive: fn(Received)) { receive(received) }
 
-// How many more bytes have to arrive before the next line comes out.
-pub fn Decoder.bytes_to_next_line(self) -> Int { @unguarded.bytes_to_next_line() }
+// How many more bytes have to arrive before the next line comes out. Just after bytes were dropped
+// from a guarded cable or added to it, the line may come sooner or later than that.
+pub fn Decoder.bytes_to_next_line(self) -> Int {
+  match @kind {
+    :unguarded(inner) => inner.bytes_to_next_line()
+    :guarded(inner) => inner.bytes_to_next_line()
+  }
+}
 
 // Fills in the current line. Returns false at a group that's too large or has impossible codes.
 pub simd fn decode_groups(

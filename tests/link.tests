@@ -1,7 +1,7 @@
 // The rules in NOTES.md, checked from the camera to the far end of the cable.
 
 import sim
-import ./samples { Picture, Setup, least_buffer }
+import ./samples { GuardedSetup, Picture, Setup, guarded, least_buffer }
 import ../scenes { Scene }
 import ../thinwire { Decoder, Encoder, Format, Group, Height, Received, Width }
 
@@ -85,23 +85,43 @@ test "the rules hold for any format and pictures" (
   expect_rules(setup.format(), [a, b], 1 + Int(piece))
 }
 
+test "they hold for any guarded format too" (
+  setup: GuardedSetup,
+  a: Picture,
+  b: Picture,
+  piece: u8,
+) {
+  expect_rules(setup.format(), [a, b], 1 + Int(piece))
+}
+
+test "they hold for every scene on the README's cable, with bands of 16" {
+  format = Format.new(400, 400, 10, 200, 400, band_lines: 16)
+  expect_rules(format, [:scene(each(Scene.all))], 4096)
+}
+
 test "they hold for every scene on the slowest cable, with the smallest buffer" {
   (width, depth) = (each(2, 16, 17, 100), each(8, 12))
   slot_bytes = each(19, (21 * width.ceil_div(16)).ceil_div(8))
 
   // The frame is tall enough for noise to fill the buffer.
   format = Format.new(width, 150, depth, slot_bytes, least_buffer(width, depth, slot_bytes))
-  expect_rules(format, Scene.all.map(scene => Picture.scene(scene)), each(1, 1000))
+  (pictures, piece_size) = (Scene.all.map(scene => Picture.scene(scene)), each(1, 1000))
+  expect_rules(format, pictures, piece_size)
+  expect_rules(guarded(format, band_lines: 4), pictures, piece_size)
 }
 
 test "a line comes out with the last byte of the slot that's `delay` after its own" (setup: Setup) {
-  format = setup.format()
+  plain = setup.format()
+  format = if each(false, true) { guarded(plain, band_lines: 6) } else { plain }
   var decoder = Decoder.new(format), times = List<Int>()
   for i, byte in film(format, [:scene(:noise), :scene(:chart)]).cable {
+    (foretold, count) = (decoder.bytes_to_next_line(), times.size)
     decoder.decode([byte], _ => times.push(i + 1))
+    expect (times.size > count) == (foretold == 1)
+    expect times.size > count or decoder.bytes_to_next_line() == foretold - 1
   }
 
-  delay = format.buffer_bytes.ceil_div(format.slot_bytes)
+  delay = plain.buffer_bytes.ceil_div(plain.slot_bytes)
   expect times == List.filled_by(2 * format.height, i => {
     frame_start = i / format.height * (format.height + delay)
     (frame_start + i % format.height + delay + 1) * format.slot_bytes
@@ -112,7 +132,7 @@ test "writing over the bytes that were returned, or a bad line, changes no later
   setup: Setup,
   picture: Picture,
 ) {
-  format = setup.format()
+  format = if each(false, true) { guarded(setup.format(), band_lines: 6) } else { setup.format() }
   video = film(format, [picture, :scene(:noise)])
   var encoder = Encoder.new(format), cable = List<u8>()
   for pixels in video.camera {
@@ -197,6 +217,37 @@ test "each end holds three lines and the buffer, however tall the picture is" (
   limit = 7 * width + format.buffer_bytes + 2 * slot_bytes + 256
   expect 6 * width <= sim.bytes_allocated(() => { _ = Encoder.new(format) }) <= limit
   expect 6 * width <= sim.bytes_allocated(() => { _ = Decoder.new(format) }) <= limit
+}
+
+test "with guards, each end holds a few more slots" (
+  width: Width,
+  height: Height,
+  extra_slot_bytes: u16,
+  extra_buffer_bytes: u16,
+) {
+  payload_bytes = 3 * width.ceil_div(16) + Int(extra_slot_bytes)
+  buffer_bytes = least_buffer(width, 12, payload_bytes) + extra_buffer_bytes
+  format = guarded(Format.new(width, height, 12, payload_bytes, buffer_bytes), band_lines: 16)
+  encoder_limit = 7 * width + (format.delay() + 2) * format.slot_bytes + 256
+  decoder_limit = 7 * width + buffer_bytes + 4 * format.slot_bytes + 256
+  expect 6 * width <= sim.bytes_allocated(() => { _ = Encoder.new(format) }) <= encoder_limit
+  expect 6 * width <= sim.bytes_allocated(() => { _ = Decoder.new(format) }) <= decoder_limit
+}
+
+test "a small guarded picture of noise is all decoded" {
+  format = Format.new(17, 5, 8, 40, 400, band_lines: 2)
+  expect_rules(format, [:scene(:noise), :scene(:noise), :scene(:noise)], 7)
+}
+
+test "the rules hold at the limits of a guarded format" {
+  set_time_limit(120s)
+  (plain, band_lines) = each(
+    (Format.new(65_536, 3, 12, 10_752, 20_000), 2),
+    (Format.new(2, 65_536, 12, 3, 384), 65_536),
+    (Format.new(40, 2, 12, 1 << 24, 1 << 24), 2),
+    (Format.new(40, 4, 12, 8, 1 << 24), 2),
+  )
+  expect_rules(guarded(plain, band_lines), [:scene(:noise)], 1 << 20)
 }
 
 test "the rules hold at the limits of a format" {
