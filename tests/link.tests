@@ -6,20 +6,23 @@ import ../scenes { Scene }
 import ../thinwire { Decoder, Encoder, Format, Group, Height, Received, Width }
 
 // A line that's kept. A lost one has no pixels or groups.
-data Kept { row: Int, pixels: List<u16> = [], groups: List<Group> = [] }
+pub data Kept { row: Int, pixels: List<u16> = [], groups: List<Group> = [] }
 
-fn keep(received: Received) -> Kept {
+pub fn keep(received: Received) -> Kept {
   match received {
     :decoded(line) => Kept { row: line.row, pixels: copy line.pixels, groups: copy line.groups }
     :lost(row) => Kept { row }
   }
 }
 
-data Video { camera: List<List<u16>>, cable: List<u8>, promised: List<Kept> }
+pub data Video { camera: List<List<u16>>, cable: List<u8>, promised: List<Kept> }
 
-fn film(format: Format, pictures: [Picture]) -> Video {
+pub fn film(format: Format, pictures: [Picture]) -> Video {
+  film_lines(format, pictures.flat_map(picture => picture.lines(format)))
+}
+
+pub fn film_lines(format: Format, take camera: List<List<u16>>) -> Video {
   var encoder = Encoder.new(format), cable = List<u8>(), promised = List<Kept>()
-  camera = pictures.flat_map(picture => picture.lines(format))
   for i, pixels in camera {
     bytes = encoder.encode(pixels)
     slots = if (i + 1) % format.height == 0 { 1 + format.delay() } else { 1 }
@@ -31,7 +34,7 @@ fn film(format: Format, pictures: [Picture]) -> Video {
   Video { camera, cable, promised }
 }
 
-fn decode_all(format: Format, cable: [u8], piece_size: Int) -> List<Kept> {
+pub fn decode_all(format: Format, cable: [u8], piece_size: Int) -> List<Kept> {
   var decoder = Decoder.new(format), lines = List<Kept>()
   for piece in cable.chunks(piece_size) {
     decoder.decode(piece, received => lines.push(keep(received)))

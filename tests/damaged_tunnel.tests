@@ -1,0 +1,110 @@
+// Three frames of the tunnel on the README's cable, with bands of 16, and damage at known places.
+
+import random
+import ./link { Kept, Video, decode_all, film_lines, keep }
+import ../scenes { Scene }
+import ../thinwire { Decoder, Format, Mosaic }
+
+fn cable_format(buffer_bytes: Int = 400, mosaic: Mosaic = :rggb, band_lines: Int? = 16) -> Format {
+  Format.new(400, 400, 10, 200, buffer_bytes, mosaic, band_lines)
+}
+
+fn tunnel(format: Format = cable_format()) -> Video {
+  film_lines(format, List.filled_by(1200, i => Scene.tunnel.line(format, i % 400, i / 400)))
+}
+
+// Expects all 1,200 lines, each as it was sent or else lost, and returns the numbers of those lost.
+fn lost_of(lines: [Kept], video: Video) -> List<Int> {
+  expect lines.size == 1200
+  for i, line in lines {
+    expect line == video.promised[i] or line == Kept { row: i % 400 }
+  }
+
+  numbers(0, 1199).filter(i => lines[i].pixels.is_empty())
+}
+
+fn numbers(first: Int, last: Int) -> List<Int> { List.filled_by(last - first + 1, i => first + i) }
+
+test "any flipped bit of a slot loses the rows that need it, and every line is on time" {
+  set_time_limit(120s)
+  (slot, first_lost, last_lost) = each((100, 97, 111), (96, 93, 111), (402, 399, 399), (0, 0, 15))
+  video = tunnel()
+  var before = Decoder.new(cable_format())
+  before.decode(video.cable[..200 * slot], _ => {})
+  for bit in 0..1600 {
+    var damaged = copy video.cable[200 * slot..200 * (slot + 1)], decoder = copy before
+    damaged[bit / 8] ^= u8(1) << (bit % 8)
+
+    // Each is followed into the next band, and one in a hundred to the end of the video.
+    for index in slot..if bit % 100 == 99 { 3 * 403 } else { slot + 22 } {
+      bytes = if index == slot { damaged[..] } else { video.cable[200 * index..200 * (index + 1)] }
+      var lines = List<Kept>()
+      decoder.decode(bytes[..199], _ => panic("a line came before its slot's last byte"))
+      decoder.decode(bytes[199..], received => lines.push(keep(received)))
+      (frame, row) = (index / 403, index % 403 - 3)
+      if row < 0 {
+        expect lines == []
+      } else if frame == 0 and first_lost <= row <= last_lost {
+        expect lines == [Kept { row }]
+      } else {
+        expect lines == [video.promised[400 * frame + row]]
+      }
+    }
+  }
+}
+
+test "a short break loses as much as a flipped bit, however the bytes are cut up" {
+  video = tunnel()
+  (dropped, added) = each((1, 0), (0, 1), (120, 0))
+  cable =
+    concat([video.cable[..20_050], List.filled(added, u8(0x55)), video.cable[20_050 + dropped..]])
+  for piece_size in [1, 7, cable.size] {
+    expect lost_of(decode_all(cable_format(), cable, piece_size), video) == numbers(97, 111)
+  }
+}
+
+test "a decoder that joins in the middle of a frame has the picture from the next band" {
+  video = tunnel()
+  expect lost_of(decode_all(cable_format(), video.cable[30_001..], 999), video) == numbers(0, 159)
+}
+
+test "if exactly one frame is dropped, the two halves aren't taken for one frame" {
+  video = tunnel()
+  cable = concat([video.cable[..20_000], video.cable[20_000 + 403 * 200..]])
+  expect lost_of(decode_all(cable_format(), cable, 999), video) == numbers(97, 400 + 111)
+}
+
+test "a decoder with another format decodes nothing" {
+  (near, far) = each(
+    (cable_format(), cable_format(mosaic: :bggr)),
+    (cable_format(), cable_format(buffer_bytes: 401)),
+    (cable_format(), cable_format(band_lines: 32)),
+    (cable_format(), Format.new(399, 400, 10, 200, 400, band_lines: 16)),
+    (cable_format(), Format.new(400, 401, 10, 200, 400, band_lines: 16)),
+    (cable_format(), Format.new(400, 400, 11, 200, 400, band_lines: 16)),
+    (cable_format(), Format.new(400, 400, 10, 199, 400, band_lines: 16)),
+    (cable_format(), Format.new(400, 400, 10, 400, 400, band_lines: 16)),
+    (cable_format(band_lines: 400), cable_format(band_lines: 402)),
+    (cable_format(band_lines: none), cable_format()),
+  )
+  lines = decode_all(far, tunnel(near).cable, 999)
+  expect not lines.is_empty() and lines.all(line => line.pixels.is_empty())
+}
+
+test "after a second of random bytes, the video is decoded from its first line" {
+  video = tunnel()
+  var rng = random.new(7)
+  noise = List.filled_by(2_500_001, _ => u8(rng.below(256)))
+  lines = decode_all(cable_format(), noise + video.cable, 4096)
+  before = lines.size - 1200
+  expect lines[..before] == List.filled_by(before, i => Kept { row: i % 400 }) and before % 400 == 0
+  expect lines[before..] == video.promised
+}
+
+test "a camera that starts again is followed, and the frame that it cut short is ended" {
+  video = tunnel()
+  lines = decode_all(cable_format(), concat([video.cable[..20_077], video.cable]), 999)
+  expect lines[..97] == video.promised[..97]
+  expect lines[97..400] == numbers(97, 399).map(row => Kept { row })
+  expect lines[400..] == video.promised
+}
