@@ -42,4 +42,8 @@ fn time(scene: Scene, format: Format) {
 fn main() {
   format = Format.new(400, 400, depth: 10, slot_bytes: 200, buffer_bytes: 400)
   for scene in Scene.all { time(scene, format) }
+
+  Console.print("\nWith bands of 16:")
+  guarded = Format.new(400, 400, depth: 10, slot_bytes: 200, buffer_bytes: 400, band_lines: 16)
+  for scene in Scene.all { time(scene, guarded) }
 }

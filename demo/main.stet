@@ -13,6 +13,7 @@ data Options {
   depth: Int = 10,      // bits in a pixel
   slot: Int = 200,      // bytes that the cable carries in a line time
   buffer: Int = 400,    // bytes that the buffer holds
+  band: Int?,           // lines in a band, which guards the cable
   pictures: cli.File?,  // a folder to draw each scene in, as SCENE.ppm
 }
 
@@ -101,7 +102,12 @@ fn report(format: Format, folder: Path?) {
 fn main() -> u8 {
   options = cli.read<Options>("demo") catch e { return cli.report(e) }
   format = Format.new(
-    options.width, options.height, options.depth, options.slot, options.buffer,
+    options.width,
+    options.height,
+    options.depth,
+    options.slot,
+    options.buffer,
+    band_lines: options.band,
   ) catch e {
     return cli.report(cli.invalid("demo", "{e}"))
   }

@@ -27,3 +27,37 @@ test "the least buffer gives nearly as good a tunnel as a large one" {
   expect Zone.all.map(zone => tally.mean_error(zone)).join(" ") == means
   expect (100.0 * F64(tally.fixed_groups) / F64(400 * 25)).to_fixed(1) == fixed_percent
 }
+
+// The mean and the most, with a bit flipped in each slot of the tunnel in turn.
+fn lines_lost_to_a_flip(format: Format) -> (Text, Int) {
+  var encoder = Encoder.new(format), cable = List<u8>(), losses = List<Int>()
+  for row in 0..format.height { cable.extend(encoder.encode(Scene.tunnel.line(format, row))) }
+  for at in 0..cable.size by format.slot_bytes {
+    var decoder = Decoder.new(format), lost = 0
+    cable[at] ^= 1
+    decoder.decode(cable, received => if received is :lost(_) { lost += 1 })
+    cable[at] ^= 1
+    losses.push(lost)
+  }
+
+  ((F64(losses.sum()) / F64(losses.size)).to_fixed(1), losses.max() else panic("there are slots"))
+}
+
+// README.md has this table.
+test "a smaller band loses fewer lines to a flipped bit, and has more error" {
+  set_time_limit(120s)
+  (band_lines, error, mean_lost, most_lost) = each(
+    (2, "2.68", "4.5", 5),
+    (4, "1.66", "5.5", 7),
+    (8, "1.27", "7.4", 11),
+    (16, "1.09", "11.4", 19),
+    (32, "1.01", "19.0", 35),
+    (64, "0.97", "34.3", 67),
+    (400, "0.92", "202.0", 400),
+  )
+  format = Format.new(400, 400, 10, 200, 400, band_lines: band_lines)
+  tally = send(:tunnel, format, _ => {})
+  tissue = Int(Zone.tissue)
+  expect (F64(tally.errors[tissue]) / F64(tally.pixels[tissue])).to_fixed(2) == error
+  expect lines_lost_to_a_flip(format) == (mean_lost, most_lost)
+}

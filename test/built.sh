@@ -11,10 +11,12 @@ stet build demo/main.stet -o "$folder/demo"
 sed -n '/^    scene  /,/^$/s/^    //p' README.md > "$folder/expected"
 sed -n '/^scene  /,$p' "$folder/report" | diff "$folder/expected" -
 
-# Every line of the five scenes comes out, at the limits of a format.
+# Every line of the five scenes comes out, at the limits of a format, with and without guards.
 expect_all_lines() {
-  "$folder/demo" --depth 12 --width "$1" --height "$2" --slot "$3" --buffer "$4" > "$folder/report"
-  test "$(grep -cE "^[a-z]+ +$2 " "$folder/report")" = 5
+  for cable in "--slot $3" "--slot $(($3 + 16)) --band 2" "--slot $(($3 + 16)) --band 65536"; do
+    "$folder/demo" --depth 12 --width "$1" --height "$2" --buffer "$4" $cable > "$folder/report"
+    test "$(grep -cE "^[a-z]+ +$2 " "$folder/report")" = 5
+  done
 }
 
 expect_all_lines 65536 8 10752 20000
