@@ -84,7 +84,7 @@ pub fn no_line_is_refused(edit encoder: Encoder, pixels: [u16]) -> Bool {
   claim never panics
   claim succeeds and result
 
-  encoder.encode(pixels).size % encoder.format.payload_bytes == 0
+  encoder.encode(pixels).size % encoder.format.slot_bytes == 0
 }
 
 // Coding can't panic, loop forever or allocate, whether the line is taken or refused.

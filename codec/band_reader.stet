@@ -17,11 +17,21 @@ pub type BandReader {
   history: History,
   groups: List<Group>,
   window: List<u8>,  // the payloads, from that of the slot that was sent as the next line went in
-  filled: Size = 0,  // how much of the window has arrived
+  waiting: Size = 0,  // how many payloads it has
   next_number: Int? = none,  // of the slot that would carry on the run, if there is one
-}
+} where waiting <= format.delay()
+  claim @controller.format == @format and @history.format == @format
+  claim @groups.size == @format.group_count()
+    and @window.size == @format.payload_window() + group_reach
+  claim if @next_number is some(number) {
+    0 <= number
+      and number % frame_slots(@format) == @history.row + @waiting
+      and @controller.fractions_so_far == 0
+  }
 
 pub fn BandReader.new(format: Format) -> BandReader {
+  claim result.format == format
+
   BandReader {
     format,
     controller: Controller.new(format),
@@ -37,22 +47,32 @@ pub fn BandReader.end_run(edit self) { @next_number = none }
 // slot's.
 pub fn BandReader.add(edit self, slot: [u8]) -> Bool {
   require @format.is_guarded(), slot.size == @format.slot_bytes
+  claim @format == old @format
+  claim if result {
+    @last_line().row == number_of(slot) % frame_slots(@format) - @format.delay()
+  }
 
   number = Int(number_of(slot))
   if @next_number != number and not @start_run(number, state_of(slot)) { return false }
 
+  spec row = @history.row
+  prove number % frame_slots(@format) == row + @waiting
+  proof guard.next_place(@format, number)
   size = @format.payload_bytes
-  @window[@filled..@filled + size].copy_from(slot[..size])
+  filled = @waiting * size
+  @window[filled..filled + size].copy_from(slot[..size])
   @next_number = number + 1
-  if @filled + size < @format.payload_window() {
-    @filled += size
+  if @waiting < @format.delay() {
+    @waiting += 1
     return false
   }
 
   is_decoded = decode_groups(edit @controller, edit @history, edit @groups, @window)
   @history.finish_line()
-  @window.copy_items(size, 0, @filled)
-  if not is_decoded or @history.row == 0 { @end_run() }
+  prove @history.row == if row + 1 < @format.height { row + 1 } else { 0 }
+  prove (@history.row + @format.height - 1) % @format.height == row
+  @window.copy_items(size, 0, filled)
+  if not is_decoded or @history.row == 0 { @next_number = none }
   is_decoded
 }
 
@@ -70,6 +90,6 @@ fn BandReader.start_run(edit self, number: Size, state: u32) -> Bool {
 
   @controller = Controller.resume(@format, state) else return false
   @history.start_band(row)
-  @filled = 0
+  @waiting = 0
   true
 }

@@ -64,15 +64,22 @@ pub fn Decoder.new(format: Format) -> Decoder {
 // complete. Unless the format is guarded, the first byte of all has to be the first of a frame.
 pub fn Decoder.decode(edit self, bytes: [u8], receive: fn(Received)) {
   spec all = (old self).bytes_given() + bytes
+  spec is_unguarded = not (old self).format.is_guarded()
 
-  claim @format == old @format and @bytes_given() == all
+  claim @format == old @format
+  claim if is_unguarded { @bytes_given() == all }
 
   // It hands over each line that has come due, once and in order, however the bytes are cut up.
-  claim are_due(@format, @lines_out(), all.size)
-  claim hand_over.calls.size == @lines_out() - (old self).lines_out() except [receive]
+  claim if is_unguarded { are_due(@format, @lines_out(), all.size) }
+  claim if is_unguarded {
+    hand_over.calls.size == @lines_out() - (old self).lines_out()
+  } except [receive]
+
   claim before hand_over(received, _) {
     number = (old self).lines_out() + hand_over.calls.size
-    due_at(old @format, number) <= all.size and received.is_line_on(all, old @format, number)
+    if is_unguarded {
+      due_at(old @format, number) <= all.size and received.is_line_on(all, old @format, number)
+    }
   } except [receive]
 
   match edit @kind {

@@ -5,7 +5,7 @@ import ./bits { BitWriter, agree_before, is_zero_from }
 import ./cable { carries, due_at, frame_start, line_on, shows, slot_start }
 import ./controller { Controller, GroupBits, Plan }
 import ./format { Format, fixed_bits, group_size, zone_bits }
-import ./guard { number_count, seal, seed_of }
+import ./guard { frame_slots, number_count, seal_all, seed_of }
 import ./history { History }
 import ./line { Group, Line, Mode, declared_error, describe, has_true_zones, keeps_limits }
 import ./packing { group_reach, layout_of, put_fixed, put_predicted }
@@ -53,6 +53,8 @@ pub type Encoder {
     and @output.size == @format.window_bytes() + group_reach
   claim @sealed_slot.size == if @format.is_guarded() { @format.slot_bytes } else { 0 }
   claim @controller.fractions_so_far == 0
+  claim @slot_number < number_count(@format)
+  claim not @format.is_guarded() or @slot_number % frame_slots(@format) == @history.row
   claim @history.row == 0 or is_zero_from(@output, 8 * @format.payload_bytes + @controller.level)
 
   // Its bytes read as the lines that it has coded.
@@ -106,50 +108,11 @@ pub fn Encoder.new(format: Format) -> Encoder {
 // last line, the `delay` slots that empty the buffer follow it, and the next line starts a new
 // frame. Its claims are on `send_line`, in link.stet.
 pub fn Encoder.encode(edit self, pixels: [u16]) -> edit [u8] fails BadLine {
-  if not @format.is_guarded() {
-    size = @encode_line(pixels)
-    return @output[..size]
-  }
-
-  @encode_guarded(pixels)
-  if @history.row > 0 { @sealed_slot[..] } else { @output[..@format.window_bytes()] }
-}
-
-// Codes a line, and seals its slot apart from the output, where bits are still waiting. After a
-// frame's last line none are, so its slots are sealed in the output itself.
-fn Encoder.encode_guarded(edit self, pixels: [u16]) fails BadLine {
-  require @format.is_guarded()
-
-  state = if @history.row > 0 { @controller.state() } else { 0 }
   size = @encode_line(pixels)
-  if @history.row > 0 {
-    @sealed_slot[..size].copy_from(@output[..size])
-    seal(edit @sealed_slot, @seed, @slot_number, state)
-    @slot_number += 1
-  } else {
-    seal_last_slots(edit @output, @format, @seed, @slot_number, state)
-    @slot_number = u32((Int(@slot_number) + 1 + @format.delay()) % number_count(@format))
-  }
+  if @format.is_guarded() and @history.row > 0 { @sealed_slot[..size] } else { @output[..size] }
 }
 
-// Moves the payloads of a frame's last line and its pause apart, and puts a guard after each.
-fn seal_last_slots(edit output: [u8], format: Format, seed: u64, first_number: u32, state: u32) {
-  require format.is_guarded(), format.window_bytes() <= output.size
-
-  for index in reverse 0..1 + format.delay() {
-    start = index * format.slot_bytes
-    output.copy_items(index * format.payload_bytes, start, format.payload_bytes)
-    number = u32(first_number + index)
-    seal(
-      edit output[start..start + format.slot_bytes],
-      seed,
-      number,
-      if index == 0 { state } else { 0 },
-    )
-  }
-}
-
-// Returns how many bytes at the start of the output are to be sent, as the slots' payloads.
+// Returns how many bytes are to be sent.
 fn Encoder.encode_line(edit self, pixels: [u16]) -> Size fails BadLine {
   claim never panics
   claim terminates
@@ -176,7 +139,7 @@ fn Encoder.encode_line(edit self, pixels: [u16]) -> Size fails BadLine {
   // The cable runs at its fixed rate.
   claim if succeeds {
     result
-      == @format.payload_bytes
+      == @format.slot_bytes
         * if old @history.row + 1 < @format.height { 1 } else { 1 + @format.delay() }
   }
 
@@ -192,7 +155,9 @@ fn Encoder.encode_line(edit self, pixels: [u16]) -> Size fails BadLine {
       and shows(line, @lines_coded()[number], @format, number)
   }
 
-  claim if succeeds { @bytes_sent() == (old self).bytes_sent() + @output[..result] }
+  claim if succeeds and not @format.is_guarded() {
+    @bytes_sent() == (old self).bytes_sent() + @output[..result]
+  }
 
   if pixels.size != @format.width { fail :wrong_width(pixels.size) }
   if first_above(pixels, @format.white()) is some(x) { fail :too_bright(x) }
@@ -207,6 +172,7 @@ fn Encoder.encode_line(edit self, pixels: [u16]) -> Size fails BadLine {
     bit_at(@output, at) == bit_at(@so_far.bytes, 8 * sent + at)
   }
 
+  state = @controller.state()
   encode_groups(pixels, edit @controller, edit @history, edit @groups, edit @output)
   spec line = LineRead {
     controller: @controller,
@@ -222,7 +188,22 @@ fn Encoder.encode_line(edit self, pixels: [u16]) -> Size fails BadLine {
   @history.finish_line()
   @last_row = row
 
-  if row == @format.height - 1 { @format.payload_window() } else { @format.payload_bytes }
+  slots = if row == @format.height - 1 { 1 + @format.delay() } else { 1 }
+  if @format.is_guarded() {
+    // Until a frame's last line, bits are waiting in the output, where the guard would go.
+    proof guard.frame_fits(@format, @slot_number)
+    if @history.row > 0 {
+      @sealed_slot.copy_from(@output[..@format.slot_bytes])
+      seal_all(edit @sealed_slot, @format, @seed, @slot_number, state, slots)
+    } else {
+      seal_all(edit @output, @format, @seed, @slot_number, state, slots)
+    }
+
+    proof guard.place_is_kept(@format, @slot_number + slots)
+    @slot_number = u32((@slot_number + slots) % number_count(@format))
+  }
+
+  slots * @format.slot_bytes
 }
 
 // What the decoder will give for the line that was coded last. It's none before the first.

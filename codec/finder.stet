@@ -33,6 +33,7 @@ pub fn Finder.new(format: Format) -> Finder {
 // Takes bytes until a slot is found or missed, or they run out. Returns how many it took.
 pub fn Finder.scan(edit self, bytes: [u8]) -> (Size, Outcome) {
   require not bytes.is_empty()
+  claim 1 <= result.0 <= bytes.size and @slot_bytes == old @slot_bytes
 
   size = @slot_bytes
   var count = min(bytes.size, @bytes_to_next_slot()), may_be_sealed = false

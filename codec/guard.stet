@@ -4,19 +4,31 @@
 //   4 bytes  The controller's state as the slot's line went in, so a decoder can start at a band.
 //   8 bytes  A CRC-64 of the format and the rest of the slot.
 
+part proofs/guard
+
 import crc
-import ./format { Format, guard_bytes }
+import ./format { Format, guard_bytes, max_bytes, max_side }
 
 const check_bytes = 8
 
 // A frame has a slot for each line, and then those of its pause.
-pub fn frame_slots(format: Format) -> Int { format.height + format.delay() }
+pub fn frame_slots(format: Format) -> Int {
+  claim 1 <= format.delay() and result <= max_side + max_bytes
+
+  format.height + format.delay()
+}
 
 // Numbers go back to 0 after this many slots, which is all the whole frames that 32 bits can count.
-pub fn number_count(format: Format) -> Int { (1 << 32) / frame_slots(format) * frame_slots(format) }
+pub fn number_count(format: Format) -> Int {
+  claim result % frame_slots(format) == 0 and 100 * frame_slots(format) < result <= 1 << 32
+
+  (1 << 32) / frame_slots(format) * frame_slots(format)
+}
 
 // What each slot's check starts from, so that no slot passes in another format.
 pub fn seed_of(format: Format) -> u64 {
+  claim never panics
+
   fields: [Int; 7] = [
     format.width,
     format.height,
@@ -32,9 +44,36 @@ pub fn seed_of(format: Format) -> u64 {
   seed
 }
 
-// Fills in the guard of a slot that has its payload.
-pub fn seal(edit slot: [u8], seed: u64, number: u32, state: u32) {
+// Moves the payloads at the start of `slots` apart, and puts a guard after each. Only the first is
+// sent with a line, so only that has a state.
+pub fn seal_all(
+  edit slots: [u8],
+  format: Format,
+  seed: u64,
+  first_number: u32,
+  state: u32,
+  count: Size,
+) {
+  require format.is_guarded(), count * format.slot_bytes <= slots.size
+  require first_number + count <= 1 << 32
+
+  for index in reverse 0..count {
+    start = index * format.slot_bytes
+    slots.copy_items(index * format.payload_bytes, start, format.payload_bytes)
+    number = u32(first_number + index)
+    seal(
+      edit slots[start..start + format.slot_bytes],
+      seed,
+      number,
+      if index == 0 { state } else { 0 },
+    )
+  }
+}
+
+fn seal(edit slot: [u8], seed: u64, number: u32, state: u32) {
   require slot.size >= guard_bytes
+  claim is_sealed(slot, seed) and number_of(slot) == number and state_of(slot) == state
+  claim slot[..slot.size - guard_bytes] == (old slot)[..slot.size - guard_bytes]
 
   slot.store_le32(slot.size - guard_bytes, number)
   slot.store_le32(slot.size - guard_bytes + 4, state)

@@ -13,6 +13,8 @@ pub type GuardedDecoder {
   reader: BandReader,
   schedule: Schedule,
 }
+  claim @format.is_guarded() and @finder.slot_bytes == @format.slot_bytes
+  claim @reader.format == @format and @schedule.format == @format
 
 pub fn GuardedDecoder.new(format: Format) -> GuardedDecoder {
   require format.is_guarded()
@@ -28,6 +30,8 @@ pub fn GuardedDecoder.new(format: Format) -> GuardedDecoder {
 pub fn GuardedDecoder.decode(edit self, bytes: [u8], receive: fn(Received)) {
   var rest = bytes
   while not rest.is_empty() {
+    decreases rest.size
+
     (count, outcome) = @finder.scan(rest)
     rest = rest[count..]
     match outcome {

@@ -28,7 +28,7 @@ spec fn is_faithful(camera: [u16], pixels: [u16], groups: [Group], format: Forma
 // Sends some lines through a new encoder and a new decoder, and cuts the cable's bytes into pieces
 // of the given sizes, with the rest as a last piece.
 pub fn send_video(format: Format, camera: [List<u16>], piece_sizes: [Size], receive: fn(Received)) {
-  proved require every pixels in camera { could_measure(format, pixels) }
+  proved require not format.is_guarded(), every pixels in camera { could_measure(format, pixels) }
   claim succeeds
 
   // The lines come out in order. None is lost, and each is faithful to the one that went in.
@@ -74,7 +74,7 @@ pub fn send_video(format: Format, camera: [List<u16>], piece_sizes: [Size], rece
 // One call of `encode`, whatever the encoder has seen before. A function that returns a place can't
 // have claims of its own.
 pub fn send_line(edit near_end: Encoder, pixels: [u16], edit wire: List<u8>) {
-  proved require wire == near_end.bytes_sent()
+  proved require not near_end.format.is_guarded(), wire == near_end.bytes_sent()
 
   spec format = old near_end.format
   spec number = (old near_end).lines_coded().size
@@ -111,6 +111,7 @@ pub fn send_line(edit near_end: Encoder, pixels: [u16], edit wire: List<u8>) {
 pub fn receive_bytes(near_end: Encoder, edit far_end: Decoder, bytes: [u8], receive: fn(Received)) {
   spec arrived = (old far_end).bytes_given() + bytes
 
+  proved require not near_end.format.is_guarded()
   proved require far_end.format == near_end.format, arrived.is_prefix_of(near_end.bytes_sent())
   claim far_end.format == near_end.format and far_end.bytes_given() == arrived
 

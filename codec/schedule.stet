@@ -22,6 +22,11 @@ pub fn Schedule.slots_to_wait(self) -> Int { max(@format.delay() - @due % frame_
 
 // Passes the slot that's due, and returns how many lines come out with it, which is 0 or 1.
 pub fn Schedule.pass(edit self) -> Int {
+  claim @format == old @format
+  claim result == Int((old self).slots_to_wait() == 0)
+  claim @row() == ((old self).row() + result) % @format.height
+
+  proof guard.place_is_kept(@format, @due + 1)
   lines = Int(@slots_to_wait() == 0)
   @due = u32((Int(@due) + 1) % number_count(@format))
   lines
@@ -30,6 +35,14 @@ pub fn Schedule.pass(edit self) -> Int {
 // Moves to a slot that was found, and returns how many lines come out. Those that fill in for a
 // break are first, and then comes the slot's own, if it has one.
 pub fn Schedule.find(edit self, number: u32) -> Int {
+  spec own_row = number % frame_slots(old @format) - (old self).format.delay()
+
+  claim @format == old @format
+  claim 0 <= result <= 2 * @format.height and @row() == ((old self).row() + result) % @format.height
+  claim if result > 0 and own_row >= 0 {
+    ((old self).row() + result - 1) % @format.height == own_row
+  }
+
   if @last_found is none { @join(number) }
   is_late = @can_wait_from(number)
   @last_found = number
@@ -48,9 +61,12 @@ pub fn Schedule.find(edit self, number: u32) -> Int {
 // Takes this slot for the last one counted that has its place in a frame, or else for one in the
 // first.
 fn Schedule.join(edit self, number: u32) {
+  claim @format == old @format and @row() == (old self).row()
+
   slots = frame_slots(@format)
   behind = (Int(@due) - number).floor_mod(slots)
   lead = if behind <= @due { behind } else { behind - slots }
+  proof guard.place_is_kept(@format, number + lead)
   @due = u32((number + lead) % number_count(@format))
 }
 

@@ -48,7 +48,7 @@ pub spec fn UnguardedDecoder.lines_out(self) -> Int { @so_far.lines }
 pub fn UnguardedDecoder.new(format: Format) -> UnguardedDecoder {
   claim never panics
   claim result.format == format and result.bytes_given() == [] and result.lines_out() == 0
-  claim result.bytes_to_next_line() == (1 + format.delay()) * format.payload_bytes
+  claim result.bytes_to_next_line() == format.payload_window()
 
   UnguardedDecoder {
     format,
