@@ -1,8 +1,10 @@
 // Rules that compare or combine several calls. Those of the whole link are in codec/link.stet.
 
+import crc
 import ./codec/cable { due_at, line_on, slot_start, start_of }
 import ./codec/controller { Controller, GroupBits }
-import ./codec/format { Format }
+import ./codec/format { Format, guard_bytes, max_bytes }
+import ./codec/guard { is_sealed }
 import ./codec/line { Mode, declared_error }
 import ./codec/zone { Zone }
 import ./thinwire { Decoder, Encoder }
@@ -106,7 +108,8 @@ pub fn any_bytes_are_safe(edit decoder: Decoder, bytes: [u8]) {
   decoder.decode(bytes, _ => {})
 }
 
-// A line depends only on its own frame's bytes, so damage ends with the frame that it's in.
+// Without guards, a line depends only on its own frame's bytes, so damage ends with the frame that
+// it's in.
 pub proof fn damage_ends_with_its_frame(sent: [u8], arrived: [u8], format: Format, number: Int) {
   spec first = slot_start(format, number - number % format.height)
 
@@ -120,5 +123,20 @@ pub proof fn damage_ends_with_its_frame(sent: [u8], arrived: [u8], format: Forma
   prove cable.window_of(arrived, format, number) == cable.window_of(sent, format, number)
   if number % format.height > 0 {
     damage_ends_with_its_frame(sent, arrived, format, number - 1)
+  }
+}
+
+// A slot isn't sealed once any one of its bytes has changed, so a flipped bit is always noticed.
+pub proof fn a_changed_byte_is_noticed(slot: [u8], seed: u64, at: Int, byte: u8) {
+  require guard_bytes <= slot.size <= max_bytes + guard_bytes, is_sealed(slot, seed)
+  require 0 <= at < slot.size, byte != slot[at]
+  claim not is_sealed(slot.with_item_at(at, byte), seed)
+
+  end = slot.size - 8
+  if at < end {
+    crc.crc64_shows_change(seed, slot[..end], at, byte)
+    prove slot.with_item_at(at, byte)[..end] == slot[..end].with_item_at(at, byte)
+  } else {
+    prove slot.with_item_at(at, byte)[..end] == slot[..end]
   }
 }

@@ -8,7 +8,7 @@ import ./decoder { decode_groups }
 import ./format { Format }
 import ./guard { frame_slots, number_of, state_of }
 import ./history { History }
-import ./line { Group, Line }
+import ./line { Group, Line, keeps_limits }
 import ./packing { group_reach }
 
 pub type BandReader {
@@ -50,6 +50,7 @@ pub fn BandReader.add(edit self, slot: [u8]) -> Bool {
   claim @format == old @format
   claim if result {
     @last_line().row == number_of(slot) % frame_slots(@format) - @format.delay()
+      and keeps_limits(@last_line().groups, @format)
   }
 
   number = Int(number_of(slot))

@@ -17,6 +17,13 @@ import ./zone { decoded_zone }
 // the way, and then so is the rest of its band. An unguarded frame is all one band.
 pub type Received = decoded(Line) | lost(row: Int)
 
+pub spec fn Received.row(self) -> Int {
+  match self {
+    :decoded(line) => line.row
+    :lost(row) => row
+  }
+}
+
 // Whether the caller is given the line that the cable has, or is told that it's lost.
 pub spec fn Received.is_line_on(self, bytes: [u8], format: Format, number: Int) -> Bool {
   match self {
@@ -37,14 +44,14 @@ pub type Decoder { pub readonly format: Format, kind: Kind }
 pub spec fn Decoder.bytes_given(self) -> [u8] {
   match @kind {
     :unguarded(inner) => inner.bytes_given()
-    :guarded(_) => []
+    :guarded(inner) => inner.bytes_given()
   }
 }
 
 pub spec fn Decoder.lines_out(self) -> Int {
   match @kind {
     :unguarded(inner) => inner.lines_out()
-    :guarded(_) => 0
+    :guarded(inner) => inner.lines_out()
   }
 }
 
@@ -66,15 +73,16 @@ pub fn Decoder.decode(edit self, bytes: [u8], receive: fn(Received)) {
   spec all = (old self).bytes_given() + bytes
   spec is_unguarded = not (old self).format.is_guarded()
 
-  claim @format == old @format
-  claim if is_unguarded { @bytes_given() == all }
+  claim @format == old @format and @bytes_given() == all
 
-  // It hands over each line that has come due, once and in order, however the bytes are cut up.
-  claim if is_unguarded { are_due(@format, @lines_out(), all.size) }
-  claim if is_unguarded {
-    hand_over.calls.size == @lines_out() - (old self).lines_out()
+  // Whatever arrives, the rows come out in order, from 0 to the last and round again.
+  claim hand_over.calls.size == @lines_out() - (old self).lines_out() except [receive]
+  claim before hand_over(received, _) {
+    received.row() == ((old self).lines_out() + hand_over.calls.size) % old @format.height
   } except [receive]
 
+  // Without guards, it hands over each line that has come due, however the bytes are cut up.
+  claim if is_unguarded { are_due(@format, @lines_out(), all.size) }
   claim before hand_over(received, _) {
     number = (old self).lines_out() + hand_over.calls.size
     if is_unguarded {

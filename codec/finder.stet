@@ -14,12 +14,24 @@ pub type Outcome =
 
 pub type Finder {
   pub readonly slot_bytes: SlotBytes,
-  seed: u64,
+  pub readonly seed: u64,
   recent: List<u8>,  // the slot that was found or missed last, and then the bytes since
   filled: Size = 0,  // how many of those there are
-  is_searching: Bool = false,
+  pub readonly is_searching: Bool = false,
   rolling: RollingCheck,
+  pub readonly given: ProofOnly<Given> = proof_only(Given {}),
 } where guard_bytes <= slot_bytes, recent.size == 2 * slot_bytes, filled < slot_bytes
+  // It holds the last bytes that it was given.
+  claim ends_with(
+    @given.bytes,
+    @recent[if @is_searching { 0 } else { @slot_bytes }..@slot_bytes + @filled],
+  )
+
+pub spec data Given { bytes: [u8] = [] }
+
+pub spec fn ends_with(bytes: [u8], end: [u8]) -> Bool {
+  end.size <= bytes.size and bytes[bytes.size - end.size..] == end
+}
 
 pub fn Finder.new(format: Format) -> Finder {
   require format.is_guarded()
@@ -33,17 +45,37 @@ pub fn Finder.new(format: Format) -> Finder {
 // Takes bytes until a slot is found or missed, or they run out. Returns how many it took.
 pub fn Finder.scan(edit self, bytes: [u8]) -> (Size, Outcome) {
   require not bytes.is_empty()
-  claim 1 <= result.0 <= bytes.size and @slot_bytes == old @slot_bytes
+  claim 1 <= result.0 <= bytes.size and @given.bytes == old @given.bytes + bytes[..result.0]
+  claim @slot_bytes == old @slot_bytes and @seed == old @seed
+
+  // The slot is the last bytes that arrived, and it's found just when it's sealed.
+  claim if result.1 is not :waiting {
+    ends_with(@given.bytes, @slot())
+      and @bytes_to_next_slot() == @slot_bytes
+      and @is_searching == (result.1 is :missed)
+      and @is_searching == not is_sealed(@slot(), @seed)
+  }
+
+  // Unless it's searching, it only looks where a slot is due.
+  claim if not old @is_searching {
+    wanted = (old self).bytes_to_next_slot()
+    result.0 == min(bytes.size, wanted)
+      and (result.1 is :waiting) == (bytes.size < wanted)
+      and (result.1 is not :waiting
+        or (not @is_searching and @bytes_to_next_slot() == wanted - bytes.size))
+  }
 
   size = @slot_bytes
-  var count = min(bytes.size, @bytes_to_next_slot()), may_be_sealed = false
+  due_in = @bytes_to_next_slot()
+  var count = min(bytes.size, due_in), may_be_sealed = false
   @recent[size + @filled..size + @filled + count].copy_from(bytes[..count])
   if @is_searching
       and @rolling.search(@recent[@filled..@filled + count], bytes[..count]) is some(used) {
     (count, may_be_sealed) = (used, true)
   }
 
-  if not may_be_sealed and count < @bytes_to_next_slot() {
+  @given = proof_only(Given { bytes: @given.bytes + bytes[..count] })
+  if not may_be_sealed and count < due_in {
     @filled += count
     return (count, :waiting)
   }
