@@ -5,7 +5,7 @@ import ./bits { BitWriter, agree_before, is_zero_from }
 import ./cable { carries, due_at, frame_start, line_on, shows, slot_start }
 import ./controller { Controller, GroupBits, Plan }
 import ./format { Format, fixed_bits, group_size, zone_bits }
-import ./guard { frame_slots, number_count, seal_all, seed_of }
+import ./guard { number_count, seal_all, seed_of }
 import ./history { History }
 import ./line { Group, Line, Mode, declared_error, describe, has_true_zones, keeps_limits }
 import ./packing { group_reach, layout_of, put_fixed, put_predicted }
@@ -14,6 +14,7 @@ import ./rounding {
   Lanes, add_misses, all_up_to, fixed_error, from_top_bits, is_possible, is_within, round_misses,
   top_bits,
 }
+import ./sent { Sent, slot_index }
 import ./zone { zone_of }
 
 pub type BadLine = wrong_width(pixels: Int) | too_bright(x: Int)
@@ -25,12 +26,6 @@ BadLine is Shown {
       :too_bright(x) => "pixel {x} has more bits than the format's depth"
     }
   }
-}
-
-// All that an encoder has coded.
-spec data Progress {
-  lines: [LineRead] = [],
-  bytes: [u8] = [],  // the slots before the last line's, and then the output
 }
 
 pub type Encoder {
@@ -46,23 +41,31 @@ pub type Encoder {
   slot_number: u32 = 0,   // of the next slot
   sealed_slot: List<u8>,  // the last line's payload, with its guard
 
-  so_far: ProofOnly<Progress> = proof_only(Progress {}),
+  so_far: ProofOnly<Sent> = proof_only(Sent {}),
 }
   claim @controller.format == @format and @history.format == @format
   claim @groups.size == @format.group_count()
     and @output.size == @format.window_bytes() + group_reach
   claim @sealed_slot.size == if @format.is_guarded() { @format.slot_bytes } else { 0 }
   claim @controller.fractions_so_far == 0
-  claim @slot_number < number_count(@format)
-  claim not @format.is_guarded() or @slot_number % frame_slots(@format) == @history.row
   claim @history.row == 0 or is_zero_from(@output, 8 * @format.payload_bytes + @controller.level)
 
-  // Its bytes read as the lines that it has coded.
+  // Its payloads read as the lines that it has coded.
   claim @history.row == @so_far.lines.size % @format.height
-  claim slot_start(@format, @so_far.lines.size) <= @so_far.bytes.size
-  claim carries(@so_far.bytes, @format, @so_far.lines, next_start(@controller, @history))
+  claim slot_start(@format, @so_far.lines.size) <= @so_far.payloads.size
+  claim carries(@so_far.payloads, @format, @so_far.lines, next_start(@controller, @history))
   claim @history.row == 0
-    or @output[@format.payload_bytes..] == @so_far.bytes[slot_start(@format, @so_far.lines.size)..]
+    or @output[@format.payload_bytes..]
+      == @so_far.payloads[slot_start(@format, @so_far.lines.size)..]
+
+  // In a guarded format, it has returned each of those with its guard.
+  claim @history.row == 0
+    or (@so_far.lines.size > 0 and @so_far.lines[@so_far.lines.size - 1].controller == @controller)
+  claim if @format.is_guarded() {
+    @so_far.has_guards(@format)
+      and @seed == seed_of(@format)
+      and @slot_number == @so_far.slot_count(@format) % number_count(@format)
+  }
 
 spec fn next_start(controller: Controller, history: History) -> LineStart {
   if history.row == 0 { return frame_start(history.format) }
@@ -74,18 +77,20 @@ internal spec fn Encoder.lines_coded(self) -> [LineRead] { @so_far.lines }
 
 // All the bytes that it has returned.
 internal spec fn Encoder.bytes_sent(self) -> [u8] {
-  claim result.size == slot_start(@format, @lines_coded().size)
+  claim result.size == slot_index(@format, @lines_coded().size) * @format.slot_bytes
 
-  @so_far.bytes[..slot_start(@format, @so_far.lines.size)]
+  if @format.is_guarded() { return @so_far.wire }
+  @so_far.payloads[..slot_start(@format, @so_far.lines.size)]
 }
 
 // Each line that's due in the bytes that have arrived reads as it was coded.
 internal proof fn Encoder.line_reads_back(self, arrived: [u8], number: Int) {
+  require not @format.is_guarded()
   require arrived.is_prefix_of(@bytes_sent()), 0 <= number, due_at(@format, number) <= arrived.size
   claim number < @lines_coded().size and line_on(arrived, @format, number) == @lines_coded()[number]
 
   next = next_start(@controller, @history)
-  cable.due_line_is_carried(@so_far.bytes, @format, @so_far.lines, next, arrived, number)
+  cable.due_line_is_carried(@so_far.payloads, @format, @so_far.lines, next, arrived, number)
 }
 
 pub fn Encoder.new(format: Format) -> Encoder {
@@ -134,7 +139,6 @@ fn Encoder.encode_line(edit self, pixels: [u16]) -> Size fails BadLine {
   }
 
   claim @format == old @format
-  claim if succeeds { result <= @output.size }
 
   // The cable runs at its fixed rate.
   claim if succeeds {
@@ -155,8 +159,9 @@ fn Encoder.encode_line(edit self, pixels: [u16]) -> Size fails BadLine {
       and shows(line, @lines_coded()[number], @format, number)
   }
 
-  claim if succeeds and not @format.is_guarded() {
-    @bytes_sent() == (old self).bytes_sent() + @output[..result]
+  claim if succeeds {
+    returned = if @format.is_guarded() and @history.row > 0 { @sealed_slot } else { @output }
+    result <= returned.size and @bytes_sent() == (old self).bytes_sent() + returned[..result]
   }
 
   if pixels.size != @format.width { fail :wrong_width(pixels.size) }
@@ -167,9 +172,9 @@ fn Encoder.encode_line(edit self, pixels: [u16]) -> Size fails BadLine {
   drop_sent(edit @output, @format.payload_bytes, waiting_bits: @controller.level)
   @history.load(pixels)
   spec start = LineStart { controller: @controller, above: @history.lines_above() }
-  spec sent = slot_start(@format, number)
+  spec gone = slot_start(@format, number)
   prove every at in 0..@controller.level {
-    bit_at(@output, at) == bit_at(@so_far.bytes, 8 * sent + at)
+    bit_at(@output, at) == bit_at(@so_far.payloads, 8 * gone + at)
   }
 
   state = @controller.state()
@@ -182,15 +187,17 @@ fn Encoder.encode_line(edit self, pixels: [u16]) -> Size fails BadLine {
   }
 
   proof cable.next_slot(@format, number)
-  proof cable.carries_one_more(@so_far.bytes, @output, @format, @so_far.lines, start, line)
-  @so_far =
-    proof_only(Progress { lines: @so_far.lines + [line], bytes: @so_far.bytes[..sent] + @output })
+  proof cable.carries_one_more(@so_far.payloads, @output, @format, @so_far.lines, start, line)
+  spec output = @output
+  spec var wire = @so_far.wire
   @history.finish_line()
   @last_row = row
 
   slots = if row == @format.height - 1 { 1 + @format.delay() } else { 1 }
   if @format.is_guarded() {
     // Until a frame's last line, bits are waiting in the output, where the guard would go.
+    proof sent.index_of_line(@format, number)
+    proof guard.place_is_kept(@format, slot_index(@format, number))
     proof guard.frame_fits(@format, @slot_number)
     if @history.row > 0 {
       @sealed_slot.copy_from(@output[..@format.slot_bytes])
@@ -199,10 +206,19 @@ fn Encoder.encode_line(edit self, pixels: [u16]) -> Size fails BadLine {
       seal_all(edit @output, @format, @seed, @slot_number, state, slots)
     }
 
-    proof guard.place_is_kept(@format, @slot_number + slots)
+    spec sealed = if @history.row > 0 { @sealed_slot } else { @output }
+    proof guard.pieces_of_start(sealed, @format.slot_bytes, slots)
+    prove guard.piece(output[..@format.slot_bytes], @format.payload_bytes, 0)
+      == guard.piece(output, @format.payload_bytes, 0)
+    proof sent.guards_one_more(@so_far, @format, line, output, sealed[..slots * @format.slot_bytes])
+    spec wire = wire + sealed[..slots * @format.slot_bytes]
+    proof guard.numbers_count_on(@format, slot_index(@format, number), slots)
     @slot_number = u32((@slot_number + slots) % number_count(@format))
   }
 
+  @so_far = proof_only(
+    Sent { lines: @so_far.lines + [line], payloads: @so_far.payloads[..gone] + output, wire }
+  )
   slots * @format.slot_bytes
 }
 

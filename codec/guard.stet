@@ -44,6 +44,25 @@ pub fn seed_of(format: Format) -> u64 {
   seed
 }
 
+// One of the slots or the payloads in some bytes.
+pub spec fn piece(bytes: [u8], size: Int, index: Int) -> [u8] {
+  opaque
+
+  start = max(index * size, 0)
+  bytes[min(start, bytes.size)..min(start + max(size, 0), bytes.size)]
+}
+
+// Whether a slot is this payload, with a guard that has this number.
+pub spec fn wraps(slot: [u8], payload: [u8], format: Format, number: Int) -> Bool {
+  opaque
+
+  format.is_guarded()
+    and slot.size == format.slot_bytes
+    and slot[..format.payload_bytes] == payload
+    and is_sealed(slot, seed_of(format))
+    and number_of(slot) == number
+}
+
 // Moves the payloads at the start of `slots` apart, and puts a guard after each. Only the first is
 // sent with a line, so only that has a state.
 pub fn seal_all(
@@ -56,8 +75,26 @@ pub fn seal_all(
 ) {
   require format.is_guarded(), count * format.slot_bytes <= slots.size
   require first_number + count <= 1 << 32
+  proved require seed == seed_of(format)
+
+  spec size = format.slot_bytes
+  spec payload = format.payload_bytes
+
+  claim every i in 0..count {
+    wraps(piece(slots, size, i), piece(old slots, payload, i), format, first_number + i)
+  }
+
+  claim count == 0 or state_of(slots[..size]) == state
 
   for index in reverse 0..count {
+    invariant slots[..index * payload] == (old slots)[..index * payload]
+    invariant every i in index..count {
+      wraps(piece(slots, size, i), piece(old slots, payload, i), format, first_number + i)
+    }
+
+    invariant index > 0 or count == 0 or state_of(slots[..size]) == state
+
+    spec before = slots
     start = index * format.slot_bytes
     slots.copy_items(index * format.payload_bytes, start, format.payload_bytes)
     number = u32(first_number + index)
@@ -67,6 +104,12 @@ pub fn seal_all(
       number,
       if index == 0 { state } else { 0 },
     )
+    prove piece(slots, size, index) == slots[start..start + size]
+    prove piece(old slots, payload, index) == before[index * payload..(index + 1) * payload]
+    prove wraps(piece(slots, size, index), piece(old slots, payload, index), format, number)
+    prove every i in index + 1..count { piece(slots, size, i) == piece(before, size, i) } by {
+      prove start + size <= i * size
+    }
   }
 }
 

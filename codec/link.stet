@@ -74,7 +74,7 @@ pub fn send_video(format: Format, camera: [List<u16>], piece_sizes: [Size], rece
 // One call of `encode`, whatever the encoder has seen before. A function that returns a place can't
 // have claims of its own.
 pub fn send_line(edit near_end: Encoder, pixels: [u16], edit wire: List<u8>) {
-  proved require not near_end.format.is_guarded(), wire == near_end.bytes_sent()
+  proved require wire == near_end.bytes_sent()
 
   spec format = old near_end.format
   spec number = (old near_end).lines_coded().size

@@ -26,3 +26,38 @@ pub proof fn next_place(format: Format, number: Int) {
   claim (number + 1) % frame_slots(format)
     == if place + 1 < frame_slots(format) { place + 1 } else { 0 }
 }
+
+// The pieces of `a`'s first `count`, and then those of `b`.
+pub proof fn piece_of_join(a: [u8], b: [u8], size: Int, count: Int, index: Int) {
+  require 0 < size, 0 <= count, count * size <= a.size, 0 <= index
+  claim piece(a[..count * size] + b, size, index)
+    == if index < count { piece(a, size, index) } else { piece(b, size, index - count) }
+
+  prove if index < count {
+    (index + 1) * size <= count * size
+  } else {
+    count * size <= index * size
+  }
+}
+
+pub proof fn pieces_of_start(bytes: [u8], size: Int, count: Int) {
+  require 0 < size, 0 < count, count * size <= bytes.size
+  claim every i in 0..count {
+    piece(bytes[..count * size], size, i) == piece(bytes, size, i)
+  } by {
+    piece_of_join(bytes, [], size, count, i)
+  }
+
+  claim piece(bytes, size, 0) == bytes[..size]
+}
+
+// Counting on from a slot's number gives the same as counting from the very first slot.
+pub proof fn numbers_count_on(format: Format, index: Int, more: Int) {
+  spec count = number_count(format)
+
+  require 0 <= index, 0 <= more
+
+  claim (index % count + more) % count == (index + more) % count
+
+  prove index + more == index / count * count + (index % count + more)
+}

@@ -1,0 +1,81 @@
+part of sent
+
+// A line's slot is at its row's place in a frame, and the next line's follows it or the pause.
+pub proof fn index_of_line(format: Format, number: Int) {
+  spec row = number % format.height
+
+  require 0 <= number
+
+  claim slot_index(format, number) % frame_slots(format) == row
+  claim slot_index(format, number + 1)
+    == slot_index(format, number) + if row == format.height - 1 { 1 + format.delay() } else { 1 }
+
+  prove slot_index(format, number) == number / format.height * frame_slots(format) + row
+  prove (number + 1) / format.height == number / format.height + Int(row == format.height - 1)
+}
+
+proof fn indexes_are_in_order(format: Format, earlier: Int, later: Int) {
+  require 0 <= earlier < later
+  decreases later - earlier
+  claim slot_index(format, earlier) < slot_index(format, later)
+
+  index_of_line(format, later - 1)
+  if earlier < later - 1 { indexes_are_in_order(format, earlier, later - 1) }
+}
+
+// The encoder's step. `slots` are the payloads that start `output`, each with its guard.
+pub proof fn guards_one_more(
+  sent: Sent,
+  format: Format,
+  line: LineRead,
+  output: [u8],
+  slots: [u8],
+) {
+  spec first = sent.slot_count(format)
+  spec count = slot_index(format, sent.lines.size + 1) - first
+  spec size = format.slot_bytes
+  spec payload = format.payload_bytes
+
+  require format.is_guarded(), sent.has_guards(format), first * payload <= sent.payloads.size
+  require slots.size == count * size, count * payload <= output.size
+  require every i in 0..count {
+    wraps(
+      piece(slots, size, i),
+      piece(output, payload, i),
+      format,
+      first % number_count(format) + i,
+    )
+  }
+
+  require first % number_count(format) + count <= number_count(format)
+  require piece(slots, size, 0).size == size
+    and state_of(piece(slots, size, 0)) == state_after(sent.lines, format)
+
+  spec next = Sent {
+    lines: sent.lines + [line],
+    payloads: sent.payloads[..first * payload] + output,
+    wire: sent.wire + slots,
+  }
+
+  claim next.has_guards(format)
+
+  unfold sent.has_guards(format)
+  index_of_line(format, sent.lines.size)
+  prove every index in 0..first + count { next.has_slot(format, index) } by {
+    guard.piece_of_join(sent.wire, slots, size, first, index)
+    guard.piece_of_join(sent.payloads, output, payload, first, index)
+    if index < first {
+      prove sent.has_slot(format, index)
+    } else {
+      prove index % number_count(format) == first % number_count(format) + index - first
+    }
+  }
+
+  prove every number in 0..next.lines.size { next.has_state(format, number) } by {
+    guard.piece_of_join(sent.wire, slots, size, first, slot_index(format, number))
+    if number < sent.lines.size {
+      indexes_are_in_order(format, number, sent.lines.size)
+      prove sent.has_state(format, number)
+    }
+  }
+}

@@ -1,0 +1,63 @@
+// What an encoder has sent down a guarded cable, as FORMAT.md says it. None of this is built.
+//
+// Slots are counted from 0 through all of the frames, and a slot's index is that count.
+
+part proofs/sent
+
+import ./cable { line_on, slot_start, start_of }
+import ./controller { Controller }
+import ./format { Format }
+import ./guard { frame_slots, number_count, piece, state_of, wraps }
+import ./reading { LineRead }
+
+// The index of the slot that's sent as a line goes in.
+pub spec fn slot_index(format: Format, number: Int) -> Int {
+  opaque
+
+  claim result >= 0 and result * format.payload_bytes == slot_start(format, number)
+
+  lines = max(number, 0)
+  lines + lines / format.height * format.delay()
+}
+
+pub spec data Sent {
+  lines: [LineRead] = [],  // as `last_line` gave them
+  payloads: [u8] = [],     // with the bits that are still waiting in the buffer
+  wire: [u8] = [],         // what `encode` returned
+}
+
+pub spec fn Sent.slot_count(self, format: Format) -> Int { slot_index(format, @lines.size) }
+
+pub spec fn Sent.slot(self, format: Format, index: Int) -> [u8] {
+  piece(@wire, format.slot_bytes, index)
+}
+
+// Whether the wire is the payloads, each with its guard.
+pub spec fn Sent.has_guards(self, format: Format) -> Bool {
+  opaque
+
+  count = @slot_count(format)
+  @wire.size == count * format.slot_bytes
+    and count * format.payload_bytes <= @payloads.size
+    and (every index in 0..count { @has_slot(format, index) })
+    and (every number in 0..@lines.size { @has_state(format, number) })
+}
+
+pub spec fn Sent.has_slot(self, format: Format, index: Int) -> Bool {
+  payload = piece(@payloads, format.payload_bytes, index)
+  wraps(@slot(format, index), payload, format, index % number_count(format))
+}
+
+// Whether a line's slot has the state that the line before it left.
+pub spec fn Sent.has_state(self, format: Format, number: Int) -> Bool {
+  require 0 <= number < @lines.size
+
+  slot = @slot(format, slot_index(format, number))
+  slot.size == format.slot_bytes
+    and format.is_guarded()
+    and state_of(slot) == state_after(@lines[..number], format)
+}
+
+pub spec fn state_after(lines: [LineRead], format: Format) -> u32 {
+  if lines.size % format.height == 0 { 0 } else { lines[lines.size - 1].controller.state() }
+}
