@@ -3,6 +3,7 @@
 // It reads a run of slots, which starts with a band's first and goes on while their numbers follow
 // one another, as far as the end of the frame. So each line depends only on slots of its own run.
 
+import ./cable
 import ./controller { Controller }
 import ./decoder { decode_groups }
 import ./format { Format }
@@ -10,6 +11,8 @@ import ./guard { frame_slots, number_of, state_of }
 import ./history { History }
 import ./line { Group, Line, keeps_limits }
 import ./packing { group_reach }
+import ./reading { LineStart }
+import ./run { Run, run_from, run_with }
 
 pub type BandReader {
   pub readonly format: Format,
@@ -29,8 +32,17 @@ pub type BandReader {
       and @controller.fractions_so_far == 0
   }
 
+pub spec fn BandReader.run(self) -> Run? {
+  Run {
+    next_number: try @next_number,
+    row: @history.row,
+    start: LineStart { controller: @controller, above: @history.lines_above() },
+    payloads: @window[..@waiting * @format.payload_bytes],
+  }
+}
+
 pub fn BandReader.new(format: Format) -> BandReader {
-  claim result.format == format
+  claim result.format == format and result.run() is none
 
   BandReader {
     format,
@@ -47,14 +59,26 @@ pub fn BandReader.end_run(edit self) { @next_number = none }
 // slot's.
 pub fn BandReader.add(edit self, slot: [u8]) -> Bool {
   require @format.is_guarded(), slot.size == @format.slot_bytes
+
+  spec longer = run_with((old self).run(), slot, old @format)
+
+  // It gives just what the run means.
   claim @format == old @format
+    and @run() == if longer is some(run) { run.rest(@format) } else { none }
+  claim result == (longer is some(run) and run.line(@format) is not none)
+  claim if longer is some(run) and run.line(@format) is some(line) {
+    @last_line().row == run.row
+      and @last_line().pixels.is_prefix_of(line.pixels)
+      and @last_line().groups == line.groups
+  }
+
   claim if result {
     @last_line().row == number_of(slot) % frame_slots(@format) - @format.delay()
       and keeps_limits(@last_line().groups, @format)
   }
 
   number = Int(number_of(slot))
-  if @next_number != number and not @start_run(number, state_of(slot)) { return false }
+  if @next_number != number and not @start_run(slot) { return false }
 
   spec row = @history.row
   prove number % frame_slots(@format) == row + @waiting
@@ -63,11 +87,16 @@ pub fn BandReader.add(edit self, slot: [u8]) -> Bool {
   filled = @waiting * size
   @window[filled..filled + size].copy_from(slot[..size])
   @next_number = number + 1
+  spec payloads = @window[..filled + size]
+  spec start = LineStart { controller: @controller, above: @history.lines_above() }
+  prove longer == Run { next_number: number + 1, row, start, payloads }
+  prove (payloads.size < @format.payload_window()) == (@waiting < @format.delay())
   if @waiting < @format.delay() {
     @waiting += 1
     return false
   }
 
+  proof cable.window_is_enough(payloads, @window, start)
   is_decoded = decode_groups(edit @controller, edit @history, edit @groups, @window)
   @history.finish_line()
   prove @history.row == if row + 1 < @format.height { row + 1 } else { 0 }
@@ -84,13 +113,17 @@ pub fn BandReader.last_line(self) -> Line {
 }
 
 // Ends any run, and starts another if the slot is a band's first.
-fn BandReader.start_run(edit self, number: Size, state: u32) -> Bool {
+fn BandReader.start_run(edit self, slot: [u8]) -> Bool {
+  require @format.is_guarded(), slot.size == @format.slot_bytes
+  claim @format == old @format and @run() == run_from(slot, @format)
+  claim result == (@run() is not none)
+
   @end_run()
-  row = number % frame_slots(@format)
+  row = number_of(slot) % frame_slots(@format)
   if row >= @format.height or row % @format.band_height() != 0 { return false }
 
-  @controller = Controller.resume(@format, state) else return false
+  @controller = Controller.resume(@format, state_of(slot)) else return false
   @history.start_band(row)
-  @waiting = 0
+  (@waiting, @next_number) = (0, number_of(slot))
   true
 }

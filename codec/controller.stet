@@ -92,6 +92,15 @@ pub fn Controller.resume(format: Format, state: u32) -> Controller? {
   Controller { ..empty, level, strain }
 }
 
+// Between lines, the state is all that there is to a controller.
+pub proof fn Controller.resumes(self) {
+  require @fractions_so_far == 0
+  claim Controller.resume(@format, @state()) == self
+
+  prove @drain == 8 * @format.payload_bytes / @format.group_count()
+  prove @top_rung == Controller.new(@format).top_rung
+}
+
 // Whether the bits before `at`, counted from the start of a line's slot, are just those that the
 // cable has taken in the time of so many groups and those that are still in the buffer.
 pub spec fn Controller.accounts_for(self, at: Int, groups: Int) -> Bool {

@@ -4,8 +4,7 @@
 
 part proofs/sent
 
-import ./cable { line_on, slot_start, start_of }
-import ./controller { Controller }
+import ./cable { line_on, slot_start }
 import ./format { Format }
 import ./guard { frame_slots, number_count, piece, state_of, wraps }
 import ./reading { LineRead }
@@ -20,6 +19,12 @@ pub spec fn slot_index(format: Format, number: Int) -> Int {
   lines + lines / format.height * format.delay()
 }
 
+// How many lines come out before a slot, on a cable that damages nothing.
+pub spec fn lines_before(format: Format, index: Int) -> Int {
+  slots = frame_slots(format)
+  index / slots * format.height + max(index % slots - format.delay(), 0)
+}
+
 pub spec data Sent {
   lines: [LineRead] = [],  // as `last_line` gave them
   payloads: [u8] = [],     // with the bits that are still waiting in the buffer
@@ -30,6 +35,15 @@ pub spec fn Sent.slot_count(self, format: Format) -> Int { slot_index(format, @l
 
 pub spec fn Sent.slot(self, format: Format, index: Int) -> [u8] {
   piece(@wire, format.slot_bytes, index)
+}
+
+// This is true of all that a guarded encoder has sent.
+pub spec fn Sent.is_valid(self, format: Format) -> Bool {
+  opaque
+
+  format.is_guarded()
+    and @has_guards(format)
+    and every number, line in @lines { line_on(@payloads, format, number) == line }
 }
 
 // Whether the wire is the payloads, each with its guard.

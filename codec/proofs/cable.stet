@@ -173,3 +173,20 @@ pub proof fn lines_due_from(format: Format, sent: Int, due: Int) {
   if due < sent - waiting { slots_are_in_order(format, due, sent - waiting - 1) }
   if due > sent - waiting { slots_are_in_order(format, sent - waiting, due - 1) }
 }
+
+// Nothing is above a band's first line.
+pub proof fn band_starts_afresh(cable: [u8], format: Format, number: Int) {
+  spec band_row = number % format.height % format.band_height()
+
+  require 0 <= number
+  decreases number
+
+  claim if start_of(cable, format, number) is some(start) {
+    start.above.row == band_row and (band_row > 0 or start.above == Above {})
+  }
+
+  if number % format.height > 0 {
+    band_starts_afresh(cable, format, number - 1)
+    next_slot(format, number - 1)
+  }
+}

@@ -61,3 +61,13 @@ pub proof fn numbers_count_on(format: Format, index: Int, more: Int) {
 
   prove index + more == index / count * count + (index % count + more)
 }
+
+pub proof fn next_in_frame(format: Format, index: Int) {
+  require 0 <= index, index % frame_slots(format) + 1 < frame_slots(format)
+  claim (index + 1) / frame_slots(format) == index / frame_slots(format)
+  claim (index + 1) % number_count(format) == index % number_count(format) + 1
+
+  place_is_kept(format, index)
+  frame_fits(format, index % number_count(format))
+  numbers_count_on(format, index, 1)
+}

@@ -79,3 +79,38 @@ pub proof fn guards_one_more(
     }
   }
 }
+
+pub proof fn Sent.slot_is_sealed(self, format: Format, index: Int) {
+  spec slot = @slot(format, index)
+  spec size = format.slot_bytes
+  spec payload = format.payload_bytes
+
+  require @is_valid(format), 0 <= index < @slot_count(format)
+
+  claim format.is_guarded()
+    and (index + 1) * size <= @wire.size
+    and (index + 1) * payload <= @payloads.size
+  claim slot == @wire[index * size..(index + 1) * size] and slot.size == size
+  claim guard.is_sealed(slot, guard.seed_of(format))
+    and guard.number_of(slot) == index % number_count(format)
+  claim slot[..payload] == @payloads[index * payload..(index + 1) * payload]
+
+  unfold @has_guards(format)
+  prove @has_slot(format, index)
+}
+
+// A row of a slot's frame has been coded, if it's no later than that slot.
+pub proof fn Sent.line_is_sent(self, format: Format, index: Int, row: Int) {
+  spec number = index / frame_slots(format) * format.height + row
+
+  require 0 <= index < @slot_count(format),
+    0 <= row < format.height,
+    row <= index % frame_slots(format)
+
+  claim 0 <= number < @lines.size and number % format.height == row
+  claim slot_index(format, number) == index - index % frame_slots(format) + row
+
+  prove number / format.height == index / frame_slots(format)
+  prove slot_index(format, number) == index - index % frame_slots(format) + row
+  if number > @lines.size { indexes_are_in_order(format, @lines.size, number) }
+}

@@ -1,0 +1,76 @@
+// What a run of sealed slots means, as FORMAT.md says it. None of this is built.
+
+part proofs/run
+
+import ./cable { line_on, slot_start, start_of }
+import ./controller { Controller }
+import ./format { Format }
+import ./guard { frame_slots, number_count, number_of, state_of }
+import ./history { Above }
+import ./reading { LineRead, LineStart, read_line }
+import ./sent { Sent, lines_before, slot_index }
+
+pub spec data Run {
+  next_number: Int,     // of the slot that would carry it on
+  row: Int,             // of its next line
+  start: LineStart,     // what that line starts from
+  payloads: [u8] = [],  // from that line's slot on
+}
+
+// The run that starts at a slot, if that's a band's first.
+pub spec fn run_from(slot: [u8], format: Format) -> Run? {
+  require format.is_guarded(), slot.size == format.slot_bytes
+
+  row = number_of(slot) % frame_slots(format)
+  if row >= format.height or row % format.band_height() != 0 { return none }
+  start = LineStart { controller: try Controller.resume(format, state_of(slot)), above: Above {} }
+  Run { next_number: number_of(slot), row, start }
+}
+
+// The run that a slot carries on or starts, with that slot in it.
+pub spec fn run_with(before: Run?, slot: [u8], format: Format) -> Run? {
+  require format.is_guarded(), slot.size == format.slot_bytes
+
+  number = number_of(slot)
+  run = try if before is some(same) and same.next_number == number {
+    before
+  } else {
+    run_from(slot, format)
+  }
+
+  Run { ..run, next_number: number + 1, payloads: run.payloads + slot[..format.payload_bytes] }
+}
+
+// The next line, if all of its slots are there and it can be read.
+pub spec fn Run.line(self, format: Format) -> LineRead? {
+  if @payloads.size < format.payload_window() { none } else { read_line(@payloads, @start) }
+}
+
+// What's left once that line has come out. A run ends with its frame, or at a line that's
+// unreadable.
+pub spec fn Run.rest(self, format: Format) -> Run? {
+  if @payloads.size < format.payload_window() { return self }
+
+  line = try @line(format)
+  if @row + 1 == format.height { return none }
+  Run {
+    next_number: @next_number,
+    row: @row + 1,
+    start: LineStart { controller: line.controller, above: @start.above.next(line.pixels, format) },
+    payloads: @payloads[format.payload_bytes..],
+  }
+}
+
+// Whether a run is of the slots that were sent just before this one.
+pub spec fn Run.is_before(self, sent: Sent, format: Format, index: Int) -> Bool {
+  opaque
+
+  number = index / frame_slots(format) * format.height + @row
+  0 <= index
+    and @next_number == index % number_count(format)
+    and 0 <= @row < format.height
+    and @row <= index % frame_slots(format) <= @row + format.delay()
+    and start_of(sent.payloads, format, number) == @start
+    and slot_start(format, number) <= index * format.payload_bytes <= sent.payloads.size
+    and @payloads == sent.payloads[slot_start(format, number)..index * format.payload_bytes]
+}
