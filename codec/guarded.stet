@@ -4,8 +4,10 @@ import ./band_reader { BandReader }
 import ./decoder { Received, hand_over }
 import ./finder { Finder }
 import ./format { Format }
-import ./guard { number_of }
+import ./guard { frame_slots, number_count, number_of, seed_of }
+import ./run { is_of }
 import ./schedule { Schedule }
+import ./sent { Sent, lines_before, one_more_slot }
 
 spec data Progress { lines: Int = 0 }
 
@@ -19,6 +21,42 @@ pub type GuardedDecoder {
   claim @format.is_guarded() and @finder.slot_bytes == @format.slot_bytes
   claim @reader.format == @format and @schedule.format == @format
   claim 0 <= @so_far.lines and @schedule.row() == @so_far.lines % @format.height
+  claim @finder.seed == seed_of(@format)
+
+  // These compare it with any encoder that its bytes could have come from.
+  claim every sent: Sent {
+    if sent.is_valid(@format) and sent.is_all_that_passes(@finder.given.bytes, @format) {
+      is_of(@reader.run(), sent, @format)
+    }
+  }
+
+  claim every sent: Sent {
+    if sent.is_valid(@format) and @finder.given.bytes.is_prefix_of(sent.wire) {
+      is_in_step(@finder, @reader, @schedule, @so_far.lines, sent)
+    }
+  }
+
+// Whether each part is where it should be on a cable that damages nothing.
+spec fn is_in_step(
+  finder: Finder,
+  reader: BandReader,
+  schedule: Schedule,
+  lines: Int,
+  sent: Sent,
+) -> Bool {
+  format = reader.format
+  index = finder.given.bytes.size / format.slot_bytes
+  not finder.is_searching
+    and finder.given.bytes.size + finder.bytes_to_next_slot() == (index + 1) * format.slot_bytes
+    and schedule.due == index % number_count(format)
+    and lines == lines_before(format, index)
+    and if reader.run() is some(run) {
+      run.is_before(sent, format, index)
+        and run.row == max(index % frame_slots(format) - format.delay(), 0)
+    } else {
+      index % frame_slots(format) == 0
+    }
+}
 
 pub spec fn GuardedDecoder.bytes_given(self) -> [u8] { @finder.given.bytes }
 pub spec fn GuardedDecoder.lines_out(self) -> Int { @so_far.lines }
@@ -43,18 +81,60 @@ pub fn GuardedDecoder.decode(edit self, bytes: [u8], receive: fn(Received)) {
     received.row() == ((old self).lines_out() + hand_over.calls.size) % old @format.height
   } except [receive]
 
+  // As long as no damaged slot passes its check, each line that's decoded is one that was sent.
+  claim before hand_over(received, _) {
+    every sent: Sent {
+      if sent.is_valid(old @format)
+          and sent.is_all_that_passes(all, old @format)
+          and received is :decoded(line) {
+        sent.has_line(line, old @format)
+      }
+    }
+  } except [receive]
+
+  // With no damage, every line is decoded, and comes out with the slot that it should.
+  claim before hand_over(received, _) {
+    number = (old self).lines_out() + hand_over.calls.size
+    every sent: Sent {
+      if sent.is_valid(old @format) and all.is_prefix_of(sent.wire) {
+        received is :decoded(line) and sent.is_line(number, line, old @format)
+      }
+    }
+  } except [receive]
+
+  claim every sent: Sent {
+    if sent.is_valid(@format) and all.is_prefix_of(sent.wire) {
+      @lines_out() == lines_before(@format, all.size / @format.slot_bytes)
+    }
+  }
+
   var rest = bytes
   while not rest.is_empty() {
     decreases rest.size
     invariant @format == old @format and @bytes_given() + rest == all
     invariant hand_over.calls.size == @lines_out() - (old self).lines_out()
 
-    (count, outcome) = @finder.scan(rest)
-    rest = rest[count..]
-    match outcome {
-      :waiting => {}
-      :missed => @miss_slot(receive)
-      :found => @take_slot(receive)
+    spec earlier = @lines_out()
+    first_row = @schedule.row()
+    step = @advance(rest)
+    rest = rest[step.bytes..]
+    prove @bytes_given().is_prefix_of(all)
+    prove every sent: Sent {
+      if sent.is_valid(@format) and sent.is_all_that_passes(all, @format) {
+        sent.is_all_that_passes(@bytes_given(), @format)
+      }
+    } by {
+      sent.passes_in_prefix(@bytes_given(), all, @format)
+    }
+
+    for index in 0..step.lines {
+      invariant hand_over.calls.size == earlier - (old self).lines_out() + index
+
+      if step.ends_decoded and index == step.lines - 1 {
+        hand_over(:decoded(@reader.last_line()), receive)
+      } else {
+        hand_over(:lost((first_row + index) % @format.height), receive)
+      }
     }
   }
 }
@@ -63,39 +143,117 @@ pub fn GuardedDecoder.bytes_to_next_line(self) -> Int {
   @finder.bytes_to_next_slot() + @schedule.slots_to_wait() * @format.slot_bytes
 }
 
-fn GuardedDecoder.miss_slot(edit self, receive: fn(Received)) {
-  claim @format == old @format and identical(@finder, old @finder)
-  claim hand_over.calls.size == @lines_out() - (old self).lines_out() except [receive]
-  claim before hand_over(received, _) {
-    received.row() == ((old self).lines_out() + hand_over.calls.size) % old @format.height
-  } except [receive]
+// How many bytes were taken, and how many lines come out with them. All but the last are lost.
+data Step { bytes: Size, lines: Int = 0, ends_decoded: Bool = false }
 
-  @reader.end_run()
-  row = @schedule.row()
-  lines = @schedule.pass()
-  @so_far = proof_only(Progress { lines: @so_far.lines + lines })
-  if lines > 0 { hand_over(:lost(row), receive) }
-}
+// Takes bytes until a slot is found or missed, or they run out.
+fn GuardedDecoder.advance(edit self, bytes: [u8]) -> Step {
+  require not bytes.is_empty()
 
-fn GuardedDecoder.take_slot(edit self, receive: fn(Received)) {
-  claim @format == old @format and identical(@finder, old @finder)
-  claim hand_over.calls.size == @lines_out() - (old self).lines_out() except [receive]
-  claim before hand_over(received, _) {
-    received.row() == ((old self).lines_out() + hand_over.calls.size) % old @format.height
-  } except [receive]
+  spec format = old @format
+  spec number = (old self).lines_out()
 
-  slot = @finder.slot()
-  is_decoded = @reader.add(slot)
-  first_row = @schedule.row()
-  lines = @schedule.find(number_of(slot))
-  @so_far = proof_only(Progress { lines: @so_far.lines + lines })
-  for index in 0..lines {
-    invariant hand_over.calls.size == index
+  claim @format == format and 1 <= result.bytes <= bytes.size
+  claim @bytes_given() == (old self).bytes_given() + bytes[..result.bytes]
+  claim 0 <= result.lines <= 2 * format.height and @lines_out() == number + result.lines
+  claim if result.ends_decoded and result.lines > 0 {
+    @reader.last_line().row == (@lines_out() - 1) % format.height
+  }
 
-    if is_decoded and index == lines - 1 {
-      hand_over(:decoded(@reader.last_line()), receive)
-    } else {
-      hand_over(:lost((first_row + index) % @format.height), receive)
+  claim every sent: Sent {
+    if sent.is_valid(format)
+        and sent.is_all_that_passes(@bytes_given(), format)
+        and result.ends_decoded {
+      sent.has_line(@reader.last_line(), format)
     }
   }
+
+  claim every sent: Sent {
+    if sent.is_valid(format) and @bytes_given().is_prefix_of(sent.wire) and result.lines > 0 {
+      result.lines == 1
+        and result.ends_decoded
+        and sent.is_line(number, @reader.last_line(), format)
+    }
+  }
+
+  spec given = @bytes_given()
+  spec run_before = @reader.run()
+  spec index = given.size / format.slot_bytes
+  (count, outcome) = @finder.scan(bytes)
+  var step = Step { bytes: count }
+  match outcome {
+    :waiting => {}
+    :missed => {
+      @reader.end_run()
+      step.lines = @schedule.pass()
+    }
+    :found => {
+      step.ends_decoded = @reader.add(@finder.slot())
+      step.lines = @schedule.find(number_of(@finder.slot()))
+      prove not step.ends_decoded or @reader.last_line().row >= 0
+    }
+  }
+
+  @so_far = proof_only(Progress { lines: @so_far.lines + step.lines })
+
+  prove step.lines == 0
+    or (number % format.height + step.lines - 1) % format.height
+      == (number + step.lines - 1) % format.height
+  spec longer = @finder.given.bytes
+  spec slot = @finder.slot()
+  prove every sent: Sent {
+    if sent.is_valid(format) and sent.is_all_that_passes(longer, format) {
+      is_of(@reader.run(), sent, format)
+        and (not step.ends_decoded or sent.has_line(@reader.last_line(), format))
+    }
+  } by {
+    sent.passes_in_prefix(given, longer, format)
+    prove is_of(run_before, sent, format)
+    if outcome is :found {
+      sent.last_slot_passes(longer, format)
+      prove number_of(slot) < sent.slot_count(format) and slot == sent.slot(format, number_of(slot))
+      sent.slot_is_sealed(format, number_of(slot))
+      run.sent_slot_is_read(sent, format, number_of(slot), run_before)
+      prove not step.ends_decoded
+        or sent.is_line(lines_before(format, number_of(slot)), @reader.last_line(), format)
+    }
+  }
+
+  prove every sent: Sent {
+    if sent.is_valid(format) and longer.is_prefix_of(sent.wire) {
+      is_in_step(@finder, @reader, @schedule, @so_far.lines, sent)
+        and (step.lines == 0
+          or (step.lines == 1
+            and step.ends_decoded
+            and sent.is_line(number, @reader.last_line(), format)))
+    }
+  } by {
+    prove given.is_prefix_of(sent.wire)
+    prove is_in_step(old @finder, old @reader, old @schedule, number, sent)
+    if outcome is :waiting {
+      prove longer.size / format.slot_bytes == index
+    } else {
+      prove longer.size == (index + 1) * format.slot_bytes
+      prove longer.size / format.slot_bytes == index + 1
+      sent.slot_in_prefix(longer, format, index)
+      sent.slot_is_sealed(format, index)
+      prove slot == sent.slot(format, index)
+      prove outcome is :found
+      prove if run_before is some(run) {
+        run.is_before(sent, format, index)
+          and run.row == max(index % frame_slots(format) - format.delay(), 0)
+      } else {
+        index % frame_slots(format) == 0
+      }
+
+      prove if run_before is some(run) { run.next_number == index % number_count(format) }
+      run.sent_slot_is_read(sent, format, index, run_before)
+      guard.place_is_kept(format, index)
+      guard.numbers_count_on(format, index, 1)
+      guard.next_place(format, index)
+      one_more_slot(format, index)
+    }
+  }
+
+  step
 }

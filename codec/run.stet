@@ -74,3 +74,8 @@ pub spec fn Run.is_before(self, sent: Sent, format: Format, index: Int) -> Bool 
     and slot_start(format, number) <= index * format.payload_bytes <= sent.payloads.size
     and @payloads == sent.payloads[slot_start(format, number)..index * format.payload_bytes]
 }
+
+// Whether any run that there is has only slots that were sent with those numbers.
+pub spec fn is_of(run: Run?, sent: Sent, format: Format) -> Bool {
+  run is not some(found) or found.is_before(sent, format, found.next_number)
+}

@@ -8,7 +8,8 @@ import ./guard { frame_slots, number_count }
 
 pub type Schedule {
   pub readonly format: Format,
-  due: u32 = 0,  // the number of the slot that the next line, if it has one, comes out with
+  // the number of the slot that the next line, if it has one, comes out with
+  pub readonly due: u32 = 0,
   last_found: u32? = none,
 }
 
@@ -24,6 +25,7 @@ pub fn Schedule.slots_to_wait(self) -> Int { max(@format.delay() - @due % frame_
 pub fn Schedule.pass(edit self) -> Int {
   claim @format == old @format
   claim result == Int((old self).slots_to_wait() == 0)
+    and @due == (old @due + 1) % number_count(@format)
   claim @row() == ((old self).row() + result) % @format.height
 
   proof guard.place_is_kept(@format, @due + 1)
@@ -41,6 +43,11 @@ pub fn Schedule.find(edit self, number: u32) -> Int {
   claim 0 <= result <= 2 * @format.height and @row() == ((old self).row() + result) % @format.height
   claim if result > 0 and own_row >= 0 {
     ((old self).row() + result - 1) % @format.height == own_row
+  }
+
+  // The slot that's due has just its own line.
+  claim if number == old @due and number < number_count(@format) {
+    result == Int(own_row >= 0) and @due == (number + 1) % number_count(@format)
   }
 
   if @last_found is none { @join(number) }
@@ -62,6 +69,7 @@ pub fn Schedule.find(edit self, number: u32) -> Int {
 // first.
 fn Schedule.join(edit self, number: u32) {
   claim @format == old @format and @row() == (old self).row()
+  claim if number == old @due and number < number_count(@format) { @due == number }
 
   slots = frame_slots(@format)
   behind = (Int(@due) - number).floor_mod(slots)

@@ -4,9 +4,10 @@
 
 part proofs/sent
 
-import ./cable { line_on, slot_start }
+import ./cable { line_on, shows, slot_start }
 import ./format { Format }
-import ./guard { frame_slots, number_count, piece, state_of, wraps }
+import ./guard { frame_slots, is_sealed, number_count, number_of, piece, seed_of, state_of, wraps }
+import ./line { Line }
 import ./reading { LineRead }
 
 // The index of the slot that's sent as a line goes in.
@@ -44,6 +45,33 @@ pub spec fn Sent.is_valid(self, format: Format) -> Bool {
   format.is_guarded()
     and @has_guards(format)
     and every number, line in @lines { line_on(@payloads, format, number) == line }
+}
+
+// Whether a caller is given the row, the pixels and the settings of the line with this number.
+pub spec fn Sent.is_line(self, number: Int, line: Line, format: Format) -> Bool {
+  0 <= number < @lines.size and shows(line, @lines[number], format, number)
+}
+
+pub spec fn Sent.has_line(self, line: Line, format: Format) -> Bool {
+  any number in 0..@lines.size { @is_line(number, line, format) }
+}
+
+// Whether nothing that arrived passes for a slot, at any byte, unless it's the one that was sent
+// with its number. It's the check's job to make that all but certain.
+pub spec fn Sent.is_all_that_passes(self, arrived: [u8], format: Format) -> Bool {
+  opaque
+
+  every end in format.slot_bytes..arrived.size + 1 {
+    @is_sent_if_sealed(arrived[end - format.slot_bytes..end], format)
+  }
+}
+
+pub spec fn Sent.is_sent_if_sealed(self, slot: [u8], format: Format) -> Bool {
+  if format.is_guarded() and slot.size == format.slot_bytes and is_sealed(slot, seed_of(format)) {
+    number_of(slot) < @slot_count(format) and slot == @slot(format, number_of(slot))
+  } else {
+    true
+  }
 }
 
 // Whether the wire is the payloads, each with its guard.

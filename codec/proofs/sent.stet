@@ -114,3 +114,45 @@ pub proof fn Sent.line_is_sent(self, format: Format, index: Int, row: Int) {
   prove slot_index(format, number) == index - index % frame_slots(format) + row
   if number > @lines.size { indexes_are_in_order(format, @lines.size, number) }
 }
+
+pub proof fn Sent.slot_in_prefix(self, arrived: [u8], format: Format, index: Int) {
+  require @is_valid(format), arrived.is_prefix_of(@wire), 0 <= index
+  require arrived.size == (index + 1) * format.slot_bytes
+  claim index < @slot_count(format)
+    and @slot(format, index) == arrived[arrived.size - format.slot_bytes..]
+
+  unfold @has_guards(format)
+  prove index < @slot_count(format)
+  @slot_is_sealed(format, index)
+}
+
+pub proof fn Sent.passes_in_prefix(self, start: [u8], arrived: [u8], format: Format) {
+  require start.is_prefix_of(arrived), @is_all_that_passes(arrived, format)
+  claim @is_all_that_passes(start, format)
+
+  unfold @is_all_that_passes(arrived, format)
+  prove every end in format.slot_bytes..start.size + 1 {
+    @is_sent_if_sealed(start[end - format.slot_bytes..end], format)
+  } by {
+    prove start[end - format.slot_bytes..end] == arrived[end - format.slot_bytes..end]
+  }
+}
+
+pub proof fn Sent.last_slot_passes(self, arrived: [u8], format: Format) {
+  require @is_all_that_passes(arrived, format), format.slot_bytes <= arrived.size
+  claim @is_sent_if_sealed(arrived[arrived.size - format.slot_bytes..arrived.size], format)
+}
+
+// A line comes out with each slot of a frame but its first `delay`.
+pub proof fn one_more_slot(format: Format, index: Int) {
+  spec place = index % frame_slots(format)
+
+  require 0 <= index
+
+  claim lines_before(format, index + 1)
+    == lines_before(format, index) + Int(place >= format.delay())
+
+  guard.next_place(format, index)
+  prove (index + 1) / frame_slots(format)
+    == index / frame_slots(format) + Int(place + 1 == frame_slots(format))
+}
