@@ -10,6 +10,7 @@ import ./line { Group, Line, Mode, describe, keeps_limits }
 import ./packing { group_reach, is_fixed_at, read_fixed, read_predicted }
 import ./reading { GroupRead, LineRead, LineStart, read_group, read_groups, read_line }
 import ./rounding { Lanes, add_misses, all_up_to, are_possible, from_top_bits }
+import ./sent { Sent, lines_before }
 import ./unguarded { UnguardedDecoder }
 import ./zone { decoded_zone }
 
@@ -89,6 +90,34 @@ pub fn Decoder.decode(edit self, bytes: [u8], receive: fn(Received)) {
       due_at(old @format, number) <= all.size and received.is_line_on(all, old @format, number)
     }
   } except [receive]
+
+  // With guards, as long as no damaged slot passes its check, each line that's decoded is one that
+  // was sent.
+  claim before hand_over(received, _) {
+    every sent: Sent {
+      if sent.is_valid(old @format)
+          and sent.is_all_that_passes(all, old @format)
+          and received is :decoded(line) {
+        sent.has_line(line, old @format)
+      }
+    }
+  } except [receive]
+
+  // With no damage, every line is decoded, and comes out with the slot that it should.
+  claim before hand_over(received, _) {
+    number = (old self).lines_out() + hand_over.calls.size
+    every sent: Sent {
+      if sent.is_valid(old @format) and all.is_prefix_of(sent.wire) {
+        received is :decoded(line) and sent.is_line(number, line, old @format)
+      }
+    }
+  } except [receive]
+
+  claim every sent: Sent {
+    if sent.is_valid(@format) and all.is_prefix_of(sent.wire) {
+      @lines_out() == lines_before(@format, all.size / @format.slot_bytes)
+    }
+  }
 
   match edit @kind {
     :unguarded(inner) => inner.decode(bytes, receive)

@@ -83,6 +83,14 @@ internal spec fn Encoder.bytes_sent(self) -> [u8] {
   @so_far.payloads[..slot_start(@format, @so_far.lines.size)]
 }
 
+// All that it has sent down a guarded cable.
+internal spec fn Encoder.sent(self) -> Sent {
+  claim result.lines == @lines_coded()
+  claim if @format.is_guarded() { result.is_valid(@format) and result.wire == @bytes_sent() }
+
+  @so_far
+}
+
 // Each line that's due in the bytes that have arrived reads as it was coded.
 internal proof fn Encoder.line_reads_back(self, arrived: [u8], number: Int) {
   require not @format.is_guarded()

@@ -6,6 +6,7 @@ import ./encoder { Encoder }
 import ./format { Format }
 import ./line { Group, has_true_zones, keeps_limits }
 import ./rounding { all_up_to, is_within }
+import ./sent { payload_in }
 
 spec fn could_measure(format: Format, pixels: [u16]) -> Bool {
   pixels.size == format.width and all_up_to(pixels, format.white())
@@ -28,7 +29,7 @@ spec fn is_faithful(camera: [u16], pixels: [u16], groups: [Group], format: Forma
 // Sends some lines through a new encoder and a new decoder, and cuts the cable's bytes into pieces
 // of the given sizes, with the rest as a last piece.
 pub fn send_video(format: Format, camera: [List<u16>], piece_sizes: [Size], receive: fn(Received)) {
-  proved require not format.is_guarded(), every pixels in camera { could_measure(format, pixels) }
+  proved require every pixels in camera { could_measure(format, pixels) }
   claim succeeds
 
   // The lines come out in order. None is lost, and each is faithful to the one that went in.
@@ -68,6 +69,7 @@ pub fn send_video(format: Format, camera: [List<u16>], piece_sizes: [Size], rece
     at = end
   }
 
+  proof sent.payload_of_lines(format, camera.size, wire.size)
   proof cable.lines_due_from(format, camera.size, far_end.lines_out())
 }
 
@@ -111,12 +113,11 @@ pub fn send_line(edit near_end: Encoder, pixels: [u16], edit wire: List<u8>) {
 pub fn receive_bytes(near_end: Encoder, edit far_end: Decoder, bytes: [u8], receive: fn(Received)) {
   spec arrived = (old far_end).bytes_given() + bytes
 
-  proved require not near_end.format.is_guarded()
   proved require far_end.format == near_end.format, arrived.is_prefix_of(near_end.bytes_sent())
   claim far_end.format == near_end.format and far_end.bytes_given() == arrived
 
   // Each line comes out as soon as it's due, with the pixels and settings that `last_line` gave.
-  claim are_due(near_end.format, far_end.lines_out(), arrived.size)
+  claim are_due(near_end.format, far_end.lines_out(), payload_in(near_end.format, arrived.size))
   claim decoder.hand_over.calls.size == far_end.lines_out() - (old far_end).lines_out() except [
     receive,
   ]
@@ -128,7 +129,7 @@ pub fn receive_bytes(near_end: Encoder, edit far_end: Decoder, bytes: [u8], rece
   } except [receive]
 
   prove every number in 0..arrived.size {
-    if cable.due_at(near_end.format, number) <= arrived.size {
+    if not near_end.format.is_guarded() and cable.due_at(near_end.format, number) <= arrived.size {
       number < near_end.lines_coded().size
         and cable.line_on(arrived, near_end.format, number) == near_end.lines_coded()[number]
     }
@@ -136,5 +137,33 @@ pub fn receive_bytes(near_end: Encoder, edit far_end: Decoder, bytes: [u8], rece
     near_end.line_reads_back(arrived, number)
   }
 
+  prove not near_end.format.is_guarded()
+    or (near_end.sent().is_valid(near_end.format) and arrived.is_prefix_of(near_end.sent().wire))
+  proof sent.lines_before_are_due(near_end.format, arrived.size / near_end.format.slot_bytes)
+  far_end.decode(bytes, receive)
+}
+
+// One call of `decode` on a guarded cable, with any bytes flipped, dropped, added or out of order.
+// - It assumes that no damaged slot passes its check. README.md gives the odds of that.
+// - That also means that the slots' numbers haven't gone back to 0.
+pub fn receive_damaged(
+  near_end: Encoder,
+  edit far_end: Decoder,
+  bytes: [u8],
+  receive: fn(Received),
+) {
+  spec format = near_end.format
+
+  proved require far_end.format == format, format.is_guarded()
+  proved require near_end.sent().is_all_that_passes(far_end.bytes_given() + bytes, format)
+
+  // A line that's given as decoded has the row, pixels and settings that `last_line` gave.
+  claim before decoder.hand_over(received, _) {
+    if received is :decoded(line) {
+      any number, coded in near_end.lines_coded() { shows(line, coded, format, number) }
+    }
+  } except [receive]
+
+  prove near_end.sent().is_valid(format)
   far_end.decode(bytes, receive)
 }

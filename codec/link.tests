@@ -1,4 +1,4 @@
-import ../tests/samples { Picture, Setup }
+import ../tests/samples { Picture, Setup, guarded }
 
 // The claims only see lines that go through `hand_over`. This sees all that the caller is given.
 test "a video that stops anywhere comes out as proved, however it's cut up" (
@@ -7,7 +7,7 @@ test "a video that stops anywhere comes out as proved, however it's cut up" (
   dropped: u8,
   pieces: List<u8>,
 ) {
-  format = setup.format()
+  format = if each(false, true) { guarded(setup.format(), band_lines: 4) } else { setup.format() }
   var camera = picture.lines(format) + Picture.scene(:burst).lines(format)
   camera.truncate(camera.size - Int(dropped) % (camera.size + 1))
   var count = 0

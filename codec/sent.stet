@@ -4,7 +4,7 @@
 
 part proofs/sent
 
-import ./cable { line_on, shows, slot_start }
+import ./cable { are_due, line_on, shows, slot_start }
 import ./format { Format }
 import ./guard { frame_slots, is_sealed, number_count, number_of, piece, seed_of, state_of, wraps }
 import ./line { Line }
@@ -24,6 +24,12 @@ pub spec fn slot_index(format: Format, number: Int) -> Int {
 pub spec fn lines_before(format: Format, index: Int) -> Int {
   slots = frame_slots(format)
   index / slots * format.height + max(index % slots - format.delay(), 0)
+}
+
+// How much of the payloads a decoder can use, once so many bytes have arrived. With guards, that's
+// only those of whole slots.
+pub spec fn payload_in(format: Format, bytes: Int) -> Int {
+  if format.is_guarded() { bytes / format.slot_bytes * format.payload_bytes } else { bytes }
 }
 
 pub spec data Sent {

@@ -156,3 +156,29 @@ pub proof fn one_more_slot(format: Format, index: Int) {
   prove (index + 1) / frame_slots(format)
     == index / frame_slots(format) + Int(place + 1 == frame_slots(format))
 }
+
+// The lines that come out before a slot are just those that are due by then.
+pub proof fn lines_before_are_due(format: Format, index: Int) {
+  spec lines = lines_before(format, index)
+  spec place = index % frame_slots(format)
+  spec row = max(place - format.delay(), 0)
+
+  require 0 <= index
+
+  claim are_due(format, lines, index * format.payload_bytes)
+
+  prove lines / format.height == index / frame_slots(format) and lines % format.height == row
+  prove slot_index(format, lines) == index - place + row
+  if lines > 0 {
+    index_of_line(format, lines - 1)
+    cable.next_slot(format, lines - 1)
+    prove slot_index(format, lines - 1) + 1 + format.delay() <= index
+  }
+}
+
+pub proof fn payload_of_lines(format: Format, lines: Int, bytes: Int) {
+  require bytes == slot_index(format, lines) * format.slot_bytes
+  claim payload_in(format, bytes) == slot_start(format, lines)
+
+  prove bytes / format.slot_bytes == slot_index(format, lines)
+}
