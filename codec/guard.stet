@@ -13,14 +13,14 @@ const check_bytes = 8
 
 // A frame has a slot for each line, and then those of its pause.
 pub fn frame_slots(format: Format) -> Int {
-  claim 1 <= format.delay() and result <= max_side + max_bytes
+  claim 1 <= format.delay() and result <= max_side + max_bytes.ceil_div(3)
 
   format.height + format.delay()
 }
 
 // Numbers go back to 0 after this many slots, which is all the whole frames that 32 bits can count.
 pub fn number_count(format: Format) -> Int {
-  claim result % frame_slots(format) == 0 and 100 * frame_slots(format) < result <= 1 << 32
+  claim result % frame_slots(format) == 0 and 759 * frame_slots(format) <= result <= 1 << 32
 
   (1 << 32) / frame_slots(format) * frame_slots(format)
 }

@@ -142,6 +142,21 @@ test "with flipped bits and one short break, every line comes out exactly once" 
   expect_each_once(expect_rules(format, video, damage(format, video.cable, accidents), 50), video)
 }
 
+test "so it does with many short breaks, if there's a whole slot after each" (
+  setup: GuardedSetup,
+  breaks: List<(u8, u8, u8, Filler?)>,
+) {
+  format = setup.format()
+  video = four_frames(format, :scene(:chart))
+  accidents = breaks.map(((slots, byte, bytes, filler)) => Accident {
+    slots_later: 2 + slots % 3,
+    byte,
+    harm: if filler is some(added) { :add(0, bytes, added) } else { :drop(0, bytes) },
+  })
+
+  expect_each_once(expect_rules(format, video, damage(format, video.cable, accidents), 50), video)
+}
+
 // These have frames of a few slots, with delays of 1 and 3, and a short last band.
 fn tiny_format() -> Format {
   (height, slot_bytes, buffer_bytes) = each((1, 48, 32), (3, 48, 32), (5, 33, 40))
