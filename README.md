@@ -1,7 +1,7 @@
 # thinwire
 Codes a tiny camera's raw color mosaic line by line, and adjusts its error so that a fixed-rate cable's buffer can never overflow. It's made for an endoscope, whose pictures have to go down a very thin cable with almost no delay.
 
-Each pixel is predicted from nearby pixels of its color, and the rounded miss is sent. As the buffer fills, the rounding gets coarser, first in glare and darkness. A group of 16 pixels is in *glare* if all that the camera measured in it is in the top eighth of the range, in *darkness* if it's all in the bottom sixteenth, and otherwise it's *tissue*. A group that's badly predicted falls back to a fixed width, and at its narrowest the cable can always keep up with that. Each end keeps three lines, and room for the buffer and up to two more line times of the cable's bytes. FORMAT.md describes every bit.
+Each pixel is predicted from nearby pixels of its color, and the rounded miss is sent. As the buffer fills, the rounding gets coarser, first in glare and darkness. A group of 16 pixels is in *glare* if all that the camera measured in it is in the top eighth of the range, in *darkness* if it's all in the bottom sixteenth, and otherwise it's *tissue*. A group that's badly predicted falls back to a fixed width, and at its narrowest the cable can always keep up with that. Each end keeps three lines, and room for the buffer and a few more line times of the cable's bytes. A *guarded* format also notices damage on the cable, and recovers from it. FORMAT.md describes every bit.
 
 ## Using it
 Add the package with `stet add DIR camera/thinwire`, where DIR is this folder.
@@ -27,15 +27,15 @@ fn main() {
 
 | Call | What it does |
 |-|-|
-| `Format.new(…)` | Describes the camera and the cable. Pixels have 8 to 12 bits, and `mosaic:` is `:rggb` unless you say otherwise. If the cable or the buffer is too small, the failure says what would do. |
+| `Format.new(…)` | Describes the camera and the cable. Pixels have 8 to 12 bits, and `mosaic:` is `:rggb` unless you say otherwise. `band_lines:` makes it guarded. If the cable or the buffer is too small, the failure says what would do. |
 | `format.worst_error()` | The most that a pixel can be off by, even on pure noise. Above, it's 64 of 1023. |
 | `format.delay()` | How many line times a line is behind when it comes out. Above, it's 2. |
 | `encoder.encode(pixels)` | Returns one *slot*, which is `slot_bytes` for the cable. For a frame's last line, `delay()` more slots follow, which empty the buffer in the pause between frames. It fails if the line has the wrong width, or a pixel has too many bits. |
 | `encoder.last_line()` | The pixels and settings that the decoder will get for that line. |
-| `decoder.decode(bytes, receive)` | Takes the cable's bytes in pieces of any size, from the start of a frame. Calls `receive` once for each line, with its pixels and each group's zone, mode and declared error. |
+| `decoder.decode(bytes, receive)` | Takes the cable's bytes in pieces of any size, from the start of a frame, or if it's guarded, from any byte. Calls `receive` once for each line, with its pixels and each group's zone, mode and declared error, or with its row if it's lost. |
 | `scene.line(format, row)` | One line of a test scene: `tunnel`, `chart`, `noise`, `checkers` or `burst`. |
 
-There's no checksum, so a flipped bit can spoil the rest of its frame without a report.
+The format above isn't guarded, so a flipped bit can spoil the rest of its frame without a report, and after a dropped byte the picture never returns. On a real cable, give it bands.
 
 ### The buffer's size
 A small buffer would run out of room before the rounding had got coarser, and tissue would then lose as much as any other zone. So `Format.new` refuses a buffer of fewer than **`32 * (depth - sure_width + 1)` bytes**, where `format.sure_width` is how many bits of each pixel the cable can always keep up with. The cable above keeps up with 3 of 10, so it needs 256 bytes. No format needs more than 384, and every larger size is accepted, up to 16 MiB.
@@ -48,11 +48,46 @@ This is the tunnel on the cable above. The errors are means, out of 1023.
 | 400 | 0.1% | 0.7 | 0.7 | 1.8 |
 | 4000 | 0.1% | 0.6 | 0.9 | 1.8 |
 
+## Guarding the cable
+    format = Format.new(width: 400, height: 400, depth: 10, slot_bytes: 200, buffer_bytes: 400, band_lines: 16)
+
+Each frame is cut into *bands* of that many lines, an even number from 2 to 65,536, and no line is predicted from another band. The last 16 bytes of each slot are its *guard*, which has the slot's number, the controller's state and a check. So a guarded format has the limits, the worst error and the delay of an unguarded one with slots 16 bytes smaller. This one's worst error is still 64, and its delay is 3.
+
+A line is decoded only if every slot that it depends on has arrived whole and in order. Otherwise it's handed over as `:lost(row)`, and isn't repaired or sent again.
+
+| What happens | What you get |
+|-|-|
+| Bits flip in a frame's slot `s` | Rows from `s - delay` to the end of the band that has row `s` are lost, or to the last row if `s` is in the pause. Every line comes out once and on time. |
+| Less than a slot is dropped or added | The same, for the slots at the break. Every line comes out once, and later ones have the usual delay. |
+| A longer break | The picture is back with the first band whose slots are whole. Rows still come out in order, with lost ones filling in. Whole frames may go unreported and the rows may go round extra times, but two frames are never handed over as one. |
+| A decoder joins a running camera | The earlier bytes of that frame count as dropped. |
+| The encoder's format differs at all | Every line is lost. |
+
+### Choosing a band size
+This is the tunnel on that cable. The error is a mean, out of 1023, and is 0.68 with no bands. The lines lost are for one flipped bit, in each slot of a frame in turn.
+
+| Lines in a band | Error in tissue | Mean lines lost | Most lines lost |
+|-:|-:|-:|-:|
+| 2 | 2.68 | 4.5 | 5 |
+| 4 | 1.66 | 5.5 | 7 |
+| 8 | 1.27 | 7.4 | 11 |
+| 16 | 1.09 | 11.4 | 19 |
+| 32 | 1.01 | 19.0 | 35 |
+| 64 | 0.97 | 34.3 | 67 |
+| 400 | 0.92 | 202.0 | 400 |
+
+### The odds and the limits
+The check is a CRC-64 of the format and the slot. One flipped bit in a slot is always noticed. Other damage, noise, or a slot in another format passes about once in 2^64 tries, or 18 billion billion. The decoder makes at most one try for each byte, so the odds that an accident gets through stay under one in a billion for up to 18 GB of damaged bytes, which is two hours of this cable. It's really far less likely than that, since a line needs at least two slots in a row to pass, with numbers that follow one another.
+
+- **Very long gaps.** A gap is noticed by the slots' numbers, which come round again after `2^32 / (height + delay)` frames. That's at least 759 frames, and on this cable it's four days at 30 frames a second. A gap within one frame of that long, or of a multiple, can join two frames into one. If it's exactly that long, it can also give wrong lines to the end of a band.
+- **Another encoder.** Each new encoder numbers its slots from 0. If the cable switches to another of the same format, or the camera starts again, and it lands in a frame with the same number, that's like such a gap.
+- **Forgery.** Anyone can work out a CRC, so it's no defense against bytes or pictures that are made to pass it. No picture can mislead a decoder that starts at a slot's first byte on an undamaged cable.
+
 ## The demo
     stet build demo/main.stet -o tmp/demo
     tmp/demo --pictures tmp/pictures
 
-It sends each scene down the cable above, and `--help` lists the options for other cables. It also draws each decoded frame as a PPM file, beside a map of its declared errors.
+It sends each scene down the cable above, and `--help` lists the options for other cables, such as `--band 16`. It also draws each decoded frame as a PPM file, beside a map of its declared errors.
 
                  lines    buffer     fixed   largest   mean in   mean in   mean in
     scene          out      peak     width     error    tissue     glare  darkness
@@ -62,10 +97,10 @@ It sends each scene down the cable above, and `--help` lists the options for oth
     checkers       400     94.5%    100.0%        64      41.3         -         -
     burst          400     94.5%      7.5%        64       3.1       2.4       2.6
 
-bench/main.stet times the same format. On one core of a server with AVX2, the tunnel is encoded at about 330 million pixels a second and decoded at about 500 million. That camera makes 4.8 million at 30 frames a second.
+bench/main.stet times the same format. On one core of a server with AVX2, the tunnel is encoded at about 330 million pixels a second and decoded at about 500 million. That camera makes 4.8 million at 30 frames a second. Guards cost up to about 10% of the tunnel's speed. bench/search.stet times a guarded decoder's search for its place, which runs at over 100 MB a second whatever the slot's size. That cable carries 2.4.
 
 ## What's proved
-These hold for every format and every picture. codec/link.stet has the first five, on the `encode` and `decode` that you call, and proved.stet has most of the others.
+These hold for every format, guarded or not, and every picture, unless they say otherwise. codec/link.stet has the first five, on the `encode` and `decode` that you call, and proved.stet has most of the others.
 
 On a cable that damages nothing:
 - **Each pixel that the decoder gives you is within its group's declared error** of what the camera measured, and no declared error is above `worst_error()`.
@@ -78,18 +113,23 @@ On a cable that damages nothing:
 - **Tissue also declares no more error than a group of glare or darkness just before it.**
 
 Whatever the cable's bytes are:
-- **Each line is handed over once, in order and on time,** as decoded or as lost. Which it is, and its pixels, depend only on its own frame's bytes, so damage ends with its frame as long as no byte is dropped or added.
+- **Rows are handed over in order,** from 0 to the last and round again, as decoded or as lost.
+- **With guards, a line that you're given as decoded is one that was sent,** with the row, pixels and settings that `encoder.last_line()` gave. That assumes that nothing passes the check but the slot that was sent with that number, which is what the odds above are about. So it covers a video until its numbers come round again. It doesn't say how many lines are decoded.
+- **A slot with one flipped bit, or any one changed byte, fails its check.**
+- **Without guards, each line is handed over once and on time.** Whether it's decoded, and its pixels, depend only on its own frame's bytes, so damage ends with its frame as long as no byte is dropped or added.
 - **Coding or decoding can't panic, loop forever or allocate,** unless your own `receive` does. So neither end grows after it's made.
 
-`Format.new` accepts just the formats that are within its limits, whose cable can carry a fixed-width group, and whose buffer meets the rule above. `worst_error()` is that of the widest such group that the cable can keep up with. If a failure gives a size for the slot or the buffer, it's the least that's accepted.
+`Format.new` accepts just the formats that are within its limits, whose cable can carry a fixed-width group, and whose buffer meets the rule above. `worst_error()` is that of the widest such group that the cable can keep up with. If a failure gives a size for the slot or the buffer, it's the least that's accepted. A guarded format needs a valid band size, and is then judged by its slots without their 16 bytes.
 
 ### Where the proofs stop
 - Both ends are proved against one description of what the bytes mean, in codec/cable.stet and codec/reading.stet. It spells out the slots, the bits, the predictions and the zones, but takes each group's settings from the real controller. So the two ends are proved to have the same settings, but not that those are FORMAT.md's.
+- codec/sent.stet and codec/run.stet add the guards to that description. They read a guard with the real code, so the two ends are proved to agree on it, but not that its layout is FORMAT.md's.
 - A claim can't name the calls of your `receive`. These name those of `hand_over`, a one-line function that calls it, and tests check what `receive` really gets.
-- They assume that both ends have the same format, and that the decoder starts at a frame's first byte. Nothing checks either at run time.
+- They assume that both ends have the same format. Those about an undamaged cable also assume that the decoder starts at a frame's first byte, and with guards, at the encoder's very first. Without guards, nothing checks either at run time.
 
 ## What's only tested
-- That the tolerance climbs as FORMAT.md says, and that the encoder chooses as it says: when a group falls back, how its codes are split, and how a short group is filled. The bytes are compared with those of a slow encoder that has a real queue of bits for its buffer.
+- That the tolerance climbs as FORMAT.md says, and that the encoder chooses as it says: when a group falls back, how its codes are split, how a short group is filled, and what's in a guard. The bytes are compared with those of a slow encoder that has a real queue of bits for its buffer.
+- **That the picture comes back after damage,** and the rest of the table of what happens to a guarded cable: which lines are lost, that the others come out once and on time, that two frames aren't handed over as one, that a decoder can join, that another format gives no line, and that none of this depends on how the bytes are cut up. These run on generated formats with generated damage. The odds are worked out, and not measured.
 - That ordinary pictures have little error, and that precision comes back soon after a burst of noise. An encoder that always fell back would keep all of the proved rules.
-- That each end's memory doesn't depend on the picture's height. Making one asks the heap for at most `7 * width + buffer_bytes + 2 * slot_bytes + 256` bytes, which is under 4 KB for the format above.
-- The table of buffer sizes above, the scenes and the demo. test/built.sh runs an optimized build of the demo, on the cable above and at a format's limits.
+- That each end's memory doesn't depend on the picture's height. Making one asks the heap for at most `7 * width + buffer_bytes + 2 * slot_bytes + 256` bytes, which is under 4 KB for the format above. With guards, the decoder may ask for two slots more. The encoder may ask for `7 * width + (delay + 2) * slot_bytes + 256`, since it returns the whole pause at once, with a guard in each slot.
+- The tables of buffer and band sizes above, the scenes and the demo. test/built.sh runs an optimized build of the demo, on the cable above and at a format's limits, and test/search.sh checks that one searches faster than that cable runs.
