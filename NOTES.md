@@ -2,6 +2,7 @@
 
 ## Open questions about the spec
 - **Does a decoder have to tell two runs of a camera apart?** Every new encoder numbers its slots from 0, and has no clock or serial number. If the cable switches from one encoder to another of the same format, and lands in a frame with the same number, the two frames can come out as one. If it also lands exactly at the start of the slot that was due, the rest of that band can be wrong without a report. I took that for a limit, like a gap of hundreds of frames, and not for an accident. Closing it needs a number from the caller that's different for each run.
+- **May a guarded encoder keep 16 bytes more for each slot of its delay?** The ticket allows "a few more slots than today". It keeps just one more than `delay() + 1`, but `encode` returns a frame's whole pause at once, with a guard in each slot. That's far more than the buffer if the slots are tiny: 2,470 bytes for slots of 19 and a buffer of 384. Less would need a call that returns the pause a slot at a time.
 
 ## Rules that must always hold
 1. The buffer never overflows, whatever the camera sees, even pure noise.
@@ -30,5 +31,6 @@ In a guarded format, which is one that has a band size:
 - If the camera stops partway through a frame, up to `delay()` lines stay on the way until more of that frame is coded. There's no call that ends a frame early.
 - A line's short last group takes as much of the cable's time as a full one.
 - A guarded decoder goes on reporting lost lines at the cable's rate while it's given only noise. It has no clock, so while it's given no bytes it reports nothing.
+- Breaks with no whole slot between them count as one, so two short ones side by side can be a longer break.
 - After a longer break, the lost lines that fill in come out all at once, when the first whole slot arrives.
 - A guarded decoder follows a camera that starts again. It reports the rest of the frame that was cut short as lost.
