@@ -133,10 +133,5 @@ pub proof fn a_changed_byte_is_noticed(slot: [u8], seed: u64, at: Int, byte: u8)
   claim not is_sealed(slot.with_item_at(at, byte), seed)
 
   end = slot.size - 8
-  if at < end {
-    crc.crc64_shows_change(seed, slot[..end], at, byte)
-    prove slot.with_item_at(at, byte)[..end] == slot[..end].with_item_at(at, byte)
-  } else {
-    prove slot.with_item_at(at, byte)[..end] == slot[..end]
-  }
+  if at < end { crc.crc64_shows_change(seed, slot[..end], at, byte) }
 }

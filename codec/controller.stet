@@ -174,7 +174,6 @@ pub fn Controller.advance(edit self, bits: GroupBits) -> BitCount {
   prove @top_rung == max(2 * dropped_bits - 2, dropped_bits)
   prove 8 * dropped_bits * steps <= level_count by { cases dropped_bits }
   prove @strain <= old @strain + 2
-  prove dropped_bits == 0 or 64 * steps <= level_count
   prove dropped_bits == 0 or 64 * (steps - 1 - @strain) < level_count - @level
 
   var sent: Int = @drain

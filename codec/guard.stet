@@ -92,8 +92,6 @@ pub fn seal_all(
       wraps(piece(slots, size, i), piece(old slots, payload, i), format, first_number + i)
     }
 
-    invariant index > 0 or count == 0 or state_of(slots[..size]) == state
-
     spec before = slots
     start = index * format.slot_bytes
     slots.copy_items(index * format.payload_bytes, start, format.payload_bytes)
@@ -104,12 +102,8 @@ pub fn seal_all(
       number,
       if index == 0 { state } else { 0 },
     )
-    prove piece(slots, size, index) == slots[start..start + size]
     prove piece(old slots, payload, index) == before[index * payload..(index + 1) * payload]
-    prove wraps(piece(slots, size, index), piece(old slots, payload, index), format, number)
-    prove every i in index + 1..count { piece(slots, size, i) == piece(before, size, i) } by {
-      prove start + size <= i * size
-    }
+    prove every i in index + 1..count { piece(slots, size, i) == piece(before, size, i) }
   }
 }
 

@@ -119,13 +119,6 @@ pub fn GuardedDecoder.decode(edit self, bytes: [u8], receive: fn(Received)) {
     step = @advance(rest)
     rest = rest[step.bytes..]
     prove @bytes_given().is_prefix_of(all)
-    prove every sent: Sent {
-      if sent.is_valid(@format) and sent.is_all_that_passes(all, @format) {
-        sent.is_all_that_passes(@bytes_given(), @format)
-      }
-    } by {
-      sent.passes_in_prefix(@bytes_given(), all, @format)
-    }
 
     for index in 0..step.lines {
       invariant hand_over.calls.size == earlier - (old self).lines_out() + index
@@ -233,7 +226,6 @@ fn GuardedDecoder.advance(edit self, bytes: [u8]) -> Step {
     if outcome is :waiting {
       prove longer.size / format.slot_bytes == index
     } else {
-      prove longer.size == (index + 1) * format.slot_bytes
       prove longer.size / format.slot_bytes == index + 1
       sent.slot_in_prefix(longer, format, index)
       sent.slot_is_sealed(format, index)

@@ -164,6 +164,5 @@ pub fn receive_damaged(
     }
   } except [receive]
 
-  prove near_end.sent().is_valid(format)
   far_end.decode(bytes, receive)
 }

@@ -74,7 +74,6 @@ proof fn line_is_kept(a: [u8], b: [u8], format: Format, number: Int) {
     line_is_kept(a, b, format, number - 1)
   }
 
-  prove start_of(b, format, number) == start_of(a, format, number)
   if start_of(a, format, number) is some(start) {
     window_has_bits(a, format, number)
     window_has_bits(b, format, number)

@@ -4,18 +4,12 @@ part of guard
 pub proof fn place_is_kept(format: Format, number: Int) {
   require 0 <= number
   claim number % number_count(format) % frame_slots(format) == number % frame_slots(format)
-
-  spec frames = number_count(format) / frame_slots(format)
-  prove number % number_count(format)
-    == number - number / number_count(format) * frames * frame_slots(format)
 }
 
 // A frame's numbers all come before those that go back to 0.
 pub proof fn frame_fits(format: Format, number: Int) {
   require 0 <= number < number_count(format)
   claim number - number % frame_slots(format) + frame_slots(format) <= number_count(format)
-
-  prove number / frame_slots(format) < number_count(format) / frame_slots(format)
 }
 
 pub proof fn next_place(format: Format, number: Int) {
@@ -32,20 +26,12 @@ pub proof fn piece_of_join(a: [u8], b: [u8], size: Int, count: Int, index: Int) 
   require 0 < size, 0 <= count, count * size <= a.size, 0 <= index
   claim piece(a[..count * size] + b, size, index)
     == if index < count { piece(a, size, index) } else { piece(b, size, index - count) }
-
-  prove if index < count {
-    (index + 1) * size <= count * size
-  } else {
-    count * size <= index * size
-  }
 }
 
 pub proof fn pieces_of_start(bytes: [u8], size: Int, count: Int) {
   require 0 < size, 0 < count, count * size <= bytes.size
   claim every i in 0..count {
     piece(bytes[..count * size], size, i) == piece(bytes, size, i)
-  } by {
-    piece_of_join(bytes, [], size, count, i)
   }
 
   claim piece(bytes, size, 0) == bytes[..size]
@@ -58,16 +44,10 @@ pub proof fn numbers_count_on(format: Format, index: Int, more: Int) {
   require 0 <= index, 0 <= more
 
   claim (index % count + more) % count == (index + more) % count
-
-  prove index + more == index / count * count + (index % count + more)
 }
 
 pub proof fn next_in_frame(format: Format, index: Int) {
   require 0 <= index, index % frame_slots(format) + 1 < frame_slots(format)
   claim (index + 1) / frame_slots(format) == index / frame_slots(format)
   claim (index + 1) % number_count(format) == index % number_count(format) + 1
-
-  place_is_kept(format, index)
-  frame_fits(format, index % number_count(format))
-  numbers_count_on(format, index, 1)
 }

@@ -71,15 +71,11 @@ proof fn sent_slot_goes_on(sent: Sent, format: Format, index: Int, run: Run) {
   sent.line_is_sent(format, index, run.row)
   prove longer.payloads
     == sent.payloads[slot_start(format, number)..(index + 1) * format.payload_bytes]
-  prove longer.payloads.size == (place - run.row + 1) * format.payload_bytes
   prove (longer.payloads.size < format.payload_window()) == (place < run.row + format.delay())
   prove line_on(sent.payloads, format, number) == sent.lines[number]
   cable.next_slot(format, number)
   guard.next_place(format, index)
   if place + 1 < frame_slots(format) { guard.next_in_frame(format, index) }
-  if place == run.row + format.delay() {
-    prove longer.payloads == cable.window_of(sent.payloads, format, number)
-  }
 }
 
 // What a decoder does with a slot that was sent, given that its run can't be mistaken for another.
@@ -121,6 +117,5 @@ pub proof fn sent_slot_is_read(sent: Sent, format: Format, index: Int, before: R
   sent_slot_starts_run(sent, format, index)
   if (if goes_on { before } else { run_from(slot, format) }) is some(run) {
     sent_slot_goes_on(sent, format, index, run)
-    unfold run.is_before(sent, format, index)
   }
 }

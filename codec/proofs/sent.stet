@@ -10,17 +10,7 @@ pub proof fn index_of_line(format: Format, number: Int) {
   claim slot_index(format, number + 1)
     == slot_index(format, number) + if row == format.height - 1 { 1 + format.delay() } else { 1 }
 
-  prove slot_index(format, number) == number / format.height * frame_slots(format) + row
   prove (number + 1) / format.height == number / format.height + Int(row == format.height - 1)
-}
-
-proof fn indexes_are_in_order(format: Format, earlier: Int, later: Int) {
-  require 0 <= earlier < later
-  decreases later - earlier
-  claim slot_index(format, earlier) < slot_index(format, later)
-
-  index_of_line(format, later - 1)
-  if earlier < later - 1 { indexes_are_in_order(format, earlier, later - 1) }
 }
 
 // The encoder's step. `slots` are the payloads that start `output`, each with its guard.
@@ -59,24 +49,13 @@ pub proof fn guards_one_more(
 
   claim next.has_guards(format)
 
-  unfold sent.has_guards(format)
-  index_of_line(format, sent.lines.size)
   prove every index in 0..first + count { next.has_slot(format, index) } by {
     guard.piece_of_join(sent.wire, slots, size, first, index)
-    guard.piece_of_join(sent.payloads, output, payload, first, index)
-    if index < first {
-      prove sent.has_slot(format, index)
-    } else {
-      prove index % number_count(format) == first % number_count(format) + index - first
-    }
+    if index < first { prove sent.has_slot(format, index) }
   }
 
   prove every number in 0..next.lines.size { next.has_state(format, number) } by {
     guard.piece_of_join(sent.wire, slots, size, first, slot_index(format, number))
-    if number < sent.lines.size {
-      indexes_are_in_order(format, number, sent.lines.size)
-      prove sent.has_state(format, number)
-    }
   }
 }
 
@@ -95,7 +74,6 @@ pub proof fn Sent.slot_is_sealed(self, format: Format, index: Int) {
     and guard.number_of(slot) == index % number_count(format)
   claim slot[..payload] == @payloads[index * payload..(index + 1) * payload]
 
-  unfold @has_guards(format)
   prove @has_slot(format, index)
 }
 
@@ -110,9 +88,7 @@ pub proof fn Sent.line_is_sent(self, format: Format, index: Int, row: Int) {
   claim 0 <= number < @lines.size and number % format.height == row
   claim slot_index(format, number) == index - index % frame_slots(format) + row
 
-  prove number / format.height == index / frame_slots(format)
   prove slot_index(format, number) == index - index % frame_slots(format) + row
-  if number > @lines.size { indexes_are_in_order(format, @lines.size, number) }
 }
 
 pub proof fn Sent.slot_in_prefix(self, arrived: [u8], format: Format, index: Int) {
@@ -120,22 +96,11 @@ pub proof fn Sent.slot_in_prefix(self, arrived: [u8], format: Format, index: Int
   require arrived.size == (index + 1) * format.slot_bytes
   claim index < @slot_count(format)
     and @slot(format, index) == arrived[arrived.size - format.slot_bytes..]
-
-  unfold @has_guards(format)
-  prove index < @slot_count(format)
-  @slot_is_sealed(format, index)
 }
 
 pub proof fn Sent.passes_in_prefix(self, start: [u8], arrived: [u8], format: Format) {
   require start.is_prefix_of(arrived), @is_all_that_passes(arrived, format)
   claim @is_all_that_passes(start, format)
-
-  unfold @is_all_that_passes(arrived, format)
-  prove every end in format.slot_bytes..start.size + 1 {
-    @is_sent_if_sealed(start[end - format.slot_bytes..end], format)
-  } by {
-    prove start[end - format.slot_bytes..end] == arrived[end - format.slot_bytes..end]
-  }
 }
 
 pub proof fn Sent.last_slot_passes(self, arrived: [u8], format: Format) {
@@ -151,10 +116,6 @@ pub proof fn one_more_slot(format: Format, index: Int) {
 
   claim lines_before(format, index + 1)
     == lines_before(format, index) + Int(place >= format.delay())
-
-  guard.next_place(format, index)
-  prove (index + 1) / frame_slots(format)
-    == index / frame_slots(format) + Int(place + 1 == frame_slots(format))
 }
 
 // The lines that come out before a slot are just those that are due by then.
@@ -169,16 +130,10 @@ pub proof fn lines_before_are_due(format: Format, index: Int) {
 
   prove lines / format.height == index / frame_slots(format) and lines % format.height == row
   prove slot_index(format, lines) == index - place + row
-  if lines > 0 {
-    index_of_line(format, lines - 1)
-    cable.next_slot(format, lines - 1)
-    prove slot_index(format, lines - 1) + 1 + format.delay() <= index
-  }
+  if lines > 0 { cable.next_slot(format, lines - 1) }
 }
 
 pub proof fn payload_of_lines(format: Format, lines: Int, bytes: Int) {
   require bytes == slot_index(format, lines) * format.slot_bytes
   claim payload_in(format, bytes) == slot_start(format, lines)
-
-  prove bytes / format.slot_bytes == slot_index(format, lines)
 }
