@@ -55,8 +55,7 @@ pub fn BandReader.new(format: Format) -> BandReader {
 
 pub fn BandReader.end_run(edit self) { @next_number = none }
 
-// Takes a sealed slot, and returns whether that gave a line. It's the one `delay` before the
-// slot's.
+// Takes a sealed slot, and returns whether that gave the line from `delay` slots before it.
 pub fn BandReader.add(edit self, slot: [u8]) -> Bool {
   require @format.is_guarded(), slot.size == @format.slot_bytes
 

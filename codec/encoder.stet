@@ -203,10 +203,11 @@ fn Encoder.encode_line(edit self, pixels: [u16]) -> Size fails BadLine {
 
   slots = if row == @format.height - 1 { 1 + @format.delay() } else { 1 }
   if @format.is_guarded() {
-    // Until a frame's last line, bits are waiting in the output, where the guard would go.
     proof sent.index_of_line(@format, number)
     proof guard.place_is_kept(@format, slot_index(@format, number))
     proof guard.frame_fits(@format, @slot_number)
+
+    // Until a frame's last line, bits are waiting in the output, where the guard would go.
     if @history.row > 0 {
       @sealed_slot.copy_from(@output[..@format.slot_bytes])
       seal_all(edit @sealed_slot, @format, @seed, @slot_number, state, slots)

@@ -96,12 +96,8 @@ pub fn seal_all(
     start = index * format.slot_bytes
     slots.copy_items(index * format.payload_bytes, start, format.payload_bytes)
     number = u32(first_number + index)
-    seal(
-      edit slots[start..start + format.slot_bytes],
-      seed,
-      number,
-      if index == 0 { state } else { 0 },
-    )
+    own_state = if index == 0 { state } else { 0 }
+    seal(edit slots[start..start + format.slot_bytes], seed, number, own_state)
     prove piece(old slots, payload, index) == before[index * payload..(index + 1) * payload]
     prove every i in index + 1..count { piece(slots, size, i) == piece(before, size, i) }
   }

@@ -153,6 +153,7 @@ fn GuardedDecoder.advance(edit self, bytes: [u8]) -> Step {
     @reader.last_line().row == (@lines_out() - 1) % format.height
   }
 
+  // These are `decode`'s claims about what was sent, for one step.
   claim every sent: Sent {
     if sent.is_valid(format)
         and sent.is_all_that_passes(@bytes_given(), format)
@@ -194,6 +195,8 @@ fn GuardedDecoder.advance(edit self, bytes: [u8]) -> Step {
       == (number + step.lines - 1) % format.height
   spec longer = @finder.given.bytes
   spec slot = @finder.slot()
+
+  // With damage, a slot that's found is one that was sent, so the run still has only those.
   prove every sent: Sent {
     if sent.is_valid(format) and sent.is_all_that_passes(longer, format) {
       is_of(@reader.run(), sent, format)
@@ -212,6 +215,8 @@ fn GuardedDecoder.advance(edit self, bytes: [u8]) -> Step {
     }
   }
 
+  // With none, the next slot that was sent is found where it's due, and all the parts move on by
+  // one.
   prove every sent: Sent {
     if sent.is_valid(format) and longer.is_prefix_of(sent.wire) {
       is_in_step(@finder, @reader, @schedule, @so_far.lines, sent)

@@ -8,8 +8,7 @@ import ./guard { frame_slots, number_count }
 
 pub type Schedule {
   pub readonly format: Format,
-  // the number of the slot that the next line, if it has one, comes out with
-  pub readonly due: u32 = 0,
+  pub readonly due: u32 = 0,  // the number of the first slot that hasn't been passed
   last_found: u32? = none,
 }
 
@@ -51,9 +50,9 @@ pub fn Schedule.find(edit self, number: u32) -> Int {
   }
 
   if @last_found is none { @join(number) }
-  is_late = @can_wait_from(number)
+  must_wait = @can_wait_from(number)
   @last_found = number
-  if is_late { return 0 }
+  if must_wait { return 0 }
 
   // Unless the slot is further on in the same frame, a frame that's been started has to end first.
   slots = frame_slots(@format)
