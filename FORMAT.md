@@ -16,6 +16,8 @@ A pixel is predicted from decoded pixels of its own color, in its own *band*. A 
 - Below those, it's the median of three. One is two lines up. For a green, the others are one line up and one pixel to each side. For a red or a blue, they're two lines up and two pixels to each side. A neighbor that's off the line is moved two pixels inward.
 
 ## Zones
+A format has two levels, with `0 <= dark_level < glare_level < 2^depth`. Their defaults are `2^depth / 16 - 1` and `2^depth * 7 / 8`.
+
 A group is in *glare* if all the pixels that the camera measured in it are in the top eighth of the range, in *darkness* if all are in the bottom sixteenth, and otherwise it's *tissue*.
 
 A group's first bit is 0 for tissue, and 1 for the other two, which have the same settings. Such a group is glare if its first pixel is decoded as `2^(depth - 1)` or more, and otherwise darkness. That's never wrong, since no error is more than a quarter of the range.
@@ -49,7 +51,7 @@ A guard is three numbers, each with its lowest byte first.
 | 4 | State | `32 * waiting + strain`. `waiting` is how many bits the buffer held as the slot's row was about to go in, and `strain` is that of the row's first group. It's 0 in the pause. |
 | 8 | Check | The CRC-64 of the format's description, followed by the payload, the number and the state. |
 
-The description isn't sent. It's seven numbers of four bytes, lowest first: `width`, `height`, `depth`, the mosaic, `slot_bytes`, `buffer_bytes` and `band_lines`. The mosaic is 0 for RGGB, 1 for BGGR, 2 for GRBG and 3 for GBRG.
+The description isn't sent. It's seven numbers of four bytes, lowest first: `width`, `height`, `depth`, the mosaic, `slot_bytes`, `buffer_bytes` and `band_lines`. The mosaic is 0 for RGGB, 1 for BGGR, 2 for GRBG and 3 for GBRG. Unless both levels are their defaults, two more such numbers follow: `dark_level` and `glare_level`.
 
 The CRC is xz's. Its register starts as all ones, takes each byte from its lowest bit, and is inverted at the end. Its polynomial, with the bits reversed, is `0xc96c5795d7870f42`. The CRC of "123456789" is `0x995dc9bbdf1939fa`.
 

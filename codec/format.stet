@@ -57,6 +57,7 @@ pub type BadFormat =
   | buffer_too_small(least_bytes: Int)
   | buffer_too_large
   | bad_band
+  | bad_levels(dark: Int, glare: Int, white: Int)
 
 BadFormat is Shown {
   fn text(self) -> Text {
@@ -69,6 +70,9 @@ BadFormat is Shown {
       :buffer_too_small(least) => "the buffer has to hold at least {least} bytes"
       :buffer_too_large => "the buffer can't hold more than {max_bytes} bytes"
       :bad_band => "a band has to have an even number of lines, from 2 to {max_side}"
+      :bad_levels(dark, glare, white) =>
+        "the levels have to be from 0 to {white}, with the dark level below the glare level, "
+          + "but they're {dark} and {glare}"
     }
   }
 }
@@ -84,10 +88,16 @@ pub type Format {
   pub readonly band_lines: BandLines?,    // A format is guarded if it has this.
   pub readonly payload_bytes: ByteCount,  // what a slot has for the picture
 
+  // A group is darkness if all of its pixels are at or below the first of these, and glare if
+  // they're all at or above the second.
+  pub readonly dark_level: u16,
+  pub readonly glare_level: u16,
+
   // The bits of each pixel that the cable can always keep up with, whatever the picture is.
   pub readonly sure_width: FixedWidth,
 }
   where sure_width <= depth,
+    dark_level < glare_level < 1 << depth,
     fixed_bits(sure_width) <= 8 * payload_bytes / groups_in(width),
     slot_bytes == payload_bytes + if band_lines is none { 0 } else { guard_bytes },
     least_buffer(depth, sure_width) <= buffer_bytes
@@ -100,6 +110,8 @@ pub fn Format.new(
   buffer_bytes: Int,
   mosaic: Mosaic = :rggb,
   band_lines: Int? = none,
+  dark_level: Int? = none,
+  glare_level: Int? = none,
 ) -> Format fails BadFormat {
   // A guarded format is judged as an unguarded one with slots that are 16 bytes smaller.
   spec payload = if band_lines is none { slot_bytes } else { slot_bytes - 16 }
@@ -110,6 +122,11 @@ pub fn Format.new(
   // README.md's rule for the least buffer.
   spec needed = 32 * (depth - min(fitting, depth) + 1)
 
+  // By default, darkness is the bottom sixteenth of the range, and glare is the top eighth.
+  spec range = 1 << min(max(depth, 8), 12)
+  spec dark_asked = dark_level else (range / 16 - 1)
+  spec glare_asked = glare_level else (7 * range / 8)
+
   claim never panics
 
   // It accepts just those that are within the limits, can send such a group and have that buffer.
@@ -118,6 +135,7 @@ pub fn Format.new(
       and 1 <= height <= 65_536
       and 8 <= depth <= 12
       and (band_lines is not some(lines) or (2 <= lines <= 65_536 and lines % 2 == 0))
+      and 0 <= dark_asked < glare_asked < range
       and payload <= 1 << 24
       and buffer_bytes <= 1 << 24
       and fitting >= 1
@@ -128,6 +146,8 @@ pub fn Format.new(
     (result.width, result.height, result.depth, result.mosaic) == (width, height, depth, mosaic)
       and (result.slot_bytes, result.buffer_bytes) == (slot_bytes, buffer_bytes)
       and result.band_lines == band_lines
+      and result.dark_level == dark_asked
+      and result.glare_level == glare_asked
       and result.payload_bytes == payload
       and result.sure_width == min(fitting, depth)
   }
@@ -146,6 +166,11 @@ pub fn Format.new(
 
   var band: BandLines? = none
   if band_lines is some(lines) { band = BandLines.of(lines) else fail :bad_band }
+
+  white = (1 << depth) - 1
+  dark = dark_level else default_dark_level(depth)
+  glare = glare_level else default_glare_level(depth)
+  if not 0 <= dark < glare <= white { fail :bad_levels(dark, glare, white) }
 
   groups = groups_in(width)
   guard = if band is none { 0 } else { guard_bytes }
@@ -168,11 +193,18 @@ pub fn Format.new(
     buffer_bytes,
     band_lines: band,
     payload_bytes,
+    dark_level: u16(dark),
+    glare_level: u16(glare),
     sure_width,
   }
 }
 
 pub fn Format.is_guarded(self) -> Bool { @band_lines is not none }
+
+// It makes no difference whether they were given.
+pub fn Format.has_default_levels(self) -> Bool {
+  @dark_level == default_dark_level(@depth) and @glare_level == default_glare_level(@depth)
+}
 
 // No line is predicted from another band. An unguarded frame is all one band.
 pub fn Format.band_height(self) -> BandLines { @band_lines else max_side }
@@ -216,6 +248,10 @@ pub fn Format.payload_window(self) -> Int { (1 + @delay()) * @payload_bytes }
 // A smaller buffer could run out of room before the tolerance had risen, and that would cost tissue
 // as much as any other zone. `Controller.advance` has the proof that this one can't.
 fn least_buffer(depth: Depth, sure_width: FixedWidth) -> Int { 32 * (depth - sure_width + 1) }
+
+fn default_dark_level(depth: Depth) -> Int { (1 << depth) / 16 - 1 }
+
+fn default_glare_level(depth: Depth) -> Int { (1 << depth) / 8 * 7 }
 
 fn groups_in(width: Width) -> Int { (width + group_size - 1) / group_size }
 

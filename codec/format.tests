@@ -76,3 +76,62 @@ test "a guarded format is judged as one with smaller slots" (width: u8, slot: u8
   guarded = Format.new(width, 9, 10, Int(slot) + 16, buffer, band_lines: 4)
   expect guarded.worst_error() == plain.worst_error() and guarded.delay() == plain.delay()
 }
+
+fn with_levels(dark: Int?, glare: Int?, band_lines: Int? = none) -> Format {
+  Format.new(400, 400, 10, 200, 400, :rggb, band_lines, dark, glare)
+}
+
+fn Format.levels(self) -> (Int, Int) { (@dark_level, @glare_level) }
+
+test "a format tells me its levels when none are given" {
+  (depth, levels) = each((8, (15, 224)), (10, (63, 896)), (12, (255, 3584)))
+  expect Format.new(400, 400, depth, 200, 400).levels() == levels
+}
+
+test "either level can be given alone, and giving a default changes nothing" {
+  expect with_levels(127, none).levels() == (127, 896)
+  expect with_levels(none, 800).levels() == (63, 800)
+  expect with_levels(63, 896) == with_levels(none, none)
+}
+
+test "the levels are from 0 to white, with the dark one below the other, guarded or not" {
+  band = each(some(16), none)
+  expect with_levels(-1, none, band) fails :bad_levels(-1, 896, 1023)
+  expect with_levels(none, 1024, band) fails :bad_levels(63, 1024, 1023)
+  expect with_levels(500, 500, band) fails :bad_levels(500, 500, 1023)
+  expect with_levels(896, none, band) fails :bad_levels(896, 896, 1023)
+  expect with_levels(none, 63, band) fails :bad_levels(63, 63, 1023)
+  expect with_levels(Int.min_value(), Int.max_value(), band) fails :bad_levels(_, _, 1023)
+  for (dark, glare) in [(0, 1023), (0, 1), (500, 501), (1022, 1023)] {
+    expect with_levels(dark, glare, band).levels() == (dark, glare)
+  }
+}
+
+test "a refusal of the levels says what's allowed" {
+  expect "{BadFormat.bad_levels(896, 896, 1023)}"
+    == "the levels have to be from 0 to 1023, with the dark level below the glare level, "
+      + "but they're 896 and 896"
+}
+
+test "the levels change neither what's accepted, the worst error nor the delay" (
+  width: u8,
+  slot: u8,
+  buffer: u16,
+  a: u16,
+  b: u16,
+) {
+  band = each(some(4), none)
+  dark = Int(a) % 1023
+  glare = dark + 1 + Int(b) % (1023 - dark)
+  plain = Format.new(width, 9, 10, slot, buffer, :rggb, band) catch problem {
+    _ = Format.new(width, 9, 10, slot, buffer, :rggb, band, dark, glare) catch refusal {
+      expect refusal == problem
+      return
+    }
+
+    panic("only the format with levels was accepted")
+  }
+
+  leveled = Format.new(width, 9, 10, slot, buffer, :rggb, band, dark, glare)
+  expect leveled.worst_error() == plain.worst_error() and leveled.delay() == plain.delay()
+}

@@ -41,7 +41,12 @@ pub fn seed_of(format: Format) -> u64 {
 
   var seed = u64(0)
   for field in fields { seed = crc.crc64(seed, u32(field).le_bytes()) }
-  seed
+
+  // The default levels are left out, so such a format still suits an end that has no others.
+  if format.has_default_levels() { return seed }
+
+  seed = crc.crc64(seed, u32(format.dark_level).le_bytes())
+  crc.crc64(seed, u32(format.glare_level).le_bytes())
 }
 
 // One of the slots or the payloads in some bytes.

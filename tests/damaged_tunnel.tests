@@ -9,6 +9,10 @@ fn cable_format(buffer_bytes: Int = 400, mosaic: Mosaic = :rggb, band_lines: Int
   Format.new(400, 400, 10, 200, buffer_bytes, mosaic, band_lines)
 }
 
+fn with_levels(dark: Int, glare: Int) -> Format {
+  Format.new(400, 400, 10, 200, 400, band_lines: 16, dark_level: dark, glare_level: glare)
+}
+
 fn tunnel(format: Format = cable_format()) -> Video {
   film_lines(format, List.filled_by(1200, i => Scene.tunnel.line(format, i % 400, i / 400)))
 }
@@ -84,6 +88,10 @@ test "a decoder with another format decodes nothing" {
     (cable_format(), Format.new(400, 400, 11, 200, 400, band_lines: 16)),
     (cable_format(), Format.new(400, 400, 10, 199, 400, band_lines: 16)),
     (cable_format(), Format.new(400, 400, 10, 400, 400, band_lines: 16)),
+    (cable_format(), with_levels(64, 896)),
+    (with_levels(63, 895), cable_format()),
+    (with_levels(127, 800), with_levels(126, 800)),
+    (with_levels(127, 800), with_levels(127, 801)),
     (cable_format(band_lines: 400), cable_format(band_lines: 402)),
     (cable_format(band_lines: none), cable_format()),
   )

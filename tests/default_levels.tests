@@ -16,7 +16,7 @@ fn checksum_of_three_frames(scene: Scene, format: Format) -> u32 {
   sum
 }
 
-test "each scene has the bytes that it had, without bands and with them" {
+test "each scene has the bytes that it had, with or without bands, and the levels given or not" {
   (scene, plain_sum, guarded_sum) = each(
     (Scene.tunnel, u32(0x0314_6376), u32(0xa494_31ee)),
     (:chart, 0x2d56_00cc, 0x2e9b_b707),
@@ -24,8 +24,9 @@ test "each scene has the bytes that it had, without bands and with them" {
     (:checkers, 0x37a3_a44b, 0xf453_766a),
     (:burst, 0xddd8_8f23, 0xe68c_244a),
   )
-  plain = Format.new(400, 400, 10, 200, 400)
-  guarded = Format.new(400, 400, 10, 200, 400, band_lines: 16)
+  (dark, glare) = each((some(63), some(896)), (none, none))
+  plain = Format.new(400, 400, 10, 200, 400, dark_level: dark, glare_level: glare)
+  guarded = Format.new(400, 400, 10, 200, 400, band_lines: 16, dark_level: dark, glare_level: glare)
   expect checksum_of_three_frames(scene, plain) == plain_sum
   expect checksum_of_three_frames(scene, guarded) == guarded_sum
 }

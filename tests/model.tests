@@ -66,7 +66,7 @@ fn payload_size(format: Format) -> Int {
 pub fn with_guard(format: Format, payload: [u8], number: Int, state: Int) -> List<u8> {
   mosaic = ["rggb", "bggr", "grbg", "gbrg"].find(format.mosaic.name) else panic("it's a mosaic")
   band = format.band_lines else panic("the format is guarded")
-  description: List<Int> = [
+  var description: List<Int> = [
     format.width,
     format.height,
     format.depth,
@@ -75,6 +75,9 @@ pub fn with_guard(format: Format, payload: [u8], number: Int, state: Int) -> Lis
     format.buffer_bytes,
     band,
   ]
+  (range, dark, glare) = (2.pow(format.depth), Int(format.dark_level), Int(format.glare_level))
+  if (dark, glare) != (range / 16 - 1, range * 7 / 8) { description.extend([dark, glare]) }
+
   slot = concat([payload, four_bytes(number), four_bytes(state)])
   check = crc_of(description.flat_map(field => four_bytes(field)) + slot)
   concat([slot, check.le_bytes()])
