@@ -18,24 +18,27 @@ A pixel is predicted from decoded pixels of its own color, in its own *band*. A 
 ## Zones
 A format has two levels, with `0 <= dark_level < glare_level < 2^depth`. Their defaults are `2^depth / 16 - 1` and `2^depth * 7 / 8`.
 
-A group is in *glare* if all the pixels that the camera measured in it are in the top eighth of the range, in *darkness* if all are in the bottom sixteenth, and otherwise it's *tissue*.
+A group is in *glare* if all the pixels that the camera measured in it are at or above the glare level, in *darkness* if all are at or below the dark level, and otherwise it's *tissue*.
 
-A group's first bit is 0 for tissue, and 1 for the other two, which have the same settings. Such a group is glare if its first pixel is decoded as `2^(depth - 1)` or more, and otherwise darkness. That's never wrong, since no error is more than a quarter of the range.
+A group's first bit is 0 for tissue, and 1 for the other two, which have the same settings. How those are told apart depends on the format's worst error `e`, and the middle of its range, `m = 2^(depth - 1)`.
+- If `dark_level + e < m` and `m <= glare_level - e`, such a group is glare if its first pixel is decoded as `m` or more, and otherwise darkness. The default levels are always like that, since no error is more than a quarter of the range.
+- Otherwise each such group is *marked*. If it's predicted, it ends with one more bit, which is 1 for glare and 0 for darkness. If it's fixed-width, it has no more bits, and its header is 15 for glare and 14 for darkness.
 
 ## Settings
 A fixed-width group of width `w` has `5 + 16 * w` bits. The *sure width* is the largest `w`, up to the depth, that fits in the smallest share of a payload. Its error is the *worst error*.
 
 The ladder of tolerances is 0, 1, 2, 3, 4, 6, 8, 12, 16, 24 and so on, up to the worst error. With `r` rungs, a buffer of `c` bits, and a sure-width group of `s` bits, the strain is `level * (r + 3) / (c - s + 1)`. Here `level` is what the buffer held just before the previous group went in, or 0 for a frame's first group. The buffer and the strain carry on from one band to the next. Glare and darkness take the rung with that number, counting from 0, and tissue the one three below. Past either end of the ladder, it's the rung at that end.
 
-The *wanted width* is the smallest whose error is within the tolerance. A group is predicted if it then has no more bits in all than at the wanted width. Otherwise it falls back to the wanted width. The buffer always has room for that, since it has at least `32 * (depth - w + 1)` bytes, where `w` is the sure width.
+The *wanted width* is the smallest whose error is within the tolerance. A group is predicted if it then has no more bits in all, counting any mark, than at the wanted width. Otherwise it falls back to the wanted width. The buffer always has room for that, since it has at least `32 * (depth - w + 1)` bytes, where `w` is the sure width.
 
 ## Groups
-A group starts with its zone's bit, and then a header of four bits.
+A group starts with its zone's bit, and then a header of four bits. A predicted group's mark, if it has one, comes after what the table gives.
 
 | Header | What follows | Declared error |
 |-|-|-|
 | 0 | Nothing. It's predicted, and every code is 0. | The tolerance |
 | 1 to 13 | It's predicted, and each code is split below its `header - 1` low bits. First come the 16 high parts, each as that many zeros and a one, and then the 16 low parts. | The tolerance |
+| 14 | As for 15. It's only for a group that's marked as darkness. | As for 15 |
 | 15 | The top `w` bits of each pixel. | `2^(depth - w) / 2` |
 
 A predicted pixel's miss is rounded to the nearest whole number of steps, where a step is `2 * tolerance + 1`. The misses of 0, -1, 1, -2, 2… steps have the codes 0, 1, 2, 3, 4… The split has the fewest low bits `k` for which the codes' sum, divided by `2^k`, is under 32. The decoded pixel is the prediction plus those steps, kept within black and white.
@@ -62,7 +65,7 @@ A slot is *sealed* if its check is right.
 
 **Reading lines.** A *run* starts at a slot that's found, and whose place is the first row of a band. That row's first bit is `waiting` bits into the slot's payload, and its first group has the state's strain. The run goes on while each slot is found and has the next number, to the end of the frame. Row `r` is decoded if the slots from its band's first to `r + delay` are in one run. All other rows are lost.
 
-No encoder sends a state whose buffer has no room for the groups that its strain allows, a group that's larger than at the wanted width, or a code for a miss that no pixel could have. Such a state starts no run, and such a group ends one.
+No encoder sends a state whose buffer has no room for the groups that its strain allows, a group that's larger than at the wanted width, a header of 14 in a group that isn't marked, or a code for a miss that no pixel could have. Such a state starts no run, and such a group ends one.
 
 **Handing lines over.** Row `r` comes out with the last byte of slot `r + delay`. The decoder keeps the number of the slot that's *due*, which is 0 at first. A miss counts as that slot. When it finds a slot, the first of these applies:
 1. It's the one that's due, and its row comes out, if it has one.

@@ -3,16 +3,16 @@
 import ./bits { bits_at }
 import ./cable { are_due, due_at, line_on, shows }
 import ./controller { Controller, GroupBits, Plan }
-import ./format { Format, fixed_bits, group_size, zone_bits }
+import ./format { Format, fixed_bits, group_size, mark_bits, zone_bits }
 import ./guarded { GuardedDecoder }
 import ./history { History }
 import ./line { Group, Line, Mode, describe, keeps_limits }
-import ./packing { group_reach, is_fixed_at, read_fixed, read_predicted }
-import ./reading { GroupRead, LineRead, LineStart, read_group, read_groups, read_line }
+import ./packing { group_reach, is_dark_fixed_at, is_fixed_at, read_fixed, read_predicted }
+import ./reading { GroupRead, LineRead, LineStart, read_group, read_groups, read_line, says_tissue }
 import ./rounding { Lanes, add_misses, all_up_to, are_possible, from_top_bits }
 import ./sent { Sent, lines_before }
 import ./unguarded { UnguardedDecoder }
-import ./zone { decoded_zone }
+import ./zone { Zone, decoded_zone, needs_marks }
 
 // Each line that was sent arrives as one of these. A line is only lost if the bytes were damaged on
 // the way, and then so is the rest of its band. An unguarded frame is all one band.
@@ -197,9 +197,9 @@ pub simd fn decode_groups(
 
     proof reading.next_group_reads(window, start, index, before, predictions, plan)
     var pixels = [u16(0); group_size]
-    (mode, bits) = get_group(window, at, edit pixels, predictions, plan, format) else return false
+    (zone, mode, bits) =
+      get_group(window, at, edit pixels, predictions, is_tissue, plan, format) else return false
     history.set(index, pixels)
-    zone = decoded_zone(is_tissue, pixels[0], format.white())
     groups[index] = describe(controller, zone, plan, mode, bits)
     at += bits + controller.advance(bits)
   }
@@ -207,37 +207,45 @@ pub simd fn decode_groups(
   true
 }
 
-// Reads a group into `pixels`, and returns its mode and its size.
+// Reads a group into `pixels`, and returns its zone, its mode and its size.
 inline fn get_group(
   window: [u8],
   at: Size,
   edit pixels: Lanes,
   predictions: Lanes,
+  is_tissue: Bool,
   plan: Plan,
   format: Format,
-) -> (Mode, GroupBits)? {
+) -> (Zone, Mode, GroupBits)? {
   require plan.fixed_width <= format.depth, (at + zone_bits) / 8 + group_reach <= window.size
-  proved require all_up_to(predictions, format.white())
-  claim if result is some((mode, bits)) {
-    read_group(window, at, plan, predictions, format) == GroupRead { mode, bits, pixels }
+  proved require all_up_to(predictions, format.white()) and is_tissue == says_tissue(window, at)
+  claim if result is some((zone, mode, bits)) {
+    read_group(window, at, plan, predictions, format) == GroupRead { zone, mode, bits, pixels }
       and all_up_to(pixels, format.white())
   } else {
     read_group(window, at, plan, predictions, format) is none
   }
 
   header_at = at + zone_bits
+  is_marked = needs_marks(format) and not is_tissue
   if is_fixed_at(window, header_at) {
+    is_dark = is_dark_fixed_at(window, header_at)
+    if is_dark and not is_marked { return none }
+
     tops = read_fixed(window, header_at, plan.fixed_width)
     pixels = from_top_bits(tops, format.depth, plan.fixed_width)
     proof reading.fixed_group_reads(window, at, plan, predictions, format, tops, pixels)
-    return (:fixed_width, fixed_bits(plan.fixed_width))
+    mark = if is_marked { some(not is_dark) } else { none }
+    zone = decoded_zone(is_tissue, mark, pixels[0], format.white())
+    return (zone, :fixed_width, fixed_bits(plan.fixed_width))
   }
 
   var codes = [u16(0); group_size]
-  bits =
-    zone_bits + (try read_predicted(window, header_at, plan.max_bits() - zone_bits, edit codes))
+  other_bits = zone_bits + if is_marked { mark_bits } else { 0 }
+  size = try read_predicted(window, header_at, plan.max_bits() - other_bits, edit codes)
   if not are_possible(codes, plan.tolerance, format.white()) { return none }
 
   pixels = add_misses(codes, predictions, plan.tolerance, format.white())
-  (:predicted, bits)
+  mark = if is_marked { some(bits_at(window, header_at + size, mark_bits) == 1) } else { none }
+  (decoded_zone(is_tissue, mark, pixels[0], format.white()), :predicted, other_bits + size)
 }

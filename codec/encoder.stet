@@ -4,7 +4,7 @@ import cursor/low_bits { bit_at }
 import ./bits { BitWriter, agree_before, is_zero_from }
 import ./cable { carries, due_at, frame_start, line_on, shows, slot_start }
 import ./controller { Controller, GroupBits, Plan }
-import ./format { Format, fixed_bits, group_size, zone_bits }
+import ./format { Format, fixed_bits, group_size, mark_bits, zone_bits }
 import ./guard { number_count, seal_all, seed_of }
 import ./history { History }
 import ./line { Group, Line, Mode, declared_error, describe, has_true_zones, keeps_limits }
@@ -15,7 +15,7 @@ import ./rounding {
   top_bits,
 }
 import ./sent { Sent, slot_index }
-import ./zone { zone_of }
+import ./zone { Zone, needs_marks, zone_of }
 
 pub type BadLine = wrong_width(pixels: Int) | too_bright(x: Int)
 
@@ -328,12 +328,10 @@ simd fn encode_groups(
 
     predictions = history.predict(index)
     first = group_size * index
-    zone = zone_of(camera[first..min(first + group_size, camera.size)], format.white())
-    is_tissue = zone is :tissue
-    plan = controller.plan(is_tissue)
+    zone = zone_of(camera[first..min(first + group_size, camera.size)], format)
+    plan = controller.plan(zone is :tissue)
     var pixels = history.get(index)
-    (mode, bits) =
-      put_group(edit writer, edit output, edit pixels, predictions, is_tissue, plan, format)
+    (mode, bits) = put_group(edit writer, edit output, edit pixels, predictions, zone, plan, format)
     proof reading.groups_are_kept(written, output, start, index)
     proof reading.next_group_reads(output, start, index, before, predictions, plan)
     history.set(index, pixels)
@@ -351,31 +349,38 @@ inline fn put_group(
   edit output: [u8],
   edit pixels: Lanes,
   predictions: Lanes,
-  is_tissue: Bool,
+  zone: Zone,
   plan: Plan,
   format: Format,
 ) -> (Mode, GroupBits) {
   require plan.fixed_width <= format.depth, (writer.at + zone_bits) / 8 + group_reach <= output.size
   proved require all_up_to(pixels, format.white()) and all_up_to(predictions, format.white())
   proved require writer.is_at_end(output)
+  proved require zone is not :glare or pixels[0] >= format.glare_level
+  proved require zone is not :darkness or pixels[0] <= format.dark_level
+  proved require plan.tolerance <= format.worst_error()
+  proved require fixed_error(format.depth, plan.fixed_width) <= format.worst_error()
 
   spec at = old writer.at
 
   claim result.1 <= plan.max_bits() and writer.at == at + result.1
   claim writer.is_at_end(output) and agree_before(output, old output, at)
-  claim says_tissue(output, at) == is_tissue
+  claim says_tissue(output, at) == (zone is :tissue)
   claim read_group(output, at, plan, predictions, format)
-    == GroupRead { mode: result.0, bits: result.1, pixels }
+    == GroupRead { zone, mode: result.0, bits: result.1, pixels }
   claim all_up_to(pixels, format.white())
   claim every i in 0..group_size {
     is_within((old pixels)[i], pixels[i], declared_error(plan, result.0, format.depth))
   }
 
-  writer.put(edit output, u64(not is_tissue), zone_bits)
+  writer.put(edit output, u64(zone is not :tissue), zone_bits)
+  is_marked = needs_marks(format) and zone is not :tissue
   codes = round_misses(pixels, predictions, plan.tolerance)
   layout = layout_of(codes)
-  if zone_bits + layout.bits <= plan.max_bits() {
+  bits = zone_bits + layout.bits + if is_marked { mark_bits } else { 0 }
+  if bits <= plan.max_bits() {
     put_predicted(edit writer, edit output, codes, layout)
+    if is_marked { writer.put(edit output, u64(zone is :glare), mark_bits) }
     pixels = add_misses(codes, predictions, plan.tolerance, format.white())
     prove every i in 0..group_size {
       is_possible(codes[i], plan.tolerance, format.white())
@@ -390,11 +395,11 @@ inline fn put_group(
       )
     }
 
-    return (:predicted, zone_bits + layout.bits)
+    return (:predicted, bits)
   }
 
   tops = top_bits(pixels, format.depth, plan.fixed_width)
-  put_fixed(edit writer, edit output, tops, plan.fixed_width)
+  put_fixed(edit writer, edit output, tops, plan.fixed_width, is_marked and zone is :darkness)
   pixels = from_top_bits(tops, format.depth, plan.fixed_width)
   prove every i in 0..group_size {
     tops[i] < 1 << plan.fixed_width

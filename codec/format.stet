@@ -3,6 +3,7 @@
 pub const group_size = 16  // Pixels are coded in groups of this many, from left to right.
 pub const zone_bits = 1    // Each group starts with a bit that says whether it's tissue,
 pub const header_bits = 4  // and then a header that says how it's coded.
+pub const mark_bits = 1    // If it's predicted, it may end with a mark for glare or darkness.
 
 // The coder works in 16-bit lanes, which need three bits to spare above a pixel.
 pub type Depth = Int where 8 <= it <= 12

@@ -58,7 +58,7 @@ pub inline fn declared_error(plan: Plan, mode: Mode, depth: Depth) -> Int {
 pub spec fn has_true_zones(groups: [Group], camera: [u16], format: Format) -> Bool {
   every index, group in groups {
     measured = camera[min(16 * index, camera.size)..min(16 * index + 16, camera.size)]
-    group.zone == zone_for(measured, format.white() + 1)
+    group.zone == zone_for(measured, format)
   }
 }
 

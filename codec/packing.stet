@@ -4,6 +4,7 @@
 //   1 to 13  A Rice code, in which each code is split below its (header - 1) low bits. First come the
 //            16 high parts, each as that many zeros and a one, and then the 16 low parts.
 //   15       The fixed-width mode. The 16 codes follow, at the width that the controller chose.
+//   14       The same, for a group that's marked as darkness. There's no room for another bit.
 //
 // The split leaves the high parts so small that they and the header are one run of bits.
 
@@ -16,6 +17,7 @@ import ./rounding { Lanes, all_up_to }
 
 const all_zero_header = 0
 const fixed_header = 15
+const dark_fixed_header = 14
 
 // The most that a group's high parts add up to.
 const max_high_sum = 31
@@ -25,7 +27,9 @@ pub const group_reach = 40
 
 type LowWidth = Int where 0 <= it <= 12
 
-pub spec fn is_fixed(bytes: [u8], at: Int) -> Bool { number_at(bytes, at, header_bits) == 15 }
+pub spec fn is_fixed(bytes: [u8], at: Int) -> Bool { number_at(bytes, at, header_bits) >= 14 }
+
+pub spec fn is_dark_fixed(bytes: [u8], at: Int) -> Bool { number_at(bytes, at, header_bits) == 14 }
 
 // One of a row of numbers that each have `width` bits.
 pub spec fn field(bytes: [u8], at: Int, width: Int, i: Int) -> Int {
@@ -182,17 +186,24 @@ pub inline fn put_predicted(
   }
 }
 
-pub inline fn put_fixed(edit writer: BitWriter, edit bytes: [u8], codes: Lanes, width: FixedWidth) {
+pub inline fn put_fixed(
+  edit writer: BitWriter,
+  edit bytes: [u8],
+  codes: Lanes,
+  width: FixedWidth,
+  is_marked_dark: Bool,
+) {
   require writer.at / 8 + group_reach <= bytes.size
   claim writer.at == old writer.at + header_bits + group_size * width
   claim if (old writer).is_at_end(old bytes) and all_fit(codes, width) {
     is_fixed(bytes, old writer.at)
+      and is_dark_fixed(bytes, old writer.at) == is_marked_dark
       and has_fields(bytes, old writer.at + header_bits, width, codes)
       and agree_before(bytes, old bytes, old writer.at)
       and writer.is_at_end(bytes)
   }
 
-  writer.put(edit bytes, fixed_header, header_bits)
+  writer.put(edit bytes, if is_marked_dark { dark_fixed_header } else { fixed_header }, header_bits)
   put_lanes(edit writer, edit bytes, codes, width)
 }
 
@@ -200,7 +211,14 @@ pub inline fn is_fixed_at(bytes: [u8], at: Size) -> Bool {
   require at / 8 + group_reach <= bytes.size
   claim result == is_fixed(bytes, at)
 
-  bits_at(bytes, at, header_bits) == fixed_header
+  bits_at(bytes, at, header_bits) >= dark_fixed_header
+}
+
+pub inline fn is_dark_fixed_at(bytes: [u8], at: Size) -> Bool {
+  require at / 8 + group_reach <= bytes.size
+  claim result == is_dark_fixed(bytes, at)
+
+  bits_at(bytes, at, header_bits) == dark_fixed_header
 }
 
 pub inline fn read_fixed(bytes: [u8], at: Size, width: FixedWidth) -> Lanes {

@@ -39,12 +39,14 @@ test "one large code among zeros makes the longest run of high parts" {
 }
 
 test "a fixed-width group reads back" (numbers: Lanes, width: FixedWidth, start: u8) {
+  is_marked_dark = each(false, true)
   var codes = numbers, bytes = [u8(0); 80]
   for edit code in codes { code %= u16(1) << width }
   var writer = BitWriter.resume(bytes, start)
-  put_fixed(edit writer, edit bytes, codes, width)
+  put_fixed(edit writer, edit bytes, codes, width, is_marked_dark)
   expect writer.at == start + 16 * width + 4
   expect is_fixed_at(bytes, start) and read_fixed(bytes, start, width) == codes
+  expect is_dark_fixed_at(bytes, start) == is_marked_dark
 }
 
 test "high parts that never end, and low parts that are too wide, are refused" {

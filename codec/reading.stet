@@ -8,19 +8,20 @@ part proofs/reading
 import cursor/low_bits { bit_at }
 import ./bits { agree_before }
 import ./controller { Controller, GroupBits, Plan }
-import ./format { Format, fixed_bits, group_size, header_bits, zone_bits }
+import ./format { Format, fixed_bits, group_size, header_bits, mark_bits, zone_bits }
 import ./history { Above, next_predictions }
 import ./line { Group, Mode, describe }
-import ./packing { field, has_fields, is_fixed, predicted_code, predicted_size }
+import ./packing { field, has_fields, is_dark_fixed, is_fixed, predicted_code, predicted_size }
 import ./rounding { Lanes, is_possible, pixel_for_code, pixel_for_top }
-import ./zone { zone_shown }
+import ./zone { Zone, has_mark, zone_shown }
 
-pub spec data GroupRead { mode: Mode, bits: GroupBits, pixels: [u16] }
+pub spec data GroupRead { zone: Zone, mode: Mode, bits: GroupBits, pixels: [u16] }
 
 // Whether the group that starts at bit `at` says that it's tissue.
 pub spec fn says_tissue(window: [u8], at: Int) -> Bool { bit_at(window, at) == 0 }
 
-// The group that starts at bit `at`. It's none if it's too large, or has an impossible code.
+// The group that starts at bit `at`. It's none if it's too large, or has an impossible header
+// or code.
 pub spec fn read_group(
   window: [u8],
   at: Int,
@@ -31,20 +32,28 @@ pub spec fn read_group(
   opaque
 
   claim if result is some(group) {
-    group.pixels.size == group_size and zone_bits + header_bits <= group.bits <= plan.max_bits()
+    group.pixels.size == group_size
+      and zone_bits + header_bits <= group.bits <= plan.max_bits()
+      and (group.zone is :tissue) == says_tissue(window, at)
   }
 
   lanes = range_list(0, group_size)
   header_at = at + zone_bits
+  is_tissue = says_tissue(window, at)
+  is_marked = has_mark(is_tissue, format)
   if is_fixed(window, header_at) {
+    if is_dark_fixed(window, header_at) and not is_marked { return none }
+
     width = plan.fixed_width
     pixels = lanes.map(
       i => pixel_for_top(field(window, header_at + header_bits, width, i), format.depth, width)
     )
-    return GroupRead { mode: :fixed_width, bits: fixed_bits(width), pixels }
+    mark = if is_marked { some(not is_dark_fixed(window, header_at)) } else { none }
+    zone = zone_shown(is_tissue, mark, pixels[0], format.white() + 1)
+    return GroupRead { zone, mode: :fixed_width, bits: fixed_bits(width), pixels }
   }
 
-  bits = zone_bits + (try predicted_size(window, header_at))
+  bits = zone_bits + (try predicted_size(window, header_at)) + if is_marked { mark_bits } else { 0 }
   if bits > plan.max_bits() { return none }
   if not every i in 0..group_size {
     is_possible(predicted_code(window, header_at, i), plan.tolerance, format.white())
@@ -60,7 +69,9 @@ pub spec fn read_group(
       format.white(),
     )
   )
-  GroupRead { mode: :predicted, bits, pixels }
+  mark = if is_marked { some(bit_at(window, at + bits - 1) == 1) } else { none }
+  zone = zone_shown(is_tissue, mark, pixels[0], format.white() + 1)
+  GroupRead { zone, mode: :predicted, bits, pixels }
 }
 
 // The part of a line that's been read.
@@ -87,16 +98,14 @@ pub spec fn LineRead.next(self, window: [u8], above: Above) -> LineRead? {
 
   format = @controller.format
   predictions = next_predictions(format, above, @pixels)
-  is_tissue = says_tissue(window, @at)
-  plan = @controller.plan(is_tissue)
+  plan = @controller.plan(says_tissue(window, @at))
   group = try read_group(window, @at, plan, predictions, format)
-  zone = zone_shown(is_tissue, group.pixels[0], format.white() + 1)
   (controller, zeros) = @controller.after(group.bits)
   LineRead {
     controller,
     at: @at + group.bits + zeros,
     pixels: @pixels + group.pixels,
-    groups: @groups + [describe(@controller, zone, plan, group.mode, group.bits)],
+    groups: @groups + [describe(@controller, group.zone, plan, group.mode, group.bits)],
   }
 }
 

@@ -55,11 +55,10 @@ fn expect_rules(format: Format, pictures: [Picture], piece_size: Int) {
       expect group.max_error <= format.worst_error()
     }
 
-    range = 2.pow(format.depth)
     for index, measured in video.camera[i].chunks(16) {
       zone = line.groups[index].zone
-      expect (zone is :glare) == measured.all(pixel => pixel >= range / 8 * 7)
-      expect (zone is :darkness) == measured.all(pixel => pixel < range / 16)
+      expect (zone is :glare) == measured.all(pixel => pixel >= format.glare_level)
+      expect (zone is :darkness) == measured.all(pixel => pixel <= format.dark_level)
     }
 
     for x, pixel in line.pixels {

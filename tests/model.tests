@@ -112,9 +112,14 @@ fn predict(format: Format, decoded: [List<Int>], x: Int, y: Int) -> Int {
 }
 
 fn zone_of(format: Format, measured: [u16]) -> Zone {
-  range = 2.pow(format.depth)
-  if measured.all(pixel => 8 * Int(pixel) >= 7 * range) { return :glare }
-  if measured.all(pixel => 16 * Int(pixel) < range) { :darkness } else { :tissue }
+  if measured.all(pixel => pixel <= format.dark_level) { return :darkness }
+  if measured.all(pixel => pixel >= format.glare_level) { :glare } else { :tissue }
+}
+
+fn is_marked(format: Format, zone: Zone) -> Bool {
+  (middle, error) = (2.pow(format.depth - 1), error_at(format, sure_width_of(format)))
+  is_clear = format.dark_level + error < middle <= format.glare_level - error
+  zone is not :tissue and not is_clear
 }
 
 data Choice { bits: List<Bool>, pixels: List<Int>, group: Group }
@@ -135,15 +140,18 @@ fn code_group(
 
   step = 2 * tolerance + 1
   misses = List.filled_by(16, i => (pixels[i] - predictions[i] + tolerance).floor_div(step))
-  bits = zone_bit + rice_bits(misses.map(miss => if miss < 0 { -2 * miss - 1 } else { 2 * miss }))
+  codes = misses.map(miss => if miss < 0 { -2 * miss - 1 } else { 2 * miss })
+  var bits = zone_bit + rice_bits(codes)
+  if is_marked(format, zone) { bits.push(zone is :glare) }
   if bits.size <= 5 + 16 * width {
     decoded = List.filled_by(16, i => (predictions[i] + misses[i] * step).clamp(0, range - 1))
     return Choice { bits, pixels: decoded, group: Group { zone, max_error: u16(tolerance) } }
   }
 
   unit = 2.pow(format.depth - width)
+  header = if is_marked(format, zone) and zone is :darkness { 14 } else { 15 }
   Choice {
-    bits: zone_bit + bits_of(15, 4) + pixels.flat_map(pixel => bits_of(pixel / unit, width)),
+    bits: zone_bit + bits_of(header, 4) + pixels.flat_map(pixel => bits_of(pixel / unit, width)),
     pixels: pixels.map(pixel => pixel / unit * unit + unit / 2),
     group: Group { zone, mode: :fixed_width, max_error: u16(unit / 2) },
   }

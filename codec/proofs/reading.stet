@@ -19,7 +19,12 @@ pub proof fn fixed_group_reads(
   pixels: Lanes,
 ) {
   spec width = plan.fixed_width
+  spec is_tissue = says_tissue(window, at)
+  spec is_dark = is_dark_fixed(window, at + zone_bits)
+  spec mark = if has_mark(is_tissue, format) { some(not is_dark) } else { none }
+  spec zone = zone_shown(is_tissue, mark, pixels[0], format.white() + 1)
 
+  require has_mark(is_tissue, format) or not is_dark
   require is_fixed(window, at + zone_bits),
     has_fields(window, at + zone_bits + header_bits, width, tops)
   require every i in 0..group_size {
@@ -27,7 +32,7 @@ pub proof fn fixed_group_reads(
   }
 
   claim read_group(window, at, plan, predictions, format)
-    == GroupRead { mode: :fixed_width, bits: fixed_bits(width), pixels }
+    == GroupRead { zone, mode: :fixed_width, bits: fixed_bits(width), pixels }
 }
 
 // One step of `read_groups`, in the terms that each end's loop has.
@@ -51,13 +56,12 @@ pub proof fn next_group_reads(
 
   claim if found is none { read_line(window, start) is none }
   claim if found is some(group) {
-    zone = zone_shown(is_tissue, group.pixels[0], format.white() + 1)
     controller.allows(group.bits)
       and read_groups(window, start, index + 1) == LineRead {
         controller: controller.after(group.bits).0,
         at: before.at + group.bits + controller.after(group.bits).1,
         pixels: before.pixels + group.pixels,
-        groups: before.groups + [describe(controller, zone, plan, group.mode, group.bits)],
+        groups: before.groups + [describe(controller, group.zone, plan, group.mode, group.bits)],
       }
   }
 
