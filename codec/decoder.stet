@@ -12,7 +12,7 @@ import ./reading { GroupRead, LineRead, LineStart, read_group, read_groups, read
 import ./rounding { Lanes, add_misses, all_up_to, are_possible, from_top_bits }
 import ./sent { Sent, lines_before }
 import ./unguarded { UnguardedDecoder }
-import ./zone { Zone, decoded_zone, needs_marks }
+import ./zone { Zone, decoded_zone, has_mark, needs_marks }
 
 // Each line that was sent arrives as one of these. A line is only lost if the bytes were damaged on
 // the way, and then so is the rest of its band. An unguarded frame is all one band.
@@ -167,6 +167,7 @@ pub simd fn decode_groups(
   claim history.format == old history.format and history.row == old history.row
 
   format = history.format
+  has_marks = needs_marks(format)
 
   // What was left in the buffer from earlier lines went down the cable first.
   var at: Size = controller.level
@@ -197,8 +198,15 @@ pub simd fn decode_groups(
 
     proof reading.next_group_reads(window, start, index, before, predictions, plan)
     var pixels = [u16(0); group_size]
-    (zone, mode, bits) =
-      get_group(window, at, edit pixels, predictions, is_tissue, plan, format) else return false
+
+    // Each call is inlined, so a group with no mark doesn't spend time on one.
+    found = if has_marks and not is_tissue {
+      get_group(window, at, edit pixels, predictions, is_tissue, is_marked: true, plan, format)
+    } else {
+      get_group(window, at, edit pixels, predictions, is_tissue, is_marked: false, plan, format)
+    }
+
+    (zone, mode, bits) = found else return false
     history.set(index, pixels)
     groups[index] = describe(controller, zone, plan, mode, bits)
     at += bits + controller.advance(bits)
@@ -214,11 +222,13 @@ inline fn get_group(
   edit pixels: Lanes,
   predictions: Lanes,
   is_tissue: Bool,
+  is_marked: Bool,
   plan: Plan,
   format: Format,
 ) -> (Zone, Mode, GroupBits)? {
   require plan.fixed_width <= format.depth, (at + zone_bits) / 8 + group_reach <= window.size
-  proved require all_up_to(predictions, format.white()) and is_tissue == says_tissue(window, at)
+  proved require all_up_to(predictions, format.white())
+  proved require is_tissue == says_tissue(window, at), is_marked == has_mark(is_tissue, format)
   claim if result is some((zone, mode, bits)) {
     read_group(window, at, plan, predictions, format) == GroupRead { zone, mode, bits, pixels }
       and all_up_to(pixels, format.white())
@@ -227,7 +237,6 @@ inline fn get_group(
   }
 
   header_at = at + zone_bits
-  is_marked = needs_marks(format) and not is_tissue
   if is_fixed_at(window, header_at) {
     is_dark = is_dark_fixed_at(window, header_at)
     if is_dark and not is_marked { return none }

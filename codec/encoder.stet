@@ -15,7 +15,7 @@ import ./rounding {
   top_bits,
 }
 import ./sent { Sent, slot_index }
-import ./zone { Zone, needs_marks, zone_of }
+import ./zone { Zone, has_mark, needs_marks, zone_of }
 
 pub type BadLine = wrong_width(pixels: Int) | too_bright(x: Int)
 
@@ -292,6 +292,7 @@ simd fn encode_groups(
   claim history.format == old history.format and history.row == old history.row
 
   format = history.format
+  has_marks = needs_marks(format)
   var writer = BitWriter.resume(output, controller.level)
   for index in 0..groups.size {
     // The controller's level counts the bits that were really written.
@@ -331,7 +332,15 @@ simd fn encode_groups(
     zone = zone_of(camera[first..min(first + group_size, camera.size)], format)
     plan = controller.plan(zone is :tissue)
     var pixels = history.get(index)
-    (mode, bits) = put_group(edit writer, edit output, edit pixels, predictions, zone, plan, format)
+
+    // Each call is inlined, so a group with no mark doesn't spend time on one.
+    is_marked = has_marks and zone is not :tissue
+    (mode, bits) = if is_marked {
+      put_group(edit writer, edit output, edit pixels, predictions, zone, true, plan, format)
+    } else {
+      put_group(edit writer, edit output, edit pixels, predictions, zone, false, plan, format)
+    }
+
     proof reading.groups_are_kept(written, output, start, index)
     proof reading.next_group_reads(output, start, index, before, predictions, plan)
     history.set(index, pixels)
@@ -350,12 +359,13 @@ inline fn put_group(
   edit pixels: Lanes,
   predictions: Lanes,
   zone: Zone,
+  is_marked: Bool,
   plan: Plan,
   format: Format,
 ) -> (Mode, GroupBits) {
   require plan.fixed_width <= format.depth, (writer.at + zone_bits) / 8 + group_reach <= output.size
   proved require all_up_to(pixels, format.white()) and all_up_to(predictions, format.white())
-  proved require writer.is_at_end(output)
+  proved require writer.is_at_end(output), is_marked == has_mark(zone is :tissue, format)
   proved require zone is not :glare or pixels[0] >= format.glare_level
   proved require zone is not :darkness or pixels[0] <= format.dark_level
   proved require plan.tolerance <= format.worst_error()
@@ -374,7 +384,6 @@ inline fn put_group(
   }
 
   writer.put(edit output, u64(zone is not :tissue), zone_bits)
-  is_marked = needs_marks(format) and zone is not :tissue
   codes = round_misses(pixels, predictions, plan.tolerance)
   layout = layout_of(codes)
   bits = zone_bits + layout.bits + if is_marked { mark_bits } else { 0 }
