@@ -35,3 +35,13 @@ test "it does for every scene, on slow and fast cables" {
   expect_same_as_model(format, pictures)
   expect_same_as_model(guarded(format, band_lines: 10), pictures)
 }
+
+test "it does with levels that need marks" {
+  (dark, glare) = each((0, 1), (100, 300), (447, 575), (511, 512), (900, 1000))
+  slot_bytes = each(16, 41, 150)
+  buffer_bytes = least_buffer(90, 10, slot_bytes)
+  format = Format.new(90, 48, 10, slot_bytes, buffer_bytes, dark_level: dark, glare_level: glare)
+  pictures = Scene.all.map(scene => Picture.scene(scene)) + [:patches(1), :patches(2)]
+  expect_same_as_model(format, pictures)
+  expect_same_as_model(guarded(format, band_lines: 10), pictures)
+}

@@ -91,6 +91,16 @@ test "with levels of black and white, the tunnel's glare is what's saturated" {
     == Counts { tissue: 9906, glare: 94, darkness: 0 }
 }
 
+test "marks cost tissue very little" {
+  // No pixel reaches either glare level, so these have the same zones, and only the second has
+  // marks.
+  camera = frame_of(:tunnel).map(line => line.map(pixel => min(pixel, 570)))
+  unmarked = send(with_levels(63, 576), camera)
+  marked = send(with_levels(63, 575), camera)
+  expect zones_of(marked) == zones_of(unmarked) and marked != unmarked
+  expect error_in_tissue(camera, marked, marked) < 1.01 * error_in_tissue(camera, unmarked, marked)
+}
+
 test "a marked group, worked by hand" {
   (dark, glare, zone, header, mark) =
     each((128, 129, Zone.darkness, u8(14), u8(0)), (126, 127, :glare, 15, 1))

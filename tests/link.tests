@@ -44,7 +44,10 @@ pub fn decode_all(format: Format, cable: [u8], piece_size: Int) -> List<Kept> {
 }
 
 fn expect_rules(format: Format, pictures: [Picture], piece_size: Int) {
-  video = film(format, pictures)
+  expect_rules_of(format, film(format, pictures), piece_size)
+}
+
+fn expect_rules_of(format: Format, video: Video, piece_size: Int) {
   lines = decode_all(format, video.cable, piece_size)
   expect lines == video.promised and lines.size == video.camera.size
   expect_tissue_is_favored(lines)
@@ -110,6 +113,23 @@ test "they hold for every scene on the slowest cable, with the smallest buffer" 
   (pictures, piece_size) = (Scene.all.map(scene => Picture.scene(scene)), each(1, 1000))
   expect_rules(format, pictures, piece_size)
   expect_rules(guarded(format, band_lines: 4), pictures, piece_size)
+}
+
+test "they hold when noise fills the buffer, with levels that any error could confuse" {
+  // With 21 bytes, a full buffer's groups take all of the cable's time, and have no bit to spare.
+  (slot_bytes, dark) = (each(21, 37, 64), each(0, 200, 511, 800, 1022))
+  buffer_bytes = least_buffer(128, 10, slot_bytes)
+  format =
+    Format.new(128, 60, 10, slot_bytes, buffer_bytes, dark_level: dark, glare_level: dark + 1)
+
+  // Every other group is noise in darkness, and the rest are noise in glare.
+  camera = Picture.scene(:noise).lines(format).map(line => List.filled_by(128, x => {
+    u16(if x / 16 % 2 == 0 { line[x] % (dark + 1) } else { 1023 - line[x] % (1023 - dark) })
+  }))
+
+  expect_rules_of(format, film_lines(format, camera), 99)
+  with_bands = guarded(format, band_lines: 4)
+  expect_rules_of(with_bands, film_lines(with_bands, camera), 99)
 }
 
 test "a line comes out with the last byte of the slot that's `delay` after its own" (setup: Setup) {

@@ -11,13 +11,30 @@ pub data Setup {
   mosaic: Mosaic,
   extra_slot_bytes: Int where 0 <= it <= 120,  // beyond the least that's allowed
   extra_buffer_bytes: Int where 0 <= it <= 200,
+  levels: Levels,
+}
+
+// `near` puts the glare level just above the dark one, where any error could confuse them.
+pub type Levels = defaults | any_two(dark: u16, gap: u16) | near(dark: u16, gap: u8)
+
+fn Levels.at_depth(self, depth: Depth) -> (Int?, Int?) {
+  (first, beyond) = match self {
+    :defaults => return (none, none)
+    :any_two(dark, gap) => (Int(dark), Int(gap))
+    :near(dark, gap) => (Int(dark), Int(gap) % 4)
+  }
+
+  white = 2.pow(depth) - 1
+  dark_level = first % white
+  (dark_level, dark_level + 1 + beyond % (white - dark_level))
 }
 
 pub fn Setup.format(self) -> Format {
   groups = @width.ceil_div(16)
   slot_bytes = (21 * groups).ceil_div(8) + @extra_slot_bytes
   buffer_bytes = least_buffer(@width, @depth, slot_bytes) + @extra_buffer_bytes
-  Format.new(@width, @height, @depth, slot_bytes, buffer_bytes, @mosaic)
+  (dark, glare) = @levels.at_depth(@depth)
+  Format.new(@width, @height, @depth, slot_bytes, buffer_bytes, @mosaic, none, dark, glare)
 }
 
 // The same kinds of format, with a guard added to each slot. A band may be taller than the frame.
@@ -28,7 +45,15 @@ pub fn GuardedSetup.format(self) -> Format { guarded(@setup.format(), 2 * @half_
 pub fn guarded(plain: Format, band_lines: Int) -> Format {
   (slot_bytes, buffer_bytes) = (plain.slot_bytes + 16, plain.buffer_bytes)
   Format.new(
-    plain.width, plain.height, plain.depth, slot_bytes, buffer_bytes, plain.mosaic, band_lines,
+    plain.width,
+    plain.height,
+    plain.depth,
+    slot_bytes,
+    buffer_bytes,
+    plain.mosaic,
+    band_lines,
+    Int(plain.dark_level),
+    Int(plain.glare_level),
   )
 }
 
@@ -51,7 +76,7 @@ pub fn Picture.lines(self, format: Format) -> List<List<u16>> {
 fn patches(format: Format, seed: u32) -> List<List<u16>> {
   var rng = random.new(seed), lines = List<List<u16>>()
   white = Int(format.white())
-  levels = [0, white / 16, white / 2, white - white / 8, white]
+  levels = [0, Int(format.dark_level), white / 2, Int(format.glare_level), white]
   var bases = List.filled(format.width, 0), spreads = List.filled(format.width, 0)
   for row in 0..format.height {
     for start in 0..format.width by 24 {
