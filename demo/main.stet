@@ -14,6 +14,8 @@ data Options {
   slot: Int = 200,      // bytes that the cable carries in a line time
   buffer: Int = 400,    // bytes that the buffer holds
   band: Int?,           // lines in a band, which guards the cable
+  dark: Int?,           // the dark level, at or below which a group is darkness
+  glare: Int?,          // the glare level, at or above which a group is glare
   pictures: cli.File?,  // a folder to draw each scene in, as SCENE.ppm
 }
 
@@ -108,6 +110,8 @@ fn main() -> u8 {
     options.slot,
     options.buffer,
     band_lines: options.band,
+    dark_level: options.dark,
+    glare_level: options.glare,
   ) catch e {
     return cli.report(cli.invalid("demo", "{e}"))
   }
