@@ -3,10 +3,10 @@
 import crc
 import ./codec/cable { due_at, line_on, slot_start, start_of }
 import ./codec/controller { Controller, GroupBits }
-import ./codec/format { Format, guard_bytes, max_bytes }
+import ./codec/format { Depth, Format, Mosaic, guard_bytes, max_bytes }
 import ./codec/guard { is_sealed }
 import ./codec/line { Mode, declared_error }
-import ./codec/zone { Zone }
+import ./codec/zone { Zone, has_mark }
 import ./thinwire { Decoder, Encoder }
 
 // Tissue's tolerance is never more than glare's or darkness's would have been. If it has any,
@@ -77,6 +77,41 @@ pub fn an_empty_buffer_is_exact(empty: Controller, bits: GroupBits, zone: Zone) 
   var controller = copy empty
   _ = controller.advance(bits)
   controller.plan(zone is :tissue).tolerance == 0
+}
+
+// The default levels put no marks on the cable, however slow it is.
+pub proof fn default_levels_have_no_marks(format: Format, is_tissue: Bool) {
+  spec range = format.white() + 1
+
+  require 16 * (format.dark_level + 1) == range, 8 * format.glare_level == 7 * range
+
+  claim format.has_default_levels() and not has_mark(is_tissue, format)
+}
+
+// With any levels that are allowed, a format is accepted just when it is with none, and has the
+// same worst error and delay.
+pub fn levels_change_no_promise(
+  width: Int,
+  height: Int,
+  depth: Depth,
+  slot: Int,
+  buffer: Int,
+  mosaic: Mosaic,
+  band: Int?,
+  dark: Int,
+  glare: Int,
+) -> Bool {
+  require 0 <= dark < glare < 1 << depth
+  claim result
+
+  plain = some(Format.new(width, height, depth, slot, buffer, mosaic, band)) catch _ { none }
+  leveled = some(
+    Format.new(width, height, depth, slot, buffer, mosaic, band, dark, glare)
+  ) catch _ {
+    none
+  }
+
+  plain?.worst_error() == leveled?.worst_error() and plain?.delay() == leveled?.delay()
 }
 
 // Whatever the encoder has seen so far, it takes any line that its camera could measure.

@@ -389,7 +389,12 @@ inline fn put_group(
   bits = zone_bits + layout.bits + if is_marked { mark_bits } else { 0 }
   if bits <= plan.max_bits() {
     put_predicted(edit writer, edit output, codes, layout)
-    if is_marked { writer.put(edit output, u64(zone is :glare), mark_bits) }
+    if is_marked {
+      spec unmarked = output
+      writer.put(edit output, u64(zone is :glare), mark_bits)
+      proof packing.predicted_is_kept(unmarked, output, at + zone_bits, layout.bits)
+    }
+
     pixels = add_misses(codes, predictions, plan.tolerance, format.white())
     prove every i in 0..group_size {
       is_possible(codes[i], plan.tolerance, format.white())
