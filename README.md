@@ -1,7 +1,7 @@
 # thinwire
 Codes a tiny camera's raw color mosaic line by line, and adjusts its error so that a fixed-rate cable's buffer can never overflow. It's made for an endoscope, whose pictures have to go down a very thin cable with almost no delay.
 
-Each pixel is predicted from nearby pixels of its color, and the rounded miss is sent. As the buffer fills, the rounding gets coarser, first in glare and darkness. A group of 16 pixels is in *glare* if all that the camera measured in it is in the top eighth of the range, in *darkness* if it's all in the bottom sixteenth, and otherwise it's *tissue*. A group that's badly predicted falls back to a fixed width, and at its narrowest the cable can always keep up with that. Each end keeps three lines, and room for the buffer and a few more line times of the cable's bytes. A *guarded* format also notices damage on the cable, and recovers from it. FORMAT.md describes every bit.
+Each pixel is predicted from nearby pixels of its color, and the rounded miss is sent. As the buffer fills, the rounding gets coarser, first in glare and darkness. A group of 16 pixels is in *glare* if all that the camera measured in it is at or above the format's *glare level*, in *darkness* if it's all at or below the *dark level*, and otherwise it's *tissue*. A group that's badly predicted falls back to a fixed width, and at its narrowest the cable can always keep up with that. Each end keeps three lines, and room for the buffer and a few more line times of the cable's bytes. A *guarded* format also notices damage on the cable, and recovers from it. FORMAT.md describes every bit.
 
 ## Using it
 Add the package with `stet add DIR camera/thinwire`, where DIR is this folder.
@@ -27,7 +27,8 @@ fn main() {
 
 | Call | What it does |
 |-|-|
-| `Format.new(…)` | Describes the camera and the cable. Pixels have 8 to 12 bits, and `mosaic:` is `:rggb` unless you say otherwise. `band_lines:` makes it guarded. If the cable or the buffer is too small, the failure says what would do. |
+| `Format.new(…)` | Describes the camera and the cable. Pixels have 8 to 12 bits, and `mosaic:` is `:rggb` unless you say otherwise. `band_lines:` makes it guarded, and `dark_level:` and `glare_level:` say where the zones are. If the cable or the buffer is too small, or a level isn't allowed, the failure says what would do. |
+| `format.dark_level`, `format.glare_level` | The two levels, given or not. Above, they're 63 and 896. |
 | `format.worst_error()` | The most that a pixel can be off by, even on pure noise. Above, it's 64 of 1023. |
 | `format.delay()` | How many line times a line is behind when it comes out. Above, it's 2. |
 | `encoder.encode(pixels)` | Returns one *slot*, which is `slot_bytes` for the cable. For a frame's last line, `delay()` more slots follow, which empty the buffer in the pause between frames. It fails if the line has the wrong width, or a pixel has too many bits. |
@@ -36,6 +37,13 @@ fn main() {
 | `scene.line(format, row)` | One line of a test scene: `tunnel`, `chart`, `noise`, `checkers` or `burst`. |
 
 The format above isn't guarded, so a flipped bit can spoil the rest of its frame without a report, and after a dropped byte the picture never returns. On a real cable, give it bands.
+
+### The dark and glare levels
+    format = Format.new(400, 400, 10, 200, 400, dark_level: 127, glare_level: 800)
+
+Put the dark level a little above what your sensor reads in total darkness, noise included, and the glare level a little below where it saturates. Those above suit a sensor that reads from 64 to 880.
+
+By default, darkness is the bottom sixteenth of the range and glare is the top eighth. You can give either level alone, and any pair from 0 to white is accepted if the dark one is lower. Pixels beyond them are coded like any others. If `worst_error()` could carry a dark pixel into the top half of the range, or a glaring one into the bottom half, each group of glare or darkness takes up to one more bit.
 
 ### The buffer's size
 A small buffer would run out of room before the rounding had got coarser, and tissue would then lose as much as any other zone. So `Format.new` refuses a buffer of fewer than **`32 * (depth - sure_width + 1)` bytes**, where `format.sure_width` is how many bits of each pixel the cable can always keep up with. The cable above keeps up with 3 of 10, so it needs 256 bytes. No format needs more than 384, and every larger size is accepted, up to 16 MiB.
@@ -61,7 +69,7 @@ A line is decoded only if every slot that it depends on has arrived whole and in
 | Less than a slot is dropped or added | The same, for the slots at the break. Every line comes out once, and later ones have the usual delay. |
 | A longer break | The picture is back with the first band whose slots are whole. Rows still come out in order, with lost ones filling in. Whole frames may go unreported and the rows may go round extra times, but two frames are never handed over as one. |
 | A decoder joins a running camera | The earlier bytes of that frame count as dropped. |
-| The encoder's format differs at all | Every line is lost. |
+| The encoder's format differs at all, even by a level | Every line is lost. |
 
 ### Choosing a band size
 This is the tunnel on that cable. The error is a mean, out of 1023, and is 0.68 with no bands. The lines lost are for one flipped bit, in each slot of a frame in turn.
@@ -87,7 +95,7 @@ The check is a CRC-64 of the format and the slot. One flipped bit in a slot is a
     stet build demo/main.stet -o tmp/demo
     tmp/demo --pictures tmp/pictures
 
-It sends each scene down the cable above, and `--help` lists the options for other cables, such as `--band 16`. It also draws each decoded frame as a PPM file, beside a map of its declared errors.
+It sends each scene down the cable above, and `--help` lists the options for other cables, such as `--band 16`, and for other levels, such as `--dark 127 --glare 800`. It also draws each decoded frame as a PPM file, beside a map of its declared errors.
 
                  lines    buffer     fixed   largest   mean in   mean in   mean in
     scene          out      peak     width     error    tissue     glare  darkness
@@ -104,7 +112,7 @@ These hold for every format, guarded or not, and every picture, unless they say 
 
 On a cable that damages nothing:
 - **Each pixel that the decoder gives you is within its group's declared error** of what the camera measured, and no declared error is above `worst_error()`.
-- **A group is called glare or darkness just when all that the camera measured in it is that bright or that dark.** The zone that you're told is the one that its error was chosen for.
+- **A group is called darkness just when all that the camera measured in it is at or below the dark level, and glare just when it's all at or above the glare level,** however close those are. The zone that you're told is the one that its error was chosen for.
 - **The decoder gets the same pixels and settings as `encoder.last_line()` gave.**
 - **Each line comes out once and in order, and none is lost,** however the bytes are cut up. It comes out with the last byte of the slot that's `delay()` after its own.
 - **The encoder takes every line that the camera could measure,** and returns exactly one slot for it, plus `delay()` at a frame's end. A line that it refuses changes nothing.
@@ -119,7 +127,7 @@ Whatever the cable's bytes are:
 - **Without guards, each line is handed over once and on time.** Whether it's decoded, and its pixels, depend only on its own frame's bytes, so damage ends with its frame as long as no byte is dropped or added.
 - **Coding or decoding can't panic, loop forever or allocate,** unless your own `receive` does. So neither end grows after it's made.
 
-`Format.new` accepts just the formats that are within its limits, whose cable can carry a fixed-width group, and whose buffer meets the rule above. `worst_error()` is that of the widest such group that the cable can keep up with. If a failure gives a size for the slot or the buffer, it's the least that's accepted. A guarded format needs a valid band size, and is then judged by its slots without their 16 bytes.
+`Format.new` accepts just the formats that are within its limits, whose cable can carry a fixed-width group, and whose buffer meets the rule above. `worst_error()` is that of the widest such group that the cable can keep up with. If a failure gives a size for the slot or the buffer, it's the least that's accepted. A guarded format needs a valid band size, and is then judged by its slots without their 16 bytes. The levels have to be from 0 to white, with the dark one lower, and a format has those that were given or else the defaults. They never change which slots and buffers are accepted, the worst error or the delay.
 
 ### Where the proofs stop
 - Both ends are proved against one description of what the bytes mean, in codec/cable.stet and codec/reading.stet. It spells out the slots, the bits, the predictions and the zones, but takes each group's settings from the real controller. So the two ends are proved to have the same settings, but not that those are FORMAT.md's.
@@ -129,7 +137,8 @@ Whatever the cable's bytes are:
 
 ## What's only tested
 - That the tolerance climbs as FORMAT.md says, and that the encoder chooses as it says: when a group falls back, how its codes are split, how a short group is filled, and what's in a guard. The bytes are compared with those of a slow encoder that has a real queue of bits for its buffer.
-- **That the picture comes back after damage,** and the rest of the table of what happens to a guarded cable: which lines are lost, that the others come out once and on time, that two frames aren't handed over as one, that a decoder can join, that another format gives no line, and that none of this depends on how the bytes are cut up. These run on generated formats with generated damage. The odds are worked out, and not measured.
+- That the default levels, given or not, send the bytes from before a format had levels. That's checked on three frames of each scene, with and without bands. It's proved only that they add no bit to a group.
+- **That the picture comes back after damage,** and the rest of the table of what happens to a guarded cable: which lines are lost, that the others come out once and on time, that two frames aren't handed over as one, that a decoder can join, that another format gives no line, even if only a level differs, and that none of this depends on how the bytes are cut up. These run on generated formats with generated damage. The odds are worked out, and not measured.
 - That ordinary pictures have little error, and that precision comes back soon after a burst of noise. An encoder that always fell back would keep all of the proved rules.
 - That each end's memory doesn't depend on the picture's height. Making one asks the heap for at most `7 * width + buffer_bytes + 2 * slot_bytes + 256` bytes, which is under 4 KB for the format above. With guards, the decoder may ask for two slots more. The encoder may ask for `7 * width + (delay + 2) * slot_bytes + 256`, since it returns the whole pause at once, with a guard in each slot.
 - The tables of buffer and band sizes above, the scenes and the demo. test/built.sh runs an optimized build of the demo, on the cable above and at a format's limits, and test/search.sh checks that one searches faster than that cable runs.
