@@ -400,6 +400,7 @@ inline fn put_group(
       is_possible(codes[i], plan.tolerance, format.white())
         and is_within((old pixels)[i], pixels[i], plan.tolerance)
     } by {
+      // This is why a predicted pixel is within its declared error.
       rounding.code_comes_back(
         codes[i],
         (old pixels)[i],
@@ -419,6 +420,7 @@ inline fn put_group(
     tops[i] < 1 << plan.fixed_width
       and is_within((old pixels)[i], pixels[i], fixed_error(format.depth, plan.fixed_width))
   } by {
+    // And this is why a fixed-width one is.
     rounding.top_comes_back((old pixels)[i], format.depth, plan.fixed_width)
   }
 

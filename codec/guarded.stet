@@ -210,6 +210,8 @@ fn GuardedDecoder.advance(edit self, bytes: [u8]) -> Step {
       prove number_of(slot) < sent.slot_count(format) and slot == sent.slot(format, number_of(slot))
       sent.slot_is_sealed(format, number_of(slot))
       run.sent_slot_is_read(sent, format, number_of(slot), run_before)
+
+      // So a line that it gives is the one that the slot's number stands for.
       prove not step.ends_decoded
         or sent.is_line(lines_before(format, number_of(slot)), @reader.last_line(), format)
     }
@@ -226,7 +228,6 @@ fn GuardedDecoder.advance(edit self, bytes: [u8]) -> Step {
             and sent.is_line(number, @reader.last_line(), format)))
     }
   } by {
-    prove given.is_prefix_of(sent.wire)
     prove is_in_step(old @finder, old @reader, old @schedule, number, sent)
     if outcome is :waiting {
       prove longer.size / format.slot_bytes == index

@@ -62,6 +62,8 @@ pub fn send_video(format: Format, camera: [List<u16>], piece_sizes: [Size], rece
   for piece in 0..piece_sizes.size + 1 {
     invariant far_end.format == format and at <= wire.size and far_end.bytes_given() == wire[..at]
     invariant far_end.lines_out() == decoder.hand_over.calls.size
+
+    // The last piece takes all the bytes that are left.
     invariant piece <= piece_sizes.size or at == wire.size
 
     end = if piece_sizes.get(piece) is some(size) { min(at + size, wire.size) } else { wire.size }

@@ -20,7 +20,6 @@ proof fn sent_slot_starts_run(sent: Sent, format: Format, index: Int) {
   if row < format.height and row % format.band_height() == 0 {
     sent.line_is_sent(format, index, row)
     prove sent.has_state(format, number)
-    prove line_on(sent.payloads, format, number) == sent.lines[number]
     cable.band_starts_afresh(sent.payloads, format, number)
     if row > 0 {
       prove line_on(sent.payloads, format, number - 1) == sent.lines[number - 1]
