@@ -228,6 +228,8 @@ fn GuardedDecoder.advance(edit self, bytes: [u8]) -> Step {
             and sent.is_line(number, @reader.last_line(), format)))
     }
   } by {
+    // The bytes before these were undamaged too, so it was in step then.
+    prove given.is_prefix_of(sent.wire)
     prove is_in_step(old @finder, old @reader, old @schedule, number, sent)
     if outcome is :waiting {
       prove longer.size / format.slot_bytes == index
