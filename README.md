@@ -108,32 +108,36 @@ It sends each scene down the cable above, and `--help` lists the options for oth
 bench/main.stet times the same format. On one core of a server with AVX2, the tunnel is encoded at about 330 million pixels a second and decoded at about 500 million. That camera makes 4.8 million at 30 frames a second. Guards cost up to about 10% of the tunnel's speed. bench/search.stet times a guarded decoder's search for its place, which runs at over 100 MB a second whatever the slot's size. That cable carries 2.4.
 
 ## What's proved
-These hold for every format, guarded or not, and every picture, unless they say otherwise. codec/link.stet has the first five, on the `encode` and `decode` that you call, and proved.stet has most of the others.
+These hold for every picture and every format, guarded or not, unless they say otherwise. They assume that both ends have the same format. Most of the claims are in codec/link.stet and proved.stet.
 
-On a cable that damages nothing:
+On a cable that damages nothing, with a decoder that gets it from the encoder's very first byte:
 - **Each pixel that the decoder gives you is within its group's declared error** of what the camera measured, and no declared error is above `worst_error()`.
 - **A group is called darkness just when all that the camera measured in it is at or below the dark level, and glare just when it's all at or above the glare level,** however close those are. The zone that you're told is the one that its error was chosen for.
 - **The decoder gets the same pixels and settings as `encoder.last_line()` gave.**
 - **Each line comes out once and in order, and none is lost,** however the bytes are cut up. It comes out with the last byte of the slot that's `delay()` after its own.
 - **The encoder takes every line that the camera could measure,** and returns exactly one slot for it, plus `delay()` at a frame's end. A line that it refuses changes nothing.
 - **The buffer never overflows.** Each group fits in the room that's left, and that room is counted from the bits that were really written and those that the cable has taken.
-- **Tissue declares no more error than glare or darkness would have in its place.** If it declares any, they'd have declared more, unless it's at `worst_error()`. This compares one place in the frame, and says nothing of a zone's mean error.
-- **Tissue also declares no more error than a group of glare or darkness just before it.**
+- **Tissue declares no more error than glare or darkness would have in its place,** and strictly less unless its error is 0 or `worst_error()`.
+- **Tissue also declares no more error than a group of glare or darkness just before it.** Both of these rules compare single groups. Over a whole frame, tissue can still have the largest mean error.
 
 Whatever the cable's bytes are:
 - **Rows are handed over in order,** from 0 to the last and round again, as decoded or as lost.
-- **With guards, a line that you're given as decoded is one that was sent,** with the row, pixels and settings that `encoder.last_line()` gave. That assumes that nothing passes the check but the slot that was sent with that number, which is what the odds above are about. So it covers a video until its numbers come round again. It doesn't say how many lines are decoded.
+- **With guards, a line that you're given as decoded is one that was sent,** with the row, pixels and settings that `encoder.last_line()` gave. That assumes that no damaged slot passes its check, which is what the odds above are about. It covers one run of one encoder, until its slots' numbers come round again. So it doesn't cover a camera that starts again or is switched for another. Nor does it say how many lines are decoded, or which frame a line is from.
 - **A slot with one flipped bit, or any one changed byte, fails its check.**
-- **Without guards, each line is handed over once and on time.** Whether it's decoded, and its pixels, depend only on its own frame's bytes, so damage ends with its frame as long as no byte is dropped or added.
+- **Without guards, damage ends with its frame, as long as no byte is dropped or added.** Each line then still comes out once and on time, but a damaged one may be handed over as decoded.
 - **Coding or decoding can't panic, loop forever or allocate,** unless your own `receive` does. So neither end grows after it's made.
 
-`Format.new` accepts just the formats that are within its limits, whose cable can carry a fixed-width group, and whose buffer meets the rule above. `worst_error()` is that of the widest such group that the cable can keep up with. If a failure gives a size for the slot or the buffer, it's the least that's accepted. A guarded format needs a valid band size, and is then judged by its slots without their 16 bytes. The levels have to be from 0 to white, with the dark one lower, and a format has those that were given or else the defaults. They never change which slots and buffers are accepted, the worst error or the delay.
+When you make a format:
+- **`Format.new` accepts just the formats that meet its rules.** The sizes have to be within its limits, the cable has to keep up with the narrowest fixed-width groups, and the buffer has to meet the rule above. The levels have to be from 0 to white, with the dark one lower. A guarded format needs a valid band size, and its slots are judged without their 16 bytes.
+- **If the slot or the buffer is too small, the failure gives the least size that would do.**
+- **`worst_error()` is the error of the widest fixed-width group that the cable can keep up with.**
+- **A format has the levels that you gave, or else the defaults.** They never change which slots and buffers are accepted, the worst error or the delay.
 
 ### Where the proofs stop
 - Both ends are proved against one description of what the bytes mean, in codec/cable.stet and codec/reading.stet. It spells out the slots, the bits, the predictions and the zones, but takes each group's settings from the real controller. So the two ends are proved to have the same settings, but not that those are FORMAT.md's.
 - codec/sent.stet and codec/run.stet add the guards to that description. They read a guard with the real code, so the two ends are proved to agree on it, but not that its layout is FORMAT.md's.
 - A claim can't name the calls of your `receive`. These name those of `hand_over`, a one-line function that calls it, and tests check what `receive` really gets.
-- They assume that both ends have the same format. Those about an undamaged cable also assume that the decoder starts at a frame's first byte, and with guards, at the encoder's very first. Without guards, nothing checks either at run time.
+- A decoder may start later than the encoder, but it isn't proved that it then gets the picture, with guards or without. Without guards it has to start at a frame's first byte, and nothing checks that at run time, or that the formats are the same.
 
 ## What's only tested
 - That the tolerance climbs as FORMAT.md says, and that the encoder chooses as it says: when a group falls back, how its codes are split, how a short group is filled, and what's in a guard. The bytes are compared with those of a slow encoder that has a real queue of bits for its buffer.
