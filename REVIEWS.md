@@ -32,3 +32,26 @@ All of this used optimized builds, of the demo and of a separate program that ad
 - A camera that starts again at eight places, and guarded ends with different levels.
 - 20,000 frames through one link, whose memory didn't grow.
 - The demo at a format's limits and just past them, and the mean errors in README.md's tables.
+
+## 2027-01-07, a second review, of commit a0ee604
+No new bug was found. The one above is still open, and its input still gives 134 wrong rows.
+
+### More gaps, for the owner to decide
+Each follows from FORMAT.md, so none is counted as a bug. Unless it says otherwise, each is the tunnel on README.md's cable, with bands of 16.
+- **Without guards, a dead cable gives a picture.** With every byte `0xff` from slot 200 of two frames, 601 of 800 lines were wrong, and none was lost. With zeros, the rest of that frame was lost, but the next was decoded as flat gray with a declared error of 0. With guards, both gave lost lines and no wrong ones.
+- **With guards, a frozen picture isn't reported.** After three frames, the third's bytes were repeated ten times, as a stuck receive buffer might. All 5,200 lines came out as decoded, though the slots' numbers went back each time. A line has no frame number, so the caller isn't told that it's old.
+- **A frame that a restart cuts short can go unreported.** NOTES.md says that its rest is reported as lost. That happens only once more than `delay()` of its rows have gone in, as FORMAT.md says. After a whole frame, 3 more rows and a new encoder's frame gave no lost line, where 4 rows gave 399. With a buffer of 4,000 bytes, 22 rows went unreported. One of the two pages should change.
+- **One damaged slot that passes its check is enough for wrong lines.** README.md says that the real odds are far better than it works out, "since a line needs at least two slots in a row to pass". But the others may be undamaged. In `Format.new(16384, 16, 12, 20600, 20600, band_lines: 16)`, flipping the cable's bits 20, 32,787, 131,091 and 163,858 gave 14 wrong lines of 16, all as decoded. Those bits were chosen to pass, so rule 11 stands, but that sentence promises too much.
+- **A slip of one bit loses the picture for good, even with guards.** With one bit dropped at byte 20,000 of two frames, 97 lines were decoded and all the later ones were lost. The decoder only searches whole bytes, so the cable's receiver has to keep them aligned.
+- **A larger buffer recovers more slowly from noise,** which README.md's table of buffer sizes doesn't show. With no bands, the burst's noise ends at row 219. Rows 230 to 233 then have a mean error of 0.6 with 400 bytes, and 5.0 with 4,000.
+
+### What was tried, and was right
+This used the demo, and a separate program that added the package.
+- **148,932 restarts:** at every byte of two frames in six small guarded formats, with up to a frame of zeros, ones or noise before the new encoder. All of its lines were decoded, and no line was wrong.
+- **30,000 cables with whole slots swapped, reversed, overwritten or replayed.** Every line whose slots arrived in one run was decoded on time. None was wrong or out of order, and no frames were mixed.
+- **One real encoder and decoder, for 4.3 billion slots,** which is past where the numbers go back to 0. Most were in the pauses of 770 small frames. Every line matched.
+- **A caller's mistakes.** Changing a format or `last_line()`, failing or decoding inside `receive`, and keeping a slot past the next `encode` don't compile. Using a copy of either end in mid-frame doesn't disturb the original.
+- **Precision.** From 66 to 520 bytes a slot, a faster cable never raised a scene's mean error by 7%. Flat pictures of all 1,024 levels were exact on the slowest cable. Sending the tunnel through ten times settled at a mean error of 0.92, from 0.77.
+- **Speed.** Both benchmarks beat README.md's rates. Given a byte at a time, a guarded decoder still searched at 61 MB a second.
+- The demo's `--pictures` with odd names, links and two runs at once, and absurd options. An optimized and a development build drew the same pictures in four formats.
+- Scenes at negative and huge frame numbers, `stet release`, and `stet prove deps` from the caller.
