@@ -6,7 +6,7 @@ import ./encoder { Encoder }
 import ./format { Format }
 import ./line { Group, has_true_zones, keeps_limits }
 import ./rounding { all_up_to, is_within }
-import ./sent { payload_in }
+import ./sent { band_index, payload_in }
 
 spec fn could_measure(format: Format, pixels: [u16]) -> Bool {
   pixels.size == format.width and all_up_to(pixels, format.white())
@@ -163,6 +163,43 @@ pub fn receive_damaged(
   claim before decoder.hand_over(received, _) {
     if received is :decoded(line) {
       any number, coded in near_end.lines_coded() { shows(line, coded, format, number) }
+    }
+  } except [receive]
+
+  far_end.decode(bytes, receive)
+}
+
+// One call of `decode` on a guarded cable that has one encoder's slots before the one at `switch`,
+// and another's from there on.
+pub fn receive_switched(
+  first: Encoder,
+  second: Encoder,
+  switch: Size,
+  edit far_end: Decoder,
+  bytes: [u8],
+  receive: fn(Received),
+) {
+  spec format = second.format
+  spec cut = switch * format.slot_bytes
+  spec arrived = (old far_end).bytes_given() + bytes
+
+  proved require first.format == format, far_end.format == format, format.is_guarded()
+  proved require cut <= first.bytes_sent().size, cut <= second.bytes_sent().size
+  proved require arrived.is_prefix_of(first.bytes_sent()[..cut] + second.bytes_sent()[cut..])
+
+  // Each line comes out as soon as it's due.
+  claim are_due(format, far_end.lines_out(), payload_in(format, arrived.size))
+  claim decoder.hand_over.calls.size == far_end.lines_out() - (old far_end).lines_out() except [
+    receive,
+  ]
+
+  // Every band that starts at the switch or later is as the second encoder's `last_line` gave it.
+  claim before decoder.hand_over(received, _) {
+    number = (old far_end).lines_out() + decoder.hand_over.calls.size
+    if band_index(format, number) >= switch {
+      number < second.lines_coded().size
+        and received is :decoded(line)
+        and shows(line, second.lines_coded()[number], format, number)
     }
   } except [receive]
 

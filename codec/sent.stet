@@ -20,6 +20,11 @@ pub spec fn slot_index(format: Format, number: Int) -> Int {
   lines + lines / format.height * format.delay()
 }
 
+// The index of the first slot of a line's band.
+pub spec fn band_index(format: Format, number: Int) -> Int {
+  slot_index(format, number) - number % format.height % format.band_height()
+}
+
 // How many lines come out before a slot, on a cable that damages nothing.
 pub spec fn lines_before(format: Format, index: Int) -> Int {
   slots = frame_slots(format)

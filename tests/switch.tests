@@ -1,6 +1,7 @@
 // A cable that switches between encoders that are in step, so that their slots' numbers run on.
 
-import ./link { Kept, Video, decode_all, film_lines, keep }
+import ./link { Kept, Video, decode_all, film, film_lines, keep }
+import ./samples { GuardedSetup, Picture }
 import ../scenes { Scene }
 import ../thinwire { Decoder, Format }
 
@@ -38,6 +39,35 @@ test "so they are after a switch at any slot of the tunnel, and every line is on
       }
     }
   }
+}
+
+test "a line is decoded as sent if one encoder sent all the slots from its band's first on" (
+  setup: GuardedSetup,
+  pictures: [Picture; 3],
+  turns: List<(u8, u8)>,
+  piece: u8,
+) {
+  format = setup.format()
+  frame_slots = format.height + format.delay()
+  videos = pictures.map(picture => film(format, [picture, picture]))
+
+  // Each turn gives the cable to one of the encoders for some slots.
+  var senders = turns.flat_map(((sender, slots)) => List.filled(slots % 40, sender % 3))
+  senders.grow_to(2 * frame_slots, 0)
+  var decoder = Decoder.new(format), cable = List<u8>(), lines = List<Kept>()
+  for slot, sender in senders[..2 * frame_slots] {
+    video = videos[sender]
+    cable.extend(video.cable[slot * format.slot_bytes..(slot + 1) * format.slot_bytes])
+    line = line_with_slot(edit decoder, video, slot) else continue
+    band_start = slot - format.delay() - line.row % (2 * setup.half_band)
+    if senders[band_start..slot].all(other => other == sender) {
+      expect line == video.promised[lines.size]
+    }
+
+    lines.push(line)
+  }
+
+  expect decode_all(format, cable, 1 + Int(piece)) == lines
 }
 
 // Gives a decoder one of a video's slots, and expects just the row that's due with its last byte.
