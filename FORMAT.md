@@ -63,9 +63,11 @@ A slot is *sealed* if its check is right.
 
 **Finding slots.** After a slot, or at the very start, the decoder takes `slot_bytes` more. If they're sealed, it has *found* a slot. Otherwise it has *missed* one, and from then on it tests the last `slot_bytes` after every byte, until they're sealed. Each `slot_bytes` that pass meanwhile are another miss.
 
-**Reading lines.** A *run* starts at a slot that's found, and whose place is the first row of a band. That row's first bit is `waiting` bits into the slot's payload, and its first group has the state's strain. The run goes on while each slot is found and has the next number, to the end of the frame. Row `r` is decoded if the slots from its band's first to `r + delay` are in one run. All other rows are lost.
+**Reading lines.** A *run* starts at a slot that's found, and whose place is the first row of a band. It goes on while each slot is found and has the next number, to the end of the frame. Row `r` is decoded if the slots from its band's first to `r + delay` are in one run. All other rows are lost.
 
-No encoder sends a state whose buffer has no room for the groups that its strain allows, a group that's larger than at the wanted width, a header of 14 in a group that isn't marked, or a code for a miss that no pixel could have. Such a state starts no run, and such a group ends one.
+Each band is read from the state in its own first slot, even in the middle of a run, since the slots before it may be another encoder's. Its first bit is `waiting` bits into that slot's payload, and its first group has the state's strain.
+
+No encoder sends a state whose buffer has no room for the groups that its strain allows, a group that's larger than at the wanted width, a header of 14 in a group that isn't marked, or a code for a miss that no pixel could have. Such a state in a band's first slot loses that band, and such a group loses its row and the rest of its band.
 
 **Handing lines over.** Row `r` comes out with the last byte of slot `r + delay`. The decoder keeps the number of the slot that's *due*, which is 0 at first. A miss counts as that slot. When it finds a slot, the first of these applies:
 1. It's the one that's due, and its row comes out, if it has one.

@@ -10,7 +10,7 @@ None.
 4. Each line that goes in comes out once, in order, after a fixed delay. None is skipped, and on an undamaged cable none is lost. Only bytes that are dropped or added can upset that.
 5. The cable carries the same number of bytes in every line time.
 6. Glare and darkness lose precision before tissue does. In every format that's accepted, tissue declares no more error than they would have in its place, or than a group of theirs just before it, even in the band before.
-7. Neither end keeps more than a few lines, a few slots and the slots that a full buffer takes, however tall or long the video is. A guarded encoder may keep 16 bytes more for each slot of its delay.
+7. Neither end keeps more than a few lines, a few slots and the slots that a full buffer takes, however tall or long the video is. A guarded encoder or decoder may keep 16 bytes more for each slot of its delay.
 8. A group is called darkness just when everything that the camera measured in it is at or below the format's dark level, and glare just when it's all at or above the glare level. Both ends agree, however close the levels are.
 9. With the default levels, whether I give them or not, the cable's bytes are those from before a format had levels, guarded or not.
 10. The levels never change which slots and buffers are accepted, the worst error or the delay.
@@ -22,6 +22,7 @@ In a guarded format, which is one that has a band size:
 13. Once damage stops, the picture is back by the first band that starts after the next two whole slots, with the usual delay. A new decoder can start at any byte.
 14. Rows come out in order, from 0 to the last and round again, whatever arrives. Lines of two frames are never handed over as one frame. If a break drops or adds less than a slot, every line comes out exactly once.
 15. The results don't depend on how the bytes are cut into pieces, and searching keeps up with the cable.
+16. After a switch at the start of slot `s` between two encoders that are in step, every band that starts at row `s` or later is the second encoder's, with the usual delay, whatever the pictures, the band size and the delay. The rows from `s - delay` up to that band may be wrong or lost.
 
 ## Other rules
 - The cable has to carry at least 21 bits for each group of a line, which is one for each pixel and five more. A guarded format needs 16 more bytes in each slot.

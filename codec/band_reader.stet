@@ -1,7 +1,8 @@
 // Decodes lines from a guarded cable's sealed slots.
 //
 // It reads a run of slots, which starts with a band's first and goes on while their numbers follow
-// one another, as far as the end of the frame. So each line depends only on slots of its own run.
+// one another, as far as the end of the frame. A run may have slots of several encoders, so each
+// band starts afresh from the state in its own first slot, and owes nothing to the band before.
 
 import ./cable
 import ./controller { Controller }
@@ -20,24 +21,27 @@ pub type BandReader {
   history: History,
   groups: List<Group>,
   window: List<u8>,  // the payloads, from that of the slot that was sent as the next line went in
-  waiting: Size = 0,  // how many payloads it has
+  states: List<u32>,  // of the same slots, each at its place in the frame, modulo the list's size
+  waiting: Size = 0,  // how many slots those are
   next_number: Int? = none,  // of the slot that would carry on the run, if there is one
-} where waiting <= format.delay()
+  is_band_readable: Bool = false,
+} where waiting <= format.delay(), states.size == 1 + format.delay()
   claim @controller.format == @format and @history.format == @format
   claim @groups.size == @format.group_count()
     and @window.size == @format.payload_window() + group_reach
+  claim not @is_band_readable or @controller.fractions_so_far == 0
   claim if @next_number is some(number) {
-    0 <= number
-      and number % frame_slots(@format) == @history.row + @waiting
-      and @controller.fractions_so_far == 0
+    0 <= number and number % frame_slots(@format) == @history.row + @waiting
   }
 
 pub spec fn BandReader.run(self) -> Run? {
+  handed_on = LineStart { controller: @controller, above: @history.lines_above() }
   Run {
     next_number: try @next_number,
     row: @history.row,
-    start: LineStart { controller: @controller, above: @history.lines_above() },
+    handed_on: if @is_band_readable { some(handed_on) } else { none },
     payloads: @window[..@waiting * @format.payload_bytes],
+    states: range_list(0, @waiting).map(i => @states[(@history.row + i) % @states.size]),
   }
 }
 
@@ -50,6 +54,7 @@ pub fn BandReader.new(format: Format) -> BandReader {
     history: History.new(format),
     groups: List.filled(format.group_count(), Group {}),
     window: List.filled(format.payload_window() + group_reach, 0),
+    states: List.filled(1 + format.delay(), 0),
   }
 }
 
@@ -79,30 +84,34 @@ pub fn BandReader.add(edit self, slot: [u8]) -> Bool {
   number = Int(number_of(slot))
   if @next_number != number and not @start_run(slot) { return false }
 
-  spec row = @history.row
+  row = @history.row
   prove number % frame_slots(@format) == row + @waiting
   proof guard.next_place(@format, number)
   size = @format.payload_bytes
   filled = @waiting * size
   @window[filled..filled + size].copy_from(slot[..size])
+  @states[(row + @waiting) % @states.size] = state_of(slot)
   @next_number = number + 1
   spec payloads = @window[..filled + size]
-  spec start = LineStart { controller: @controller, above: @history.lines_above() }
-  prove longer == Run { next_number: number + 1, row, start, payloads }
   prove (payloads.size < @format.payload_window()) == (@waiting < @format.delay())
   if @waiting < @format.delay() {
     @waiting += 1
     return false
   }
 
-  proof cable.window_is_enough(payloads, @window, start)
-  is_decoded = decode_groups(edit @controller, edit @history, edit @groups, @window)
+  if row % @format.band_height() == 0 { @start_band(@states[row % @states.size]) }
+  if @is_band_readable {
+    spec start = LineStart { controller: @controller, above: @history.lines_above() }
+    proof cable.window_is_enough(payloads, @window, start)
+    @is_band_readable = decode_groups(edit @controller, edit @history, edit @groups, @window)
+  }
+
   @history.finish_line()
   prove @history.row == if row + 1 < @format.height { row + 1 } else { 0 }
   prove (@history.row + @format.height - 1) % @format.height == row
   @window.copy_items(size, 0, filled)
-  if not is_decoded or @history.row == 0 { @next_number = none }
-  is_decoded
+  if @history.row == 0 { @next_number = none }
+  @is_band_readable
 }
 
 // The line that `add` just gave.
@@ -121,8 +130,14 @@ fn BandReader.start_run(edit self, slot: [u8]) -> Bool {
   row = number_of(slot) % frame_slots(@format)
   if row >= @format.height or row % @format.band_height() != 0 { return false }
 
-  @controller = Controller.resume(@format, state_of(slot)) else return false
   @history.start_band(row)
-  (@waiting, @next_number) = (0, number_of(slot))
+  (@waiting, @next_number, @is_band_readable) = (0, number_of(slot), false)
   true
+}
+
+// Takes up the controller's state from a band's first slot, unless no encoder could have sent it.
+fn BandReader.start_band(edit self, state: u32) {
+  @is_band_readable = false
+  @controller = Controller.resume(@format, state) else return
+  @is_band_readable = true
 }

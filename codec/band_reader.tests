@@ -44,12 +44,17 @@ test "any slots in any order give only lines that were sent" (runs: List<(u8, u8
   )
 }
 
-test "a sealed slot that no encoder could send gives no line" {
+test "a sealed slot that no encoder could send loses its band, and not the next" {
   // The first state is of a buffer that's overfull, and the last payload has an impossible header.
   (state, byte) = each((32 * 1601, u8(0)), (31, 0), (0, 14 << 1))
   format = small_format()
   var reader = BandReader.new(format)
   for number in 0..4 {
     expect not reader.add(model.with_guard(format, [byte; 80], number, state))
+  }
+
+  // Zeros are a flat picture, and its first row comes out with slot 7.
+  for number in 4..13 {
+    expect reader.add(model.with_guard(format, [0; 80], number, 0)) == (number >= 7)
   }
 }

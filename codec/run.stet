@@ -11,10 +11,11 @@ import ./reading { LineRead, LineStart, read_line }
 import ./sent { Sent, lines_before, slot_index }
 
 pub spec data Run {
-  next_number: Int,     // of the slot that would carry it on
-  row: Int,             // of its next line
-  start: LineStart,     // what that line starts from
-  payloads: [u8] = [],  // from that line's slot on
+  next_number: Int,              // of the slot that would carry it on
+  row: Int,                      // of its next line
+  handed_on: LineStart? = none,  // by the line before that, if it was decoded
+  payloads: [u8] = [],           // from the next line's slot on
+  states: [u32] = [],            // of the same slots
 }
 
 // The run that starts at a slot, if that's a band's first.
@@ -23,8 +24,7 @@ pub spec fn run_from(slot: [u8], format: Format) -> Run? {
 
   row = number_of(slot) % frame_slots(format)
   if row >= format.height or row % format.band_height() != 0 { return none }
-  start = LineStart { controller: try Controller.resume(format, state_of(slot)), above: Above {} }
-  Run { next_number: number_of(slot), row, start }
+  Run { next_number: number_of(slot), row }
 }
 
 // The run that a slot carries on or starts, with that slot in it.
@@ -38,26 +38,49 @@ pub spec fn run_with(before: Run?, slot: [u8], format: Format) -> Run? {
     run_from(slot, format)
   }
 
-  Run { ..run, next_number: number + 1, payloads: run.payloads + slot[..format.payload_bytes] }
+  run.and_slot(slot, format)
+}
+
+pub spec fn Run.and_slot(self, slot: [u8], format: Format) -> Run {
+  require format.is_guarded(), slot.size == format.slot_bytes
+
+  Run {
+    ..self,
+    next_number: @next_number + 1,
+    payloads: @payloads + slot[..format.payload_bytes],
+    states: @states + [state_of(slot)],
+  }
+}
+
+// What the next line starts from. A band's first takes nothing from the lines before it.
+pub spec fn Run.start(self, format: Format) -> LineStart? {
+  if @row % format.band_height() != 0 { return @handed_on }
+  LineStart { controller: try Controller.resume(format, try @states.first()), above: Above {} }
 }
 
 // The next line, if all of its slots are there and it can be read.
 pub spec fn Run.line(self, format: Format) -> LineRead? {
-  if @payloads.size < format.payload_window() { none } else { read_line(@payloads, @start) }
+  if @payloads.size < format.payload_window() { return none }
+  read_line(@payloads, try @start(format))
 }
 
-// What's left once that line has come out. A run ends with its frame, or at a line that's
-// unreadable.
+// What's left once that line has come out. A run ends with its frame.
 pub spec fn Run.rest(self, format: Format) -> Run? {
   if @payloads.size < format.payload_window() { return self }
-
-  line = try @line(format)
   if @row + 1 == format.height { return none }
+
+  handed_on = if @start(format) is some(start) and @line(format) is some(line) {
+    some(LineStart { controller: line.controller, above: start.above.next(line.pixels, format) })
+  } else {
+    none
+  }
+
   Run {
     next_number: @next_number,
     row: @row + 1,
-    start: LineStart { controller: line.controller, above: @start.above.next(line.pixels, format) },
+    handed_on,
     payloads: @payloads[format.payload_bytes..],
+    states: @states[min(1, @states.size)..],
   }
 }
 
@@ -70,7 +93,7 @@ pub spec fn Run.is_before(self, sent: Sent, format: Format, index: Int) -> Bool 
     and @next_number == index % number_count(format)
     and 0 <= @row < format.height
     and @row <= index % frame_slots(format) <= @row + format.delay()
-    and start_of(sent.payloads, format, number) == @start
+    and start_of(sent.payloads, format, number) == @start(format)
     and slot_start(format, number) <= index * format.payload_bytes <= sent.payloads.size
     and @payloads == sent.payloads[slot_start(format, number)..index * format.payload_bytes]
 }

@@ -251,7 +251,7 @@ test "with guards, each end holds a few more slots" (
   buffer_bytes = least_buffer(width, 12, payload_bytes) + extra_buffer_bytes
   format = guarded(Format.new(width, height, 12, payload_bytes, buffer_bytes), band_lines: 16)
   encoder_limit = 7 * width + (format.delay() + 2) * format.slot_bytes + 256
-  decoder_limit = 7 * width + buffer_bytes + 4 * format.slot_bytes + 256
+  decoder_limit = 7 * width + buffer_bytes + 4 * format.slot_bytes + 4 * format.delay() + 256
   expect 6 * width <= sim.bytes_allocated(() => { _ = Encoder.new(format) }) <= encoder_limit
   expect 6 * width <= sim.bytes_allocated(() => { _ = Decoder.new(format) }) <= decoder_limit
 }
