@@ -121,6 +121,9 @@ On a cable that damages nothing, with a decoder that gets it from the encoder's 
 - **Tissue declares no more error than glare or darkness would have in its place,** and strictly less unless its error is 0 or `worst_error()`.
 - **Tissue also declares no more error than a group of glare or darkness just before it.** Both of these rules compare single groups. Over a whole frame, tissue can still have the largest mean error.
 
+On a guarded cable that switches once, between two slots, from one encoder to another that's in step, and otherwise damages nothing:
+- **Every band that starts at the switch or later is decoded as the second encoder's `last_line()` gave it.** Every line comes out once and on time.
+
 Whatever the cable's bytes are:
 - **Rows are handed over in order,** from 0 to the last and round again, as decoded or as lost.
 - **With guards, a line that you're given as decoded is one that was sent,** with the row, pixels and settings that `encoder.last_line()` gave. That assumes that no damaged slot passes its check, which is what the odds above are about. It covers one run of one encoder, until its slots' numbers come round again. So it doesn't cover a camera that starts again or is switched for another. Nor does it say how many lines are decoded, or which frame a line is from.
@@ -143,7 +146,7 @@ When you make a format:
 ## What's only tested
 - That the tolerance climbs as FORMAT.md says, and that the encoder chooses as it says: when a group falls back, how its codes are split, how a short group is filled, and what's in a guard. The bytes are compared with those of a slow encoder that has a real queue of bits for its buffer.
 - That the default levels, given or not, send the bytes from before a format had levels. That's checked on three frames of each scene, with and without bands. It's proved only that they add no bit to a group.
-- **That the picture comes back after damage,** and the rest of the table of what happens to a guarded cable: which lines are lost, that the others come out once and on time, that two frames aren't handed over as one, that a decoder can join, that another format gives no line, even if only a level differs, and that none of this depends on how the bytes are cut up. These run on generated formats with generated damage. The odds are worked out, and not measured.
+- **That the picture comes back after damage,** and the rest of the table of what happens to a guarded cable: which lines are lost, that the others come out once and on time, that two frames aren't handed over as one, that a decoder can join, that the rows before `s - delay` are the first encoder's after a switch, that another format gives no line, even if only a level differs, and that none of this depends on how the bytes are cut up. These run on generated formats with generated damage. The odds are worked out, and not measured.
 - That ordinary pictures have little error, and that precision comes back soon after a burst of noise. An encoder that always fell back would keep all of the proved rules.
 - That each end's memory doesn't depend on the picture's height. Making one asks the heap for at most `7 * width + buffer_bytes + 2 * slot_bytes + 256` bytes, which is under 4 KB for the format above. With guards, the decoder may ask for two slots more, and 4 bytes for each slot of its delay. The encoder may ask for `7 * width + (delay + 2) * slot_bytes + 256`, since it returns the whole pause at once, with a guard in each slot.
 - The tables of buffer and band sizes above, the scenes and the demo. test/built.sh runs an optimized build of the demo, on the cable above and at a format's limits, and test/search.sh checks that one searches faster than that cable runs.

@@ -4,6 +4,8 @@
 // one another, as far as the end of the frame. A run may have slots of several encoders, so each
 // band starts afresh from the state in its own first slot, and owes nothing to the band before.
 
+part proofs/band_reader
+
 import ./cable
 import ./controller { Controller }
 import ./decoder { decode_groups }
@@ -35,14 +37,28 @@ pub type BandReader {
   }
 
 pub spec fn BandReader.run(self) -> Run? {
-  handed_on = LineStart { controller: @controller, above: @history.lines_above() }
   Run {
     next_number: try @next_number,
     row: @history.row,
-    handed_on: if @is_band_readable { some(handed_on) } else { none },
+    handed_on: line_start(@controller, @history, @is_band_readable),
     payloads: @window[..@waiting * @format.payload_bytes],
-    states: range_list(0, @waiting).map(i => @states[(@history.row + i) % @states.size]),
+    states: in_order(@states, @history.row, @waiting),
   }
+}
+
+spec fn line_start(controller: Controller, history: History, is_readable: Bool) -> LineStart? {
+  if is_readable { some(LineStart { controller, above: history.lines_above() }) } else { none }
+}
+
+// The states of so many slots, from the one at this place in the frame.
+spec fn in_order(states: [u32], place: Int, count: Int) -> [u32] {
+  opaque
+
+  require 0 <= place, 0 <= count, states.size > 0
+  claim result.size == count
+  claim every i in 0..count { result[i] == states[(place + i) % states.size] }
+
+  range_list(0, count).map(i => states[(place + i) % states.size])
 }
 
 pub fn BandReader.new(format: Format) -> BandReader {
@@ -90,16 +106,28 @@ pub fn BandReader.add(edit self, slot: [u8]) -> Bool {
   size = @format.payload_bytes
   filled = @waiting * size
   @window[filled..filled + size].copy_from(slot[..size])
+  proof state_is_added(@states, row, @waiting, state_of(slot))
   @states[(row + @waiting) % @states.size] = state_of(slot)
   @next_number = number + 1
   spec payloads = @window[..filled + size]
+  spec states = in_order(@states, row, @waiting + 1)
+  spec handed_on = line_start(@controller, @history, @is_band_readable)
+  spec with_slot = Run { next_number: number + 1, row, handed_on, payloads, states }
+  prove longer == with_slot
   prove (payloads.size < @format.payload_window()) == (@waiting < @format.delay())
   if @waiting < @format.delay() {
     @waiting += 1
     return false
   }
 
-  if row % @format.band_height() == 0 { @start_band(@states[row % @states.size]) }
+  if row % @format.band_height() == 0 {
+    resumed = Controller.resume(@format, @states[row % @states.size])
+    @is_band_readable = resumed is not none
+    if resumed is some(controller) { @controller = controller }
+    @history.start_band(row)
+  }
+
+  prove with_slot.start(@format) == line_start(@controller, @history, @is_band_readable)
   if @is_band_readable {
     spec start = LineStart { controller: @controller, above: @history.lines_above() }
     proof cable.window_is_enough(payloads, @window, start)
@@ -110,6 +138,7 @@ pub fn BandReader.add(edit self, slot: [u8]) -> Bool {
   prove @history.row == if row + 1 < @format.height { row + 1 } else { 0 }
   prove (@history.row + @format.height - 1) % @format.height == row
   @window.copy_items(size, 0, filled)
+  proof state_is_dropped(@states, row, @waiting)
   if @history.row == 0 { @next_number = none }
   @is_band_readable
 }
@@ -133,11 +162,4 @@ fn BandReader.start_run(edit self, slot: [u8]) -> Bool {
   @history.start_band(row)
   (@waiting, @next_number, @is_band_readable) = (0, number_of(slot), false)
   true
-}
-
-// Takes up the controller's state from a band's first slot, unless no encoder could have sent it.
-fn BandReader.start_band(edit self, state: u32) {
-  @is_band_readable = false
-  @controller = Controller.resume(@format, state) else return
-  @is_band_readable = true
 }

@@ -10,7 +10,7 @@ import ./line { Group, Line, Mode, describe, keeps_limits }
 import ./packing { group_reach, is_dark_fixed_at, is_fixed_at, read_fixed, read_predicted }
 import ./reading { GroupRead, LineRead, LineStart, read_group, read_groups, read_line, says_tissue }
 import ./rounding { Lanes, add_misses, all_up_to, are_possible, from_top_bits }
-import ./sent { Sent, lines_before }
+import ./sent { Sent, band_index, lines_before }
 import ./unguarded { UnguardedDecoder }
 import ./zone { Zone, decoded_zone, has_mark, needs_marks }
 
@@ -103,18 +103,21 @@ pub fn Decoder.decode(edit self, bytes: [u8], receive: fn(Received)) {
     }
   } except [receive]
 
-  // With no damage, every line is decoded, and comes out with the slot that it should.
+  // With no damage, every line comes out with the slot that it should. It's decoded as it was sent,
+  // unless its band started before a switch of encoders.
   claim before hand_over(received, _) {
     number = (old self).lines_out() + hand_over.calls.size
-    every sent: Sent {
-      if sent.is_valid(old @format) and all.is_prefix_of(sent.wire) {
+    every sent: Sent, switch: Int {
+      if sent.is_valid(old @format)
+          and sent.takes_over(all, old @format, switch)
+          and band_index(old @format, number) >= switch {
         received is :decoded(line) and sent.is_line(number, line, old @format)
       }
     }
   } except [receive]
 
-  claim every sent: Sent {
-    if sent.is_valid(@format) and all.is_prefix_of(sent.wire) {
+  claim every sent: Sent, switch: Int {
+    if sent.is_valid(@format) and sent.takes_over(all, @format, switch) {
       @lines_out() == lines_before(@format, all.size / @format.slot_bytes)
     }
   }

@@ -7,7 +7,7 @@ import ./format { Format }
 import ./guard { frame_slots, number_count, number_of, seed_of }
 import ./run { is_of }
 import ./schedule { Schedule }
-import ./sent { Sent, lines_before, one_more_slot }
+import ./sent { Sent, band_index, lines_before, one_more_slot }
 
 spec data Progress { lines: Int = 0 }
 
@@ -30,9 +30,9 @@ pub type GuardedDecoder {
     }
   }
 
-  claim every sent: Sent {
-    if sent.is_valid(@format) and @finder.given.bytes.is_prefix_of(sent.wire) {
-      is_in_step(@finder, @reader, @schedule, @so_far.lines, sent)
+  claim every sent: Sent, switch: Int {
+    if sent.is_valid(@format) and sent.takes_over(@finder.given.bytes, @format, switch) {
+      is_in_step(@finder, @reader, @schedule, @so_far.lines, sent, switch)
     }
   }
 
@@ -43,6 +43,7 @@ spec fn is_in_step(
   schedule: Schedule,
   lines: Int,
   sent: Sent,
+  switch: Int,
 ) -> Bool {
   format = reader.format
   index = finder.given.bytes.size / format.slot_bytes
@@ -51,7 +52,7 @@ spec fn is_in_step(
     and schedule.due == index % number_count(format)
     and lines == lines_before(format, index)
     and if reader.run() is some(run) {
-      run.is_before(sent, format, index)
+      run.is_before(sent, format, switch, index)
         and run.row == max(index % frame_slots(format) - format.delay(), 0)
     } else {
       index % frame_slots(format) == 0
@@ -92,18 +93,21 @@ pub fn GuardedDecoder.decode(edit self, bytes: [u8], receive: fn(Received)) {
     }
   } except [receive]
 
-  // With no damage, every line is decoded, and comes out with the slot that it should.
+  // With no damage, every line comes out with the slot that it should. It's decoded as it was sent,
+  // unless its band started before a switch of encoders.
   claim before hand_over(received, _) {
     number = (old self).lines_out() + hand_over.calls.size
-    every sent: Sent {
-      if sent.is_valid(old @format) and all.is_prefix_of(sent.wire) {
+    every sent: Sent, switch: Int {
+      if sent.is_valid(old @format)
+          and sent.takes_over(all, old @format, switch)
+          and band_index(old @format, number) >= switch {
         received is :decoded(line) and sent.is_line(number, line, old @format)
       }
     }
   } except [receive]
 
-  claim every sent: Sent {
-    if sent.is_valid(@format) and all.is_prefix_of(sent.wire) {
+  claim every sent: Sent, switch: Int {
+    if sent.is_valid(@format) and sent.takes_over(all, @format, switch) {
       @lines_out() == lines_before(@format, all.size / @format.slot_bytes)
     }
   }
@@ -119,6 +123,11 @@ pub fn GuardedDecoder.decode(edit self, bytes: [u8], receive: fn(Received)) {
     step = @advance(rest)
     rest = rest[step.bytes..]
     prove @bytes_given().is_prefix_of(all)
+    prove every sent: Sent, switch: Int {
+      if sent.takes_over(all, @format, switch) { sent.takes_over(@bytes_given(), @format, switch) }
+    } by {
+      sent.takes_over_prefix(@bytes_given(), all, @format, switch)
+    }
 
     for index in 0..step.lines {
       invariant hand_over.calls.size == earlier - (old self).lines_out() + index
@@ -162,11 +171,13 @@ fn GuardedDecoder.advance(edit self, bytes: [u8]) -> Step {
     }
   }
 
-  claim every sent: Sent {
-    if sent.is_valid(format) and @bytes_given().is_prefix_of(sent.wire) and result.lines > 0 {
+  claim every sent: Sent, switch: Int {
+    if sent.is_valid(format)
+        and sent.takes_over(@bytes_given(), format, switch)
+        and result.lines > 0 {
       result.lines == 1
-        and result.ends_decoded
-        and sent.is_line(number, @reader.last_line(), format)
+        and (band_index(format, number) < switch
+          or (result.ends_decoded and sent.is_line(number, @reader.last_line(), format)))
     }
   }
 
@@ -209,7 +220,7 @@ fn GuardedDecoder.advance(edit self, bytes: [u8]) -> Step {
       sent.last_slot_passes(longer, format)
       prove number_of(slot) < sent.slot_count(format) and slot == sent.slot(format, number_of(slot))
       sent.slot_is_sealed(format, number_of(slot))
-      run.sent_slot_is_read(sent, format, number_of(slot), run_before)
+      run.slot_is_read(sent, format, 0, number_of(slot), slot, run_before)
 
       // So a line that it gives is the one that the slot's number stands for.
       prove not step.ends_decoded
@@ -217,37 +228,35 @@ fn GuardedDecoder.advance(edit self, bytes: [u8]) -> Step {
     }
   }
 
-  // With none, the next slot that was sent is found where it's due, and all the parts move on by
-  // one.
-  prove every sent: Sent {
-    if sent.is_valid(format) and longer.is_prefix_of(sent.wire) {
-      is_in_step(@finder, @reader, @schedule, @so_far.lines, sent)
+  // With none, the next slot is found where it's due, and all the parts move on by one.
+  prove every sent: Sent, switch: Int {
+    if sent.is_valid(format) and sent.takes_over(longer, format, switch) {
+      is_in_step(@finder, @reader, @schedule, @so_far.lines, sent, switch)
+        and step.lines <= 1
         and (step.lines == 0
-          or (step.lines == 1
-            and step.ends_decoded
-            and sent.is_line(number, @reader.last_line(), format)))
+          or band_index(format, number) < switch
+          or (step.ends_decoded and sent.is_line(number, @reader.last_line(), format)))
     }
   } by {
     // The bytes before these were undamaged too, so it was in step then.
-    prove given.is_prefix_of(sent.wire)
-    prove is_in_step(old @finder, old @reader, old @schedule, number, sent)
+    sent.takes_over_prefix(given, longer, format, switch)
+    prove is_in_step(old @finder, old @reader, old @schedule, number, sent, switch)
     if outcome is :waiting {
       prove longer.size / format.slot_bytes == index
     } else {
       prove longer.size / format.slot_bytes == index + 1
-      sent.slot_in_prefix(longer, format, index)
-      sent.slot_is_sealed(format, index)
-      prove slot == sent.slot(format, index)
+      sent.last_slot_is_due(longer, format, switch, index)
+      prove slot == longer[longer.size - format.slot_bytes..]
       prove outcome is :found
       prove if run_before is some(run) {
-        run.is_before(sent, format, index)
+        run.is_before(sent, format, switch, index)
           and run.row == max(index % frame_slots(format) - format.delay(), 0)
       } else {
         index % frame_slots(format) == 0
       }
 
       prove if run_before is some(run) { run.next_number == index % number_count(format) }
-      run.sent_slot_is_read(sent, format, index, run_before)
+      run.slot_is_read(sent, format, switch, index, slot, run_before)
       guard.place_is_kept(format, index)
       guard.numbers_count_on(format, index, 1)
       guard.next_place(format, index)

@@ -139,8 +139,10 @@ pub fn receive_bytes(near_end: Encoder, edit far_end: Decoder, bytes: [u8], rece
     near_end.line_reads_back(arrived, number)
   }
 
-  prove not near_end.format.is_guarded()
-    or (near_end.sent().is_valid(near_end.format) and arrived.is_prefix_of(near_end.sent().wire))
+  proof if near_end.format.is_guarded() {
+    near_end.sent().takes_over_at_once(arrived, near_end.format)
+  }
+
   proof sent.lines_before_are_due(near_end.format, arrived.size / near_end.format.slot_bytes)
   far_end.decode(bytes, receive)
 }
@@ -203,5 +205,7 @@ pub fn receive_switched(
     }
   } except [receive]
 
+  proof second.sent().takes_over_from(first.sent(), arrived, format, switch)
+  proof sent.lines_before_are_due(format, arrived.size / format.slot_bytes)
   far_end.decode(bytes, receive)
 }

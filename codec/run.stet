@@ -8,7 +8,7 @@ import ./format { Format }
 import ./guard { frame_slots, number_count, number_of, state_of }
 import ./history { Above }
 import ./reading { LineRead, LineStart, read_line }
-import ./sent { Sent, lines_before, slot_index }
+import ./sent { Sent, band_index, is_slot_at, lines_before, slot_index }
 
 pub spec data Run {
   next_number: Int,              // of the slot that would carry it on
@@ -84,21 +84,31 @@ pub spec fn Run.rest(self, format: Format) -> Run? {
   }
 }
 
-// Whether a run is of the slots that were sent just before this one.
-pub spec fn Run.is_before(self, sent: Sent, format: Format, index: Int) -> Bool {
+// Whether a run is of the slots just before this one, and from the one at `switch` on, they're
+// those that were sent.
+pub spec fn Run.is_before(self, sent: Sent, format: Format, switch: Int, index: Int) -> Bool {
   opaque
 
+  place = index % frame_slots(format)
   number = index / frame_slots(format) * format.height + @row
+  first = index - place + @row
+  size = format.payload_bytes
   0 <= index
     and @next_number == index % number_count(format)
     and 0 <= @row < format.height
-    and @row <= index % frame_slots(format) <= @row + format.delay()
-    and start_of(sent.payloads, format, number) == @start(format)
-    and slot_start(format, number) <= index * format.payload_bytes <= sent.payloads.size
-    and @payloads == sent.payloads[slot_start(format, number)..index * format.payload_bytes]
+    and @row <= place <= @row + format.delay()
+    and @payloads.size == (place - @row) * size
+    and @states.size == place - @row
+    and (every at, byte in @payloads {
+      first * size + at < switch * size or sent.payloads.get(first * size + at) == byte
+    })
+    and (every i, state in @states { first + i < switch or sent.state(format, first + i) == state })
+    and (@row % format.band_height() == 0
+      or first - @row % format.band_height() < switch
+      or @handed_on == start_of(sent.payloads, format, number))
 }
 
 // Whether any run that there is has only slots that were sent with those numbers.
 pub spec fn is_of(run: Run?, sent: Sent, format: Format) -> Bool {
-  run is not some(found) or found.is_before(sent, format, found.next_number)
+  run is not some(found) or found.is_before(sent, format, 0, found.next_number)
 }

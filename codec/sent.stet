@@ -22,6 +22,8 @@ pub spec fn slot_index(format: Format, number: Int) -> Int {
 
 // The index of the first slot of a line's band.
 pub spec fn band_index(format: Format, number: Int) -> Int {
+  claim number < 0 or result >= 0
+
   slot_index(format, number) - number % format.height % format.band_height()
 }
 
@@ -49,6 +51,11 @@ pub spec fn Sent.slot(self, format: Format, index: Int) -> [u8] {
   piece(@wire, format.slot_bytes, index)
 }
 
+pub spec fn Sent.state(self, format: Format, index: Int) -> u32? {
+  slot = @slot(format, index)
+  if format.is_guarded() and slot.size == format.slot_bytes { some(state_of(slot)) } else { none }
+}
+
 // This is true of all that a guarded encoder has sent.
 pub spec fn Sent.is_valid(self, format: Format) -> Bool {
   opaque
@@ -65,6 +72,28 @@ pub spec fn Sent.is_line(self, number: Int, line: Line, format: Format) -> Bool 
 
 pub spec fn Sent.has_line(self, line: Line, format: Format) -> Bool {
   any number in 0..@lines.size { @is_line(number, line, format) }
+}
+
+// Whether the bytes that arrived are these from the slot at `switch` on, and before that are those
+// of any encoders that are in step with this one. If it's 0, that's a cable that damages nothing.
+pub spec fn Sent.takes_over(self, arrived: [u8], format: Format, switch: Int) -> Bool {
+  opaque
+
+  size = format.slot_bytes
+  0 <= switch <= @slot_count(format)
+    and arrived.size <= @wire.size
+    and (every at in switch * size..arrived.size { arrived[at] == @wire[at] })
+    and (every index in 0..min(switch, arrived.size / size) {
+      is_slot_at(piece(arrived, size, index), format, index)
+    })
+}
+
+// Whether a slot is sealed, and has the number that any encoder gives the one at this index.
+pub spec fn is_slot_at(slot: [u8], format: Format, index: Int) -> Bool {
+  format.is_guarded()
+    and slot.size == format.slot_bytes
+    and is_sealed(slot, seed_of(format))
+    and number_of(slot) == index % number_count(format)
 }
 
 // Whether nothing that arrived passes for a slot, at any byte, unless it's the one that was sent
@@ -105,10 +134,7 @@ pub spec fn Sent.has_slot(self, format: Format, index: Int) -> Bool {
 pub spec fn Sent.has_state(self, format: Format, number: Int) -> Bool {
   require 0 <= number < @lines.size
 
-  slot = @slot(format, slot_index(format, number))
-  slot.size == format.slot_bytes
-    and format.is_guarded()
-    and state_of(slot) == state_after(@lines[..number], format)
+  @state(format, slot_index(format, number)) == state_after(@lines[..number], format)
 }
 
 pub spec fn state_after(lines: [LineRead], format: Format) -> u32 {

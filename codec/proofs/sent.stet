@@ -91,11 +91,52 @@ pub proof fn Sent.line_is_sent(self, format: Format, index: Int, row: Int) {
   prove slot_index(format, number) == index - index % frame_slots(format) + row
 }
 
-pub proof fn Sent.slot_in_prefix(self, arrived: [u8], format: Format, index: Int) {
-  require @is_valid(format), arrived.is_prefix_of(@wire), 0 <= index
+pub proof fn Sent.takes_over_at_once(self, arrived: [u8], format: Format) {
+  require @is_valid(format), arrived.is_prefix_of(@wire)
+  claim @takes_over(arrived, format, 0)
+}
+
+pub proof fn Sent.takes_over_from(self, first: Sent, arrived: [u8], format: Format, switch: Int) {
+  spec size = format.slot_bytes
+  spec cut = switch * size
+
+  require @is_valid(format), first.is_valid(format), 0 <= switch
+  require cut <= first.wire.size, cut <= @wire.size
+  require arrived.is_prefix_of(first.wire[..cut] + @wire[cut..])
+
+  claim @takes_over(arrived, format, switch)
+
+  prove every index in 0..min(switch, arrived.size / size) {
+    is_slot_at(piece(arrived, size, index), format, index)
+  } by {
+    first.slot_is_sealed(format, index)
+    prove piece(arrived, size, index) == first.slot(format, index)
+  }
+}
+
+pub proof fn Sent.takes_over_prefix(self, start: [u8], arrived: [u8], format: Format, switch: Int) {
+  spec size = format.slot_bytes
+
+  require start.is_prefix_of(arrived), @takes_over(arrived, format, switch)
+
+  claim @takes_over(start, format, switch)
+
+  prove every index in 0..start.size / size {
+    piece(start, size, index) == piece(arrived, size, index)
+  }
+}
+
+pub proof fn Sent.last_slot_is_due(self, arrived: [u8], format: Format, switch: Int, index: Int) {
+  require @is_valid(format), @takes_over(arrived, format, switch), 0 <= index
   require arrived.size == (index + 1) * format.slot_bytes
-  claim index < @slot_count(format)
-    and @slot(format, index) == arrived[arrived.size - format.slot_bytes..]
+
+  spec slot = arrived[arrived.size - format.slot_bytes..]
+
+  claim 0 <= switch and index < @slot_count(format) and is_slot_at(slot, format, index)
+  claim index < switch or slot == @slot(format, index)
+
+  prove slot == piece(arrived, format.slot_bytes, index)
+  @slot_is_sealed(format, index)
 }
 
 pub proof fn Sent.passes_in_prefix(self, start: [u8], arrived: [u8], format: Format) {
