@@ -65,9 +65,17 @@ pub spec fn line_on(cable: [u8], format: Format, number: Int) -> LineRead? {
   read_line(window_of(cable, format, number), try start_of(cable, format, number))
 }
 
-// Whether a caller is given the row, the pixels and the settings that were read.
+// The number of a line's frame, which goes back to 0 after all the frames whose slots 32 bits can
+// count. Only a guarded format has one.
+pub spec fn frame_number(format: Format, number: Int) -> Int? {
+  if not format.is_guarded() { return none }
+  number / format.height % ((1 << 32) / (format.height + format.delay()))
+}
+
+// Whether a caller is given the line's frame and row, and the pixels and settings that were read.
 pub spec fn shows(line: Line, read: LineRead, format: Format, number: Int) -> Bool {
-  line.row == number % format.height
+  line.frame == frame_number(format, number)
+    and line.row == number % format.height
     and line.pixels.size == format.width
     and line.pixels.is_prefix_of(read.pixels)
     and line.groups == read.groups

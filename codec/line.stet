@@ -21,6 +21,10 @@ pub data Line {
   row: Int,         // from 0 at the top of each frame
   pixels: [u16],    // as they're decoded
   groups: [Group],  // Pixel x is in group x / 16.
+
+  // In a guarded format, the number of the frame that it was sent in. An encoder counts its frames
+  // from 0, and goes back to 0 when its slots' numbers do.
+  frame: Int? = none,
 }
 
 // Describes a group that's about to go into the buffer.

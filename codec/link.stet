@@ -1,6 +1,6 @@
 // The rules of the whole link, proved on the calls that a user makes. Only tests call these.
 
-import ./cable { are_due, shows }
+import ./cable { are_due, frame_number, shows }
 import ./decoder { Decoder, Received }
 import ./encoder { Encoder }
 import ./format { Format }
@@ -37,6 +37,7 @@ pub fn send_video(format: Format, camera: [List<u16>], piece_sizes: [Size], rece
     number = decoder.hand_over.calls.size
     number < camera.size
       and received is :decoded(line)
+      and line.frame == frame_number(format, number)
       and line.row == number % format.height
       and line.pixels.size == format.width
       and is_faithful(camera[number], line.pixels, line.groups, format)
@@ -161,7 +162,7 @@ pub fn receive_damaged(
   proved require far_end.format == format, format.is_guarded()
   proved require near_end.sent().is_all_that_passes(far_end.bytes_given() + bytes, format)
 
-  // A line that's given as decoded has the row, pixels and settings that `last_line` gave.
+  // A line that's given as decoded has the frame, row, pixels and settings that `last_line` gave.
   claim before decoder.hand_over(received, _) {
     if received is :decoded(line) {
       any number, coded in near_end.lines_coded() { shows(line, coded, format, number) }

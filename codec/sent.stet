@@ -65,7 +65,7 @@ pub spec fn Sent.is_valid(self, format: Format) -> Bool {
     and every number, line in @lines { line_on(@payloads, format, number) == line }
 }
 
-// Whether a caller is given the row, the pixels and the settings of the line with this number.
+// Whether a caller is given the line with this number.
 pub spec fn Sent.is_line(self, number: Int, line: Line, format: Format) -> Bool {
   0 <= number < @lines.size and shows(line, @lines[number], format, number)
 }

@@ -5,12 +5,17 @@ import ./samples { GuardedSetup, Picture, Setup, guarded, least_buffer }
 import ../scenes { Scene }
 import ../thinwire { Decoder, Encoder, Format, Group, Height, Received, Width }
 
-// A line that's kept. A lost one has no pixels or groups.
-pub data Kept { row: Int, pixels: List<u16> = [], groups: List<Group> = [] }
+// A line that's kept. A lost one has no frame, pixels or groups.
+pub data Kept { frame: Int? = none, row: Int, pixels: List<u16> = [], groups: List<Group> = [] }
 
 pub fn keep(received: Received) -> Kept {
   match received {
-    :decoded(line) => Kept { row: line.row, pixels: copy line.pixels, groups: copy line.groups }
+    :decoded(line) => Kept {
+      frame: line.frame,
+      row: line.row,
+      pixels: copy line.pixels,
+      groups: copy line.groups,
+    }
     :lost(row) => Kept { row }
   }
 }
@@ -29,6 +34,7 @@ pub fn film_lines(format: Format, take camera: List<List<u16>>) -> Video {
     expect bytes.size == slots * format.slot_bytes
     cable.extend(bytes)
     promised.push(keep(:decoded(encoder.last_line() else panic("a line was just coded"))))
+    expect promised[i].frame == if format.is_guarded() { some(i / format.height) } else { none }
   }
 
   Video { camera, cable, promised }
