@@ -50,7 +50,7 @@ A guard is three numbers, each with its lowest byte first.
 
 | Bytes | Name | What it is |
 |-|-|-|
-| 4 | Number | 0 for an encoder's first slot, and one more for each after it. It goes back to 0 at `2^32 / n * n`, where `n` is `height + delay`. So `number % n` is the slot's place in its frame, and `number / n` tells frames apart. |
+| 4 | Number | 0 for an encoder's first slot, and one more for each after it. It goes back to 0 at `2^32 / n * n`, where `n` is `height + delay`. So `number % n` is the slot's place in its frame, and `number / n` is that frame's number, which each of its lines is given. |
 | 4 | State | `32 * waiting + strain`. `waiting` is how many bits the buffer held as the slot's row was about to go in, and `strain` is that of the row's first group. It's 0 in the pause. |
 | 8 | Check | The CRC-64 of the format's description, followed by the payload, the number and the state. |
 

@@ -17,12 +17,13 @@ None.
 
 In a guarded format, which is one that has a band size:
 
-11. A line that I'm given as decoded is the line that was sent, with its row, pixels and settings. One flipped bit in a slot is always noticed. Any other accident, such as a gap of under 100 frames or an encoder with another format or other levels, gets through less than once in a billion times. Telling two runs of a camera apart is a limit that README.md gives.
+11. A line that I'm given as decoded is the line that was sent, with its frame's number, row, pixels and settings. One flipped bit in a slot is always noticed. Any other accident, such as a gap of under 100 frames or an encoder with another format or other levels, gets through less than once in a billion times. Telling two runs of a camera apart is a limit that README.md gives.
 12. Flipped bits in slot `s` lose at most that frame's rows from `s - delay` to the end of the band that has row `s`, or to the last row if `s` is in the pause. Every line still comes out once and on time.
 13. Once damage stops, the picture is back by the first band that starts after the next two whole slots, with the usual delay. A new decoder can start at any byte.
 14. Rows come out in order, from 0 to the last and round again, whatever arrives. Lines of two frames are never handed over as one frame. If a break drops or adds less than a slot, every line comes out exactly once.
 15. The results don't depend on how the bytes are cut into pieces, and searching keeps up with the cable.
 16. After a switch at the start of slot `s` between two encoders that are in step, every band that starts at row `s` or later is the second encoder's, with the usual delay, whatever the pictures, the band size and the delay. The rows from `s - delay` up to that band may be wrong or lost.
+17. A decoded line's frame number is that of the frame that it was sent in, as its encoder counted: 0 for the first, one more for each after it, and back to 0 when the slots' numbers go back. It doesn't depend on when the decoder joined, or on what was lost. A lost line has no number, and nor has a line of an unguarded format.
 
 ## Other rules
 - The cable has to carry at least 21 bits for each group of a line, which is one for each pixel and five more. A guarded format needs 16 more bytes in each slot.
@@ -37,4 +38,5 @@ In a guarded format, which is one that has a band size:
 - A guarded decoder goes on reporting lost lines at the cable's rate while it's given only noise. It has no clock, so while it's given no bytes it reports nothing.
 - Breaks with no whole slot between them count as one, so two short ones side by side can be a longer break.
 - After a longer break, the lost lines that fill in come out all at once, when the first whole slot arrives.
+- A frame whose bytes arrive again is decoded again, with the same number, since a repeat can't always be told from a camera that starts again.
 - A guarded decoder follows a camera that starts again. It reports the rest of the frame that was cut short as lost.

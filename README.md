@@ -32,8 +32,9 @@ fn main() {
 | `format.worst_error()` | The most that a pixel can be off by, even on pure noise. Above, it's 64 of 1023. |
 | `format.delay()` | How many line times a line is behind when it comes out. Above, it's 2. |
 | `encoder.encode(pixels)` | Returns one *slot*, which is `slot_bytes` for the cable. For a frame's last line, `delay()` more slots follow, which empty the buffer in the pause between frames. It fails if the line has the wrong width, or a pixel has too many bits. |
-| `encoder.last_line()` | The pixels and settings that the decoder will get for that line. |
+| `encoder.last_line()` | The pixels, settings and frame number that the decoder will get for that line. |
 | `decoder.decode(bytes, receive)` | Takes the cable's bytes in pieces of any size, from the start of a frame, or if it's guarded, from any byte. Calls `receive` once for each line, with its pixels and each group's zone, mode and declared error, or with its row if it's lost. |
+| `line.frame` | The number of the frame that a decoded line was sent in. It's none if the format isn't guarded. |
 | `scene.line(format, row)` | One line of a test scene: `tunnel`, `chart`, `noise`, `checkers` or `burst`. |
 
 The format above isn't guarded, so a flipped bit can spoil the rest of its frame without a report, and after a dropped byte the picture never returns. On a real cable, give it bands.
@@ -70,7 +71,20 @@ A line is decoded only if every slot that it depends on has arrived whole and in
 | A longer break | The picture is back with the first band whose slots are whole. Rows still come out in order, with lost ones filling in. Whole frames may go unreported and the rows may go round extra times, but two frames are never handed over as one. |
 | The cable switches at slot `s` to an encoder that's in step, so the slots' numbers run on | Every band that starts at row `s` or later is the second encoder's. Every line comes out once and on time, but **the rows from `s - delay` up to that band may be wrong,** or lost. |
 | A decoder joins a running camera | The earlier bytes of that frame count as dropped. |
+| A frame's bytes arrive again | Its lines are decoded again, with the same frame number. |
 | The encoder's format differs at all, even by a level | Every line is lost. |
+
+### Noticing a frozen picture
+A stuck receiver may repeat bytes that it has already given you. That can't always be told from a camera that starts again, so **old lines are decoded like live ones,** and it's up to you to look at `line.frame`. That's 0 for an encoder's first frame and one more for each after it, whenever the decoder joined and whatever was lost. It goes back to 0 when the slots' numbers do.
+
+In a live picture, each decoded line is in a later frame than the one before it, or further down the same frame. So keep `var last = (-1, 0)` beside the decoder, and check each line against it:
+
+    if received is :decoded(line) and line.frame is some(frame) {
+      if (frame, line.row) <= last { Console.print("the picture may be frozen") }
+      last = (frame, line.row)
+    }
+
+A frozen picture goes back like that at every repeat. A camera that starts again, or whose numbers go back to 0, does it once, and then its numbers keep rising. The decoder has no clock, so use yours to notice when no line is being decoded at all.
 
 ### Choosing a band size
 This is the tunnel on that cable. The error is a mean, out of 1023, and is 0.68 with no bands. The lines lost are for one flipped bit, in each slot of a frame in turn.
@@ -114,7 +128,7 @@ These hold for every picture and every format, guarded or not, unless they say o
 On a cable that damages nothing, with a decoder that gets it from the encoder's very first byte:
 - **Each pixel that the decoder gives you is within its group's declared error** of what the camera measured, and no declared error is above `worst_error()`.
 - **A group is called darkness just when all that the camera measured in it is at or below the dark level, and glare just when it's all at or above the glare level,** however close those are. The zone that you're told is the one that its error was chosen for.
-- **The decoder gets the same pixels and settings as `encoder.last_line()` gave.**
+- **The decoder gets the same pixels and settings as `encoder.last_line()` gave.** With guards, both give each line its frame's number, and without them, neither gives one.
 - **Each line comes out once and in order, and none is lost,** however the bytes are cut up. It comes out with the last byte of the slot that's `delay()` after its own.
 - **The encoder takes every line that the camera could measure,** and returns exactly one slot for it, plus `delay()` at a frame's end. A line that it refuses changes nothing.
 - **The buffer never overflows.** Each group fits in the room that's left, and that room is counted from the bits that were really written and those that the cable has taken.
@@ -126,7 +140,7 @@ On a guarded cable that switches once, between two slots, from one encoder to an
 
 Whatever the cable's bytes are:
 - **Rows are handed over in order,** from 0 to the last and round again, as decoded or as lost.
-- **With guards, a line that you're given as decoded is one that was sent,** with the row, pixels and settings that `encoder.last_line()` gave. That assumes that no damaged slot passes its check, which is what the odds above are about. It covers one run of one encoder, until its slots' numbers come round again. So it doesn't cover a camera that starts again or is switched for another. Nor does it say how many lines are decoded, or which frame a line is from.
+- **With guards, a line that you're given as decoded is one that was sent,** with the row, pixels and settings that `encoder.last_line()` gave, **and the number of the frame that it was sent in.** That assumes that no damaged slot passes its check, which is what the odds above are about. It covers one run of one encoder, until its slots' numbers come round again. So it doesn't cover a camera that starts again or is switched for another. Nor does it say how many lines are decoded, or that a line isn't a repeat.
 - **A slot with one flipped bit, or any one changed byte, fails its check.**
 - **Without guards, damage ends with its frame, as long as no byte is dropped or added.** Each line then still comes out once and on time, but a damaged one may be handed over as decoded.
 - **Coding or decoding can't panic, loop forever or allocate,** unless your own `receive` does. So neither end grows after it's made.

@@ -10,7 +10,7 @@ import ./cable
 import ./controller { Controller }
 import ./decoder { decode_groups }
 import ./format { Format }
-import ./guard { frame_slots, number_of, state_of }
+import ./guard { frame_of, frame_slots, number_of, state_of }
 import ./history { History }
 import ./line { Group, Line, keeps_limits }
 import ./packing { group_reach }
@@ -27,6 +27,7 @@ pub type BandReader {
   waiting: Size = 0,  // how many slots those are
   next_number: Int? = none,  // of the slot that would carry on the run, if there is one
   is_band_readable: Bool = false,
+  last_frame: Int = 0,
 } where waiting <= format.delay(), states.size == 1 + format.delay()
   claim @controller.format == @format and @history.format == @format
   claim @groups.size == @format.group_count()
@@ -94,6 +95,7 @@ pub fn BandReader.add(edit self, slot: [u8]) -> Bool {
 
   claim if result {
     @last_line().row == number_of(slot) % frame_slots(@format) - @format.delay()
+      and @last_line().frame == frame_of(@format, number_of(slot))
       and keeps_limits(@last_line().groups, @format)
   }
 
@@ -134,6 +136,7 @@ pub fn BandReader.add(edit self, slot: [u8]) -> Bool {
     @is_band_readable = decode_groups(edit @controller, edit @history, edit @groups, @window)
   }
 
+  @last_frame = frame_of(@format, number_of(slot))
   @history.finish_line()
   prove @history.row == if row + 1 < @format.height { row + 1 } else { 0 }
   prove (@history.row + @format.height - 1) % @format.height == row
@@ -146,7 +149,7 @@ pub fn BandReader.add(edit self, slot: [u8]) -> Bool {
 // The line that `add` just gave.
 pub fn BandReader.last_line(self) -> Line {
   row = (@history.row + @format.height - 1) % @format.height
-  Line { row, pixels: @history.last_line(), groups: @groups }
+  Line { row, pixels: @history.last_line(), groups: @groups, frame: @last_frame }
 }
 
 // Ends any run, and starts another if the slot is a band's first.

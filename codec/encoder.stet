@@ -5,7 +5,7 @@ import ./bits { BitWriter, agree_before, is_zero_from }
 import ./cable { carries, due_at, frame_start, line_on, shows, slot_start }
 import ./controller { Controller, GroupBits, Plan }
 import ./format { Format, fixed_bits, group_size, mark_bits, zone_bits }
-import ./guard { number_count, seal_all, seed_of }
+import ./guard { frame_of, number_count, seal_all, seed_of }
 import ./history { History }
 import ./line { Group, Line, Mode, declared_error, describe, has_true_zones, keeps_limits }
 import ./packing { group_reach, layout_of, put_fixed, put_predicted }
@@ -40,6 +40,7 @@ pub type Encoder {
   seed: u64,
   slot_number: u32 = 0,   // of the next slot
   sealed_slot: List<u8>,  // the last line's payload, with its guard
+  last_frame: Int? = none,
 
   so_far: ProofOnly<Sent> = proof_only(Sent {}),
 }
@@ -47,6 +48,7 @@ pub type Encoder {
   claim @groups.size == @format.group_count()
     and @output.size == @format.window_bytes() + group_reach
   claim @sealed_slot.size == if @format.is_guarded() { @format.slot_bytes } else { 0 }
+  claim @format.is_guarded() or @last_frame is none
   claim @controller.fractions_so_far == 0
   claim @history.row == 0 or is_zero_from(@output, 8 * @format.payload_bytes + @controller.level)
 
@@ -206,6 +208,8 @@ fn Encoder.encode_line(edit self, pixels: [u16]) -> Size fails BadLine {
     proof sent.index_of_line(@format, number)
     proof guard.place_is_kept(@format, slot_index(@format, number))
     proof guard.frame_fits(@format, @slot_number)
+    proof sent.slot_has_frame(@format, slot_index(@format, number), number)
+    @last_frame = frame_of(@format, @slot_number)
 
     // Until a frame's last line, bits are waiting in the output, where the guard would go.
     if @history.row > 0 {
@@ -233,7 +237,7 @@ fn Encoder.encode_line(edit self, pixels: [u16]) -> Size fails BadLine {
 
 // What the decoder will give for the line that was coded last. It's none before the first.
 pub fn Encoder.last_line(self) -> Line? {
-  Line { row: try @last_row, pixels: @history.last_line(), groups: @groups }
+  Line { row: try @last_row, pixels: @history.last_line(), groups: @groups, frame: @last_frame }
 }
 
 // Moves the bits that are still waiting to the front, over the slot that has gone.

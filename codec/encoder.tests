@@ -65,7 +65,11 @@ test "slots are numbered through the frames, and from 0 again after the last who
   format = Format.new(16, 3, 8, 36, 40, band_lines: 2)
   var encoder = Encoder.new(format), cable = List<u8>()
   encoder.slot_number = 4_294_967_290
-  for _ in 0..6 { cable.extend(encoder.encode([128; 16])) }
+  for line in 0..6 {
+    cable.extend(encoder.encode([128; 16]))
+    expect encoder.last_line()?.frame == if line < 3 { 858_993_458 } else { 0 }
+  }
+
   numbers = cable.chunks(36).map(slot => slot.load_le32(20))
   expect numbers == List.filled_by(5, i => u32(4_294_967_290 + i)) + [0, 1, 2, 3, 4]
 }

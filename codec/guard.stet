@@ -25,6 +25,9 @@ pub fn number_count(format: Format) -> Int {
   (1 << 32) / frame_slots(format) * frame_slots(format)
 }
 
+// The number of the frame that a slot is in.
+pub fn frame_of(format: Format, number: u32) -> Int { number / frame_slots(format) }
+
 // What each slot's check starts from, so that no slot passes in another format.
 pub fn seed_of(format: Format) -> u64 {
   claim never panics

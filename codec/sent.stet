@@ -4,9 +4,11 @@
 
 part proofs/sent
 
-import ./cable { are_due, line_on, shows, slot_start }
+import ./cable { are_due, frame_number, line_on, shows, slot_start }
 import ./format { Format }
-import ./guard { frame_slots, is_sealed, number_count, number_of, piece, seed_of, state_of, wraps }
+import ./guard {
+  frame_of, frame_slots, is_sealed, number_count, number_of, piece, seed_of, state_of, wraps,
+}
 import ./line { Line }
 import ./reading { LineRead }
 

@@ -22,6 +22,7 @@ pub type UnguardedDecoder {
   is_frame_damaged: Bool = false,
   so_far: ProofOnly<Progress> = proof_only(Progress {}),
 } where filled < format.payload_window()
+  claim not @format.is_guarded()
   claim @controller.format == @format and @history.format == @format
   claim @groups.size == @format.group_count()
     and @window.size == @format.payload_window() + group_reach
@@ -46,6 +47,7 @@ pub spec fn UnguardedDecoder.bytes_given(self) -> [u8] { @so_far.bytes }
 pub spec fn UnguardedDecoder.lines_out(self) -> Int { @so_far.lines }
 
 pub fn UnguardedDecoder.new(format: Format) -> UnguardedDecoder {
+  require not format.is_guarded()
   claim never panics
   claim result.format == format and result.bytes_given() == [] and result.lines_out() == 0
   claim result.bytes_to_next_line() == format.payload_window()

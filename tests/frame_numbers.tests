@@ -77,3 +77,29 @@ test "frames in any order have their own numbers, which go back to 0 with the sl
       frame => times(format.height, frame)
     )
 }
+
+// README.md's check for a frozen picture.
+fn count_warnings(cable: [u8]) -> Int {
+  var decoder = Decoder.new(cable_format()), last = (-1, 0), warnings = 0
+  decoder.decode(cable, received => {
+    if received is :decoded(line) and line.frame is some(frame) {
+      if (frame, line.row) <= last { warnings += 1 }
+      last = (frame, line.row)
+    }
+  })
+
+  warnings
+}
+
+test "a picture goes back at each repeat, once for a restart, and never for a gap or noise" {
+  live = tunnel().cable
+  expect count_warnings(live) == 0
+  expect count_warnings(concat([live[..20_077], live[frame_bytes + 999..]])) == 0
+  expect count_warnings(concat([live[..22_200], [0x55; 1000], live[22_200..]])) == 0
+  expect count_warnings(live + live) == 1
+
+  var frozen = copy live
+  stuck_bytes = each(frame_bytes, 2 * frame_bytes, 5000)
+  for _ in 0..10 { frozen.extend(live[live.size - stuck_bytes..]) }
+  expect count_warnings(frozen) == 10
+}

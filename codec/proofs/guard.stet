@@ -6,6 +6,18 @@ pub proof fn place_is_kept(format: Format, number: Int) {
   claim number % number_count(format) % frame_slots(format) == number % frame_slots(format)
 }
 
+// Frames' numbers go back to 0 just when the slots' do.
+pub proof fn frames_go_round(index: Int, slots: Int, frames: Int) {
+  require 0 <= index, 0 < slots, 0 < frames
+  claim index % (frames * slots) / slots == index / slots % frames
+
+  rounds = index / (frames * slots)
+  rest = index % (frames * slots)
+  prove index == (rounds * frames + rest / slots) * slots + rest % slots
+  prove index / slots == rounds * frames + rest / slots
+  prove rest / slots < frames
+}
+
 // A frame's numbers all come before those that go back to 0.
 pub proof fn frame_fits(format: Format, number: Int) {
   require 0 <= number < number_count(format)

@@ -103,6 +103,7 @@ pub proof fn slot_is_read(
     0 <= number < sent.lines.size
       and line == sent.lines[number]
       and run.row == number % format.height
+      and frame_of(format, number_of(slot)) == frame_number(format, number)
   }
 
   claim if longer is some(run) and run.rest(format) is some(rest) {
@@ -123,6 +124,7 @@ pub proof fn slot_is_read(
   }
 
   guard.place_is_kept(format, index)
+  slot_has_frame(format, index, number)
   if (if goes_on { before } else { run_from(slot, format) }) is some(run) {
     prove run.is_before(sent, format, switch, index)
     slot_goes_on(sent, format, switch, index, slot, run)

@@ -7,10 +7,19 @@ pub proof fn index_of_line(format: Format, number: Int) {
   require 0 <= number
 
   claim slot_index(format, number) % frame_slots(format) == row
+  claim slot_index(format, number) / frame_slots(format) == number / format.height
   claim slot_index(format, number + 1)
     == slot_index(format, number) + if row == format.height - 1 { 1 + format.delay() } else { 1 }
 
   prove (number + 1) / format.height == number / format.height + Int(row == format.height - 1)
+}
+
+// Each slot of a line's frame has that frame's number.
+pub proof fn slot_has_frame(format: Format, index: Int, number: Int) {
+  require format.is_guarded(), 0 <= index, index / frame_slots(format) == number / format.height
+  claim frame_number(format, number) == frame_of(format, u32(index % number_count(format)))
+
+  guard.frames_go_round(index, frame_slots(format), (1 << 32) / frame_slots(format))
 }
 
 // The encoder's step. `slots` are the payloads that start `output`, each with its guard.
