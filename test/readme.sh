@@ -1,17 +1,27 @@
 #!/bin/sh
-# Callers copy README.md, so a format there mustn't let damage pass for a picture.
+# Callers copy README.md, so its example has to run, and no format there may let damage pass for a
+# picture.
 set -eu
 mkdir -p tmp
 folder=$(mktemp -d tmp/readme_XXXXXX)
 trap 'rm -rf "$folder"' EXIT
-format=$(sed -n 's/^ *format = \(Format.new(.*)\)$/\1/p' README.md | head -n 1)
+
+sed -n '/^```stet$/,/^```$/p' README.md \
+  | sed '/^```/d; s|camera/thinwire/|../../|; s|camera/||' > "$folder/example.stet"
+stet build "$folder/example.stet" -o "$folder/example"
+test "$("$folder/example" | grep -c '^[0-9]*: [0-9]* ± [0-9]*$')" = 400
+
+formats=$(grep -o 'Format\.new([^)]*[0-9][^)]*)' README.md)
 
 cat > "$folder/damage.stet" <<END
 import thinwire { Decoder, Encoder, Format }
 import ../../scenes { Scene }
 
 fn main() {
-  format = $format
+$(echo "$formats" | sed 's/.*/  damage_in_each_way(&)/')
+}
+
+fn damage_in_each_way(format: Format) {
   var encoder = Encoder.new(format), cable = List<u8>(), sent = List<List<u16>>()
   for row in 0..format.height {
     cable.extend(encoder.encode(Scene.tunnel.line(format, row)))
@@ -23,6 +33,17 @@ fn main() {
     var damaged = copy cable
     damaged[100 * format.slot_bytes + bit / 8] ^= u8(1) << (bit % 8)
     expect_noticed(format, damaged, sent)
+  }
+
+  // In each slot but the last, a bit flips, a byte is dropped, or the cable goes dead.
+  for slot in 0..cable.size / format.slot_bytes - 1 {
+    at = slot * format.slot_bytes + slot % format.slot_bytes
+    (before, after) = (cable[..at], cable[at + 1..])
+    expect_noticed(format, concat([before, [cable[at] ^ (u8(1) << (slot % 8))], after]), sent)
+    expect_noticed(format, concat([before, after]), sent)
+    for dead in [u8(0), 0xff] {
+      expect_noticed(format, concat([before, List.filled(cable.size - at, dead)]), sent)
+    }
   }
 }
 
