@@ -11,8 +11,9 @@ import camera/thinwire { Decoder, Encoder, Format }
 import camera/thinwire/scenes { Scene }
 
 fn main() {
-  // The cable carries 200 bytes in a line time, which is 4 bits for each 10-bit pixel.
-  format = Format.new(width: 400, height: 400, depth: 10, slot_bytes: 200, buffer_bytes: 400)
+  // The picture is 400 by 400. The cable carries 200 bytes in a line time, which is 4 bits for each
+  // 10-bit pixel. The bands guard it, and without them damage can pass for a picture.
+  format = Format.new(400, 400, depth: 10, slot_bytes: 200, buffer_bytes: 400, band_lines: 16)
   var encoder = Encoder.new(format), decoder = Decoder.new(format)
 
   for row in 0..format.height {
@@ -30,17 +31,17 @@ fn main() {
 | `Format.new(…)` | Describes the camera and the cable. Pixels have 8 to 12 bits, and `mosaic:` is `:rggb` unless you say otherwise. `band_lines:` makes it guarded, and `dark_level:` and `glare_level:` say where the zones are. If the cable or the buffer is too small, or a level isn't allowed, the failure says what would do. |
 | `format.dark_level`, `format.glare_level` | The two levels, given or not. Above, they're 63 and 896. |
 | `format.worst_error()` | The most that a pixel can be off by, even on pure noise. Above, it's 64 of 1023. |
-| `format.delay()` | How many line times a line is behind when it comes out. Above, it's 2. |
+| `format.delay()` | How many line times a line is behind when it comes out. Above, it's 3. |
 | `encoder.encode(pixels)` | Returns one *slot*, which is `slot_bytes` for the cable. For a frame's last line, `delay()` more slots follow, which empty the buffer in the pause between frames. It fails if the line has the wrong width, or a pixel has too many bits. |
 | `encoder.last_line()` | The pixels, settings and frame number that the decoder will get for that line. |
 | `decoder.decode(bytes, receive)` | Takes the cable's bytes in pieces of any size, from the start of a frame, or if it's guarded, from any byte. Calls `receive` once for each line, with its pixels and each group's zone, mode and declared error, or with its row if it's lost. |
 | `line.frame` | The number of the frame that a decoded line was sent in. It's none if the format isn't guarded. |
 | `scene.line(format, row)` | One line of a test scene: `tunnel`, `chart`, `noise`, `checkers` or `burst`. |
 
-The format above isn't guarded, so a flipped bit can spoil the rest of its frame without a report, and after a dropped byte the picture never returns. On a real cable, give it bands.
+**Without bands, even a dead cable can be decoded as a picture.** A flipped bit can spoil the rest of its frame with no line reported as lost, and after a dropped byte the picture never returns. So on a real cable, keep `band_lines:`. Even then, it's up to you to [notice a frozen picture](#noticing-a-frozen-picture).
 
 ### The dark and glare levels
-    format = Format.new(400, 400, 10, 200, 400, dark_level: 127, glare_level: 800)
+    format = Format.new(400, 400, 10, 200, 400, band_lines: 16, dark_level: 127, glare_level: 800)
 
 Put the dark level a little above what your sensor reads in total darkness, noise included, and the glare level a little below where it saturates. Those above suit a sensor that reads from 64 to 880.
 
@@ -49,18 +50,16 @@ By default, darkness is the bottom sixteenth of the range and glare is the top e
 ### The buffer's size
 A small buffer would run out of room before the rounding had got coarser, and tissue would then lose as much as any other zone. So `Format.new` refuses a buffer of fewer than **`32 * (depth - sure_width + 1)` bytes**, where `format.sure_width` is how many bits of each pixel the cable can always keep up with. The cable above keeps up with 3 of 10, so it needs 256 bytes. No format needs more than 384, and every larger size is accepted, up to 16 MiB.
 
-This is the tunnel on the cable above. The errors are means, out of 1023.
+This is the tunnel on the cable above, with its bands of 16. The errors are means, out of 1023.
 
 | Buffer, in bytes | Groups that fall back | Error in tissue | In glare | In darkness |
 |-:|-:|-:|-:|-:|
-| 256 | 0.1% | 0.7 | 0.9 | 1.6 |
-| 400 | 0.1% | 0.7 | 0.7 | 1.8 |
-| 4000 | 0.1% | 0.6 | 0.9 | 1.8 |
+| 256 | 0.5% | 1.1 | 1.5 | 2.2 |
+| 400 | 0.5% | 1.1 | 1.2 | 2.2 |
+| 4000 | 0.4% | 1.0 | 1.4 | 2.1 |
 
 ## Guarding the cable
-    format = Format.new(width: 400, height: 400, depth: 10, slot_bytes: 200, buffer_bytes: 400, band_lines: 16)
-
-Each frame is cut into *bands* of that many lines, an even number from 2 to 65,536, and no line is predicted from another band. The last 16 bytes of each slot are its *guard*, which has the slot's number, the controller's state and a check. So a guarded format has the limits, the worst error and the delay of an unguarded one with slots 16 bytes smaller. This one's worst error is still 64, and its delay is 3.
+A guarded format cuts each frame into *bands* of `band_lines` lines, an even number from 2 to 65,536, and no line is predicted from another band. The last 16 bytes of each slot are its *guard*, which has the slot's number, the controller's state and a check. So a guarded format has the limits, the worst error and the delay of an unguarded one with slots 16 bytes smaller. Without its bands, the format above would have the same worst error, and a delay of 2.
 
 A line is decoded only if every slot that it depends on has arrived whole and in order. Otherwise it's handed over as `:lost(row)`, and isn't repaired or sent again.
 
@@ -100,7 +99,7 @@ This is the tunnel on that cable. The error is a mean, out of 1023, and is 0.68 
 | 400 | 0.92 | 202.0 | 400 |
 
 ### The odds and the limits
-The check is a CRC-64 of the format and the slot. One flipped bit in a slot is always noticed. Other damage, noise, or a slot in another format passes about once in 2^64 tries, or 18 billion billion. The decoder makes at most one try for each byte, so the odds that an accident gets through stay under one in a billion for up to 18 GB of damaged bytes, which is two hours of this cable. It's really far less likely than that, since a line needs at least two slots in a row to pass, with numbers that follow one another.
+The check is a CRC-64 of the format and the slot. One flipped bit in a slot is always noticed. Other damage, noise, or a slot in another format passes about once in 2^64 tries, or 18 billion billion. The decoder makes at most one try for each byte, so the odds that an accident gets through stay under one in a billion for up to 18 GB of damaged bytes, which is two hours of this cable.
 
 - **Very long gaps.** A gap is noticed by the slots' numbers, which come round again after `2^32 / (height + delay)` frames. That's at least 759 frames, and on this cable it's four days at 30 frames a second. A gap within one frame of that long, or of a multiple, can join two frames into one. If it's exactly that long, it can also give wrong lines to the end of a band.
 - **Another encoder.** Each new encoder numbers its slots from 0. If the cable switches to another of the same format, or the camera starts again, and it lands in a frame with the same number, the two runs can't be told apart, and one frame can have bands of both. If it lands on the very slot that's due, `s`, the rows from `s - delay` up to the first band that starts at row `s` or later may be given as decoded, though nobody sent them.
@@ -110,7 +109,7 @@ The check is a CRC-64 of the format and the slot. One flipped bit in a slot is a
     stet build demo/main.stet -o tmp/demo
     tmp/demo --pictures tmp/pictures
 
-It sends each scene down the cable above, and `--help` lists the options for other cables, such as `--band 16`, and for other levels, such as `--dark 127 --glare 800`. It also draws each decoded frame as a PPM file, beside a map of its declared errors.
+It sends each scene down the cable above, but with no bands unless you add `--band 16`. `--help` lists the options for other cables, and for other levels, such as `--dark 127 --glare 800`. It also draws each decoded frame as a PPM file, beside a map of its declared errors.
 
                  lines    buffer     fixed   largest   mean in   mean in   mean in
     scene          out      peak     width     error    tissue     glare  darkness
@@ -120,7 +119,7 @@ It sends each scene down the cable above, and `--help` lists the options for oth
     checkers       400     94.5%    100.0%        64      41.3         -         -
     burst          400     94.5%      7.5%        64       3.1       2.4       2.6
 
-bench/main.stet times the same format. On one core of a server with AVX2, the tunnel is encoded at about 330 million pixels a second and decoded at about 500 million. That camera makes 4.8 million at 30 frames a second. Guards cost up to about 10% of the tunnel's speed. bench/search.stet times a guarded decoder's search for its place, which runs at over 100 MB a second whatever the slot's size. That cable carries 2.4.
+bench/main.stet times that cable, with and without bands. On one core of a server with AVX2, the tunnel without them is encoded at about 330 million pixels a second and decoded at about 500 million. That camera makes 4.8 million at 30 frames a second. Guards cost up to about 10% of the tunnel's speed. bench/search.stet times a guarded decoder's search for its place, which runs at over 100 MB a second whatever the slot's size. That cable carries 2.4.
 
 ## What's proved
 These hold for every picture and every format, guarded or not, unless they say otherwise. They assume that both ends have the same format. Most of the claims are in codec/link.stet and proved.stet.
@@ -162,5 +161,6 @@ When you make a format:
 - That the default levels, given or not, send the bytes from before a format had levels. That's checked on three frames of each scene, with and without bands. It's proved only that they add no bit to a group.
 - **That the picture comes back after damage,** and the rest of the table of what happens to a guarded cable: which lines are lost, that the others come out once and on time, that two frames aren't handed over as one, that a decoder can join, that the rows before `s - delay` are the first encoder's after a switch, that another format gives no line, even if only a level differs, and that none of this depends on how the bytes are cut up. These run on generated formats with generated damage. The odds are worked out, and not measured.
 - That ordinary pictures have little error, and that precision comes back soon after a burst of noise. An encoder that always fell back would keep all of the proved rules.
-- That each end's memory doesn't depend on the picture's height. Making one asks the heap for at most `7 * width + buffer_bytes + 2 * slot_bytes + 256` bytes, which is under 4 KB for the format above. With guards, the decoder may ask for two slots more, and 4 bytes for each slot of its delay. The encoder may ask for `7 * width + (delay + 2) * slot_bytes + 256`, since it returns the whole pause at once, with a guard in each slot.
+- That each end's memory doesn't depend on the picture's height. Making one asks the heap for at most `7 * width + buffer_bytes + 2 * slot_bytes + 256` bytes. With guards, the decoder may ask for two slots more, and 4 bytes for each slot of its delay. The encoder may ask for `7 * width + (delay + 2) * slot_bytes + 256`, since it returns the whole pause at once, with a guard in each slot. For the format above, each is under 5 KB.
+- That the first example runs, and that each format on this page notices flipped bits, dropped bytes and a dead cable. test/readme.sh checks those.
 - The tables of buffer and band sizes above, the scenes and the demo. test/built.sh runs an optimized build of the demo, on the cable above and at a format's limits, and test/search.sh checks that one searches faster than that cable runs.

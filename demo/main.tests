@@ -19,11 +19,17 @@ test "precision comes back within a few lines of a burst of noise" {
   expect errors[90..110].has(64) and errors[117..].all(error => error <= 12)
 }
 
-// README.md has this table.
+// README.md has the rows with bands.
 test "the least buffer gives nearly as good a tunnel as a large one" {
-  (buffer_bytes, fixed_percent, means) =
-    each((256, "0.1", "0.7 0.9 1.6"), (400, "0.1", "0.7 0.7 1.8"), (4000, "0.1", "0.6 0.9 1.8"))
-  tally = send(:tunnel, Format.new(400, 400, 10, 200, buffer_bytes), _ => {})
+  (band_lines, buffer_bytes, fixed_percent, means) = each(
+    (some(16), 256, "0.5", "1.1 1.5 2.2"),
+    (16, 400, "0.5", "1.1 1.2 2.2"),
+    (16, 4000, "0.4", "1.0 1.4 2.1"),
+    (none, 256, "0.1", "0.7 0.9 1.6"),
+    (none, 400, "0.1", "0.7 0.7 1.8"),
+    (none, 4000, "0.1", "0.6 0.9 1.8"),
+  )
+  tally = send(:tunnel, Format.new(400, 400, 10, 200, buffer_bytes, :rggb, band_lines), _ => {})
   expect Zone.all.map(zone => tally.mean_error(zone)).join(" ") == means
   expect (100.0 * F64(tally.fixed_groups) / F64(400 * 25)).to_fixed(1) == fixed_percent
 }
