@@ -39,4 +39,4 @@ In a guarded format, which is one that has a band size:
 - Breaks with no whole slot between them count as one, so two short ones side by side can be a longer break.
 - After a longer break, the lost lines that fill in come out all at once, when the first whole slot arrives.
 - A frame whose bytes arrive again is decoded again, with the same number, since a repeat can't always be told from a camera that starts again.
-- A guarded decoder follows a camera that starts again. It reports the rest of the frame that was cut short as lost.
+- A guarded decoder follows a camera that starts again. The rest of a frame that's cut short is reported as lost only if one of its rows has already come out.

@@ -68,6 +68,7 @@ A line is decoded only if every slot that it depends on has arrived whole and in
 | Bits flip in a frame's slot `s` | Rows from `s - delay` to the end of the band that has row `s` are lost, or to the last row if `s` is in the pause. Every line comes out once and on time. |
 | Less than a slot is dropped or added | The same, for the slots at the break. Every line comes out once, and later ones have the usual delay. |
 | A longer break | The picture is back with the first band whose slots are whole. Rows still come out in order, with lost ones filling in. Whole frames may go unreported and the rows may go round extra times, but two frames are never handed over as one. |
+| The camera starts again | The decoder follows it. The rest of a frame that's cut short is reported as lost only if one of its rows has already come out. So a frame with no more than `delay` rows sent isn't reported at all. |
 | The cable switches at slot `s` to an encoder that's in step, so the slots' numbers run on | Every band that starts at row `s` or later is the second encoder's. Every line comes out once and on time, but **the rows from `s - delay` up to that band may be wrong,** or lost. |
 | A decoder joins a running camera | The earlier bytes of that frame count as dropped. |
 | A frame's bytes arrive again | Its lines are decoded again, with the same frame number. |
@@ -159,7 +160,7 @@ When you make a format:
 ## What's only tested
 - That the tolerance climbs as FORMAT.md says, and that the encoder chooses as it says: when a group falls back, how its codes are split, how a short group is filled, and what's in a guard. The bytes are compared with those of a slow encoder that has a real queue of bits for its buffer.
 - That the default levels, given or not, send the bytes from before a format had levels. That's checked on three frames of each scene, with and without bands. It's proved only that they add no bit to a group.
-- **That the picture comes back after damage,** and the rest of the table of what happens to a guarded cable: which lines are lost, that the others come out once and on time, that two frames aren't handed over as one, that a decoder can join, that the rows before `s - delay` are the first encoder's after a switch, that another format gives no line, even if only a level differs, and that none of this depends on how the bytes are cut up. These run on generated formats with generated damage. The odds are worked out, and not measured.
+- **That the picture comes back after damage,** and the rest of the table of what happens to a guarded cable: which lines are lost, that the others come out once and on time, that two frames aren't handed over as one, that a decoder can join, what a restart reports, that a repeat is decoded, that the rows before `s - delay` are the first encoder's after a switch, that another format gives no line, even if only a level differs, and that none of this depends on how the bytes are cut up. These run on generated formats with generated damage. The odds are worked out, and not measured.
 - That ordinary pictures have little error, and that precision comes back soon after a burst of noise. An encoder that always fell back would keep all of the proved rules.
 - That each end's memory doesn't depend on the picture's height. Making one asks the heap for at most `7 * width + buffer_bytes + 2 * slot_bytes + 256` bytes. With guards, the decoder may ask for two slots more, and 4 bytes for each slot of its delay. The encoder may ask for `7 * width + (delay + 2) * slot_bytes + 256`, since it returns the whole pause at once, with a guard in each slot. For the format above, each is under 5 KB.
 - That the first example runs, and that each format on this page notices flipped bits, dropped bytes and a dead cable. test/readme.sh checks those.

@@ -205,3 +205,19 @@ test "no gap of whole frames is taken for none" {
     _ = expect_rules(format, video, Damaged { cable, bad_slots }, 100)
   }
 }
+
+test "a restart loses the rest of a frame that has a row out, and any other goes unreported" (
+  setup: GuardedSetup,
+  rows: u8,
+) {
+  format = setup.format()
+  (before, after) = (four_frames(format, :scene(:chart)), film(format, [:scene(:burst)]))
+  (frames, rows_in) = (each(0, 1, 2), rows % format.height)
+  rows_out = max(rows_in - format.delay(), 0)
+  cut = (frames * (format.height + format.delay()) + rows_in) * format.slot_bytes
+  lost = if rows_out > 0 { format.height - rows_out } else { 0 }
+  expect decode_all(format, concat([before.cable[..cut], after.cable]), 99)
+    == before.promised[..frames * format.height + rows_out]
+      + List.filled_by(lost, i => Kept { row: rows_out + i })
+      + after.promised
+}

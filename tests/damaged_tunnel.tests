@@ -116,3 +116,13 @@ test "a camera that starts again is followed, and the frame that it cut short is
   expect lines[97..400] == numbers(97, 399).map(row => Kept { row })
   expect lines[400..] == video.promised
 }
+
+test "a frame that a restart cuts short is reported only if one of its rows has come out" {
+  video = tunnel()
+  (rows_in, rows_out, lost) = each((3, 0, 0), (4, 1, 399))
+  cable = concat([video.cable[..(403 + rows_in) * 200], video.cable[..403 * 200]])
+  expect decode_all(cable_format(), cable, 999)
+    == video.promised[..400 + rows_out]
+      + List.filled_by(lost, i => Kept { row: rows_out + i })
+      + video.promised[..400]
+}
