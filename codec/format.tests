@@ -135,3 +135,15 @@ test "the levels change neither what's accepted, the worst error nor the delay" 
   leveled = Format.new(width, 9, 10, slot, buffer, :rggb, band, dark, glare)
   expect leveled.worst_error() == plain.worst_error() and leveled.delay() == plain.delay()
 }
+
+test "the refusal of a slot that's too large gives the largest that's accepted" {
+  (band_lines, most) = each((some(16), 16_777_232), (none, 16_777_216))
+  expect Format.new(400, 400, 10, most, 400, :rggb, band_lines) succeeds
+  expect refusal_of(400, 10, most + 1, 400, band_lines)
+    == "the cable can't carry more than {most} bytes in a line time"
+}
+
+fn refusal_of(width: Int, depth: Int, slot: Int, buffer: Int, band_lines: Int?) -> Text? {
+  _ = Format.new(width, 400, depth, slot, buffer, :rggb, band_lines) catch e { return "{e}" }
+  none
+}
