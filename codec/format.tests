@@ -147,3 +147,27 @@ fn refusal_of(width: Int, depth: Int, slot: Int, buffer: Int, band_lines: Int?) 
   _ = Format.new(width, 400, depth, slot, buffer, :rggb, band_lines) catch e { return "{e}" }
   none
 }
+
+// The size that a refusal's text gives.
+fn limit_in(refusal: Text?) -> Int {
+  text = refusal else panic("the format was accepted")
+  text.words().filter_map(word => word.to_int()).first() else panic("the refusal gives no size")
+}
+
+test "any refusal of a slot or a buffer gives a size that's accepted, and the next is refused" (
+  width: Width,
+  depth: Depth,
+  half_band: u8?,
+  far: u32,
+) {
+  band = half_band.map(half => 2 + 2 * Int(half))
+  (size, beyond) = each((-Int(far), -1), ((1 << 25) + Int(far), 1))
+
+  slot = limit_in(refusal_of(width, depth, size, 400, band))
+  expect refusal_of(width, depth, slot, 400, band) is none
+  expect limit_in(refusal_of(width, depth, slot + beyond, 400, band)) == slot
+
+  buffer = limit_in(refusal_of(width, depth, slot, size, band))
+  expect refusal_of(width, depth, slot, buffer, band) is none
+  expect limit_in(refusal_of(width, depth, slot, buffer + beyond, band)) == buffer
+}
