@@ -28,7 +28,7 @@ fn main() {
 
 | Call | What it does |
 |-|-|
-| `Format.new(…)` | Describes the camera and the cable. Pixels have 8 to 12 bits, and `mosaic:` is `:rggb` unless you say otherwise. `band_lines:` makes it guarded, and `dark_level:` and `glare_level:` say where the zones are. If the cable or the buffer is too small, or a level isn't allowed, the failure says what would do. |
+| `Format.new(…)` | Describes the camera and the cable. Pixels have 8 to 12 bits, and `mosaic:` is `:rggb` unless you say otherwise. `band_lines:` makes it guarded, and `dark_level:` and `glare_level:` say where the zones are. If the cable or the buffer is too small or too large, or a level isn't allowed, the failure says what would do. |
 | `format.dark_level`, `format.glare_level` | The two levels, given or not. Above, they're 63 and 896. |
 | `format.worst_error()` | The most that a pixel can be off by, even on pure noise. Above, it's 64 of 1023. |
 | `format.delay()` | How many line times a line is behind when it comes out. Above, it's 3. |
@@ -147,7 +147,7 @@ Whatever the cable's bytes are:
 
 When you make a format:
 - **`Format.new` accepts just the formats that meet its rules.** The sizes have to be within its limits, the cable has to keep up with the narrowest fixed-width groups, and the buffer has to meet the rule above. The levels have to be from 0 to white, with the dark one lower. A guarded format needs a valid band size, and its slots are judged without their 16 bytes.
-- **If the slot or the buffer is too small, the failure gives the least size that would do.**
+- **If the slot or the buffer is too small, the failure gives the least size that would do.** If the slot is too large, it gives the largest. Putting those sizes into the message is only tested.
 - **`worst_error()` is the error of the widest fixed-width group that the cable can keep up with.**
 - **A format has the levels that you gave, or else the defaults.** They never change which slots and buffers are accepted, the worst error or the delay.
 

@@ -54,7 +54,7 @@ pub type BadFormat =
   | bad_height
   | bad_depth
   | cable_too_slow(least_bytes: Int)
-  | cable_too_fast
+  | cable_too_fast(most_bytes: Int)
   | buffer_too_small(least_bytes: Int)
   | buffer_too_large
   | bad_band
@@ -67,7 +67,7 @@ BadFormat is Shown {
       :bad_height => "the height has to be from 1 to {max_side}"
       :bad_depth => "a pixel has to have from 8 to 12 bits"
       :cable_too_slow(least) => "the cable has to carry at least {least} bytes in a line time"
-      :cable_too_fast => "the cable can't carry more than {max_bytes} bytes in a line time"
+      :cable_too_fast(most) => "the cable can't carry more than {most} bytes in a line time"
       :buffer_too_small(least) => "the buffer has to hold at least {least} bytes"
       :buffer_too_large => "the buffer can't hold more than {max_bytes} bytes"
       :bad_band => "a band has to have an even number of lines, from 2 to {max_side}"
@@ -161,6 +161,11 @@ pub fn Format.new(
 
   claim if fails :buffer_too_small(least) { buffer_bytes < least and least == needed <= 384 }
 
+  // And one for a slot that's too large gives the largest that would.
+  claim if fails :cable_too_fast(most) {
+    slot_bytes > most and most - (slot_bytes - payload) == 1 << 24
+  }
+
   if not 2 <= width <= max_side { fail :bad_width }
   if not 1 <= height <= max_side { fail :bad_height }
   if not 8 <= depth <= 12 { fail :bad_depth }
@@ -178,7 +183,7 @@ pub fn Format.new(
   least_slot = guard + (groups * fixed_bits(1)).ceil_div(8)
   if slot_bytes < least_slot { fail :cable_too_slow(least_slot) }
   payload_bytes = slot_bytes - guard
-  if payload_bytes > max_bytes { fail :cable_too_fast }
+  if payload_bytes > max_bytes { fail :cable_too_fast(guard + max_bytes) }
 
   sure_width = min(depth, (8 * payload_bytes / groups - zone_bits - header_bits) / group_size)
   least_bytes = least_buffer(depth, sure_width)

@@ -26,7 +26,7 @@ test "each limit is accepted, and the number past it is refused" {
   expect Format.new(400, 1, 10, 66, 320) succeeds
   expect Format.new(400, 1, 10, 200, 255) fails :buffer_too_small(256)
   expect Format.new(400, 400, 10, 200, each(256, 1 << 24)) succeeds
-  expect Format.new(16, 1, 8, (1 << 24) + 1, 99) fails :cable_too_fast
+  expect Format.new(16, 1, 8, (1 << 24) + 1, 99) fails :cable_too_fast(16_777_216)
   expect Format.new(16, 1, 8, 99, (1 << 24) + 1) fails :buffer_too_large
 }
 
@@ -59,7 +59,9 @@ test "a guarded slot's limits are 16 bytes higher" {
   too_small = each(Int.min_value(), 0, 16, 65, 81)
   expect Format.new(400, 400, 10, too_small, 400, band_lines: 16) fails :cable_too_slow(82)
   expect Format.new(400, 400, 10, each(82, (1 << 24) + 16), 400, band_lines: 16) succeeds
-  expect Format.new(400, 400, 10, (1 << 24) + 17, 400, band_lines: 16) fails :cable_too_fast
+  expect Format.new(400, 400, 10, (1 << 24) + 17, 400, band_lines: 16) fails :cable_too_fast(
+    16_777_232
+  )
 }
 
 test "a guarded format is judged as one with smaller slots" (width: u8, slot: u8, buffer: u16) {
