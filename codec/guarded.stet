@@ -215,6 +215,8 @@ fn GuardedDecoder.advance(edit self, bytes: [u8]) -> Step {
     }
   } by {
     sent.passes_in_prefix(given, longer, format)
+
+    // That held of the run before this slot.
     prove is_of(run_before, sent, format)
     if outcome is :found {
       sent.last_slot_passes(longer, format)

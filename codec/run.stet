@@ -41,6 +41,7 @@ pub spec fn run_with(before: Run?, slot: [u8], format: Format) -> Run? {
   run.and_slot(slot, format)
 }
 
+// The run with one more slot at its end.
 pub spec fn Run.and_slot(self, slot: [u8], format: Format) -> Run {
   require format.is_guarded(), slot.size == format.slot_bytes
 

@@ -53,6 +53,7 @@ pub spec fn Sent.slot(self, format: Format, index: Int) -> [u8] {
   piece(@wire, format.slot_bytes, index)
 }
 
+// The controller's state in a slot's guard.
 pub spec fn Sent.state(self, format: Format, index: Int) -> u32? {
   slot = @slot(format, index)
   if format.is_guarded() and slot.size == format.slot_bytes { some(state_of(slot)) } else { none }

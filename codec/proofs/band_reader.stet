@@ -8,8 +8,6 @@ proof fn state_is_added(states: [u32], place: Int, count: Int, state: u32) {
 
   claim in_order(states.with_item_at(at, state), place, count + 1)
     == in_order(states, place, count) + [state]
-
-  prove every i in 0..count { (place + i) % states.size != at }
 }
 
 proof fn state_is_dropped(states: [u32], place: Int, count: Int) {

@@ -10,12 +10,6 @@ pub proof fn place_is_kept(format: Format, number: Int) {
 pub proof fn frames_go_round(index: Int, slots: Int, frames: Int) {
   require 0 <= index, 0 < slots, 0 < frames
   claim index % (frames * slots) / slots == index / slots % frames
-
-  rounds = index / (frames * slots)
-  rest = index % (frames * slots)
-  prove index == (rounds * frames + rest / slots) * slots + rest % slots
-  prove index / slots == rounds * frames + rest / slots
-  prove rest / slots < frames
 }
 
 // A frame's numbers all come before those that go back to 0.

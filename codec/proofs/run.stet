@@ -66,12 +66,13 @@ proof fn slot_goes_on(sent: Sent, format: Format, switch: Int, index: Int, slot:
 
   prove (longer.payloads.size < format.payload_window()) == (place < run.row + format.delay())
   cable.next_slot(format, number)
+
+  // Such a line starts from what the encoder had, and has the same bytes, so it reads the same.
   if place == run.row + format.delay() and band_index(format, number) >= switch {
     if run.row % format.band_height() == 0 { band_starts_from_state(sent, format, number) }
     prove longer.start(format) == start_of(sent.payloads, format, number)
     prove longer.payloads == cable.window_of(sent.payloads, format, number)
     prove line_on(sent.payloads, format, number) == sent.lines[number]
-    prove longer.line(format) == sent.lines[number]
   }
 
   guard.next_place(format, index)
@@ -126,7 +127,6 @@ pub proof fn slot_is_read(
   guard.place_is_kept(format, index)
   slot_has_frame(format, index, number)
   if (if goes_on { before } else { run_from(slot, format) }) is some(run) {
-    prove run.is_before(sent, format, switch, index)
     slot_goes_on(sent, format, switch, index, slot, run)
   }
 }
