@@ -103,7 +103,7 @@ This is the tunnel on that cable. The error is a mean, out of 1023, and is 0.68 
 The check is a CRC-64 of the format and the slot. One flipped bit in a slot is always noticed. Other damage, noise, or a slot in another format passes about once in 2^64 tries, or 18 billion billion. The decoder makes at most one try for each byte, so the odds that an accident gets through stay under one in a billion for up to 18 GB of damaged bytes, which is two hours of this cable.
 
 - **Very long gaps.** A gap is noticed by the slots' numbers, which come round again after `2^32 / (height + delay)` frames. That's at least 759 frames, and on this cable it's four days at 30 frames a second. A gap within one frame of that long, or of a multiple, can join two frames into one. If it's exactly that long, it can also give wrong lines to the end of a band.
-- **Another encoder.** Each new encoder numbers its slots from 0. If the cable switches to another of the same format, or the camera starts again, and it lands in a frame with the same number, the two runs can't be told apart, and one frame can have bands of both. If it lands on the very slot that's due, `s`, the rows from `s - delay` up to the first band that starts at row `s` or later may be given as decoded, though nobody sent them.
+- **Another encoder.** Each new encoder numbers its slots from 0. If the cable switches to another of the same format, or the camera starts again, and it lands in a frame with the same number, the two runs can't be told apart, and one frame can have bands of both. If it lands on the very next slot, `s`, the rows from `s - delay` up to the first band that starts at row `s` or later may be given as decoded, though nobody sent them.
 - **Forgery.** Anyone can work out a CRC, so it's no defense against bytes or pictures that are made to pass it. No picture can mislead a decoder that starts at a slot's first byte on an undamaged cable.
 
 ## The demo
@@ -161,6 +161,7 @@ When you make a format:
 - That the tolerance climbs as FORMAT.md says, and that the encoder chooses as it says: when a group falls back, how its codes are split, how a short group is filled, and what's in a guard. The bytes are compared with those of a slow encoder that has a real queue of bits for its buffer.
 - That the default levels, given or not, send the bytes from before a format had levels. That's checked on three frames of each scene, with and without bands. It's proved only that they add no bit to a group.
 - **That the picture comes back after damage,** and the rest of the table of what happens to a guarded cable: which lines are lost, that the others come out once and on time, that two frames aren't handed over as one, that a decoder can join, what a restart reports, that a repeat is decoded, that the rows before `s - delay` are the first encoder's after a switch, that another format gives no line, even if only a level differs, and that none of this depends on how the bytes are cut up. These run on generated formats with generated damage. The odds are worked out, and not measured.
+- That the check for a frozen picture warns at each repeat and once for a restart, and not after a gap or noise.
 - That ordinary pictures have little error, and that precision comes back soon after a burst of noise. An encoder that always fell back would keep all of the proved rules.
 - That each end's memory doesn't depend on the picture's height. Making one asks the heap for at most `7 * width + buffer_bytes + 2 * slot_bytes + 256` bytes. With guards, the decoder may ask for two slots more, and 4 bytes for each slot of its delay. The encoder may ask for `7 * width + (delay + 2) * slot_bytes + 256`, since it returns the whole pause at once, with a guard in each slot. For the format above, each is under 5 KB.
 - That the first example runs, and that each format on this page notices flipped bits, dropped bytes and a dead cable. test/readme.sh checks those.

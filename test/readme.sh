@@ -50,7 +50,7 @@ fn damage_in_each_way(format: Format) {
 fn expect_noticed(format: Format, cable: [u8], sent: [List<u16>]) {
   var decoder = Decoder.new(format), lost = 0
   decoder.decode(cable, received => match received {
-    :decoded(line) => if line.pixels != sent[line.row] { panic("a wrong line was given as decoded") }
+    :decoded(line) => if line.pixels != sent[line.row] { panic("a wrong line was decoded") }
     :lost(_) => lost += 1
   })
 
