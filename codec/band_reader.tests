@@ -1,28 +1,22 @@
-import ./encoder { Encoder }
-import ../scenes { Scene }
 import ../tests/model
+import ../tests/samples { scene_lines }
+import ../tests/video { film_lines, keep }
 
 // A frame has 10 lines in bands of 4, and with a delay of 3 it has 13 slots.
 fn small_format() -> Format { Format.new(160, 10, 8, 96, 200, band_lines: 4) }
 
 // Gives a reader these slots of two frames of noise, which keeps the buffer busy. Returns the
 // number of each line that comes out.
-fn lines_from(numbers: [Int]) -> List<Int> {
+fn lines_from(slots: [Int]) -> List<Int> {
   format = small_format()
-  var encoder = Encoder.new(format), cable = List<u8>(), sent = List<(List<u16>, List<Group>)>()
-  for i in 0..20 {
-    cable.extend(encoder.encode(Scene.noise.line(format, i % 10, i / 10)))
-    line = encoder.last_line() else panic("a line was just coded")
-    sent.push((copy line.pixels, copy line.groups))
-  }
-
+  noise = film_lines(format, scene_lines(:noise, format, frames: 2))
   var reader = BandReader.new(format), lines = List<Int>()
-  for number in numbers {
-    if not reader.add(cable[96 * number..96 * (number + 1)]) { continue }
-    line = reader.last_line()
-    lines.push(number / 13 * 10 + line.row)
-    expect line.row == number % 13 - 3
-    expect (copy line.pixels, copy line.groups) == sent[number / 13 * 10 + line.row]
+  for slot in slots {
+    if not reader.add(noise.cable[96 * slot..96 * (slot + 1)]) { continue }
+    line = keep(:decoded(reader.last_line()))
+    line_number = slot / 13 * 10 + line.row
+    expect line.row == slot % 13 - 3 and line == noise.promised[line_number]
+    lines.push(line_number)
   }
 
   lines

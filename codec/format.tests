@@ -1,3 +1,5 @@
+import ../tests/samples { with_levels }
+
 test "a 400 by 400 camera on a cable of four bits a pixel" {
   format = Format.new(400, 400, depth: 10, slot_bytes: 200, buffer_bytes: 400)
   expect format.group_count() == 25 and format.white() == 1023 and format.delay() == 2
@@ -79,10 +81,6 @@ test "a guarded format is judged as one with smaller slots" (width: u8, slot: u8
   expect guarded.worst_error() == plain.worst_error() and guarded.delay() == plain.delay()
 }
 
-fn with_levels(dark: Int?, glare: Int?, band_lines: Int? = none) -> Format {
-  Format.new(400, 400, 10, 200, 400, :rggb, band_lines, dark, glare)
-}
-
 fn Format.levels(self) -> (Int, Int) { (@dark_level, @glare_level) }
 
 test "a format tells me its levels when none are given" {
@@ -91,9 +89,9 @@ test "a format tells me its levels when none are given" {
 }
 
 test "either level can be given alone, and giving a default changes nothing" {
-  expect with_levels(127, none).levels() == (127, 896)
-  expect with_levels(none, 800).levels() == (63, 800)
-  expect with_levels(63, 896) == with_levels(none, none)
+  expect with_levels(127, none, band_lines: none).levels() == (127, 896)
+  expect with_levels(none, 800, band_lines: none).levels() == (63, 800)
+  expect with_levels(63, 896, band_lines: none) == with_levels(none, none, band_lines: none)
 }
 
 test "the levels are from 0 to white, with the dark one below the other, guarded or not" {

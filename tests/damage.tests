@@ -1,8 +1,8 @@
 // The rules in NOTES.md for a guarded cable, on generated formats and damage.
 
 import random
-import ./link { Kept, Video, decode_all, film, keep }
 import ./samples { GuardedSetup, Picture }
+import ./video { Kept, Video, decode_all, film, keep, lost_rows }
 import ../thinwire { Decoder, Format }
 
 type Filler = noise | zeros | echo  // An echo repeats the bytes that came just before it.
@@ -215,9 +215,7 @@ test "a restart loses the rest of a frame that has a row out, and any other goes
   (frames, rows_in) = (each(0, 1, 2), rows % format.height)
   rows_out = max(rows_in - format.delay(), 0)
   cut = (frames * (format.height + format.delay()) + rows_in) * format.slot_bytes
-  lost = if rows_out > 0 { format.height - rows_out } else { 0 }
+  lost = if rows_out > 0 { lost_rows(rows_out, format.height - 1) } else { [] }
   expect decode_all(format, concat([before.cable[..cut], after.cable]), 99)
-    == before.promised[..frames * format.height + rows_out]
-      + List.filled_by(lost, i => Kept { row: rows_out + i })
-      + after.promised
+    == before.promised[..frames * format.height + rows_out] + lost + after.promised
 }

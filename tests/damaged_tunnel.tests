@@ -1,21 +1,9 @@
 // Three frames of the tunnel on the README's cable, with bands of 16, and damage at known places.
 
 import random
-import ./link { Kept, Video, decode_all, film_lines, keep }
-import ../scenes { Scene }
-import ../thinwire { Decoder, Format, Mosaic }
-
-fn cable_format(buffer_bytes: Int = 400, mosaic: Mosaic = :rggb, band_lines: Int? = 16) -> Format {
-  Format.new(400, 400, 10, 200, buffer_bytes, mosaic, band_lines)
-}
-
-fn with_levels(dark: Int, glare: Int) -> Format {
-  Format.new(400, 400, 10, 200, 400, band_lines: 16, dark_level: dark, glare_level: glare)
-}
-
-fn tunnel(format: Format = cable_format()) -> Video {
-  film_lines(format, List.filled_by(1200, i => Scene.tunnel.line(format, i % 400, i / 400)))
-}
+import ./samples { cable_format, with_levels }
+import ./video { Kept, Video, decode_all, line_with_slot, lost_rows, tunnel }
+import ../thinwire { Decoder, Format }
 
 // Expects all 1,200 lines, each as it was sent or else lost, and returns the numbers of those lost.
 fn lost_of(lines: [Kept], video: Video) -> List<Int> {
@@ -33,27 +21,22 @@ test "any flipped bit of a slot loses the rows that need it, and every line is o
   set_time_limit(120s)
   (slot, first_lost, last_lost) = each((100, 97, 111), (96, 93, 111), (402, 399, 399), (0, 0, 15))
   video = tunnel()
-  var before = Decoder.new(cable_format())
-  before.decode(video.cable[..200 * slot], _ => {})
+  var before = Decoder.new(cable_format()), cable = copy video.cable
+  before.decode(cable[..200 * slot], _ => {})
   for bit in 0..1600 {
-    var damaged = copy video.cable[200 * slot..200 * (slot + 1)], decoder = copy before
-    damaged[bit / 8] ^= u8(1) << (bit % 8)
+    (at, mask) = (200 * slot + bit / 8, u8(1) << (bit % 8))
+    cable[at] ^= mask
+    var decoder = copy before
 
     // Each is followed into the next band, and one in a hundred to the end of the video.
     for index in slot..if bit % 100 == 99 { 3 * 403 } else { slot + 22 } {
-      bytes = if index == slot { damaged[..] } else { video.cable[200 * index..200 * (index + 1)] }
-      var lines = List<Kept>()
-      decoder.decode(bytes[..199], _ => panic("a line came before its slot's last byte"))
-      decoder.decode(bytes[199..], received => lines.push(keep(received)))
+      line = line_with_slot(edit decoder, cable, index) else continue
       (frame, row) = (index / 403, index % 403 - 3)
-      if row < 0 {
-        expect lines == []
-      } else if frame == 0 and first_lost <= row <= last_lost {
-        expect lines == [Kept { row }]
-      } else {
-        expect lines == [video.promised[400 * frame + row]]
-      }
+      is_lost = frame == 0 and first_lost <= row <= last_lost
+      expect line == if is_lost { Kept { row } } else { video.promised[400 * frame + row] }
     }
+
+    cable[at] ^= mask
   }
 }
 
@@ -88,10 +71,10 @@ test "a decoder with another format decodes nothing" {
     (cable_format(), Format.new(400, 400, 11, 200, 400, band_lines: 16)),
     (cable_format(), Format.new(400, 400, 10, 199, 400, band_lines: 16)),
     (cable_format(), Format.new(400, 400, 10, 400, 400, band_lines: 16)),
-    (cable_format(), with_levels(64, 896)),
-    (with_levels(63, 895), cable_format()),
-    (with_levels(127, 800), with_levels(126, 800)),
-    (with_levels(127, 800), with_levels(127, 801)),
+    (cable_format(), with_levels(64, 896, band_lines: 16)),
+    (with_levels(63, 895, band_lines: 16), cable_format()),
+    (with_levels(127, 800, band_lines: 16), with_levels(126, 800, band_lines: 16)),
+    (with_levels(127, 800, band_lines: 16), with_levels(127, 801, band_lines: 16)),
     (cable_format(band_lines: 400), cable_format(band_lines: 402)),
     (cable_format(band_lines: none), cable_format()),
   )
@@ -113,7 +96,7 @@ test "a camera that starts again is followed, and the frame that it cut short is
   video = tunnel()
   lines = decode_all(cable_format(), concat([video.cable[..20_077], video.cable]), 999)
   expect lines[..97] == video.promised[..97]
-  expect lines[97..400] == numbers(97, 399).map(row => Kept { row })
+  expect lines[97..400] == lost_rows(97, 399)
   expect lines[400..] == video.promised
 }
 
@@ -123,6 +106,6 @@ test "a frame that a restart cuts short is reported only if one of its rows has 
   cable = concat([video.cable[..(403 + rows_in) * 200], video.cable[..403 * 200]])
   expect decode_all(cable_format(), cable, 999)
     == video.promised[..400 + rows_out]
-      + List.filled_by(lost, i => Kept { row: rows_out + i })
+      + lost_rows(rows_out, rows_out + lost - 1)
       + video.promised[..400]
 }

@@ -1,20 +1,11 @@
 // The number that tells a guarded line's frame from the others.
 
-import ./link { Kept, Video, decode_all, film, film_lines }
 import ./model
-import ./samples { GuardedSetup, Picture }
-import ../scenes { Scene }
-import ../thinwire { Decoder, Format }
+import ./samples { GuardedSetup, Picture, cable_format }
+import ./video { Kept, decode_all, film, lost_rows, tunnel }
+import ../thinwire { Decoder }
 
 const frame_bytes = 403 * 200
-
-fn cable_format(band_lines: Int? = 16) -> Format {
-  Format.new(400, 400, 10, 200, 400, :rggb, band_lines)
-}
-
-fn tunnel(format: Format = cable_format()) -> Video {
-  film_lines(format, List.filled_by(1200, i => Scene.tunnel.line(format, i % 400, i / 400)))
-}
 
 fn frames_of(lines: [Kept]) -> List<Int?> { lines.map(line => line.frame) }
 
@@ -54,7 +45,7 @@ test "a decoder that joins late gives the encoder's numbers" {
   video = tunnel()
   lines = decode_all(cable_format(), video.cable[frame_bytes + 100 * 200..], 999)
   expect frames_of(lines) == times(112, none) + times(288, 1) + times(400, 2)
-  expect lines == List.filled_by(112, row => Kept { row }) + video.promised[512..]
+  expect lines == lost_rows(0, 111) + video.promised[512..]
 }
 
 test "without bands, no line has a number" {

@@ -1,33 +1,12 @@
 // A sensor that doesn't use its whole range, and levels that say where its zones are.
 
-import ./link { Kept, decode_all, film_lines }
-import ../scenes { Scene }
+import ./samples { cable_format, line_of_runs, scene_lines, with_levels }
+import ./video { Kept, decode_all, film_lines, send_frame, zones_of }
 import ../thinwire { Format, Zone }
-
-fn with_levels(dark: Int?, glare: Int?, band_lines: Int? = none) -> Format {
-  Format.new(400, 400, 10, 200, 400, :rggb, band_lines, dark, glare)
-}
-
-fn frame_of(scene: Scene) -> List<List<u16>> {
-  format = with_levels(none, none)
-  List.filled_by(400, row => scene.line(format, row))
-}
 
 // The tunnel, from a sensor that reads 64 in total darkness and saturates at 880.
 fn lifted_tunnel() -> List<List<u16>> {
-  frame_of(:tunnel).map(line => line.map(pixel => min(pixel + 64, 880)))
-}
-
-// Returns the lines that arrive, which have to be all of them, as the encoder promised.
-fn send(format: Format, camera: [List<u16>]) -> List<Kept> {
-  video = film_lines(format, copy camera)
-  lines = decode_all(format, video.cable, 999)
-  expect lines == video.promised and lines.size == format.height
-  lines
-}
-
-fn zones_of(lines: [Kept]) -> List<Zone> {
-  lines.flat_map(line => line.groups.map(group => group.zone))
+  scene_lines(:tunnel, cable_format()).map(line => line.map(pixel => min(pixel + 64, 880)))
 }
 
 data Counts { tissue: Int, glare: Int, darkness: Int }
@@ -64,39 +43,36 @@ test "the lifted tunnel is all tissue until it's given levels, together or alone
   )
   band = each(some(16), none)
   format = with_levels(dark, glare, band)
-  expect counts_of(send(format, lifted_tunnel())) == counts
+  expect counts_of(send_frame(format, lifted_tunnel())) == counts
   expect format.worst_error() == 64 and format.delay() == if band is none { 2 } else { 3 }
 }
 
 test "its tissue then has less error" {
   camera = lifted_tunnel()
-  leveled = send(with_levels(127, 800), camera)
-  plain = send(with_levels(none, none), camera)
+  leveled = send_frame(with_levels(127, 800, band_lines: none), camera)
+  plain = send_frame(with_levels(none, none, band_lines: none), camera)
   expect error_in_tissue(camera, leveled, leveled) < 0.64
   expect error_in_tissue(camera, plain, leveled).to_fixed(2) == "0.68"
 }
 
 test "a pixel at a level is in its zone, and one past it makes its group tissue" {
-  var pixels = List<u16>()
-  for (value, count) in [(127, 31), (128, 1), (800, 31), (799, 1), (100, 1)] {
-    pixels.grow_by(count, u16(value))
-  }
-
+  pixels = line_of_runs([(127, 31), (128, 1), (800, 31), (799, 1), (100, 1)])
   format = Format.new(65, 1, 10, 40, 400, dark_level: 127, glare_level: 800)
-  expect zones_of(send(format, [pixels])) == [:darkness, :tissue, :glare, :tissue, :darkness]
+  expect zones_of(send_frame(format, [pixels])) == [:darkness, :tissue, :glare, :tissue, :darkness]
 }
 
 test "with levels of black and white, the tunnel's glare is what's saturated" {
-  expect counts_of(send(with_levels(0, 1023), frame_of(:tunnel)))
-    == Counts { tissue: 9906, glare: 94, darkness: 0 }
+  expect counts_of(
+    send_frame(with_levels(0, 1023, band_lines: none), scene_lines(:tunnel, cable_format()))
+  ) == Counts { tissue: 9906, glare: 94, darkness: 0 }
 }
 
 test "marks cost tissue very little" {
   // No pixel reaches either glare level, so these have the same zones, and only the second has
   // marks.
-  camera = frame_of(:tunnel).map(line => line.map(pixel => min(pixel, 570)))
-  unmarked = send(with_levels(63, 576), camera)
-  marked = send(with_levels(63, 575), camera)
+  camera = scene_lines(:tunnel, cable_format()).map(line => line.map(pixel => min(pixel, 570)))
+  unmarked = send_frame(with_levels(63, 576, band_lines: none), camera)
+  marked = send_frame(with_levels(63, 575, band_lines: none), camera)
   expect zones_of(marked) == zones_of(unmarked) and marked != unmarked
   expect error_in_tissue(camera, marked, marked) < 1.01 * error_in_tissue(camera, unmarked, marked)
 }
@@ -109,12 +85,14 @@ test "a marked group, worked by hand" {
   // Flat gray is a 1 for the zone, a header of 0 and the mark.
   flat = List.filled(16, u16(128))
   expect film_lines(format, [flat]).cable[..2] == [1 + 32 * mark, 0]
-  expect send(format, [flat])[0].groups[0].bits == 6 and zones_of(send(format, [flat])) == [zone]
+  expect send_frame(format, [flat])[0].groups[0].bits == 6
+    and zones_of(send_frame(format, [flat])) == [zone]
 
   // Pixels that are far from it fall back, and then the mark is in the header.
   far = List.filled(16, if zone is :glare { u16(255) } else { 0 })
   expect film_lines(format, [far]).cable[0] % 32 == 1 + 2 * header
-  expect send(format, [far])[0].groups[0].bits == 133 and zones_of(send(format, [far])) == [zone]
+  expect send_frame(format, [far])[0].groups[0].bits == 133
+    and zones_of(send_frame(format, [far])) == [zone]
 }
 
 test "the header for marked darkness loses its line if the group has no mark" {

@@ -1,53 +1,10 @@
 // The rules in NOTES.md, checked from the camera to the far end of the cable.
 
 import sim
-import ./samples { GuardedSetup, Picture, Setup, guarded, least_buffer }
+import ./samples { GuardedSetup, Picture, Setup, cable_format, guarded, least_buffer }
+import ./video { Kept, Video, decode_all, film, film_lines }
 import ../scenes { Scene }
 import ../thinwire { Decoder, Encoder, Format, Group, Height, Received, Width }
-
-// A line that's kept. A lost one has no frame, pixels or groups.
-pub data Kept { frame: Int? = none, row: Int, pixels: List<u16> = [], groups: List<Group> = [] }
-
-pub fn keep(received: Received) -> Kept {
-  match received {
-    :decoded(line) => Kept {
-      frame: line.frame,
-      row: line.row,
-      pixels: copy line.pixels,
-      groups: copy line.groups,
-    }
-    :lost(row) => Kept { row }
-  }
-}
-
-pub data Video { camera: List<List<u16>>, cable: List<u8>, promised: List<Kept> }
-
-pub fn film(format: Format, pictures: [Picture]) -> Video {
-  film_lines(format, pictures.flat_map(picture => picture.lines(format)))
-}
-
-pub fn film_lines(format: Format, take camera: List<List<u16>>) -> Video {
-  var encoder = Encoder.new(format), cable = List<u8>(), promised = List<Kept>()
-  for i, pixels in camera {
-    bytes = encoder.encode(pixels)
-    slots = if (i + 1) % format.height == 0 { 1 + format.delay() } else { 1 }
-    expect bytes.size == slots * format.slot_bytes
-    cable.extend(bytes)
-    promised.push(keep(:decoded(encoder.last_line() else panic("a line was just coded"))))
-    expect promised[i].frame == if format.is_guarded() { some(i / format.height) } else { none }
-  }
-
-  Video { camera, cable, promised }
-}
-
-pub fn decode_all(format: Format, cable: [u8], piece_size: Int) -> List<Kept> {
-  var decoder = Decoder.new(format), lines = List<Kept>()
-  for piece in cable.chunks(piece_size) {
-    decoder.decode(piece, received => lines.push(keep(received)))
-  }
-
-  lines
-}
 
 fn expect_rules(format: Format, pictures: [Picture], piece_size: Int) {
   expect_rules_of(format, film(format, pictures), piece_size)
@@ -106,8 +63,7 @@ test "they hold for any guarded format too" (
 }
 
 test "they hold for every scene on the README's cable, with bands of 16" {
-  format = Format.new(400, 400, 10, 200, 400, band_lines: 16)
-  expect_rules(format, [:scene(each(Scene.all))], 4096)
+  expect_rules(cable_format(), [:scene(each(Scene.all))], 4096)
 }
 
 test "they hold for every scene on the slowest cable, with the smallest buffer" {

@@ -1,9 +1,24 @@
-// Generated formats and frames, small enough to run many of, and with buffers that fill.
+// The formats and pictures that tests share.
 
 import random
 import ../scenes { Scene }
 import ../thinwire { Depth, Format, Mosaic }
 
+// The README's cable.
+pub fn cable_format(
+  band_lines: Int? = 16,
+  buffer_bytes: Int = 400,
+  mosaic: Mosaic = :rggb,
+) -> Format {
+  Format.new(400, 400, 10, 200, buffer_bytes, mosaic, band_lines)
+}
+
+// The same cable, with either level or both.
+pub fn with_levels(dark: Int?, glare: Int?, band_lines: Int?) -> Format {
+  Format.new(400, 400, 10, 200, 400, :rggb, band_lines, dark, glare)
+}
+
+// A generated format, small enough to run many of, and with a buffer that fills.
 pub data Setup {
   width: Int where 2 <= it <= 70,
   height: Int where 1 <= it <= 30,
@@ -67,9 +82,25 @@ pub type Picture = scene(Scene) | patches(seed: u32)
 
 pub fn Picture.lines(self, format: Format) -> List<List<u16>> {
   match self {
-    :scene(scene) => List.filled_by(format.height, row => scene.line(format, row))
+    :scene(scene) => scene_lines(scene, format)
     :patches(seed) => patches(format, seed)
   }
+}
+
+pub fn scene_lines(
+  scene: Scene,
+  format: Format,
+  frames: Int = 1,
+  first_frame: Int = 0,
+) -> List<List<u16>> {
+  List.filled_by(frames * format.height, i => {
+    scene.line(format, i % format.height, first_frame + i / format.height)
+  })
+}
+
+// A line of runs, each of so many pixels with one value.
+pub fn line_of_runs(runs: [(Int, Int)]) -> List<u16> {
+  runs.flat_map(((value, count)) => List.filled(count, u16(value)))
 }
 
 // Patches that are black, white, gray or at the edge of a zone, with any amount of noise.
