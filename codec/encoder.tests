@@ -1,4 +1,6 @@
 import ../scenes { Scene }
+import ../tests/samples { Picture, Setup, guarded }
+import ../tests/video { film }
 
 test "a flat gray frame is only zeros, and the cable still runs at its rate" {
   var encoder = Encoder.new(Format.new(32, 3, 8, slot_bytes: 6, buffer_bytes: 600))
@@ -50,6 +52,23 @@ test "a bad line is refused, and changes nothing" {
   expect encoder.encode([1023, 1024, 65_535]) fails :too_bright(1)
   expect encoder.encode([1023, 0, 7]) == untouched.encode([1023, 0, 7])
   expect encoder.last_line() == untouched.last_line()
+}
+
+test "writing over the bytes that were returned, or a bad line, changes no later slot" (
+  setup: Setup,
+  picture: Picture,
+) {
+  format = if each(false, true) { guarded(setup.format(), band_lines: 6) } else { setup.format() }
+  video = film(format, [picture, :scene(:noise)])
+  var encoder = Encoder.new(format), cable = List<u8>()
+  for pixels in video.camera {
+    expect encoder.encode(List.filled(format.width, format.white() + 1)) fails :too_bright(0)
+    edit bytes = encoder.encode(pixels)
+    cable.extend(bytes)
+    bytes.fill(0xff)
+  }
+
+  expect cable == video.cable
 }
 
 test "the least buffer sends tissue exactly while it's empty, even noise" {

@@ -32,6 +32,12 @@ test "each limit is accepted, and the number past it is refused" {
   expect Format.new(16, 1, 8, 99, (1 << 24) + 1) fails :buffer_too_large
 }
 
+test "a buffer that's too small to favor tissue is refused, with the least size that would do" {
+  least = samples.least_buffer(400, 10, 200)
+  expect Format.new(400, 400, 10, 200, each(12, 25, least - 1)) fails :buffer_too_small(least)
+  expect least <= 330
+}
+
 test "the deepest pixels on the slowest cable need the largest buffer" {
   expect Format.new(400, 400, 12, 70, 383) fails :buffer_too_small(384)
   expect Format.new(400, 400, 12, 70, each(384, 600)) succeeds

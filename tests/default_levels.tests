@@ -1,4 +1,5 @@
-// With the default levels, the cable has the bytes that it did before a format had levels.
+// With the default levels, the cable has the bytes that it did before a format had levels. Without
+// bands, those are also the bytes from before a format had bands.
 
 import crc
 import ../scenes { Scene }

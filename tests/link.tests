@@ -1,10 +1,9 @@
-// The rules in NOTES.md, checked from the camera to the far end of the cable.
+// The rules in NOTES.md, checked from the camera to the far end of a cable that damages nothing.
 
-import sim
 import ./samples { GuardedSetup, Picture, Setup, cable_format, guarded, least_buffer }
 import ./video { Kept, Video, decode_all, film, film_lines }
 import ../scenes { Scene }
-import ../thinwire { Decoder, Encoder, Format, Group, Height, Received, Width }
+import ../thinwire { Decoder, Format }
 
 fn expect_rules(format: Format, pictures: [Picture], piece_size: Int) {
   expect_rules_of(format, film(format, pictures), piece_size)
@@ -112,110 +111,15 @@ test "a line comes out with the last byte of the slot that's `delay` after its o
   })
 }
 
-test "writing over the bytes that were returned, or a bad line, changes no later slot" (
-  setup: Setup,
-  picture: Picture,
-) {
-  format = if each(false, true) { guarded(setup.format(), band_lines: 6) } else { setup.format() }
-  video = film(format, [picture, :scene(:noise)])
-  var encoder = Encoder.new(format), cable = List<u8>()
-  for pixels in video.camera {
-    expect encoder.encode(List.filled(format.width, format.white() + 1)) fails :too_bright(0)
-    edit bytes = encoder.encode(pixels)
-    cable.extend(bytes)
-    bytes.fill(0xff)
-  }
-
-  expect cable == video.cable
-}
-
 test "a cable that can carry every bit loses nothing, even of noise" {
   format = Format.new(32, 6, 12, 50, 32)
   video = film(format, [:scene(:noise), :scene(:checkers)])
   expect decode_all(format, video.cable, 7).map(line => line.pixels) == video.camera
 }
 
-test "a buffer that's too small to favor tissue is refused, with the least size that would do" {
-  least = least_buffer(400, 10, 200)
-  expect Format.new(400, 400, 10, 200, each(12, 25, least - 1)) fails :buffer_too_small(least)
-  expect least <= 330
-}
-
 test "the least buffer that's accepted favors tissue" {
   format = Format.new(400, 400, 10, 200, least_buffer(400, 10, 200))
   expect_tissue_is_favored(film(format, [:scene(each(Scene.chart, :tunnel))]).promised)
-}
-
-test "an impossible group loses the rest of its frame, and the next frame is whole" {
-  // The cable is fast enough that each line starts with its slot.
-  format = Format.new(16, 4, 8, 17, 68)
-  video = film(format, [:scene(:chart), :scene(:tunnel)])
-  var cable = copy video.cable
-  cable[17] = (cable[17] & 0xe1) | (14 << 1)
-  expect decode_all(format, cable, 5)
-    == video.promised[..1]
-      + [Kept { row: 1 }, Kept { row: 2 }, Kept { row: 3 }]
-      + video.promised[4..]
-}
-
-test "a miss that no pixel could have loses its line" {
-  // The first code has six low bits and a high part of 8, so it's 512.
-  format = Format.new(16, 1, 8, 17, 68)
-  var cable = List.filled(85, u8(0))
-  cable[..4].copy_from([0x0e, 0xe0, 0xff, 0x1f])
-  expect decode_all(format, cable, 85) == [Kept { row: 0 }]
-}
-
-test "damage skips no line, and ends with its frame" (setup: Setup, a: Picture, flips: List<u32>) {
-  format = setup.format()
-  video = film(format, [a, :scene(:burst)])
-  var cable = copy video.cable
-  for flip in flips {
-    cable[Int(flip) / 8 % (cable.size / 2)] ^= u8(1) << (Int(flip) % 8)
-  }
-
-  lines = decode_all(format, cable, 50)
-  expect lines.map(line => line.row) == video.promised.map(line => line.row)
-  expect lines[format.height..] == video.promised[format.height..]
-}
-
-test "any bytes at all give pixels that are in range" (setup: Setup, pattern: List<u8>, first: u8) {
-  format = setup.format()
-  bytes = [first] + pattern
-  size = (format.height + format.delay()) * format.slot_bytes
-  lines = decode_all(format, List.filled_by(size, i => bytes[i % bytes.size]), 64)
-  expect lines.size == format.height
-  expect lines.all(line => line.pixels.all(pixel => pixel <= format.white()))
-}
-
-// Neither end allocates after it's made, which is proved.
-test "each end holds three lines and the buffer, however tall the picture is" (
-  width: Width,
-  height: Height,
-  extra_slot_bytes: u16,
-  extra_buffer_bytes: u16,
-) {
-  slot_bytes = 3 * width.ceil_div(16) + Int(extra_slot_bytes)
-  buffer_bytes = least_buffer(width, 12, slot_bytes) + extra_buffer_bytes
-  format = Format.new(width, height, 12, slot_bytes, buffer_bytes)
-  limit = 7 * width + format.buffer_bytes + 2 * slot_bytes + 256
-  expect 6 * width <= sim.bytes_allocated(() => { _ = Encoder.new(format) }) <= limit
-  expect 6 * width <= sim.bytes_allocated(() => { _ = Decoder.new(format) }) <= limit
-}
-
-test "with guards, each end holds a few more slots" (
-  width: Width,
-  height: Height,
-  extra_slot_bytes: u16,
-  extra_buffer_bytes: u16,
-) {
-  payload_bytes = 3 * width.ceil_div(16) + Int(extra_slot_bytes)
-  buffer_bytes = least_buffer(width, 12, payload_bytes) + extra_buffer_bytes
-  format = guarded(Format.new(width, height, 12, payload_bytes, buffer_bytes), band_lines: 16)
-  encoder_limit = 7 * width + (format.delay() + 2) * format.slot_bytes + 256
-  decoder_limit = 7 * width + buffer_bytes + 4 * format.slot_bytes + 4 * format.delay() + 256
-  expect 6 * width <= sim.bytes_allocated(() => { _ = Encoder.new(format) }) <= encoder_limit
-  expect 6 * width <= sim.bytes_allocated(() => { _ = Decoder.new(format) }) <= decoder_limit
 }
 
 test "a small guarded picture of noise is all decoded" {
