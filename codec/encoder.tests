@@ -1,5 +1,5 @@
 import ../scenes { Scene }
-import ../tests/samples { Picture, Setup, guarded }
+import ../tests/samples { Picture, Setup, cable_format, guarded }
 import ../tests/video { film }
 
 test "a flat gray frame is only zeros, and the cable still runs at its rate" {
@@ -52,6 +52,20 @@ test "a bad line is refused, and changes nothing" {
   expect encoder.encode([1023, 1024, 65_535]) fails :too_bright(1)
   expect encoder.encode([1023, 0, 7]) == untouched.encode([1023, 0, 7])
   expect encoder.last_line() == untouched.last_line()
+}
+
+fn refusal_of(pixels: [u16]) -> Text? {
+  var encoder = Encoder.new(cable_format())
+  _ = encoder.encode(pixels) catch e { return "{e}" }
+  none
+}
+
+test "a refusal gives a wrong width, or else the first pixel that's too bright" {
+  expect refusal_of([1024; 399]) == "the line has 399 pixels, which isn't the format's width"
+
+  var pixels = [u16(0); 400]
+  (pixels[7], pixels[300]) = (1024, 1024)
+  expect refusal_of(pixels) == "pixel 7 has more bits than the format's depth"
 }
 
 test "writing over the bytes that were returned, or a bad line, changes no later slot" (

@@ -1,4 +1,4 @@
-// Three frames of the tunnel on the README's cable, with bands of 16, and damage at known places.
+// The tunnel on the README's cable, with bands of 16, and damage at known places.
 
 import random
 import ./samples { cable_format, with_levels }
@@ -48,6 +48,28 @@ test "a short break loses as much as a flipped bit, however the bytes are cut up
   for piece_size in [1, 7, cable.size] {
     expect lost_of(decode_all(cable_format(), cable, piece_size), video) == numbers(97, 111)
   }
+}
+
+test "after a slip of one bit, the picture doesn't return" {
+  video = tunnel(frames: 2)
+  var cable = copy video.cable
+  for at in 20_000..cable.size {
+    cable[at] = (video.cable[at] >> 1) | ((video.cable.get(at + 1) else 0) <<% 7)
+  }
+
+  expect decode_all(cable_format(), cable, 999)
+    == video.promised[..97] + lost_rows(97, 399) + lost_rows(0, 399)
+}
+
+test "five slots of added zeros send the rows round once more" {
+  video = tunnel(frames: 2)
+  cable = concat([video.cable[..200 * 111], [0; 1000], video.cable[200 * 111..]])
+  expect decode_all(cable_format(), cable, 999)
+    == video.promised[..108] + lost_rows(108, 399) + lost_rows(0, 111) + video.promised[112..]
+}
+
+test "a dead cable gives only lost lines" {
+  expect decode_all(cable_format(), List.filled(80_600, u8(0)), 999) == lost_rows(0, 399)
 }
 
 test "a decoder that joins in the middle of a frame has the picture from the next band" {

@@ -1,7 +1,7 @@
 // The rules in NOTES.md, checked from the camera to the far end of a cable that damages nothing.
 
-import ./samples { GuardedSetup, Picture, Setup, cable_format, guarded, least_buffer }
-import ./video { Kept, Video, decode_all, film, film_lines }
+import ./samples { GuardedSetup, Picture, Setup, cable_format, guarded, least_buffer, scene_lines }
+import ./video { Kept, Video, decode_all, film, film_lines, send_frame, tunnel }
 import ../scenes { Scene }
 import ../thinwire { Decoder, Format }
 
@@ -144,4 +144,25 @@ test "the rules hold at the limits of a format" {
   expect_rules(Format.new(2, 65_536, 12, 3, 384), [:scene(:noise)], 4096)
   expect_rules(Format.new(40, 2, 12, 1 << 24, 1 << 24), [:scene(:noise)], 1 << 20)
   expect_rules(Format.new(40, 4, 12, 8, 1 << 24), [:scene(:noise)], 1 << 20)
+}
+
+test "a camera that stops in a frame leaves its last `delay` lines on the way" {
+  video = tunnel(frames: 2)
+  (slots, lines) = each((100, 97), (101, 98))
+  expect decode_all(cable_format(), video.cable[..200 * slots], 999) == video.promised[..lines]
+}
+
+test "a larger buffer recovers more slowly from a burst of noise" {
+  (buffer_bytes, mean_error) = each((400, "0.6"), (4000, "5.0"))
+  format = cable_format(band_lines: none, buffer_bytes: buffer_bytes)
+  camera = scene_lines(:burst, format)
+  lines = send_frame(format, camera)
+
+  // The noise ends with row 219.
+  var total = 0
+  for row in 230..=233 {
+    for x, pixel in lines[row].pixels { total += (Int(pixel) - camera[row][x]).abs() }
+  }
+
+  expect (F64(total) / F64(4 * 400)).to_fixed(1) == mean_error
 }

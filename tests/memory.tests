@@ -32,4 +32,3 @@ test "with guards, each end holds a few more slots" (
   expect 6 * width <= sim.bytes_allocated(() => { _ = Encoder.new(format) }) <= encoder_limit
   expect 6 * width <= sim.bytes_allocated(() => { _ = Decoder.new(format) }) <= decoder_limit
 }
-

@@ -1,7 +1,8 @@
-// A cable that switches between encoders that are in step, so that their slots' numbers run on.
+// A cable that switches between encoders. Unless a test says otherwise, they're in step, so that
+// their slots' numbers run on.
 
 import ./samples { GuardedSetup, Picture, cable_format }
-import ./video { Kept, decode_all, film, line_with_slot, tunnel }
+import ./video { Kept, decode_all, film, line_with_slot, lost_rows, tunnel }
 import ../thinwire { Decoder, Format }
 
 test "after a switch, the rows from the next band on are the second encoder's" {
@@ -62,4 +63,12 @@ test "a line is decoded as sent if one encoder sent all the slots from its band'
   }
 
   expect decode_all(format, cable, 1 + Int(piece)) == lines
+}
+
+test "after a switch to an encoder that's further on in its frame, one frame has bands of both" {
+  (first, second) = (tunnel(frames: 2), tunnel(frames: 1, first_frame: 1))
+  cable = concat([first.cable[..200 * 100], second.cable[200 * 150..200 * 403]])
+  lines = decode_all(cable_format(), cable, 999)
+  expect lines == first.promised[..97] + lost_rows(97, 159) + second.promised[160..]
+  expect lines.all(line => line.pixels.is_empty() or line.frame == 0)
 }

@@ -1,8 +1,8 @@
 // Damage on a cable that has no guards.
 
-import ./samples { Picture, Setup }
+import ./samples { Picture, Setup, cable_format }
 import ./video { Kept, decode_all, film, lost_rows }
-import ../thinwire { Format }
+import ../thinwire { Format, Mode, Zone }
 
 test "an impossible group loses the rest of its frame, and the next frame is whole" {
   // The cable is fast enough that each line starts with its slot.
@@ -10,10 +10,7 @@ test "an impossible group loses the rest of its frame, and the next frame is who
   video = film(format, [:scene(:chart), :scene(:tunnel)])
   var cable = copy video.cable
   cable[17] = (cable[17] & 0xe1) | (14 << 1)
-  expect decode_all(format, cable, 5)
-    == video.promised[..1]
-      + lost_rows(1, 3)
-      + video.promised[4..]
+  expect decode_all(format, cable, 5) == video.promised[..1] + lost_rows(1, 3) + video.promised[4..]
 }
 
 test "a miss that no pixel could have loses its line" {
@@ -46,3 +43,13 @@ test "any bytes at all give pixels that are in range" (setup: Setup, pattern: Li
   expect lines.all(line => line.pixels.all(pixel => pixel <= format.white()))
 }
 
+test "a dead cable is decoded as flat gray tissue, with no error declared" {
+  gray = List.filled(400, u16(512))
+  lines = decode_all(cable_format(band_lines: none), List.filled(80_400, u8(0)), 999)
+  expect lines.size == 400
+  for row, line in lines {
+    expect line.row == row and line.pixels == gray
+    expect line.groups.map(group => (group.zone, group.mode, group.max_error))
+      == List.filled(25, (Zone.tissue, Mode.predicted, u16(0)))
+  }
+}
