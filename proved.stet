@@ -1,7 +1,7 @@
 // Rules that compare or combine several calls. Those of the whole link are in codec/link.stet.
 
 import crc
-import ./codec/cable { due_at, line_on, slot_start, start_of }
+import ./codec/cable { line_on, payload_before, payload_needed, start_of }
 import ./codec/controller { Controller, GroupBits }
 import ./codec/format { Depth, Format, Mosaic, guard_bytes, max_bytes }
 import ./codec/guard { is_sealed }
@@ -146,10 +146,10 @@ pub fn any_bytes_are_safe(edit decoder: Decoder, bytes: [u8]) {
 // Without guards, a line depends only on its own frame's bytes, so damage ends with the frame that
 // it's in.
 pub proof fn damage_ends_with_its_frame(sent: [u8], arrived: [u8], format: Format, number: Int) {
-  spec first = slot_start(format, number - number % format.height)
+  spec first = payload_before(format, number - number % format.height)
 
-  require 0 <= number, due_at(format, number) <= sent.size, arrived.size == sent.size
-  require every at in first..due_at(format, number) { arrived[at] == sent[at] }
+  require 0 <= number, payload_needed(format, number) <= sent.size, arrived.size == sent.size
+  require every at in first..payload_needed(format, number) { arrived[at] == sent[at] }
   decreases number
 
   claim line_on(arrived, format, number) == line_on(sent, format, number)

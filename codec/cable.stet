@@ -1,7 +1,7 @@
 // Where each line is on the cable, and what it is, as FORMAT.md says it. None of this is built.
 //
-// A cable here is all the bytes so far, and lines are numbered from 0 through all of its frames.
-// In a guarded format it's only the slots' payloads, with their guards left out.
+// A cable here is all the slots' payloads so far, with any guards left out. A line's number and a
+// slot's index both count from 0 through all of its frames.
 
 part proofs/cable
 
@@ -13,32 +13,44 @@ import ./history { Above }
 import ./line { Line }
 import ./reading { LineRead, LineStart, read_line }
 
-// How many bytes come before the slot that's sent as a line goes in. Each frame has `delay` more
-// slots than lines.
-pub spec fn slot_start(format: Format, number: Int) -> Int {
+// The index of the slot that's sent as a line goes in. Each frame has `delay` more slots than
+// lines.
+pub spec fn slot_index(format: Format, number: Int) -> Int {
   opaque
 
   claim result >= 0 and result >= number
 
   lines = max(number, 0)
-  (lines + lines / format.height * format.delay()) * format.payload_bytes
+  lines + lines / format.height * format.delay()
 }
 
-// A line comes out once this many bytes have arrived, which is `delay` slots after its own.
-pub spec fn due_at(format: Format, number: Int) -> Int {
-  slot_start(format, number) + format.payload_window()
+// How many bytes of payload come before that slot.
+pub spec fn payload_before(format: Format, number: Int) -> Int {
+  opaque
+
+  claim result >= 0 and result >= number
+
+  slot_index(format, number) * format.payload_bytes
 }
 
-// Whether just that many lines are due, once so many bytes have arrived.
-pub spec fn are_due(format: Format, lines: Int, bytes: Int) -> Bool {
+// A line comes out once this many bytes of payload have arrived, which is `delay` slots after its
+// own.
+pub spec fn payload_needed(format: Format, number: Int) -> Int {
+  payload_before(format, number) + format.payload_window()
+}
+
+// Whether just that many lines are due, once so many bytes of payload have arrived.
+pub spec fn are_due(format: Format, lines: Int, payload: Int) -> Bool {
   0 <= lines
-    and (lines == 0 or due_at(format, lines - 1) <= bytes)
-    and bytes < due_at(format, lines)
+    and (lines == 0 or payload_needed(format, lines - 1) <= payload)
+    and payload < payload_needed(format, lines)
 }
 
 // The slots that a line's bits lie in.
 pub spec fn window_of(cable: [u8], format: Format, number: Int) -> [u8] {
-  cable[min(slot_start(format, number), cable.size)..min(due_at(format, number), cable.size)]
+  cable[
+    min(payload_before(format, number), cable.size)..min(payload_needed(format, number), cable.size)
+  ]
 }
 
 // A frame starts with an empty buffer, and owes nothing to the one before.
@@ -86,11 +98,11 @@ pub spec fn shows(line: Line, read: LineRead, format: Format, number: Int) -> Bo
 pub spec fn carries(cable: [u8], format: Format, lines: [LineRead], next: LineStart) -> Bool {
   opaque
 
-  sent = slot_start(format, lines.size)
+  sent = payload_before(format, lines.size)
   sent <= cable.size
     and start_of(cable, format, lines.size) == next
     and every number, line in lines {
       line_on(cable, format, number) == line
-        and 8 * slot_start(format, number) + line.at <= 8 * sent + next.controller.level
+        and 8 * payload_before(format, number) + line.at <= 8 * sent + next.controller.level
     }
 }

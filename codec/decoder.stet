@@ -1,7 +1,7 @@
 // The far end of the cable.
 
 import ./bits { bits_at }
-import ./cable { are_due, due_at, line_on, shows }
+import ./cable { are_due, line_on, payload_needed, shows }
 import ./controller { Controller, GroupBits, Plan }
 import ./format { Format, fixed_bits, group_size, mark_bits, zone_bits }
 import ./guarded { GuardedDecoder }
@@ -87,7 +87,8 @@ pub fn Decoder.decode(edit self, bytes: [u8], receive: fn(Received)) {
   claim before hand_over(received, _) {
     number = (old self).lines_out() + hand_over.calls.size
     if is_unguarded {
-      due_at(old @format, number) <= all.size and received.is_line_on(all, old @format, number)
+      payload_needed(old @format, number) <= all.size
+        and received.is_line_on(all, old @format, number)
     }
   } except [receive]
 

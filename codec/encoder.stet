@@ -2,7 +2,7 @@
 
 import cursor/low_bits { bit_at }
 import ./bits { BitWriter, agree_before, is_zero_from }
-import ./cable { carries, due_at, frame_start, line_on, shows, slot_start }
+import ./cable { carries, frame_start, line_on, payload_before, payload_needed, shows, slot_index }
 import ./controller { Controller, GroupBits, Plan }
 import ./format { Format, fixed_bits, group_size, mark_bits, zone_bits }
 import ./guard { frame_of, number_count, seal_all, seed_of }
@@ -14,7 +14,7 @@ import ./rounding {
   Lanes, add_misses, all_up_to, fixed_error, from_top_bits, is_possible, is_within, round_misses,
   top_bits,
 }
-import ./sent { Sent, slot_index }
+import ./sent { Sent }
 import ./zone { Zone, has_mark, needs_marks, zone_of }
 
 pub type BadLine = wrong_width(pixels: Int) | too_bright(x: Int)
@@ -54,11 +54,11 @@ pub type Encoder {
 
   // Its payloads read as the lines that it has coded.
   claim @history.row == @so_far.lines.size % @format.height
-  claim slot_start(@format, @so_far.lines.size) <= @so_far.payloads.size
+  claim payload_before(@format, @so_far.lines.size) <= @so_far.payloads.size
   claim carries(@so_far.payloads, @format, @so_far.lines, next_start(@controller, @history))
   claim @history.row == 0
     or @output[@format.payload_bytes..]
-      == @so_far.payloads[slot_start(@format, @so_far.lines.size)..]
+      == @so_far.payloads[payload_before(@format, @so_far.lines.size)..]
 
   // In a guarded format, it has returned each of those with its guard.
   claim @history.row == 0
@@ -82,7 +82,7 @@ internal spec fn Encoder.bytes_sent(self) -> [u8] {
   claim result.size == slot_index(@format, @lines_coded().size) * @format.slot_bytes
 
   if @format.is_guarded() { return @so_far.wire }
-  @so_far.payloads[..slot_start(@format, @so_far.lines.size)]
+  @so_far.payloads[..payload_before(@format, @so_far.lines.size)]
 }
 
 // All that it has sent down a guarded cable.
@@ -96,7 +96,9 @@ internal spec fn Encoder.sent(self) -> Sent {
 // Each line that's due in the bytes that have arrived reads as it was coded.
 internal proof fn Encoder.line_reads_back(self, arrived: [u8], number: Int) {
   require not @format.is_guarded()
-  require arrived.is_prefix_of(@bytes_sent()), 0 <= number, due_at(@format, number) <= arrived.size
+  require arrived.is_prefix_of(@bytes_sent()),
+    0 <= number,
+    payload_needed(@format, number) <= arrived.size
   claim number < @lines_coded().size and line_on(arrived, @format, number) == @lines_coded()[number]
 
   next = next_start(@controller, @history)
@@ -182,7 +184,7 @@ fn Encoder.encode_line(edit self, pixels: [u16]) -> Size fails BadLine {
   drop_sent(edit @output, @format.payload_bytes, waiting_bits: @controller.level)
   @history.load(pixels)
   spec start = LineStart { controller: @controller, above: @history.lines_above() }
-  spec gone = slot_start(@format, number)
+  spec gone = payload_before(@format, number)
   prove every at in 0..@controller.level {
     bit_at(@output, at) == bit_at(@so_far.payloads, 8 * gone + at)
   }
@@ -240,22 +242,22 @@ pub fn Encoder.last_line(self) -> Line? {
   Line { row: try @last_row, pixels: @history.last_line(), groups: @groups, frame: @last_frame }
 }
 
-// Moves the bits that are still waiting to the front, over the slot that has gone.
-fn drop_sent(edit output: [u8], slot_bytes: Size, waiting_bits: Size) {
-  require slot_bytes + waiting_bits.ceil_div(8) <= output.size
+// Moves the bits that are still waiting to the front, over the payload that has gone.
+fn drop_sent(edit output: [u8], payload_bytes: Size, waiting_bits: Size) {
+  require payload_bytes + waiting_bits.ceil_div(8) <= output.size
   claim every at in 0..waiting_bits {
-    bit_at(output, at) == bit_at(old output, 8 * slot_bytes + at)
+    bit_at(output, at) == bit_at(old output, 8 * payload_bytes + at)
   }
 
-  claim if waiting_bits == 0 or is_zero_from(old output, 8 * slot_bytes + waiting_bits) {
+  claim if waiting_bits == 0 or is_zero_from(old output, 8 * payload_bytes + waiting_bits) {
     is_zero_from(output, waiting_bits)
   }
 
   waiting_bytes = waiting_bits.ceil_div(8)
-  output.copy_items(slot_bytes, 0, waiting_bytes)
+  output.copy_items(payload_bytes, 0, waiting_bytes)
   output[waiting_bytes..].fill(0)
   prove every at in 0..8 * waiting_bytes {
-    bit_at(output, at) == bit_at(old output, 8 * slot_bytes + at)
+    bit_at(output, at) == bit_at(old output, 8 * payload_bytes + at)
   }
 }
 

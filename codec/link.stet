@@ -132,7 +132,8 @@ pub fn receive_bytes(near_end: Encoder, edit far_end: Decoder, bytes: [u8], rece
   } except [receive]
 
   prove every number in 0..arrived.size {
-    if not near_end.format.is_guarded() and cable.due_at(near_end.format, number) <= arrived.size {
+    if not near_end.format.is_guarded()
+        and cable.payload_needed(near_end.format, number) <= arrived.size {
       number < near_end.lines_coded().size
         and cable.line_on(arrived, near_end.format, number) == near_end.lines_coded()[number]
     }

@@ -2,13 +2,13 @@
 
 part proofs/run
 
-import ./cable { frame_number, line_on, slot_start, start_of }
+import ./cable { frame_number, line_on, slot_index, start_of }
 import ./controller { Controller }
 import ./format { Format }
 import ./guard { frame_of, frame_slots, number_count, number_of, state_of }
 import ./history { Above }
 import ./reading { LineRead, LineStart, read_line }
-import ./sent { Sent, band_index, is_slot_at, lines_before, slot_has_frame, slot_index }
+import ./sent { Sent, band_index, is_slot_at, lines_before, slot_has_frame }
 
 pub spec data Run {
   next_number: Int,              // of the slot that would carry it on

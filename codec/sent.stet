@@ -4,23 +4,13 @@
 
 part proofs/sent
 
-import ./cable { are_due, frame_number, line_on, shows, slot_start }
+import ./cable { are_due, frame_number, line_on, payload_before, shows, slot_index }
 import ./format { Format }
 import ./guard {
   frame_of, frame_slots, is_sealed, number_count, number_of, piece, seed_of, state_of, wraps,
 }
 import ./line { Line }
 import ./reading { LineRead }
-
-// The index of the slot that's sent as a line goes in.
-pub spec fn slot_index(format: Format, number: Int) -> Int {
-  opaque
-
-  claim result >= 0 and result * format.payload_bytes == slot_start(format, number)
-
-  lines = max(number, 0)
-  lines + lines / format.height * format.delay()
-}
 
 // The index of the first slot of a line's band.
 pub spec fn band_index(format: Format, number: Int) -> Int {

@@ -1,6 +1,6 @@
 // Decodes a cable that has no guards. It has to start at a frame's first byte, and keep its place.
 
-import ./cable { are_due, due_at, line_on, slot_start, start_of, window_of }
+import ./cable { are_due, line_on, payload_before, payload_needed, start_of, window_of }
 import ./controller { Controller }
 import ./decoder { Received, decode_groups, hand_over }
 import ./format { Format }
@@ -33,7 +33,7 @@ pub type UnguardedDecoder {
 
   // The rest of its state is just what the next line needs.
   claim @history.row == @so_far.lines % @format.height
-  claim @so_far.bytes.size == slot_start(@format, @so_far.lines) + @filled
+  claim @so_far.bytes.size == payload_before(@format, @so_far.lines) + @filled
   claim @window[..@filled] == @so_far.bytes[@so_far.bytes.size - @filled..]
   claim @history.row == 0
     or start_of(@so_far.bytes, @format, @so_far.lines)
@@ -73,7 +73,8 @@ pub fn UnguardedDecoder.decode(edit self, bytes: [u8], receive: fn(Received)) {
   claim hand_over.calls.size == @lines_out() - (old self).lines_out() except [receive]
   claim before hand_over(received, _) {
     number = (old self).lines_out() + hand_over.calls.size
-    due_at(old @format, number) <= all.size and received.is_line_on(all, old @format, number)
+    payload_needed(old @format, number) <= all.size
+      and received.is_line_on(all, old @format, number)
   } except [receive]
 
   var rest = bytes

@@ -1,6 +1,6 @@
 part of cable
 
-pub proof fn first_slot(format: Format) { claim slot_start(format, 0) == 0 }
+pub proof fn first_slot(format: Format) { claim payload_before(format, 0) == 0 }
 
 // From one line to the next is a slot, and after a frame's last, `delay` slots more.
 pub proof fn next_slot(format: Format, number: Int) {
@@ -10,8 +10,8 @@ pub proof fn next_slot(format: Format, number: Int) {
   require 0 <= number
 
   claim (number + 1) % format.height == if is_last { 0 } else { row + 1 }
-  claim slot_start(format, number + 1)
-    == slot_start(format, number)
+  claim payload_before(format, number + 1)
+    == payload_before(format, number)
       + if is_last { format.payload_window() } else { format.payload_bytes }
 
   prove (number + 1) / format.height == number / format.height + Int(is_last)
@@ -20,14 +20,14 @@ pub proof fn next_slot(format: Format, number: Int) {
 pub proof fn slots_are_in_order(format: Format, earlier: Int, later: Int) {
   require 0 <= earlier <= later
   decreases later - earlier
-  claim slot_start(format, earlier) <= slot_start(format, later)
+  claim payload_before(format, earlier) <= payload_before(format, later)
 
   if earlier < later { slots_are_in_order(format, earlier, later - 1) }
 }
 
 // Once a line is due, no later byte changes it, or what the next one starts from.
 pub proof fn due_line_is_final(cable: [u8], longer: [u8], format: Format, number: Int) {
-  require 0 <= number, cable.is_prefix_of(longer), due_at(format, number) <= cable.size
+  require 0 <= number, cable.is_prefix_of(longer), payload_needed(format, number) <= cable.size
   decreases number
   claim line_on(longer, format, number) == line_on(cable, format, number)
   claim start_of(longer, format, number + 1) == start_of(cable, format, number + 1)
@@ -56,7 +56,7 @@ pub proof fn window_is_enough(window: [u8], longer: [u8], start: LineStart) {
 proof fn window_has_bits(cable: [u8], format: Format, number: Int) {
   claim every at in 0..8 * format.payload_window() {
     bit_at(window_of(cable, format, number), at)
-      == bit_at(cable, 8 * slot_start(format, number) + at)
+      == bit_at(cable, 8 * payload_before(format, number) + at)
   }
 }
 
@@ -64,7 +64,7 @@ proof fn window_has_bits(cable: [u8], format: Format, number: Int) {
 proof fn line_is_kept(a: [u8], b: [u8], format: Format, number: Int) {
   require 0 <= number
   require line_on(a, format, number) is some(line)
-    and agree_before(a, b, 8 * slot_start(format, number) + line.at)
+    and agree_before(a, b, 8 * payload_before(format, number) + line.at)
   decreases number
   claim line_on(b, format, number) == line_on(a, format, number)
   claim start_of(b, format, number) == start_of(a, format, number)
@@ -97,7 +97,7 @@ pub proof fn carries_one_more(
   line: LineRead,
 ) {
   spec number = lines.size
-  spec sent = slot_start(format, number)
+  spec sent = payload_before(format, number)
   spec next = if (number + 1) % format.height == 0 {
     frame_start(format)
   } else {
@@ -141,7 +141,8 @@ pub proof fn due_line_is_carried(
   number: Int,
 ) {
   require carries(cable, format, lines, next), arrived.is_prefix_of(cable)
-  require 0 <= number, due_at(format, number) <= arrived.size <= slot_start(format, lines.size)
+  require 0 <= number,
+    payload_needed(format, number) <= arrived.size <= payload_before(format, lines.size)
   claim number < lines.size and line_on(arrived, format, number) == lines[number]
 
   if number >= lines.size { slots_are_in_order(format, lines.size, number) }
@@ -153,8 +154,8 @@ proof fn slots_in_frame(format: Format, number: Int, back: Int) {
   require 0 <= number, 0 <= back <= number % format.height
   decreases back
   claim back <= number and (number - back) % format.height == number % format.height - back
-  claim slot_start(format, number - back)
-    == slot_start(format, number) - back * format.payload_bytes
+  claim payload_before(format, number - back)
+    == payload_before(format, number) - back * format.payload_bytes
 
   if back > 0 { slots_in_frame(format, number, back - 1) }
 }
@@ -163,7 +164,7 @@ proof fn slots_in_frame(format: Format, number: Int, back: Int) {
 pub proof fn lines_due_from(format: Format, sent: Int, due: Int) {
   spec waiting = min(sent % format.height, format.delay())
 
-  require 0 <= sent, are_due(format, due, slot_start(format, sent))
+  require 0 <= sent, are_due(format, due, payload_before(format, sent))
 
   claim due == sent - waiting
 

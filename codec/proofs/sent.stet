@@ -185,5 +185,5 @@ pub proof fn lines_before_are_due(format: Format, index: Int) {
 
 pub proof fn payload_of_lines(format: Format, lines: Int, bytes: Int) {
   require bytes == slot_index(format, lines) * format.slot_bytes
-  claim payload_in(format, bytes) == slot_start(format, lines)
+  claim payload_in(format, bytes) == payload_before(format, lines)
 }
