@@ -145,19 +145,26 @@ pub fn any_bytes_are_safe(edit decoder: Decoder, bytes: [u8]) {
 
 // Without guards, a line depends only on its own frame's bytes, so damage ends with the frame that
 // it's in.
-pub proof fn damage_ends_with_its_frame(sent: [u8], arrived: [u8], format: Format, number: Int) {
-  spec first = payload_before(format, number - number % format.height)
+pub proof fn damage_ends_with_its_frame(
+  sent: [u8],
+  arrived: [u8],
+  format: Format,
+  line_number: Int,
+) {
+  spec first = payload_before(format, line_number - line_number % format.height)
 
-  require 0 <= number, payload_needed(format, number) <= sent.size, arrived.size == sent.size
-  require every at in first..payload_needed(format, number) { arrived[at] == sent[at] }
-  decreases number
+  require 0 <= line_number,
+    payload_needed(format, line_number) <= sent.size,
+    arrived.size == sent.size
+  require every at in first..payload_needed(format, line_number) { arrived[at] == sent[at] }
+  decreases line_number
 
-  claim line_on(arrived, format, number) == line_on(sent, format, number)
-  claim start_of(arrived, format, number) == start_of(sent, format, number)
+  claim line_on(arrived, format, line_number) == line_on(sent, format, line_number)
+  claim start_of(arrived, format, line_number) == start_of(sent, format, line_number)
 
-  prove cable.window_of(arrived, format, number) == cable.window_of(sent, format, number)
-  if number % format.height > 0 {
-    damage_ends_with_its_frame(sent, arrived, format, number - 1)
+  prove cable.window_of(arrived, format, line_number) == cable.window_of(sent, format, line_number)
+  if line_number % format.height > 0 {
+    damage_ends_with_its_frame(sent, arrived, format, line_number - 1)
   }
 }
 

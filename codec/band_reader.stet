@@ -33,8 +33,8 @@ pub type BandReader {
   claim @groups.size == @format.group_count()
     and @window.size == @format.payload_window() + group_reach
   claim not @is_band_readable or @controller.fractions_so_far == 0
-  claim if @next_number is some(number) {
-    0 <= number and number % frame_slots(@format) == @history.row + @waiting
+  claim if @next_number is some(slot_number) {
+    0 <= slot_number and slot_number % frame_slots(@format) == @history.row + @waiting
   }
 
 pub spec fn BandReader.run(self) -> Run? {
@@ -99,22 +99,22 @@ pub fn BandReader.add(edit self, slot: [u8]) -> Bool {
       and keeps_limits(@last_line().groups, @format)
   }
 
-  number = Int(number_of(slot))
-  if @next_number != number and not @start_run(slot) { return false }
+  slot_number = Int(number_of(slot))
+  if @next_number != slot_number and not @start_run(slot) { return false }
 
   row = @history.row
-  prove number % frame_slots(@format) == row + @waiting
-  proof guard.next_place(@format, number)
+  prove slot_number % frame_slots(@format) == row + @waiting
+  proof guard.next_place(@format, slot_number)
   size = @format.payload_bytes
   filled = @waiting * size
   @window[filled..filled + size].copy_from(slot[..size])
   proof state_is_added(@states, row, @waiting, state_of(slot))
   @states[(row + @waiting) % @states.size] = state_of(slot)
-  @next_number = number + 1
+  @next_number = slot_number + 1
   spec payloads = @window[..filled + size]
   spec states = in_order(@states, row, @waiting + 1)
   spec handed_on = line_start(@controller, @history, @is_band_readable)
-  spec with_slot = Run { next_number: number + 1, row, handed_on, payloads, states }
+  spec with_slot = Run { next_number: slot_number + 1, row, handed_on, payloads, states }
   prove longer == with_slot
   prove (payloads.size < @format.payload_window()) == (@waiting < @format.delay())
   if @waiting < @format.delay() {

@@ -26,6 +26,7 @@ pub spec fn Received.row(self) -> Int {
 }
 
 // Whether the caller is given the line that the cable has, or is told that it's lost.
+// `number` is the line's. A caller's claim may pass it by that label.
 pub spec fn Received.is_line_on(self, bytes: [u8], format: Format, number: Int) -> Bool {
   match self {
     :decoded(line) =>
@@ -85,10 +86,10 @@ pub fn Decoder.decode(edit self, bytes: [u8], receive: fn(Received)) {
   // Without guards, it hands over each line that has come due, however the bytes are cut up.
   claim if is_unguarded { are_due(@format, @lines_out(), all.size) }
   claim before hand_over(received, _) {
-    number = (old self).lines_out() + hand_over.calls.size
+    line_number = (old self).lines_out() + hand_over.calls.size
     if is_unguarded {
-      payload_needed(old @format, number) <= all.size
-        and received.is_line_on(all, old @format, number)
+      payload_needed(old @format, line_number) <= all.size
+        and received.is_line_on(all, old @format, line_number)
     }
   } except [receive]
 
@@ -107,12 +108,12 @@ pub fn Decoder.decode(edit self, bytes: [u8], receive: fn(Received)) {
   // With no damage, every line comes out with the slot that it should. It's decoded as it was sent,
   // unless its band started before a switch of encoders.
   claim before hand_over(received, _) {
-    number = (old self).lines_out() + hand_over.calls.size
+    line_number = (old self).lines_out() + hand_over.calls.size
     every sent: Sent, switch: Int {
       if sent.is_valid(old @format)
           and sent.takes_over(all, old @format, switch)
-          and band_index(old @format, number) >= switch {
-        received is :decoded(line) and sent.is_line(number, line, old @format)
+          and band_index(old @format, line_number) >= switch {
+        received is :decoded(line) and sent.is_line(line_number, line, old @format)
       }
     }
   } except [receive]

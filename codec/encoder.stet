@@ -94,15 +94,16 @@ internal spec fn Encoder.sent(self) -> Sent {
 }
 
 // Each line that's due in the bytes that have arrived reads as it was coded.
-internal proof fn Encoder.line_reads_back(self, arrived: [u8], number: Int) {
+internal proof fn Encoder.line_reads_back(self, arrived: [u8], line_number: Int) {
   require not @format.is_guarded()
   require arrived.is_prefix_of(@bytes_sent()),
-    0 <= number,
-    payload_needed(@format, number) <= arrived.size
-  claim number < @lines_coded().size and line_on(arrived, @format, number) == @lines_coded()[number]
+    0 <= line_number,
+    payload_needed(@format, line_number) <= arrived.size
+  claim line_number < @lines_coded().size
+    and line_on(arrived, @format, line_number) == @lines_coded()[line_number]
 
   next = next_start(@controller, @history)
-  cable.due_line_is_carried(@so_far.payloads, @format, @so_far.lines, next, arrived, number)
+  cable.due_line_is_carried(@so_far.payloads, @format, @so_far.lines, next, arrived, line_number)
 }
 
 pub fn Encoder.new(format: Format) -> Encoder {
@@ -162,13 +163,13 @@ fn Encoder.encode_line(edit self, pixels: [u16]) -> Size fails BadLine {
   claim if succeeds { @history.row == (old @history.row + 1) % @format.height }
 
   // It keeps a record of that line, and of the bytes to send.
-  spec number = (old self).lines_coded().size
+  spec line_number = (old self).lines_coded().size
 
   claim if succeeds {
-    @lines_coded().size == number + 1
+    @lines_coded().size == line_number + 1
       and (old self).lines_coded().is_prefix_of(@lines_coded())
       and @last_line() is some(line)
-      and shows(line, @lines_coded()[number], @format, number)
+      and shows(line, @lines_coded()[line_number], @format, line_number)
   }
 
   claim if succeeds {
@@ -184,7 +185,7 @@ fn Encoder.encode_line(edit self, pixels: [u16]) -> Size fails BadLine {
   drop_sent(edit @output, @format.payload_bytes, waiting_bits: @controller.level)
   @history.load(pixels)
   spec start = LineStart { controller: @controller, above: @history.lines_above() }
-  spec gone = payload_before(@format, number)
+  spec gone = payload_before(@format, line_number)
   prove every at in 0..@controller.level {
     bit_at(@output, at) == bit_at(@so_far.payloads, 8 * gone + at)
   }
@@ -198,7 +199,7 @@ fn Encoder.encode_line(edit self, pixels: [u16]) -> Size fails BadLine {
     groups: @groups,
   }
 
-  proof cable.next_slot(@format, number)
+  proof cable.next_slot(@format, line_number)
   proof cable.carries_one_more(@so_far.payloads, @output, @format, @so_far.lines, start, line)
   spec output = @output
   spec var wire = @so_far.wire
@@ -207,10 +208,10 @@ fn Encoder.encode_line(edit self, pixels: [u16]) -> Size fails BadLine {
 
   slots = if row == @format.height - 1 { 1 + @format.delay() } else { 1 }
   if @format.is_guarded() {
-    proof sent.index_of_line(@format, number)
-    proof guard.place_is_kept(@format, slot_index(@format, number))
+    proof sent.index_of_line(@format, line_number)
+    proof guard.place_is_kept(@format, slot_index(@format, line_number))
     proof guard.frame_fits(@format, @slot_number)
-    proof sent.slot_has_frame(@format, slot_index(@format, number), number)
+    proof sent.slot_has_frame(@format, slot_index(@format, line_number), line_number)
     @last_frame = frame_of(@format, @slot_number)
 
     // Until a frame's last line, bits are waiting in the output, where the guard would go.
@@ -227,7 +228,7 @@ fn Encoder.encode_line(edit self, pixels: [u16]) -> Size fails BadLine {
       == guard.piece(output, @format.payload_bytes, 0)
     proof sent.guards_one_more(@so_far, @format, line, output, sealed[..slots * @format.slot_bytes])
     spec wire = wire + sealed[..slots * @format.slot_bytes]
-    proof guard.numbers_count_on(@format, slot_index(@format, number), slots)
+    proof guard.numbers_count_on(@format, slot_index(@format, line_number), slots)
     @slot_number = u32((@slot_number + slots) % number_count(@format))
   }
 

@@ -26,7 +26,7 @@ pub fn number_count(format: Format) -> Int {
 }
 
 // The number of the frame that a slot is in.
-pub fn frame_of(format: Format, number: u32) -> Int { number / frame_slots(format) }
+pub fn frame_of(format: Format, slot_number: u32) -> Int { slot_number / frame_slots(format) }
 
 // What each slot's check starts from, so that no slot passes in another format.
 pub fn seed_of(format: Format) -> u64 {
@@ -61,14 +61,14 @@ pub spec fn piece(bytes: [u8], size: Int, index: Int) -> [u8] {
 }
 
 // Whether a slot is this payload, with a guard that has this number.
-pub spec fn wraps(slot: [u8], payload: [u8], format: Format, number: Int) -> Bool {
+pub spec fn wraps(slot: [u8], payload: [u8], format: Format, slot_number: Int) -> Bool {
   opaque
 
   format.is_guarded()
     and slot.size == format.slot_bytes
     and slot[..format.payload_bytes] == payload
     and is_sealed(slot, seed_of(format))
-    and number_of(slot) == number
+    and number_of(slot) == slot_number
 }
 
 // Moves the payloads at the start of `slots` apart, and puts a guard after each. Only the first is
@@ -103,20 +103,20 @@ pub fn seal_all(
     spec before = slots
     start = index * format.slot_bytes
     slots.copy_items(index * format.payload_bytes, start, format.payload_bytes)
-    number = u32(first_number + index)
+    slot_number = u32(first_number + index)
     own_state = if index == 0 { state } else { 0 }
-    seal(edit slots[start..start + format.slot_bytes], seed, number, own_state)
+    seal(edit slots[start..start + format.slot_bytes], seed, slot_number, own_state)
     prove piece(old slots, payload, index) == before[index * payload..(index + 1) * payload]
     prove every i in index + 1..count { piece(slots, size, i) == piece(before, size, i) }
   }
 }
 
-fn seal(edit slot: [u8], seed: u64, number: u32, state: u32) {
+fn seal(edit slot: [u8], seed: u64, slot_number: u32, state: u32) {
   require slot.size >= guard_bytes
-  claim is_sealed(slot, seed) and number_of(slot) == number and state_of(slot) == state
+  claim is_sealed(slot, seed) and number_of(slot) == slot_number and state_of(slot) == state
   claim slot[..slot.size - guard_bytes] == (old slot)[..slot.size - guard_bytes]
 
-  slot.store_le32(slot.size - guard_bytes, number)
+  slot.store_le32(slot.size - guard_bytes, slot_number)
   slot.store_le32(slot.size - guard_bytes + 4, state)
   slot.store_le64(slot.size - check_bytes, crc.crc64(seed, slot[..slot.size - check_bytes]))
 }

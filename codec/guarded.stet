@@ -96,12 +96,12 @@ pub fn GuardedDecoder.decode(edit self, bytes: [u8], receive: fn(Received)) {
   // With no damage, every line comes out with the slot that it should. It's decoded as it was sent,
   // unless its band started before a switch of encoders.
   claim before hand_over(received, _) {
-    number = (old self).lines_out() + hand_over.calls.size
+    line_number = (old self).lines_out() + hand_over.calls.size
     every sent: Sent, switch: Int {
       if sent.is_valid(old @format)
           and sent.takes_over(all, old @format, switch)
-          and band_index(old @format, number) >= switch {
-        received is :decoded(line) and sent.is_line(number, line, old @format)
+          and band_index(old @format, line_number) >= switch {
+        received is :decoded(line) and sent.is_line(line_number, line, old @format)
       }
     }
   } except [receive]
@@ -153,11 +153,11 @@ fn GuardedDecoder.advance(edit self, bytes: [u8]) -> Step {
   require not bytes.is_empty()
 
   spec format = old @format
-  spec number = (old self).lines_out()
+  spec line_number = (old self).lines_out()
 
   claim @format == format and 1 <= result.bytes <= bytes.size
   claim @bytes_given() == (old self).bytes_given() + bytes[..result.bytes]
-  claim 0 <= result.lines <= 2 * format.height and @lines_out() == number + result.lines
+  claim 0 <= result.lines <= 2 * format.height and @lines_out() == line_number + result.lines
   claim if result.ends_decoded and result.lines > 0 {
     @reader.last_line().row == (@lines_out() - 1) % format.height
   }
@@ -176,8 +176,8 @@ fn GuardedDecoder.advance(edit self, bytes: [u8]) -> Step {
         and sent.takes_over(@bytes_given(), format, switch)
         and result.lines > 0 {
       result.lines == 1
-        and (band_index(format, number) < switch
-          or (result.ends_decoded and sent.is_line(number, @reader.last_line(), format)))
+        and (band_index(format, line_number) < switch
+          or (result.ends_decoded and sent.is_line(line_number, @reader.last_line(), format)))
     }
   }
 
@@ -202,8 +202,8 @@ fn GuardedDecoder.advance(edit self, bytes: [u8]) -> Step {
   @so_far = proof_only(Progress { lines: @so_far.lines + step.lines })
 
   prove step.lines == 0
-    or (number % format.height + step.lines - 1) % format.height
-      == (number + step.lines - 1) % format.height
+    or (line_number % format.height + step.lines - 1) % format.height
+      == (line_number + step.lines - 1) % format.height
   spec longer = @finder.given.bytes
   spec slot = @finder.slot()
 
@@ -236,13 +236,13 @@ fn GuardedDecoder.advance(edit self, bytes: [u8]) -> Step {
       is_in_step(@finder, @reader, @schedule, @so_far.lines, sent, switch)
         and step.lines <= 1
         and (step.lines == 0
-          or band_index(format, number) < switch
-          or (step.ends_decoded and sent.is_line(number, @reader.last_line(), format)))
+          or band_index(format, line_number) < switch
+          or (step.ends_decoded and sent.is_line(line_number, @reader.last_line(), format)))
     }
   } by {
     // The bytes before these were undamaged too, so it was in step then.
     sent.takes_over_prefix(given, longer, format, switch)
-    prove is_in_step(old @finder, old @reader, old @schedule, number, sent, switch)
+    prove is_in_step(old @finder, old @reader, old @schedule, line_number, sent, switch)
     if outcome is :waiting {
       prove longer.size / format.slot_bytes == index
     } else {

@@ -34,13 +34,13 @@ pub fn send_video(format: Format, camera: [List<u16>], piece_sizes: [Size], rece
 
   // The lines come out in order. None is lost, and each is faithful to the one that went in.
   claim before decoder.hand_over(received, _) {
-    number = decoder.hand_over.calls.size
-    number < camera.size
+    line_number = decoder.hand_over.calls.size
+    line_number < camera.size
       and received is :decoded(line)
-      and line.frame == frame_number(format, number)
-      and line.row == number % format.height
+      and line.frame == frame_number(format, line_number)
+      and line.row == line_number % format.height
       and line.pixels.size == format.width
-      and is_faithful(camera[number], line.pixels, line.groups, format)
+      and is_faithful(camera[line_number], line.pixels, line.groups, format)
   } except [receive]
 
   // They all come out, apart from the last `delay` of a frame that isn't finished.
@@ -49,9 +49,9 @@ pub fn send_video(format: Format, camera: [List<u16>], piece_sizes: [Size], rece
   } except [receive]
 
   var near_end = Encoder.new(format), wire = List<u8>()
-  for number, pixels in camera {
+  for line_number, pixels in camera {
     invariant near_end.format == format and near_end.bytes_sent() == wire
-    invariant near_end.lines_coded().size == number
+    invariant near_end.lines_coded().size == line_number
     invariant every earlier, line in near_end.lines_coded() {
       is_faithful(camera[earlier], line.pixels, line.groups, format)
     }
@@ -82,7 +82,7 @@ pub fn send_line(edit near_end: Encoder, pixels: [u16], edit wire: List<u8>) {
   proved require wire == near_end.bytes_sent()
 
   spec format = old near_end.format
-  spec number = (old near_end).lines_coded().size
+  spec line_number = (old near_end).lines_coded().size
 
   claim succeeds == could_measure(format, pixels)
   claim if fails { identical(near_end, old near_end) }
@@ -92,23 +92,24 @@ pub fn send_line(edit near_end: Encoder, pixels: [u16], edit wire: List<u8>) {
   claim if succeeds {
     wire.size
       == old wire.size
-        + format.slot_bytes * if (number + 1) % format.height > 0 { 1 } else { 1 + format.delay() }
+        + format.slot_bytes
+          * if (line_number + 1) % format.height > 0 { 1 } else { 1 + format.delay() }
   }
 
   // There's one more line, which is what `last_line` gives, and is faithful to the camera's.
   claim if succeeds {
-    near_end.lines_coded().size == number + 1
+    near_end.lines_coded().size == line_number + 1
       and (old near_end).lines_coded().is_prefix_of(near_end.lines_coded())
   }
 
   claim if succeeds {
-    coded = near_end.lines_coded()[number]
+    coded = near_end.lines_coded()[line_number]
     near_end.last_line() is some(line)
-      and shows(line, coded, format, number)
+      and shows(line, coded, format, line_number)
       and is_faithful(pixels, coded.pixels, coded.groups, format)
   }
 
-  proof cable.next_slot(format, number)
+  proof cable.next_slot(format, line_number)
   wire.extend(near_end.encode(pixels))
 }
 
@@ -125,20 +126,21 @@ pub fn receive_bytes(near_end: Encoder, edit far_end: Decoder, bytes: [u8], rece
     receive,
   ]
   claim before decoder.hand_over(received, _) {
-    number = (old far_end).lines_out() + decoder.hand_over.calls.size
-    number < near_end.lines_coded().size
+    line_number = (old far_end).lines_out() + decoder.hand_over.calls.size
+    line_number < near_end.lines_coded().size
       and received is :decoded(line)
-      and shows(line, near_end.lines_coded()[number], near_end.format, number)
+      and shows(line, near_end.lines_coded()[line_number], near_end.format, line_number)
   } except [receive]
 
-  prove every number in 0..arrived.size {
+  prove every line_number in 0..arrived.size {
     if not near_end.format.is_guarded()
-        and cable.payload_needed(near_end.format, number) <= arrived.size {
-      number < near_end.lines_coded().size
-        and cable.line_on(arrived, near_end.format, number) == near_end.lines_coded()[number]
+        and cable.payload_needed(near_end.format, line_number) <= arrived.size {
+      line_number < near_end.lines_coded().size
+        and cable.line_on(arrived, near_end.format, line_number)
+          == near_end.lines_coded()[line_number]
     }
   } by {
-    near_end.line_reads_back(arrived, number)
+    near_end.line_reads_back(arrived, line_number)
   }
 
   proof if near_end.format.is_guarded() {
@@ -166,7 +168,7 @@ pub fn receive_damaged(
   // A line that's given as decoded has the frame, row, pixels and settings that `last_line` gave.
   claim before decoder.hand_over(received, _) {
     if received is :decoded(line) {
-      any number, coded in near_end.lines_coded() { shows(line, coded, format, number) }
+      any line_number, coded in near_end.lines_coded() { shows(line, coded, format, line_number) }
     }
   } except [receive]
 
@@ -199,11 +201,11 @@ pub fn receive_switched(
 
   // Every band that starts at the switch or later is as the second encoder's `last_line` gave it.
   claim before decoder.hand_over(received, _) {
-    number = (old far_end).lines_out() + decoder.hand_over.calls.size
-    if band_index(format, number) >= switch {
-      number < second.lines_coded().size
+    line_number = (old far_end).lines_out() + decoder.hand_over.calls.size
+    if band_index(format, line_number) >= switch {
+      line_number < second.lines_coded().size
         and received is :decoded(line)
-        and shows(line, second.lines_coded()[number], format, number)
+        and shows(line, second.lines_coded()[line_number], format, line_number)
     }
   } except [receive]
 

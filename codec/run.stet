@@ -31,8 +31,8 @@ pub spec fn run_from(slot: [u8], format: Format) -> Run? {
 pub spec fn run_with(before: Run?, slot: [u8], format: Format) -> Run? {
   require format.is_guarded(), slot.size == format.slot_bytes
 
-  number = number_of(slot)
-  run = try if before is some(same) and same.next_number == number {
+  line_number = number_of(slot)
+  run = try if before is some(same) and same.next_number == line_number {
     before
   } else {
     run_from(slot, format)
@@ -91,7 +91,7 @@ pub spec fn Run.is_before(self, sent: Sent, format: Format, switch: Int, index: 
   opaque
 
   place = index % frame_slots(format)
-  number = index / frame_slots(format) * format.height + @row
+  line_number = index / frame_slots(format) * format.height + @row
   first = index - place + @row
   size = format.payload_bytes
   0 <= index
@@ -106,7 +106,7 @@ pub spec fn Run.is_before(self, sent: Sent, format: Format, switch: Int, index: 
     and (every i, state in @states { first + i < switch or sent.state(format, first + i) == state })
     and (@row % format.band_height() == 0
       or first - @row % format.band_height() < switch
-      or @handed_on == start_of(sent.payloads, format, number))
+      or @handed_on == start_of(sent.payloads, format, line_number))
 }
 
 // Whether any run that there is has only slots that were sent with those numbers.

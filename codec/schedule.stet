@@ -35,8 +35,8 @@ pub fn Schedule.pass(edit self) -> Int {
 
 // Moves to a slot that was found, and returns how many lines come out. Those that fill in for a
 // break are first, and then comes the slot's own, if it has one.
-pub fn Schedule.find(edit self, number: u32) -> Int {
-  spec own_row = number % frame_slots(old @format) - (old self).format.delay()
+pub fn Schedule.find(edit self, slot_number: u32) -> Int {
+  spec own_row = slot_number % frame_slots(old @format) - (old self).format.delay()
 
   claim @format == old @format
   claim 0 <= result <= 2 * @format.height and @row() == ((old self).row() + result) % @format.height
@@ -45,58 +45,58 @@ pub fn Schedule.find(edit self, number: u32) -> Int {
   }
 
   // The slot that's due has just its own line.
-  claim if number == old @due and number < number_count(@format) {
-    result == Int(own_row >= 0) and @due == (number + 1) % number_count(@format)
+  claim if slot_number == old @due and slot_number < number_count(@format) {
+    result == Int(own_row >= 0) and @due == (slot_number + 1) % number_count(@format)
   }
 
-  if @last_found is none { @join(number) }
-  must_wait = @can_wait_from(number)
-  @last_found = number
+  if @last_found is none { @join(slot_number) }
+  must_wait = @can_wait_from(slot_number)
+  @last_found = slot_number
   if must_wait { return 0 }
 
   // Unless the slot is further on in the same frame, a frame that's been started has to end first.
   slots = frame_slots(@format)
-  is_further_on = number / slots == @due / slots and number >= @due
+  is_further_on = slot_number / slots == @due / slots and slot_number >= @due
   end = if is_further_on or @row() == 0 { 0 } else { @format.height }
-  skipped = end + rows_before(@format, number) - @row()
-  @due = number
+  skipped = end + rows_before(@format, slot_number) - @row()
+  @due = slot_number
   skipped + @pass()
 }
 
 // Until a slot is found, the count is from the decoder's first byte, and the frame is unknown.
 // Takes this slot for the last one counted that has its place in a frame, or else for one in the
 // first.
-fn Schedule.join(edit self, number: u32) {
+fn Schedule.join(edit self, slot_number: u32) {
   claim @format == old @format and @row() == (old self).row()
-  claim if number == old @due and number < number_count(@format) { @due == number }
+  claim if slot_number == old @due and slot_number < number_count(@format) { @due == slot_number }
 
   slots = frame_slots(@format)
-  behind = (Int(@due) - number).floor_mod(slots)
+  behind = (Int(@due) - slot_number).floor_mod(slots)
   lead = if behind <= @due { behind } else { behind - slots }
-  proof guard.place_is_kept(@format, number + lead)
-  @due = u32((number + lead) % number_count(@format))
+  proof guard.place_is_kept(@format, slot_number + lead)
+  @due = u32((slot_number + lead) % number_count(@format))
 }
 
 // Added bytes make the count run ahead of the cable. The cable is left to catch up, unless it has
 // gone backward, or the next line that it could give has already been called lost.
-fn Schedule.can_wait_from(self, number: u32) -> Bool {
-  lead = @lead_over(number)
+fn Schedule.can_wait_from(self, slot_number: u32) -> Bool {
+  lead = @lead_over(slot_number)
   if @last_found is some(last) and lead > @lead_over(last) { return false }
-  0 < lead <= slots_to_band(@format, number) + @format.delay()
+  0 < lead <= slots_to_band(@format, slot_number) + @format.delay()
 }
 
-fn Schedule.lead_over(self, number: u32) -> Int {
-  (Int(@due) - number).floor_mod(number_count(@format))
+fn Schedule.lead_over(self, slot_number: u32) -> Int {
+  (Int(@due) - slot_number).floor_mod(number_count(@format))
 }
 
 // How many of its frame's lines come out before this slot.
-fn rows_before(format: Format, number: u32) -> Int {
-  max(number % frame_slots(format) - format.delay(), 0)
+fn rows_before(format: Format, slot_number: u32) -> Int {
+  max(slot_number % frame_slots(format) - format.delay(), 0)
 }
 
 // How many slots it is from this one to the first that starts a band, which may be itself.
-fn slots_to_band(format: Format, number: u32) -> Int {
-  place = number % frame_slots(format)
+fn slots_to_band(format: Format, slot_number: u32) -> Int {
+  place = slot_number % frame_slots(format)
   band_start = place.round_up(format.band_height())
   (if band_start < format.height { band_start } else { frame_slots(format) }) - place
 }

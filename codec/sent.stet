@@ -13,10 +13,10 @@ import ./line { Line }
 import ./reading { LineRead }
 
 // The index of the first slot of a line's band.
-pub spec fn band_index(format: Format, number: Int) -> Int {
-  claim number < 0 or result >= 0
+pub spec fn band_index(format: Format, line_number: Int) -> Int {
+  claim line_number < 0 or result >= 0
 
-  slot_index(format, number) - number % format.height % format.band_height()
+  slot_index(format, line_number) - line_number % format.height % format.band_height()
 }
 
 // How many lines come out before a slot, on a cable that damages nothing.
@@ -55,16 +55,16 @@ pub spec fn Sent.is_valid(self, format: Format) -> Bool {
 
   format.is_guarded()
     and @has_guards(format)
-    and every number, line in @lines { line_on(@payloads, format, number) == line }
+    and every line_number, line in @lines { line_on(@payloads, format, line_number) == line }
 }
 
 // Whether a caller is given the line with this number.
-pub spec fn Sent.is_line(self, number: Int, line: Line, format: Format) -> Bool {
-  0 <= number < @lines.size and shows(line, @lines[number], format, number)
+pub spec fn Sent.is_line(self, line_number: Int, line: Line, format: Format) -> Bool {
+  0 <= line_number < @lines.size and shows(line, @lines[line_number], format, line_number)
 }
 
 pub spec fn Sent.has_line(self, line: Line, format: Format) -> Bool {
-  any number in 0..@lines.size { @is_line(number, line, format) }
+  any line_number in 0..@lines.size { @is_line(line_number, line, format) }
 }
 
 // Whether the bytes that arrived are these from the slot at `switch` on, and before that are those
@@ -115,7 +115,7 @@ pub spec fn Sent.has_guards(self, format: Format) -> Bool {
   @wire.size == count * format.slot_bytes
     and count * format.payload_bytes <= @payloads.size
     and (every index in 0..count { @has_slot(format, index) })
-    and (every number in 0..@lines.size { @has_state(format, number) })
+    and (every line_number in 0..@lines.size { @has_state(format, line_number) })
 }
 
 pub spec fn Sent.has_slot(self, format: Format, index: Int) -> Bool {
@@ -124,10 +124,10 @@ pub spec fn Sent.has_slot(self, format: Format, index: Int) -> Bool {
 }
 
 // Whether a line's slot has the state that the line before it left.
-pub spec fn Sent.has_state(self, format: Format, number: Int) -> Bool {
-  require 0 <= number < @lines.size
+pub spec fn Sent.has_state(self, format: Format, line_number: Int) -> Bool {
+  require 0 <= line_number < @lines.size
 
-  @state(format, slot_index(format, number)) == state_after(@lines[..number], format)
+  @state(format, slot_index(format, line_number)) == state_after(@lines[..line_number], format)
 }
 
 pub spec fn state_after(lines: [LineRead], format: Format) -> u32 {

@@ -72,9 +72,9 @@ pub fn UnguardedDecoder.decode(edit self, bytes: [u8], receive: fn(Received)) {
   claim are_due(@format, @lines_out(), all.size)
   claim hand_over.calls.size == @lines_out() - (old self).lines_out() except [receive]
   claim before hand_over(received, _) {
-    number = (old self).lines_out() + hand_over.calls.size
-    payload_needed(old @format, number) <= all.size
-      and received.is_line_on(all, old @format, number)
+    line_number = (old self).lines_out() + hand_over.calls.size
+    payload_needed(old @format, line_number) <= all.size
+      and received.is_line_on(all, old @format, line_number)
   } except [receive]
 
   var rest = bytes
@@ -122,7 +122,7 @@ fn UnguardedDecoder.decode_line(edit self, last_bytes: [u8]) {
   proved require last_bytes.size == @bytes_to_next_line()
 
   spec all = old @so_far.bytes + last_bytes
-  spec number = old @so_far.lines
+  spec line_number = old @so_far.lines
 
   claim never panics
   claim terminates
@@ -137,15 +137,15 @@ fn UnguardedDecoder.decode_line(edit self, last_bytes: [u8]) {
   claim @is_frame_damaged or keeps_limits(@groups, @format)
 
   // It's left with the line that the cable has.
-  claim @so_far == Progress { bytes: all, lines: number + 1 }
-  claim @is_frame_damaged == (line_on(all, @format, number) is none)
-  claim if line_on(all, @format, number) is some(line) {
+  claim @so_far == Progress { bytes: all, lines: line_number + 1 }
+  claim @is_frame_damaged == (line_on(all, @format, line_number) is none)
+  claim if line_on(all, @format, line_number) is some(line) {
     @history.last_line().is_prefix_of(line.pixels) and @groups == line.groups
   }
 
-  proof cable.next_slot(@format, number)
-  proof if number > 0 {
-    cable.due_line_is_final(@so_far.bytes, all, @format, number - 1)
+  proof cable.next_slot(@format, line_number)
+  proof if line_number > 0 {
+    cable.due_line_is_final(@so_far.bytes, all, @format, line_number - 1)
   }
 
   @window[@filled..@format.payload_window()].copy_from(last_bytes)
@@ -155,9 +155,9 @@ fn UnguardedDecoder.decode_line(edit self, last_bytes: [u8]) {
   }
 
   spec start = LineStart { controller: @controller, above: @history.lines_above() }
-  prove start_of(all, @format, number) == if @is_frame_damaged { none } else { some(start) }
+  prove start_of(all, @format, line_number) == if @is_frame_damaged { none } else { some(start) }
   if not @is_frame_damaged {
-    proof cable.window_is_enough(window_of(all, @format, number), @window, start)
+    proof cable.window_is_enough(window_of(all, @format, line_number), @window, start)
     @is_frame_damaged = not decode_groups(edit @controller, edit @history, edit @groups, @window)
   }
 
@@ -171,5 +171,5 @@ fn UnguardedDecoder.decode_line(edit self, last_bytes: [u8]) {
   }
 
   @window.copy_items(@format.payload_bytes, 0, @filled)
-  @so_far = proof_only(Progress { bytes: all, lines: number + 1 })
+  @so_far = proof_only(Progress { bytes: all, lines: line_number + 1 })
 }

@@ -1,9 +1,9 @@
 part of guard
 
 // Going back to 0 doesn't change a slot's place in its frame.
-pub proof fn place_is_kept(format: Format, number: Int) {
-  require 0 <= number
-  claim number % number_count(format) % frame_slots(format) == number % frame_slots(format)
+pub proof fn place_is_kept(format: Format, index: Int) {
+  require 0 <= index
+  claim index % number_count(format) % frame_slots(format) == index % frame_slots(format)
 }
 
 // Frames' numbers go back to 0 just when the slots' do.
@@ -13,17 +13,18 @@ pub proof fn frames_go_round(index: Int, slots: Int, frames: Int) {
 }
 
 // A frame's numbers all come before those that go back to 0.
-pub proof fn frame_fits(format: Format, number: Int) {
-  require 0 <= number < number_count(format)
-  claim number - number % frame_slots(format) + frame_slots(format) <= number_count(format)
+pub proof fn frame_fits(format: Format, slot_number: Int) {
+  require 0 <= slot_number < number_count(format)
+  claim slot_number - slot_number % frame_slots(format) + frame_slots(format)
+    <= number_count(format)
 }
 
-pub proof fn next_place(format: Format, number: Int) {
-  spec place = number % frame_slots(format)
+pub proof fn next_place(format: Format, index: Int) {
+  spec place = index % frame_slots(format)
 
-  require 0 <= number
+  require 0 <= index
 
-  claim (number + 1) % frame_slots(format)
+  claim (index + 1) % frame_slots(format)
     == if place + 1 < frame_slots(format) { place + 1 } else { 0 }
 }
 

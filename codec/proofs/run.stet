@@ -1,24 +1,24 @@
 part of run
 
 // The state in a band's first slot is all that the encoder had as it started that band.
-proof fn band_starts_from_state(sent: Sent, format: Format, number: Int) {
-  require sent.is_valid(format), 0 <= number < sent.lines.size
-  require number % format.height % format.band_height() == 0
+proof fn band_starts_from_state(sent: Sent, format: Format, line_number: Int) {
+  require sent.is_valid(format), 0 <= line_number < sent.lines.size
+  require line_number % format.height % format.band_height() == 0
 
-  claim sent.state(format, slot_index(format, number)) is some(state)
+  claim sent.state(format, slot_index(format, line_number)) is some(state)
     and Controller.resume(format, state) is some(controller)
-    and start_of(sent.payloads, format, number) == LineStart { controller, above: Above {} }
+    and start_of(sent.payloads, format, line_number) == LineStart { controller, above: Above {} }
 
-  prove sent.has_state(format, number)
-  prove line_on(sent.payloads, format, number) == sent.lines[number]
+  prove sent.has_state(format, line_number)
+  prove line_on(sent.payloads, format, line_number) == sent.lines[line_number]
 
-  cable.band_starts_afresh(sent.payloads, format, number)
-  if number % format.height > 0 {
-    prove line_on(sent.payloads, format, number - 1) == sent.lines[number - 1]
+  cable.band_starts_afresh(sent.payloads, format, line_number)
+  if line_number % format.height > 0 {
+    prove line_on(sent.payloads, format, line_number - 1) == sent.lines[line_number - 1]
   }
 
-  if start_of(sent.payloads, format, number) is some(start) {
-    prove sent.state(format, slot_index(format, number)) == start.controller.state()
+  if start_of(sent.payloads, format, line_number) is some(start) {
+    prove sent.state(format, slot_index(format, line_number)) == start.controller.state()
     start.controller.resumes()
   }
 }
@@ -27,7 +27,7 @@ proof fn band_starts_from_state(sent: Sent, format: Format, number: Int) {
 // Either way, the run goes on to the end of the frame.
 proof fn slot_goes_on(sent: Sent, format: Format, switch: Int, index: Int, slot: [u8], run: Run) {
   spec place = index % frame_slots(format)
-  spec number = index / frame_slots(format) * format.height + run.row
+  spec line_number = index / frame_slots(format) * format.height + run.row
   spec first = index - place + run.row
   spec size = format.payload_bytes
 
@@ -37,10 +37,11 @@ proof fn slot_goes_on(sent: Sent, format: Format, switch: Int, index: Int, slot:
 
   spec longer = run.and_slot(slot, format)
 
-  claim 0 <= number < sent.lines.size and number % format.height == run.row
+  claim 0 <= line_number < sent.lines.size and line_number % format.height == run.row
   claim if place == run.row + format.delay() {
-    number == lines_before(format, index)
-      and (band_index(format, number) < switch or longer.line(format) == sent.lines[number])
+    line_number == lines_before(format, index)
+      and (band_index(format, line_number) < switch
+        or longer.line(format) == sent.lines[line_number])
   } else {
     longer.line(format) is none
   }
@@ -65,14 +66,14 @@ proof fn slot_goes_on(sent: Sent, format: Format, switch: Int, index: Int, slot:
   }
 
   prove (longer.payloads.size < format.payload_window()) == (place < run.row + format.delay())
-  cable.next_slot(format, number)
+  cable.next_slot(format, line_number)
 
   // Such a line starts from what the encoder had, and has the same bytes, so it reads the same.
-  if place == run.row + format.delay() and band_index(format, number) >= switch {
-    if run.row % format.band_height() == 0 { band_starts_from_state(sent, format, number) }
-    prove longer.start(format) == start_of(sent.payloads, format, number)
-    prove longer.payloads == cable.window_of(sent.payloads, format, number)
-    prove line_on(sent.payloads, format, number) == sent.lines[number]
+  if place == run.row + format.delay() and band_index(format, line_number) >= switch {
+    if run.row % format.band_height() == 0 { band_starts_from_state(sent, format, line_number) }
+    prove longer.start(format) == start_of(sent.payloads, format, line_number)
+    prove longer.payloads == cable.window_of(sent.payloads, format, line_number)
+    prove line_on(sent.payloads, format, line_number) == sent.lines[line_number]
   }
 
   guard.next_place(format, index)
@@ -97,14 +98,14 @@ pub proof fn slot_is_read(
   require not goes_on or (before is some(run) and run.is_before(sent, format, switch, index))
 
   spec longer = run_with(before, slot, format)
-  spec number = lines_before(format, index)
-  spec is_after_switch = band_index(format, number) >= switch
+  spec line_number = lines_before(format, index)
+  spec is_after_switch = band_index(format, line_number) >= switch
 
   claim if is_after_switch and longer is some(run) and run.line(format) is some(line) {
-    0 <= number < sent.lines.size
-      and line == sent.lines[number]
-      and run.row == number % format.height
-      and frame_of(format, number_of(slot)) == frame_number(format, number)
+    0 <= line_number < sent.lines.size
+      and line == sent.lines[line_number]
+      and run.row == line_number % format.height
+      and frame_of(format, number_of(slot)) == frame_number(format, line_number)
   }
 
   claim if longer is some(run) and run.rest(format) is some(rest) {
@@ -125,7 +126,7 @@ pub proof fn slot_is_read(
   }
 
   guard.place_is_kept(format, index)
-  slot_has_frame(format, index, number)
+  slot_has_frame(format, index, line_number)
   if (if goes_on { before } else { run_from(slot, format) }) is some(run) {
     slot_goes_on(sent, format, switch, index, slot, run)
   }

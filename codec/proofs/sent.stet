@@ -1,23 +1,27 @@
 part of sent
 
 // A line's slot is at its row's place in a frame, and the next line's follows it or the pause.
-pub proof fn index_of_line(format: Format, number: Int) {
-  spec row = number % format.height
+pub proof fn index_of_line(format: Format, line_number: Int) {
+  spec row = line_number % format.height
 
-  require 0 <= number
+  require 0 <= line_number
 
-  claim slot_index(format, number) % frame_slots(format) == row
-  claim slot_index(format, number) / frame_slots(format) == number / format.height
-  claim slot_index(format, number + 1)
-    == slot_index(format, number) + if row == format.height - 1 { 1 + format.delay() } else { 1 }
+  claim slot_index(format, line_number) % frame_slots(format) == row
+  claim slot_index(format, line_number) / frame_slots(format) == line_number / format.height
+  claim slot_index(format, line_number + 1)
+    == slot_index(format, line_number)
+      + if row == format.height - 1 { 1 + format.delay() } else { 1 }
 
-  prove (number + 1) / format.height == number / format.height + Int(row == format.height - 1)
+  prove (line_number + 1) / format.height
+    == line_number / format.height + Int(row == format.height - 1)
 }
 
 // Each slot of a line's frame has that frame's number.
-pub proof fn slot_has_frame(format: Format, index: Int, number: Int) {
-  require format.is_guarded(), 0 <= index, index / frame_slots(format) == number / format.height
-  claim frame_number(format, number) == frame_of(format, u32(index % number_count(format)))
+pub proof fn slot_has_frame(format: Format, index: Int, line_number: Int) {
+  require format.is_guarded(),
+    0 <= index,
+    index / frame_slots(format) == line_number / format.height
+  claim frame_number(format, line_number) == frame_of(format, u32(index % number_count(format)))
 
   guard.frames_go_round(index, frame_slots(format), (1 << 32) / frame_slots(format))
 }
@@ -63,8 +67,8 @@ pub proof fn guards_one_more(
     if index < first { prove sent.has_slot(format, index) }
   }
 
-  prove every number in 0..next.lines.size { next.has_state(format, number) } by {
-    guard.piece_of_join(sent.wire, slots, size, first, slot_index(format, number))
+  prove every line_number in 0..next.lines.size { next.has_state(format, line_number) } by {
+    guard.piece_of_join(sent.wire, slots, size, first, slot_index(format, line_number))
   }
 }
 
@@ -88,16 +92,16 @@ pub proof fn Sent.slot_is_sealed(self, format: Format, index: Int) {
 
 // A row of a slot's frame has been coded, if it's no later than that slot.
 pub proof fn Sent.line_is_sent(self, format: Format, index: Int, row: Int) {
-  spec number = index / frame_slots(format) * format.height + row
+  spec line_number = index / frame_slots(format) * format.height + row
 
   require 0 <= index < @slot_count(format),
     0 <= row < format.height,
     row <= index % frame_slots(format)
 
-  claim 0 <= number < @lines.size and number % format.height == row
-  claim slot_index(format, number) == index - index % frame_slots(format) + row
+  claim 0 <= line_number < @lines.size and line_number % format.height == row
+  claim slot_index(format, line_number) == index - index % frame_slots(format) + row
 
-  prove slot_index(format, number) == index - index % frame_slots(format) + row
+  prove slot_index(format, line_number) == index - index % frame_slots(format) + row
 }
 
 pub proof fn Sent.takes_over_at_once(self, arrived: [u8], format: Format) {
