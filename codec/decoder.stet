@@ -111,7 +111,7 @@ pub fn Decoder.decode(edit self, bytes: [u8], receive: fn(Received)) {
     line_number = (old self).lines_out() + hand_over.calls.size
     every sent: Sent, switch: Int {
       if sent.is_valid(old @format)
-          and sent.takes_over(all, old @format, switch)
+          and sent.arrives_intact_from(all, old @format, switch)
           and band_index(old @format, line_number) >= switch {
         received is :decoded(line) and sent.is_line(line_number, line, old @format)
       }
@@ -119,7 +119,7 @@ pub fn Decoder.decode(edit self, bytes: [u8], receive: fn(Received)) {
   } except [receive]
 
   claim every sent: Sent, switch: Int {
-    if sent.is_valid(@format) and sent.takes_over(all, @format, switch) {
+    if sent.is_valid(@format) and sent.arrives_intact_from(all, @format, switch) {
       @lines_out() == lines_before(@format, all.size / @format.slot_bytes)
     }
   }

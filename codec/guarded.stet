@@ -5,7 +5,7 @@ import ./decoder { Received, hand_over }
 import ./finder { Finder }
 import ./format { Format }
 import ./guard { frame_slots, number_count, number_of, seed_of }
-import ./run { is_of }
+import ./run { has_only_sent_slots }
 import ./schedule { Schedule }
 import ./sent { Sent, band_index, lines_before, one_more_slot }
 
@@ -26,12 +26,12 @@ pub type GuardedDecoder {
   // These compare it with any encoder that its bytes could have come from.
   claim every sent: Sent {
     if sent.is_valid(@format) and sent.is_all_that_passes(@finder.given.bytes, @format) {
-      is_of(@reader.run(), sent, @format)
+      has_only_sent_slots(@reader.run(), sent, @format)
     }
   }
 
   claim every sent: Sent, switch: Int {
-    if sent.is_valid(@format) and sent.takes_over(@finder.given.bytes, @format, switch) {
+    if sent.is_valid(@format) and sent.arrives_intact_from(@finder.given.bytes, @format, switch) {
       is_in_step(@finder, @reader, @schedule, @so_far.lines, sent, switch)
     }
   }
@@ -52,7 +52,7 @@ spec fn is_in_step(
     and schedule.due == index % number_count(format)
     and lines == lines_before(format, index)
     and if reader.run() is some(run) {
-      run.is_before(sent, format, switch, index)
+      run.matches_sent_up_to(sent, format, switch, index)
         and run.row == max(index % frame_slots(format) - format.delay(), 0)
     } else {
       index % frame_slots(format) == 0
@@ -99,7 +99,7 @@ pub fn GuardedDecoder.decode(edit self, bytes: [u8], receive: fn(Received)) {
     line_number = (old self).lines_out() + hand_over.calls.size
     every sent: Sent, switch: Int {
       if sent.is_valid(old @format)
-          and sent.takes_over(all, old @format, switch)
+          and sent.arrives_intact_from(all, old @format, switch)
           and band_index(old @format, line_number) >= switch {
         received is :decoded(line) and sent.is_line(line_number, line, old @format)
       }
@@ -107,7 +107,7 @@ pub fn GuardedDecoder.decode(edit self, bytes: [u8], receive: fn(Received)) {
   } except [receive]
 
   claim every sent: Sent, switch: Int {
-    if sent.is_valid(@format) and sent.takes_over(all, @format, switch) {
+    if sent.is_valid(@format) and sent.arrives_intact_from(all, @format, switch) {
       @lines_out() == lines_before(@format, all.size / @format.slot_bytes)
     }
   }
@@ -124,9 +124,11 @@ pub fn GuardedDecoder.decode(edit self, bytes: [u8], receive: fn(Received)) {
     rest = rest[step.bytes..]
     prove @bytes_given().is_prefix_of(all)
     prove every sent: Sent, switch: Int {
-      if sent.takes_over(all, @format, switch) { sent.takes_over(@bytes_given(), @format, switch) }
+      if sent.arrives_intact_from(all, @format, switch) {
+        sent.arrives_intact_from(@bytes_given(), @format, switch)
+      }
     } by {
-      sent.takes_over_prefix(@bytes_given(), all, @format, switch)
+      sent.intact_in_prefix(@bytes_given(), all, @format, switch)
     }
 
     for index in 0..step.lines {
@@ -173,7 +175,7 @@ fn GuardedDecoder.advance(edit self, bytes: [u8]) -> Step {
 
   claim every sent: Sent, switch: Int {
     if sent.is_valid(format)
-        and sent.takes_over(@bytes_given(), format, switch)
+        and sent.arrives_intact_from(@bytes_given(), format, switch)
         and result.lines > 0 {
       result.lines == 1
         and (band_index(format, line_number) < switch
@@ -210,14 +212,14 @@ fn GuardedDecoder.advance(edit self, bytes: [u8]) -> Step {
   // With damage, a slot that's found is one that was sent, so the run still has only those.
   prove every sent: Sent {
     if sent.is_valid(format) and sent.is_all_that_passes(longer, format) {
-      is_of(@reader.run(), sent, format)
+      has_only_sent_slots(@reader.run(), sent, format)
         and (not step.ends_decoded or sent.has_line(@reader.last_line(), format))
     }
   } by {
     sent.passes_in_prefix(given, longer, format)
 
     // That held of the run before this slot.
-    prove is_of(run_before, sent, format)
+    prove has_only_sent_slots(run_before, sent, format)
     if outcome is :found {
       sent.last_slot_passes(longer, format)
       prove number_of(slot) < sent.slot_count(format) and slot == sent.slot(format, number_of(slot))
@@ -232,7 +234,7 @@ fn GuardedDecoder.advance(edit self, bytes: [u8]) -> Step {
 
   // With none, the next slot is found where it's due, and all the parts move on by one.
   prove every sent: Sent, switch: Int {
-    if sent.is_valid(format) and sent.takes_over(longer, format, switch) {
+    if sent.is_valid(format) and sent.arrives_intact_from(longer, format, switch) {
       is_in_step(@finder, @reader, @schedule, @so_far.lines, sent, switch)
         and step.lines <= 1
         and (step.lines == 0
@@ -241,7 +243,7 @@ fn GuardedDecoder.advance(edit self, bytes: [u8]) -> Step {
     }
   } by {
     // The bytes before these were undamaged too, so it was in step then.
-    sent.takes_over_prefix(given, longer, format, switch)
+    sent.intact_in_prefix(given, longer, format, switch)
     prove is_in_step(old @finder, old @reader, old @schedule, line_number, sent, switch)
     if outcome is :waiting {
       prove longer.size / format.slot_bytes == index
@@ -251,7 +253,7 @@ fn GuardedDecoder.advance(edit self, bytes: [u8]) -> Step {
       prove slot == longer[longer.size - format.slot_bytes..]
       prove outcome is :found
       prove if run_before is some(run) {
-        run.is_before(sent, format, switch, index)
+        run.matches_sent_up_to(sent, format, switch, index)
           and run.row == max(index % frame_slots(format) - format.delay(), 0)
       } else {
         index % frame_slots(format) == 0

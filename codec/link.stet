@@ -144,7 +144,7 @@ pub fn receive_bytes(near_end: Encoder, edit far_end: Decoder, bytes: [u8], rece
   }
 
   proof if near_end.format.is_guarded() {
-    near_end.sent().takes_over_at_once(arrived, near_end.format)
+    near_end.sent().intact_with_no_switch(arrived, near_end.format)
   }
 
   proof sent.lines_before_are_due(near_end.format, arrived.size / near_end.format.slot_bytes)
@@ -209,7 +209,7 @@ pub fn receive_switched(
     }
   } except [receive]
 
-  proof second.sent().takes_over_from(first.sent(), arrived, format, switch)
+  proof second.sent().intact_after_switch(first.sent(), arrived, format, switch)
   proof sent.lines_before_are_due(format, arrived.size / format.slot_bytes)
   far_end.decode(bytes, receive)
 }

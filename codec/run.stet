@@ -85,9 +85,15 @@ pub spec fn Run.rest(self, format: Format) -> Run? {
   }
 }
 
-// Whether a run is of the slots just before this one, and from the one at `switch` on, they're
-// those that were sent.
-pub spec fn Run.is_before(self, sent: Sent, format: Format, switch: Int, index: Int) -> Bool {
+// Whether a run ends just before the slot at `index`, and holds what was sent in those of its slots
+// that are at `switch` or later.
+pub spec fn Run.matches_sent_up_to(
+  self,
+  sent: Sent,
+  format: Format,
+  switch: Int,
+  index: Int,
+) -> Bool {
   opaque
 
   place = index % frame_slots(format)
@@ -110,6 +116,6 @@ pub spec fn Run.is_before(self, sent: Sent, format: Format, switch: Int, index: 
 }
 
 // Whether any run that there is has only slots that were sent with those numbers.
-pub spec fn is_of(run: Run?, sent: Sent, format: Format) -> Bool {
-  run is not some(found) or found.is_before(sent, format, 0, found.next_number)
+pub spec fn has_only_sent_slots(run: Run?, sent: Sent, format: Format) -> Bool {
+  run is not some(found) or found.matches_sent_up_to(sent, format, 0, found.next_number)
 }

@@ -67,9 +67,10 @@ pub spec fn Sent.has_line(self, line: Line, format: Format) -> Bool {
   any line_number in 0..@lines.size { @is_line(line_number, line, format) }
 }
 
-// Whether the bytes that arrived are these from the slot at `switch` on, and before that are those
-// of any encoders that are in step with this one. If it's 0, that's a cable that damages nothing.
-pub spec fn Sent.takes_over(self, arrived: [u8], format: Format, switch: Int) -> Bool {
+// Whether what arrived is just what was sent, from the slot at index `switch` on. Any slots before
+// that are undamaged too, but may be from other encoders that are in step with this one. So with a
+// `switch` of 0, it's one encoder's cable that damages nothing.
+pub spec fn Sent.arrives_intact_from(self, arrived: [u8], format: Format, switch: Int) -> Bool {
   opaque
 
   size = format.slot_bytes

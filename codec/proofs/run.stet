@@ -33,7 +33,7 @@ proof fn slot_goes_on(sent: Sent, format: Format, switch: Int, index: Int, slot:
 
   require sent.is_valid(format), 0 <= index < sent.slot_count(format)
   require is_slot_at(slot, format, index), index < switch or slot == sent.slot(format, index)
-  require run.is_before(sent, format, switch, index)
+  require run.matches_sent_up_to(sent, format, switch, index)
 
   spec longer = run.and_slot(slot, format)
 
@@ -48,13 +48,13 @@ proof fn slot_goes_on(sent: Sent, format: Format, switch: Int, index: Int, slot:
 
   claim if longer.rest(format) is some(rest) {
     place + 1 < frame_slots(format)
-      and rest.is_before(sent, format, switch, index + 1)
+      and rest.matches_sent_up_to(sent, format, switch, index + 1)
       and rest.row == run.row + Int(place == run.row + format.delay())
   } else {
     place + 1 == frame_slots(format)
   }
 
-  unfold run.is_before(sent, format, switch, index)
+  unfold run.matches_sent_up_to(sent, format, switch, index)
   sent.slot_is_sealed(format, index)
   sent.line_is_sent(format, index, run.row)
   prove every at, byte in longer.payloads {
@@ -95,7 +95,8 @@ pub proof fn slot_is_read(
 
   require sent.is_valid(format), 0 <= index < sent.slot_count(format)
   require is_slot_at(slot, format, index), index < switch or slot == sent.slot(format, index)
-  require not goes_on or (before is some(run) and run.is_before(sent, format, switch, index))
+  require not goes_on
+    or (before is some(run) and run.matches_sent_up_to(sent, format, switch, index))
 
   spec longer = run_with(before, slot, format)
   spec line_number = lines_before(format, index)
@@ -109,7 +110,7 @@ pub proof fn slot_is_read(
   }
 
   claim if longer is some(run) and run.rest(format) is some(rest) {
-    rest.is_before(sent, format, switch, index + 1)
+    rest.matches_sent_up_to(sent, format, switch, index + 1)
       and rest.next_number == index % number_count(format) + 1
   }
 

@@ -104,12 +104,18 @@ pub proof fn Sent.line_is_sent(self, format: Format, index: Int, row: Int) {
   prove slot_index(format, line_number) == index - index % frame_slots(format) + row
 }
 
-pub proof fn Sent.takes_over_at_once(self, arrived: [u8], format: Format) {
+pub proof fn Sent.intact_with_no_switch(self, arrived: [u8], format: Format) {
   require @is_valid(format), arrived.is_prefix_of(@wire)
-  claim @takes_over(arrived, format, 0)
+  claim @arrives_intact_from(arrived, format, 0)
 }
 
-pub proof fn Sent.takes_over_from(self, first: Sent, arrived: [u8], format: Format, switch: Int) {
+pub proof fn Sent.intact_after_switch(
+  self,
+  first: Sent,
+  arrived: [u8],
+  format: Format,
+  switch: Int,
+) {
   spec size = format.slot_bytes
   spec cut = switch * size
 
@@ -117,7 +123,7 @@ pub proof fn Sent.takes_over_from(self, first: Sent, arrived: [u8], format: Form
   require cut <= first.wire.size, cut <= @wire.size
   require arrived.is_prefix_of(first.wire[..cut] + @wire[cut..])
 
-  claim @takes_over(arrived, format, switch)
+  claim @arrives_intact_from(arrived, format, switch)
 
   prove every index in 0..min(switch, arrived.size / size) {
     is_slot_at(piece(arrived, size, index), format, index)
@@ -127,12 +133,12 @@ pub proof fn Sent.takes_over_from(self, first: Sent, arrived: [u8], format: Form
   }
 }
 
-pub proof fn Sent.takes_over_prefix(self, start: [u8], arrived: [u8], format: Format, switch: Int) {
+pub proof fn Sent.intact_in_prefix(self, start: [u8], arrived: [u8], format: Format, switch: Int) {
   spec size = format.slot_bytes
 
-  require start.is_prefix_of(arrived), @takes_over(arrived, format, switch)
+  require start.is_prefix_of(arrived), @arrives_intact_from(arrived, format, switch)
 
-  claim @takes_over(start, format, switch)
+  claim @arrives_intact_from(start, format, switch)
 
   prove every index in 0..start.size / size {
     piece(start, size, index) == piece(arrived, size, index)
@@ -140,7 +146,7 @@ pub proof fn Sent.takes_over_prefix(self, start: [u8], arrived: [u8], format: Fo
 }
 
 pub proof fn Sent.last_slot_is_due(self, arrived: [u8], format: Format, switch: Int, index: Int) {
-  require @is_valid(format), @takes_over(arrived, format, switch), 0 <= index
+  require @is_valid(format), @arrives_intact_from(arrived, format, switch), 0 <= index
   require arrived.size == (index + 1) * format.slot_bytes
 
   spec slot = arrived[arrived.size - format.slot_bytes..]
