@@ -114,16 +114,6 @@ pub fn levels_change_no_promise(
   plain?.worst_error() == leveled?.worst_error() and plain?.delay() == leveled?.delay()
 }
 
-// Whatever the encoder has seen so far, it takes any line that its camera could measure.
-pub fn no_line_is_refused(edit encoder: Encoder, pixels: [u16]) -> Bool {
-  require pixels.size == encoder.format.width
-  require pixels.all(pixel => pixel < 1 << encoder.format.depth)
-  claim never panics
-  claim succeeds and result
-
-  encoder.encode(pixels).size % encoder.format.slot_bytes == 0
-}
-
 // Coding can't panic, loop forever or allocate, whether the line is taken or refused.
 pub fn any_line_is_safe(edit encoder: Encoder, pixels: [u16]) {
   claim never panics

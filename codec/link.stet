@@ -1,4 +1,6 @@
-// The rules of the whole link, proved on the calls that a user makes. Only tests call these.
+// The rules of the whole link, proved on the calls that a user makes.
+//
+// These functions are here to carry their claims, and the package never runs them.
 
 import ./cable { are_due, frame_number, shows }
 import ./decoder { Decoder, Received }

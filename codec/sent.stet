@@ -1,6 +1,5 @@
-// What an encoder has sent down a guarded cable, as FORMAT.md says it. None of this is built.
-//
-// Slots are counted from 0 through all of the frames, and a slot's index is that count.
+// The record that every encoder keeps of what it has sent, and what FORMAT.md says of that record
+// if the format is guarded. None of this is built.
 
 part proofs/sent
 
@@ -34,7 +33,7 @@ pub spec fn payload_in(format: Format, bytes: Int) -> Int {
 pub spec data Sent {
   lines: [LineRead] = [],  // as `last_line` gave them
   payloads: [u8] = [],     // with the bits that are still waiting in the buffer
-  wire: [u8] = [],         // what `encode` returned
+  wire: [u8] = [],         // what `encode` returned, if the format is guarded
 }
 
 pub spec fn Sent.slot_count(self, format: Format) -> Int { slot_index(format, @lines.size) }
