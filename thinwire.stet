@@ -7,6 +7,7 @@ import ./codec/decoder
 import ./codec/encoder
 import ./codec/format
 import ./codec/line
+import ./codec/received
 import ./codec/zone
 
 pub const group_size = format.group_size
@@ -20,7 +21,7 @@ pub type Encoder = encoder.Encoder
 pub type BadLine = encoder.BadLine
 
 pub type Decoder = decoder.Decoder
-pub type Received = decoder.Received
+pub type Received = received.Received
 
 pub type Line = line.Line
 pub type Group = line.Group

@@ -1,7 +1,7 @@
 // The far end of the cable.
 
 import ./bits { bits_at }
-import ./cable { are_due, line_on, payload_needed, shows }
+import ./cable { are_due, payload_needed }
 import ./controller { Controller, GroupBits, Plan }
 import ./format { Format, fixed_bits, group_size, mark_bits, zone_bits }
 import ./guarded { GuardedDecoder }
@@ -9,31 +9,11 @@ import ./history { History }
 import ./line { Group, Line, Mode, describe, keeps_limits }
 import ./packing { group_reach, is_dark_fixed_at, is_fixed_at, read_fixed, read_predicted }
 import ./reading { GroupRead, LineRead, LineStart, read_group, read_groups, read_line, says_tissue }
+import ./received { Received, hand_over }
 import ./rounding { Lanes, add_misses, all_up_to, are_possible, from_top_bits }
 import ./sent { Sent, band_index, lines_before }
 import ./unguarded { UnguardedDecoder }
 import ./zone { Zone, decoded_zone, has_mark, needs_marks }
-
-// Each line that was sent arrives as one of these. A line is only lost if the bytes were damaged on
-// the way, and then so is the rest of its band. An unguarded frame is all one band.
-pub type Received = decoded(Line) | lost(row: Int)
-
-pub spec fn Received.row(self) -> Int {
-  match self {
-    :decoded(line) => line.row
-    :lost(row) => row
-  }
-}
-
-// Whether the caller is given the line that the cable has, or is told that it's lost.
-// `number` is the line's. A caller's claim may pass it by that label.
-pub spec fn Received.is_line_on(self, bytes: [u8], format: Format, number: Int) -> Bool {
-  match self {
-    :decoded(line) =>
-      line_on(bytes, format, number) is some(read) and shows(line, read, format, number)
-    :lost(row) => line_on(bytes, format, number) is none and row == number % format.height
-  }
-}
 
 type Kind = unguarded(UnguardedDecoder) | guarded(GuardedDecoder)
 
@@ -129,9 +109,6 @@ pub fn Decoder.decode(edit self, bytes: [u8], receive: fn(Received)) {
     :guarded(inner) => inner.decode(bytes, receive)
   }
 }
-
-// Always call `receive` through this. A claim can name its calls, but not those of a parameter.
-pub fn hand_over(received: Received, receive: fn(Received)) { receive(received) }
 
 // How many more bytes have to arrive before the next line comes out. Just after bytes were dropped
 // from a guarded cable or added to it, the line may come sooner or later than that.

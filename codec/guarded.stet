@@ -1,10 +1,10 @@
 // Decodes a guarded cable, whatever has happened to it.
 
 import ./band_reader { BandReader }
-import ./decoder { Received, hand_over }
 import ./finder { Finder }
 import ./format { Format }
 import ./guard { frame_slots, number_count, number_of, seed_of }
+import ./received { Received, hand_over }
 import ./run { has_only_sent_slots }
 import ./schedule { Schedule }
 import ./sent { Sent, band_index, lines_before, one_more_slot }

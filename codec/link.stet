@@ -3,10 +3,11 @@
 // These functions are here to carry their claims, and the package never runs them.
 
 import ./cable { are_due, frame_number, shows }
-import ./decoder { Decoder, Received }
+import ./decoder { Decoder }
 import ./encoder { Encoder }
 import ./format { Format }
 import ./line { Group, has_true_zones, keeps_limits }
+import ./received { Received, hand_over }
 import ./rounding { all_up_to, is_within }
 import ./sent { band_index, payload_in }
 
@@ -35,8 +36,8 @@ pub fn send_video(format: Format, camera: [List<u16>], piece_sizes: [Size], rece
   claim succeeds
 
   // The lines come out in order. None is lost, and each is faithful to the one that went in.
-  claim before decoder.hand_over(received, _) {
-    line_number = decoder.hand_over.calls.size
+  claim before hand_over(received, _) {
+    line_number = hand_over.calls.size
     line_number < camera.size
       and received is :decoded(line)
       and line.frame == frame_number(format, line_number)
@@ -47,7 +48,7 @@ pub fn send_video(format: Format, camera: [List<u16>], piece_sizes: [Size], rece
 
   // They all come out, apart from the last `delay` of a frame that isn't finished.
   claim if succeeds {
-    decoder.hand_over.calls.size == camera.size - min(camera.size % format.height, format.delay())
+    hand_over.calls.size == camera.size - min(camera.size % format.height, format.delay())
   } except [receive]
 
   var near_end = Encoder.new(format), wire = List<u8>()
@@ -64,7 +65,7 @@ pub fn send_video(format: Format, camera: [List<u16>], piece_sizes: [Size], rece
   var far_end = Decoder.new(format), at: Size = 0
   for piece in 0..piece_sizes.size + 1 {
     invariant far_end.format == format and at <= wire.size and far_end.bytes_given() == wire[..at]
-    invariant far_end.lines_out() == decoder.hand_over.calls.size
+    invariant far_end.lines_out() == hand_over.calls.size
 
     // The last piece takes all the bytes that are left.
     invariant piece <= piece_sizes.size or at == wire.size
@@ -124,11 +125,9 @@ pub fn receive_bytes(near_end: Encoder, edit far_end: Decoder, bytes: [u8], rece
 
   // Each line comes out as soon as it's due, with the pixels and settings that `last_line` gave.
   claim are_due(near_end.format, far_end.lines_out(), payload_in(near_end.format, arrived.size))
-  claim decoder.hand_over.calls.size == far_end.lines_out() - (old far_end).lines_out() except [
-    receive,
-  ]
-  claim before decoder.hand_over(received, _) {
-    line_number = (old far_end).lines_out() + decoder.hand_over.calls.size
+  claim hand_over.calls.size == far_end.lines_out() - (old far_end).lines_out() except [receive]
+  claim before hand_over(received, _) {
+    line_number = (old far_end).lines_out() + hand_over.calls.size
     line_number < near_end.lines_coded().size
       and received is :decoded(line)
       and shows(line, near_end.lines_coded()[line_number], near_end.format, line_number)
@@ -168,7 +167,7 @@ pub fn receive_damaged(
   proved require near_end.sent().is_all_that_passes(far_end.bytes_given() + bytes, format)
 
   // A line that's given as decoded has the frame, row, pixels and settings that `last_line` gave.
-  claim before decoder.hand_over(received, _) {
+  claim before hand_over(received, _) {
     if received is :decoded(line) {
       any line_number, coded in near_end.lines_coded() { shows(line, coded, format, line_number) }
     }
@@ -197,13 +196,11 @@ pub fn receive_switched(
 
   // Each line comes out as soon as it's due.
   claim are_due(format, far_end.lines_out(), payload_in(format, arrived.size))
-  claim decoder.hand_over.calls.size == far_end.lines_out() - (old far_end).lines_out() except [
-    receive,
-  ]
+  claim hand_over.calls.size == far_end.lines_out() - (old far_end).lines_out() except [receive]
 
   // Every band that starts at the switch or later is as the second encoder's `last_line` gave it.
-  claim before decoder.hand_over(received, _) {
-    line_number = (old far_end).lines_out() + decoder.hand_over.calls.size
+  claim before hand_over(received, _) {
+    line_number = (old far_end).lines_out() + hand_over.calls.size
     if band_index(format, line_number) >= switch {
       line_number < second.lines_coded().size
         and received is :decoded(line)

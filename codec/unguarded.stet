@@ -2,12 +2,13 @@
 
 import ./cable { are_due, line_on, payload_before, payload_needed, start_of, window_of }
 import ./controller { Controller }
-import ./decoder { Received, decode_groups, hand_over }
+import ./decoder { decode_groups }
 import ./format { Format }
 import ./history { History }
 import ./line { Group, Line, keeps_limits }
 import ./packing { group_reach }
 import ./reading { LineStart }
+import ./received { Received, hand_over }
 
 // All that a decoder has been given, and how many lines it has handed over.
 spec data Progress { bytes: [u8] = [], lines: Int = 0 }
