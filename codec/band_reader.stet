@@ -8,11 +8,11 @@ part proofs/band_reader
 
 import ./cable
 import ./controller { Controller }
-import ./decoder { decode_groups }
 import ./format { Format }
 import ./guard { frame_of, frame_slots, number_of, state_of }
 import ./history { History }
 import ./line { Group, Line, keeps_limits }
+import ./line_reader { decode_groups }
 import ./packing { group_reach }
 import ./reading { LineStart }
 import ./run { Run, run_from, run_with }

@@ -72,7 +72,7 @@ pub spec fn start_of(cable: [u8], format: Format, line_number: Int) -> LineStart
 
   start = try start_of(cable, format, line_number - 1)
   line = try read_line(window_of(cable, format, line_number - 1), start)
-  LineStart { controller: line.controller, above: start.above.next(line.pixels, format) }
+  start.after(line, format)
 }
 
 // The line with this number. It's none if it's lost.

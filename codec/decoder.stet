@@ -1,19 +1,11 @@
 // The far end of the cable.
 
-import ./bits { bits_at }
 import ./cable { are_due, payload_needed }
-import ./controller { Controller, GroupBits, Plan }
-import ./format { Format, fixed_bits, group_size, mark_bits, zone_bits }
+import ./format { Format }
 import ./guarded { GuardedDecoder }
-import ./history { History }
-import ./line { Group, Line, Mode, describe, keeps_limits }
-import ./packing { group_reach, is_dark_fixed_at, is_fixed_at, read_fixed, read_predicted }
-import ./reading { GroupRead, LineRead, LineStart, read_group, read_groups, read_line, says_tissue }
 import ./received { Received, hand_over }
-import ./rounding { Lanes, add_misses, all_up_to, are_possible, from_top_bits }
 import ./sent { Sent, band_index, lines_before }
 import ./unguarded { UnguardedDecoder }
-import ./zone { Zone, decoded_zone, has_mark, needs_marks }
 
 type Kind = unguarded(UnguardedDecoder) | guarded(GuardedDecoder)
 
@@ -117,126 +109,4 @@ pub fn Decoder.bytes_to_next_line(self) -> Int {
     :unguarded(inner) => inner.bytes_to_next_line()
     :guarded(inner) => inner.bytes_to_next_line()
   }
-}
-
-// Fills in the current line. Returns false at a group that's too large or has impossible codes.
-pub simd fn decode_groups(
-  edit controller: Controller,
-  edit history: History,
-  edit groups: [Group],
-  window: [u8],
-) -> Bool {
-  require controller.format == history.format, groups.size == history.format.group_count()
-  proved require window.size == history.format.payload_window() + group_reach
-  proved require controller.fractions_so_far == 0
-
-  spec start = LineStart { controller: old controller, above: (old history).lines_above() }
-
-  // It gives just what the bytes mean.
-  claim result == (read_line(window, start) is not none)
-  claim if read_line(window, start) is some(line) {
-    line.controller == controller
-      and line.pixels == history.left_of(history.format.group_count())
-      and line.groups == groups
-  }
-
-  claim history.lines_above() == start.above
-  claim if result {
-    controller.fractions_so_far == 0 and keeps_limits(groups, history.format)
-  }
-
-  claim controller.format == old controller.format
-  claim history.format == old history.format and history.row == old history.row
-
-  format = history.format
-  has_marks = needs_marks(format)
-
-  // What was left in the buffer from earlier lines went down the cable first.
-  var at: Size = controller.level
-  for index in 0..groups.size {
-    // The controller's level says where the next group starts.
-    invariant controller.accounts_for(at, index)
-    invariant keeps_limits(groups[..index], format)
-
-    // The groups so far are what the bytes mean.
-    invariant read_groups(window, start, index)
-      == LineRead { controller, at, pixels: history.left_of(index), groups: groups[..index] }
-
-    spec before = LineRead {
-      controller,
-      at,
-      pixels: history.left_of(index),
-      groups: groups[..index],
-    }
-
-    // The group can be read without leaving the window.
-    prove (at + zone_bits) / 8 + group_reach <= window.size by {
-      controller.within_window(at, index)
-    }
-
-    predictions = history.predict(index)
-    is_tissue = bits_at(window, at, zone_bits) == 0
-    plan = controller.plan(is_tissue)
-
-    proof reading.next_group_reads(window, start, index, before, predictions, plan)
-    var pixels = [u16(0); group_size]
-
-    // Each call is inlined, so a group with no mark doesn't spend time on one.
-    found = if has_marks and not is_tissue {
-      get_group(window, at, edit pixels, predictions, is_tissue, is_marked: true, plan, format)
-    } else {
-      get_group(window, at, edit pixels, predictions, is_tissue, is_marked: false, plan, format)
-    }
-
-    (zone, mode, bits) = found else return false
-    history.set(index, pixels)
-    groups[index] = describe(controller, zone, plan, mode, bits)
-    at += bits + controller.advance(bits)
-  }
-
-  true
-}
-
-// Reads a group into `pixels`, and returns its zone, its mode and its size.
-inline fn get_group(
-  window: [u8],
-  at: Size,
-  edit pixels: Lanes,
-  predictions: Lanes,
-  is_tissue: Bool,
-  is_marked: Bool,
-  plan: Plan,
-  format: Format,
-) -> (Zone, Mode, GroupBits)? {
-  require plan.fixed_width <= format.depth, (at + zone_bits) / 8 + group_reach <= window.size
-  proved require all_up_to(predictions, format.white())
-  proved require is_tissue == says_tissue(window, at), is_marked == has_mark(is_tissue, format)
-  claim if result is some((zone, mode, bits)) {
-    read_group(window, at, plan, predictions, format) == GroupRead { zone, mode, bits, pixels }
-      and all_up_to(pixels, format.white())
-  } else {
-    read_group(window, at, plan, predictions, format) is none
-  }
-
-  header_at = at + zone_bits
-  if is_fixed_at(window, header_at) {
-    is_dark = is_dark_fixed_at(window, header_at)
-    if is_dark and not is_marked { return none }
-
-    tops = read_fixed(window, header_at, plan.fixed_width)
-    pixels = from_top_bits(tops, format.depth, plan.fixed_width)
-    proof reading.fixed_group_reads(window, at, plan, predictions, format, tops, pixels)
-    mark = if is_marked { some(not is_dark) } else { none }
-    zone = decoded_zone(is_tissue, mark, pixels[0], format.white())
-    return (zone, :fixed_width, fixed_bits(plan.fixed_width))
-  }
-
-  var codes = [u16(0); group_size]
-  other_bits = zone_bits + if is_marked { mark_bits } else { 0 }
-  size = try read_predicted(window, header_at, plan.max_bits() - other_bits, edit codes)
-  if not are_possible(codes, plan.tolerance, format.white()) { return none }
-
-  pixels = add_misses(codes, predictions, plan.tolerance, format.white())
-  mark = if is_marked { some(bits_at(window, header_at + size, mark_bits) == 1) } else { none }
-  (decoded_zone(is_tissue, mark, pixels[0], format.white()), :predicted, other_bits + size)
 }

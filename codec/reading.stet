@@ -112,6 +112,11 @@ pub spec fn LineRead.next(self, window: [u8], above: Above) -> LineRead? {
 // All that a line depends on, apart from its bytes.
 pub spec data LineStart { controller: Controller, above: Above }
 
+// What the frame's next line starts from, once this one has been read.
+pub spec fn LineStart.after(self, line: LineRead, format: Format) -> LineStart {
+  LineStart { controller: line.controller, above: @above.next(line.pixels, format) }
+}
+
 // Reads a line's first so many groups, from a window that starts with the line's slot. What was
 // left in the buffer from earlier lines comes first.
 pub spec fn read_groups(window: [u8], start: LineStart, count: Int) -> LineRead? {

@@ -71,7 +71,7 @@ pub spec fn Run.rest(self, format: Format) -> Run? {
   if @row + 1 == format.height { return none }
 
   handed_on = if @start(format) is some(start) and @line(format) is some(line) {
-    some(LineStart { controller: line.controller, above: start.above.next(line.pixels, format) })
+    some(start.after(line, format))
   } else {
     none
   }

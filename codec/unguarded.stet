@@ -1,13 +1,9 @@
 // Decodes a cable that has no guards. It has to start at a frame's first byte, and keep its place.
 
-import ./cable { are_due, line_on, payload_before, payload_needed, start_of, window_of }
+import ./cable { are_due, line_on, payload_before, payload_needed, shows, start_of, window_of }
 import ./controller { Controller }
-import ./decoder { decode_groups }
 import ./format { Format }
-import ./history { History }
-import ./line { Group, Line, keeps_limits }
-import ./packing { group_reach }
-import ./reading { LineStart }
+import ./line_reader { LineReader }
 import ./received { Received, hand_over }
 
 // All that a decoder has been given, and how many lines it has handed over.
@@ -15,34 +11,19 @@ spec data Progress { bytes: [u8] = [], lines: Int = 0 }
 
 pub type UnguardedDecoder {
   pub readonly format: Format,
-  controller: Controller,
-  history: History,
-  groups: List<Group>,
-  window: List<u8>,  // starts with the slot that was sent as the next line went in
-  filled: Size = 0,  // how much of the window has arrived
-  is_frame_damaged: Bool = false,
+  reader: LineReader,
   so_far: ProofOnly<Progress> = proof_only(Progress {}),
-} where filled < format.payload_window()
-  claim not @format.is_guarded()
-  claim @controller.format == @format and @history.format == @format
-  claim @groups.size == @format.group_count()
-    and @window.size == @format.payload_window() + group_reach
-  claim @is_frame_damaged or @controller.fractions_so_far == 0
+}
+  claim not @format.is_guarded() and @reader.format == @format
 
   // Each line has been handed over as soon as it was due, and no sooner.
   claim are_due(@format, @so_far.lines, @so_far.bytes.size)
 
   // The rest of its state is just what the next line needs.
-  claim @history.row == @so_far.lines % @format.height
-  claim @so_far.bytes.size == payload_before(@format, @so_far.lines) + @filled
-  claim @window[..@filled] == @so_far.bytes[@so_far.bytes.size - @filled..]
-  claim @history.row == 0
-    or start_of(@so_far.bytes, @format, @so_far.lines)
-      == if @is_frame_damaged {
-        none
-      } else {
-        some(LineStart { controller: @controller, above: @history.lines_above() })
-      }
+  claim @reader.row() == @so_far.lines % @format.height
+  claim @so_far.bytes.size == payload_before(@format, @so_far.lines) + @reader.payloads().size
+  claim @reader.payloads() == @so_far.bytes[payload_before(@format, @so_far.lines)..]
+  claim @reader.row() == 0 or @reader.start() == start_of(@so_far.bytes, @format, @so_far.lines)
 
 pub spec fn UnguardedDecoder.bytes_given(self) -> [u8] { @so_far.bytes }
 pub spec fn UnguardedDecoder.lines_out(self) -> Int { @so_far.lines }
@@ -53,13 +34,7 @@ pub fn UnguardedDecoder.new(format: Format) -> UnguardedDecoder {
   claim result.format == format and result.bytes_given() == [] and result.lines_out() == 0
   claim result.bytes_to_next_line() == format.payload_window()
 
-  UnguardedDecoder {
-    format,
-    controller: Controller.new(format),
-    history: History.new(format),
-    groups: List.filled(format.group_count(), Group {}),
-    window: List.filled(format.payload_window() + group_reach, 0),
-  }
+  UnguardedDecoder { format, reader: LineReader.new(format) }
 }
 
 // Takes the cable's next bytes, in pieces of any size, and calls `receive` for each line that they
@@ -87,20 +62,20 @@ pub fn UnguardedDecoder.decode(edit self, bytes: [u8], receive: fn(Received)) {
     wanted = @bytes_to_next_line()
     if rest.size < wanted { return @store(rest) }
 
-    row = @history.row
-    @decode_line(rest[..wanted])
+    row = @reader.row()
+    is_decoded = @decode_line(rest[..wanted])
     rest = rest[wanted..]
     proof cable.due_line_is_final(@so_far.bytes, all, @format, @so_far.lines - 1)
-    if @is_frame_damaged {
-      hand_over(:lost(row), receive)
+    if is_decoded {
+      hand_over(:decoded(@reader.last_line()), receive)
     } else {
-      hand_over(:decoded(Line { row, pixels: @history.last_line(), groups: @groups }), receive)
+      hand_over(:lost(row), receive)
     }
   }
 }
 
 // How many more bytes have to arrive before the next line comes out.
-pub fn UnguardedDecoder.bytes_to_next_line(self) -> Int { @format.payload_window() - @filled }
+pub fn UnguardedDecoder.bytes_to_next_line(self) -> Int { @reader.bytes_wanted() }
 
 fn UnguardedDecoder.store(edit self, bytes: [u8]) {
   proved require bytes.size < @bytes_to_next_line()
@@ -114,12 +89,11 @@ fn UnguardedDecoder.store(edit self, bytes: [u8]) {
   }
 
   @so_far = proof_only(Progress { bytes: @so_far.bytes + bytes, lines: @so_far.lines })
-  @window[@filled..@filled + bytes.size].copy_from(bytes)
-  @filled += bytes.size
+  @reader.store(bytes)
 }
 
-// Completes the window, decodes the line that starts in its first slot, and moves it on.
-fn UnguardedDecoder.decode_line(edit self, last_bytes: [u8]) {
+// Takes the last bytes that the next line needs, and decodes it. Returns false if it's lost.
+fn UnguardedDecoder.decode_line(edit self, last_bytes: [u8]) -> Bool {
   proved require last_bytes.size == @bytes_to_next_line()
 
   spec all = old @so_far.bytes + last_bytes
@@ -128,20 +102,17 @@ fn UnguardedDecoder.decode_line(edit self, last_bytes: [u8]) {
   claim never panics
   claim terminates
   claim never allocates
-  claim @format == old @format and @history.row == (old @history.row + 1) % @format.height
+  claim @format == old @format and @reader.row() == ((old @reader).row() + 1) % @format.height
 
   // The next line comes one slot later, or if it starts a frame, `delay` slots later than that.
   claim @bytes_to_next_line()
-    == @format.payload_bytes * if @history.row > 0 { 1 } else { 1 + @format.delay() }
-
-  // Whatever arrived, no group is declared to be worse than the format allows.
-  claim @is_frame_damaged or keeps_limits(@groups, @format)
+    == @format.payload_bytes * if @reader.row() > 0 { 1 } else { 1 + @format.delay() }
 
   // It's left with the line that the cable has.
   claim @so_far == Progress { bytes: all, lines: line_number + 1 }
-  claim @is_frame_damaged == (line_on(all, @format, line_number) is none)
+  claim result == (line_on(all, @format, line_number) is not none)
   claim if line_on(all, @format, line_number) is some(line) {
-    @history.last_line().is_prefix_of(line.pixels) and @groups == line.groups
+    shows(@reader.last_line(), line, @format, line_number)
   }
 
   proof cable.next_slot(@format, line_number)
@@ -149,28 +120,11 @@ fn UnguardedDecoder.decode_line(edit self, last_bytes: [u8]) {
     cable.due_line_is_final(@so_far.bytes, all, @format, line_number - 1)
   }
 
-  @window[@filled..@format.payload_window()].copy_from(last_bytes)
-  row = @history.row
-  if row == 0 {
-    (@controller, @is_frame_damaged) = (Controller.new(@format), false)
-  }
+  @reader.store(last_bytes)
+  prove @reader.payloads() == window_of(all, @format, line_number)
 
-  spec start = LineStart { controller: @controller, above: @history.lines_above() }
-  prove start_of(all, @format, line_number) == if @is_frame_damaged { none } else { some(start) }
-  if not @is_frame_damaged {
-    proof cable.window_is_enough(window_of(all, @format, line_number), @window, start)
-    @is_frame_damaged = not decode_groups(edit @controller, edit @history, edit @groups, @window)
-  }
-
-  @history.finish_line()
-
-  // The last line's window ends where its frame does.
-  @filled = if row == @format.height - 1 {
-    0
-  } else {
-    @format.payload_window() - @format.payload_bytes
-  }
-
-  @window.copy_items(@format.payload_bytes, 0, @filled)
+  // A frame is one band, which starts with an empty buffer.
+  if @reader.row() == 0 { @reader.start_band(Controller.new(@format)) }
   @so_far = proof_only(Progress { bytes: all, lines: line_number + 1 })
+  @reader.decode_line()
 }

@@ -103,7 +103,7 @@ pub proof fn carries_one_more(
   spec next = if (line_number + 1) % format.height == 0 {
     frame_start(format)
   } else {
-    LineStart { controller: line.controller, above: start.above.next(line.pixels, format) }
+    start.after(line, format)
   }
 
   require carries(cable, format, lines, start), read_line(output, start) == line
