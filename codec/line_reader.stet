@@ -61,6 +61,15 @@ pub fn LineReader.store(edit self, payload: [u8]) {
   @filled += payload.size
 }
 
+// Drops the payloads that it has. The next that it's given is that of this row's slot.
+pub fn LineReader.skip_to(edit self, row: Int) {
+  require 0 <= row < @format.height
+  claim @format == old @format and @row() == row and @payloads() == [] and @start() is none
+
+  @history.start_band(row)
+  (@filled, @is_band_readable) = (0, false)
+}
+
 // Makes the next line a band's first. With no controller, the whole band is lost.
 pub fn LineReader.start_band(edit self, first: Controller?) {
   proved require first is not some(controller)
@@ -121,7 +130,7 @@ pub fn LineReader.last_line(self) -> Line {
 }
 
 // Fills in the current line. Returns false at a group that's too large or has impossible codes.
-pub simd fn decode_groups(
+simd fn decode_groups(
   edit controller: Controller,
   edit history: History,
   edit groups: [Group],
