@@ -37,6 +37,20 @@ pub spec fn BandReader.run(self) -> Run? {
   }
 }
 
+// Whether it has given just what a run means with one more slot, and holds what's left of that run.
+pub spec fn BandReader.has_added(self, slot: [u8], before: Run?, gave_line: Bool) -> Bool {
+  require @format.is_guarded(), slot.size == @format.slot_bytes
+
+  run = run_with(before, slot, @format) else return @run() is none and not gave_line
+  line = run.line(@format) else return @run() == run.rest(@format) and not gave_line
+  @run() == run.rest(@format)
+    and gave_line
+    and @last_line().frame == frame_of(@format, number_of(slot))
+    and @last_line().row == run.row
+    and @last_line().pixels.is_prefix_of(line.pixels)
+    and @last_line().groups == line.groups
+}
+
 pub fn BandReader.new(format: Format) -> BandReader {
   claim result.format == format and result.run() is none
 
@@ -48,22 +62,9 @@ pub fn BandReader.end_run(edit self) { @next_number = none }
 // Takes a sealed slot, and returns whether that gave the line from `delay` slots before it.
 pub fn BandReader.add(edit self, slot: [u8]) -> Bool {
   require @format.is_guarded(), slot.size == @format.slot_bytes
-
-  spec longer = run_with((old self).run(), slot, old @format)
-
-  // It gives just what the run means.
-  claim @format == old @format
-    and @run() == if longer is some(run) { run.rest(@format) } else { none }
-  claim result == (longer is some(run) and run.line(@format) is not none)
-  claim if longer is some(run) and run.line(@format) is some(line) {
-    @last_line().row == run.row
-      and @last_line().pixels.is_prefix_of(line.pixels)
-      and @last_line().groups == line.groups
-  }
-
+  claim @format == old @format and @has_added(slot, (old self).run(), gave_line: result)
   claim if result {
     @last_line().row == number_of(slot) % frame_slots(@format) - @format.delay()
-      and @last_line().frame == frame_of(@format, number_of(slot))
       and keeps_limits(@last_line().groups, @format)
   }
 

@@ -1,9 +1,11 @@
 // Decodes a guarded cable, whatever has happened to it.
 
+part proofs/guarded
+
 import ./band_reader { BandReader }
-import ./finder { Finder }
+import ./finder { Finder, Outcome, ends_with }
 import ./format { Format }
-import ./guard { frame_slots, number_count, number_of, seed_of }
+import ./guard { frame_slots, is_sealed, number_count, number_of, seed_of }
 import ./received { Received, hand_over }
 import ./run { has_only_sent_slots }
 import ./schedule { Schedule }
@@ -183,9 +185,6 @@ fn GuardedDecoder.advance(edit self, bytes: [u8]) -> Step {
     }
   }
 
-  spec given = @bytes_given()
-  spec run_before = @reader.run()
-  spec index = given.size / format.slot_bytes
   (count, outcome) = @finder.scan(bytes)
   var step = Step { bytes: count }
   match outcome {
@@ -197,76 +196,17 @@ fn GuardedDecoder.advance(edit self, bytes: [u8]) -> Step {
     :found => {
       step.ends_decoded = @reader.add(@finder.slot())
       step.lines = @schedule.find(number_of(@finder.slot()))
-      prove not step.ends_decoded or @reader.last_line().row >= 0
     }
   }
 
   @so_far = proof_only(Progress { lines: @so_far.lines + step.lines })
-
-  prove step.lines == 0
-    or (line_number % format.height + step.lines - 1) % format.height
-      == (line_number + step.lines - 1) % format.height
-  spec longer = @finder.given.bytes
-  spec slot = @finder.slot()
-
-  // With damage, a slot that's found is one that was sent, so the run still has only those.
-  prove every sent: Sent {
-    if sent.is_valid(format) and sent.is_all_that_passes(longer, format) {
-      has_only_sent_slots(@reader.run(), sent, format)
-        and (not step.ends_decoded or sent.has_line(@reader.last_line(), format))
-    }
-  } by {
-    sent.passes_in_prefix(given, longer, format)
-
-    // That held of the run before this slot.
-    prove has_only_sent_slots(run_before, sent, format)
-    if outcome is :found {
-      sent.last_slot_passes(longer, format)
-      prove number_of(slot) < sent.slot_count(format) and slot == sent.slot(format, number_of(slot))
-      sent.slot_is_sealed(format, number_of(slot))
-      run.slot_is_read(sent, format, 0, number_of(slot), slot, run_before)
-
-      // So a line that it gives is the one that the slot's number stands for.
-      prove not step.ends_decoded
-        or sent.is_line(lines_before(format, number_of(slot)), @reader.last_line(), format)
-    }
-  }
-
-  // With none, the next slot is found where it's due, and all the parts move on by one.
-  prove every sent: Sent, switch: Int {
-    if sent.is_valid(format) and sent.arrives_intact_from(longer, format, switch) {
-      is_in_step(@finder, @reader, @schedule, @so_far.lines, sent, switch)
-        and step.lines <= 1
-        and (step.lines == 0
-          or band_index(format, line_number) < switch
-          or (step.ends_decoded and sent.is_line(line_number, @reader.last_line(), format)))
-    }
-  } by {
-    // The bytes before these were undamaged too, so it was in step then.
-    sent.intact_in_prefix(given, longer, format, switch)
-    prove is_in_step(old @finder, old @reader, old @schedule, line_number, sent, switch)
-    if outcome is :waiting {
-      prove longer.size / format.slot_bytes == index
-    } else {
-      prove longer.size / format.slot_bytes == index + 1
-      sent.last_slot_is_due(longer, format, switch, index)
-      prove slot == longer[longer.size - format.slot_bytes..]
-      prove outcome is :found
-      prove if run_before is some(run) {
-        run.matches_sent_up_to(sent, format, switch, index)
-          and run.row == max(index % frame_slots(format) - format.delay(), 0)
-      } else {
-        index % frame_slots(format) == 0
-      }
-
-      prove if run_before is some(run) { run.next_number == index % number_count(format) }
-      run.slot_is_read(sent, format, switch, index, slot, run_before)
-      guard.place_is_kept(format, index)
-      guard.numbers_count_on(format, index, 1)
-      guard.next_place(format, index)
-      one_more_slot(format, index)
-    }
-  }
+  proof step_keeps_claims(old self, Advanced {
+    finder: @finder,
+    reader: @reader,
+    schedule: @schedule,
+    outcome,
+    step,
+  })
 
   step
 }
