@@ -5,7 +5,7 @@ import ./bits { BitWriter, agree_before, is_zero_from }
 import ./cable { carries, frame_start, line_on, payload_before, payload_needed, shows, slot_index }
 import ./controller { Controller, GroupBits, Plan }
 import ./format { Format, fixed_bits, group_size, mark_bits, zone_bits }
-import ./guard { frame_of, number_count, seal_all, seed_of }
+import ./guard { number_count }
 import ./history { History }
 import ./line { Group, Line, Mode, declared_error, describe, has_true_zones, keeps_limits }
 import ./packing { group_reach, layout_of, put_fixed, put_predicted }
@@ -14,6 +14,7 @@ import ./rounding {
   Lanes, add_misses, all_up_to, fixed_error, from_top_bits, is_possible, is_within, round_misses,
   top_bits,
 }
+import ./sealer { Sealer }
 import ./sent { Sent }
 import ./zone { Zone, has_mark, needs_marks, zone_of }
 
@@ -33,41 +34,43 @@ pub type Encoder {
   controller: Controller,
   history: History,
   groups: List<Group>,
-  output: List<u8>,  // the last line's slot, then what's waiting in the buffer, and then zeros
   last_row: Int? = none,
+  sealer: Sealer?,  // if the format is guarded
 
-  // These are only used in a guarded format.
-  seed: u64,
-  slot_number: u32 = 0,   // of the next slot
-  sealed_slot: List<u8>,  // the last line's payload, with its guard
-  last_frame: Int? = none,
+  // It starts with the slots that were returned last. In the middle of a frame that's one slot, and
+  // then come the bits that are waiting in the buffer, and then zeros.
+  output: List<u8>,
 
   so_far: ProofOnly<Sent> = proof_only(Sent {}),
 }
   claim @controller.format == @format and @history.format == @format
   claim @groups.size == @format.group_count()
     and @output.size == @format.window_bytes() + group_reach
-  claim @sealed_slot.size == if @format.is_guarded() { @format.slot_bytes } else { 0 }
-  claim @format.is_guarded() or @last_frame is none
+  claim @format.is_guarded() == (@sealer is not none)
   claim @controller.fractions_so_far == 0
-  claim @history.row == 0 or is_zero_from(@output, 8 * @format.payload_bytes + @controller.level)
+  claim @history.row == 0
+    or is_zero_from(@output[guard_room(@format)..], 8 * @format.payload_bytes + @controller.level)
 
   // Its payloads read as the lines that it has coded.
   claim @history.row == @so_far.lines.size % @format.height
   claim payload_before(@format, @so_far.lines.size) <= @so_far.payloads.size
   claim carries(@so_far.payloads, @format, @so_far.lines, next_start(@controller, @history))
   claim @history.row == 0
-    or @output[@format.payload_bytes..]
+    or @output[@format.slot_bytes..]
       == @so_far.payloads[payload_before(@format, @so_far.lines.size)..]
 
   // In a guarded format, it has returned each of those with its guard.
   claim @history.row == 0
     or (@so_far.lines.size > 0 and @so_far.lines[@so_far.lines.size - 1].controller == @controller)
-  claim if @format.is_guarded() {
-    @so_far.has_guards(@format)
-      and @seed == seed_of(@format)
-      and @slot_number == @so_far.slot_count(@format) % number_count(@format)
+  claim if @sealer is some(sealer) {
+    sealer.format == @format
+      and @so_far.has_guards(@format)
+      and sealer.wire() == @so_far.wire
+      and sealer.next_number == @so_far.slot_count(@format) % number_count(@format)
   }
+
+// Lines are coded this far into the output, so that a slot can be sealed in place.
+fn guard_room(format: Format) -> Size { format.slot_bytes - format.payload_bytes }
 
 spec fn next_start(controller: Controller, history: History) -> LineStart {
   if history.row == 0 { return frame_start(history.format) }
@@ -117,8 +120,7 @@ pub fn Encoder.new(format: Format) -> Encoder {
     history: History.new(format),
     groups: List.filled(format.group_count(), Group {}),
     output: List.filled(format.window_bytes() + group_reach, 0),
-    seed: seed_of(format),
-    sealed_slot: List.filled(if format.is_guarded() { format.slot_bytes } else { 0 }, 0),
+    sealer: if format.is_guarded() { some(Sealer.new(format)) } else { none },
   }
 }
 
@@ -127,7 +129,7 @@ pub fn Encoder.new(format: Format) -> Encoder {
 // frame. Its claims are on `send_line`, in link.stet.
 pub fn Encoder.encode(edit self, pixels: [u16]) -> edit [u8] fails BadLine {
   size = @encode_line(pixels)
-  if @format.is_guarded() and @history.row > 0 { @sealed_slot[..size] } else { @output[..size] }
+  @output[..size]
 }
 
 // Returns how many bytes are to be sent.
@@ -173,8 +175,7 @@ fn Encoder.encode_line(edit self, pixels: [u16]) -> Size fails BadLine {
   }
 
   claim if succeeds {
-    returned = if @format.is_guarded() and @history.row > 0 { @sealed_slot } else { @output }
-    result <= returned.size and @bytes_sent() == (old self).bytes_sent() + returned[..result]
+    result <= @output.size and @bytes_sent() == (old self).bytes_sent() + @output[..result]
   }
 
   if pixels.size != @format.width { fail :wrong_width(pixels.size) }
@@ -182,16 +183,17 @@ fn Encoder.encode_line(edit self, pixels: [u16]) -> Size fails BadLine {
 
   row = @history.row
   if row == 0 { @controller = Controller.new(@format) }
-  drop_sent(edit @output, @format.payload_bytes, waiting_bits: @controller.level)
+  room = guard_room(@format)
+  drop_sent(edit @output[room..], @format.payload_bytes, waiting_bits: @controller.level)
   @history.load(pixels)
   spec start = LineStart { controller: @controller, above: @history.lines_above() }
   spec gone = payload_before(@format, line_number)
   prove every at in 0..@controller.level {
-    bit_at(@output, at) == bit_at(@so_far.payloads, 8 * gone + at)
+    bit_at(@output[room..], at) == bit_at(@so_far.payloads, 8 * gone + at)
   }
 
   state = @controller.state()
-  encode_groups(pixels, edit @controller, edit @history, edit @groups, edit @output)
+  encode_groups(pixels, edit @controller, edit @history, edit @groups, edit @output[room..])
   spec line = LineRead {
     controller: @controller,
     at: 8 * @format.payload_bytes + @controller.level,
@@ -200,36 +202,32 @@ fn Encoder.encode_line(edit self, pixels: [u16]) -> Size fails BadLine {
   }
 
   proof cable.next_slot(@format, line_number)
-  proof cable.carries_one_more(@so_far.payloads, @output, @format, @so_far.lines, start, line)
-  spec output = @output
+  proof cable.carries_one_more(
+    @so_far.payloads,
+    @output[room..],
+    @format,
+    @so_far.lines,
+    start,
+    line,
+  )
+  spec output = @output[room..]
   spec var wire = @so_far.wire
   @history.finish_line()
   @last_row = row
 
   slots = if row == @format.height - 1 { 1 + @format.delay() } else { 1 }
-  if @format.is_guarded() {
-    proof sent.index_of_line(@format, line_number)
-    proof guard.place_is_kept(@format, slot_index(@format, line_number))
-    proof guard.frame_fits(@format, @slot_number)
-    proof sent.slot_has_frame(@format, slot_index(@format, line_number), line_number)
-    @last_frame = frame_of(@format, @slot_number)
-
-    // Until a frame's last line, bits are waiting in the output, where the guard would go.
-    if @history.row > 0 {
-      @sealed_slot.copy_from(@output[..@format.slot_bytes])
-      seal_all(edit @sealed_slot, @format, @seed, @slot_number, state, slots)
-    } else {
-      seal_all(edit @output, @format, @seed, @slot_number, state, slots)
-    }
-
-    spec sealed = if @history.row > 0 { @sealed_slot } else { @output }
-    proof guard.pieces_of_start(sealed, @format.slot_bytes, slots)
-    prove guard.piece(output[..@format.slot_bytes], @format.payload_bytes, 0)
-      == guard.piece(output, @format.payload_bytes, 0)
-    proof sent.guards_one_more(@so_far, @format, line, output, sealed[..slots * @format.slot_bytes])
-    spec wire = wire + sealed[..slots * @format.slot_bytes]
-    proof guard.numbers_count_on(@format, slot_index(@format, line_number), slots)
-    @slot_number = u32((@slot_number + slots) % number_count(@format))
+  proof sent.index_of_line(@format, line_number)
+  if edit @sealer is some(sealer) {
+    proof sent.numbers_of_line(@format, line_number)
+    sealer.seal(edit @output, state, slots)
+    proof sent.guards_one_more(
+      @so_far,
+      @format,
+      line,
+      output,
+      @output[..slots * @format.slot_bytes],
+    )
+    spec wire = sealer.wire()
   }
 
   @so_far = proof_only(
@@ -240,7 +238,12 @@ fn Encoder.encode_line(edit self, pixels: [u16]) -> Size fails BadLine {
 
 // What the decoder will give for the line that was coded last. It's none before the first.
 pub fn Encoder.last_line(self) -> Line? {
-  Line { row: try @last_row, pixels: @history.last_line(), groups: @groups, frame: @last_frame }
+  Line {
+    row: try @last_row,
+    pixels: @history.last_line(),
+    groups: @groups,
+    frame: @sealer?.last_frame,
+  }
 }
 
 // Moves the bits that are still waiting to the front, over the payload that has gone.

@@ -97,7 +97,7 @@ test "slots are numbered through the frames, and from 0 again after the last who
   // A frame has 5 slots, and 2^32 is one more than a multiple of that.
   format = Format.new(16, 3, 8, 36, 40, band_lines: 2)
   var encoder = Encoder.new(format), cable = List<u8>()
-  encoder.slot_number = 4_294_967_290
+  encoder.sealer = sealer.sealer_at(format, 4_294_967_290)
   for line in 0..6 {
     cable.extend(encoder.encode([128; 16]))
     expect encoder.last_line()?.frame == if line < 3 { 858_993_458 } else { 0 }

@@ -71,8 +71,31 @@ pub spec fn wraps(slot: [u8], payload: [u8], format: Format, slot_number: Int) -
     and number_of(slot) == slot_number
 }
 
-// Moves the payloads at the start of `slots` apart, and puts a guard after each. Only the first is
-// sent with a line, so only that has a state.
+// Whether the slots are the first so many of these payloads, numbered in turn, and the first has
+// this state.
+pub spec fn wraps_all(
+  slots: [u8],
+  payloads: [u8],
+  format: Format,
+  first_number: Int,
+  state: u32,
+  count: Int,
+) -> Bool {
+  (size, payload) = (format.slot_bytes, format.payload_bytes)
+  format.is_guarded()
+    and 1 <= count
+    and slots.size == count * size
+    and state_of(slots[..size]) == state
+    and every i in 0..count {
+      wraps(piece(slots, size, i), piece(payloads, payload, i), format, first_number + i)
+    }
+}
+
+// Turns payloads into whole slots, each with its guard. Only the first is sent with a line, so only
+// that has a state.
+//
+// The payloads start `guard_bytes` into `slots`. The first moves back to make room for its guard,
+// so sealing one slot leaves alone all that follows its payload.
 pub fn seal_all(
   edit slots: [u8],
   format: Format,
@@ -81,32 +104,36 @@ pub fn seal_all(
   state: u32,
   count: Size,
 ) {
-  require format.is_guarded(), count * format.slot_bytes <= slots.size
+  require format.is_guarded(), 1 <= count, count * format.slot_bytes <= slots.size
   require first_number + count <= 1 << 32
   proved require seed == seed_of(format)
 
   spec size = format.slot_bytes
   spec payload = format.payload_bytes
+  spec payloads = (old slots)[guard_bytes..]
 
   claim every i in 0..count {
-    wraps(piece(slots, size, i), piece(old slots, payload, i), format, first_number + i)
+    wraps(piece(slots, size, i), piece(payloads, payload, i), format, first_number + i)
   }
 
-  claim count == 0 or state_of(slots[..size]) == state
+  claim state_of(slots[..size]) == state
+  claim slots[count * size..] == (old slots)[count * size..]
 
   for index in reverse 0..count {
-    invariant slots[..index * payload] == (old slots)[..index * payload]
+    invariant slots[guard_bytes..guard_bytes + index * payload] == payloads[..index * payload]
+    invariant slots[count * size..] == (old slots)[count * size..]
     invariant every i in index..count {
-      wraps(piece(slots, size, i), piece(old slots, payload, i), format, first_number + i)
+      wraps(piece(slots, size, i), piece(payloads, payload, i), format, first_number + i)
     }
 
     spec before = slots
     start = index * format.slot_bytes
-    slots.copy_items(index * format.payload_bytes, start, format.payload_bytes)
+    slots.copy_items(guard_bytes + index * format.payload_bytes, start, format.payload_bytes)
     slot_number = u32(first_number + index)
     own_state = if index == 0 { state } else { 0 }
     seal(edit slots[start..start + format.slot_bytes], seed, slot_number, own_state)
-    prove piece(old slots, payload, index) == before[index * payload..(index + 1) * payload]
+    prove piece(payloads, payload, index)
+      == before[guard_bytes..][index * payload..(index + 1) * payload]
     prove every i in index + 1..count { piece(slots, size, i) == piece(before, size, i) }
   }
 }

@@ -7,6 +7,7 @@ import ./cable { are_due, frame_number, line_on, payload_before, shows, slot_ind
 import ./format { Format }
 import ./guard {
   frame_of, frame_slots, is_sealed, number_count, number_of, piece, seed_of, state_of, wraps,
+  wraps_all,
 }
 import ./line { Line }
 import ./reading { LineRead }

@@ -26,6 +26,26 @@ pub proof fn slot_has_frame(format: Format, index: Int, line_number: Int) {
   guard.frames_go_round(index, frame_slots(format), (1 << 32) / frame_slots(format))
 }
 
+// The numbers of the slots that are sent for a line follow one another, and give its frame's
+// number.
+pub proof fn numbers_of_line(format: Format, line_number: Int) {
+  spec first = slot_index(format, line_number) % number_count(format)
+  spec count = slot_index(format, line_number + 1) - slot_index(format, line_number)
+
+  require format.is_guarded(), 0 <= line_number
+
+  claim first + count <= number_count(format)
+  claim (first + count) % number_count(format)
+    == slot_index(format, line_number + 1) % number_count(format)
+  claim frame_number(format, line_number) == frame_of(format, u32(first))
+
+  index_of_line(format, line_number)
+  guard.place_is_kept(format, slot_index(format, line_number))
+  guard.frame_fits(format, first)
+  slot_has_frame(format, slot_index(format, line_number), line_number)
+  guard.numbers_count_on(format, slot_index(format, line_number), count)
+}
+
 // The encoder's step. `slots` are the payloads that start `output`, each with its guard.
 pub proof fn guards_one_more(
   sent: Sent,
@@ -38,21 +58,12 @@ pub proof fn guards_one_more(
   spec count = slot_index(format, sent.lines.size + 1) - first
   spec size = format.slot_bytes
   spec payload = format.payload_bytes
+  spec state = state_after(sent.lines, format)
 
   require format.is_guarded(), sent.has_guards(format), first * payload <= sent.payloads.size
-  require slots.size == count * size, count * payload <= output.size
-  require every i in 0..count {
-    wraps(
-      piece(slots, size, i),
-      piece(output, payload, i),
-      format,
-      first % number_count(format) + i,
-    )
-  }
-
+  require count * payload <= output.size
   require first % number_count(format) + count <= number_count(format)
-  require piece(slots, size, 0).size == size
-    and state_of(piece(slots, size, 0)) == state_after(sent.lines, format)
+  require wraps_all(slots, output, format, first % number_count(format), state, count)
 
   spec next = Sent {
     lines: sent.lines + [line],
