@@ -1,22 +1,15 @@
 // The camera's end of the cable.
 
-import cursor/low_bits { bit_at }
-import ./bits { BitWriter, agree_before, is_zero_from }
-import ./cable { carries, frame_start, line_on, payload_before, payload_needed, shows, slot_index }
-import ./controller { Controller, GroupBits, Plan }
-import ./format { Format, fixed_bits, group_size, mark_bits, zone_bits }
+import ./cable { line_on, payload_before, payload_needed, shows, slot_index }
+import ./format { Format }
 import ./guard { number_count }
-import ./history { History }
-import ./line { Group, Line, Mode, declared_error, describe, has_true_zones, keeps_limits }
-import ./packing { group_reach, layout_of, put_fixed, put_predicted }
-import ./reading { GroupRead, LineRead, LineStart, read_group, read_groups, read_line, says_tissue }
-import ./rounding {
-  Lanes, add_misses, all_up_to, fixed_error, from_top_bits, is_possible, is_within, round_misses,
-  top_bits,
-}
+import ./line { Line, has_true_zones, keeps_limits }
+import ./line_writer { LineWriter }
+import ./packing { group_reach }
+import ./reading { LineRead }
+import ./rounding { all_up_to, is_within }
 import ./sealer { Sealer }
 import ./sent { Sent }
-import ./zone { Zone, has_mark, needs_marks, zone_of }
 
 pub type BadLine = wrong_width(pixels: Int) | too_bright(x: Int)
 
@@ -31,69 +24,45 @@ BadLine is Shown {
 
 pub type Encoder {
   pub readonly format: Format,
-  controller: Controller,
-  history: History,
-  groups: List<Group>,
-  last_row: Int? = none,
-  sealer: Sealer?,  // if the format is guarded
-
-  // It starts with the slots that were returned last. In the middle of a frame that's one slot, and
-  // then come the bits that are waiting in the buffer, and then zeros.
-  output: List<u8>,
-
-  so_far: ProofOnly<Sent> = proof_only(Sent {}),
+  writer: LineWriter,
+  sealer: Sealer?,   // if the format is guarded
+  output: List<u8>,  // the slots that were returned last, and then what's waiting in the buffer
 }
-  claim @controller.format == @format and @history.format == @format
-  claim @groups.size == @format.group_count()
-    and @output.size == @format.window_bytes() + group_reach
-  claim @format.is_guarded() == (@sealer is not none)
-  claim @controller.fractions_so_far == 0
-  claim @history.row == 0
-    or is_zero_from(@output[guard_room(@format)..], 8 * @format.payload_bytes + @controller.level)
+  claim @writer.format == @format and @format.is_guarded() == (@sealer is not none)
+  claim @output.size == @format.window_bytes() + group_reach
+  claim @writer.can_resume(@output[guard_room(@format)..])
 
-  // Its payloads read as the lines that it has coded.
-  claim @history.row == @so_far.lines.size % @format.height
-  claim payload_before(@format, @so_far.lines.size) <= @so_far.payloads.size
-  claim carries(@so_far.payloads, @format, @so_far.lines, next_start(@controller, @history))
-  claim @history.row == 0
-    or @output[@format.slot_bytes..]
-      == @so_far.payloads[payload_before(@format, @so_far.lines.size)..]
-
-  // In a guarded format, it has returned each of those with its guard.
-  claim @history.row == 0
-    or (@so_far.lines.size > 0 and @so_far.lines[@so_far.lines.size - 1].controller == @controller)
+  // In a guarded format, it has returned each of the writer's payloads with its guard.
   claim if @sealer is some(sealer) {
     sealer.format == @format
-      and @so_far.has_guards(@format)
-      and sealer.wire() == @so_far.wire
-      and sealer.next_number == @so_far.slot_count(@format) % number_count(@format)
+      and sent_by(@writer, @sealer).has_guards(@format)
+      and sealer.next_number == slot_index(@format, @writer.lines().size) % number_count(@format)
   }
 
 // Lines are coded this far into the output, so that a slot can be sealed in place.
 fn guard_room(format: Format) -> Size { format.slot_bytes - format.payload_bytes }
 
-spec fn next_start(controller: Controller, history: History) -> LineStart {
-  if history.row == 0 { return frame_start(history.format) }
-  LineStart { controller, above: history.lines_above() }
+spec fn sent_by(writer: LineWriter, sealer: Sealer?) -> Sent {
+  Sent { lines: writer.lines(), payloads: writer.payloads(), wire: sealer?.wire() else [] }
 }
 
 // Each line that it has coded, as `last_line` gave it.
-internal spec fn Encoder.lines_coded(self) -> [LineRead] { @so_far.lines }
+internal spec fn Encoder.lines_coded(self) -> [LineRead] { @writer.lines() }
 
 // All the bytes that it has returned.
 internal spec fn Encoder.bytes_sent(self) -> [u8] {
   claim result.size == slot_index(@format, @lines_coded().size) * @format.slot_bytes
 
-  if @format.is_guarded() { return @so_far.wire }
-  @so_far.payloads[..payload_before(@format, @so_far.lines.size)]
+  if @sealer is some(sealer) { return sealer.wire() }
+  @writer.payloads()[..payload_before(@format, @lines_coded().size)]
 }
 
-// All that it has sent down a guarded cable.
+// All that it has sent.
 internal spec fn Encoder.sent(self) -> Sent {
   claim result.lines == @lines_coded()
   claim if @format.is_guarded() { result.is_valid(@format) and result.wire == @bytes_sent() }
 
-  @so_far
+  sent_by(@writer, @sealer)
 }
 
 // Each line that's due in the bytes that have arrived reads as it was coded.
@@ -105,8 +74,7 @@ internal proof fn Encoder.line_reads_back(self, arrived: [u8], line_number: Int)
   claim line_number < @lines_coded().size
     and line_on(arrived, @format, line_number) == @lines_coded()[line_number]
 
-  next = next_start(@controller, @history)
-  cable.due_line_is_carried(@so_far.payloads, @format, @so_far.lines, next, arrived, line_number)
+  @writer.line_reads_back(arrived, line_number)
 }
 
 pub fn Encoder.new(format: Format) -> Encoder {
@@ -116,11 +84,9 @@ pub fn Encoder.new(format: Format) -> Encoder {
   proof cable.first_slot(format)
   Encoder {
     format,
-    controller: Controller.new(format),
-    history: History.new(format),
-    groups: List.filled(format.group_count(), Group {}),
-    output: List.filled(format.window_bytes() + group_reach, 0),
+    writer: LineWriter.new(format),
     sealer: if format.is_guarded() { some(Sealer.new(format)) } else { none },
+    output: List.filled(format.window_bytes() + group_reach, 0),
   }
 }
 
@@ -145,7 +111,7 @@ fn Encoder.encode_line(edit self, pixels: [u16]) -> Size fails BadLine {
   // Each group has room in the buffer and the right zone, and its pixels are within its error.
   claim if succeeds {
     @last_line() is some(line)
-      and line.row == old @history.row
+      and line.row == (old @writer).row()
       and keeps_limits(line.groups, @format)
       and has_true_zones(line.groups, pixels, @format)
       and every x, pixel in pixels {
@@ -159,10 +125,10 @@ fn Encoder.encode_line(edit self, pixels: [u16]) -> Size fails BadLine {
   claim if succeeds {
     result
       == @format.slot_bytes
-        * if old @history.row + 1 < @format.height { 1 } else { 1 + @format.delay() }
+        * if (old @writer).row() + 1 < @format.height { 1 } else { 1 + @format.delay() }
   }
 
-  claim if succeeds { @history.row == (old @history.row + 1) % @format.height }
+  claim if succeeds { @writer.row() == ((old @writer).row() + 1) % @format.height }
 
   // It keeps a record of that line, and of the bytes to send.
   spec line_number = (old self).lines_coded().size
@@ -178,263 +144,35 @@ fn Encoder.encode_line(edit self, pixels: [u16]) -> Size fails BadLine {
     result <= @output.size and @bytes_sent() == (old self).bytes_sent() + @output[..result]
   }
 
-  if pixels.size != @format.width { fail :wrong_width(pixels.size) }
-  if first_above(pixels, @format.white()) is some(x) { fail :too_bright(x) }
+  check_line(pixels, @format)
 
-  row = @history.row
-  if row == 0 { @controller = Controller.new(@format) }
-  room = guard_room(@format)
-  drop_sent(edit @output[room..], @format.payload_bytes, waiting_bits: @controller.level)
-  @history.load(pixels)
-  spec start = LineStart { controller: @controller, above: @history.lines_above() }
-  spec gone = payload_before(@format, line_number)
-  prove every at in 0..@controller.level {
-    bit_at(@output[room..], at) == bit_at(@so_far.payloads, 8 * gone + at)
-  }
-
-  state = @controller.state()
-  encode_groups(pixels, edit @controller, edit @history, edit @groups, edit @output[room..])
-  spec line = LineRead {
-    controller: @controller,
-    at: 8 * @format.payload_bytes + @controller.level,
-    pixels: @history.left_of(@format.group_count()),
-    groups: @groups,
-  }
-
-  proof cable.next_slot(@format, line_number)
-  proof cable.carries_one_more(
-    @so_far.payloads,
-    @output[room..],
-    @format,
-    @so_far.lines,
-    start,
-    line,
-  )
-  spec output = @output[room..]
-  spec var wire = @so_far.wire
-  @history.finish_line()
-  @last_row = row
-
-  slots = if row == @format.height - 1 { 1 + @format.delay() } else { 1 }
+  state = @writer.state()
+  slots = if @writer.row() == @format.height - 1 { 1 + @format.delay() } else { 1 }
+  @writer.write_line(pixels, edit @output[guard_room(@format)..])
   proof sent.index_of_line(@format, line_number)
+  proof cable.next_slot(@format, line_number)
+
   if edit @sealer is some(sealer) {
+    spec payloads = @output[guard_room(@format)..]
     proof sent.numbers_of_line(@format, line_number)
     sealer.seal(edit @output, state, slots)
-    proof sent.guards_one_more(
-      @so_far,
-      @format,
-      line,
-      output,
-      @output[..slots * @format.slot_bytes],
-    )
-    spec wire = sealer.wire()
+    spec sealed = @output[..slots * @format.slot_bytes]
+    spec line = @writer.lines()[line_number]
+    proof sent.guards_one_more((old self).sent(), @format, line, payloads, sealed)
   }
 
-  @so_far = proof_only(
-    Sent { lines: @so_far.lines + [line], payloads: @so_far.payloads[..gone] + output, wire }
-  )
   slots * @format.slot_bytes
 }
 
 // What the decoder will give for the line that was coded last. It's none before the first.
 pub fn Encoder.last_line(self) -> Line? {
-  Line {
-    row: try @last_row,
-    pixels: @history.last_line(),
-    groups: @groups,
-    frame: @sealer?.last_frame,
-  }
+  Line { ..try @writer.last_line(), frame: @sealer?.last_frame }
 }
 
-// Moves the bits that are still waiting to the front, over the payload that has gone.
-fn drop_sent(edit output: [u8], payload_bytes: Size, waiting_bits: Size) {
-  require payload_bytes + waiting_bits.ceil_div(8) <= output.size
-  claim every at in 0..waiting_bits {
-    bit_at(output, at) == bit_at(old output, 8 * payload_bytes + at)
-  }
-
-  claim if waiting_bits == 0 or is_zero_from(old output, 8 * payload_bytes + waiting_bits) {
-    is_zero_from(output, waiting_bits)
-  }
-
-  waiting_bytes = waiting_bits.ceil_div(8)
-  output.copy_items(payload_bytes, 0, waiting_bytes)
-  output[waiting_bytes..].fill(0)
-  prove every at in 0..8 * waiting_bytes {
-    bit_at(output, at) == bit_at(old output, 8 * payload_bytes + at)
-  }
-}
-
-// Codes the current line, and replaces its pixels with those that the decoder will get.
-simd fn encode_groups(
-  camera: [u16],
-  edit controller: Controller,
-  edit history: History,
-  edit groups: [Group],
-  edit output: [u8],
-) {
-  require controller.format == history.format, groups.size == history.format.group_count()
-  proved require output.size >= history.format.payload_window() + group_reach
-  proved require camera.size == history.format.width
-  proved require every x, measured in camera { history.pixel(x) == measured }
-  proved require controller.fractions_so_far == 0, is_zero_from(output, controller.level)
-
-  spec start = LineStart { controller: old controller, above: (old history).lines_above() }
-
-  // The bits that it adds to the buffer read as the pixels and settings that it's left with.
-  claim read_line(output, start) == LineRead {
-    controller,
-    at: 8 * history.format.payload_bytes + controller.level,
-    pixels: history.left_of(history.format.group_count()),
-    groups,
-  }
-
-  claim agree_before(output, old output, old controller.level)
-  claim is_zero_from(output, 8 * history.format.payload_bytes + controller.level)
-  claim history.lines_above() == start.above
-  claim controller.fractions_so_far == 0
-  claim keeps_limits(groups, history.format) and has_true_zones(groups, camera, history.format)
-  claim every x in 0..history.format.width {
-    is_within((old history).pixel(x), history.pixel(x), groups[x / group_size].max_error)
-  }
-
-  claim controller.format == old controller.format
-  claim history.format == old history.format and history.row == old history.row
-
-  format = history.format
-  has_marks = needs_marks(format)
-  var writer = BitWriter.resume(output, controller.level)
-  for index in 0..groups.size {
-    // The controller's level counts the bits that were really written.
-    invariant controller.accounts_for(writer.at, index)
-    invariant every x in 0..format.width {
-      error = if x / group_size < index { groups[x / group_size].max_error } else { 0 }
-      is_within((old history).pixel(x), history.pixel(x), error)
-    }
-
-    invariant has_true_zones(groups[..index], camera, format)
-
-    // The writer only adds bits, and those so far read as the groups that it has coded.
-    invariant writer.is_at_end(output) and agree_before(output, old output, old controller.level)
-    invariant read_groups(output, start, index) == LineRead {
-      controller,
-      at: writer.at,
-      pixels: history.left_of(index),
-      groups: groups[..index],
-    }
-
-    spec before = LineRead {
-      controller,
-      at: writer.at,
-      pixels: history.left_of(index),
-      groups: groups[..index],
-    }
-
-    spec written = output
-
-    // The group can be written without leaving the output.
-    prove (writer.at + zone_bits) / 8 + group_reach <= output.size by {
-      controller.within_window(writer.at, index)
-    }
-
-    predictions = history.predict(index)
-    first = group_size * index
-    zone = zone_of(camera[first..min(first + group_size, camera.size)], format)
-    plan = controller.plan(zone is :tissue)
-    var pixels = history.get(index)
-
-    // Each call is inlined, so a group with no mark doesn't spend time on one.
-    is_marked = has_marks and zone is not :tissue
-    (mode, bits) = if is_marked {
-      put_group(edit writer, edit output, edit pixels, predictions, zone, true, plan, format)
-    } else {
-      put_group(edit writer, edit output, edit pixels, predictions, zone, false, plan, format)
-    }
-
-    proof reading.groups_are_kept(written, output, start, index)
-    proof reading.next_group_reads(output, start, index, before, predictions, plan)
-    history.set(index, pixels)
-    groups[index] = describe(controller, zone, plan, mode, bits)
-    spec group_end = writer
-    writer.put_zeros(controller.advance(bits))
-    proof group_end.passes_zeros(writer, output)
-  }
-}
-
-// Writes a group as its misses if the plan has room for them, and otherwise falls back. Replaces
-// its pixels with those that the decoder will get, and returns its mode and its size.
-inline fn put_group(
-  edit writer: BitWriter,
-  edit output: [u8],
-  edit pixels: Lanes,
-  predictions: Lanes,
-  zone: Zone,
-  is_marked: Bool,
-  plan: Plan,
-  format: Format,
-) -> (Mode, GroupBits) {
-  require plan.fixed_width <= format.depth, (writer.at + zone_bits) / 8 + group_reach <= output.size
-  proved require all_up_to(pixels, format.white()) and all_up_to(predictions, format.white())
-  proved require writer.is_at_end(output), is_marked == has_mark(zone is :tissue, format)
-  proved require zone is not :glare or pixels[0] >= format.glare_level
-  proved require zone is not :darkness or pixels[0] <= format.dark_level
-  proved require plan.tolerance <= format.worst_error()
-  proved require fixed_error(format.depth, plan.fixed_width) <= format.worst_error()
-
-  spec at = old writer.at
-
-  claim result.1 <= plan.max_bits() and writer.at == at + result.1
-  claim writer.is_at_end(output) and agree_before(output, old output, at)
-  claim says_tissue(output, at) == (zone is :tissue)
-  claim read_group(output, at, plan, predictions, format)
-    == GroupRead { zone, mode: result.0, bits: result.1, pixels }
-  claim all_up_to(pixels, format.white())
-  claim every i in 0..group_size {
-    is_within((old pixels)[i], pixels[i], declared_error(plan, result.0, format.depth))
-  }
-
-  writer.put(edit output, u64(zone is not :tissue), zone_bits)
-  codes = round_misses(pixels, predictions, plan.tolerance)
-  layout = layout_of(codes)
-  bits = zone_bits + layout.bits + if is_marked { mark_bits } else { 0 }
-  if bits <= plan.max_bits() {
-    put_predicted(edit writer, edit output, codes, layout)
-    if is_marked {
-      spec unmarked = output
-      writer.put(edit output, u64(zone is :glare), mark_bits)
-      proof packing.predicted_is_kept(unmarked, output, at + zone_bits, layout.bits)
-    }
-
-    pixels = add_misses(codes, predictions, plan.tolerance, format.white())
-    prove every i in 0..group_size {
-      is_possible(codes[i], plan.tolerance, format.white())
-        and is_within((old pixels)[i], pixels[i], plan.tolerance)
-    } by {
-      // This is why a predicted pixel is within its declared error.
-      rounding.code_comes_back(
-        codes[i],
-        (old pixels)[i],
-        predictions[i],
-        plan.tolerance,
-        format.white(),
-      )
-    }
-
-    return (:predicted, bits)
-  }
-
-  tops = top_bits(pixels, format.depth, plan.fixed_width)
-  put_fixed(edit writer, edit output, tops, plan.fixed_width, is_marked and zone is :darkness)
-  pixels = from_top_bits(tops, format.depth, plan.fixed_width)
-  prove every i in 0..group_size {
-    tops[i] < 1 << plan.fixed_width
-      and is_within((old pixels)[i], pixels[i], fixed_error(format.depth, plan.fixed_width))
-  } by {
-    // And this is why a fixed-width one is.
-    rounding.top_comes_back((old pixels)[i], format.depth, plan.fixed_width)
-  }
-
-  (:fixed_width, fixed_bits(plan.fixed_width))
+// Refuses a line that the camera couldn't have measured.
+fn check_line(pixels: [u16], format: Format) fails BadLine {
+  if pixels.size != format.width { fail :wrong_width(pixels.size) }
+  if first_above(pixels, format.white()) is some(x) { fail :too_bright(x) }
 }
 
 simd fn first_above(pixels: [u16], white: u16) -> Int? {

@@ -1,3 +1,4 @@
+import ./line { Group }
 import ../scenes { Scene }
 import ../tests/samples { Picture, Setup, cable_format, guarded }
 import ../tests/video { film }
