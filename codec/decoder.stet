@@ -43,7 +43,8 @@ pub fn Decoder.new(format: Format) -> Decoder {
 
 // Takes the cable's next bytes, in pieces of any size, and calls `receive` for each line that they
 // complete. Unless the format is guarded, the first byte of all has to be the first of a frame.
-pub fn Decoder.decode(edit self, bytes: [u8], receive: fn(Received)) {
+// It's inline so that small pieces cost little.
+pub inline fn Decoder.decode(edit self, bytes: [u8], receive: fn(Received)) {
   spec all = (old self).bytes_given() + bytes
   spec is_unguarded = not (old self).format.is_guarded()
 

@@ -20,7 +20,7 @@ pub type LineReader {
   window: List<u8>,  // the payloads, from that of the slot that was sent as the next line went in
   filled: Size = 0,  // how much of the window has arrived
   is_band_readable: Bool = false,
-} where filled <= format.payload_window()
+} where filled + group_reach <= window.size
   claim @controller.format == @format and @history.format == @format
   claim @groups.size == @format.group_count()
     and @window.size == @format.payload_window() + group_reach
@@ -49,11 +49,12 @@ pub fn LineReader.new(format: Format) -> LineReader {
 // The next line's row.
 pub fn LineReader.row(self) -> Int { @history.row }
 
-// How many more bytes of payload it needs before it can decode that line.
-pub fn LineReader.bytes_wanted(self) -> Int { @format.payload_window() - @filled }
+// How many more bytes of payload it needs before it can decode that line. This is asked for every
+// piece of the cable, and `payload_window` would take a division.
+pub fn LineReader.bytes_wanted(self) -> Int { @window.size - group_reach - @filled }
 
-pub fn LineReader.store(edit self, payload: [u8]) {
-  proved require payload.size <= @bytes_wanted()
+pub inline fn LineReader.store(edit self, payload: [u8]) {
+  require payload.size <= @bytes_wanted()
   claim @format == old @format and @row() == (old self).row() and @start() == (old self).start()
   claim @payloads() == (old self).payloads() + payload
 
@@ -118,7 +119,7 @@ pub fn LineReader.decode_line(edit self) -> Bool {
   @history.finish_line()
 
   // The last line's window ends where its frame does.
-  @filled = if @history.row == 0 { 0 } else { @format.payload_window() - @format.payload_bytes }
+  @filled = if @history.row == 0 { 0 } else { @filled - @format.payload_bytes }
   @window.copy_items(@format.payload_bytes, 0, @filled)
   @is_band_readable
 }
