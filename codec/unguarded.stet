@@ -13,7 +13,7 @@ pub type UnguardedDecoder {
   pub readonly format: Format,
   reader: LineReader,
   so_far: ProofOnly<Progress> = proof_only(Progress {}),
-}
+} where reader.bytes_wanted() > 0
   claim not @format.is_guarded() and @reader.format == @format
 
   // Each line has been handed over as soon as it was due, and no sooner.
