@@ -121,7 +121,6 @@ pub fn seal_all(
 
   for index in reverse 0..count {
     invariant slots[guard_bytes..guard_bytes + index * payload] == payloads[..index * payload]
-    invariant slots[count * size..] == (old slots)[count * size..]
     invariant every i in index..count {
       wraps(piece(slots, size, i), piece(payloads, payload, i), format, first_number + i)
     }

@@ -54,7 +54,6 @@ proof fn slot_goes_on(sent: Sent, format: Format, switch: Int, index: Int, slot:
     place + 1 == frame_slots(format)
   }
 
-  unfold run.matches_sent_up_to(sent, format, switch, index)
   sent.slot_is_sealed(format, index)
   sent.line_is_sent(format, index, run.row)
   prove every at, byte in longer.payloads {

@@ -41,9 +41,10 @@ pub proof fn numbers_of_line(format: Format, line_number: Int) {
 
   index_of_line(format, line_number)
   guard.place_is_kept(format, slot_index(format, line_number))
-  guard.frame_fits(format, first)
   slot_has_frame(format, slot_index(format, line_number), line_number)
-  guard.numbers_count_on(format, slot_index(format, line_number), count)
+
+  // They can't go back to 0 in the middle of a frame.
+  guard.frame_fits(format, first)
 }
 
 // The encoder's step. `slots` are the payloads that start `output`, each with its guard.
@@ -75,7 +76,6 @@ pub proof fn guards_one_more(
 
   prove every index in 0..first + count { next.has_slot(format, index) } by {
     guard.piece_of_join(sent.wire, slots, size, first, index)
-    if index < first { prove sent.has_slot(format, index) }
   }
 
   prove every line_number in 0..next.lines.size { next.has_state(format, line_number) } by {
@@ -111,8 +111,6 @@ pub proof fn Sent.line_is_sent(self, format: Format, index: Int, row: Int) {
 
   claim 0 <= line_number < @lines.size and line_number % format.height == row
   claim slot_index(format, line_number) == index - index % frame_slots(format) + row
-
-  prove slot_index(format, line_number) == index - index % frame_slots(format) + row
 }
 
 pub proof fn Sent.intact_with_no_switch(self, arrived: [u8], format: Format) {
@@ -140,7 +138,6 @@ pub proof fn Sent.intact_after_switch(
     is_slot_at(piece(arrived, size, index), format, index)
   } by {
     first.slot_is_sealed(format, index)
-    prove piece(arrived, size, index) == first.slot(format, index)
   }
 }
 
