@@ -25,6 +25,7 @@ In a guarded format, which is one that has a band size:
 - The cable has to carry at least 21 bits for each group of a line, which is one for each pixel and five more. A short last group takes as much of the cable's time as a full one.
 - A format's width is from 2 to 65,536 and its height from 1 to 65,536. A slot can have up to 16 MiB, not counting its guard.
 - A band can be taller than the picture, which is then one band.
+- Making either end asks the heap for at most `7 * width + buffer_bytes + 2 * slot_bytes + 256` bytes. With guards, a decoder may ask for two slots more and 4 bytes for each slot of its delay, and an encoder for `7 * width + (delay + 2) * slot_bytes + 256` in all.
 - Each line takes time in proportion to the buffer's size as well as its width, so a buffer of thousands of slots is slow.
 - If the camera stops partway through a frame, up to `delay()` lines stay on the way until more of that frame is coded. There's no call that ends a frame early.
 - A guarded decoder goes on reporting lost lines at the cable's rate while it's given only noise.

@@ -4,12 +4,26 @@
 set -eu
 mkdir -p tmp
 folder=$(mktemp -d tmp/readme_XXXXXX)
-trap 'rm -rf "$folder"' EXIT
+outside=$(mktemp -d)
+trap 'rm -rf "$folder" "$outside"' EXIT
 
-sed -n '/^```stet$/,/^```$/p' README.md \
-  | sed '/^```/d; s|camera/thinwire/|../../|; s|camera/||' > "$folder/example.stet"
-stet build "$folder/example.stet" -o "$folder/example"
-test "$("$folder/example" | grep -c '^[0-9]*: [0-9]* ± [0-9]*$')" = 400
+# Prints the page's nth block of code in this language.
+block() {
+  awk -v start="\`\`\`$1" -v wanted="$2" \
+    '/^```/ { inside = ($0 == start && ++count == wanted); next } inside' "$package/README.md"
+}
+
+package=$PWD
+ln -s "$package" "$outside/thinwire"
+(
+  cd "$outside"
+  eval "$(block sh 1)"
+  block stet 1 > src/main.stet
+  eval "$(block sh 2)" > ../printed
+)
+grep '^[0-9]*: [0-9]* ± [0-9]*$' "$outside/printed" > "$outside/rows"
+test "$(wc -l < "$outside/rows")" -eq 400
+test "$(head -3 "$outside/rows")" = "$(block text 1)"
 
 formats=$(grep -o 'Format\.new([^)]*[0-9][^)]*)' README.md)
 
